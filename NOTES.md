@@ -1,0 +1,57 @@
+# Notes
+
+## Open questions
+The brief leaves these open. Each says what the app does today.
+- **Does the cap limit the net change, or the total distance moved?** The net change, for each boat. With a cap of 12, +9 and then −6 leaves room for another +9, so the committee can undo a mistake.
+- **May an owner appeal someone else's handicap?** Yes. Whoever appeals doesn't vote on it, and the boat's owners may reply.
+- **Who is "in" a division?** The owners and the listed crew of every boat in it.
+- **Is a boat part of the fleet that it's compared with?** No. The middle of the fleet is the median corrected time of the *other* finishers, since the boat's own time moves with the handicap that's being looked for.
+- **Is the vote a yes or a no?** Neither. Each voter names a figure, which may be the suggested one, another, or no change.
+
+## Rules that always hold
+Who may do what:
+- Only people who were invited can sign in, and a visitor sees nothing of the club.
+- Every member may see the boats, the races, the charts, the appeals and their outcomes.
+- Only a race officer or an admin enters divisions, boats and races, or sees email addresses.
+- Only an admin starts a season, sets its rules, gives roles, or chooses the committee.
+- Only a boat owner can appeal, and only in their own name. Only the boat's owners can reply.
+- Only an appeal's panel votes on it, and each casts only their own vote.
+- Only an appeal's panel can see who voted for what, and why.
+
+Handicaps:
+- Nobody votes on a boat in their own division.
+- An appeal is decided only as its panel voted, and a decision is never changed.
+- An adjustment is a whole number of seconds per mile.
+- No appeal is decided on fewer than the season's minimum number of races.
+- A boat's adjustments in a season together stay within that season's cap.
+- A season's rules don't change once it has had an appeal.
+- Once a boat has raced, only a decided appeal changes its handicap.
+- A finished race keeps the handicaps that it was sailed under.
+- A boat has at most one open appeal.
+
+## Other rules
+Races:
+- A finishing time is the elapsed time, as h:mm:ss, or else DNF or DSQ.
+- Corrected time is elapsed time less handicap × distance, to the nearest second. Boats that tie share a place.
+- A race uses the handicaps that were in force at its start, even if it's entered after an adjustment.
+- A race is refused if it starts or finishes in the future, or if a corrected time would be zero or less.
+- This season's races can be corrected or deleted, but a start can't be moved across an adjustment to one of its boats. Earlier seasons' races are closed.
+
+The suggestion:
+- A race counts for a boat if it's in this season, and that boat and at least one other finished it.
+- An implied handicap is rounded to the nearest whole second per mile, and a half goes up.
+- A median that ends in a half is rounded toward the current handicap. The suggestion is then cut to what the cap leaves.
+- An open appeal follows new and corrected races. A decided one keeps the figures that it was decided on.
+
+Appeals:
+- An appeal can't be lodged until the boat has the minimum number of races. If corrections take it below that, voting pauses.
+- The panel is the committee, without whoever appealed, and without anyone who is in the boat's division or was when the appeal was lodged. A vote only counts while its voter is on the panel.
+- An appeal is decided by the vote that gives one figure more than half of the panel. If everyone votes and none has that, the result is the largest change that more than half went at least as far as, or else no change.
+- A panel that's smaller than the season's smallest panel can't vote until an admin adds to the committee.
+- A vote can be changed until the decision. An appeal can be withdrawn until the first vote.
+- Starting a season carries handicaps over, resets the cap, and lapses any open appeal.
+
+Boats and people:
+- Sail numbers and division names are unique, ignoring case and spaces.
+- A boat that has raced or been appealed can't be deleted, but can be retired, which leaves it off new race sheets. A division can only be deleted while it's empty.
+- Someone joins the committee only after accepting their invitation. Only an admin can disable a committee member, and that ends their seat.
