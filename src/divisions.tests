@@ -1,0 +1,35 @@
+import test_tabs { css }
+import server/scenarios
+import ./main { play }
+import ./people { invited }
+
+with scenarios
+
+test "a race officer adds, renames and deletes divisions" with test_tabs {
+  play(() => {
+    tab = invited("rory", :officer).0.open_tab("/")
+    expect tab.is_visible("There are no divisions yet.")
+    for name in ["Racers", "White Sails", "whitesails"] {
+      tab.type("New division", name)
+      tab.click("Add division")
+    }
+
+    expect tab.is_visible("There's already a division called White Sails.")
+    tab.click("Rename Racers")
+    tab.type("Division name", "Sport")
+    tab.click("Save")
+    tab.click("Delete White Sails")
+    expect tab.texts(css(".divisions li > div")) == ["Sport"]
+  })
+}
+
+test "a member sees the divisions, but can't change them" with test_tabs {
+  play(() => {
+    ((rory, _), (ann, _)) = (invited("rory", :officer), invited("ann"))
+    _ = rory.send(Server.divisions.add("Sport"))
+    tab = ann.open_tab("/")
+    expect tab.is_visible("Sport") and not tab.is_visible("Add division")
+    expect ann.send(Server.divisions.add("Mine")) fails e
+      and e.message == "Only a race officer can do that."
+  })
+}

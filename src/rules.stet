@@ -1,0 +1,23 @@
+// The rules that every change has to follow, whichever mutation made it. A change that breaks one
+// isn't saved. Those that are followed by `proved require` are also proved for every mutation.
+part of state
+
+pub State is saved_state.Stored {
+  keeps_members = true
+  keeps_jobs = true
+  staff_role = Role.officer.rank()
+
+  fn rules(before: State, after: State, edit tx: saved_state.Tx) {
+    // A new table won't compile until it's listed here, as a reminder to give it rules.
+    State { names, divisions } = after
+    is_officer = tx.role >= Role.officer.rank()
+
+    only_own_name = names.all_changes(before.names, (member_id, _, _) => member_id == tx.user_id)
+    tx.guard_rule("only a race officer can set someone else's name", only_own_name or is_officer)
+
+    is_fleet_unchanged = divisions.all_changes(before.divisions, (_, _, _) => false)
+    kept_officer =
+      tx.keeps_rule("only a race officer enters the fleet", is_officer or is_fleet_unchanged)
+    proved require kept_officer
+  }
+}
