@@ -1,0 +1,60 @@
+// How far a handicap may move, what the races suggest, and what a panel's votes come to.
+import ./scoring { Median }
+
+// The adjustments that a boat may still have this season.
+pub data Room { least: Int, most: Int } where least <= 0 <= most
+
+// `moved` is the sum of the boat's adjustments so far.
+pub fn room(cap: Int, moved: Int) -> Room {
+  claim if moved.abs() <= cap {
+    every change: Int { result.has(change) == ((moved + change).abs() <= cap) }
+  }
+
+  Room { least: min(0, -cap - moved), most: max(0, cap - moved) }
+}
+
+pub fn Room.has(self, change: Int) -> Bool { @least <= change <= @most }
+
+// The change that takes a handicap to the median, or as near to it as there's room for.
+pub fn suggestion(current: Int, middle: Median, allowed: Room) -> Int {
+  claim allowed.has(result)
+  claim every change: Int {
+    if allowed.has(change) {
+      (2 * (current + result) - middle.doubled).abs()
+        <= (2 * (current + change) - middle.doubled).abs()
+    }
+  }
+
+  (middle.rounded_toward(current) - current).clamp(allowed.least, allowed.most)
+}
+
+// What a panel has decided, or none if it hasn't yet. Until everyone has voted, that takes a figure
+// that more than half of the panel have named. After that, it's the largest change that more than
+// half went at least as far as.
+pub fn verdict(votes: [Int], panel_size: Size) -> Int? {
+  // A handicap never moves further than most of the panel wanted.
+  claim if result is some(change) and change > 0 {
+    2 * votes.count(vote => vote >= change) > panel_size
+  }
+
+  claim if result is some(change) and change < 0 {
+    2 * votes.count(vote => vote <= change) > panel_size
+  }
+
+  claim if result is some(change) { change == 0 or votes.has(change) }
+
+  // A minority never decides, and a panel that has all voted always does.
+  claim if 2 * votes.size <= panel_size { result is none }
+  claim if votes.size == panel_size and panel_size > 0 { result is not none }
+
+  agreed = votes.first_where(change => 2 * votes.count(vote => vote == change) > panel_size)
+  if agreed is some(change) { return change }
+  if votes.is_empty() or votes.size < panel_size { return none }
+  votes.filter(change => 2 * backers(votes, change) > panel_size).max_by(change => change.abs())
+    else 0
+}
+
+// How many voted for this change, or for a larger one in the same direction.
+fn backers(votes: [Int], change: Int) -> Int {
+  if change > 0 { votes.count(vote => vote >= change) } else { votes.count(vote => vote <= change) }
+}
