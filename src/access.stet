@@ -2,7 +2,7 @@
 // member may read the club's boats, races and appeals, so finding those takes no user.
 import calls
 import ./roles { Role }
-import ./state { Division, State }
+import ./state { Division, Season, State }
 
 // ## Roles
 
@@ -18,6 +18,10 @@ pub fn check_admin(rank: Int) {
 }
 
 // ## Rows that every member may read
+
+pub fn current_season(db: State) -> Season {
+  db.seasons.get(db.current_season) else fail calls.invalid("An admin has to start a season first.")
+}
 
 pub fn division(db: State, id: Str) -> Division {
   db.divisions.get(id) else fail calls.not_found("That division has been deleted.")

@@ -35,12 +35,12 @@ const only_for_members = """
 
 const only_for_officers = """
   /_calls/* except /_calls/account/* /_calls/reset/* /_calls/session /_calls/sign_out
-  /_calls/divisions/list
+  /_calls/divisions/list /_calls/seasons/current
   """
 
 const only_for_admins = """
-  /_calls/people/* except /_calls/people/list /_calls/people/invite /_calls/people/withdraw
-  /_calls/people/set_disabled
+  /_calls/people/* /_calls/seasons/* except /_calls/people/list /_calls/people/invite
+  /_calls/people/withdraw /_calls/people/set_disabled /_calls/seasons/current
   """
 
 // This is called for each of two users, on one server. If the test can't make an export work, it

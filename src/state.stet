@@ -18,6 +18,15 @@ pub type Name = Text
 // Two names or sail numbers are the same if they differ only in case or spaces.
 pub fn unique_key(name: Str) -> Text { unicode.name_key(name).replace(" ", "") }
 
+// ## Seasons
+
+pub type Cap = Int where 1 <= it <= 999, "Enter a whole number of seconds from 1 to 999."
+pub type RaceCount = Int where 1 <= it <= 99, "Enter a number of races from 1 to 99."
+pub type PanelSize = Int where 1 <= it <= 15, "Enter a number of people from 1 to 15."
+
+pub data SeasonRules { cap: Cap, min_races: RaceCount, smallest_panel: PanelSize }
+pub data Season { name: Name, rules: SeasonRules }
+
 // ## Divisions
 
 pub data Division { name: Name }
@@ -34,6 +43,8 @@ pub DivisionIndexes is store.Indexes<Text, Division> {
 pub type State {
   // By user id. Show these to others, and not email addresses.
   pub names: store.Table<Text, UserName> = store.Table(),
+  pub current_season: Int = 0,  // Seasons are numbered from 1.
+  pub seasons: store.Table<Int, Season> = store.Table(),
   pub divisions: store.Table<Text, Division, store.InMemory, DivisionIndexes> = store.Table(),
 }
 

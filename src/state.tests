@@ -23,3 +23,12 @@ test "only a race officer enters the fleet" {
   expect broken_rule("bo", db => db.divisions.put("sport", sport))
     == "only a race officer enters the fleet"
 }
+
+test "only an admin sets up the season" {
+  season = Season { name: "2027", rules: SeasonRules { cap: 99, min_races: 1, smallest_panel: 1 } }
+  expect broken_rule("bo", :admin, db => db.seasons.put(2, season)) is none
+  expect broken_rule("bo", :officer, db => db.seasons.put(2, season))
+    == "only an admin sets up the season"
+  expect broken_rule("bo", :officer, db => db.current_season += 1)
+    == "only an admin sets up the season"
+}

@@ -1,0 +1,115 @@
+// The season's rules, and the forms with which an admin changes them or starts the next season.
+import calls { Seen }
+import editing { Draft }
+import widgets/dialog
+import ../../src/seasons { Season, Settings }
+import ./layout { Field }
+
+pub view SeasonCard(season: Season?, may_edit: Bool) {
+  var is_editing = false
+  var is_starting = false
+
+  <section aria-label="Season">
+    <header>
+      <h2>{season?.settings.name else "Season"}</h2>
+      if may_edit {
+        if season is not none {
+          <button on.click={@is_editing = true}>"Edit the rules"</button>
+        }
+        <button class.primary={season is none} on.click={@is_starting = true}>
+          "Start a season"
+        </button>
+      }
+    </header>
+    if season is some(current) {
+      <SeasonRules settings={current.settings}/>
+      if @is_editing {
+        <EditSeason season={current} on.close={@is_editing = false}/>
+      }
+    } else {
+      <p class="empty">"No season has been started yet."</p>
+    }
+    if @is_starting {
+      <StartSeason ending={season} on.close={@is_starting = false}/>
+    }
+  </section>
+}
+
+view SeasonRules(settings: Settings) {
+  <dl class="stats">
+    <div>
+      <dt>"Cap"</dt>
+      <dd>"±{settings.cap}"</dd>
+      <dd>"seconds a mile, for all of a boat's adjustments together"</dd>
+    </div>
+    <div>
+      <dt>"Minimum races"</dt>
+      <dd>{settings.min_races}</dd>
+      <dd>"finished this season, before a handicap can be appealed"</dd>
+    </div>
+    <div>
+      <dt>"Smallest panel"</dt>
+      <dd>{settings.smallest_panel}</dd>
+      <dd>"committee members left, once the rivals stand aside"</dd>
+    </div>
+  </dl>
+}
+
+view EditSeason(season: Season, on.close) {
+  var draft = Draft.of(season.settings)
+
+  <dialog.Dialog aria-label="Edit the rules" on.close={on.close()}>
+    <form
+      edits={edit @draft}
+      key={season.number}
+      on.submit={
+        await Server.seasons.update(season.number, form)
+        on.close()
+      }
+    >
+      <h2>"Edit the rules"</h2>
+      <SeasonFields settings={edit @draft}/>
+      <footer>
+        <button type="button" on.click={on.close()}>"Cancel"</button>
+        <button class="primary">"Save"</button>
+      </footer>
+    </form>
+  </dialog.Dialog>
+}
+
+view StartSeason(ending: Season?, on.close) {
+  // This keeps the number from when the form opened, so a season that starts meanwhile isn't ended.
+  var ending_number = ending?.number else 0
+  var draft = Draft<Settings>.blank()
+
+  <dialog.Dialog aria-label="Start a season" on.close={on.close()}>
+    <form
+      edits={edit @draft}
+      key={@ending_number}
+      on.submit={
+        await Server.seasons.start(Seen.of(@ending_number), form)
+        on.close()
+      }
+    >
+      <h2>"Start a season"</h2>
+      if ending is some(current) {
+        <p class="alert warning">
+          "This ends {current.settings.name} for good. Its races close and its open appeals lapse. Handicaps carry over."
+        </p>
+      }
+      <SeasonFields settings={edit @draft}/>
+      <footer>
+        <button type="button" on.click={on.close()}>"Cancel"</button>
+        <button class="primary">"Start"</button>
+      </footer>
+    </form>
+  </dialog.Dialog>
+}
+
+view SeasonFields(edit settings: Draft<Settings>) {
+  <Field label="Season's name" placeholder="Summer 2027" value={edit @settings.name} required/>
+  <Field label="Cap, in seconds per mile" type="number" value={edit @settings.cap} required/>
+  <Field label="Minimum races" type="number" value={edit @settings.min_races} required/>
+  <Field label="Smallest panel" type="number" value={edit @settings.smallest_panel} required/>
+  <p class="muted">"The three figures are fixed once the season has had its first appeal."</p>
+}

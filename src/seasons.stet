@@ -1,0 +1,58 @@
+// Seasons, each with its own rules for adjustments. The latest one is under way.
+import calls { Edit, Seen }
+import server/backend { Tx, User }
+import ./access
+import ./state { Cap, Name, PanelSize, RaceCount, State }
+
+pub data Settings {
+  name: Name,
+  cap: Cap = 12,
+  min_races: RaceCount = 5,
+  smallest_panel: PanelSize = 3,
+}
+
+pub data Season { number: Int, settings: Settings }
+
+fn Settings.new(saved: state.Season) -> Settings {
+  state.SeasonRules { cap, min_races, smallest_panel } = saved.rules
+  Settings { name: saved.name, cap, min_races, smallest_panel }
+}
+
+fn Settings.to_save(self) -> state.Season {
+  rules = state.SeasonRules { cap: @cap, min_races: @min_races, smallest_panel: @smallest_panel }
+  state.Season { name: @name, rules }
+}
+
+export query current(_user: User, db: State) -> Season? {
+  saved = try db.seasons.get(db.current_season)
+  Season { number: db.current_season, settings: Settings(saved) }
+}
+
+// `ending` is the number of the season that the admin means to end, or 0 if there's none. With it,
+// two admins who act at once don't start two seasons.
+export mutation start(
+  _user: User,
+  edit db: State,
+  edit tx: Tx,
+  ending: Seen<Int>,
+  settings: Settings,
+) {
+  access.check_admin(tx.role)
+  ending.check_unchanged(db.current_season, message: "Someone has just started a new season.")
+  db.current_season += 1
+  db.seasons.insert(db.current_season, settings.to_save())
+}
+
+export mutation update(
+  _user: User,
+  edit db: State,
+  edit tx: Tx,
+  number: Int,
+  change: Edit<Settings>,
+) -> Settings {
+  access.check_admin(tx.role)
+  if number != db.current_season { fail calls.invalid("That season is over.") }
+  settings = change.over(Settings(access.current_season(db)))
+  db.seasons.put(number, settings.to_save())
+  settings
+}

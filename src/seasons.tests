@@ -1,0 +1,46 @@
+import test_tabs { css }
+import server/scenarios
+import ./account { signed_in }
+import ./main { play }
+import ./people { invited }
+
+with scenarios
+
+test "an admin starts a season, and corrects its rules" with test_tabs {
+  play(() => {
+    tab = signed_in("admin").open_tab("/")
+    tab.click("Start a season")
+    tab.type("Season's name", "Summer 2027")
+    tab.type("Cap, in seconds per mile", "0")
+    tab.click("Start")
+    expect tab.is_visible("Enter a whole number of seconds from 1 to 999.")
+    tab.type("Cap, in seconds per mile", "9")
+    tab.click("Start")
+    expect tab.is_visible("Summer 2027")
+
+    tab.click("Edit the rules")
+    tab.type("Minimum races", "4")
+    tab.click("Save")
+    expect tab.texts(css(".stats dt + dd")) == ["±9", "4", "3"]
+  })
+}
+
+test "two admins who both start the next season start only one" {
+  play(() => {
+    (first, (second, _)) = (signed_in("admin"), invited("ada", :admin))
+    first.send(Server.seasons.start(Seen.of(0), Settings { name: "Spring" }))
+    expect second.send(Server.seasons.start(Seen.of(0), Settings { name: "Also spring" })) fails e
+      and e.message == "Someone has just started a new season."
+    expect second.send(Server.seasons.current())?.settings.name == "Spring"
+  })
+}
+
+test "a form for a season that has ended doesn't change the next one" {
+  play(() => {
+    (admin, settings) = (signed_in("admin"), Settings { name: "2027" })
+    for ending in 0..2 { admin.send(Server.seasons.start(Seen.of(ending), settings)) }
+    change = Edit.of(settings, Settings { ..settings, cap: 30 })
+    expect admin.send(Server.seasons.update(1, change)) fails e
+      and e.message == "That season is over."
+  })
+}
