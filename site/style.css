@@ -11,7 +11,16 @@
 /* The frame */
 .brand { font-family: var(--font-heading); font-size: 1.1rem }
 .account { display: flex; align-items: center; gap: .5rem; color: inherit; text-decoration: none }
+
+/* Forms and tables */
 .short-form { max-width: 30rem }
+.long-form { max-width: 46rem }
+.fields { display: grid; grid-template-columns: repeat(auto-fill, minmax(min(100%, 16rem), 1fr)); gap: 1rem; align-items: start }
+.picker { display: grid; gap: .375rem }
+.titled { display: grid; padding-block: .25rem; line-height: 1.35 }
+.titled a { font-weight: 600 }
+.titled small { color: var(--muted-foreground); font-weight: 400 }
+.titled .badge { margin-inline-start: .5rem }
 
 /* Signing in */
 .doorway { display: grid; grid-template-columns: 1fr 1fr; min-height: 100dvh }

@@ -2,7 +2,7 @@
 // member may read the club's boats, races and appeals, so finding those takes no user.
 import calls
 import ./roles { Role }
-import ./state { Division, Season, State }
+import ./state { Boat, Division, Season, State }
 
 // ## Roles
 
@@ -25,4 +25,8 @@ pub fn current_season(db: State) -> Season {
 
 pub fn division(db: State, id: Str) -> Division {
   db.divisions.get(id) else fail calls.not_found("That division has been deleted.")
+}
+
+pub fn boat(db: State, id: Str) -> Boat {
+  db.boats.get(id) else fail calls.not_found("That boat has been deleted.")
 }

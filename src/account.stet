@@ -10,6 +10,8 @@ pub type UserName = state.UserName
 
 pub fn name_of(db: State, user_id: Str) -> Text { db.names.get(user_id) else "" }
 
+pub fn names_of(db: State, user_ids: [Text]) -> List<Text> { user_ids.map(id => name_of(db, id)) }
+
 pub data Me { name: Text, is_officer: Bool, is_admin: Bool }
 
 export query me(user: User, db: State) -> Me {

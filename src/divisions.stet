@@ -37,7 +37,12 @@ export mutation rename(
 export mutation delete(_user: User, edit db: State, edit tx: Tx, seen: Seen<Division>) {
   access.check_officer(tx.role)
   id = seen.value.id
-  seen.check_unchanged(Division { id, name: access.division(db, id).name })
+  name = access.division(db, id).name
+  seen.check_unchanged(Division { id, name })
+  if db.boats.count_by(it => it.division, id) > 0 {
+    fail calls.invalid("{name} still has boats. Move them to another division first.")
+  }
+
   db.divisions.remove(id)
 }
 

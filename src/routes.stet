@@ -2,6 +2,7 @@
 import server/backend
 import server/http
 import ./account
+import ./boats
 import ./account_mail
 import ./divisions
 import ./people
@@ -19,6 +20,7 @@ pub fn config() -> http.Config {
 // A file's add_routes serves its queries and mutations.
 pub fn add(edit router: backend.Router) {
   account.add_routes(edit router)
+  boats.add_routes(edit router)
   divisions.add_routes(edit router)
   people.add_routes(edit router)
   reset.add_routes(edit router)

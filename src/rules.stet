@@ -9,7 +9,7 @@ pub State is saved_state.Stored {
 
   fn rules(before: State, after: State, edit tx: saved_state.Tx) {
     // A new table won't compile until it's listed here, as a reminder to give it rules.
-    State { names, current_season, seasons, divisions } = after
+    State { names, current_season, seasons, divisions, boats } = after
     is_officer = tx.role >= Role.officer.rank()
 
     only_own_name = names.all_changes(before.names, (member_id, _, _) => member_id == tx.user_id)
@@ -24,8 +24,25 @@ pub State is saved_state.Stored {
     proved require kept_admin
 
     is_fleet_unchanged = divisions.all_changes(before.divisions, (_, _, _) => false)
+      and boats.all_changes(before.boats, (_, _, _) => false)
     kept_officer =
       tx.keeps_rule("only a race officer enters the fleet", is_officer or is_fleet_unchanged)
     proved require kept_officer
+  }
+
+  // A new release also tests these on the rows that it starts with.
+  fn invariants(before: State, after: State, edit checks: saved_state.Checks) {
+    State { divisions, boats, .. } = after
+
+    has_division = boats.all_new_values(
+      before.boats,
+      boat => boat.division_id,
+      id => divisions.has(id),
+    )
+      and divisions.all_changes(before.divisions, (id, _, _) => {
+        divisions.has(id) or boats.count_by(it => it.division, id) == 0
+      })
+
+    checks.guard_rule("a boat's division exists", has_division)
   }
 }

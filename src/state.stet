@@ -6,6 +6,7 @@ import unicode
 import server/members
 import server/saved_state
 import server/store
+import ../share/measures { Handicap }
 import ./roles { Role }
 
 // A form shows the message that follows each `where`.
@@ -38,6 +39,37 @@ pub DivisionIndexes is store.Indexes<Text, Division> {
   }
 }
 
+// ## Boats
+
+pub type SailNumber = Text
+  where not it.is_blank() and it.char_count() <= 20, "Enter a sail number of up to 20 characters."
+
+pub type Design = Text where it.char_count() <= 60, "Keep the design to 60 characters."
+
+pub data Boat {
+  name: Name,
+  sail_number: SailNumber,
+  design: Design = "",
+  division_id: Text,
+  first_handicap: Handicap,
+  owner_ids: List<Text> = [],
+  crew_ids: List<Text> = [],
+  is_retired: Bool = false,
+}
+
+pub data BoatIndexes { sail_number: store.Index<Text>, division: store.Index<Text> }
+
+pub BoatIndexes is store.Indexes<Text, Boat> {
+  fn add_keys(edit self, _id: Text, boat: Boat) {
+    @sail_number.add_unique(unique_key(boat.sail_number))
+    @division.add(boat.division_id)
+  }
+}
+
+pub fn Boat.has_aboard(self, person_id: Str) -> Bool {
+  @owner_ids.has(person_id) or @crew_ids.has(person_id)
+}
+
 // ## The store
 
 pub type State {
@@ -46,6 +78,7 @@ pub type State {
   pub current_season: Int = 0,  // Seasons are numbered from 1.
   pub seasons: store.Table<Int, Season> = store.Table(),
   pub divisions: store.Table<Text, Division, store.InMemory, DivisionIndexes> = store.Table(),
+  pub boats: store.Table<Text, Boat, store.InMemory, BoatIndexes> = store.Table(),
 }
 
 pub State is store.Tables

@@ -24,6 +24,12 @@ test "only a race officer enters the fleet" {
     == "only a race officer enters the fleet"
 }
 
+test "a boat's division exists" {
+  stray = Boat { name: "Tern", sail_number: "1", division_id: "gone", first_handicap: 90 }
+  expect broken_rule("bo", :officer, db => db.boats.put("tern", stray))
+    == "a boat's division exists"
+}
+
 test "only an admin sets up the season" {
   season = Season { name: "2027", rules: SeasonRules { cap: 99, min_races: 1, smallest_panel: 1 } }
   expect broken_rule("bo", :admin, db => db.seasons.put(2, season)) is none

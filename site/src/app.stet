@@ -4,6 +4,9 @@ import calls { CallError }
 import site
 import ./layout { Doorway, Layout }
 import ./account_screen
+import ./boat_forms
+import ./boat_screen
+import ./boats_screen
 import ./club_screen
 import ./people_screen
 import ./reset_screens

@@ -47,6 +47,7 @@ pub view Shell(children: view()) in Layout {
     <header>
       <a class="brand" href="/"><Icon name={icons.sailboat}/>"Handicap Appeals"</a>
       <nav>
+        <NavLink section="boats"><Icon name={icons.sailboat}/>"Boats"</NavLink>
         <NavLink section=""><Icon name={icons.anchor}/>"Club"</NavLink>
         if @me.is_officer {
           <NavLink section="people"><Icon name={icons.users}/>"People"</NavLink>

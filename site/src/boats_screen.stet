@@ -1,0 +1,53 @@
+// The fleet, as a table.
+import icons { Icon }
+import extra/data_table { DataTable }
+import ../../share/measures { figure }
+import ../../src/account
+import ../../src/boats { Boat }
+import ./layout { Shell }
+
+view BoatsScreen() at "/boats" in Shell {
+  live me = await Server.account.me()
+  live fleet = await Server.boats.list()
+  live columns = [
+    data_table.column("name", "Boat", also_shows: ["sail_number", "design"]),
+    data_table.column("division", "Division", filter: true),
+    data_table.column("owners", "Owners", cell_class: "wrap"),
+    data_table.column("handicap", "Handicap"),
+  ]
+  live table = data_table.table(@fleet, boat => boat.id, @columns, default_sort: "division,name")
+
+  <title>"Boats"</title>
+  <header>
+    <hgroup>
+      <h1>"Boats"</h1>
+      <p>"Handicaps are in seconds per mile. A slower boat gets a higher one."</p>
+    </hgroup>
+    if @me.is_officer {
+      <a class="button primary" href="/boats/new"><Icon name={icons.plus}/>"Add a boat"</a>
+    }
+  </header>
+  <DataTable table={@table} label="Boats" empty="No boats have been entered yet.">
+    view cell(boat, field) {
+      match field {
+        "name" => <BoatName boat={boat}/>
+        "handicap" => "{figure(boat.handicap)}"
+        else => "{@table.cell_text(boat, field)}"
+      }
+    }
+  </DataTable>
+}
+
+view BoatName(boat: Boat) {
+  <div class="titled">
+    <span>
+      <a class="row-link" href="/boats/{boat.id}">{boat.name}</a>
+      if boat.is_retired { <span class="badge">"Retired"</span> }
+    </span>
+    <small>{boat_line(boat)}</small>
+  </div>
+}
+
+pub fn boat_line(boat: Boat) -> Text {
+  if boat.design.is_blank() { boat.sail_number } else { "{boat.sail_number} · {boat.design}" }
+}

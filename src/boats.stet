@@ -1,0 +1,143 @@
+// The fleet: each boat, who sails it, and its handicap.
+import calls { Edit, Seen }
+import fields
+import server/backend { Tx, User }
+import ../share/measures { Handicap }
+import ./access
+import ./account
+import ./state { Design, Name, SailNumber, State }
+
+// What a race officer enters.
+pub data Details {
+  name: Name,
+  sail_number: SailNumber,
+  design: Design = "",
+  division_id: Text,
+  first_handicap: Handicap,
+  owner_ids: List<Text> = [],
+  crew_ids: List<Text> = [],
+  is_retired: Bool = false,
+}
+
+// A boat as every screen shows it.
+pub data Boat {
+  key id: Text,
+  name: Text,
+  sail_number: Text,
+  design: Text,
+  division: Text,
+  owners: Text,
+  crew: Text,
+  handicap: Int,
+  is_retired: Bool,
+}
+
+pub Boat is fields.Fields
+
+pub data EditedBoat { id: Text, details: Details }
+
+fn Details.new(saved: state.Boat) -> Details {
+  Details {
+    name: saved.name,
+    sail_number: saved.sail_number,
+    design: saved.design,
+    division_id: saved.division_id,
+    first_handicap: saved.first_handicap,
+    owner_ids: saved.owner_ids,
+    crew_ids: saved.crew_ids,
+    is_retired: saved.is_retired,
+  }
+}
+
+fn Details.to_save(self) -> state.Boat {
+  state.Boat {
+    name: @name,
+    sail_number: @sail_number,
+    design: @design,
+    division_id: @division_id,
+    first_handicap: @first_handicap,
+    owner_ids: @owner_ids,
+    crew_ids: @crew_ids,
+    is_retired: @is_retired,
+  }
+}
+
+pub fn division_name(db: State, boat: state.Boat) -> Text {
+  db.divisions.get(boat.division_id)?.name else panic("a boat's division exists")
+}
+
+pub fn shown(db: State, id: Str, saved: state.Boat) -> Boat {
+  Boat {
+    id,
+    name: saved.name,
+    sail_number: saved.sail_number,
+    design: saved.design,
+    division: division_name(db, saved),
+    owners: account.names_of(db, saved.owner_ids).join(", "),
+    crew: account.names_of(db, saved.crew_ids).join(", "),
+    handicap: saved.first_handicap,
+    is_retired: saved.is_retired,
+  }
+}
+
+export query list(_user: User, db: State) -> List<Boat> {
+  db.boats.all().map(row => shown(db, row.key(), row.value()))
+}
+
+export query one(_user: User, db: State, id: Text) -> Boat { shown(db, id, access.boat(db, id)) }
+
+export query to_edit(user: User, db: State, id: Text) -> EditedBoat {
+  access.check_officer(user.role)
+  EditedBoat { id, details: Details(access.boat(db, id)) }
+}
+
+export mutation add(_user: User, edit db: State, edit tx: Tx, details: Details) -> Text {
+  access.check_officer(tx.role)
+  id = tx.new_id()
+  check_details(db, id, details)
+  db.boats.insert(id, details.to_save())
+  id
+}
+
+export mutation update(
+  _user: User,
+  edit db: State,
+  edit tx: Tx,
+  id: Text,
+  change: Edit<Details>,
+) -> Details {
+  access.check_officer(tx.role)
+  saved = access.boat(db, id)
+  details = change.over(Details(saved))
+  check_details(db, id, details)
+  db.boats.put(id, details.to_save())
+  details
+}
+
+export mutation delete(_user: User, edit db: State, edit tx: Tx, seen: Seen<EditedBoat>) {
+  access.check_officer(tx.role)
+  id = seen.value.id
+  seen.check_unchanged(EditedBoat { id, details: Details(access.boat(db, id)) })
+  db.boats.remove(id)
+}
+
+fn check_details(db: State, id: Str, details: Details) {
+  if not db.divisions.has(details.division_id) {
+    fail calls.invalid("Choose one of the club's divisions.", field: "division_id")
+  }
+
+  sail_key = state.unique_key(details.sail_number)
+  if db.boats.find(it => it.sail_number, sail_key) is some((holder_id, holder))
+      and holder_id != id {
+    fail calls.invalid("{holder.name} already has that sail number.", field: "sail_number")
+  }
+
+  sailors = details.owner_ids + details.crew_ids
+  if not sailors.all(person_id => db.names.has(person_id)) {
+    fail calls.invalid("One of those people is no longer a member.")
+  }
+
+  if Set.of(sailors).size < sailors.size {
+    fail calls.invalid("List each person once, as an owner or as crew.")
+  }
+}

@@ -1,0 +1,80 @@
+import test_tabs { css, role }
+import server/scenarios
+import ./main { play }
+import ./people { invited }
+import ./divisions
+
+with scenarios
+
+pub fn details(name: Str, division_id: Str, first_handicap: Int) -> Details {
+  Details { name, sail_number: "GBR {name}", division_id, first_handicap }
+}
+
+test "a race officer adds a boat with its owner, and then edits and deletes it" with test_tabs {
+  play(() => {
+    ((rory, _), _) = (invited("rory", :officer), invited("ann"))
+    _ = rory.send(Server.divisions.add("Sport"))
+    tab = rory.open_tab("/boats")
+    expect tab.is_visible("No boats have been entered yet.")
+    tab.click("Add a boat")
+    tab.type("Name", "Tern")
+    tab.type("Sail number", "GBR 12")
+    tab.type("Division", "Sport")
+    tab.type("First handicap, in seconds per mile", "-6")
+    tab.type("Owners", "an")
+    tab.click(role(:option, "ann"))
+    tab.click("Add boat")
+    expect tab.is_visible("GBR 12 · Sport") and tab.is_visible("−6")
+
+    tab.click("Edit")
+    tab.type("Design", "J/105")
+    tab.click("Save")
+    tab.click("Boats")
+    expect tab.texts(css("tbody small")) == ["GBR 12 · J/105"]
+    expect tab.texts(css("tbody td"))[1..4] == ["Sport", "ann", "−6"]
+
+    tab.click("Tern")
+    tab.click("Edit")
+    tab.click("Delete boat")
+    tab.click("Delete")
+    expect tab.is_visible("No boats have been entered yet.")
+  })
+}
+
+test "a boat's mistakes are explained" {
+  play(() => {
+    (rory, rory_id) = invited("rory", :officer)
+    sport = rory.send(Server.divisions.add("Sport"))
+    _ = rory.send(Server.boats.add(details("Tern", sport, 90)))
+    skua = details("Skua", sport, 90)
+    mistakes = [
+      (Details { ..skua, sail_number: "gbrtern" }, "Tern already has that sail number."),
+      (Details { ..skua, division_id: "gone" }, "Choose one of the club's divisions."),
+      (Details { ..skua, crew_ids: ["gone"] }, "One of those people is no longer a member."),
+      (
+        Details { ..skua, owner_ids: [rory_id], crew_ids: [rory_id] },
+        "List each person once, as an owner or as crew.",
+      ),
+    ]
+
+    for (mistake, message) in mistakes {
+      expect rory.send(Server.boats.add(mistake)) fails e and e.message == message
+    }
+  })
+}
+
+test "a boat's division and its people can't be deleted from under it" {
+  play(() => {
+    (rory, _) = invited("rory", :officer)
+    sport = rory.send(Server.divisions.add("Sport"))
+    rory.send(Server.people.invite("Ann", "ann@example.com", :member))
+    ann_id = copy rory.send(Server.people.list()).filter(person => person.is_invited)[0].id
+    _ = rory.send(Server.boats.add(Details { ..details("Tern", sport, 90), crew_ids: [ann_id] }))
+
+    expect rory.send(Server.people.withdraw(ann_id)) fails e
+      and e.message == "They're listed aboard Tern. Take them off it first."
+    expect rory.send(
+      Server.divisions.delete(Seen.of(rory.send(Server.divisions.list())[0]))
+    ) fails e and e.message == "Sport still has boats. Move them to another division first."
+  })
+}
