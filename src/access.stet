@@ -2,7 +2,7 @@
 // member may read the club's boats, races and appeals, so finding those takes no user.
 import calls
 import ./roles { Role }
-import ./state { Boat, Division, Season, State }
+import ./state { Boat, Division, Race, Season, State }
 
 // ## Roles
 
@@ -29,4 +29,17 @@ pub fn division(db: State, id: Str) -> Division {
 
 pub fn boat(db: State, id: Str) -> Boat {
   db.boats.get(id) else fail calls.not_found("That boat has been deleted.")
+}
+
+pub fn race(db: State, id: Str) -> Race {
+  db.races.get(id) else fail calls.not_found("That race has been deleted.")
+}
+
+pub fn race_to_change(db: State, id: Str) -> Race {
+  saved = race(db, id)
+  if saved.season != db.current_season {
+    fail calls.forbidden("That race's season is over, so its results are final.")
+  }
+
+  saved
 }

@@ -34,22 +34,22 @@ pub data Boat {
 
 pub Boat is fields.Fields
 
-pub data EditedBoat { id: Text, details: Details }
+pub data EditedBoat { id: Text, details: Details, has_raced: Bool }
 
-fn Details.new(saved: state.Boat) -> Details {
+fn Details.new(boat: state.Boat) -> Details {
   Details {
-    name: saved.name,
-    sail_number: saved.sail_number,
-    design: saved.design,
-    division_id: saved.division_id,
-    first_handicap: saved.first_handicap,
-    owner_ids: saved.owner_ids,
-    crew_ids: saved.crew_ids,
-    is_retired: saved.is_retired,
+    name: boat.name,
+    sail_number: boat.sail_number,
+    design: boat.design,
+    division_id: boat.division_id,
+    first_handicap: boat.first_handicap,
+    owner_ids: boat.owner_ids,
+    crew_ids: boat.crew_ids,
+    is_retired: boat.is_retired,
   }
 }
 
-fn Details.to_save(self) -> state.Boat {
+fn Details.to_save(self, adjustments: List<state.Adjustment>) -> state.Boat {
   state.Boat {
     name: @name,
     sail_number: @sail_number,
@@ -59,24 +59,30 @@ fn Details.to_save(self) -> state.Boat {
     owner_ids: @owner_ids,
     crew_ids: @crew_ids,
     is_retired: @is_retired,
+    adjustments,
   }
+}
+
+// For a boat that another row names, and which therefore can't have been deleted.
+pub fn saved(db: State, id: Str) -> state.Boat {
+  db.boats.get(id) else panic("a boat that has raced is never deleted")
 }
 
 pub fn division_name(db: State, boat: state.Boat) -> Text {
   db.divisions.get(boat.division_id)?.name else panic("a boat's division exists")
 }
 
-pub fn shown(db: State, id: Str, saved: state.Boat) -> Boat {
+pub fn shown(db: State, id: Str, boat: state.Boat) -> Boat {
   Boat {
     id,
-    name: saved.name,
-    sail_number: saved.sail_number,
-    design: saved.design,
-    division: division_name(db, saved),
-    owners: account.names_of(db, saved.owner_ids).join(", "),
-    crew: account.names_of(db, saved.crew_ids).join(", "),
-    handicap: saved.first_handicap,
-    is_retired: saved.is_retired,
+    name: boat.name,
+    sail_number: boat.sail_number,
+    design: boat.design,
+    division: division_name(db, boat),
+    owners: account.names_of(db, boat.owner_ids).join(", "),
+    crew: account.names_of(db, boat.crew_ids).join(", "),
+    handicap: boat.handicap(),
+    is_retired: boat.is_retired,
   }
 }
 
@@ -88,14 +94,14 @@ export query one(_user: User, db: State, id: Text) -> Boat { shown(db, id, acces
 
 export query to_edit(user: User, db: State, id: Text) -> EditedBoat {
   access.check_officer(user.role)
-  EditedBoat { id, details: Details(access.boat(db, id)) }
+  EditedBoat { id, details: Details(access.boat(db, id)), has_raced: db.has_raced(id) }
 }
 
 export mutation add(_user: User, edit db: State, edit tx: Tx, details: Details) -> Text {
   access.check_officer(tx.role)
   id = tx.new_id()
   check_details(db, id, details)
-  db.boats.insert(id, details.to_save())
+  db.boats.insert(id, details.to_save([]))
   id
 }
 
@@ -107,17 +113,29 @@ export mutation update(
   change: Edit<Details>,
 ) -> Details {
   access.check_officer(tx.role)
-  saved = access.boat(db, id)
-  details = change.over(Details(saved))
+  boat = access.boat(db, id)
+  details = change.over(Details(boat))
   check_details(db, id, details)
-  db.boats.put(id, details.to_save())
+  if details.first_handicap != boat.first_handicap and db.has_raced(id) {
+    fail calls.invalid(
+      "{boat.name} has raced, so only an appeal can change its handicap.",
+      field: "first_handicap",
+    )
+  }
+
+  db.boats.put(id, details.to_save(boat.adjustments))
   details
 }
 
 export mutation delete(_user: User, edit db: State, edit tx: Tx, seen: Seen<EditedBoat>) {
   access.check_officer(tx.role)
   id = seen.value.id
-  seen.check_unchanged(EditedBoat { id, details: Details(access.boat(db, id)) })
+  boat = access.boat(db, id)
+  if db.has_raced(id) {
+    fail calls.invalid("{boat.name} has raced, so it stays in the results. Retire it instead.")
+  }
+
+  seen.check_unchanged(EditedBoat { id, details: Details(boat), has_raced: false })
   db.boats.remove(id)
 }
 

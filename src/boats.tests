@@ -2,13 +2,10 @@ import test_tabs { css, role }
 import server/scenarios
 import ./main { play }
 import ./people { invited }
+import ./club { details }
 import ./divisions
 
 with scenarios
-
-pub fn details(name: Str, division_id: Str, first_handicap: Int) -> Details {
-  Details { name, sail_number: "GBR {name}", division_id, first_handicap }
-}
 
 test "a race officer adds a boat with its owner, and then edits and deletes it" with test_tabs {
   play(() => {

@@ -6,6 +6,8 @@ import ./boats
 import ./account_mail
 import ./divisions
 import ./people
+import ./race_sheets
+import ./races
 import ./reset
 import ./seasons
 import ./state { database }
@@ -23,6 +25,8 @@ pub fn add(edit router: backend.Router) {
   boats.add_routes(edit router)
   divisions.add_routes(edit router)
   people.add_routes(edit router)
+  race_sheets.add_routes(edit router)
+  races.add_routes(edit router)
   reset.add_routes(edit router)
   seasons.add_routes(edit router)
   backend.add_sign_out(edit router, database)

@@ -6,7 +6,8 @@ import unicode
 import server/members
 import server/saved_state
 import server/store
-import ../share/measures { Handicap }
+import ../share/measures { Distance, Finish, Handicap }
+import ../share/scoring
 import ./roles { Role }
 
 // A form shows the message that follows each `where`.
@@ -46,6 +47,9 @@ pub type SailNumber = Text
 
 pub type Design = Text where it.char_count() <= 60, "Keep the design to 60 characters."
 
+// A change to a boat's handicap, in seconds per mile, for races that start after `at`.
+pub data Adjustment { season: Int, at: Moment, change: Int }
+
 pub data Boat {
   name: Name,
   sail_number: SailNumber,
@@ -55,6 +59,7 @@ pub data Boat {
   owner_ids: List<Text> = [],
   crew_ids: List<Text> = [],
   is_retired: Bool = false,
+  adjustments: List<Adjustment> = [],
 }
 
 pub data BoatIndexes { sail_number: store.Index<Text>, division: store.Index<Text> }
@@ -70,6 +75,40 @@ pub fn Boat.has_aboard(self, person_id: Str) -> Bool {
   @owner_ids.has(person_id) or @crew_ids.has(person_id)
 }
 
+pub fn Boat.handicap(self) -> Int { @first_handicap + @adjustments.sum(it => it.change) }
+
+pub fn Boat.handicap_at(self, start: Moment) -> Int {
+  @first_handicap + @adjustments.sum(it => if it.at < start { it.change } else { 0 })
+}
+
+// ## Races
+
+// `handicap` is the one that the boat sailed under.
+pub data Entry { boat_id: Text, handicap: Int, finish: Finish }
+pub data Race { season: Int, name: Name, start: Moment, distance: Distance, entries: List<Entry> }
+pub data RaceIndexes { season: store.Index<Int>, boat: store.Index<Text> }
+
+pub RaceIndexes is store.Indexes<Text, Race> {
+  fn add_keys(edit self, _id: Text, race: Race) {
+    @season.add(race.season)
+    for entry in race.entries { @boat.add(entry.boat_id) }
+  }
+}
+
+pub fn Race.entry_of(self, boat_id: Str) -> Entry? {
+  @entries.first_where(entry => entry.boat_id == boat_id)
+}
+
+pub fn Race.corrected_time(self, entry: Entry) -> Int? {
+  scoring.corrected_time(try entry.finish.elapsed(), entry.handicap, @distance)
+}
+
+pub fn Race.keeps_handicaps_of(self, earlier: Race) -> Bool {
+  earlier.entries.all(was => {
+    @entries.all(now => now.boat_id != was.boat_id or now.handicap == was.handicap)
+  })
+}
+
 // ## The store
 
 pub type State {
@@ -79,9 +118,24 @@ pub type State {
   pub seasons: store.Table<Int, Season> = store.Table(),
   pub divisions: store.Table<Text, Division, store.InMemory, DivisionIndexes> = store.Table(),
   pub boats: store.Table<Text, Boat, store.InMemory, BoatIndexes> = store.Table(),
+  pub races: store.Table<Text, Race, store.InMemory, RaceIndexes> = store.Table(),
 }
 
 pub State is store.Tables
+
+// Seasons are never removed, so any row's can be found.
+pub fn State.season(self, number: Int) -> Season {
+  @seasons.get(number) else panic("a row's season exists")
+}
+
+pub fn State.has_raced(self, boat_id: Str) -> Bool { @races.count_by(it => it.boat, boat_id) > 0 }
+
+// Whether each of a race's boats has the handicap that was in force at its start.
+pub fn State.has_handicaps_at_start(self, race: Race) -> Bool {
+  race.entries.all(entry => {
+    @boats.get(entry.boat_id) is some(boat) and entry.handicap == boat.handicap_at(race.start)
+  })
+}
 
 pub const database = saved_state.Database<State>.new()
 

@@ -1,9 +1,34 @@
 // These tests break each rule in rules.stet on purpose. The mutations never do, so nothing else
 // would notice if a rule were weakened or removed.
 
+const start = Moment.epoch() + 48h
+
+// Tern is in Sport, and has sailed one race, with a handicap of 120.
+fn sample_state() -> State {
+  var db = State { current_season: 1 }
+  db.seasons.put(1, Season {
+    name: "2027",
+    rules: SeasonRules { cap: 12, min_races: 1, smallest_panel: 1 },
+  })
+
+  db.divisions.put("sport", Division { name: "Sport" })
+  db.boats.put("tern", tern())
+  db.races.put("opener", race_under(120))
+  db
+}
+
+fn tern() -> Boat {
+  Boat { name: "Tern", sail_number: "1", division_id: "sport", first_handicap: 120 }
+}
+
+fn race_under(handicap: Int) -> Race {
+  entry = Entry { boat_id: "tern", handicap, finish: :finished(3600) }
+  Race { season: 1, name: "Opener", start, distance: 5, entries: [entry] }
+}
+
 // Returns the rule that `user_id` would break by making this edit, or none if it's allowed.
 fn broken_rule(user_id: Str, role: Role = :member, make_edit: fn(edit State)) -> Text? {
-  before = State {}
+  before = sample_state()
   var after = copy before, tx = saved_state.fake_tx(user_id, Moment.epoch(), role.rank())
   make_edit(edit after)
   saved_state.run_rules(before, after, edit tx)
@@ -18,14 +43,16 @@ test "only a race officer can set someone else's name" {
 }
 
 test "only a race officer enters the fleet" {
-  sport = Division { name: "Sport" }
+  sport = Division { name: "Sportboats" }
   expect broken_rule("bo", :officer, db => db.divisions.put("sport", sport)) is none
   expect broken_rule("bo", db => db.divisions.put("sport", sport))
     == "only a race officer enters the fleet"
 }
 
 test "a boat's division exists" {
-  stray = Boat { name: "Tern", sail_number: "1", division_id: "gone", first_handicap: 90 }
+  stray = Boat { ..tern(), division_id: "gone" }
+  expect broken_rule("bo", :officer, db => db.divisions.remove("sport"))
+    == "a boat's division exists"
   expect broken_rule("bo", :officer, db => db.boats.put("tern", stray))
     == "a boat's division exists"
 }
@@ -37,4 +64,25 @@ test "only an admin sets up the season" {
     == "only an admin sets up the season"
   expect broken_rule("bo", :officer, db => db.current_season += 1)
     == "only an admin sets up the season"
+}
+
+test "a race keeps the handicaps that it was sailed under" {
+  expect broken_rule("bo", :officer, db => db.races.put("second", race_under(120))) is none
+  expect broken_rule("bo", :officer, db => db.races.put(each("opener", "second"), race_under(126)))
+    == "a race keeps the handicaps that it was sailed under"
+}
+
+test "a boat that has raced keeps its first handicap" {
+  rule = "a boat that has raced keeps its first handicap"
+  expect broken_rule("bo", :officer, db => db.boats.put("tern", Boat {
+    ..tern(),
+    first_handicap: 126,
+  })) == rule
+
+  expect broken_rule("bo", :officer, db => db.boats.remove("tern")) == rule
+}
+
+test "an adjustment applies only to races that start after it" {
+  boat = Boat { ..tern(), adjustments: [Adjustment { season: 1, at: start, change: 6 }] }
+  expect [start - 1h, start, start + 1ms].map(at => boat.handicap_at(at)) == [120, 120, 126]
 }

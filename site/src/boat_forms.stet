@@ -66,7 +66,9 @@ view EditBoat(id: Text) at "/boats/{id}/edit" in Shell {
   <title>"Edit {@boat.details.name}"</title>
   <header class="long-form">
     <h1>"Edit {@boat.details.name}"</h1>
-    <button class="ghost" on.click={delete()}>"Delete boat"</button>
+    if not @boat.has_raced {
+      <button class="ghost" on.click={delete()}>"Delete boat"</button>
+    }
   </header>
   <form
     class="card long-form"

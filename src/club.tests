@@ -1,0 +1,87 @@
+// A small club for the scenes, with figures that can be checked by hand.
+import calls { Edit, Seen }
+import time
+import server/scenarios { TestClient }
+import ../share/measures { Distance, TypedFinish }
+import ./account { signed_in }
+import ./boats { Details }
+import ./people { invited }
+import ./race_sheets { Line, Sheet }
+import ./seasons { Settings }
+import ./roles
+import ./divisions
+
+pub data Sailor { client: TestClient, id: Text }
+
+// Tern (120), Skua (90) and Gannet (150) are in Sport, and Puffin (180) is in Cruiser. Ann owns
+// Tern, and Rory is the race officer. The cap is 12, and an appeal needs 3 races and a panel of 2.
+pub data Club {
+  admin: TestClient,
+  rory: Sailor,
+  ann: Sailor,
+  sport: Text,
+  cruiser: Text,
+  tern: Text,
+  skua: Text,
+  gannet: Text,
+  puffin: Text,
+}
+
+pub const summer = Settings { name: "Summer", cap: 12, min_races: 3, smallest_panel: 2 }
+
+pub fn sailor(name: Str, role: roles.Role = :member) -> Sailor {
+  (client, id) = invited(name, role)
+  Sailor { client, id }
+}
+
+pub fn set_up_club() -> Club {
+  (admin, rory, ann) = (signed_in("admin"), sailor("rory", :officer), sailor("ann"))
+  admin.send(Server.seasons.start(Seen.of(0), summer))
+  (sport, cruiser) =
+    (admin.send(Server.divisions.add("Sport")), admin.send(Server.divisions.add("Cruiser")))
+  tern =
+    admin.send(Server.boats.add(Details { ..details("Tern", sport, 120), owner_ids: [ann.id] }))
+  skua = admin.send(Server.boats.add(details("Skua", sport, 90)))
+  gannet = admin.send(Server.boats.add(details("Gannet", sport, 150)))
+  puffin = admin.send(Server.boats.add(details("Puffin", cruiser, 180)))
+  Club { admin, rory, ann, sport, cruiser, tern, skua, gannet, puffin }
+}
+
+pub fn details(name: Str, division_id: Str, first_handicap: Int) -> Details {
+  Details { name, sail_number: "GBR {name}", division_id, first_handicap }
+}
+
+// A scene begins on 1 March 2027.
+pub fn february(day: Int) -> Moment {
+  time.parse("2027-02-{day.zero_pad(2)}T11:00:00Z") else panic("that's a day in February")
+}
+
+// `finishes` are Tern's, Skua's, Gannet's and Puffin's, with "" for a boat that didn't start.
+pub fn Club.sheet(self, name: Str, start: Moment, distance: Distance, finishes: [Str]) -> Sheet {
+  var lines = List<Line>()
+  for i, boat_id in [@tern, @skua, @gannet, @puffin] {
+    lines.push(Line { boat_id, finish: TypedFinish.read(finishes[i]) })
+  }
+
+  Sheet { name, start, distance, lines }
+}
+
+pub fn Club.enter(self, sheet: Sheet) -> Text { @rory.client.send(Server.race_sheets.add(sheet)) }
+
+pub fn Club.change_boat(self, id: Str, make_edit: fn(edit Details)) {
+  before = @admin.send(Server.boats.to_edit(id)).details
+  var after = copy before
+  make_edit(edit after)
+  _ = @admin.send(Server.boats.update(id, Edit.of(before, after)))
+}
+
+pub fn Club.change_race(self, id: Str, make_edit: fn(edit Sheet)) {
+  before = @admin.send(Server.race_sheets.to_edit(id)).sheet
+  var after = copy before
+  make_edit(edit after)
+  _ = @admin.send(Server.race_sheets.update(id, Edit.of(before, after)))
+}
+
+pub fn Club.delete_race(self, id: Str) {
+  @admin.send(Server.race_sheets.delete(Seen.of(@admin.send(Server.race_sheets.to_edit(id)))))
+}

@@ -1,0 +1,135 @@
+// How a race officer enters a race, corrects it or deletes it.
+import calls { Edit, Seen }
+import server/backend { Tx, User }
+import ../share/measures { Distance, TypedFinish }
+import ../share/scoring
+import ./access
+import ./state { Entry, Name, Race, State }
+
+// A boat that didn't start has no finish. There are no handicaps here, since the server knows them.
+pub data Line { key boat_id: Text, finish: TypedFinish? = none }
+pub data Sheet { name: Name, start: Moment, distance: Distance, lines: List<Line> = [] }
+pub data EditedRace { id: Text, sheet: Sheet }
+
+// The sheet also has a blank line for each boat that could be added.
+fn Sheet.new(db: State, race: Race) -> Sheet {
+  var lines = List<Line>()
+  for row in db.boats.all() {
+    finish = race.entry_of(row.key()).map(entry => TypedFinish(entry.finish))
+    if finish is not none or not row.value().is_retired {
+      lines.push(Line { boat_id: row.key(), finish })
+    }
+  }
+
+  Sheet { name: race.name, start: race.start, distance: race.distance, lines }
+}
+
+export query blank_lines(user: User, db: State) -> List<Line> {
+  access.check_officer(user.role)
+  _ = access.current_season(db)
+  db.boats.all()
+    .keys()
+    .filter(id => db.boats.get(id)?.is_retired == false)
+    .map(id => Line { boat_id: id })
+}
+
+export query to_edit(user: User, db: State, id: Text) -> EditedRace {
+  access.check_officer(user.role)
+  EditedRace { id, sheet: Sheet(db, access.race_to_change(db, id)) }
+}
+
+export mutation add(_user: User, edit db: State, edit tx: Tx, sheet: Sheet) -> Text {
+  access.check_officer(tx.role)
+  _ = access.current_season(db)
+  id = tx.new_id()
+  db.races.insert(id, race_from(db, id, sheet, tx.now))
+  id
+}
+
+export mutation update(
+  _user: User,
+  edit db: State,
+  edit tx: Tx,
+  id: Text,
+  change: Edit<Sheet>,
+) -> Sheet {
+  access.check_officer(tx.role)
+  saved = access.race_to_change(db, id)
+  race = race_from(db, id, change.over(Sheet(db, saved)), tx.now)
+  if not race.keeps_handicaps_of(saved) {
+    fail calls.invalid(
+      "A handicap was different at that time, and a finished race keeps the ones it was sailed under.",
+      field: "start",
+    )
+  }
+
+  db.races.put(id, race)
+  Sheet(db, race)
+}
+
+export mutation delete(_user: User, edit db: State, edit tx: Tx, seen: Seen<EditedRace>) {
+  access.check_officer(tx.role)
+  id = seen.value.id
+  seen.check_unchanged(EditedRace { id, sheet: Sheet(db, access.race_to_change(db, id)) })
+  db.races.remove(id)
+}
+
+fn race_from(db: State, id: Str, sheet: Sheet, now: Moment) -> Race {
+  claim if succeeds {
+    result.season == db.current_season and db.has_handicaps_at_start(result)
+  }
+
+  if sheet.start > now {
+    fail calls.invalid(
+      "That's in the future. Enter a race once it has been sailed.",
+      field: "start",
+    )
+  }
+
+  if sheet.start < Moment.epoch() { fail calls.invalid("Check the year.", field: "start") }
+
+  var entries = List<Entry>()
+  for position, line in sheet.lines {
+    typed = line.finish else continue
+    boat = access.boat(db, line.boat_id)
+    entry = Entry {
+      boat_id: line.boat_id,
+      handicap: boat.handicap_at(sheet.start),
+      finish: typed.finish,
+    }
+
+    if problem_with(db, id, sheet, entry) is some(problem) {
+      fail calls.invalid("{boat.name} {problem}", field: "lines[{position}].finish")
+    }
+
+    entries.push(entry)
+  }
+
+  if entries.is_empty() { fail calls.invalid("Enter a result for at least one boat.") }
+  Race {
+    season: db.current_season,
+    name: sheet.name,
+    start: sheet.start,
+    distance: sheet.distance,
+    entries,
+  }
+}
+
+// Returns the rest of a sentence that begins with the boat's name.
+fn problem_with(db: State, race_id: Str, sheet: Sheet, entry: Entry) -> Text? {
+  if sheet.lines.count(line => line.boat_id == entry.boat_id) > 1 { return "is listed twice." }
+
+  if entry.finish is :finished(elapsed)
+      and (elapsed == 0 or scoring.corrected_time(elapsed, entry.handicap, sheet.distance) <= 0) {
+    return "can't have sailed that far in so short a time."
+  }
+
+  // A race that was entered twice would count twice toward an appeal.
+  for row in db.races.all_with_key(it => it.boat, entry.boat_id) {
+    if row.key() != race_id and row.read(race => race.start) == sheet.start {
+      return "is already in {row.value().name}, which has the same start."
+    }
+  }
+
+  none
+}

@@ -1,0 +1,81 @@
+// The races, and their results on corrected time.
+import fields
+import server/backend { User }
+import ../share/measures { Finish, Miles }
+import ../share/scoring
+import ./access
+import ./boats
+import ./state { Race, State }
+
+pub data Summary {
+  key id: Text,
+  name: Text,
+  season: Text,
+  start: Moment,
+  distance: Miles,
+  starters: Int,
+  winners: Text,
+}
+
+pub Summary is fields.Fields
+
+// A boat that didn't finish has no place and no corrected time.
+pub data Placing {
+  key boat_id: Text,
+  boat: Text,
+  division: Text,
+  handicap: Int,
+  finish: Finish,
+  corrected: Int?,
+  place: Int?,
+}
+
+pub Placing is fields.Fields
+
+pub data Results { summary: Summary, placings: List<Placing>, may_edit: Bool }
+
+export query list(_user: User, db: State) -> List<Summary> {
+  db.races.all().map(row => summary(db, row.key(), row.value()))
+}
+
+export query results(user: User, db: State, id: Text) -> Results {
+  race = access.race(db, id)
+  Results {
+    summary: summary(db, id, race),
+    placings: placings(db, race),
+    may_edit: access.is_officer(user.role) and race.season == db.current_season,
+  }
+}
+
+fn summary(db: State, id: Str, race: Race) -> Summary {
+  best = race.entries.filter_map(entry => race.corrected_time(entry)).min()
+  winners = race.entries.filter(entry => best is not none and race.corrected_time(entry) == best)
+  Summary {
+    id,
+    name: race.name,
+    season: db.season(race.season).name,
+    start: race.start,
+    distance: race.distance,
+    starters: race.entries.size,
+    winners: winners.map(entry => boats.saved(db, entry.boat_id).name).join(", "),
+  }
+}
+
+// The winner comes first, and those who didn't finish come last.
+fn placings(db: State, race: Race) -> List<Placing> {
+  times = race.entries.filter_map(entry => race.corrected_time(entry))
+  all = race.entries.map(entry => {
+    (boat, corrected) = (boats.saved(db, entry.boat_id), race.corrected_time(entry))
+    Placing {
+      boat_id: entry.boat_id,
+      boat: boat.name,
+      division: boats.division_name(db, boat),
+      handicap: entry.handicap,
+      finish: entry.finish,
+      corrected,
+      place: corrected.map(time => scoring.place(time, times)),
+    }
+  })
+
+  all.sorted_by(placing => (placing.place else times.size + 1, placing.boat[..]))
+}
