@@ -25,7 +25,7 @@ pub TypedFinish is Shown {
 }
 
 pub TypedFinish is FromText {
-  misfit = "Enter a time such as 1:23:45, or DNF or DSQ."
+  misfit = "must be a time such as 1:23:45, or DNF or DSQ"
 
   fn read(text: Str) -> TypedFinish? { TypedFinish(try read_finish(text)) }
 }

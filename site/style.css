@@ -16,6 +16,13 @@
 .short-form { max-width: 30rem }
 .long-form { max-width: 46rem }
 .fields { display: grid; grid-template-columns: repeat(auto-fill, minmax(min(100%, 16rem), 1fr)); gap: 1rem; align-items: start }
+.fields.three { grid-template-columns: repeat(auto-fit, minmax(min(100%, 12rem), 1fr)) }
+.finishes { display: grid; grid-template-columns: repeat(auto-fill, minmax(min(100%, 17rem), 1fr)); gap: .25rem 2.5rem; align-items: start }
+.finishes legend { font: 600 1.1rem var(--font-heading) }
+.finishes label { grid-template-columns: 1fr 7rem; align-items: center }
+.finishes input { text-align: end; font-variant-numeric: tabular-nums }
+.place { display: inline-grid; place-items: center; width: 1.6rem; height: 1.6rem; margin-inline-end: .6rem; border-radius: 50%; background: var(--secondary); font-size: .8rem; font-weight: 600 }
+.place.first { background: var(--brass); color: var(--navy) }
 .picker { display: grid; gap: .375rem }
 .titled { display: grid; padding-block: .25rem; line-height: 1.35 }
 .titled a { font-weight: 600 }

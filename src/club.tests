@@ -1,5 +1,6 @@
 // A small club for the scenes, with figures that can be checked by hand.
 import calls { Edit, Seen }
+import test_tabs { BrowserTab, css }
 import time
 import server/scenarios { TestClient }
 import ../share/measures { Distance, TypedFinish }
@@ -84,4 +85,11 @@ pub fn Club.change_race(self, id: Str, make_edit: fn(edit Sheet)) {
 
 pub fn Club.delete_race(self, id: Str) {
   @admin.send(Server.race_sheets.delete(Seen.of(@admin.send(Server.race_sheets.to_edit(id)))))
+}
+
+// Each row of a table, with a bar between its cells.
+pub fn rows(tab: BrowserTab, label: Str) -> List<Text> {
+  table: Text = `table[aria-label="` + label + `"]`
+  cells = tab.texts(css("{table} tbody :is(td, th)"))
+  cells.chunks(tab.count(css("{table} thead th"))).map(row => row.join(" | "))
 }

@@ -9,6 +9,8 @@ import ./boat_screen
 import ./boats_screen
 import ./club_screen
 import ./people_screen
+import ./race_forms
+import ./races_screens
 import ./reset_screens
 import ./sign_in { SignInForm }
 

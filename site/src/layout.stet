@@ -1,5 +1,6 @@
 // What goes around the screens.
 import avatar { Avatar }
+import drafts
 import icons { Icon }
 import router
 import widgets/dialog
@@ -48,6 +49,7 @@ pub view Shell(children: view()) in Layout {
       <a class="brand" href="/"><Icon name={icons.sailboat}/>"Handicap Appeals"</a>
       <nav>
         <NavLink section="boats"><Icon name={icons.sailboat}/>"Boats"</NavLink>
+        <NavLink section="races"><Icon name={icons.flag}/>"Races"</NavLink>
         <NavLink section=""><Icon name={icons.anchor}/>"Club"</NavLink>
         if @me.is_officer {
           <NavLink section="people"><Icon name={icons.users}/>"People"</NavLink>
@@ -68,7 +70,7 @@ pub view Shell(children: view()) in Layout {
         </button>
       </div>
     </header>
-    <main class="flow">children()</main>
+    <main class="flow">children()<drafts.UnsavedDrafts/></main>
   </div>
 }
 

@@ -1,5 +1,5 @@
 // The season's rules, and the forms with which an admin changes them or starts the next season.
-import calls { Seen }
+import calls
 import editing { Draft }
 import widgets/dialog
 import ../../src/seasons { Season, Settings }
@@ -78,16 +78,15 @@ view EditSeason(season: Season, on.close) {
 }
 
 view StartSeason(ending: Season?, on.close) {
-  // This keeps the number from when the form opened, so a season that starts meanwhile isn't ended.
-  var ending_number = ending?.number else 0
+  live decision = calls.deciding_on(ending?.number else 0)
   var draft = Draft<Settings>.blank()
 
   <dialog.Dialog aria-label="Start a season" on.close={on.close()}>
     <form
       edits={edit @draft}
-      key={@ending_number}
+      key={1}
       on.submit={
-        await Server.seasons.start(Seen.of(@ending_number), form)
+        await Server.seasons.start(@decision.seen, form)
         on.close()
       }
     >

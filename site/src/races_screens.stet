@@ -1,0 +1,103 @@
+// The list of races, and one race's results.
+import icons { Icon }
+import locale
+import extra/data_table { DataTable }
+import ../../share/measures { clock_text, figure, finish_text, Miles }
+import ../../src/account
+import ../../src/races { Placing }
+import ./layout { Shell }
+
+view RacesScreen() at "/races" in Shell {
+  live me = await Server.account.me()
+  live all_races = await Server.races.list()
+  live columns = [
+    data_table.column("name", "Race"),
+    data_table.column("start", "Start"),
+    data_table.column("season", "Season", filter: true),
+    data_table.column("winners", "Winner", cell_class: "wrap"),
+    data_table.column("distance", "Miles"),
+    data_table.column("starters", "Boats"),
+  ]
+  live table = data_table.table(@all_races, race => race.id, @columns, default_sort: "-start")
+
+  <title>"Races"</title>
+  <header>
+    <hgroup>
+      <h1>"Races"</h1>
+      <p>"Each keeps the handicaps that it was sailed under."</p>
+    </hgroup>
+    if @me.is_officer {
+      <a class="button primary" href="/races/new"><Icon name={icons.plus}/>"Enter a race"</a>
+    }
+  </header>
+  <DataTable table={@table} label="Races" empty="No races have been entered yet.">
+    view cell(race, field) {
+      match field {
+        "name" => <a class="row-link" href="/races/{race.id}">{race.name}</a>
+        "start" => "{locale.date_time(race.start)}"
+        else => "{@table.cell_text(race, field)}"
+      }
+    }
+  </DataTable>
+}
+
+view RaceScreen(id: Text) at "/races/{id}" in Shell {
+  live results = await Server.races.results(id)
+  live race = @results.summary
+
+  <title>{@race.name}</title>
+  <header>
+    <hgroup>
+      <h1>{@race.name}</h1>
+      <p>"{locale.date_time(@race.start)} · {miles_text(@race.distance)} · {@race.season}"</p>
+    </hgroup>
+    if @results.may_edit { <a class="button" href="/races/{id}/edit">"Correct"</a> }
+  </header>
+  <Placings placings={@results.placings}/>
+  <p class="muted">
+    "Corrected time is elapsed time less handicap × distance. The handicaps are those in force at the start, whatever has been decided since."
+  </p>
+}
+
+view Placings(placings: List<Placing>) {
+  live best = placings.first()?.corrected else 0
+  live columns = [
+    data_table.column("boat", "Boat"),
+    data_table.column("division", "Division"),
+    data_table.column("handicap", "Sailed under"),
+    data_table.column("elapsed", "Elapsed", numeric: true, has_data: false),
+    data_table.column("corrected", "Corrected"),
+    data_table.column("behind", "Behind", numeric: true, has_data: false),
+  ]
+  live table = data_table.table(placings, placing => placing.boat_id, @columns)
+
+  <data_table.Table table={@table} label="Results">
+    view cell(placing, field) {
+      match field {
+        "boat" => <PlacedBoat placing={placing}/>
+        "handicap" => "{figure(placing.handicap)}"
+        "elapsed" => "{finish_text(placing.finish)}"
+        "corrected" => "{placing.corrected.map(clock_text) else "–"}"
+        "behind" => "{behind_text(placing.corrected, @best)}"
+        else => "{placing.division}"
+      }
+    }
+  </data_table.Table>
+  if @table.page_count > 1 { <data_table.Footer table={@table}/> }
+}
+
+view PlacedBoat(placing: Placing) {
+  <span class="place" class.first={placing.place == 1}>
+    if placing.place is some(place) { "{place}" } else { "–" }
+  </span>
+  " "
+  <a class="row-link" href="/boats/{placing.boat_id}">{placing.boat}</a>
+}
+
+fn behind_text(corrected: Int?, best: Int) -> Text {
+  if corrected is some(time) and time > best { "+{clock_text(time - best)}" } else { "–" }
+}
+
+pub fn miles_text(distance: Miles) -> Text {
+  if distance == 1 { "1 mile" } else { "{distance.text().without_trailing_zeros()} miles" }
+}

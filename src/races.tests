@@ -1,0 +1,99 @@
+import test_tabs { BrowserTab, css }
+import server/scenarios { wait }
+import ./club { february, rows, set_up_club }
+import ./main { play }
+
+with scenarios, test_tabs
+
+fn fill_sheet(tab: BrowserTab) {
+  tab.type("Race", "Opener")
+  tab.type("Start", "2027-02-06T11:00")
+  tab.type("Distance, in miles", "4.5")
+  tab.type("Tern's time", "1:00:00")
+  tab.type("Skua's time", "0:58:30")
+  tab.type("Gannet's time", "1:02:15")
+  tab.type("Puffin's time", "dnf")
+}
+
+test "a race officer enters a race, and it's scored on corrected time" {
+  play(() => {
+    tab = set_up_club().rory.client.open_tab("/races")
+    expect tab.is_visible("No races have been entered yet.")
+    tab.click("Enter a race")
+    fill_sheet(tab)
+    tab.click("Save results")
+
+    // Over 4.5 miles, the allowances are 9:00 for Tern, 6:45 for Skua and 11:15 for Gannet.
+    expect rows(tab, "Results") == [
+      "1 Gannet | Sport | 150 | 1:02:15 | 0:51:00 | –",
+      "1 Tern | Sport | 120 | 1:00:00 | 0:51:00 | –",
+      "3 Skua | Sport | 90 | 0:58:30 | 0:51:45 | +0:00:45",
+      "– Puffin | Cruiser | 180 | DNF | – | –",
+    ]
+
+    tab.click("Races")
+    expect rows(tab, "Races")
+      == ["Opener | Feb 6, 2027, 11:00 AM | Summer | Tern, Gannet | 4.50 | 4"]
+  })
+}
+
+test "a wrong time is pointed out beside its boat, and the rest of the sheet stays" {
+  play(() => {
+    tab = set_up_club().rory.client.open_tab("/races/new")
+    fill_sheet(tab)
+    tab.type("Skua's time", "58:30")
+    tab.click("Save results")
+    expect tab.is_visible("This must be a time such as 1:23:45, or DNF or DSQ.")
+    tab.type("Skua's time", "0:00:58")
+    tab.click("Save results")
+    expect tab.texts(css(".finishes .field-error"))
+      == ["Skua can't have sailed that far in so short a time."]
+
+    tab.reload()
+    expect tab.value("Gannet's time") == "1:02:15"
+  })
+}
+
+test "a race is entered once, whatever the network does" {
+  play(() => {
+    club = set_up_club()
+    tab = club.rory.client.open_tab("/races/new")
+    fill_sheet(tab)
+    tab.set_network(each(:lost_request(1), :lost_reply(1), :repeat(5s)))
+    tab.click("Save results")
+    wait(45s)
+    expect club.admin.send(Server.races.list()).size == 1 and tab.is_visible("Correct")
+  })
+}
+
+test "two race officers correct different times, and both corrections stand" {
+  play(() => {
+    club = set_up_club()
+    id = club.enter(club.sheet("Opener", february(6), 5, ["1:01:00", "0:57:30", "1:03:30", ""]))
+    (rory, admin) =
+      (club.rory.client.open_tab("/races/{id}/edit"), club.admin.open_tab("/races/{id}/edit"))
+    rory.type("Tern's time", "DSQ")
+    admin.type("Puffin's time", "1:04:00")
+    admin.click("Save results")
+    rory.click("Save results")
+    expect rory.address() == "/races/{id}/edit"  // He's shown the other change first.
+    rory.click("Save results")
+    expect rory.texts(css("tbody a")) == ["Puffin", "Skua", "Gannet", "Tern"]
+  })
+}
+
+test "a race officer deletes a race, which a member can only read" {
+  play(() => {
+    club = set_up_club()
+    id = club.enter(club.sheet("Opener", february(6), 5, ["1:01:00", "", "", ""]))
+    ann = club.ann.client.open_tab("/races/{id}")
+    expect ann.is_visible("Tern") and not ann.is_visible("Correct")
+    ann.visit("/races/{id}/edit")
+    expect ann.is_visible("Only a race officer can do that.")
+
+    rory = club.rory.client.open_tab("/races/{id}/edit")
+    rory.click("Delete race")
+    rory.click("Delete")
+    expect rory.is_visible("No races have been entered yet.")
+  })
+}
