@@ -1,5 +1,6 @@
 // Time-on-distance scoring, and the handicap that a race implies. The arithmetic is all in whole
 // numbers, so that anyone can check a figure from a results sheet.
+import fields
 import ./measures { Distance, Elapsed }
 
 // Elapsed time less handicap × distance, to the nearest second.
@@ -15,6 +16,8 @@ pub fn place(corrected: Int, fleet: [Int]) -> Int { 1 + fleet.count(other => oth
 
 // The median of whole numbers may end in a half, so it's kept doubled.
 pub data Median { doubled: Int }
+
+pub Median is fields.Fields
 
 pub fn median(values: [Int]) -> Median? {
   claim (result is none) == values.is_empty()

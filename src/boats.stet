@@ -5,6 +5,7 @@ import server/backend { Tx, User }
 import ../share/measures { Handicap }
 import ./access
 import ./account
+import ./evidence
 import ./state { Design, Name, SailNumber, State }
 
 // What a race officer enters.
@@ -33,6 +34,11 @@ pub data Boat {
 }
 
 pub Boat is fields.Fields
+
+// A boat, with how many races count for it this season and the adjustment that they suggest.
+pub data Standing { boat: Boat, races: Int, suggestion: Int? }
+
+pub Standing is fields.Fields
 
 pub data EditedBoat { id: Text, details: Details, has_raced: Bool }
 
@@ -88,6 +94,19 @@ pub fn shown(db: State, id: Str, boat: state.Boat) -> Boat {
 
 export query list(_user: User, db: State) -> List<Boat> {
   db.boats.all().map(row => shown(db, row.key(), row.value()))
+}
+
+export query standings(_user: User, db: State) -> List<Standing> {
+  db.boats.all().map(row => standing(db, row.key(), row.value()))
+}
+
+pub fn standing(db: State, id: Str, boat: state.Boat) -> Standing {
+  found = evidence.current(db, id, boat)
+  Standing {
+    boat: shown(db, id, boat),
+    races: found?.findings.size else 0,
+    suggestion: found?.suggestion,
+  }
 }
 
 export query one(_user: User, db: State, id: Text) -> Boat { shown(db, id, access.boat(db, id)) }

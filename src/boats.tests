@@ -2,7 +2,7 @@ import test_tabs { css, role }
 import server/scenarios
 import ./main { play }
 import ./people { invited }
-import ./club { details }
+import ./club { details, rows }
 import ./divisions
 
 with scenarios
@@ -27,8 +27,7 @@ test "a race officer adds a boat with its owner, and then edits and deletes it" 
     tab.type("Design", "J/105")
     tab.click("Save")
     tab.click("Boats")
-    expect tab.texts(css("tbody small")) == ["GBR 12 · J/105"]
-    expect tab.texts(css("tbody td"))[1..4] == ["Sport", "ann", "−6"]
+    expect rows(tab, "Boats") == ["Tern GBR 12 · J/105 | Sport | ann | 0 | −6 | –"]
 
     tab.click("Tern")
     tab.click("Edit")

@@ -69,6 +69,18 @@ pub fn Club.sheet(self, name: Str, start: Moment, distance: Distance, finishes: 
 
 pub fn Club.enter(self, sheet: Sheet) -> Text { @rory.client.send(Server.race_sheets.add(sheet)) }
 
+// Enters three races out of order, and returns the id of the last. Their corrected times are:
+//
+//                  miles  Tern  Skua  Gannet  Puffin   Tern's implied handicap
+//     Opener           5  3060  3000    3031           120 + (3060 − 3015.5) / 5 = 129
+//     Harbour Cup     10  6000  5900    6050    6300   120 + (6000 − 6050) / 10 = 115
+//     Long Race        4  2520  2400     DNF           120 + (2520 − 2400) / 4 = 150
+pub fn Club.sail_three_races(self) -> Text {
+  _ = @enter(@sheet("Harbour Cup", february(13), 10, ["2:00:00", "1:53:20", "2:05:50", "2:15:00"]))
+  _ = @enter(@sheet("Opener", february(6), 5, ["1:01:00", "0:57:30", "1:03:01", ""]))
+  @enter(@sheet("Long Race", february(20), 4, ["0:50:00", "0:46:00", "DNF", ""]))
+}
+
 pub fn Club.change_boat(self, id: Str, make_edit: fn(edit Details)) {
   before = @admin.send(Server.boats.to_edit(id)).details
   var after = copy before

@@ -5,6 +5,7 @@ import ./account
 import ./boats
 import ./account_mail
 import ./divisions
+import ./evidence
 import ./people
 import ./race_sheets
 import ./races
@@ -24,6 +25,7 @@ pub fn add(edit router: backend.Router) {
   account.add_routes(edit router)
   boats.add_routes(edit router)
   divisions.add_routes(edit router)
+  evidence.add_routes(edit router)
   people.add_routes(edit router)
   race_sheets.add_routes(edit router)
   races.add_routes(edit router)

@@ -1,13 +1,15 @@
 // What the server saves. Rows are held in memory, and each change is synced to a log on disk before
 // the reply is sent. rules.stet has the rules that every change has to follow.
+part findings
 part rules
 
+import fields
 import unicode
 import server/members
 import server/saved_state
 import server/store
 import ../share/measures { Distance, Finish, Handicap }
-import ../share/scoring
+import ../share/scoring { Median }
 import ./roles { Role }
 
 // A form shows the message that follows each `where`.
@@ -79,6 +81,11 @@ pub fn Boat.handicap(self) -> Int { @first_handicap + @adjustments.sum(it => it.
 
 pub fn Boat.handicap_at(self, start: Moment) -> Int {
   @first_handicap + @adjustments.sum(it => if it.at < start { it.change } else { 0 })
+}
+
+// The sum of a season's adjustments, which is what its cap limits.
+pub fn Boat.moved_in(self, season: Int) -> Int {
+  @adjustments.sum(it => if it.season == season { it.change } else { 0 })
 }
 
 // ## Races

@@ -3,11 +3,14 @@ import ../../share/measures { figure }
 import ../../src/account
 import ../../src/boats { Boat }
 import ./boats_screen { boat_line }
+import ./evidence_views { ImpliedHandicaps, KeyFigures }
 import ./layout { Shell }
+import ../../src/evidence
 
 view BoatScreen(id: Text) at "/boats/{id}" in Shell {
   live me = await Server.account.me()
   live boat = await Server.boats.one(id)
+  live found = await Server.evidence.for_boat(id)
 
   <title>{@boat.name}</title>
   <header>
@@ -19,9 +22,14 @@ view BoatScreen(id: Text) at "/boats/{id}" in Shell {
     </hgroup>
     if @me.is_officer { <a class="button" href="/boats/{id}/edit">"Edit"</a> }
   </header>
-  <dl class="stats">
-    <div><dt>"Handicap"</dt><dd>{figure(@boat.handicap)}</dd></div>
-  </dl>
+  if @found is some(evidence) {
+    <KeyFigures evidence={evidence}/>
+    <ImpliedHandicaps evidence={evidence}/>
+  } else {
+    <dl class="stats">
+      <div><dt>"Handicap"</dt><dd>{figure(@boat.handicap)}</dd><dd>"seconds per mile"</dd></div>
+    </dl>
+  }
   <Aboard boat={@boat}/>
 }
 

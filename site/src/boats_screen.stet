@@ -1,21 +1,24 @@
 // The fleet, as a table.
 import icons { Icon }
 import extra/data_table { DataTable }
-import ../../share/measures { figure }
+import ../../share/measures { figure, signed }
 import ../../src/account
 import ../../src/boats { Boat }
 import ./layout { Shell }
 
 view BoatsScreen() at "/boats" in Shell {
   live me = await Server.account.me()
-  live fleet = await Server.boats.list()
+  live fleet = await Server.boats.standings()
   live columns = [
-    data_table.column("name", "Boat", also_shows: ["sail_number", "design"]),
-    data_table.column("division", "Division", filter: true),
-    data_table.column("owners", "Owners", cell_class: "wrap"),
-    data_table.column("handicap", "Handicap"),
+    data_table.column("boat.name", "Boat", also_shows: ["boat.sail_number", "boat.design"]),
+    data_table.column("boat.division", "Division", filter: true),
+    data_table.column("boat.owners", "Owners", cell_class: "wrap"),
+    data_table.column("races", "Races"),
+    data_table.column("boat.handicap", "Handicap"),
+    data_table.column("suggestion", "Suggested"),
   ]
-  live table = data_table.table(@fleet, boat => boat.id, @columns, default_sort: "division,name")
+  live table =
+    data_table.table(@fleet, it => it.boat.id, @columns, default_sort: "boat.division,boat.name")
 
   <title>"Boats"</title>
   <header>
@@ -28,11 +31,12 @@ view BoatsScreen() at "/boats" in Shell {
     }
   </header>
   <DataTable table={@table} label="Boats" empty="No boats have been entered yet.">
-    view cell(boat, field) {
+    view cell(standing, field) {
       match field {
-        "name" => <BoatName boat={boat}/>
-        "handicap" => "{figure(boat.handicap)}"
-        else => "{@table.cell_text(boat, field)}"
+        "boat.name" => <BoatName boat={standing.boat}/>
+        "boat.handicap" => <strong>{figure(standing.boat.handicap)}</strong>
+        "suggestion" => "{standing.suggestion.map(signed) else "–"}"
+        else => "{@table.cell_text(standing, field)}"
       }
     }
   </DataTable>
@@ -44,6 +48,7 @@ view BoatName(boat: Boat) {
       <a class="row-link" href="/boats/{boat.id}">{boat.name}</a>
       if boat.is_retired { <span class="badge">"Retired"</span> }
     </span>
+    " "
     <small>{boat_line(boat)}</small>
   </div>
 }
