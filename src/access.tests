@@ -36,12 +36,13 @@ const only_for_members = """
 const only_for_officers = """
   /_calls/* except /_calls/account/* /_calls/reset/* /_calls/session /_calls/sign_out
   /_calls/boats/list /_calls/boats/one /_calls/divisions/list /_calls/seasons/current
-  /_calls/races/* /_calls/boats/standings /_calls/evidence/*
+  /_calls/races/* /_calls/boats/standings /_calls/evidence/* /_calls/committee/list
   """
 
 const only_for_admins = """
-  /_calls/people/* /_calls/seasons/* except /_calls/people/list /_calls/people/invite
-  /_calls/people/withdraw /_calls/people/set_disabled /_calls/seasons/current
+  /_calls/committee/* /_calls/people/* /_calls/seasons/* except /_calls/committee/list
+  /_calls/people/list /_calls/people/invite /_calls/people/withdraw /_calls/people/set_disabled
+  /_calls/seasons/current
   """
 
 // This is called for each of two users, on one server. If the test can't make an export work, it

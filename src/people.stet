@@ -5,6 +5,7 @@
 // Nothing here sets a password or an address, since whoever can do that can sign in as anyone, and
 // read what's private to them. People choose their own passwords, by a link that's mailed to them.
 import calls
+import fields
 import server/backend { After, Staff, Tx }
 import server/members
 import server/password_reset
@@ -33,21 +34,32 @@ pub data Person {
   name: Text,
   email: Text,
   role: Role,
+  is_seated: Bool,
   is_invited: Bool,
   is_disabled: Bool,
   may_change: Bool,
 }
 
+pub Person is fields.Fields
+
 export query list(staff: Staff) -> List<Person> {
-  database.members().list().items.map(member => Person {
-    id: member.id,
-    name: account.name_of(database.state(), member.id),
-    email: member.name,
-    role: roles.with_rank(member.role),
-    is_invited: member.invited,
-    is_disabled: member.disabled,
-    may_change: member.role < staff.role
-      or (member.role == staff.role and staff.role >= Role.admin.rank() and member.id != staff.id),
+  db = database.state()
+  database.members().list().items.map(member => {
+    is_seated = db.committee.has(member.id)
+    Person {
+      id: member.id,
+      name: account.name_of(db, member.id),
+      email: member.name,
+      role: roles.with_rank(member.role),
+      is_seated,
+      is_invited: member.invited,
+      is_disabled: member.disabled,
+      may_change: if access.is_admin(staff.role) {
+        member.id != staff.id
+      } else {
+        member.role < staff.role and not is_seated
+      },
+    }
   })
 }
 
@@ -85,14 +97,22 @@ export mutation set_role(staff: Staff, edit _db: State, edit tx: Tx, id: Text, r
   members.set_role(edit tx, id, role.rank(), members.as_staff(staff), database)
 }
 
-// For someone who has left. They're signed out and can't sign in, and their rows stay.
+// For someone who has left. They're signed out, can't sign in, and leave the committee.
 export mutation set_disabled(
   staff: Staff,
-  edit _db: State,
+  edit db: State,
   edit tx: Tx,
   id: Text,
   is_disabled: Bool,
 ) {
+  if is_disabled and db.committee.has(id) {
+    if not access.is_admin(tx.role) {
+      fail calls.forbidden("Only an admin can disable a committee member.")
+    }
+
+    db.committee.remove(id)
+  }
+
   if is_disabled {
     members.disable(edit tx, id, members.as_staff(staff), database)
   } else {

@@ -3,6 +3,7 @@ import server/backend
 import server/http
 import ./account
 import ./boats
+import ./committee
 import ./account_mail
 import ./divisions
 import ./evidence
@@ -24,6 +25,7 @@ pub fn config() -> http.Config {
 pub fn add(edit router: backend.Router) {
   account.add_routes(edit router)
   boats.add_routes(edit router)
+  committee.add_routes(edit router)
   divisions.add_routes(edit router)
   evidence.add_routes(edit router)
   people.add_routes(edit router)

@@ -9,17 +9,18 @@ pub State is saved_state.Stored {
 
   fn rules(before: State, after: State, edit tx: saved_state.Tx) {
     // A new table won't compile until it's listed here, as a reminder to give it rules.
-    State { names, current_season, seasons, divisions, boats, races } = after
+    State { names, current_season, seasons, divisions, boats, races, committee } = after
     is_officer = tx.role >= Role.officer.rank()
 
     only_own_name = names.all_changes(before.names, (member_id, _, _) => member_id == tx.user_id)
     tx.guard_rule("only a race officer can set someone else's name", only_own_name or is_officer)
 
-    is_season_unchanged = current_season == before.current_season
+    is_club_unchanged = current_season == before.current_season
       and seasons.all_changes(before.seasons, (_, _, _) => false)
+      and committee.all_changes(before.committee, (_, _, _) => false)
     kept_admin = tx.keeps_rule(
-      "only an admin sets up the season",
-      tx.role >= Role.admin.rank() or is_season_unchanged,
+      "only an admin sets up the season and the committee",
+      tx.role >= Role.admin.rank() or is_club_unchanged,
     )
     proved require kept_admin
 

@@ -116,6 +116,10 @@ pub fn Race.keeps_handicaps_of(self, earlier: Race) -> Bool {
   })
 }
 
+// ## The committee
+
+pub data Seat { since: Moment }
+
 // ## The store
 
 pub type State {
@@ -126,6 +130,7 @@ pub type State {
   pub divisions: store.Table<Text, Division, store.InMemory, DivisionIndexes> = store.Table(),
   pub boats: store.Table<Text, Boat, store.InMemory, BoatIndexes> = store.Table(),
   pub races: store.Table<Text, Race, store.InMemory, RaceIndexes> = store.Table(),
+  pub committee: store.Table<Text, Seat> = store.Table(),  // by user id
 }
 
 pub State is store.Tables

@@ -57,13 +57,15 @@ test "a boat's division exists" {
     == "a boat's division exists"
 }
 
-test "only an admin sets up the season" {
+test "only an admin sets up the season and the committee" {
   season = Season { name: "2027", rules: SeasonRules { cap: 99, min_races: 1, smallest_panel: 1 } }
   expect broken_rule("bo", :admin, db => db.seasons.put(2, season)) is none
   expect broken_rule("bo", :officer, db => db.seasons.put(2, season))
-    == "only an admin sets up the season"
+    == "only an admin sets up the season and the committee"
+  expect broken_rule("bo", :officer, db => db.committee.put("bo", Seat { since: start }))
+    == "only an admin sets up the season and the committee"
   expect broken_rule("bo", :officer, db => db.current_season += 1)
-    == "only an admin sets up the season"
+    == "only an admin sets up the season and the committee"
 }
 
 test "a race keeps the handicaps that it was sailed under" {

@@ -1,0 +1,35 @@
+// The handicap committee, from which each appeal's panel is drawn.
+import calls
+import server/backend { Tx, User }
+import ./access
+import ./account
+import ./boats
+import ./state { Seat, State }
+
+// `divisions` are those that they sail in, and so can't vote on.
+pub data CommitteeMember { key id: Text, name: Text, divisions: List<Text> }
+
+export query list(_user: User, db: State) -> List<CommitteeMember> {
+  fleet = db.boats.all().values()
+  db.committee.all().keys().map(id => {
+    divisions = fleet.filter(boat => boat.has_aboard(id)).map(boat => boats.division_name(db, boat))
+    CommitteeMember {
+      id,
+      name: account.name_of(db, id),
+      divisions: Set.of(divisions.sorted()).keys(),
+    }
+  })
+}
+
+export mutation set_seat(_user: User, edit db: State, edit tx: Tx, id: Text, is_seated: Bool) {
+  access.check_admin(tx.role)
+  if not is_seated { return db.committee.remove(id) }
+
+  // Someone who can't sign in would count toward each panel, and never vote.
+  member = tx.members.get(id) else fail calls.not_found("That person is no longer a member.")
+  if member.invited or member.disabled {
+    fail calls.invalid("Only someone who can sign in can join the committee.")
+  }
+
+  if not db.committee.has(id) { db.committee.insert(id, Seat { since: tx.now }) }
+}

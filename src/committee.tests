@@ -1,0 +1,52 @@
+import test_tabs { css }
+import server/scenarios
+import ./club { sailor, set_up_club }
+import ./main { play }
+import ./people
+
+with scenarios
+
+test "an admin chooses the committee, and everyone sees where each of them sails" with test_tabs {
+  play(() => {
+    (club, _) = (set_up_club(), sailor("cy"))
+    club.change_boat(club.skua, boat => boat.crew_ids = [club.ann.id])
+    club.change_boat(club.puffin, boat => boat.crew_ids = [club.ann.id])
+    office = club.admin.open_tab("/people")
+    for name in ["ann", "rory", "cy", "rory"] {
+      office.click("{name}@example.com is on the committee")
+    }
+
+    tab = club.ann.client.open_tab("/")
+    expect tab.texts(css(".committee li strong")) == ["ann", "cy"]
+    expect tab.texts(css(".committee li small"))
+      == ["Stands aside for Cruiser and Sport", "Votes on every division"]
+  })
+}
+
+test "a race officer can't change the committee, even by disabling someone" {
+  play(() => {
+    club = set_up_club()
+    club.admin.send(Server.committee.set_seat(club.ann.id, true))
+    expect club.rory.client.send(Server.committee.set_seat(club.ann.id, false)) fails e
+      and e.message == "Only an admin can do that."
+    expect club.rory.client.send(Server.people.set_disabled(club.ann.id, true)) fails e
+      and e.message == "Only an admin can disable a committee member."
+    expect club.admin.send(Server.committee.list()).size == 1
+  })
+}
+
+test "only people who can sign in are on the committee" {
+  play(() => {
+    club = set_up_club()
+    club.admin.send(Server.committee.set_seat(club.ann.id, true))
+    club.admin.send(Server.people.set_disabled(club.ann.id, true))
+    expect club.admin.send(Server.committee.list()).is_empty()
+
+    club.admin.send(Server.people.invite("Cy", "cy@example.com", :member))
+    cy_id = copy club.admin.send(Server.people.list()).filter(person => person.is_invited)[0].id
+    for id in [club.ann.id, cy_id] {
+      expect club.admin.send(Server.committee.set_seat(id, true)) fails e
+        and e.message == "Only someone who can sign in can join the committee."
+    }
+  })
+}
