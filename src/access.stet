@@ -2,7 +2,7 @@
 // member may read the club's boats, races and appeals, so finding those takes no user.
 import calls
 import ./roles { Role }
-import ./state { Boat, Division, Race, Season, State }
+import ./state { Appeal, Boat, Division, Race, Season, State }
 
 // ## Roles
 
@@ -41,5 +41,46 @@ pub fn race_to_change(db: State, id: Str) -> Race {
     fail calls.forbidden("That race's season is over, so its results are final.")
   }
 
+  saved
+}
+
+pub fn appeal(db: State, id: Str) -> Appeal {
+  db.appeals.get(id) else fail calls.not_found("There's no such appeal.")
+}
+
+// ## Appeals
+// Each refusal is none if the user may go ahead. The screens ask these too, so they offer only what
+// the server would allow.
+
+pub fn appeal_refusal(db: State, user_id: Str, boat_id: Str, appealed: Boat) -> Text? {
+  if not db.is_owner(user_id) { return "Only a boat owner can appeal a handicap." }
+  season = db.seasons.get(db.current_season) else return "No season has been started yet."
+  if db.appeals.count_by(it => it.pending, (db.current_season, boat_id)) > 0 {
+    return "{appealed.name} already has an open appeal."
+  }
+
+  (needed, sailed) = (season.rules.min_races, db.findings(boat_id).size)
+  if sailed >= needed { return none }
+  "An appeal needs {needed.with_noun("race", "races")} this season, and {appealed.name} has {sailed}."
+}
+
+pub type AppealAction = reply | withdraw
+
+pub fn refusal(db: State, user_id: Str, saved: Appeal, action: AppealAction) -> Str? {
+  if saved.outcome is :withdrawn { return "That appeal has been withdrawn." }
+  if not db.is_open(saved) { return "That appeal lapsed when its season ended." }
+
+  match action {
+    :reply if not db.boat(saved.boat_id).owner_ids.has(user_id) =>
+      "Only the boat's owners can reply."
+    :withdraw if saved.appellant_id != user_id => "Only whoever lodged an appeal can withdraw it."
+    else => none
+  }
+}
+
+// Returns the appeal if the user may do `action` to it.
+pub fn appeal_for(db: State, user_id: Str, id: Str, action: AppealAction) -> Appeal {
+  saved = appeal(db, id)
+  if refusal(db, user_id, saved, action) is some(reason) { fail calls.forbidden(reason) }
   saved
 }

@@ -69,11 +69,6 @@ fn Details.to_save(self, adjustments: List<state.Adjustment>) -> state.Boat {
   }
 }
 
-// For a boat that another row names, and which therefore can't have been deleted.
-pub fn saved(db: State, id: Str) -> state.Boat {
-  db.boats.get(id) else panic("a boat that has raced is never deleted")
-}
-
 pub fn division_name(db: State, boat: state.Boat) -> Text {
   db.divisions.get(boat.division_id)?.name else panic("a boat's division exists")
 }

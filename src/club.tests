@@ -11,6 +11,7 @@ import ./race_sheets { Line, Sheet }
 import ./seasons { Settings }
 import ./roles
 import ./divisions
+import ./appealing
 
 pub data Sailor { client: TestClient, id: Text }
 
@@ -33,6 +34,10 @@ pub const summer = Settings { name: "Summer", cap: 12, min_races: 3, smallest_pa
 pub fn sailor(name: Str, role: roles.Role = :member) -> Sailor {
   (client, id) = invited(name, role)
   Sailor { client, id }
+}
+
+pub fn Sailor.lodge(self, boat_id: Str) -> Text {
+  @client.send(Server.appealing.lodge(boat_id, "The results speak for themselves."))
 }
 
 pub fn set_up_club() -> Club {

@@ -57,7 +57,7 @@ fn summary(db: State, id: Str, race: Race) -> Summary {
     start: race.start,
     distance: race.distance,
     starters: race.entries.size,
-    winners: winners.map(entry => boats.saved(db, entry.boat_id).name).join(", "),
+    winners: winners.map(entry => db.boat(entry.boat_id).name).join(", "),
   }
 }
 
@@ -65,7 +65,7 @@ fn summary(db: State, id: Str, race: Race) -> Summary {
 fn placings(db: State, race: Race) -> List<Placing> {
   times = race.entries.filter_map(entry => race.corrected_time(entry))
   all = race.entries.map(entry => {
-    (boat, corrected) = (boats.saved(db, entry.boat_id), race.corrected_time(entry))
+    (boat, corrected) = (db.boat(entry.boat_id), race.corrected_time(entry))
     Placing {
       boat_id: entry.boat_id,
       boat: boat.name,

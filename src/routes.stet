@@ -2,6 +2,7 @@
 import server/backend
 import server/http
 import ./account
+import ./appealing
 import ./boats
 import ./committee
 import ./account_mail
@@ -24,6 +25,7 @@ pub fn config() -> http.Config {
 // A file's add_routes serves its queries and mutations.
 pub fn add(edit router: backend.Router) {
   account.add_routes(edit router)
+  appealing.add_routes(edit router)
   boats.add_routes(edit router)
   committee.add_routes(edit router)
   divisions.add_routes(edit router)

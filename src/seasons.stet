@@ -52,7 +52,12 @@ export mutation update(
 ) -> Settings {
   access.check_admin(tx.role)
   if number != db.current_season { fail calls.invalid("That season is over.") }
-  settings = change.over(Settings(access.current_season(db)))
+  saved = access.current_season(db)
+  settings = change.over(Settings(saved))
+  if settings.to_save().rules != saved.rules and db.has_had_appeal(number) {
+    fail calls.invalid("This season has had an appeal, so only its name can change.")
+  }
+
   db.seasons.put(number, settings.to_save())
   settings
 }

@@ -1,6 +1,7 @@
 // What the server saves. Rows are held in memory, and each change is synced to a log on disk before
 // the reply is sent. rules.stet has the rules that every change has to follow.
 part findings
+part panels
 part rules
 
 import fields
@@ -93,11 +94,10 @@ pub fn Boat.moved_in(self, season: Int) -> Int {
 // `handicap` is the one that the boat sailed under.
 pub data Entry { boat_id: Text, handicap: Int, finish: Finish }
 pub data Race { season: Int, name: Name, start: Moment, distance: Distance, entries: List<Entry> }
-pub data RaceIndexes { season: store.Index<Int>, boat: store.Index<Text> }
+pub data RaceIndexes { boat: store.Index<Text> }
 
 pub RaceIndexes is store.Indexes<Text, Race> {
   fn add_keys(edit self, _id: Text, race: Race) {
-    @season.add(race.season)
     for entry in race.entries { @boat.add(entry.boat_id) }
   }
 }
@@ -116,9 +116,44 @@ pub fn Race.keeps_handicaps_of(self, earlier: Race) -> Bool {
   })
 }
 
-// ## The committee
+// ## Appeals
 
+// A seat on the handicap committee.
 pub data Seat { since: Moment }
+
+pub type Grounds = Text
+  where not it.is_blank() and it.char_count() <= 2_000, "Say why, in up to 2,000 characters."
+
+pub type Reply = Text where it.char_count() <= 2_000, "Keep it to 2,000 characters."
+
+// An appeal that's still pending when its season ends has lapsed.
+pub type Outcome = pending | withdrawn
+
+// With `rivals_when_lodged`, leaving the division doesn't earn someone a vote.
+pub data Appeal {
+  boat_id: Text,
+  season: Int,
+  appellant_id: Text,
+  lodged_at: Moment,
+  grounds: Grounds,
+  rivals_when_lodged: List<Text>,
+  reply: Reply = "",
+  outcome: Outcome = :pending,
+}
+
+pub data AppealIndexes {
+  boat: store.Index<Text>,
+  season: store.Index<Int>,
+  pending: store.Index<(Int, Text)>,  // by season and boat
+}
+
+pub AppealIndexes is store.Indexes<Text, Appeal> {
+  fn add_keys(edit self, _id: Text, appeal: Appeal) {
+    @boat.add(appeal.boat_id)
+    @season.add(appeal.season)
+    if appeal.outcome is :pending { @pending.add_unique((appeal.season, appeal.boat_id)) }
+  }
+}
 
 // ## The store
 
@@ -131,6 +166,7 @@ pub type State {
   pub boats: store.Table<Text, Boat, store.InMemory, BoatIndexes> = store.Table(),
   pub races: store.Table<Text, Race, store.InMemory, RaceIndexes> = store.Table(),
   pub committee: store.Table<Text, Seat> = store.Table(),  // by user id
+  pub appeals: store.Table<Text, Appeal, store.InMemory, AppealIndexes> = store.Table(),
 }
 
 pub State is store.Tables
@@ -140,7 +176,27 @@ pub fn State.season(self, number: Int) -> Season {
   @seasons.get(number) else panic("a row's season exists")
 }
 
-pub fn State.has_raced(self, boat_id: Str) -> Bool { @races.count_by(it => it.boat, boat_id) > 0 }
+// For a boat that a race or an appeal names.
+pub fn State.boat(self, id: Str) -> Boat {
+  @boats.get(id) else panic("a boat that has raced is never deleted")
+}
+
+// A boat that has been appealed has raced, even if those races have since been deleted.
+pub fn State.has_raced(self, boat_id: Str) -> Bool {
+  @races.count_by(it => it.boat, boat_id) > 0 or @appeals.count_by(it => it.boat, boat_id) > 0
+}
+
+pub fn State.is_owner(self, person_id: Str) -> Bool {
+  @boats.all().values().any(boat => boat.owner_ids.has(person_id))
+}
+
+pub fn State.has_had_appeal(self, season: Int) -> Bool {
+  @appeals.count_by(it => it.season, season) > 0
+}
+
+pub fn State.is_open(self, appeal: Appeal) -> Bool {
+  appeal.outcome is :pending and appeal.season == @current_season
+}
 
 // Whether each of a race's boats has the handicap that was in force at its start.
 pub fn State.has_handicaps_at_start(self, race: Race) -> Bool {

@@ -3,7 +3,8 @@
 
 const start = Moment.epoch() + 48h
 
-// Tern is in Sport, and has sailed one race, with a handicap of 120.
+// Ann's Tern and Bo's Skua are in Sport. Tern has sailed one race, with a handicap of 120, and Bo
+// has appealed that.
 fn sample_state() -> State {
   var db = State { current_season: 1 }
   db.seasons.put(1, Season {
@@ -13,12 +14,31 @@ fn sample_state() -> State {
 
   db.divisions.put("sport", Division { name: "Sport" })
   db.boats.put("tern", tern())
+  db.boats.put("skua", Boat { ..tern(), name: "Skua", sail_number: "2", owner_ids: ["bo"] })
   db.races.put("opener", race_under(120))
+  db.appeals.put("appeal", appeal_by("bo", "tern"))
   db
 }
 
 fn tern() -> Boat {
-  Boat { name: "Tern", sail_number: "1", division_id: "sport", first_handicap: 120 }
+  Boat {
+    name: "Tern",
+    sail_number: "1",
+    division_id: "sport",
+    first_handicap: 120,
+    owner_ids: ["ann"],
+  }
+}
+
+fn appeal_by(appellant_id: Str, boat_id: Str) -> Appeal {
+  Appeal {
+    boat_id,
+    season: 1,
+    appellant_id,
+    lodged_at: start,
+    grounds: "Fast.",
+    rivals_when_lodged: ["bo", "ann"],
+  }
 }
 
 fn race_under(handicap: Int) -> Race {
@@ -87,4 +107,42 @@ test "a boat that has raced keeps its first handicap" {
 test "an adjustment applies only to races that start after it" {
   boat = Boat { ..tern(), adjustments: [Adjustment { season: 1, at: start, change: 6 }] }
   expect [start - 1h, start, start + 1ms].map(at => boat.handicap_at(at)) == [120, 120, 126]
+}
+
+test "a season's rules are fixed by its first appeal" {
+  expect broken_rule("di", :admin, db => _ = db.seasons.update(1, season => season.name = "Summer"))
+    is none
+  expect broken_rule("di", :admin, db => _ = db.seasons.update(1, season => season.rules.cap = 30))
+    == "a season's rules are fixed by its first appeal"
+}
+
+test "an appeal is lodged by an owner, in their own name" {
+  anns = appeal_by("ann", "skua")
+  expect broken_rule("ann", db => db.appeals.put("new", anns)) is none
+  forgeries = [
+    ("bo", anns),
+    ("cy", appeal_by("cy", "skua")),
+    ("ann", Appeal { ..anns, rivals_when_lodged: [] }),
+    ("ann", Appeal { ..anns, reply: "We agree." }),
+    ("ann", Appeal { ..anns, season: 2 }),
+  ]
+
+  for (user_id, appeal) in forgeries {
+    expect broken_rule(user_id, db => db.appeals.put("new", appeal))
+      == "an appeal is lodged by an owner, in their own name"
+  }
+}
+
+fn amending(user_id: Str, make_edit: fn(edit Appeal)) -> Text? {
+  broken_rule(user_id, db => _ = db.appeals.update("appeal", make_edit))
+}
+
+test "an appeal is only changed while it's open, by those it concerns" {
+  rule = "an appeal is only changed while it's open, by those it concerns"
+  expect amending("ann", appeal => appeal.reply = "No.") is none
+  expect amending("bo", appeal => appeal.reply = "Yes.") == rule
+  expect amending("bo", appeal => appeal.outcome = :withdrawn) is none
+  expect amending("ann", appeal => appeal.outcome = :withdrawn) == rule
+  expect amending("bo", appeal => appeal.rivals_when_lodged = []) == rule
+  expect broken_rule("bo", :admin, db => db.appeals.remove("appeal")) == rule
 }

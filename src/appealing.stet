@@ -1,0 +1,58 @@
+// How an owner lodges an appeal, replies to one or withdraws their own.
+import calls { Edit }
+import server/backend { Tx, User }
+import ./access
+import ./state { Appeal, State }
+
+pub type Grounds = state.Grounds
+pub type Reply = state.Reply
+
+// Why the user can't appeal this boat's handicap now, or none if they can.
+export query obstacle(user: User, db: State, boat_id: Text) -> Text? {
+  access.appeal_refusal(db, user.id, boat_id, access.boat(db, boat_id))
+}
+
+export mutation lodge(
+  _user: User,
+  edit db: State,
+  edit tx: Tx,
+  boat_id: Text,
+  grounds: Grounds,
+) -> Text {
+  boat = access.boat(db, boat_id)
+  if access.appeal_refusal(db, tx.user_id, boat_id, boat) is some(reason) {
+    fail calls.forbidden(reason)
+  }
+
+  id = tx.new_id()
+  appeal = Appeal {
+    boat_id,
+    season: db.current_season,
+    appellant_id: tx.user_id,
+    lodged_at: tx.now,
+    grounds,
+    rivals_when_lodged: db.sailors_in(boat.division_id),
+  }
+
+  db.appeals.insert(id, appeal)
+  id
+}
+
+export mutation reply(
+  _user: User,
+  edit db: State,
+  edit tx: Tx,
+  id: Text,
+  change: Edit<Reply>,
+) -> Reply {
+  var appeal = access.appeal_for(db, tx.user_id, id, :reply)
+  appeal.reply = change.over(appeal.reply)
+  db.appeals.put(id, appeal)
+  appeal.reply
+}
+
+export mutation withdraw(_user: User, edit db: State, edit tx: Tx, id: Text) {
+  var appeal = access.appeal_for(db, tx.user_id, id, :withdraw)
+  appeal.outcome = :withdrawn
+  db.appeals.put(id, appeal)
+}

@@ -1,0 +1,89 @@
+import calls { Seen }
+import tasks
+import server/scenarios
+import ./club { sailor, set_up_club, summer }
+import ./main { play }
+import ./seasons { Settings }
+import ./races
+
+with scenarios
+
+test "an appeal needs an owner, enough races, and no other open appeal" {
+  play(() => {
+    (club, cy) = (set_up_club(), sailor("cy"))
+    club.change_boat(club.skua, boat => boat.crew_ids = [cy.id])
+    _ = club.sail_three_races()
+    expect club.ann.lodge(club.puffin) fails e
+      and e.message == "An appeal needs 3 races this season, and Puffin has 1."
+    expect cy.lodge(club.skua) fails e and e.message == "Only a boat owner can appeal a handicap."
+    _ = club.ann.lodge(club.skua)
+    expect club.ann.lodge(club.skua) fails e and e.message == "Skua already has an open appeal."
+  })
+}
+
+test "of three owners who appeal the same handicap at once, one succeeds" {
+  play(() => {
+    simulate(only: [], () => {
+      club = set_up_club()
+      owners = [club.ann, club.rory, sailor("cy")]
+      club.change_boat(club.skua, boat => boat.owner_ids = [owners[1].id, owners[2].id])
+      _ = club.sail_three_races()
+      lodging = Server.appealing.lodge(club.tern, "Too harsh.")
+      replies = tasks.map_index(owners.size, i => owners[i].client.post_call(lodging))
+      expect replies.map(reply => reply.status()).sorted() == [200, 403, 403]
+    })
+  })
+}
+
+test "only the boat's owners can reply, and only whoever appealed can withdraw" {
+  play(() => {
+    club = set_up_club()
+    club.change_boat(club.skua, boat => boat.owner_ids = [club.rory.id])
+    _ = club.sail_three_races()
+    id = club.ann.lodge(club.skua)
+    replying = Server.appealing.reply(id, Edit.of("", "We were lucky."))
+    expect club.ann.client.send(replying) fails e
+      and e.message == "Only the boat's owners can reply."
+    expect club.rory.client.send(replying) == "We were lucky."
+
+    for other in [club.rory.client, club.admin] {
+      expect other.send(Server.appealing.withdraw(id)) fails e
+        and e.message == "Only whoever lodged an appeal can withdraw it."
+    }
+
+    club.ann.client.send(Server.appealing.withdraw(id))
+    expect club.rory.client.send(replying) fails e
+      and e.message == "That appeal has been withdrawn."
+    _ = club.ann.lodge(club.skua)
+  })
+}
+
+test "an appeal fixes the season's rules, and lapses when the season ends" {
+  play(() => {
+    club = set_up_club()
+    _ = club.sail_three_races()
+    id = club.ann.lodge(club.tern)
+    raising_cap = Edit.of(summer, Settings { ..summer, cap: 30 })
+    expect club.admin.send(Server.seasons.update(1, raising_cap)) fails e
+      and e.message == "This season has had an appeal, so only its name can change."
+    _ = club.admin.send(Server.seasons.update(1, Edit.of(summer, Settings {
+      ..summer,
+      name: "2027",
+    })))
+
+    club.admin.send(Server.seasons.start(Seen.of(1), summer))
+    expect club.ann.client.send(Server.appealing.withdraw(id)) fails e
+      and e.message == "That appeal lapsed when its season ended."
+  })
+}
+
+test "deleting an appealed boat's races doesn't free its handicap" {
+  play(() => {
+    club = set_up_club()
+    _ = club.sail_three_races()
+    _ = club.ann.lodge(club.tern)
+    for race in club.admin.send(Server.races.list()) { club.delete_race(race.id) }
+    expect club.change_boat(club.tern, boat => boat.first_handicap = 150) fails e
+      and e.message == "Tern has raced, so only an appeal can change its handicap."
+  })
+}

@@ -1,0 +1,52 @@
+// Who decides an appeal, and who has to stand aside.
+part of state
+
+// Why someone on the committee has no say in an appeal.
+pub type Conflict = aboard | in_division | was_in_division | appellant
+
+// The owners and crew of every boat in a division. Someone on two of them is listed twice.
+pub fn State.sailors_in(self, division_id: Str) -> List<Text> {
+  @boats
+    .all_with_key(it => it.division, division_id)
+    .values()
+    .flat_map(boat => boat.owner_ids + boat.crew_ids)
+}
+
+fn State.sails_in(self, person_id: Str, division_id: Str) -> Bool {
+  claim result == (any id: Text {
+    @boats.row(id) is some(boat)
+      and boat.division_id == division_id
+      and (boat.owner_ids.has(person_id) or boat.crew_ids.has(person_id))
+  })
+
+  @boats
+    .all_with_key(it => it.division, division_id)
+    .values()
+    .any(boat => boat.has_aboard(person_id))
+}
+
+pub fn State.conflict(self, appeal: Appeal, person_id: Str) -> Conflict? {
+  boat = @boat(appeal.boat_id)
+  if @sails_in(person_id, boat.division_id) {
+    return some(if boat.has_aboard(person_id) { :aboard } else { :in_division })
+  }
+
+  if appeal.rivals_when_lodged.has(person_id) { return some(:was_in_division) }
+  if appeal.appellant_id == person_id { some(:appellant) } else { none }
+}
+
+pub fn State.is_on_panel(self, appeal: Appeal, person_id: Str) -> Bool {
+  // The rules and the mutations both call this, so only this claim would notice a mistake in it.
+  claim result
+    == (@committee.has(person_id)
+      and person_id != appeal.appellant_id
+      and not appeal.rivals_when_lodged.has(person_id)
+      and not @sails_in(person_id, @boat(appeal.boat_id).division_id))
+
+  conflict = @conflict(appeal, person_id)
+  @committee.has(person_id) and conflict is none
+}
+
+pub fn State.panel(self, appeal: Appeal) -> List<Text> {
+  @committee.all().keys().filter(id => @is_on_panel(appeal, id))
+}
