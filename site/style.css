@@ -29,6 +29,26 @@
 .titled small { color: var(--muted-foreground); font-weight: 400 }
 .titled .badge { margin-inline-start: .5rem }
 
+/* A boat or an appeal */
+h1 .badge { font-family: var(--font-sans); vertical-align: middle }
+.with-side { display: grid; grid-template-columns: minmax(0, 1fr) 20rem; gap: 2rem; align-items: start }
+.with-side > .stack:first-child { --gap: 2rem }
+.appeals a { font-weight: 600 }
+.people { display: grid; gap: .5rem; margin: 0; padding: 0; list-style: none }
+.people:empty { display: none }
+.people li { display: flex; align-items: center; gap: .6rem }
+.people .titled { padding: 0 }
+.aside .avatar { filter: grayscale(1) }
+.statements { display: grid; gap: 1rem; justify-items: start }
+.statements form { width: 100% }
+.statements blockquote { margin: 0; padding: .1rem 1rem; border-inline-start: 3px solid var(--brass); color: var(--foreground) }
+.statements blockquote p { font: 1.1rem/1.5 var(--font-heading); white-space: pre-line; overflow-wrap: anywhere }
+.statements cite { color: var(--muted-foreground); font-size: .85rem; font-style: normal }
+
+@media (width < 66rem) {
+  .with-side { grid-template-columns: minmax(0, 1fr) }
+}
+
 /* Signing in */
 .doorway { display: grid; grid-template-columns: 1fr 1fr; min-height: 100dvh }
 .doorway > main { align-self: center }

@@ -12,6 +12,7 @@ import ./seasons { Settings }
 import ./roles
 import ./divisions
 import ./appealing
+import ./committee
 
 pub data Sailor { client: TestClient, id: Text }
 
@@ -70,6 +71,13 @@ pub fn Club.sheet(self, name: Str, start: Moment, distance: Distance, finishes: 
   }
 
   Sheet { name, start, distance, lines }
+}
+
+// Invites someone, and puts them on the committee.
+pub fn Club.seat(self, name: Str) -> Sailor {
+  member = sailor(name)
+  @admin.send(Server.committee.set_seat(member.id, true))
+  member
 }
 
 pub fn Club.enter(self, sheet: Sheet) -> Text { @rory.client.send(Server.race_sheets.add(sheet)) }

@@ -3,6 +3,7 @@ import server/backend
 import server/http
 import ./account
 import ./appealing
+import ./appeals
 import ./boats
 import ./committee
 import ./account_mail
@@ -26,6 +27,7 @@ pub fn config() -> http.Config {
 pub fn add(edit router: backend.Router) {
   account.add_routes(edit router)
   appealing.add_routes(edit router)
+  appeals.add_routes(edit router)
   boats.add_routes(edit router)
   committee.add_routes(edit router)
   divisions.add_routes(edit router)

@@ -4,6 +4,8 @@ import calls { CallError }
 import site
 import ./layout { Doorway, Layout }
 import ./account_screen
+import ./appeal_lists
+import ./appeal_screen
 import ./boat_forms
 import ./boat_screen
 import ./boats_screen

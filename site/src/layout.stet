@@ -48,6 +48,7 @@ pub view Shell(children: view()) in Layout {
     <header>
       <a class="brand" href="/"><Icon name={icons.sailboat}/>"Handicap Appeals"</a>
       <nav>
+        <NavLink section="appeals"><Icon name={icons.scale}/>"Appeals"</NavLink>
         <NavLink section="boats"><Icon name={icons.sailboat}/>"Boats"</NavLink>
         <NavLink section="races"><Icon name={icons.flag}/>"Races"</NavLink>
         <NavLink section=""><Icon name={icons.anchor}/>"Club"</NavLink>

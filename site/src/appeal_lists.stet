@@ -1,0 +1,64 @@
+// Every appeal as a table, and a shorter list for other screens.
+import locale
+import extra/data_table { DataTable }
+import ../../src/appeals { Status, Summary }
+import ./layout { Shell }
+
+view AppealsScreen() at "/appeals" in Shell {
+  live all_appeals = await Server.appeals.list()
+  live statuses =
+    Status.all.map(it => data_table.FilterOption { value: it.name, label: status_label(it) })
+  live columns = [
+    data_table.column("boat", "Boat"),
+    data_table.column("division", "Division", filter: true),
+    data_table.column("appellant", "Lodged by"),
+    data_table.column("lodged_at", "Lodged"),
+    data_table.column("season", "Season", filter: true),
+    data_table.column("status", "Status", options: @statuses),
+  ]
+  live table =
+    data_table.table(@all_appeals, appeal => appeal.id, @columns, default_sort: "-lodged_at")
+
+  <title>"Appeals"</title>
+  <header>
+    <hgroup>
+      <h1>"Appeals"</h1>
+      <p>"Any owner can appeal any boat's handicap, from that boat's page."</p>
+    </hgroup>
+  </header>
+  <DataTable table={@table} label="Appeals" empty="Nobody has appealed yet.">
+    view cell(appeal, field) {
+      match field {
+        "boat" => <a class="row-link" href="/appeals/{appeal.id}">{appeal.boat}</a>
+        "lodged_at" => "{locale.moment_date(appeal.lodged_at)}"
+        "status" => <StatusBadge appeal={appeal}/>
+        else => "{@table.cell_text(appeal, field)}"
+      }
+    }
+  </DataTable>
+}
+
+pub view AppealList(shown: List<Summary>, empty: Str) {
+  if shown.is_empty() { <p class="empty">{empty}</p> }
+  <ul class="list appeals">
+    for appeal in shown {
+      <li>
+        <div>
+          <a href="/appeals/{appeal.id}">{appeal.boat}</a>
+          <small>"Lodged by {appeal.appellant} on {locale.moment_date(appeal.lodged_at)}"</small>
+        </div>
+        <StatusBadge appeal={appeal}/>
+      </li>
+    }
+  </ul>
+}
+
+pub view StatusBadge(appeal: Summary) {
+  <span class="badge" class.primary={appeal.status is :open}>{status_label(appeal.status)}</span>
+}
+
+table status_label(status: Status) -> Str {
+  :open      => "Open"
+  :withdrawn => "Withdrawn"
+  :lapsed    => "Lapsed"
+}

@@ -1,0 +1,39 @@
+// Who decides an appeal, and who stands aside.
+import avatar { Avatar }
+import ../../src/appeals { Conflict, Hearing }
+
+pub view PanelCard(hearing: Hearing) {
+  live panel = hearing.committee.filter(sitter => sitter.conflict is none)
+
+  <section class="card stack" aria-label="The panel">
+    <h2>"The panel"</h2>
+    if @panel.is_empty() {
+      <p class="muted">"Nobody on the committee is free to vote."</p>
+    }
+    <ul class="people panel">
+      for sitter in @panel {
+        <li><Avatar name={sitter.name}/><strong>{sitter.name}</strong></li>
+      }
+    </ul>
+    if @panel.size < hearing.committee.size { <h3>"Standing aside"</h3> }
+    <ul class="people aside">
+      for sitter in hearing.committee {
+        conflict = sitter.conflict else continue
+        <li>
+          <Avatar name={sitter.name}/>
+          <div class="titled">
+            <strong>{sitter.name}</strong>
+            <small>{conflict_label(conflict)}</small>
+          </div>
+        </li>
+      }
+    </ul>
+  </section>
+}
+
+table conflict_label(conflict: Conflict) -> Str {
+  :aboard          => "Sails on this boat"
+  :in_division     => "Sails in the same division"
+  :was_in_division => "Was in the division when this was lodged"
+  :appellant       => "Lodged this appeal"
+}

@@ -1,0 +1,93 @@
+// What every member can read about an appeal.
+import fields
+import server/backend { User }
+import ./access
+import ./account
+import ./boats { Boat }
+import ./evidence { Evidence }
+import ./state { Appeal, State }
+
+pub type Conflict = state.Conflict
+pub type Status = open | withdrawn | lapsed
+
+pub data Summary {
+  key id: Text,
+  boat_id: Text,
+  boat: Text,
+  division: Text,
+  season: Text,
+  appellant: Text,
+  lodged_at: Moment,
+  status: Status,
+}
+
+pub Summary is fields.Fields
+
+// Someone on the committee. They're on the panel unless they have a conflict.
+pub data Sitter { key id: Text, name: Text, conflict: Conflict? }
+
+// An appeal that ended with no decision has no evidence and no committee.
+pub data Hearing {
+  summary: Summary,
+  boat: Boat,
+  grounds: Text,
+  reply: state.Reply,
+  evidence: Evidence?,
+  committee: List<Sitter>,
+  may_reply: Bool,
+  may_withdraw: Bool,
+}
+
+pub fn summary(db: State, id: Str, appeal: Appeal) -> Summary {
+  boat = db.boat(appeal.boat_id)
+  Summary {
+    id,
+    boat_id: appeal.boat_id,
+    boat: boat.name,
+    division: boats.division_name(db, boat),
+    season: db.season(appeal.season).name,
+    appellant: account.name_of(db, appeal.appellant_id),
+    lodged_at: appeal.lodged_at,
+    status: match appeal.outcome {
+      :pending => if db.is_open(appeal) { :open } else { :lapsed }
+      :withdrawn => :withdrawn
+    },
+  }
+}
+
+// Both lists have the newest first.
+export query list(_user: User, db: State) -> List<Summary> {
+  db.appeals.all().reversed().map(row => summary(db, row.key(), row.value()))
+}
+
+export query for_boat(_user: User, db: State, boat_id: Text) -> List<Summary> {
+  newest_first = db.appeals.all_with_key(it => it.boat, boat_id).reversed()
+  newest_first.map(row => summary(db, row.key(), row.value()))
+}
+
+export query hearing(user: User, db: State, id: Text) -> Hearing {
+  appeal = access.appeal(db, id)
+  boat = db.boat(appeal.boat_id)
+  Hearing {
+    summary: summary(db, id, appeal),
+    boat: boats.shown(db, appeal.boat_id, boat),
+    grounds: appeal.grounds,
+    reply: appeal.reply,
+    evidence: evidence_for(db, appeal),
+    committee: committee_for(db, appeal),
+    may_reply: access.refusal(db, user.id, appeal, :reply) is none,
+    may_withdraw: access.refusal(db, user.id, appeal, :withdraw) is none,
+  }
+}
+
+fn evidence_for(db: State, appeal: Appeal) -> Evidence? {
+  if not db.is_open(appeal) { return none }
+  evidence.current(db, appeal.boat_id, db.boat(appeal.boat_id))
+}
+
+fn committee_for(db: State, appeal: Appeal) -> List<Sitter> {
+  if not db.is_open(appeal) { return [] }
+  db.committee.all()
+    .keys()
+    .map(id => Sitter { id, name: account.name_of(db, id), conflict: db.conflict(appeal, id) })
+}
