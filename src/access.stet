@@ -1,6 +1,7 @@
 // Who may see and do what. Exports ask these functions, and don't test the user themselves. Every
 // member may read the club's boats, races and appeals, so finding those takes no user.
 import calls
+import server/private_rows { Reader }
 import ./roles { Role }
 import ./state { Appeal, Boat, Division, Race, Season, State }
 
@@ -64,23 +65,73 @@ pub fn appeal_refusal(db: State, user_id: Str, boat_id: Str, appealed: Boat) -> 
   "An appeal needs {needed.with_noun("race", "races")} this season, and {appealed.name} has {sailed}."
 }
 
-pub type AppealAction = reply | withdraw
+pub type AppealAction = reply | withdraw | vote
 
-pub fn refusal(db: State, user_id: Str, saved: Appeal, action: AppealAction) -> Str? {
+pub fn refusal(db: State, user_id: Str, id: Str, saved: Appeal, action: AppealAction) -> Text? {
   if saved.outcome is :withdrawn { return "That appeal has been withdrawn." }
+  if saved.outcome is :decided(_) { return "That appeal has already been decided." }
   if not db.is_open(saved) { return "That appeal lapsed when its season ended." }
 
   match action {
     :reply if not db.boat(saved.boat_id).owner_ids.has(user_id) =>
       "Only the boat's owners can reply."
     :withdraw if saved.appellant_id != user_id => "Only whoever lodged an appeal can withdraw it."
+    :withdraw if db.votes.count_under(id) > 0 => "Voting has begun, so it can't be withdrawn."
+    :vote if not db.is_on_panel(saved, user_id) => why_no_vote(db, user_id, saved)
+    :vote => pause(db, saved)
     else => none
+  }
+}
+
+fn why_no_vote(db: State, user_id: Str, saved: Appeal) -> Text {
+  if not db.committee.has(user_id) { return "Only the handicap committee votes." }
+  match db.conflict(saved, user_id) {
+    some(:appellant) => "You can't vote on an appeal that you lodged."
+    some(:was_in_division) =>
+      "You were in this boat's division when the appeal was lodged, so you can't vote on it."
+    else => "You can't vote on a boat in your own division."
+  }
+}
+
+// Why nobody can vote on an open appeal just now, or none if its panel can.
+pub fn pause(db: State, saved: Appeal) -> Text? {
+  rules = db.season(saved.season).rules
+  (races, panel) = (db.findings(saved.boat_id).size, db.panel(saved).size)
+  if races < rules.min_races {
+    "Voting is paused, since the boat now has {races} of the {rules.min_races} races that it needs."
+  } else if panel < rules.smallest_panel {
+    "Voting is paused, since the panel has {panel} of the {rules.smallest_panel} people that it needs. An admin can add to the committee."
+  } else {
+    none
   }
 }
 
 // Returns the appeal if the user may do `action` to it.
 pub fn appeal_for(db: State, user_id: Str, id: Str, action: AppealAction) -> Appeal {
   saved = appeal(db, id)
-  if refusal(db, user_id, saved, action) is some(reason) { fail calls.forbidden(reason) }
+  if refusal(db, user_id, id, saved, action) is some(reason) { fail calls.forbidden(reason) }
   saved
+}
+
+// ## Votes
+
+// The right to read an appeal's votes. No export can get one in any other way.
+pub fn vote_reader(db: State, user_id: Str, appeal_id: Str) -> Reader? {
+  claim if result is some(reader) {
+    reader.owner == appeal_id
+      and db.appeals.get(appeal_id) is some(saved)
+      and if saved.outcome is :decided(decision) {
+        decision.panel.has(user_id)
+      } else {
+        db.is_on_panel(saved, user_id)
+      }
+  }
+
+  found = try db.appeals.get(appeal_id)
+  may_read = match found.outcome {
+    :decided(made) => made.panel.has(user_id)
+    else => db.is_open(found) and db.is_on_panel(found, user_id)
+  }
+
+  if may_read { private_rows.read_as(appeal_id) } else { none }
 }

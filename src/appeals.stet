@@ -8,7 +8,11 @@ import ./evidence { Evidence }
 import ./state { Appeal, State }
 
 pub type Conflict = state.Conflict
-pub type Status = open | withdrawn | lapsed
+pub type Status = open | adjusted | unchanged | withdrawn | lapsed
+
+pub data Ruling { at: Moment, from: Int, change: Int }
+
+pub Ruling is fields.Fields
 
 pub data Summary {
   key id: Text,
@@ -19,6 +23,7 @@ pub data Summary {
   appellant: Text,
   lodged_at: Moment,
   status: Status,
+  ruling: Ruling?,
 }
 
 pub Summary is fields.Fields
@@ -51,6 +56,12 @@ pub fn summary(db: State, id: Str, appeal: Appeal) -> Summary {
     status: match appeal.outcome {
       :pending => if db.is_open(appeal) { :open } else { :lapsed }
       :withdrawn => :withdrawn
+      :decided(decision) => if decision.change == 0 { :unchanged } else { :adjusted }
+    },
+    ruling: if appeal.outcome is :decided(decision) {
+      Ruling { at: decision.at, from: decision.handicap, change: decision.change }
+    } else {
+      none
     },
   }
 }
@@ -75,19 +86,31 @@ export query hearing(user: User, db: State, id: Text) -> Hearing {
     reply: appeal.reply,
     evidence: evidence_for(db, appeal),
     committee: committee_for(db, appeal),
-    may_reply: access.refusal(db, user.id, appeal, :reply) is none,
-    may_withdraw: access.refusal(db, user.id, appeal, :withdraw) is none,
+    may_reply: access.refusal(db, user.id, id, appeal, :reply) is none,
+    may_withdraw: access.refusal(db, user.id, id, appeal, :withdraw) is none,
   }
 }
 
 fn evidence_for(db: State, appeal: Appeal) -> Evidence? {
+  if appeal.outcome is :decided(decision) {
+    rules = db.season(appeal.season).rules
+    return evidence.weigh(decision.findings, decision.handicap, decision.moved, rules)
+  }
+
   if not db.is_open(appeal) { return none }
   evidence.current(db, appeal.boat_id, db.boat(appeal.boat_id))
 }
 
 fn committee_for(db: State, appeal: Appeal) -> List<Sitter> {
-  if not db.is_open(appeal) { return [] }
-  db.committee.all()
-    .keys()
-    .map(id => Sitter { id, name: account.name_of(db, id), conflict: db.conflict(appeal, id) })
+  recusals = match appeal.outcome {
+    :decided(decision) => decision.stood_aside
+    else => if db.is_open(appeal) { db.standing_aside(appeal) } else { [] }
+  }
+
+  db.deciders(appeal).map(id => sitter(db, id, none))
+    + recusals.map(recusal => sitter(db, recusal.person_id, recusal.conflict))
+}
+
+fn sitter(db: State, id: Str, conflict: Conflict?) -> Sitter {
+  Sitter { id, name: account.name_of(db, id), conflict }
 }

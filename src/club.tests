@@ -9,6 +9,7 @@ import ./boats { Details }
 import ./people { invited }
 import ./race_sheets { Line, Sheet }
 import ./seasons { Settings }
+import ./votes { Question }
 import ./roles
 import ./divisions
 import ./appealing
@@ -39,6 +40,16 @@ pub fn sailor(name: Str, role: roles.Role = :member) -> Sailor {
 
 pub fn Sailor.lodge(self, boat_id: Str) -> Text {
   @client.send(Server.appealing.lodge(boat_id, "The results speak for themselves."))
+}
+
+pub fn Sailor.vote(self, appeal_id: Str, change: Int, note: Str = "") {
+  @client.send(Server.votes.cast(@question(appeal_id), change, note))
+}
+
+// Someone who isn't shown the ballot makes the question up, as anyone could.
+pub fn Sailor.question(self, appeal_id: Str) -> Seen<Question> {
+  Seen.of(@client.send(Server.votes.ballot(appeal_id))?.question
+    else Question { appeal_id, races: 3, median: none, my_vote: none })
 }
 
 pub fn set_up_club() -> Club {
@@ -117,4 +128,16 @@ pub fn rows(tab: BrowserTab, label: Str) -> List<Text> {
   table: Text = `table[aria-label="` + label + `"]`
   cells = tab.texts(css("{table} tbody :is(td, th)"))
   cells.chunks(tab.count(css("{table} thead th"))).map(row => row.join(" | "))
+}
+
+pub fn Club.handicap(self, boat_id: Str) -> Int { @admin.send(Server.boats.one(boat_id)).handicap }
+
+// Ann has appealed Tern's handicap, which its races would raise by 9. Bo, Cy and Di are the panel.
+pub data Case { club: Club, id: Text, last_race: Text, bo: Sailor, cy: Sailor, di: Sailor }
+
+pub fn set_up_case() -> Case {
+  club = set_up_club()
+  (bo, cy, di) = (club.seat("bo"), club.seat("cy"), club.seat("di"))
+  last_race = club.sail_three_races()
+  Case { id: club.ann.lodge(club.tern), club, last_race, bo, cy, di }
 }

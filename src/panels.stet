@@ -3,6 +3,7 @@ part of state
 
 // Why someone on the committee has no say in an appeal.
 pub type Conflict = aboard | in_division | was_in_division | appellant
+pub data Recusal { person_id: Text, conflict: Conflict }
 
 // The owners and crew of every boat in a division. Someone on two of them is listed twice.
 pub fn State.sailors_in(self, division_id: Str) -> List<Text> {
@@ -49,4 +50,27 @@ pub fn State.is_on_panel(self, appeal: Appeal, person_id: Str) -> Bool {
 
 pub fn State.panel(self, appeal: Appeal) -> List<Text> {
   @committee.all().keys().filter(id => @is_on_panel(appeal, id))
+}
+
+pub fn State.standing_aside(self, appeal: Appeal) -> List<Recusal> {
+  @committee.all()
+    .keys()
+    .filter_map(id => Recusal { person_id: id, conflict: try @conflict(appeal, id) })
+}
+
+// The panel as it stands, or as it was when it decided. An appeal that ended undecided has none.
+pub fn State.deciders(self, appeal: Appeal) -> List<Text> {
+  if appeal.outcome is :decided(decision) { return decision.panel }
+  if @is_open(appeal) { @panel(appeal) } else { [] }
+}
+
+// `reader` says which appeal the vote is on.
+pub fn State.vote(self, reader: Reader, voter_id: Str) -> Vote? {
+  stored = try @votes.get((reader.owner, voter_id))
+  copy (try stored.read(reader))
+}
+
+// Only the panel's votes count, so one is set aside if its voter has since become a rival.
+pub fn State.verdict(self, reader: Reader, panel: [Text]) -> Int? {
+  adjusting.verdict(panel.filter_map(id => @vote(reader, id)?.change), panel.size)
 }

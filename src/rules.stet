@@ -9,7 +9,8 @@ pub State is saved_state.Stored {
 
   fn rules(before: State, after: State, edit tx: saved_state.Tx) {
     // A new table won't compile until it's listed here, as a reminder to give it rules.
-    State { names, current_season, seasons, divisions, boats, races, committee, appeals } = after
+    State { names, current_season, seasons, divisions, boats, races, committee, appeals, votes } =
+      after
     is_officer = tx.role >= Role.officer.rank()
 
     only_own_name = names.all_changes(before.names, (member_id, _, _) => member_id == tx.user_id)
@@ -25,7 +26,10 @@ pub State is saved_state.Stored {
     proved require kept_admin
 
     is_fleet_unchanged = divisions.all_changes(before.divisions, (_, _, _) => false)
-      and boats.all_changes(before.boats, (_, _, _) => false)
+      and boats.all_changes(
+        before.boats,
+        (_, old_boat, new_boat) => is_only_adjusted(old_boat, new_boat),
+      )
       and races.all_changes(before.races, (_, _, _) => false)
     kept_officer =
       tx.keeps_rule("only a race officer enters the fleet", is_officer or is_fleet_unchanged)
@@ -62,9 +66,9 @@ pub State is saved_state.Stored {
       tx.keeps_rule("an appeal is lodged by an owner, in their own name", is_lodged_by_owner)
     proved require kept_lodging
 
-    is_record_kept = appeals.all_changes(before.appeals, (_, old_appeal, new_appeal) => {
+    is_record_kept = appeals.all_changes(before.appeals, (id, old_appeal, new_appeal) => {
       earlier = old_appeal else return true
-      new_appeal is some(appeal) and before.may_amend(tx.user_id, earlier, appeal)
+      new_appeal is some(appeal) and before.may_amend(tx.user_id, id, earlier, appeal)
     })
 
     kept_record = tx.keeps_rule(
@@ -72,6 +76,42 @@ pub State is saved_state.Stored {
       is_record_kept,
     )
     proved require kept_record
+
+    only_panel_votes = votes.all_changes(before.votes, ((id, voter_id), _, new_vote) => {
+      voter_id == tx.user_id
+        and new_vote?.owner == id
+        and before.appeals.get(id) is some(appeal)
+        and before.is_open(appeal)
+        and before.is_on_panel(appeal, voter_id)
+    })
+
+    kept_panel =
+      tx.keeps_rule("only an open appeal's panel votes, each for themselves", only_panel_votes)
+    proved require kept_panel
+
+    kept_verdict = tx.keeps_rule(
+      "an appeal is decided as its panel voted",
+      decisions_follow_votes(before, after),
+    )
+    proved require kept_verdict
+
+    kept_minimum = tx.keeps_rule(
+      "a decision rests on the minimum number of races",
+      decisions_have_races(before, after),
+    )
+    proved require kept_minimum
+
+    kept_adjustments = tx.keeps_rule(
+      "a handicap is adjusted by its appeal's decision, and nothing else",
+      adjustments_match_decisions(before, after, tx.now),
+    )
+    proved require kept_adjustments
+
+    kept_cap = tx.keeps_rule(
+      "a boat's adjustments stay within the season's cap",
+      adjustments_fit_cap(before, after),
+    )
+    proved require kept_cap
   }
 
   // A new release also tests these on the rows that it starts with.
@@ -116,9 +156,72 @@ fn State.may_lodge(self, user_id: Str, appeal: Appeal) -> Bool {
     and appeal.rivals_when_lodged == @sailors_in(boat.division_id)
 }
 
-fn State.may_amend(self, user_id: Str, earlier: Appeal, later: Appeal) -> Bool {
+fn State.may_amend(self, user_id: Str, id: Str, earlier: Appeal, later: Appeal) -> Bool {
   @is_open(earlier)
     and later == Appeal { ..earlier, reply: later.reply, outcome: later.outcome }
     and (later.reply == earlier.reply or @boat(earlier.boat_id).owner_ids.has(user_id))
-    and (later.outcome is not :withdrawn or earlier.appellant_id == user_id)
+    and (later.outcome is not :withdrawn
+      or (earlier.appellant_id == user_id and @votes.count_under(id) == 0))
+}
+
+fn is_only_adjusted(old_boat: Boat?, new_boat: Boat?) -> Bool {
+  old_boat is some(earlier)
+    and new_boat is some(later)
+    and later == Boat { ..earlier, adjustments: later.adjustments }
+}
+
+fn decisions_follow_votes(before: State, after: State) -> Bool {
+  after.appeals.all_changes(before.appeals, (id, old_appeal, new_appeal) => {
+    some(:decided(decision)) = new_appeal?.outcome else return true
+    appeal = old_appeal else return false
+    decision.panel == before.panel(appeal)
+      and decision.panel.size >= before.season(appeal.season).rules.smallest_panel
+      and after.verdict(private_rows.read_as(id), decision.panel) == decision.change
+  })
+}
+
+fn decisions_have_races(before: State, after: State) -> Bool {
+  after.appeals.all_changes(before.appeals, (_, _, new_appeal) => {
+    appeal = new_appeal else return true
+    :decided(decision) = appeal.outcome else return true
+    decision.findings == before.findings(appeal.boat_id)
+      and decision.findings.size >= before.season(appeal.season).rules.min_races
+  })
+}
+
+// Each decision adds its adjustment to its boat, and no adjustment comes or goes without one.
+fn adjustments_match_decisions(before: State, after: State, now: Moment) -> Bool {
+  is_applied = after.appeals.all_changes(before.appeals, (id, _, new_appeal) => {
+    appeal = new_appeal else return true
+    :decided(decision) = appeal.outcome else return true
+    adjustment = Adjustment {
+      appeal_id: id,
+      season: appeal.season,
+      at: now,
+      change: decision.change,
+    }
+
+    after.boat(appeal.boat_id).adjustments == before.boat(appeal.boat_id).adjustments + [adjustment]
+  })
+
+  is_decided = after.boats.all_changes(before.boats, (id, old_boat, new_boat) => {
+    boat = new_boat else return true
+    if boat.adjustments == (old_boat?.adjustments else []) { return true }
+    latest = boat.adjustments.last() else return false
+    before.appeals.get(latest.appeal_id)?.outcome is some(:pending)
+      and after.appeals.get(latest.appeal_id) is some(appeal)
+      and appeal.boat_id == id
+      and appeal.outcome is :decided(_)
+  })
+
+  is_applied and is_decided
+}
+
+fn adjustments_fit_cap(before: State, after: State) -> Bool {
+  season = before.current_season
+  after.boats.all_changes(before.boats, (_, old_boat, new_boat) => {
+    boat = new_boat else return true
+    boat.adjustments == (old_boat?.adjustments else [])
+      or boat.moved_in(season).abs() <= before.season(season).rules.cap
+  })
 }

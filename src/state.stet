@@ -7,8 +7,10 @@ part rules
 import fields
 import unicode
 import server/members
+import server/private_rows { Private, Reader }
 import server/saved_state
 import server/store
+import ../share/adjusting
 import ../share/measures { Distance, Finish, Handicap }
 import ../share/scoring { Median }
 import ./roles { Role }
@@ -51,7 +53,7 @@ pub type SailNumber = Text
 pub type Design = Text where it.char_count() <= 60, "Keep the design to 60 characters."
 
 // A change to a boat's handicap, in seconds per mile, for races that start after `at`.
-pub data Adjustment { season: Int, at: Moment, change: Int }
+pub data Adjustment { appeal_id: Text, season: Int, at: Moment, change: Int }
 
 pub data Boat {
   name: Name,
@@ -126,8 +128,23 @@ pub type Grounds = Text
 
 pub type Reply = Text where it.char_count() <= 2_000, "Keep it to 2,000 characters."
 
+pub type Note = Text where it.char_count() <= 500, "Keep the note to 500 characters."
+pub data Vote { change: Int, note: Note }
+
+// A decision keeps what it rested on, since races get corrected and people move. `handicap` and
+// `moved` are the boat's from just before it.
+pub data Decision {
+  at: Moment,
+  change: Int,
+  handicap: Int,
+  moved: Int,
+  findings: List<Finding>,
+  panel: List<Text>,
+  stood_aside: List<Recusal>,
+}
+
 // An appeal that's still pending when its season ends has lapsed.
-pub type Outcome = pending | withdrawn
+pub type Outcome = pending | withdrawn | decided(Decision)
 
 // With `rivals_when_lodged`, leaving the division doesn't earn someone a vote.
 pub data Appeal {
@@ -167,6 +184,9 @@ pub type State {
   pub races: store.Table<Text, Race, store.InMemory, RaceIndexes> = store.Table(),
   pub committee: store.Table<Text, Seat> = store.Table(),  // by user id
   pub appeals: store.Table<Text, Appeal, store.InMemory, AppealIndexes> = store.Table(),
+
+  // By appeal and voter. A vote's owner is its appeal, so that the whole panel can read it.
+  pub votes: store.Table<(Text, Text), Private<Vote>> = store.Table(),
 }
 
 pub State is store.Tables

@@ -4,7 +4,7 @@
 const start = Moment.epoch() + 48h
 
 // Ann's Tern and Bo's Skua are in Sport. Tern has sailed one race, with a handicap of 120, and Bo
-// has appealed that.
+// has appealed that. Ann and Cy are the committee, so Cy alone is the panel.
 fn sample_state() -> State {
   var db = State { current_season: 1 }
   db.seasons.put(1, Season {
@@ -17,6 +17,7 @@ fn sample_state() -> State {
   db.boats.put("skua", Boat { ..tern(), name: "Skua", sail_number: "2", owner_ids: ["bo"] })
   db.races.put("opener", race_under(120))
   db.appeals.put("appeal", appeal_by("bo", "tern"))
+  for id in ["ann", "cy"] { db.committee.put(id, Seat { since: start }) }
   db
 }
 
@@ -43,12 +44,16 @@ fn appeal_by(appellant_id: Str, boat_id: Str) -> Appeal {
 
 fn race_under(handicap: Int) -> Race {
   entry = Entry { boat_id: "tern", handicap, finish: :finished(3600) }
-  Race { season: 1, name: "Opener", start, distance: 5, entries: [entry] }
+  rival = Entry { boat_id: "skua", handicap: 120, finish: :finished(3555) }
+  Race { season: 1, name: "Opener", start, distance: 5, entries: [entry, rival] }
 }
 
 // Returns the rule that `user_id` would break by making this edit, or none if it's allowed.
 fn broken_rule(user_id: Str, role: Role = :member, make_edit: fn(edit State)) -> Text? {
-  before = sample_state()
+  broken_from(sample_state(), user_id, role, make_edit)
+}
+
+fn broken_from(before: State, user_id: Str, role: Role, make_edit: fn(edit State)) -> Text? {
   var after = copy before, tx = saved_state.fake_tx(user_id, Moment.epoch(), role.rank())
   make_edit(edit after)
   saved_state.run_rules(before, after, edit tx)
@@ -105,7 +110,11 @@ test "a boat that has raced keeps its first handicap" {
 }
 
 test "an adjustment applies only to races that start after it" {
-  boat = Boat { ..tern(), adjustments: [Adjustment { season: 1, at: start, change: 6 }] }
+  boat = Boat {
+    ..tern(),
+    adjustments: [Adjustment { appeal_id: "appeal", season: 1, at: start, change: 6 }],
+  }
+
   expect [start - 1h, start, start + 1ms].map(at => boat.handicap_at(at)) == [120, 120, 126]
 }
 
@@ -145,4 +154,86 @@ test "an appeal is only changed while it's open, by those it concerns" {
   expect amending("ann", appeal => appeal.outcome = :withdrawn) == rule
   expect amending("bo", appeal => appeal.rivals_when_lodged = []) == rule
   expect broken_rule("bo", :admin, db => db.appeals.remove("appeal")) == rule
+}
+
+fn force_vote(edit db: State, voter_id: Str, change: Int) {
+  db.votes.put(("appeal", voter_id), Private("appeal", Vote { change, note: "" }))
+}
+
+// Has Cy vote for `change` and records that as the decision, without any of the mutation's checks.
+fn force_decision(edit db: State, change: Int, tamper: fn(edit Decision)) {
+  force_vote(edit db, "cy", change)
+  var decision = Decision {
+    at: Moment.epoch(),
+    change,
+    handicap: 120,
+    moved: 0,
+    findings: db.findings("tern"),
+    panel: ["cy"],
+    stood_aside: [],
+  }
+
+  tamper(edit decision)
+  _ = db.appeals.update("appeal", appeal => appeal.outcome = :decided(decision))
+  force_adjustment(edit db, decision.change)
+}
+
+fn force_adjustment(edit db: State, change: Int) {
+  adjustment = Adjustment { appeal_id: "appeal", season: 1, at: Moment.epoch(), change }
+  _ = db.boats.update("tern", boat => boat.adjustments.push(adjustment))
+}
+
+test "only an open appeal's panel votes, each for themselves" {
+  expect broken_rule("cy", db => force_vote(edit db, "cy", 3)) is none
+  (user_id, voter_id) = each(("ann", "ann"), ("di", "di"), ("ann", "cy"))
+  expect broken_rule(user_id, :admin, db => force_vote(edit db, voter_id, 3))
+    == "only an open appeal's panel votes, each for themselves"
+}
+
+test "an appeal is decided as its panel voted" {
+  rule = "an appeal is decided as its panel voted"
+  expect broken_rule("cy", db => force_decision(edit db, 3, _ => {})) is none
+  expect broken_rule("cy", db => force_decision(edit db, 3, it => it.change = 6)) == rule
+
+  var larger_panel = sample_state()
+  larger_panel.committee.put("di", Seat { since: start })
+  expect broken_from(larger_panel, "cy", :member, db => force_decision(edit db, 3, _ => {})) == rule
+
+  var small_panel = sample_state()
+  _ = small_panel.seasons.update(1, season => season.rules.smallest_panel = 2)
+  expect broken_from(small_panel, "cy", :member, db => force_decision(edit db, 3, _ => {})) == rule
+}
+
+test "a decision rests on the minimum number of races" {
+  var stricter = sample_state()
+  _ = stricter.seasons.update(1, season => season.rules.min_races = 2)
+  is_padded = each(false, true)
+  expect broken_from(stricter, "cy", :member, db => {
+    force_decision(edit db, 3, it => if is_padded { it.findings = it.findings + it.findings })
+  }) == "a decision rests on the minimum number of races"
+}
+
+test "a handicap is adjusted by its appeal's decision, and nothing else" {
+  rule = "a handicap is adjusted by its appeal's decision, and nothing else"
+  expect broken_rule("di", :admin, db => force_adjustment(edit db, 3)) == rule
+  expect broken_rule("cy", db => {
+    force_decision(edit db, 3, _ => {})
+    force_adjustment(edit db, 3)
+  }) == rule
+}
+
+test "a boat's adjustments stay within the season's cap" {
+  var adjusted = sample_state()
+  force_adjustment(edit adjusted, 9)
+  expect broken_from(adjusted, "cy", :member, db => force_decision(edit db, each(3, -21), _ => {}))
+    is none
+  expect broken_from(adjusted, "cy", :member, db => force_decision(edit db, each(4, -22), _ => {}))
+    == "a boat's adjustments stay within the season's cap"
+}
+
+test "a decision is never changed" {
+  var decided = sample_state()
+  force_decision(edit decided, 3, _ => {})
+  expect broken_from(decided, "bo", :admin, db => db.appeals.put("appeal", appeal_by("bo", "tern")))
+    == "an appeal is only changed while it's open, by those it concerns"
 }

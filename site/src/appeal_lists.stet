@@ -59,6 +59,8 @@ pub view StatusBadge(appeal: Summary) {
 
 table status_label(status: Status) -> Str {
   :open      => "Open"
+  :adjusted  => "Adjusted"
+  :unchanged => "No change"
   :withdrawn => "Withdrawn"
   :lapsed    => "Lapsed"
 }

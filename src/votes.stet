@@ -1,0 +1,122 @@
+// How a panel votes. The vote that settles an appeal also decides it, in the same change.
+import calls { Seen }
+import server/backend { Tx, User }
+import server/private_rows { Private }
+import ../share/adjusting
+import ../share/measures { signed }
+import ../share/scoring { Median }
+import ./access
+import ./account
+import ./state { Adjustment, Appeal, Decision, State, Vote }
+
+pub type Note = state.Note
+
+// What a vote depends on. If any of it has changed since the voter saw it, they're asked to look
+// again.
+pub data Question { appeal_id: Text, races: Int, median: Median?, my_vote: Int? }
+
+pub data ShownVote { key voter_id: Text, voter: Text, change: Int, note: Text, is_mine: Bool }
+
+// `is_settled` is true if the panel has shrunk, so that the votes already cast would decide it.
+pub data Ballot { question: Question, votes: List<ShownVote>, may_vote: Bool, is_settled: Bool }
+
+// This is none for anyone who isn't on the appeal's panel.
+export query ballot(user: User, db: State, id: Text) -> Ballot? { ballot_for(db, user.id, id) }
+
+pub fn ballot_for(db: State, user_id: Str, id: Str) -> Ballot? {
+  appeal = access.appeal(db, id)
+  reader = try access.vote_reader(db, user_id, id)
+  panel = db.deciders(appeal)
+  votes = panel.filter_map(voter_id => {
+    Vote { change, note } = try db.vote(reader, voter_id)
+    ShownVote {
+      voter_id,
+      voter: account.name_of(db, voter_id),
+      change,
+      note,
+      is_mine: voter_id == user_id,
+    }
+  })
+
+  may_vote = access.refusal(db, user_id, id, appeal, :vote) is none
+  Ballot {
+    question: question(db, appeal, reader, user_id),
+    votes,
+    may_vote,
+    is_settled: may_vote and db.verdict(reader, panel) is not none,
+  }
+}
+
+fn question(db: State, appeal: Appeal, reader: private_rows.Reader, user_id: Str) -> Question {
+  implied = db.findings(appeal.boat_id).map(finding => finding.implied)
+  Question {
+    appeal_id: reader.owner,
+    races: implied.size,
+    median: scoring.median(implied),
+    my_vote: db.vote(reader, user_id)?.change,
+  }
+}
+
+export mutation cast(
+  _user: User,
+  edit db: State,
+  edit tx: Tx,
+  seen: Seen<Question>,
+  change: Int,
+  note: Note = "",
+) {
+  id = seen.value.appeal_id
+  appeal = access.appeal_for(db, tx.user_id, id, :vote)
+  reader = access.vote_reader(db, tx.user_id, id) else panic("a voter is on the panel")
+  seen.check_unchanged(
+    question(db, appeal, reader, tx.user_id),
+    message: "The races or your vote have changed since you looked. Check them, and vote again.",
+  )
+  check_cap(db, appeal, change)
+
+  // The rules judge a decision by the club as it was before this change, so it's made from that.
+  unvoted = copy db
+  db.votes.put((id, tx.user_id), Private(id, Vote { change, note }))
+  if db.verdict(reader, unvoted.panel(appeal)) is some(agreed) {
+    check_cap(unvoted, appeal, agreed)
+    record(edit db, id, appeal, decision(unvoted, appeal, agreed, tx.now))
+  }
+}
+
+fn check_cap(db: State, appeal: Appeal, change: Int) {
+  cap = db.season(appeal.season).rules.cap
+  moved = db.boat(appeal.boat_id).moved_in(appeal.season)
+  if -cap - moved <= change <= cap - moved { return }
+
+  room = adjusting.room(cap, moved)
+  fail calls.invalid(
+    "This season's cap leaves room for {signed(room.least)} to {signed(room.most)}.",
+    field: "change",
+  )
+}
+
+fn decision(db: State, appeal: Appeal, change: Int, now: Moment) -> Decision {
+  boat = db.boat(appeal.boat_id)
+  Decision {
+    at: now,
+    change,
+    handicap: boat.handicap(),
+    moved: boat.moved_in(appeal.season),
+    findings: db.findings(appeal.boat_id),
+    panel: db.panel(appeal),
+    stood_aside: db.standing_aside(appeal),
+  }
+}
+
+fn record(edit db: State, id: Str, appeal: Appeal, decided: Decision) {
+  var boat = db.boat(appeal.boat_id)
+  boat.adjustments.push(Adjustment {
+    appeal_id: id,
+    season: appeal.season,
+    at: decided.at,
+    change: decided.change,
+  })
+
+  db.boats.put(appeal.boat_id, boat)
+  db.appeals.put(id, Appeal { ..appeal, outcome: :decided(decided) })
+}
