@@ -65,12 +65,12 @@ pub fn State.deciders(self, appeal: Appeal) -> List<Text> {
 }
 
 // `reader` says which appeal the vote is on.
-pub fn State.vote(self, reader: Reader, voter_id: Str) -> Vote? {
-  stored = try @votes.get((reader.owner, voter_id))
+pub fn vote_of(votes: Votes, reader: Reader, voter_id: Str) -> Vote? {
+  stored = try votes.get((reader.owner, voter_id))
   copy (try stored.read(reader))
 }
 
 // Only the panel's votes count, so one is set aside if its voter has since become a rival.
-pub fn State.verdict(self, reader: Reader, panel: [Text]) -> Int? {
-  adjusting.verdict(panel.filter_map(id => @vote(reader, id)?.change), panel.size)
+pub fn verdict(votes: Votes, reader: Reader, panel: [Text]) -> Int? {
+  adjusting.verdict(panel.filter_map(id => vote_of(votes, reader, id)?.change), panel.size)
 }

@@ -176,7 +176,7 @@ fn decisions_follow_votes(before: State, after: State) -> Bool {
     appeal = old_appeal else return false
     decision.panel == before.panel(appeal)
       and decision.panel.size >= before.season(appeal.season).rules.smallest_panel
-      and after.verdict(private_rows.read_as(id), decision.panel) == decision.change
+      and verdict(after.votes, private_rows.read_as(id), decision.panel) == decision.change
   })
 }
 

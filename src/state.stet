@@ -131,6 +131,9 @@ pub type Reply = Text where it.char_count() <= 2_000, "Keep it to 2,000 characte
 pub type Note = Text where it.char_count() <= 500, "Keep the note to 500 characters."
 pub data Vote { change: Int, note: Note }
 
+// By appeal and voter. A vote's owner is its appeal, so that the whole panel can read it.
+pub type Votes = store.Table<(Text, Text), Private<Vote>>
+
 // A decision keeps what it rested on, since races get corrected and people move. `handicap` and
 // `moved` are the boat's from just before it.
 pub data Decision {
@@ -184,9 +187,7 @@ pub type State {
   pub races: store.Table<Text, Race, store.InMemory, RaceIndexes> = store.Table(),
   pub committee: store.Table<Text, Seat> = store.Table(),  // by user id
   pub appeals: store.Table<Text, Appeal, store.InMemory, AppealIndexes> = store.Table(),
-
-  // By appeal and voter. A vote's owner is its appeal, so that the whole panel can read it.
-  pub votes: store.Table<(Text, Text), Private<Vote>> = store.Table(),
+  pub votes: Votes = store.Table(),
 }
 
 pub State is store.Tables

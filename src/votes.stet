@@ -28,7 +28,7 @@ pub fn ballot_for(db: State, user_id: Str, id: Str) -> Ballot? {
   reader = try access.vote_reader(db, user_id, id)
   panel = db.deciders(appeal)
   votes = panel.filter_map(voter_id => {
-    Vote { change, note } = try db.vote(reader, voter_id)
+    Vote { change, note } = try state.vote_of(db.votes, reader, voter_id)
     ShownVote {
       voter_id,
       voter: account.name_of(db, voter_id),
@@ -43,7 +43,7 @@ pub fn ballot_for(db: State, user_id: Str, id: Str) -> Ballot? {
     question: question(db, appeal, reader, user_id),
     votes,
     may_vote,
-    is_settled: may_vote and db.verdict(reader, panel) is not none,
+    is_settled: may_vote and state.verdict(db.votes, reader, panel) is not none,
   }
 }
 
@@ -53,7 +53,7 @@ fn question(db: State, appeal: Appeal, reader: private_rows.Reader, user_id: Str
     appeal_id: reader.owner,
     races: implied.size,
     median: scoring.median(implied),
-    my_vote: db.vote(reader, user_id)?.change,
+    my_vote: state.vote_of(db.votes, reader, user_id)?.change,
   }
 }
 
@@ -77,7 +77,7 @@ export mutation cast(
   // The rules judge a decision by the club as it was before this change, so it's made from that.
   unvoted = copy db
   db.votes.put((id, tx.user_id), Private(id, Vote { change, note }))
-  if db.verdict(reader, unvoted.panel(appeal)) is some(agreed) {
+  if state.verdict(db.votes, reader, unvoted.panel(appeal)) is some(agreed) {
     check_cap(unvoted, appeal, agreed)
     record(edit db, id, appeal, decision(unvoted, appeal, agreed, tx.now))
   }
