@@ -39,6 +39,19 @@ h1 .badge { font-family: var(--font-sans); vertical-align: middle }
 .people li { display: flex; align-items: center; gap: .6rem }
 .people .titled { padding: 0 }
 .aside .avatar { filter: grayscale(1) }
+.ruling { display: flex; align-items: center; gap: 1.25rem; padding: 1.25rem 1.5rem; border-radius: var(--radius); background: linear-gradient(110deg, var(--navy), #14508c); color: white; print-color-adjust: exact }
+.ruling svg { flex: none; width: 2.25rem; height: 2.25rem; color: var(--brass) }
+.ruling strong { font: 600 1.4rem/1.3 var(--font-heading) }
+.ruling p { opacity: .85 }
+.ballot { border-color: var(--ring) }
+.ballot .segmented { display: flex }
+.ballot .segmented button { flex: 1 }
+.adjustment { display: grid; grid-template-columns: 1fr auto; gap: 1rem; align-items: end }
+.adjustment output { font: 600 1.4rem/1.5 var(--font-heading) }
+.votes:empty { display: none }
+.votes small { overflow-wrap: anywhere }
+.private { display: flex; align-items: center; gap: .4rem }
+.turnout progress { width: 100% }
 .statements { display: grid; gap: 1rem; justify-items: start }
 .statements form { width: 100% }
 .statements blockquote { margin: 0; padding: .1rem 1rem; border-inline-start: 3px solid var(--brass); color: var(--foreground) }

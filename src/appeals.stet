@@ -39,6 +39,8 @@ pub data Hearing {
   reply: state.Reply,
   evidence: Evidence?,
   committee: List<Sitter>,
+  votes_cast: Int?,  // while it's open
+  pause: Text?,
   may_reply: Bool,
   may_withdraw: Bool,
 }
@@ -86,6 +88,12 @@ export query hearing(user: User, db: State, id: Text) -> Hearing {
     reply: appeal.reply,
     evidence: evidence_for(db, appeal),
     committee: committee_for(db, appeal),
+    votes_cast: if db.is_open(appeal) {
+      db.panel(appeal).count(voter_id => db.votes.has((id, voter_id)))
+    } else {
+      none
+    },
+    pause: if db.is_open(appeal) { access.pause(db, appeal) } else { none },
     may_reply: access.refusal(db, user.id, id, appeal, :reply) is none,
     may_withdraw: access.refusal(db, user.id, id, appeal, :withdraw) is none,
   }

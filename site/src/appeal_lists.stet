@@ -1,6 +1,7 @@
 // Every appeal as a table, and a shorter list for other screens.
 import locale
 import extra/data_table { DataTable }
+import ../../share/measures { signed }
 import ../../src/appeals { Status, Summary }
 import ./layout { Shell }
 
@@ -54,7 +55,14 @@ pub view AppealList(shown: List<Summary>, empty: Str) {
 }
 
 pub view StatusBadge(appeal: Summary) {
-  <span class="badge" class.primary={appeal.status is :open}>{status_label(appeal.status)}</span>
+  <span
+    class="badge"
+    class.primary={appeal.status is :open}
+    class.success={appeal.status is :adjusted}
+  >
+    {status_label(appeal.status)}
+    if appeal.ruling is some(ruling) and ruling.change != 0 { " {signed(ruling.change)}" }
+  </span>
 }
 
 table status_label(status: Status) -> Str {

@@ -1,9 +1,13 @@
 // One appeal: the evidence, what each side has said, and who decides.
+import icons { Icon }
 import locale
 import widgets/dialog
+import ../../share/measures { figure, signed }
 import ../../src/appealing
-import ../../src/appeals { Hearing }
+import ../../src/appeals { Hearing, Ruling }
+import ../../src/votes
 import ./appeal_lists { StatusBadge }
+import ./ballot_card { BallotCard }
 import ./boats_screen { boat_line }
 import ./evidence_views { ImpliedHandicaps, KeyFigures }
 import ./layout { Shell }
@@ -12,9 +16,12 @@ import ./statements { Statements }
 
 view AppealScreen(id: Text) at "/appeals/{id}" in Shell {
   live hearing = await Server.appeals.hearing(id)
+  live ballot = await Server.votes.ballot(id)
 
   <title>"{@hearing.boat.name}'s handicap"</title>
   <Heading hearing={@hearing}/>
+  if @hearing.summary.ruling is some(ruling) { <RulingBanner ruling={ruling}/> }
+  if @hearing.pause is some(reason) { <p class="alert warning">{reason}</p> }
   if @hearing.evidence is some(evidence) {
     <KeyFigures evidence={evidence}/>
     <div class="with-side">
@@ -22,7 +29,10 @@ view AppealScreen(id: Text) at "/appeals/{id}" in Shell {
         <Statements hearing={@hearing}/>
         <ImpliedHandicaps evidence={evidence}/>
       </div>
-      <div class="stack"><PanelCard hearing={@hearing}/></div>
+      <div class="stack">
+        if @ballot is some(mine) { <BallotCard ballot={mine} evidence={evidence}/> }
+        <PanelCard hearing={@hearing}/>
+      </div>
     </div>
   } else {
     <p class="alert">"This appeal ended without a decision, so it changed nothing."</p>
@@ -51,4 +61,23 @@ view Heading(hearing: Hearing) {
     </hgroup>
     if hearing.may_withdraw { <button on.click={withdraw()}>"Withdraw appeal"</button> }
   </header>
+}
+
+view RulingBanner(ruling: Ruling) {
+  <div class="ruling" role="status">
+    <Icon name={icons.gavel}/>
+    <div>
+      <strong>
+        if ruling.change == 0 {
+          "No change: the handicap stays at {figure(ruling.from)}"
+        } else {
+          "Adjusted by {signed(ruling.change)}, from {figure(ruling.from)} to {figure(ruling.from + ruling.change)}"
+        }
+      </strong>
+      <p>
+        if ruling.change == 0 { "Decided on " } else { "For races that start after " }
+        "{locale.date_time(ruling.at)}. The figures below are as they stood then."
+      </p>
+    </div>
+  </div>
 }

@@ -7,6 +7,12 @@ pub view PanelCard(hearing: Hearing) {
 
   <section class="card stack" aria-label="The panel">
     <h2>"The panel"</h2>
+    if hearing.votes_cast is some(cast) and not @panel.is_empty() {
+      <label class="turnout">
+        "{cast} of {@panel.size} have voted"
+        <progress value={cast} max={@panel.size}></progress>
+      </label>
+    }
     if @panel.is_empty() {
       <p class="muted">"Nobody on the committee is free to vote."</p>
     }
@@ -28,6 +34,11 @@ pub view PanelCard(hearing: Hearing) {
         </li>
       }
     </ul>
+    if hearing.votes_cast is not none {
+      <small class="muted">
+        "It's decided as soon as more than half of the panel name the same figure. If all vote and they differ, the middle figure stands."
+      </small>
+    }
   </section>
 }
 
