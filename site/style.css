@@ -29,6 +29,18 @@
 .titled small { color: var(--muted-foreground); font-weight: 400 }
 .titled .badge { margin-inline-start: .5rem }
 
+/* The desk */
+.masthead { display: flex; align-items: center; justify-content: space-between; gap: 2rem; padding: clamp(1.25rem, 3vw, 2.25rem); border-radius: var(--radius); background: linear-gradient(110deg, var(--navy), #14508c); color: white }
+.masthead h1 { color: inherit; font-size: clamp(1.6rem, 4vw, 2.25rem) }
+.masthead p { max-width: 42rem; margin-top: .5rem; opacity: .85 }
+.masthead svg { flex: none; width: clamp(3rem, 8vw, 5rem); height: auto; color: var(--brass); stroke-width: 1 }
+.boat-cards { display: grid; grid-template-columns: repeat(auto-fill, minmax(min(100%, 20rem), 1fr)); gap: 1rem }
+.boat-card { display: grid; grid-template-columns: 1fr auto; gap: .5rem 1rem; align-items: center; color: inherit; text-decoration: none }
+.boat-card:hover { border-color: var(--ring) }
+.boat-card strong { font: 600 1.25rem var(--font-heading) }
+.boat-card b { color: var(--primary-text); font-size: 2rem; font-weight: 600 }
+.boat-card p { grid-column: 1 / -1 }
+
 /* A boat or an appeal */
 h1 .badge { font-family: var(--font-sans); vertical-align: middle }
 .with-side { display: grid; grid-template-columns: minmax(0, 1fr) 20rem; gap: 2rem; align-items: start }

@@ -36,7 +36,7 @@ const only_for_members = """
 const only_for_officers = """
   /_calls/* except /_calls/account/* /_calls/reset/* /_calls/session /_calls/sign_out
   /_calls/boats/list /_calls/boats/one /_calls/divisions/list /_calls/seasons/current
-  /_calls/votes/* /_calls/appeals/* /_calls/appealing/* /_calls/races/* /_calls/boats/standings /_calls/evidence/* /_calls/committee/list
+  /_calls/desk/* /_calls/votes/* /_calls/appeals/* /_calls/appealing/* /_calls/races/* /_calls/boats/standings /_calls/evidence/* /_calls/committee/list
   """
 
 const only_for_admins = """

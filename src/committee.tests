@@ -16,7 +16,7 @@ test "an admin chooses the committee, and everyone sees where each of them sails
       office.click("{name}@example.com is on the committee")
     }
 
-    tab = club.ann.client.open_tab("/")
+    tab = club.ann.client.open_tab("/club")
     expect tab.texts(css(".committee li strong")) == ["ann", "cy"]
     expect tab.texts(css(".committee li small"))
       == ["Stands aside for Cruiser and Sport", "Votes on every division"]

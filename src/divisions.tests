@@ -7,7 +7,7 @@ with scenarios
 
 test "a race officer adds, renames and deletes divisions" with test_tabs {
   play(() => {
-    tab = invited("rory", :officer).0.open_tab("/")
+    tab = invited("rory", :officer).0.open_tab("/club")
     expect tab.is_visible("There are no divisions yet.")
     for name in ["Racers", "White Sails", "whitesails"] {
       tab.type("New division", name)
@@ -27,7 +27,7 @@ test "a member sees the divisions, but can't change them" with test_tabs {
   play(() => {
     ((rory, _), (ann, _)) = (invited("rory", :officer), invited("ann"))
     _ = rory.send(Server.divisions.add("Sport"))
-    tab = ann.open_tab("/")
+    tab = ann.open_tab("/club")
     expect tab.is_visible("Sport") and not tab.is_visible("Add division")
     expect ann.send(Server.divisions.add("Mine")) fails e
       and e.message == "Only a race officer can do that."

@@ -6,6 +6,7 @@ import ./appealing
 import ./appeals
 import ./boats
 import ./committee
+import ./desk
 import ./account_mail
 import ./divisions
 import ./evidence
@@ -31,6 +32,7 @@ pub fn add(edit router: backend.Router) {
   appeals.add_routes(edit router)
   boats.add_routes(edit router)
   committee.add_routes(edit router)
+  desk.add_routes(edit router)
   divisions.add_routes(edit router)
   evidence.add_routes(edit router)
   people.add_routes(edit router)

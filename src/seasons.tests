@@ -8,7 +8,7 @@ with scenarios
 
 test "an admin starts a season, and corrects its rules" with test_tabs {
   play(() => {
-    tab = signed_in("admin").open_tab("/")
+    tab = signed_in("admin").open_tab("/club")
     tab.click("Start a season")
     tab.type("Season's name", "Summer 2027")
     tab.type("Cap, in seconds per mile", "0")

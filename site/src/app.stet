@@ -10,6 +10,7 @@ import ./boat_forms
 import ./boat_screen
 import ./boats_screen
 import ./club_screen
+import ./desk_screen
 import ./people_screen
 import ./race_forms
 import ./races_screens

@@ -9,7 +9,7 @@ import ./division_list { DivisionList }
 import ./layout { Shell }
 import ./season_card { SeasonCard }
 
-view ClubScreen() at "/" in Shell {
+view ClubScreen() at "/club" in Shell {
   live me = await Server.account.me()
   live season = await Server.seasons.current()
   live seated = await Server.committee.list()

@@ -48,10 +48,11 @@ pub view Shell(children: view()) in Layout {
     <header>
       <a class="brand" href="/"><Icon name={icons.sailboat}/>"Handicap Appeals"</a>
       <nav>
+        <NavLink section=""><Icon name={icons.compass}/>"Desk"</NavLink>
         <NavLink section="appeals"><Icon name={icons.scale}/>"Appeals"</NavLink>
         <NavLink section="boats"><Icon name={icons.sailboat}/>"Boats"</NavLink>
         <NavLink section="races"><Icon name={icons.flag}/>"Races"</NavLink>
-        <NavLink section=""><Icon name={icons.anchor}/>"Club"</NavLink>
+        <NavLink section="club"><Icon name={icons.anchor}/>"Club"</NavLink>
         if @me.is_officer {
           <NavLink section="people"><Icon name={icons.users}/>"People"</NavLink>
         }
