@@ -11,6 +11,7 @@
 /* The frame */
 .brand { font-family: var(--font-heading); font-size: 1.1rem }
 .account { display: flex; align-items: center; gap: .5rem; color: inherit; text-decoration: none }
+section:not(.card) { border-top-color: var(--border) }
 
 /* Forms and tables */
 .short-form { max-width: 30rem }
@@ -19,7 +20,8 @@
 .fields.three { grid-template-columns: repeat(auto-fit, minmax(min(100%, 12rem), 1fr)) }
 .finishes { display: grid; grid-template-columns: repeat(auto-fill, minmax(min(100%, 17rem), 1fr)); gap: .25rem 2.5rem; align-items: start }
 .finishes legend { font: 600 1.1rem var(--font-heading) }
-.finishes label { grid-template-columns: 1fr 7rem; align-items: center }
+.finishes label { display: grid; grid-template-columns: 1fr 7rem; align-items: center }
+.finishes label > * { grid-column: auto; margin: 0 }
 .finishes input { text-align: end; font-variant-numeric: tabular-nums }
 .place { display: inline-grid; place-items: center; width: 1.6rem; height: 1.6rem; margin-inline-end: .6rem; border-radius: 50%; background: var(--secondary); font-size: .8rem; font-weight: 600 }
 .place.first { background: var(--brass); color: var(--navy) }
@@ -43,9 +45,15 @@
 
 /* A boat or an appeal */
 h1 .badge { font-family: var(--font-sans); vertical-align: middle }
-.with-side { display: grid; grid-template-columns: minmax(0, 1fr) 20rem; gap: 2rem; align-items: start }
+.with-side { display: grid; grid-template-columns: minmax(0, 1fr) 20rem; gap: 2rem; align-items: start; margin-top: 2.25rem }
 .with-side > .stack:first-child { --gap: 2rem }
-.appeals a { font-weight: 600 }
+.card.stack > h2 { margin: 0 }
+.card .empty { padding: 0; justify-items: start; text-align: start }
+.appeals:empty { display: none }
+.appeals li { align-items: center }
+.appeals div a { font-weight: 600 }
+.appeals small { white-space: normal }
+.footnote { margin-top: .75rem; color: var(--muted-foreground); font-size: .85rem }
 .people { display: grid; gap: .5rem; margin: 0; padding: 0; list-style: none }
 .people:empty { display: none }
 .people li { display: flex; align-items: center; gap: .6rem }
@@ -61,13 +69,13 @@ h1 .badge { font-family: var(--font-sans); vertical-align: middle }
 .adjustment { display: grid; grid-template-columns: 1fr auto; gap: 1rem; align-items: end }
 .adjustment output { font: 600 1.4rem/1.5 var(--font-heading) }
 .votes:empty { display: none }
-.votes small { overflow-wrap: anywhere }
+.votes small { white-space: normal; overflow-wrap: anywhere }
 .private { display: flex; align-items: center; gap: .4rem }
 .turnout progress { width: 100% }
 .statements { display: grid; gap: 1rem; justify-items: start }
 .statements form { width: 100% }
 .statements blockquote { margin: 0; padding: .1rem 1rem; border-inline-start: 3px solid var(--brass); color: var(--foreground) }
-.statements blockquote p { font: 1.1rem/1.5 var(--font-heading); white-space: pre-line; overflow-wrap: anywhere }
+.statements blockquote p { margin: 0 0 .25rem; font: 1.1rem/1.5 var(--font-heading); white-space: pre-line; overflow-wrap: anywhere }
 .statements cite { color: var(--muted-foreground); font-size: .85rem; font-style: normal }
 
 @media (width < 66rem) {

@@ -71,3 +71,20 @@ test "an appeal shows who stands aside, and why" {
     ]
   })
 }
+
+test "after an appeal, the forms lock the figures that can no longer change" {
+  play(() => {
+    club = set_up_club()
+    _ = club.sail_three_races()
+    _ = club.ann.lodge(club.tern)
+    tab = club.admin.open_tab("/boats/{club.tern}/edit")
+    expect tab.is_disabled("First handicap, in seconds per mile")
+      and not tab.is_visible("Delete boat")
+    tab.visit("/club")
+    tab.click("Edit the rules")
+    expect tab.is_disabled("Minimum races")
+    tab.type("Season's name", "Summer 2027")
+    tab.click("Save")
+    expect tab.is_visible("Summer 2027")
+  })
+}

@@ -74,3 +74,18 @@ test "a boat's division and its people can't be deleted from under it" {
     ) fails e and e.message == "Sport still has boats. Move them to another division first."
   })
 }
+
+test "namesakes are told apart when a boat's people are picked" with test_tabs {
+  play(() => {
+    (rory, _) = invited("rory", :officer)
+    _ = rory.send(Server.divisions.add("Sport"))
+    for address in ["jo@example.com", "jo2@example.com"] {
+      rory.send(Server.people.invite("Jo Lee", address, :member))
+    }
+
+    tab = rory.open_tab("/boats/new")
+    tab.type("Crew", "jo")
+    expect tab.texts(css("[role=listbox] [role=option]"))
+      == ["Jo Lee (jo@example.com)", "Jo Lee (jo2@example.com)"]
+  })
+}

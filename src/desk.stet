@@ -8,7 +8,7 @@ import ./votes
 const most_decisions = 5
 
 // What a new club has to do, in order.
-pub type SetUpStep = season | divisions | boats | committee | races
+pub type SetUpStep = season | committee | divisions | boats | races
 
 // An open appeal is in `to_vote` if it's waiting for this member, and otherwise in `open`.
 pub data Desk {

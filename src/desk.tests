@@ -8,7 +8,7 @@ import ./divisions
 with scenarios, test_tabs
 
 fn boats_under(tab: BrowserTab, heading: Str) -> List<Text> {
-  tab.texts(css(`section[aria-label="` + heading + `"] li a`))
+  tab.texts(css(`section[aria-label="` + heading + `"] li div a`))
 }
 
 test "a committee member's desk has just the appeals that are waiting for their vote" {
@@ -45,6 +45,8 @@ test "an owner's desk has their boat, and the decisions with the latest first" {
       == ["Tern", "124", "After 3 races, +5 is suggested"]
     expect boats_under(tab, "Latest decisions") == ["Tern", "Skua"]
     expect tab.texts(css(".appeals .badge")) == ["Adjusted +4", "Adjusted −6"]
+    expect tab.texts(css(".appeals small"))
+      == ["Set at 124 on Mar 1, 2027", "Set at 84 on Mar 1, 2027"]
   })
 }
 

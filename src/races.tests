@@ -62,7 +62,7 @@ test "a race is entered once, whatever the network does" {
     tab.set_network(each(:lost_request(1), :lost_reply(1), :repeat(5s)))
     tab.click("Save results")
     wait(45s)
-    expect club.admin.send(Server.races.list()).size == 1 and tab.is_visible("Correct")
+    expect club.admin.send(Server.races.list()).size == 1 and tab.is_visible("Edit results")
   })
 }
 
@@ -87,7 +87,7 @@ test "a race officer deletes a race, which a member can only read" {
     club = set_up_club()
     id = club.enter(club.sheet("Opener", february(6), 5, ["1:01:00", "", "", ""]))
     ann = club.ann.client.open_tab("/races/{id}")
-    expect ann.is_visible("Tern") and not ann.is_visible("Correct")
+    expect ann.is_visible("Tern") and not ann.is_visible("Edit results")
     ann.visit("/races/{id}/edit")
     expect ann.is_visible("Only a race officer can do that.")
 

@@ -11,7 +11,7 @@ pub data Settings {
   smallest_panel: PanelSize = 3,
 }
 
-pub data Season { number: Int, settings: Settings }
+pub data Season { number: Int, settings: Settings, has_fixed_rules: Bool }
 
 fn Settings.new(saved: state.Season) -> Settings {
   state.SeasonRules { cap, min_races, smallest_panel } = saved.rules
@@ -25,7 +25,11 @@ fn Settings.to_save(self) -> state.Season {
 
 export query current(_user: User, db: State) -> Season? {
   saved = try db.seasons.get(db.current_season)
-  Season { number: db.current_season, settings: Settings(saved) }
+  Season {
+    number: db.current_season,
+    settings: Settings(saved),
+    has_fixed_rules: db.has_had_appeal(db.current_season),
+  }
 }
 
 // `ending` is the number of the season that the admin means to end, or 0 if there's none. With it,

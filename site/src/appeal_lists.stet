@@ -1,7 +1,7 @@
 // Every appeal as a table, and a shorter list for other screens.
 import locale
 import extra/data_table { DataTable }
-import ../../share/measures { signed }
+import ../../share/measures { figure, signed }
 import ../../src/appeals { Status, Summary }
 import ./layout { Shell }
 
@@ -15,7 +15,7 @@ view AppealsScreen() at "/appeals" in Shell {
     data_table.column("appellant", "Lodged by"),
     data_table.column("lodged_at", "Lodged"),
     data_table.column("season", "Season", filter: true),
-    data_table.column("status", "Status", options: @statuses),
+    data_table.column("status", "Status", options: @statuses, cell_class: "card-top"),
   ]
   live table =
     data_table.table(@all_appeals, appeal => appeal.id, @columns, default_sort: "-lodged_at")
@@ -39,19 +39,31 @@ view AppealsScreen() at "/appeals" in Shell {
   </DataTable>
 }
 
-pub view AppealList(shown: List<Summary>, empty: Str) {
+pub view AppealList(shown: List<Summary>, empty: Str = "", asks_for_vote: Bool = false) {
   if shown.is_empty() { <p class="empty">{empty}</p> }
   <ul class="list appeals">
     for appeal in shown {
       <li>
         <div>
           <a href="/appeals/{appeal.id}">{appeal.boat}</a>
-          <small>"Lodged by {appeal.appellant} on {locale.moment_date(appeal.lodged_at)}"</small>
+          <small>{byline(appeal)}</small>
         </div>
-        <StatusBadge appeal={appeal}/>
+        if asks_for_vote {
+          <a class="button" href="/appeals/{appeal.id}" aria-label="Vote on {appeal.boat}">
+            "Review and vote"
+          </a>
+        } else {
+          <StatusBadge appeal={appeal}/>
+        }
       </li>
     }
   </ul>
+}
+
+fn byline(appeal: Summary) -> Text {
+  ruling = appeal.ruling
+    else return "Lodged by {appeal.appellant} on {locale.moment_date(appeal.lodged_at)}"
+  "Set at {figure(ruling.from + ruling.change)} on {locale.moment_date(ruling.at)}"
 }
 
 pub view StatusBadge(appeal: Summary) {

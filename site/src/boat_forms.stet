@@ -79,7 +79,12 @@ view EditBoat(id: Text) at "/boats/{id}/edit" in Shell {
       router.push("/boats/{id}")
     }
   >
-    <BoatFields boat={edit @draft} all_divisions={@all_divisions} everyone={@everyone}/>
+    <BoatFields
+      boat={edit @draft}
+      all_divisions={@all_divisions}
+      everyone={@everyone}
+      has_raced={@boat.has_raced}
+    />
     <label>
       <input type="checkbox" checked={edit @draft.is_retired}/>
       "Retired, so left off new race sheets"
@@ -91,7 +96,12 @@ view EditBoat(id: Text) at "/boats/{id}/edit" in Shell {
   </form>
 }
 
-view BoatFields(edit boat: Draft<Details>, all_divisions: List<Division>, everyone: List<Person>) {
+view BoatFields(
+  edit boat: Draft<Details>,
+  all_divisions: List<Division>,
+  everyone: List<Person>,
+  has_raced: Bool = false,
+) {
   <div class="fields">
     <Field label="Name" value={edit @boat.name} required/>
     <Field label="Sail number" placeholder="GBR 4471" value={edit @boat.sail_number} required/>
@@ -105,12 +115,13 @@ view BoatFields(edit boat: Draft<Details>, all_divisions: List<Division>, everyo
         </select>
       </label>
     </div>
-    <Field
-      label="First handicap, in seconds per mile"
-      type="number"
-      value={edit @boat.first_handicap}
-      required
-    />
+    <div>
+      <label>
+        "First handicap, in seconds per mile"
+        <input type="number" value={edit @boat.first_handicap} disabled={has_raced} required/>
+      </label>
+      <small class="muted">"Once a boat has raced, only an appeal changes its handicap."</small>
+    </div>
   </div>
   <PeoplePicker
     label="Owners"
@@ -138,7 +149,7 @@ view PeoplePicker(
   var typed = ""
   live matches = everyone.filter(person => text_search.contains(person.name, @typed))
   live picked =
-    chosen.filter_map(id => everyone.first_where(person => person.id == id).map(option_for))
+    chosen.filter_map(id => option_for(try everyone.first_where(it => it.id == id), everyone))
 
   <div class="picker">
     <label for={label}>{label}</label>
@@ -146,11 +157,17 @@ view PeoplePicker(
       id={label}
       placeholder="Type a member's name"
       chosen={@picked}
-      options={@matches.map(option_for)}
+      options={@matches.map(person => option_for(person, everyone))}
       on.search={@typed = value}
       on.change={on.change(value.map(option => option.value))}
     />
   </div>
 }
 
-fn option_for(person: Person) -> Option { Option { value: person.id, label: person.name } }
+// Namesakes are told apart by their addresses, since listing the wrong one would give a rival a
+// vote.
+fn option_for(person: Person, everyone: [Person]) -> Option {
+  has_namesake = everyone.count(other => other.name == person.name) > 1
+  label = if has_namesake { "{person.name} ({person.email})" } else { person.name }
+  Option { value: person.id, label }
+}

@@ -13,8 +13,8 @@ view BoatsScreen() at "/boats" in Shell {
     data_table.column("boat.name", "Boat", also_shows: ["boat.sail_number", "boat.design"]),
     data_table.column("boat.division", "Division", filter: true),
     data_table.column("boat.owners", "Owners", cell_class: "wrap"),
-    data_table.column("races", "Races"),
-    data_table.column("boat.handicap", "Handicap"),
+    data_table.column("races", "Races", cell_class: "wide-only"),
+    data_table.column("boat.handicap", "Handicap", cell_class: "card-top"),
     data_table.column("suggestion", "Suggested"),
   ]
   live table =

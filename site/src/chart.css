@@ -1,4 +1,4 @@
-.chart { margin: 0; padding: 1.75rem 1rem .9rem; border: 1px solid var(--border); border-radius: var(--radius); background: var(--card) }
+.chart { margin: 0 0 1.25rem; padding: 1.75rem 1rem .9rem; border: 1px solid var(--border); border-radius: var(--radius); background: var(--card) }
 .chart svg { display: block; width: calc(100% - 2.25rem); height: 16rem; margin: 0 0 3.25rem 2.25rem; overflow: visible }
 
 text { fill: var(--muted-foreground); font-size: .75rem; font-variant-numeric: tabular-nums; text-anchor: middle }

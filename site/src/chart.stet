@@ -30,10 +30,10 @@ pub view Chart(evidence: Evidence, median: Median) {
         <line class="gridline" x2="100%" y1="{y}%" y2="{y}%"/>
         <text class="axis" x="-8" y="{y}%">{figure(value)}</text>
       }
-      level = @scale.percent_down(F64(evidence.handicap))
-      <line class="handicap" x2="100%" y1="{level}%" y2="{level}%"/>
       middle = @scale.percent_down(F64(median.doubled) / 2.0)
       <line class="median" x2="100%" y1="{middle}%" y2="{middle}%"/>
+      level = @scale.percent_down(F64(evidence.handicap))
+      <line class="handicap" x2="100%" y1="{level}%" y2="{level}%"/>
       for i, finding in evidence.findings {
         x = 100.0 * (F64(i) + 0.5) / F64(@count)
         <RaceMark finding={finding} x={x} scale={@scale} handicap={evidence.handicap}/>

@@ -21,7 +21,7 @@ view DeskScreen() at "/" in Shell {
   if not @overview.to_vote.is_empty() {
     <section class="card stack ballot" aria-label="Waiting for your vote">
       <h2>"Waiting for your vote"</h2>
-      <AppealList shown={@overview.to_vote} empty=""/>
+      <AppealList shown={@overview.to_vote} asks_for_vote={true}/>
     </section>
   }
   if not @overview.my_boats.is_empty() {

@@ -53,6 +53,9 @@ pub view ImpliedHandicaps(evidence: Evidence) {
     if evidence.median is some(median) {
       <Chart evidence={evidence} median={median}/>
       <FindingsTable findings={evidence.findings}/>
+      <p class="footnote">
+        "The fleet's middle is the median corrected time of the other finishers. The gap to it, divided by the miles, is how far that race would move the handicap."
+      </p>
     } else {
       <p class="empty">"The boat hasn't finished a race against another this season."</p>
     }
@@ -62,12 +65,12 @@ pub view ImpliedHandicaps(evidence: Evidence) {
 view FindingsTable(findings: List<Finding>) {
   live columns = [
     data_table.column("start", "Race"),
-    data_table.column("place", "Place"),
-    data_table.column("distance", "Miles"),
-    data_table.column("sailed_under", "Sailed under"),
-    data_table.column("corrected", "Corrected"),
-    data_table.column("middle.doubled", "Fleet's middle"),
-    data_table.column("implied", "Implies"),
+    data_table.column("place", "Place", cell_class: "wide-only"),
+    data_table.column("distance", "Miles", cell_class: "wide-only"),
+    data_table.column("sailed_under", "Sailed under", cell_class: "wide-only"),
+    data_table.column("corrected", "Corrected", cell_class: "wide-only"),
+    data_table.column("middle.doubled", "Fleet's middle", cell_class: "wide-only"),
+    data_table.column("implied", "Implies", cell_class: "card-top"),
   ]
   live table = data_table.table(findings, finding => finding.race_id, @columns)
 

@@ -64,9 +64,9 @@ view EditRace(id: Text) at "/races/{id}/edit" in Shell {
     }
   }
 
-  <title>"Correct {@race.sheet.name}"</title>
+  <title>"Edit {@race.sheet.name}"</title>
   <header class="long-form">
-    <h1>"Correct {@race.sheet.name}"</h1>
+    <h1>"Edit {@race.sheet.name}"</h1>
     <button class="ghost" on.click={delete()}>"Delete race"</button>
   </header>
   <form

@@ -51,10 +51,10 @@ view RaceScreen(id: Text) at "/races/{id}" in Shell {
       <h1>{@race.name}</h1>
       <p>"{locale.date_time(@race.start)} · {miles_text(@race.distance)} · {@race.season}"</p>
     </hgroup>
-    if @results.may_edit { <a class="button" href="/races/{id}/edit">"Correct"</a> }
+    if @results.may_edit { <a class="button" href="/races/{id}/edit">"Edit results"</a> }
   </header>
   <Placings placings={@results.placings}/>
-  <p class="muted">
+  <p class="footnote">
     "Corrected time is elapsed time less handicap × distance. The handicaps are those in force at the start, whatever has been decided since."
   </p>
 }
@@ -63,11 +63,11 @@ view Placings(placings: List<Placing>) {
   live best = placings.first()?.corrected else 0
   live columns = [
     data_table.column("boat", "Boat"),
-    data_table.column("division", "Division"),
+    data_table.column("division", "Division", cell_class: "wide-only"),
     data_table.column("handicap", "Sailed under"),
     data_table.column("elapsed", "Elapsed", numeric: true, has_data: false),
-    data_table.column("corrected", "Corrected"),
-    data_table.column("behind", "Behind", numeric: true, has_data: false),
+    data_table.column("corrected", "Corrected", cell_class: "card-top"),
+    data_table.column("behind", "Behind", numeric: true, cell_class: "wide-only", has_data: false),
   ]
   live table = data_table.table(placings, placing => placing.boat_id, @columns)
 

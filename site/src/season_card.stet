@@ -68,7 +68,7 @@ view EditSeason(season: Season, on.close) {
       }
     >
       <h2>"Edit the rules"</h2>
-      <SeasonFields settings={edit @draft}/>
+      <SeasonFields settings={edit @draft} is_fixed={season.has_fixed_rules}/>
       <footer>
         <button type="button" on.click={on.close()}>"Cancel"</button>
         <button class="primary">"Save"</button>
@@ -105,10 +105,28 @@ view StartSeason(ending: Season?, on.close) {
   </dialog.Dialog>
 }
 
-view SeasonFields(edit settings: Draft<Settings>) {
+view SeasonFields(edit settings: Draft<Settings>, is_fixed: Bool = false) {
   <Field label="Season's name" placeholder="Summer 2027" value={edit @settings.name} required/>
-  <Field label="Cap, in seconds per mile" type="number" value={edit @settings.cap} required/>
-  <Field label="Minimum races" type="number" value={edit @settings.min_races} required/>
-  <Field label="Smallest panel" type="number" value={edit @settings.smallest_panel} required/>
+  <Field
+    label="Cap, in seconds per mile"
+    type="number"
+    value={edit @settings.cap}
+    disabled={is_fixed}
+    required
+  />
+  <Field
+    label="Minimum races"
+    type="number"
+    value={edit @settings.min_races}
+    disabled={is_fixed}
+    required
+  />
+  <Field
+    label="Smallest panel"
+    type="number"
+    value={edit @settings.smallest_panel}
+    disabled={is_fixed}
+    required
+  />
   <p class="muted">"The three figures are fixed once the season has had its first appeal."</p>
 }
