@@ -1,5 +1,5 @@
 // Joining, signing in, and a user's own account.
-import calls
+import calls { Edit }
 import server/backend { Password, Session, User }
 import ../share/joining { anyone_may_join }
 import ./access
@@ -12,14 +12,24 @@ pub fn name_of(db: State, user_id: Str) -> Text { db.names.get(user_id) else "" 
 
 pub fn names_of(db: State, user_ids: [Text]) -> List<Text> { user_ids.map(id => name_of(db, id)) }
 
-pub data Me { name: Text, is_officer: Bool, is_admin: Bool }
+pub data Me { name: UserName, is_officer: Bool, is_admin: Bool }
 
 export query me(user: User, db: State) -> Me {
   Me {
-    name: name_of(db, user.id),
+    name: own_name(db, user),
     is_officer: access.is_officer(user.role),
     is_admin: access.is_admin(user.role),
   }
+}
+
+export mutation rename(user: User, edit db: State, change: Edit<UserName>) -> UserName {
+  name = change.over(own_name(db, user))
+  db.names.put(user.id, name)
+  name
+}
+
+fn own_name(db: State, user: User) -> UserName {
+  db.names.get(user.id) else panic("an account is made with a name")
 }
 
 // The page calls this twice: the first call mails a code, and the second brings it. Without that, a
