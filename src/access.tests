@@ -1,15 +1,26 @@
+import calls { Edit, Seen }
 import server/access_test { Customer }
-import server/scenarios { anonymous }
+import server/request_search
+import server/scenarios { TestClient, anonymous }
 import server/two_worlds
+import ../share/measures { TypedFinish }
 import ./account { joined, signed_in }
+import ./boats { Details }
+import ./club { Case, Sailor, details, february, sailor, set_up_case, summer }
 import ./main { play }
 import ./people { invited }
+import ./race_sheets { Line, Sheet }
+import ./seasons { Settings }
+import ./votes
+import ./committee
+import ./divisions
+import ./appealing
 
 // The whole club shares its boats, races and appeals, so this tests the roles. It finds each export
 // by itself, and fails if one lets in a visitor, or someone whose role is too low.
 test "each route refuses those who may not use it" with scenarios {
   set_time_limit(5m)
-  access_test.run(play, set_up_users, [:shared("/*")])
+  access_test.run(play_in_season, set_up_users, [:shared("/*")])
 }
 
 // The test above lets a `:shared` route send anything. This one plays a scene twice, changing only
@@ -27,6 +38,28 @@ test "only a race officer can tell what a member's email address is" with scenar
   })
 }
 
+test "nobody outside the panel can tell how a vote went, or who cast it" with scenarios {
+  set_time_limit(5m)
+  two_worlds.run(play, worlds => {
+    Case { club, id, bo, cy, di, .. } = set_up_case()
+    rival = club.seat("ed")
+    club.change_boat(club.skua, boat => boat.crew_ids = [rival.id])
+    question = bo.question(id)
+    _ = worlds.secretly_either(
+      owner: di.client,
+      outsiders: [club.ann.client, rival.client, club.rory.client, anonymous()],
+      () => bo.client.post_call(Server.votes.cast(question, 9, "Clear enough.")),
+      () => cy.client.post_call(Server.votes.cast(question, -3, "Sandbagging.")),
+    )
+    expect rival.client.send(Server.votes.cast(question, 9, "")) fails e and e.kind is :forbidden
+  })
+}
+
+test "no request breaks a rule" (seed: request_search.Seed) with scenarios {
+  set_time_limit(10m)
+  request_search.run(play_in_season, seed, set_up_users)
+}
+
 // What each kind of person may use follows `except`, so a route that's added later is refused too.
 const only_for_members = """
   /_calls/* except /_calls/account/join /_calls/account/sign_in /_calls/reset/* /_calls/session
@@ -35,8 +68,9 @@ const only_for_members = """
 
 const only_for_officers = """
   /_calls/* except /_calls/account/* /_calls/reset/* /_calls/session /_calls/sign_out
-  /_calls/boats/list /_calls/boats/one /_calls/divisions/list /_calls/seasons/current
-  /_calls/desk/* /_calls/votes/* /_calls/appeals/* /_calls/appealing/* /_calls/races/* /_calls/boats/standings /_calls/evidence/* /_calls/committee/list
+  /_calls/appealing/* /_calls/appeals/* /_calls/boats/list /_calls/boats/one
+  /_calls/boats/standings /_calls/committee/list /_calls/desk/* /_calls/divisions/list
+  /_calls/evidence/* /_calls/races/* /_calls/seasons/current /_calls/votes/*
   """
 
 const only_for_admins = """
@@ -45,21 +79,68 @@ const only_for_admins = """
   /_calls/seasons/current
   """
 
-// This is called for each of two users, on one server. If the test can't make an export work, it
-// prints a line to add here, and a release waits for that.
+// This is called twice on one server, with different names.
 fn set_up_users(name: Str) -> Customer {
-  (user, signed_out, admin) = (joined(name), joined("old-{name}"), signed_in("admin"))
+  (user, signed_out, admin) = (sailor(name), joined("old-{name}"), signed_in("admin"))
   expect signed_out.post("/_calls/sign_out", "").status() == 204
   ((clerk, _), (leaver, leaver_id)) =
     (invited("clerk-{name}", :officer), invited("left-{name}", :officer))
   admin.send(Server.people.set_disabled(leaver_id, true))
+  voter = hold_appeals(admin, name, user)
   Customer {
-    people: [admin, copy clerk, copy user],
+    people: [admin, copy clerk, copy user.client, copy voter],
     refused: [
       (signed_out, only_for_members),
       (leaver, only_for_members),
-      (user, only_for_officers),
+      (user.client, only_for_officers),
+      (voter, only_for_officers),
       (clerk, only_for_admins),
     ],
   }
+}
+
+const one_race = Settings { ..summer, min_races: 1 }
+
+fn play_in_season(scene: fn()) {
+  play(() => {
+    signed_in("admin").send(Server.seasons.start(Seen.of(0), one_race))
+    scene()
+  })
+}
+
+// Takes two boats through a race and three appeals, so that the tests above see each kind of call
+// work. The last is left open, with one vote. Returns the voter who could decide it.
+fn hold_appeals(admin: TestClient, name: Str, owner: Sailor) -> TestClient {
+  _ = admin.send(Server.seasons.update(1, Edit.of(one_race, one_race)))
+  (first, second) = (sailor("first-{name}"), sailor("second-{name}"))
+  for voter in [first, second] { admin.send(Server.committee.set_seat(voter.id, true)) }
+  (own, rival) = race_two_boats(admin, name, owner)
+
+  owner.client.send(Server.appealing.withdraw(owner.lodge(rival)))
+  again = owner.lodge(rival)
+  for voter in [first, second] { voter.vote(again, 0) }
+
+  open = owner.lodge(own)
+  _ = owner.client.send(Server.appealing.reply(open, Edit.of("", "From {name}.")))
+  first.vote(open, 3)
+  second.client
+}
+
+fn race_two_boats(admin: TestClient, name: Str, owner: Sailor) -> (Text, Text) {
+  division = admin.send(Server.divisions.add(name))
+  own = admin.send(Server.boats.add(Details {
+    ..details(name, division, 120),
+    owner_ids: [owner.id],
+  }))
+
+  entered = Details { ..details("rival-{name}", division, 90), crew_ids: [owner.id] }
+  rival = admin.send(Server.boats.add(entered))
+  _ = admin.send(Server.boats.update(rival, Edit.of(entered, Details { ..entered, design: name })))
+
+  // A boat that hasn't raced is the only kind that can be deleted.
+  _ = admin.send(Server.boats.add(details("spare-{name}", division, 150)))
+
+  lines = [own, rival].map(boat_id => Line { boat_id, finish: TypedFinish(:finished(3600)) })
+  _ = admin.send(Server.race_sheets.add(Sheet { name, start: february(6), distance: 5, lines }))
+  (own, rival)
 }
