@@ -138,7 +138,8 @@ fn race_two_boats(admin: TestClient, name: Str, owner: Sailor) -> (Text, Text) {
   _ = admin.send(Server.boats.update(rival, Edit.of(entered, Details { ..entered, design: name })))
 
   // A boat that hasn't raced is the only kind that can be deleted.
-  _ = admin.send(Server.boats.add(details("spare-{name}", division, 150)))
+  spare = admin.send(Server.boats.add(details("spare-{name}", division, 150)))
+  admin.send(Server.boats.delete(Seen.of(admin.send(Server.boats.to_edit(spare)))))
 
   lines = [own, rival].map(boat_id => Line { boat_id, finish: TypedFinish(:finished(3600)) })
   _ = admin.send(Server.race_sheets.add(Sheet { name, start: february(6), distance: 5, lines }))

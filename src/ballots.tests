@@ -22,6 +22,9 @@ test "a panel votes, while the owner sees only how many have, and then the resul
     last = di.client.open_tab("/appeals/{id}")
     expect last.texts(css(".votes strong")) == ["+9", "No change"]
     expect last.is_visible("The median is clear.")
+    last.type("Seconds per mile", "2.5")
+    last.click("Cast vote")
+    expect last.texts(css(".field-error")) == ["Enter a whole number."]
     last.type("Seconds per mile", "13")
     last.click("Cast vote")
     expect last.is_visible("This season's cap leaves room for −12 to +12.")

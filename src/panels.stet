@@ -7,6 +7,12 @@ pub data Recusal { person_id: Text, conflict: Conflict }
 
 // The owners and crew of every boat in a division. Someone on two of them is listed twice.
 pub fn State.sailors_in(self, division_id: Str) -> List<Text> {
+  claim every id: Text {
+    if @boats.row(id) is some(boat) and boat.division_id == division_id {
+      every sailor in boat.owner_ids + boat.crew_ids { result.has(sailor) }
+    }
+  }
+
   @boats
     .all_with_key(it => it.division, division_id)
     .values()
@@ -49,6 +55,10 @@ pub fn State.is_on_panel(self, appeal: Appeal, person_id: Str) -> Bool {
 }
 
 pub fn State.panel(self, appeal: Appeal) -> List<Text> {
+  claim every id: Text {
+    result.has(id) == (@committee.has(id) and @is_on_panel(appeal, id))
+  }
+
   @committee.all().keys().filter(id => @is_on_panel(appeal, id))
 }
 

@@ -2,6 +2,7 @@
 // the reply is sent. rules.stet has the rules that every change has to follow.
 part findings
 part panels
+part rule_checks
 part rules
 
 import fields
@@ -83,6 +84,12 @@ pub fn Boat.has_aboard(self, person_id: Str) -> Bool {
 pub fn Boat.handicap(self) -> Int { @first_handicap + @adjustments.sum(it => it.change) }
 
 pub fn Boat.handicap_at(self, start: Moment) -> Int {
+  // No adjustment reaches back to an earlier race, and none is missing from a later one.
+  claim if @adjustments.all(it => it.at >= start) { result == @first_handicap }
+  claim if @adjustments.all(it => it.at < start) {
+    result == @first_handicap + @adjustments.sum(it => it.change)
+  }
+
   @first_handicap + @adjustments.sum(it => if it.at < start { it.change } else { 0 })
 }
 

@@ -1,0 +1,150 @@
+// What each rule in rules.stet means. Each function compares the State before and after a change.
+part of state
+
+// ## The club and its fleet
+
+fn leaves_club_alone(before: State, after: State) -> Bool {
+  after.current_season == before.current_season
+    and after.seasons.all_changes(before.seasons, (_, _, _) => false)
+    and after.committee.all_changes(before.committee, (_, _, _) => false)
+}
+
+// A voter's change may adjust a handicap, which has rules of its own.
+fn leaves_fleet_alone(before: State, after: State) -> Bool {
+  is_only_adjusted = after.boats.all_changes(before.boats, (_, old_boat, new_boat) => {
+    old_boat is some(earlier)
+      and new_boat is some(later)
+      and later == Boat { ..earlier, adjustments: later.adjustments }
+  })
+
+  is_only_adjusted
+    and after.divisions.all_changes(before.divisions, (_, _, _) => false)
+    and after.races.all_changes(before.races, (_, _, _) => false)
+}
+
+fn boats_have_divisions(before: State, after: State) -> Bool {
+  State { boats, divisions, .. } = after
+  boats.all_new_values(before.boats, boat => boat.division_id, id => divisions.has(id))
+    and divisions.all_changes(before.divisions, (id, _, _) => {
+      divisions.has(id) or boats.count_by(it => it.division, id) == 0
+    })
+}
+
+fn races_keep_their_handicaps(before: State, after: State) -> Bool {
+  after.races.all_changes(before.races, (_, old_race, new_race) => {
+    race = new_race else return true
+    before.has_handicaps_at_start(race)
+      and (old_race is not some(earlier) or race.keeps_handicaps_of(earlier))
+  })
+}
+
+fn boats_keep_their_first_handicaps(before: State, after: State) -> Bool {
+  after.boats.all_changes(before.boats, (id, old_boat, new_boat) => {
+    old_boat is none
+      or not before.has_raced(id)
+      or new_boat?.first_handicap == old_boat?.first_handicap
+  })
+}
+
+fn seasons_keep_their_rules(before: State, after: State) -> Bool {
+  after.seasons.all_changes(before.seasons, (number, old_season, new_season) => {
+    old_season is none
+      or not before.has_had_appeal(number)
+      or new_season?.rules == old_season?.rules
+  })
+}
+
+// ## Appeals and votes
+
+fn appeals_come_from_owners(before: State, after: State, user_id: Str) -> Bool {
+  after.appeals.all_changes(before.appeals, (_, old_appeal, new_appeal) => {
+    if old_appeal is not none { return true }
+    new_appeal is some(appeal)
+      and appeal.appellant_id == user_id
+      and before.is_owner(user_id)
+      and before.is_open(appeal)
+      and appeal.reply == ""
+      and before.boats.get(appeal.boat_id) is some(boat)
+      and appeal.rivals_when_lodged == before.sailors_in(boat.division_id)
+  })
+}
+
+fn appeals_are_fairly_amended(before: State, after: State, user_id: Str) -> Bool {
+  after.appeals.all_changes(before.appeals, (id, old_appeal, new_appeal) => {
+    earlier = old_appeal else return true
+    later = new_appeal else return false
+    may_withdraw = earlier.appellant_id == user_id and before.votes.count_under(id) == 0
+    before.is_open(earlier)
+      and later == Appeal { ..earlier, reply: later.reply, outcome: later.outcome }
+      and (later.reply == earlier.reply or before.boat(earlier.boat_id).owner_ids.has(user_id))
+      and (later.outcome is not :withdrawn or may_withdraw)
+  })
+}
+
+fn votes_come_from_panel(before: State, after: State, user_id: Str) -> Bool {
+  after.votes.all_changes(before.votes, ((id, voter_id), _, new_vote) => {
+    voter_id == user_id
+      and new_vote?.owner == id
+      and before.appeals.get(id) is some(appeal)
+      and before.is_open(appeal)
+      and before.is_on_panel(appeal, voter_id)
+  })
+}
+
+// ## Decisions
+
+fn decisions_follow_votes(before: State, after: State) -> Bool {
+  after.appeals.all_changes(before.appeals, (id, old_appeal, new_appeal) => {
+    some(:decided(decision)) = new_appeal?.outcome else return true
+    appeal = old_appeal else return false
+    decision.panel == before.panel(appeal)
+      and decision.panel.size >= before.season(appeal.season).rules.smallest_panel
+      and verdict(after.votes, private_rows.read_as(id), decision.panel) == decision.change
+  })
+}
+
+fn decisions_have_races(before: State, after: State) -> Bool {
+  after.appeals.all_changes(before.appeals, (_, _, new_appeal) => {
+    appeal = new_appeal else return true
+    :decided(decision) = appeal.outcome else return true
+    decision.findings == before.findings(appeal.boat_id)
+      and decision.findings.size >= before.season(appeal.season).rules.min_races
+  })
+}
+
+// Each decision adds its adjustment to its boat, and no adjustment comes or goes without one.
+fn adjustments_match_decisions(before: State, after: State, now: Moment) -> Bool {
+  is_applied = after.appeals.all_changes(before.appeals, (id, _, new_appeal) => {
+    appeal = new_appeal else return true
+    :decided(decision) = appeal.outcome else return true
+    adjustment = Adjustment {
+      appeal_id: id,
+      season: appeal.season,
+      at: now,
+      change: decision.change,
+    }
+
+    after.boat(appeal.boat_id).adjustments == before.boat(appeal.boat_id).adjustments + [adjustment]
+  })
+
+  is_decided = after.boats.all_changes(before.boats, (id, old_boat, new_boat) => {
+    boat = new_boat else return true
+    if boat.adjustments == (old_boat?.adjustments else []) { return true }
+    latest = boat.adjustments.last() else return false
+    before.appeals.get(latest.appeal_id)?.outcome is some(:pending)
+      and after.appeals.get(latest.appeal_id) is some(appeal)
+      and appeal.boat_id == id
+      and appeal.outcome is :decided(_)
+  })
+
+  is_applied and is_decided
+}
+
+fn adjustments_fit_cap(before: State, after: State) -> Bool {
+  season = before.current_season
+  after.boats.all_changes(before.boats, (_, old_boat, new_boat) => {
+    boat = new_boat else return true
+    boat.adjustments == (old_boat?.adjustments else [])
+      or boat.moved_in(season).abs() <= before.season(season).rules.cap
+  })
+}
