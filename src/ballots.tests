@@ -1,8 +1,10 @@
 // Voting, through the page.
+import calls { Seen }
 import test_tabs { css }
 import server/scenarios { becomes_true, wait }
 import ./club { Case, february, rows, set_up_case }
 import ./main { play }
+import ./seasons { Settings }
 import ./committee
 
 with scenarios, test_tabs
@@ -88,7 +90,8 @@ test "if the last to vote leaves the panel, the others can close the appeal" {
     bo.vote(id, 9)
     cy.vote(id, 3)
     club.admin.send(Server.committee.set_seat(di.id, false))
-    tab = bo.client.open_tab("/appeals/{id}")
+    tab = bo.client.open_tab("/")
+    tab.click("Vote on Tern")
     expect tab.has_text(css(".ballot"), "the votes so far now settle this")
     tab.click("Save vote")
     expect tab.is_visible("Adjusted by +3, from 120 to 123")
@@ -104,5 +107,40 @@ test "a paused appeal says why, and offers no vote" {
       "Voting is paused, since the boat now has 2 of the 3 races that it needs."
     )
     expect not tab.is_visible("Cast vote")
+  })
+}
+
+test "a vote that no longer counts leaves the turnout and the panel's list" {
+  play(() => {
+    Case { club, id, bo, cy, di, .. } = set_up_case()
+    _ = club.seat("ed")
+    for (voter, change) in [(bo, -12), (cy, 3), (di, 6)] { voter.vote(id, change) }
+    club.change_boat(club.skua, boat => boat.crew_ids = [bo.id])
+    tab = cy.client.open_tab("/appeals/{id}")
+    expect tab.is_visible("2 of 3 have voted") and tab.value("Seconds per mile") == "3"
+    expect tab.texts(css(".votes li > *")) == ["You", "+3", "di", "+6"]
+  })
+}
+
+test "a boat's history outlasts an edit to the boat, and the end of the season" {
+  play(() => {
+    Case { club, id, last_race, bo, cy, .. } = set_up_case()
+    for voter in [bo, cy] { voter.vote(id, 6) }
+    second = club.ann.lodge(club.tern)
+    for voter in [bo, cy] { voter.vote(second, -2) }
+    _ = club.ann.lodge(club.tern)
+    club.change_boat(club.tern, boat => boat.crew_ids = [club.rory.id])
+    club.admin.send(Server.seasons.start(Seen.of(1), Settings { name: "Winter", cap: 3 }))
+
+    tab = club.ann.client.open_tab("/boats/{club.tern}")
+    expect tab.texts(css(".stats dt + dd")) == ["124", "–", "–", "0"]
+    expect tab.texts(css(".appeals .badge")) == ["Lapsed", "Adjusted −2", "Adjusted +6"]
+    expect tab.texts(css(".aboard span")) == ["ann", "rory"]
+
+    tab.visit("/appeals/{second}")
+    expect tab.texts(css(".stats dt + dd")) == ["126", "129", "+3", "+6"]
+    expect tab.is_visible("of a cap of ±12")
+    tab.visit("/races/{last_race}")
+    expect tab.is_visible("Feb 20, 2027, 11:00 AM · 4 miles · Summer")
   })
 }

@@ -30,9 +30,11 @@ test "a committee member's desk has just the appeals that are waiting for their 
   })
 }
 
-test "an owner's desk has their boat, and the decisions with the latest first" {
+test "an owner's desk has the boats that they sail, and the decisions with the latest first" {
   play(() => {
     Case { club, id, bo, cy, .. } = set_up_case()
+    club.change_boat(club.puffin, boat => boat.crew_ids = [club.ann.id])
+    club.change_boat(club.gannet, boat => (boat.owner_ids, boat.is_retired) = ([club.ann.id], true))
     skuas = club.ann.lodge(club.skua)
     for (appeal_id, change) in [(skuas, -6), (id, 4)] {
       for voter in [bo, cy] { voter.vote(appeal_id, change) }
@@ -41,8 +43,14 @@ test "an owner's desk has their boat, and the decisions with the latest first" {
 
     tab = club.ann.client.open_tab("/")
     expect tab.has_text(css(".masthead"), "after 3 races, and can move by up to 12 seconds a mile")
-    expect tab.texts(css(".boat-card :is(strong, b, p)"))
-      == ["Tern", "124", "After 3 races, +5 is suggested"]
+    expect tab.texts(css(".boat-card :is(strong, b, p)")) == [
+      "Tern",
+      "124",
+      "After 3 races, +5 is suggested",
+      "Puffin",
+      "180",
+      "1 race so far, too few for an appeal",
+    ]
     expect boats_under(tab, "Latest decisions") == ["Tern", "Skua"]
     expect tab.texts(css(".appeals .badge")) == ["Adjusted +4", "Adjusted −6"]
     expect tab.texts(css(".appeals small"))

@@ -63,10 +63,10 @@ view BoatScreen(id: Text) at "/boats/{id}" in Shell {
 }
 
 view Aboard(boat: Boat) {
-  <section class="card stack" aria-label="Aboard">
+  <section class="card stack aboard" aria-label="Aboard">
     <h2>"Aboard"</h2>
-    <div class="titled"><small>"Owners"</small>{or_nobody(boat.owners)}</div>
-    <div class="titled"><small>"Crew"</small>{or_nobody(boat.crew)}</div>
+    <div class="titled"><small>"Owners"</small><span>{or_nobody(boat.owners)}</span></div>
+    <div class="titled"><small>"Crew"</small><span>{or_nobody(boat.crew)}</span></div>
   </section>
 }
 
