@@ -120,6 +120,14 @@ pub fn Race.corrected_time(self, entry: Entry) -> Int? {
 }
 
 pub fn Race.keeps_handicaps_of(self, earlier: Race) -> Bool {
+  claim if result {
+    every was in earlier.entries {
+      every now in @entries {
+        if now.boat_id == was.boat_id { now.handicap == was.handicap }
+      }
+    }
+  }
+
   earlier.entries.all(was => {
     @entries.all(now => now.boat_id != was.boat_id or now.handicap == was.handicap)
   })
@@ -223,6 +231,10 @@ pub fn State.has_had_appeal(self, season: Int) -> Bool {
 }
 
 pub fn State.is_open(self, appeal: Appeal) -> Bool {
+  claim if appeal.outcome is :withdrawn | :decided(_) or appeal.season < @current_season {
+    not result
+  }
+
   appeal.outcome is :pending and appeal.season == @current_season
 }
 
