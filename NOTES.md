@@ -16,7 +16,7 @@ Who may do what:
 - Only an admin starts a season, sets its rules, gives roles, or chooses the committee.
 - Only a boat owner can appeal, and only in their own name. Only the boat's owners can reply.
 - Only an appeal's panel votes on it, and each casts only their own vote.
-- Only an appeal's panel can see who voted for what, and why.
+- Only an appeal's panel can see who voted for what, and why. Everyone else sees how many have voted, and the result.
 
 Handicaps:
 - Nobody votes on a boat in their own division.
@@ -52,6 +52,7 @@ Appeals:
 - Starting a season carries handicaps over, resets the cap, and lapses any open appeal.
 
 Boats and people:
+- Anyone can change their own name. A race officer can invite members and disable them.
 - Sail numbers and division names are unique, ignoring case and spaces.
 - A boat that has raced or been appealed can't be deleted, but can be retired, which leaves it off new race sheets. A division can only be deleted while it's empty.
 - Someone joins the committee only after accepting their invitation. Only an admin can disable a committee member, and that ends their seat.
