@@ -81,9 +81,16 @@ pub fn Boat.has_aboard(self, person_id: Str) -> Bool {
   @owner_ids.has(person_id) or @crew_ids.has(person_id)
 }
 
-pub fn Boat.handicap(self) -> Int { @first_handicap + @adjustments.sum(it => it.change) }
+// The rules and the mutations both call the next three, so only their claims would notice a slip.
+pub fn Boat.handicap(self) -> Int {
+  claim result == @first_handicap + total(@adjustments)
+
+  @first_handicap + @adjustments.sum(it => it.change)
+}
 
 pub fn Boat.handicap_at(self, start: Moment) -> Int {
+  claim result == @first_handicap + total(@adjustments.filter(it => it.at < start))
+
   // No adjustment reaches back to an earlier race, and none is missing from a later one.
   claim if @adjustments.all(it => it.at >= start) { result == @first_handicap }
   claim if @adjustments.all(it => it.at < start) {
@@ -95,8 +102,12 @@ pub fn Boat.handicap_at(self, start: Moment) -> Int {
 
 // The sum of a season's adjustments, which is what its cap limits.
 pub fn Boat.moved_in(self, season: Int) -> Int {
+  claim result == total(@adjustments.filter(it => it.season == season))
+
   @adjustments.sum(it => if it.season == season { it.change } else { 0 })
 }
+
+spec fn total(adjustments: [Adjustment]) -> Int { adjustments.sum(it => it.change) }
 
 // ## Races
 
@@ -107,8 +118,16 @@ pub data RaceIndexes { boat: store.Index<Text> }
 
 pub RaceIndexes is store.Indexes<Text, Race> {
   fn add_keys(edit self, _id: Text, race: Race) {
+    claim every id: Text {
+      @boat.has(id) == ((old @boat).has(id) or race.has_entered(id))
+    }
+
     for entry in race.entries { @boat.add(entry.boat_id) }
   }
+}
+
+spec fn Race.has_entered(self, boat_id: Str) -> Bool {
+  any entry in @entries { entry.boat_id == boat_id }
 }
 
 pub fn Race.entry_of(self, boat_id: Str) -> Entry? {
@@ -219,14 +238,25 @@ pub fn State.boat(self, id: Str) -> Boat {
 
 // A boat that has been appealed has raced, even if those races have since been deleted.
 pub fn State.has_raced(self, boat_id: Str) -> Bool {
+  claim result == (any id: Text {
+    (@races.row(id) is some(race) and race.has_entered(boat_id))
+      or @appeals.row(id)?.boat_id == boat_id
+  })
+
   @races.count_by(it => it.boat, boat_id) > 0 or @appeals.count_by(it => it.boat, boat_id) > 0
 }
 
 pub fn State.is_owner(self, person_id: Str) -> Bool {
+  claim result == (any id: Text {
+    @boats.row(id) is some(boat) and boat.owner_ids.has(person_id)
+  })
+
   @boats.all().values().any(boat => boat.owner_ids.has(person_id))
 }
 
 pub fn State.has_had_appeal(self, season: Int) -> Bool {
+  claim result == (any id: Text { @appeals.row(id)?.season == season })
+
   @appeals.count_by(it => it.season, season) > 0
 }
 

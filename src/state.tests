@@ -118,6 +118,20 @@ test "an adjustment applies only to races that start after it" {
   expect [start - 1h, start, start + 1ms].map(at => boat.handicap_at(at)) == [120, 120, 126]
 }
 
+test "a race has the adjustments from before it, and a season's total has only its own" {
+  boat = Boat {
+    ..tern(),
+    adjustments: [
+      Adjustment { appeal_id: "first", season: 1, at: start - 2h, change: 6 },
+      Adjustment { appeal_id: "second", season: 2, at: start - 1h, change: -10 },
+      Adjustment { appeal_id: "third", season: 2, at: start + 1h, change: 3 },
+    ],
+  }
+
+  expect [start - 90m, start, start + 2h].map(at => boat.handicap_at(at)) == [126, 116, 119]
+  expect [1, 2, 3].map(season => boat.moved_in(season)) == [6, -7, 0]
+}
+
 test "a season's rules are fixed by its first appeal" {
   expect broken_rule("di", :admin, db => _ = db.seasons.update(1, season => season.name = "Summer"))
     is none
