@@ -18,14 +18,19 @@ pub fn Room.has(self, change: Int) -> Bool { @least <= change <= @most }
 // The change that takes a handicap to the median, or as near to it as there's room for.
 pub fn suggestion(current: Int, middle: Median, allowed: Room) -> Int {
   claim allowed.has(result)
-  claim every change: Int {
-    if allowed.has(change) {
-      (2 * (current + result) - middle.doubled).abs()
-        <= (2 * (current + change) - middle.doubled).abs()
-    }
-  }
+  claim is_nearest(result, current, middle, allowed)
 
   (middle.rounded_toward(current) - current).clamp(allowed.least, allowed.most)
+}
+
+// Whether no change that there's room for comes nearer to the median, or as near with less of a
+// move.
+pub spec fn is_nearest(change: Int, current: Int, middle: Median, allowed: Room) -> Bool {
+  miss = (2 * (current + change) - middle.doubled).abs()
+  allowed.least <= change <= allowed.most and every other in allowed.least..=allowed.most {
+    other_miss = (2 * (current + other) - middle.doubled).abs()
+    miss < other_miss or (miss == other_miss and change.abs() <= other.abs())
+  }
 }
 
 // What a panel has decided, or none if it hasn't yet. Until everyone has voted, that takes a figure

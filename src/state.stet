@@ -135,6 +135,8 @@ pub fn Race.entry_of(self, boat_id: Str) -> Entry? {
 }
 
 pub fn Race.corrected_time(self, entry: Entry) -> Int? {
+  claim result == @time_of(entry)
+
   scoring.corrected_time(try entry.finish.elapsed(), entry.handicap, @distance)
 }
 
