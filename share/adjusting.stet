@@ -37,6 +37,8 @@ pub spec fn is_nearest(change: Int, current: Int, middle: Median, allowed: Room)
 // that more than half of the panel have named. After that, it's the largest change that more than
 // half went at least as far as.
 pub fn verdict(votes: [Int], panel_size: Size) -> Int? {
+  claim if votes.size <= panel_size { is_verdict(result, votes, panel_size) }
+
   // A handicap never moves further than most of the panel wanted.
   claim if result is some(change) and change > 0 {
     2 * votes.count(vote => vote >= change) > panel_size
@@ -55,11 +57,53 @@ pub fn verdict(votes: [Int], panel_size: Size) -> Int? {
   agreed = votes.first_where(change => 2 * votes.count(vote => vote == change) > panel_size)
   if agreed is some(change) { return change }
   if votes.is_empty() or votes.size < panel_size { return none }
-  votes.filter(change => 2 * backers(votes, change) > panel_size).max_by(change => change.abs())
-    else 0
+  backed = votes.filter(change => 2 * backers(votes, change) > panel_size)
+  largest = backed.max_by(change => change.abs()) else 0
+  proof next_above(votes, max(largest, 0))
+  proof next_below(votes, min(largest, 0))
+  largest
+}
+
+// The rule as NOTES.md gives it, for a panel whose members each have at most one of `votes`.
+pub spec fn is_verdict(decided: Int?, votes: [Int], panel_size: Int) -> Bool {
+  change = decided else return not is_settled(votes, panel_size)
+  if votes.size < panel_size { return 2 * votes.count(vote => vote == change) > panel_size }
+
+  // Most of the panel went as far as this, and no further.
+  (change <= 0 or 2 * votes.count(vote => vote >= change) > panel_size)
+    and (change >= 0 or 2 * votes.count(vote => vote <= change) > panel_size)
+    and 2 * votes.count(vote => vote > max(change, 0)) <= panel_size
+    and 2 * votes.count(vote => vote < min(change, 0)) <= panel_size
+    and panel_size > 0
+}
+
+spec fn is_settled(votes: [Int], panel_size: Int) -> Bool {
+  0 < votes.size == panel_size
+    or any change in votes { 2 * votes.count(vote => vote == change) > panel_size }
 }
 
 // How many voted for this change, or for a larger one in the same direction.
 fn backers(votes: [Int], change: Int) -> Int {
   if change > 0 { votes.count(vote => vote >= change) } else { votes.count(vote => vote <= change) }
+}
+
+// Those who went past a figure all went at least as far as the mildest of them.
+proof fn next_above(votes: [Int], figure: Int) {
+  spec past = votes.count(vote => vote > figure)
+  claim past == 0
+    or any next in votes { next > figure and votes.count(vote => vote >= next) == past }
+
+  if votes.filter(vote => vote > figure).min() is some(next) {
+    count_same(votes, vote => vote >= next, vote => vote > figure)
+  }
+}
+
+proof fn next_below(votes: [Int], figure: Int) {
+  spec past = votes.count(vote => vote < figure)
+  claim past == 0
+    or any next in votes { next < figure and votes.count(vote => vote <= next) == past }
+
+  if votes.filter(vote => vote < figure).max() is some(next) {
+    count_same(votes, vote => vote <= next, vote => vote < figure)
+  }
 }

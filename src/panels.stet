@@ -13,6 +13,8 @@ pub fn State.sailors_in(self, division_id: Str) -> List<Text> {
     }
   }
 
+  claim every sailor in result { @sails_in(sailor, division_id) }
+
   @boats
     .all_with_key(it => it.division, division_id)
     .values()
@@ -33,6 +35,15 @@ fn State.sails_in(self, person_id: Str, division_id: Str) -> Bool {
 }
 
 pub fn State.conflict(self, appeal: Appeal, person_id: Str) -> Conflict? {
+  // The reason that's given for standing aside is a true one.
+  claim match result {
+    some(:aboard) => (@boat(appeal.boat_id).owner_ids + @boat(appeal.boat_id).crew_ids).has(person_id)
+    some(:in_division) => @sails_in(person_id, @boat(appeal.boat_id).division_id)
+    some(:was_in_division) => appeal.rivals_when_lodged.has(person_id)
+    some(:appellant) => appeal.appellant_id == person_id
+    none => true
+  }
+
   boat = @boat(appeal.boat_id)
   if @sails_in(person_id, boat.division_id) {
     return some(if boat.has_aboard(person_id) { :aboard } else { :in_division })
@@ -59,10 +70,19 @@ pub fn State.panel(self, appeal: Appeal) -> List<Text> {
     result.has(id) == (@committee.has(id) and @is_on_panel(appeal, id))
   }
 
+  // Nobody's vote counts twice.
+  claim every id in result { result.count(other => other == id) == 1 }
+
   @committee.all().keys().filter(id => @is_on_panel(appeal, id))
 }
 
 pub fn State.standing_aside(self, appeal: Appeal) -> List<Recusal> {
+  claim every id: Text {
+    result.any(it => it.person_id == id) == (@committee.has(id) and not @is_on_panel(appeal, id))
+  }
+
+  claim every recusal in result { @conflict(appeal, recusal.person_id) == recusal.conflict }
+
   @committee.all()
     .keys()
     .filter_map(id => Recusal { person_id: id, conflict: try @conflict(appeal, id) })
@@ -76,11 +96,21 @@ pub fn State.deciders(self, appeal: Appeal) -> List<Text> {
 
 // `reader` says which appeal the vote is on.
 pub fn vote_of(votes: Votes, reader: Reader, voter_id: Str) -> Vote? {
+  claim result?.change == figure_from(votes, reader, voter_id)
+
   stored = try votes.get((reader.owner, voter_id))
   copy (try stored.read(reader))
 }
 
 // Only the panel's votes count, so one is set aside if its voter has since become a rival.
 pub fn verdict(votes: Votes, reader: Reader, panel: [Text]) -> Int? {
+  claim adjusting.is_verdict(result, panel.filter_map(id => figure_from(votes, reader, id)), panel.size)
+
   adjusting.verdict(panel.filter_map(id => vote_of(votes, reader, id)?.change), panel.size)
+}
+
+// The figure in the row that's saved under this appeal and this voter.
+pub spec fn figure_from(votes: Votes, reader: Reader, voter_id: Str) -> Int? {
+  stored = votes.row((reader.owner, voter_id)) else return none
+  stored.read(reader)?.change
 }

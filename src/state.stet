@@ -230,11 +230,15 @@ pub State is store.Tables
 
 // Seasons are never removed, so any row's can be found.
 pub fn State.season(self, number: Int) -> Season {
+  claim @seasons.row(number) == result
+
   @seasons.get(number) else panic("a row's season exists")
 }
 
 // For a boat that a race or an appeal names.
 pub fn State.boat(self, id: Str) -> Boat {
+  claim @boats.row(id) == result
+
   @boats.get(id) else panic("a boat that has raced is never deleted")
 }
 
