@@ -37,7 +37,8 @@ fn State.sails_in(self, person_id: Str, division_id: Str) -> Bool {
 pub fn State.conflict(self, appeal: Appeal, person_id: Str) -> Conflict? {
   // The reason that's given for standing aside is a true one.
   claim match result {
-    some(:aboard) => (@boat(appeal.boat_id).owner_ids + @boat(appeal.boat_id).crew_ids).has(person_id)
+    some(:aboard) =>
+      (@boat(appeal.boat_id).owner_ids + @boat(appeal.boat_id).crew_ids).has(person_id)
     some(:in_division) => @sails_in(person_id, @boat(appeal.boat_id).division_id)
     some(:was_in_division) => appeal.rivals_when_lodged.has(person_id)
     some(:appellant) => appeal.appellant_id == person_id
@@ -104,7 +105,11 @@ pub fn vote_of(votes: Votes, reader: Reader, voter_id: Str) -> Vote? {
 
 // Only the panel's votes count, so one is set aside if its voter has since become a rival.
 pub fn verdict(votes: Votes, reader: Reader, panel: [Text]) -> Int? {
-  claim adjusting.is_verdict(result, panel.filter_map(id => figure_from(votes, reader, id)), panel.size)
+  claim adjusting.is_verdict(
+    result,
+    panel.filter_map(id => figure_from(votes, reader, id)),
+    panel.size,
+  )
 
   adjusting.verdict(panel.filter_map(id => vote_of(votes, reader, id)?.change), panel.size)
 }

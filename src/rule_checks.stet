@@ -30,6 +30,24 @@ fn boats_have_divisions(before: State, after: State) -> Bool {
     })
 }
 
+fn seasons_go_forward(before: State, after: State) -> Bool {
+  (was, now) = (before.current_season, after.current_season)
+  (now == was or (now > was and now - 1 == was and after.seasons.has(now)))
+    and after.seasons.all_changes(before.seasons, (number, _, new_season) => {
+      number == now and new_season is not none
+    })
+}
+
+// This also stops a race from being moved into another season, or added to one.
+fn races_are_this_seasons(before: State, after: State) -> Bool {
+  after.races.all_changes(before.races, (_, old_race, new_race) => {
+    (old_race is none or old_race?.season == before.current_season)
+      and (new_race is none or new_race?.season == before.current_season)
+  })
+}
+
+// This compares a race with how it was just before, so it doesn't follow a boat that's taken off
+// the sheet and later put back.
 fn races_keep_their_handicaps(before: State, after: State) -> Bool {
   after.races.all_changes(before.races, (_, old_race, new_race) => {
     race = new_race else return true
@@ -109,6 +127,18 @@ fn decisions_have_races(before: State, after: State) -> Bool {
     :decided(decision) = appeal.outcome else return true
     decision.findings == before.findings(appeal.boat_id)
       and decision.findings.size >= before.season(appeal.season).rules.min_races
+  })
+}
+
+fn decisions_keep_true_records(before: State, after: State, now: Moment) -> Bool {
+  after.appeals.all_changes(before.appeals, (_, old_appeal, new_appeal) => {
+    some(:decided(decision)) = new_appeal?.outcome else return true
+    appeal = old_appeal else return false
+    boat = before.boat(appeal.boat_id)
+    decision.at == now
+      and decision.handicap == boat.handicap()
+      and decision.moved == boat.moved_in(appeal.season)
+      and decision.stood_aside == before.standing_aside(appeal)
   })
 }
 

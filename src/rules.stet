@@ -38,6 +38,16 @@ pub State is saved_state.Stored {
     )
     proved require kept_officer
 
+    kept_order = tx.keeps_rule(
+      "the season only goes forward, and one that's over isn't changed",
+      seasons_go_forward(before, after),
+    )
+    proved require kept_order
+
+    kept_results =
+      tx.keeps_rule("an earlier season's races are closed", races_are_this_seasons(before, after))
+    proved require kept_results
+
     kept_handicaps = tx.keeps_rule(
       "a race keeps the handicaps that it was sailed under",
       races_keep_their_handicaps(before, after),
@@ -97,6 +107,12 @@ pub State is saved_state.Stored {
       adjustments_fit_cap(before, after),
     )
     proved require kept_cap
+
+    kept_history = tx.keeps_rule(
+      "a decision records its time, and the boat and the committee as they were",
+      decisions_keep_true_records(before, after, tx.now),
+    )
+    proved require kept_history
   }
 
   // A new release also tests this on the rows that it starts with.

@@ -82,15 +82,58 @@ test "a boat's division exists" {
     == "a boat's division exists"
 }
 
+const generous = Season {
+  name: "2028",
+  rules: SeasonRules { cap: 99, min_races: 1, smallest_panel: 1 },
+}
+
+fn force_season(edit db: State, number: Int) {
+  db.current_season = number
+  db.seasons.put(number, generous)
+}
+
+// A second season is under way, so the sample's race and appeal are in an earlier one.
+fn next_season() -> State {
+  var db = sample_state()
+  force_season(edit db, 2)
+  db
+}
+
 test "only an admin sets up the season and the committee" {
-  season = Season { name: "2027", rules: SeasonRules { cap: 99, min_races: 1, smallest_panel: 1 } }
-  expect broken_rule("bo", :admin, db => db.seasons.put(2, season)) is none
-  expect broken_rule("bo", :officer, db => db.seasons.put(2, season))
+  expect broken_rule("bo", :admin, db => force_season(edit db, 2)) is none
+  expect broken_rule("bo", :officer, db => db.seasons.put(2, generous))
     == "only an admin sets up the season and the committee"
   expect broken_rule("bo", :officer, db => db.committee.put("bo", Seat { since: start }))
     == "only an admin sets up the season and the committee"
   expect broken_rule("bo", :officer, db => db.current_season += 1)
     == "only an admin sets up the season and the committee"
+}
+
+fn as_admin(before: State, make_edit: fn(edit State)) -> Text? {
+  broken_from(before, "di", :admin, make_edit)
+}
+
+test "the season only goes forward, and one that's over isn't changed" {
+  rule = "the season only goes forward, and one that's over isn't changed"
+  expect as_admin(next_season(), db => force_season(edit db, 3)) is none
+  expect as_admin(next_season(), db => force_season(edit db, 4)) == rule
+  expect as_admin(next_season(), db => db.current_season = each(0, 1, 3)) == rule
+  expect as_admin(next_season(), db => db.seasons.put(3, generous)) == rule
+  expect as_admin(next_season(), db => db.seasons.remove(2)) == rule
+  expect as_admin(next_season(), db => _ = db.seasons.update(2, it => it.name = "New")) is none
+  expect as_admin(next_season(), db => _ = db.seasons.update(1, it => it.name = "Old")) == rule
+}
+
+test "an earlier season's races are closed" {
+  rule = "an earlier season's races are closed"
+  later = Race { ..race_under(120), start: start + 1h }
+  expect as_admin(sample_state(), db => db.races.remove("opener")) is none
+  expect as_admin(next_season(), db => db.races.put("second", Race { ..later, season: 2 })) is none
+  expect as_admin(next_season(), db => db.races.put(each("opener", "second"), later)) == rule
+  expect as_admin(next_season(), db => db.races.remove("opener")) == rule
+  for before in [sample_state(), next_season()] {
+    expect as_admin(before, db => _ = db.races.update("opener", it => it.season = 2)) == rule
+  }
 }
 
 test "a race keeps the handicaps that it was sailed under" {
@@ -180,11 +223,11 @@ fn force_decision(edit db: State, change: Int, tamper: fn(edit Decision)) {
   var decision = Decision {
     at: Moment.epoch(),
     change,
-    handicap: 120,
-    moved: 0,
+    handicap: db.boat("tern").handicap(),
+    moved: db.boat("tern").moved_in(1),
     findings: db.findings("tern"),
     panel: ["cy"],
-    stood_aside: [],
+    stood_aside: [Recusal { person_id: "ann", conflict: :aboard }],
   }
 
   tamper(edit decision)
@@ -243,6 +286,22 @@ test "a boat's adjustments stay within the season's cap" {
     is none
   expect broken_from(adjusted, "cy", :member, db => force_decision(edit db, each(4, -22), _ => {}))
     == "a boat's adjustments stay within the season's cap"
+}
+
+test "a decision records its time, and the boat and the committee as they were" {
+  rule = "a decision records its time, and the boat and the committee as they were"
+  var adjusted = sample_state()
+  force_adjustment(edit adjusted, 6)
+  expect deciding(adjusted, it => (it.handicap, it.moved) = (126, 6)) is none
+  expect deciding(adjusted, it => it.at = it.at - 1ms) == rule
+  expect deciding(adjusted, it => it.handicap = each(120, 129)) == rule
+  expect deciding(adjusted, it => it.moved = 9) == rule
+  expect deciding(adjusted, it => it.stood_aside = []) == rule
+  expect deciding(adjusted, it => it.stood_aside[0].conflict = :appellant) == rule
+}
+
+fn deciding(before: State, tamper: fn(edit Decision)) -> Text? {
+  broken_from(before, "cy", :member, db => force_decision(edit db, 3, tamper))
 }
 
 test "a decision is never changed" {
