@@ -113,6 +113,13 @@ pub State is saved_state.Stored {
       decisions_keep_true_records(before, after, tx.now),
     )
     proved require kept_history
+
+    // These never run. harms.stet says what each means.
+    if not tx.skips_proof {
+      proved require has_no_vote_from_rival(before, after)
+      proved require if before.has_no_double_appeal() { after.has_no_double_appeal() }
+      proved require if before.is_within_caps() { after.is_within_caps() }
+    }
   }
 
   // A new release also tests this on the rows that it starts with.

@@ -1,0 +1,53 @@
+// What must never be true of the club, worded from the brief and not from rules.stet. Each holds of
+// a new club, and rules.stet ends by proving that every change keeps it so.
+part of state
+
+pub proof fn new_club_is_sound() {
+  claim State {}.has_no_double_appeal() and State {}.is_within_caps()
+}
+
+spec fn State.has_no_double_appeal(self) -> Bool {
+  every first_id: Text {
+    every second_id: Text {
+      if @appeals.row(first_id) is some(first)
+          and @appeals.row(second_id) is some(second)
+          and first.outcome is :pending
+          and second.outcome is :pending
+          and first.boat_id == second.boat_id
+          and first.season == second.season {
+        first_id == second_id
+      }
+    }
+  }
+}
+
+// Every boat is within the cap of every season that it was adjusted in, as that cap stands now. The
+// adjustment's appeal is what keeps an admin from lowering it.
+spec fn State.is_within_caps(self) -> Bool {
+  every id: Text {
+    if @boats.row(id) is some(boat) {
+      every made in boat.adjustments {
+        @appeals.row(made.appeal_id)?.season == made.season
+          and @seasons.row(made.season) is some(season)
+          and total(boat.adjustments.filter(it => it.season == made.season)).abs()
+            <= season.rules.cap
+      }
+    }
+  }
+}
+
+// Whether this change saved or altered no vote by someone who sails in the appealed boat's
+// division.
+spec fn has_no_vote_from_rival(before: State, after: State) -> Bool {
+  every key: (Text, Text) {
+    if not identical(after.votes.row(key), before.votes.row(key)) {
+      before.appeals.row(key.0) is some(appeal)
+        and before.boats.row(appeal.boat_id) is some(appealed)
+        and every id: Text {
+          if before.boats.row(id) is some(boat) and boat.division_id == appealed.division_id {
+            not boat.owner_ids.has(key.1) and not boat.crew_ids.has(key.1)
+          }
+        }
+    }
+  }
+}
