@@ -54,6 +54,8 @@ pub fn appeal(db: State, id: Str) -> Appeal {
 // the server would allow.
 
 pub fn appeal_refusal(db: State, user_id: Str, boat_id: Str, appealed: Boat) -> Text? {
+  claim (result is none) == may_appeal(db, user_id, boat_id)
+
   if not db.is_owner(user_id) { return "Only a boat owner can appeal a handicap." }
   season = db.seasons.get(db.current_season) else return "No season has been started yet."
   if db.appeals.count_by(it => it.pending, (db.current_season, boat_id)) > 0 {
@@ -65,9 +67,20 @@ pub fn appeal_refusal(db: State, user_id: Str, boat_id: Str, appealed: Boat) -> 
   "An appeal needs {needed.with_noun("race", "races")} this season, and {appealed.name} has {sailed}."
 }
 
+pub spec fn may_appeal(db: State, user_id: Str, boat_id: Str) -> Bool {
+  db.is_owner(user_id)
+    and db.seasons.row(db.current_season) is some(season)
+    and db.findings(boat_id).size >= season.rules.min_races
+    and every id: Text {
+      if db.appeals.row(id) is some(other) and other.boat_id == boat_id { not db.is_open(other) }
+    }
+}
+
 pub type AppealAction = reply | withdraw | vote
 
 pub fn refusal(db: State, user_id: Str, id: Str, saved: Appeal, action: AppealAction) -> Text? {
+  claim if action is :vote { (result is none) == may_vote(db, user_id, saved) }
+
   if saved.outcome is :withdrawn { return "That appeal has been withdrawn." }
   if saved.outcome is :decided(_) { return "That appeal has already been decided." }
   if not db.is_open(saved) { return "That appeal lapsed when its season ended." }
@@ -81,6 +94,14 @@ pub fn refusal(db: State, user_id: Str, id: Str, saved: Appeal, action: AppealAc
     :vote => pause(db, saved)
     else => none
   }
+}
+
+pub spec fn may_vote(db: State, user_id: Str, saved: Appeal) -> Bool {
+  db.is_open(saved)
+    and db.is_on_panel(saved, user_id)
+    and db.seasons.row(saved.season) is some(season)
+    and db.findings(saved.boat_id).size >= season.rules.min_races
+    and db.panel(saved).size >= season.rules.smallest_panel
 }
 
 fn why_no_vote(db: State, user_id: Str, saved: Appeal) -> Text {
@@ -125,6 +146,10 @@ pub fn vote_reader(db: State, user_id: Str, appeal_id: Str) -> Reader? {
       } else {
         db.is_on_panel(saved, user_id)
       }
+  }
+
+  claim if db.appeals.row(appeal_id) is some(saved) and db.is_open(saved) {
+    (result is not none) == db.is_on_panel(saved, user_id)
   }
 
   found = try db.appeals.get(appeal_id)

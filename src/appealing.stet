@@ -19,6 +19,15 @@ export mutation lodge(
   boat_id: Text,
   grounds: Grounds,
 ) -> Text {
+  // The rules would let it refuse everyone, or appeal the wrong boat.
+  claim succeeds == ((old db).boats.has(boat_id) and access.may_appeal(old db, tx.user_id, boat_id))
+  claim if succeeds {
+    db.appeals.row(result) is some(saved)
+      and saved.boat_id == boat_id
+      and saved.grounds == grounds
+      and saved.lodged_at == tx.now
+  }
+
   boat = access.boat(db, boat_id)
   if access.appeal_refusal(db, tx.user_id, boat_id, boat) is some(reason) {
     fail calls.forbidden(reason)

@@ -111,6 +111,10 @@ pub fn verdict(votes: Votes, reader: Reader, panel: [Text]) -> Int? {
     panel.size,
   )
 
+  claim if result is some(change) {
+    change == 0 or any id in panel { figure_from(votes, reader, id) == change }
+  }
+
   adjusting.verdict(panel.filter_map(id => vote_of(votes, reader, id)?.change), panel.size)
 }
 

@@ -272,6 +272,8 @@ pub fn State.is_open(self, appeal: Appeal) -> Bool {
     not result
   }
 
+  claim if appeal.outcome is :pending and appeal.season == @current_season { result }
+
   appeal.outcome is :pending and appeal.season == @current_season
 }
 

@@ -65,6 +65,15 @@ export mutation cast(
   change: Int,
   note: Note = "",
 ) {
+  // The rules would let it refuse everyone, save another figure, or never decide.
+  spec asked = seen.value.appeal_id
+  claim if is_valid_vote(old db, tx.user_id, seen.value, change) { succeeds }
+  claim if succeeds {
+    db.votes.row((asked, tx.user_id)) == Private(asked, Vote { change, note })
+  }
+
+  claim if succeeds { is_decided_if_settled(old db, db, asked, tx.user_id) }
+
   id = seen.value.appeal_id
   appeal = access.appeal_for(db, tx.user_id, id, :vote)
   reader = access.vote_reader(db, tx.user_id, id) else panic("a voter is on the panel")
@@ -78,12 +87,27 @@ export mutation cast(
   unvoted = copy db
   db.votes.put((id, tx.user_id), Private(id, Vote { change, note }))
   if state.verdict(db.votes, reader, unvoted.panel(appeal)) is some(agreed) {
+    prove every voter_id in unvoted.panel(appeal) {
+      state.figure_from(db.votes, reader, voter_id)
+        == if voter_id == tx.user_id {
+          some(change)
+        } else {
+          state.figure_from(unvoted.votes, reader, voter_id)
+        }
+    }
+
+    prove if is_valid_vote(old db, tx.user_id, seen.value, change) {
+      fits_cap(unvoted, appeal, agreed)
+    }
+
     check_cap(unvoted, appeal, agreed)
     record(edit db, id, appeal, decision(unvoted, appeal, agreed, tx.now))
   }
 }
 
 fn check_cap(db: State, appeal: Appeal, change: Int) {
+  claim succeeds == fits_cap(db, appeal, change)
+
   cap = db.season(appeal.season).rules.cap
   moved = db.boat(appeal.boat_id).moved_in(appeal.season)
   if -cap - moved <= change <= cap - moved { return }
@@ -119,4 +143,30 @@ fn record(edit db: State, id: Str, appeal: Appeal, decided: Decision) {
 
   db.boats.put(appeal.boat_id, boat)
   db.appeals.put(id, Appeal { ..appeal, outcome: :decided(decided) })
+}
+
+// Whether someone who may vote is answering the question as it stands, and the cap leaves room for
+// their figure and for each that's already been named.
+spec fn is_valid_vote(db: State, voter_id: Str, asked: Question, change: Int) -> Bool {
+  appeal = db.appeals.row(asked.appeal_id) else return false
+  reader = access.vote_reader(db, voter_id, asked.appeal_id) else return false
+  access.may_vote(db, voter_id, appeal)
+    and asked == question(db, appeal, reader, voter_id)
+    and fits_cap(db, appeal, change)
+    and fits_cap(db, appeal, 0)
+    and every id in db.panel(appeal) {
+      if state.figure_from(db.votes, reader, id) is some(named) { fits_cap(db, appeal, named) }
+    }
+}
+
+spec fn fits_cap(db: State, appeal: Appeal, change: Int) -> Bool {
+  (db.boat(appeal.boat_id).moved_in(appeal.season) + change).abs()
+    <= db.season(appeal.season).rules.cap
+}
+
+spec fn is_decided_if_settled(before: State, after: State, id: Str, voter_id: Str) -> Bool {
+  appeal = before.appeals.row(id) else return false
+  reader = access.vote_reader(before, voter_id, id) else return false
+  after.appeals.row(id)?.outcome is some(:decided(_))
+    or state.verdict(after.votes, reader, before.panel(appeal)) is none
 }
