@@ -3,7 +3,9 @@
 part of state
 
 pub proof fn new_club_is_sound() {
-  claim State {}.has_no_double_appeal() and State {}.is_within_caps()
+  claim State {}.has_no_double_appeal()
+  claim State {}.has_no_double_entry()
+  claim State {}.is_within_caps()
 }
 
 spec fn State.has_no_double_appeal(self) -> Bool {
@@ -18,6 +20,14 @@ spec fn State.has_no_double_appeal(self) -> Bool {
         first_id == second_id
       }
     }
+  }
+}
+
+// No boat is listed twice in a race, or is in two with the same start, which would count twice toward
+// the minimum.
+spec fn State.has_no_double_entry(self) -> Bool {
+  every id: Text {
+    if @races.row(id) is some(race) { @is_entered_once(id, race) }
   }
 }
 

@@ -1,7 +1,7 @@
 // How a race officer enters a race, corrects it or deletes it.
 import calls { Edit, Seen }
 import server/backend { Tx, User }
-import ../share/measures { Distance, TypedFinish }
+import ../share/measures { Distance, Finish, TypedFinish }
 import ../share/scoring
 import ./access
 import ./state { Entry, Name, Race, State }
@@ -79,6 +79,9 @@ fn race_from(db: State, id: Str, sheet: Sheet, now: Moment) -> Race {
     result.season == db.current_season and db.has_handicaps_at_start(result)
   }
 
+  claim if succeeds { is_copied(sheet, result) and result.start <= now }
+  claim if succeeds { db.is_entered_once(id, result) }
+
   if sheet.start > now {
     fail calls.invalid(
       "That's in the future. Enter a race once it has been sailed.",
@@ -115,8 +118,29 @@ fn race_from(db: State, id: Str, sheet: Sheet, now: Moment) -> Race {
   }
 }
 
+// Whether a race has the sheet's course, and just the finishes that were typed on it.
+spec fn is_copied(sheet: Sheet, race: Race) -> Bool {
+  race.name == sheet.name
+    and race.start == sheet.start
+    and race.distance == sheet.distance
+    and race.entries.map(entry => (entry.boat_id, entry.finish)) == typed_on(sheet.lines)
+}
+
+spec fn typed_on(lines: [Line]) -> [(Text, Finish)] {
+  lines.filter_map(line => if line.finish is some(typed) {
+    some((line.boat_id, typed.finish))
+  } else {
+    none
+  })
+}
+
 // Returns the rest of a sentence that begins with the boat's name.
 fn problem_with(db: State, race_id: Str, sheet: Sheet, entry: Entry) -> Text? {
+  claim if result is none {
+    sheet.lines.count(line => line.boat_id == entry.boat_id) <= 1
+      and db.is_free_at(sheet.start, entry.boat_id, race_id)
+  }
+
   if sheet.lines.count(line => line.boat_id == entry.boat_id) > 1 { return "is listed twice." }
 
   if entry.finish is :finished(elapsed)

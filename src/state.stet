@@ -127,7 +127,7 @@ pub RaceIndexes is store.Indexes<Text, Race> {
   }
 }
 
-spec fn Race.has_entered(self, boat_id: Str) -> Bool {
+pub spec fn Race.has_entered(self, boat_id: Str) -> Bool {
   any entry in @entries { entry.boat_id == boat_id }
 }
 
@@ -282,6 +282,20 @@ pub fn State.has_handicaps_at_start(self, race: Race) -> Bool {
   race.entries.all(entry => {
     @boats.get(entry.boat_id) is some(boat) and entry.handicap == boat.handicap_at(race.start)
   })
+}
+
+// Whether a boat is in no race with this start, unless it's the one that's given.
+pub spec fn State.is_free_at(self, start: Moment, boat_id: Str, race_id: Str) -> Bool {
+  every id: Text {
+    if id != race_id and @races.row(id) is some(other) and other.has_entered(boat_id) { other.start != start }
+  }
+}
+
+pub spec fn State.is_entered_once(self, race_id: Str, race: Race) -> Bool {
+  every entry in race.entries {
+    race.entries.count(other => other.boat_id == entry.boat_id) == 1
+      and @is_free_at(race.start, entry.boat_id, race_id)
+  }
 }
 
 pub const database = saved_state.Database<State>.new()
