@@ -6,6 +6,7 @@ pub proof fn new_club_is_sound() {
   claim State {}.has_no_double_appeal()
   claim State {}.has_no_double_entry()
   claim State {}.is_within_caps()
+  claim State {}.shows_handicaps_as_sailed()
 }
 
 spec fn State.has_no_double_appeal(self) -> Bool {
@@ -28,6 +29,28 @@ spec fn State.has_no_double_appeal(self) -> Bool {
 spec fn State.has_no_double_entry(self) -> Bool {
   every id: Text {
     if @races.row(id) is some(race) { @is_entered_once(id, race) }
+  }
+}
+
+// Every race has the handicaps that were in force at its start, as that start now reads.
+spec fn State.shows_handicaps_as_sailed(self) -> Bool {
+  every id: Text {
+    if @races.row(id) is some(race) { @is_as_sailed(race) }
+  }
+}
+
+pub spec fn State.is_as_sailed(self, race: Race) -> Bool {
+  every entry in race.entries {
+    @boats.row(entry.boat_id) is some(boat)
+      and entry.handicap
+        == boat.first_handicap + total(boat.adjustments.filter(it => it.at < race.start))
+  }
+}
+
+// No race is saved before its start, so this is only false once the server's clock has been set back.
+spec fn State.has_no_race_after(self, now: Moment) -> Bool {
+  every id: Text {
+    if @races.row(id) is some(race) { race.start <= now }
   }
 }
 

@@ -80,7 +80,7 @@ fn race_from(db: State, id: Str, sheet: Sheet, now: Moment) -> Race {
   }
 
   claim if succeeds { is_copied(sheet, result) and result.start <= now }
-  claim if succeeds { db.is_entered_once(id, result) }
+  claim if succeeds { db.is_entered_once(id, result) and db.is_as_sailed(result) }
 
   if sheet.start > now {
     fail calls.invalid(

@@ -279,6 +279,8 @@ pub fn State.is_open(self, appeal: Appeal) -> Bool {
 
 // Whether each of a race's boats has the handicap that was in force at its start.
 pub fn State.has_handicaps_at_start(self, race: Race) -> Bool {
+  claim result == @is_as_sailed(race)
+
   race.entries.all(entry => {
     @boats.get(entry.boat_id) is some(boat) and entry.handicap == boat.handicap_at(race.start)
   })

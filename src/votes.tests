@@ -1,5 +1,6 @@
 import tasks
 import server/scenarios { kill, start, wait }
+import ../share/measures { TypedFinish }
 import ./club { Case, february, set_up_case, set_up_club, summer }
 import ./main { play }
 import ./committee
@@ -7,6 +8,7 @@ import ./seasons
 import ./evidence
 import ./races
 import ./appealing
+import ./appeals
 
 with scenarios
 
@@ -99,6 +101,30 @@ test "a race keeps the handicaps that it was sailed under, however late it's ent
 
     expect club.change_race(late, sheet => sheet.start = noon - 90m) fails e
       and e.message.starts_with("A handicap was different at that time")
+  })
+}
+
+// README.md gives this as the place where the proof about corrections stops.
+test "a boat that's taken off a race and put back has the handicap for the race's new start" {
+  play(() => {
+    Case { club, id, last_race, bo, cy, .. } = set_up_case()
+    for voter in [bo, cy] { voter.vote(id, 6) }
+    wait(3h)
+
+    after_decision = february(28) + 24h
+    expect club.change_race(last_race, sheet => sheet.start = after_decision) fails e
+      and e.message.starts_with("A handicap was different at that time")
+    club.change_race(
+      last_race,
+      sheet => (sheet.start, sheet.lines[0].finish) = (after_decision, none),
+    )
+    club.change_race(last_race, sheet => sheet.lines[0].finish = TypedFinish.read("0:50:00"))
+    placings = club.admin.send(Server.races.results(last_race)).placings
+    expect placings.first_where(it => it.boat == "Tern")?.handicap == 126
+
+    // The decision still has the race as it was when the panel voted.
+    record = club.admin.send(Server.appeals.hearing(id)).evidence else panic("it was decided")
+    expect record.findings.map(it => it.sailed_under) == [120, 120, 120]
   })
 }
 
