@@ -1,6 +1,7 @@
 import test_tabs { open_tab }
 import server/scenarios { TestClient, anonymous, checkpoint }
 import ./account { mailed_code, signed_in }
+import ./club { set_up_club }
 import ./main { play }
 import ./people
 import ./reset
@@ -58,5 +59,51 @@ test "an admin can disable another, even the first, but not themselves" with sce
     ann.send(Server.people.set_disabled(id_of(ann, "admin"), true))
     expect first.send(Server.people.list()) fails e and e.kind is :signed_out
     expect ann.send(Server.people.set_disabled(ann_id, true)) fails e and e.kind is :forbidden
+  })
+}
+
+test "withdrawing an invitation ends its link, and frees the address" with scenarios, test_tabs {
+  play(() => {
+    ((rory, _), since) = (invited("rory", :officer), checkpoint())
+    rory.send(Server.people.invite("Ann", "ann@example.com", :member))
+    code = mailed_code("ann", since)
+
+    office = rory.open_tab("/people")
+    office.click("Change ann@example.com")
+    office.click("Withdraw invitation")
+    expect not office.screen().contains("ann@example.com")
+    expect rory.send(Server.people.list()).map(it => it.name) == ["Admin", "rory"]
+    expect anonymous().send(Server.reset.set_password(code, "a-password")) fails e
+      and e.code == "bad-link"
+    expect invited("ann").0.send(Server.account.me()).name == "ann"
+  })
+}
+
+test "an invitation can't be withdrawn once it's accepted, or while they're aboard" with scenarios {
+  play(() => {
+    club = set_up_club()
+    expect club.admin.send(Server.people.withdraw(club.rory.id)) fails e and e.code == "in_use"
+
+    club.admin.send(Server.people.invite("Bo", "bo@example.com", :member))
+    bo_id = id_of(club.admin, "bo")
+    club.change_boat(club.skua, boat => boat.crew_ids = [bo_id])
+    expect club.admin.send(Server.people.withdraw(bo_id)) fails e
+      and e.message == "They're listed aboard Skua. Take them off it first."
+    expect id_of(club.admin, "bo") == bo_id
+
+    club.change_boat(club.skua, boat => boat.crew_ids = [])
+    club.admin.send(Server.people.withdraw(bo_id))
+    expect club.change_boat(club.skua, boat => boat.crew_ids = [bo_id]) fails e
+      and e.message == "One of those people is no longer a member."
+  })
+}
+
+test "a race officer can't withdraw an admin's invitation, or send it again" with scenarios {
+  play(() => {
+    (admin, (rory, _)) = (signed_in("admin"), invited("rory", :officer))
+    admin.send(Server.people.invite("Ann", "ann@example.com", :admin))
+    expect rory.send(Server.people.withdraw(id_of(admin, "ann"))) fails e and e.kind is :forbidden
+    expect rory.send(Server.people.invite("Ann", "ann@example.com", :member)) fails e
+      and e.kind is :forbidden
   })
 }
