@@ -57,7 +57,9 @@ test "nobody outside the panel can tell how a vote went, or who cast it" with sc
 
 test "no request breaks a rule" (seed: request_search.Seed) with scenarios {
   set_time_limit(10m)
-  request_search.run(play_in_season, seed, set_up_users)
+
+  // Nobody can join by themselves, as account.tests shows.
+  request_search.run(play_in_season, seed, set_up_users, except: ["POST /_calls/account/join"])
 }
 
 // What each kind of person may use follows `except`, so a route that's added later is refused too.
@@ -87,6 +89,7 @@ fn set_up_users(name: Str) -> Customer {
     (invited("clerk-{name}", :officer), invited("left-{name}", :officer))
   admin.send(Server.people.set_disabled(leaver_id, true))
   voter = hold_appeals(admin, name, user)
+  take_back_mistakes(admin, name)
   Customer {
     people: [admin, copy clerk, copy user.client, copy voter],
     refused: [
@@ -127,13 +130,13 @@ fn hold_appeals(admin: TestClient, name: Str, owner: Sailor) -> TestClient {
 }
 
 fn race_two_boats(admin: TestClient, name: Str, owner: Sailor) -> (Text, Text) {
-  division = admin.send(Server.divisions.add(name))
+  (division, mate) = (admin.send(Server.divisions.add(name)), sailor("mate-{name}"))
   own = admin.send(Server.boats.add(Details {
     ..details(name, division, 120),
-    owner_ids: [owner.id],
+    owner_ids: [owner.id, mate.id],
   }))
 
-  entered = Details { ..details("rival-{name}", division, 90), crew_ids: [owner.id] }
+  entered = Details { ..details("rival-{name}", division, 90), crew_ids: [owner.id, mate.id] }
   rival = admin.send(Server.boats.add(entered))
   _ = admin.send(Server.boats.update(rival, Edit.of(entered, Details { ..entered, design: name })))
 
@@ -142,6 +145,28 @@ fn race_two_boats(admin: TestClient, name: Str, owner: Sailor) -> (Text, Text) {
   admin.send(Server.boats.delete(Seen.of(admin.send(Server.boats.to_edit(spare)))))
 
   lines = [own, rival].map(boat_id => Line { boat_id, finish: TypedFinish(:finished(3600)) })
-  _ = admin.send(Server.race_sheets.add(Sheet { name, start: february(6), distance: 5, lines }))
+  race = admin.send(Server.race_sheets.add(Sheet { name, start: february(6), distance: 4, lines }))
+  sheet = admin.send(Server.race_sheets.to_edit(race)).sheet
+  _ = admin.send(Server.race_sheets.update(race, Edit.of(sheet, Sheet { ..sheet, distance: 5 })))
+
+  // A sheet has a line for each boat that isn't retired, and the next correction has to be like
+  // this.
+  for id in [own, rival] {
+    was = admin.send(Server.boats.to_edit(id)).details
+    _ = admin.send(Server.boats.update(id, Edit.of(was, Details { ..was, is_retired: true })))
+  }
+
   (own, rival)
+}
+
+// Only an empty division can be deleted, and only an invitation that's still open withdrawn.
+fn take_back_mistakes(admin: TestClient, name: Str) {
+  spare = "spare-{name}"
+  id = admin.send(Server.divisions.add(spare))
+  admin.send(Server.divisions.delete(Seen.of(divisions.Division { id, name: spare })))
+
+  admin.send(Server.people.invite(spare, "{spare}@example.com", :member))
+  admin.send(Server.people.invite("late-{name}", "late-{name}@example.com", :member))
+  guest = admin.send(Server.people.list()).first_where(person => person.name == spare)
+  admin.send(Server.people.withdraw(guest?.id else panic("they were invited")))
 }
