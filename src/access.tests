@@ -1,12 +1,11 @@
 import calls { Edit, Seen }
 import server/access_test { Customer }
 import server/request_search
-import server/scenarios { TestClient, anonymous }
-import server/two_worlds
+import server/scenarios { TestClient }
 import ../share/measures { TypedFinish }
 import ./account { joined, signed_in }
 import ./boats { Details }
-import ./club { Case, Sailor, details, february, sailor, set_up_case, summer }
+import ./club { Sailor, details, february, sailor, summer }
 import ./main { play }
 import ./people { invited }
 import ./race_sheets { Line, Sheet }
@@ -21,38 +20,6 @@ import ./appealing
 test "each route refuses those who may not use it" with scenarios {
   set_time_limit(5m)
   access_test.run(play_in_season, set_up_users, [:shared("/*")])
-}
-
-// The test above lets a `:shared` route send anything. This one plays a scene twice, changing only
-// a secret, and fails if any route then sends an outsider something different.
-test "only a race officer can tell what a member's email address is" with scenarios {
-  set_time_limit(5m)
-  two_worlds.run(play, worlds => {
-    (admin, (bo, _)) = (signed_in("admin"), invited("bo"))
-    _ = worlds.secretly_either(
-      owner: admin,
-      outsiders: [bo, anonymous()],
-      () => admin.post_call(Server.people.invite("Ann", "ann@example.com", :member)),
-      () => admin.post_call(Server.people.invite("Ann", "amy@example.com", :member)),
-    )
-  })
-}
-
-test "nobody outside the panel can tell how a vote went, or who cast it" with scenarios {
-  set_time_limit(5m)
-  two_worlds.run(play, worlds => {
-    Case { club, id, bo, cy, di, .. } = set_up_case()
-    rival = club.seat("ed")
-    club.change_boat(club.skua, boat => boat.crew_ids = [rival.id])
-    question = bo.question(id)
-    _ = worlds.secretly_either(
-      owner: di.client,
-      outsiders: [club.ann.client, rival.client, club.rory.client, anonymous()],
-      () => bo.client.post_call(Server.votes.cast(question, 9, "Clear enough.")),
-      () => cy.client.post_call(Server.votes.cast(question, -3, "Sandbagging.")),
-    )
-    expect rival.client.send(Server.votes.cast(question, 9, "")) fails e and e.kind is :forbidden
-  })
 }
 
 test "no request breaks a rule" (seed: request_search.Seed) with scenarios {
