@@ -10,7 +10,6 @@ import ./main { play }
 import ./people { invited }
 import ./race_sheets { Line, Sheet }
 import ./seasons { Settings }
-import ./votes
 import ./committee
 import ./divisions
 import ./appealing

@@ -1,5 +1,6 @@
 // The first screen: what's waiting for this member, and what the committee has lately decided.
 import server/backend { User }
+import ./access
 import ./appeals { Summary }
 import ./boats { Standing }
 import ./state { State }
@@ -20,6 +21,8 @@ pub data Desk {
 }
 
 export query overview(user: User, db: State) -> Desk {
+  claim before access.vote_reader(_, reading_id, _) { reading_id == user.id }
+
   var desk = Desk { steps_left: SetUpStep.all.filter(step => not is_done(db, step)) }
   for row in db.appeals.all_with_key(it => it.season, db.current_season) {
     appeal = appeals.summary(db, row.key(), row.value())

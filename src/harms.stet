@@ -24,8 +24,8 @@ spec fn State.has_no_double_appeal(self) -> Bool {
   }
 }
 
-// No boat is listed twice in a race, or is in two with the same start, which would count twice toward
-// the minimum.
+// No boat is listed twice in a race, or is in two with the same start, which would count twice
+// toward the minimum.
 spec fn State.has_no_double_entry(self) -> Bool {
   every id: Text {
     if @races.row(id) is some(race) { @is_entered_once(id, race) }
@@ -47,7 +47,8 @@ pub spec fn State.is_as_sailed(self, race: Race) -> Bool {
   }
 }
 
-// No race is saved before its start, so this is only false once the server's clock has been set back.
+// No race is saved before its start, so this is only false once the server's clock has been set
+// back.
 spec fn State.has_no_race_after(self, now: Moment) -> Bool {
   every id: Text {
     if @races.row(id) is some(race) { race.start <= now }

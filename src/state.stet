@@ -289,7 +289,9 @@ pub fn State.has_handicaps_at_start(self, race: Race) -> Bool {
 // Whether a boat is in no race with this start, unless it's the one that's given.
 pub spec fn State.is_free_at(self, start: Moment, boat_id: Str, race_id: Str) -> Bool {
   every id: Text {
-    if id != race_id and @races.row(id) is some(other) and other.has_entered(boat_id) { other.start != start }
+    if id != race_id and @races.row(id) is some(other) and other.has_entered(boat_id) {
+      other.start != start
+    }
   }
 }
 

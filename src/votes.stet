@@ -21,7 +21,11 @@ pub data ShownVote { key voter_id: Text, voter: Text, change: Int, note: Text, i
 pub data Ballot { question: Question, votes: List<ShownVote>, may_vote: Bool, is_settled: Bool }
 
 // This is none for anyone who isn't on the appeal's panel.
-export query ballot(user: User, db: State, id: Text) -> Ballot? { ballot_for(db, user.id, id) }
+export query ballot(user: User, db: State, id: Text) -> Ballot? {
+  claim before access.vote_reader(_, reading_id, _) { reading_id == user.id }
+
+  ballot_for(db, user.id, id)
+}
 
 pub fn ballot_for(db: State, user_id: Str, id: Str) -> Ballot? {
   appeal = access.appeal(db, id)
@@ -65,6 +69,8 @@ export mutation cast(
   change: Int,
   note: Note = "",
 ) {
+  claim before access.vote_reader(_, reading_id, _) { reading_id == old tx.user_id }
+
   // The rules would let it refuse everyone, save another figure, or never decide.
   spec asked = seen.value.appeal_id
   claim if is_valid_vote(old db, tx.user_id, seen.value, change) { succeeds }
