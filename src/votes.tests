@@ -174,6 +174,24 @@ test "a whole panel votes at once, and the handicap moves once" {
   })
 }
 
+test "a deciding vote that meets the start of a new season counts wholly, or not at all" {
+  play(() => {
+    Case { club, id, bo, cy, .. } = set_up_case()
+    bo.vote(id, 6)
+    (casting, starting) =
+      (Server.votes.cast(cy.question(id), 6, ""), Server.seasons.start(Seen.of(1), summer))
+    simulate(only: [], () => {
+      (cast, started) =
+        tasks.all(() => cy.client.post_call(casting), () => club.admin.post_call(starting))
+      expect started.status() == 200
+      next = club.admin.send(Server.evidence.for_boat(club.tern)) else panic("there's a season")
+      ended_as = club.admin.send(Server.appeals.list())[0].status
+      expect (cast.status(), ended_as, next.handicap) is (200, :adjusted, 126) | (403, :lapsed, 120)
+      expect next.moved == 0
+    })
+  })
+}
+
 test "the deciding vote is saved once, even if the server crashes or its disk fails" {
   play(() => {
     Case { club, id, bo, cy, .. } = set_up_case()
