@@ -7,6 +7,7 @@ The brief leaves these open. Each says what the app does today.
 - **Who is "in" a division?** The owners and the listed crew of every boat in it.
 - **Is a boat part of the fleet that it's compared with?** No. The middle of the fleet is the median corrected time of the *other* finishers, since the boat's own time moves with the handicap that's being looked for.
 - **Is the vote a yes or a no?** Neither. Each voter names a figure, which may be the suggested one, another, or no change.
+- **Should a race officer be able to re-date a race past an adjustment?** Not in one correction. But they can take the boat off the sheet, move the start and put it back, or delete the race and enter it again, and it then has the handicap for its new start. Closing that would mean that a race with a wrong date could never be put right.
 
 ## Rules that always hold
 Who may do what:
@@ -21,12 +22,14 @@ Who may do what:
 Handicaps:
 - Nobody votes on a boat in their own division.
 - An appeal is decided only as its panel voted, and a decision is never changed.
+- A decision records when it was made, the races, the handicap and season's total from before it, and who stood aside.
 - An adjustment is a whole number of seconds per mile.
 - No appeal is decided on fewer than the season's minimum number of races.
 - A boat's adjustments in a season together stay within that season's cap.
 - A season's rules don't change once it has had an appeal.
 - Once a boat has raced, only a decided appeal changes its handicap.
-- A finished race keeps the handicaps that it was sailed under.
+- A finished race keeps the handicaps that it was sailed under, which are those in force at the start that's entered for it.
+- The season only goes forward, and an earlier season and its races never change.
 - A boat has at most one open appeal.
 
 ## Other rules
@@ -35,7 +38,7 @@ Races:
 - Corrected time is elapsed time less handicap × distance, to the nearest second. Boats that tie share a place.
 - A race uses the handicaps that were in force at its start, even if it's entered after an adjustment.
 - A race is refused if it starts in the future, if a corrected time would be zero or less, or if one of its boats is in another race with the same start.
-- This season's races can be corrected or deleted, but a start can't be moved across an adjustment to one of its boats. Earlier seasons' races are closed.
+- This season's races can be corrected or deleted, but a start can't be moved across an adjustment to a boat that stays on its sheet.
 
 The suggestion:
 - A race counts for a boat if it's in this season, and that boat and at least one other finished it.

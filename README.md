@@ -16,23 +16,45 @@ Sign in at http://127.0.0.1:8081, and the first screen lists what to set up. Eve
 Start reading at src/state.stet, which has the data, src/rules.stet, which every change has to pass, and src/access.stet, which says who may do what. The arithmetic is in share/, and the page is in site/.
 
 ## What's proved, and what's only tested
-These are proved for every mutation, and are also checked before each change is saved:
+### For every mutation
+These are proved, and are also checked before each change is saved (src/rules.stet):
+- A vote is cast only by a committee member, for themselves, who didn't lodge the appeal, and who neither owns nor crews a boat in that division, now or when it was lodged.
+- A decision counts the votes of just that panel, once each, and the panel is no smaller than the season allows. Its figure is the one that most of them named or, once all have voted, the largest change that most went as far as.
+- A decision rests on at least the season's minimum number of races. Those are just this season's races that the boat and another finished, each counted once.
+- A decision records its time, those races, the boat's handicap and season's total from before it, and who stood aside, with a true reason for each.
+- An adjustment is a whole number, comes only from a decision, and leaves the sum of the boat's adjustments that season within the cap. That holds because the cap is checked on every vote.
+- A race is saved with each boat's first handicap plus the adjustments that were decided before its start. No one correction changes the handicap of a boat that stays on the sheet.
+- The season only goes forward, one at a time. An earlier season can't be changed, and no race can be added to it, corrected or deleted.
+- A boat that's in a race or has been appealed keeps its first handicap, and a season that has had an appeal keeps its rules.
+- An appeal is lodged by an owner in their own name, and never changes once it has ended. Only the boat's owners reply, and only whoever lodged it withdraws it, before any vote.
+- Only a race officer or an admin enters divisions, boats and races, and only an admin changes seasons or the committee.
 
-| Proved | Only tested |
-|-|-|
-| A vote is cast only by a committee member, for themselves, who didn't lodge the appeal, and who neither owns nor crews a boat in that division, now or when it was lodged | That everyone else on the committee gets to vote |
-| A decision is the verdict of that panel, which is no smaller than the season allows. A verdict never moves a handicap further than most of the votes that it's given | Collecting those votes, and which figure a split panel gets |
-| A decision rests on at least the season's minimum number of races | Finding the races that count |
-| An adjustment is a whole number, comes only from a decision, and leaves the boat's total for the season within the cap. The cap is tested on every vote, which is why that holds | Adding up that total |
-| A race is saved with the handicaps in force at its start, and no correction changes them | Which adjustments were in force, when some came before the race and some after |
-| A boat that has raced keeps its first handicap, and a season that has had an appeal keeps its rules | Finding whether it has |
-| An appeal is lodged by an owner in their own name, and never changes once it has ended | Finding whether someone owns a boat |
-| Only a race officer or an admin enters divisions, boats and races, and only an admin changes seasons or the committee | Who may invite people, give roles and see addresses |
+These are true of a new club, and it's proved that no mutation makes them false (src/harms.stet):
+- A boat has at most one open appeal. The store also checks that on every change, by a unique index.
+- Every boat stays within the cap of every season that it was adjusted in.
+- No boat is listed twice in a race, or is in two races with the same start.
+- Every race has the handicaps that were in force at its start, unless the server's clock has been set back to before a saved race.
 
-In the arithmetic, it's proved that a corrected time is right to the nearest second, that no more than half of the values lie on either side of a median, that an implied handicap is the nearest whole one to the middle that it's given, and that a suggestion is as near to the median as the cap allows. That the right times are fed to these is only tested.
+**Where these stop.** The proofs take a race's start to be whatever was last entered, and the rule about corrections looks at one at a time. So two corrections can change the handicap that a race shows. If a boat sailed under 100 and then got +6, moving the start past that decision is refused. But a race officer can take the boat off the sheet while moving the start, and then put it back, and the race shows it under 106. Deleting the race and entering it again does the same. A decision's own record of the race isn't affected.
 
-Saved votes can be opened only by the rules and by one function, which is proved to admit only the appeal's panel. That no reply gives a vote away is tested. The result itself says something, especially of a small panel.
+The proofs also say nothing of rows that an earlier release saved, and they take the store's word for how its tables work. Two rules are only checked at run time: that a boat's division exists, and that only a race officer can set someone else's name. Unique sail numbers and division names are checked by the store.
 
+### That the app does what it's asked
+It's proved that an appeal is accepted just when an owner lodges it against a boat that has enough races and no open appeal. A panel member's vote is accepted if voting isn't paused, their screen is up to date, and the cap has room for it and for the votes so far. It's saved as it was cast, and decides the appeal if it settles it. The race that's made from a sheet has just the times that were typed.
+
+It's only tested that a valid race, boat, reply or change of season is accepted, and who may invite people, give roles and see addresses.
+
+### The figures
+For each race that counts, it's proved that the corrected time is right to the nearest second, that the middle of the fleet is the median of the other finishers' corrected times, and that the implied handicap is the nearest whole one to level with it. The suggestion is proved to go as near to the median of those as the cap allows, and to appear just when there are enough races.
+
+It's only tested that each screen's query passes these on for the right boat, that a decided appeal shows its recorded figures, how a race's results are placed, and how a typed time is read.
+
+### Secrets
+It's proved that a saved vote can be opened only by the rules and by three routes (the ballot, the desk and voting), that those ask only on behalf of their caller, and that they're admitted only if that's someone on the appeal's panel.
+
+That no reply gives away a vote or an email address in some other way, as by a count or a refusal, is only tested. Those tests play a scene twice with only the secret changed, for an open appeal, a decided one and an invitation. The result itself says something, especially of a small panel. An admin can also read an open appeal's votes by taking a seat on its panel.
+
+### The rest
 Nothing about the page is proved. Its tests read back the figures, lists and chart against answers worked out by hand. Others try stale screens, several people at once, lost replies, crashes, and generated requests from each role.
 
 The app trusts its race officers to enter true times and crews, and its admins to choose the committee fairly, even if they sail themselves. Admins can demote or disable each other.
