@@ -72,7 +72,12 @@ const one_race = Settings { ..summer, min_races: 1 }
 
 fn play_in_season(scene: fn()) {
   play(() => {
-    signed_in("admin").send(Server.seasons.start(Seen.of(0), one_race))
+    admin = signed_in("admin")
+    admin.send(Server.seasons.start(Seen.of(0), one_race))
+    for i in 0..5 {
+      admin.send(Server.people.invite("Guest", "guest{i}@example.com", :member))
+    }
+
     scene()
   })
 }
@@ -131,8 +136,6 @@ fn take_back_mistakes(admin: TestClient, name: Str) {
   id = admin.send(Server.divisions.add(spare))
   admin.send(Server.divisions.delete(Seen.of(divisions.Division { id, name: spare })))
 
-  admin.send(Server.people.invite(spare, "{spare}@example.com", :member))
-  admin.send(Server.people.invite("late-{name}", "late-{name}@example.com", :member))
-  guest = admin.send(Server.people.list()).first_where(person => person.name == spare)
-  admin.send(Server.people.withdraw(guest?.id else panic("they were invited")))
+  // The search follows an id by its place in a reply, and a guest is always next after the admin.
+  admin.send(Server.people.withdraw(admin.send(Server.people.list())[1].id))
 }
