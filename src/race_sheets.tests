@@ -45,6 +45,24 @@ test "once a boat has raced, a race officer can't change its handicap or delete 
   })
 }
 
+test "a boat that's taken off a race can't be put back under another first handicap" {
+  play(() => {
+    club = set_up_club()
+    race_id = club.enter(club.sheet("Opener", february(6), 5, finishes))
+    finish = TypedFinish.read("1:01:00")
+    club.change_race(race_id, sheet => sheet.lines[0].finish = none)
+    club.change_boat(club.tern, boat => boat.first_handicap = 180)
+    club.change_race(race_id, sheet => sheet.name = "First")
+    expect club.change_race(race_id, sheet => sheet.lines[0].finish = finish) fails e
+      and e.message.starts_with("A boat can only be put back under the handicap that it had")
+
+    club.change_boat(club.tern, boat => boat.first_handicap = 120)
+    club.change_race(race_id, sheet => sheet.lines[0].finish = finish)
+    expect club.admin.send(Server.races.results(race_id)).placings.map(it => it.handicap)
+      == [90, 120, 150, 180]
+  })
+}
+
 test "a retired boat is left off new sheets, but stays on those that it's in" {
   play(() => {
     club = set_up_club()

@@ -104,22 +104,42 @@ test "a race keeps the handicaps that it was sailed under, however late it's ent
   })
 }
 
-// README.md gives this as the place where the proof about corrections stops.
-test "a boat that's taken off a race and put back has the handicap for the race's new start" {
+test "a boat that's taken off a race can't be put back under a later adjustment" {
   play(() => {
     Case { club, id, last_race, bo, cy, .. } = set_up_case()
     for voter in [bo, cy] { voter.vote(id, 6) }
     wait(3h)
 
-    after_decision = february(28) + 24h
+    (after_decision, finish) = (february(28) + 24h, TypedFinish.read("0:50:00"))
     expect club.change_race(last_race, sheet => sheet.start = after_decision) fails e
       and e.message.starts_with("A handicap was different at that time")
     club.change_race(
       last_race,
       sheet => (sheet.start, sheet.lines[0].finish) = (after_decision, none),
     )
-    club.change_race(last_race, sheet => sheet.lines[0].finish = TypedFinish.read("0:50:00"))
+    expect club.change_race(last_race, sheet => sheet.lines[0].finish = finish) fails e
+      and e.message.starts_with("A boat can only be put back under the handicap that it had")
+
+    club.change_race(
+      last_race,
+      sheet => (sheet.start, sheet.lines[0].finish) = (february(21), finish),
+    )
     placings = club.admin.send(Server.races.results(last_race)).placings
+    expect placings.first_where(it => it.boat == "Tern")?.handicap == 120
+  })
+}
+
+// README.md gives this as the place where the proof about finished races stops.
+test "a race that's deleted and entered again has the handicaps for its new start" {
+  play(() => {
+    Case { club, id, last_race, bo, cy, .. } = set_up_case()
+    for voter in [bo, cy] { voter.vote(id, 6) }
+    wait(3h)
+
+    club.delete_race(last_race)
+    again =
+      club.enter(club.sheet("Long Race", february(28) + 24h, 4, ["0:50:00", "0:46:00", "DNF", ""]))
+    placings = club.admin.send(Server.races.results(again)).placings
     expect placings.first_where(it => it.boat == "Tern")?.handicap == 126
 
     // The decision still has the race as it was when the panel voted.
