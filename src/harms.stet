@@ -47,6 +47,14 @@ pub spec fn State.is_as_sailed(self, race: Race) -> Bool {
   }
 }
 
+// The rule about a race's handicaps looks at one correction. This says that two in a row, and so
+// any number, can do nothing that one couldn't.
+pub proof fn corrections_never_add_up(first: Race, second: Race, third: Race) {
+  claim if second.keeps_handicaps_of(first) and third.keeps_handicaps_of(second) {
+    third.keeps_handicaps_of(first)
+  }
+}
+
 // No race is saved before its start, so this is only false once the server's clock has been set
 // back.
 spec fn State.has_no_race_after(self, now: Moment) -> Bool {
