@@ -7,7 +7,7 @@ The brief leaves these open. Each says what the app does today.
 - **Who is "in" a division?** The owners and the listed crew of every boat in it.
 - **Is a boat part of the fleet that it's compared with?** No. The middle of the fleet is the median corrected time of the *other* finishers, since the boat's own time moves with the handicap that's being looked for.
 - **Is the vote a yes or a no?** Neither. Each voter names a figure, which may be the suggested one, another, or no change.
-- **Should a race officer be able to re-date a race past an adjustment?** Not in one correction. But they can take the boat off the sheet, move the start and put it back, or delete the race and enter it again, and it then has the handicap for its new start. Closing that would mean that a race with a wrong date could never be put right.
+- **Should a race officer be able to delete a finished race and enter it again under other handicaps?** They can, with no trace, by giving it a start on the other side of an adjustment. If a boat has never been appealed, they can also change its first handicap, past any cap, once they've deleted its races or taken it off them. It's the only way to put right a wrong date or a mistyped first handicap. The alternative is that only an admin deletes a race, and that deleted races stay on show.
 
 ## Rules that always hold
 Who may do what:
@@ -27,8 +27,8 @@ Handicaps:
 - No appeal is decided on fewer than the season's minimum number of races.
 - A boat's adjustments in a season together stay within that season's cap.
 - A season's rules don't change once it has had an appeal.
-- Once a boat has raced, only a decided appeal changes its handicap.
-- A finished race keeps the handicaps that it was sailed under, which are those in force at the start that's entered for it.
+- While a boat is in a race, or once it has been appealed, only a decided appeal changes its handicap.
+- A finished race keeps the handicaps that it was sailed under, which are those in force at the start that's entered for it. A boat that's taken off it can only be put back under the same one.
 - The season only goes forward, and an earlier season and its races never change.
 - A boat has at most one open appeal.
 
@@ -58,5 +58,5 @@ Appeals:
 Boats and people:
 - Anyone can change their own name. A race officer can invite members and disable them.
 - Sail numbers and division names are unique, ignoring case and spaces.
-- A boat that has raced or been appealed can't be deleted, but can be retired, which leaves it off new race sheets. A division can only be deleted while it's empty.
+- A boat that's in a race or has been appealed can't be deleted, but can be retired, which leaves it off new race sheets. A division can only be deleted while it's empty.
 - Someone joins the committee only after accepting their invitation. Only an admin can disable a committee member, and that ends their seat.

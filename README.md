@@ -23,7 +23,7 @@ These are proved, and are also checked before each change is saved (src/rules.st
 - A decision rests on at least the season's minimum number of races. Those are just this season's races that the boat and another finished, each counted once.
 - A decision records its time, those races, the boat's handicap and season's total from before it, and who stood aside, with a true reason for each.
 - An adjustment is a whole number, comes only from a decision, and leaves the sum of the boat's adjustments that season within the cap. That holds because the cap is checked on every vote.
-- A race is saved with each boat's first handicap plus the adjustments that were decided before its start. No one correction changes the handicap of a boat that stays on the sheet.
+- A race is saved with each boat's first handicap plus the adjustments that were decided before its start. No correction or series of corrections changes a boat's handicap in it, even if the boat is taken off and put back.
 - The season only goes forward, one at a time. An earlier season can't be changed, and no race can be added to it, corrected or deleted.
 - A boat that's in a race or has been appealed keeps its first handicap, and a season that has had an appeal keeps its rules.
 - An appeal is lodged by an owner in their own name, and never changes once it has ended. Only the boat's owners reply, and only whoever lodged it withdraws it, before any vote.
@@ -35,7 +35,7 @@ These are true of a new club, and it's proved that no mutation makes them false 
 - No boat is listed twice in a race, or is in two races with the same start.
 - Every race has the handicaps that were in force at its start, unless the server's clock has been set back to before a saved race.
 
-**Where these stop.** The proofs take a race's start to be whatever was last entered, and the rule about corrections looks at one at a time. So two corrections can change the handicap that a race shows. If a boat sailed under 100 and then got +6, moving the start past that decision is refused. But a race officer can take the boat off the sheet while moving the start, and then put it back, and the race shows it under 106. Deleting the race and entering it again does the same. A decision's own record of the race isn't affected.
+**Where these stop.** A race that's deleted is forgotten. If a boat sailed under 100 and then got +6, a race officer can delete the race and enter it again with a later start, and it shows the boat under 106. A decision's own record of the race isn't affected. And a boat that has never been appealed can be given a new first handicap once it's in no race. NOTES.md puts both to the owner.
 
 The proofs also say nothing of rows that an earlier release saved, and they take the store's word for how its tables work. Two rules are only checked at run time: that a boat's division exists, and that only a race officer can set someone else's name. Unique sail numbers and division names are checked by the store.
 

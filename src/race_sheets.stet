@@ -55,16 +55,24 @@ export mutation update(
 ) -> Sheet {
   access.check_officer(tx.role)
   saved = access.race_to_change(db, id)
-  race = race_from(db, id, change.over(Sheet(db, saved)), tx.now)
-  if not race.keeps_handicaps_of(saved) {
-    fail calls.invalid(
-      "A handicap was different at that time, and a finished race keeps the ones it was sailed under.",
-      field: "start",
-    )
-  }
-
+  var race = race_from(db, id, change.over(Sheet(db, saved)), tx.now)
+  race.taken_off = (saved.entries + saved.taken_off).filter(it => race.entry_of(it.boat_id) is none)
+  check_handicaps_are_kept(race, saved)
   db.races.put(id, race)
   Sheet(db, race)
+}
+
+fn check_handicaps_are_kept(race: Race, saved: Race) {
+  if race.keeps_handicaps_of(saved) { return }
+  if race.start == saved.start
+      and saved.taken_off.any(was => race.entry_of(was.boat_id) is not none) {
+    fail calls.invalid("A boat can only be put back under the handicap that it had in this race.")
+  }
+
+  fail calls.invalid(
+    "A handicap was different at that time, and a finished race keeps the ones it was sailed under.",
+    field: "start",
+  )
 }
 
 export mutation delete(_user: User, edit db: State, edit tx: Tx, seen: Seen<EditedRace>) {

@@ -58,8 +58,8 @@ test "a boat that's taken off a race can't be put back under another first handi
 
     club.change_boat(club.tern, boat => boat.first_handicap = 120)
     club.change_race(race_id, sheet => sheet.lines[0].finish = finish)
-    expect club.admin.send(Server.races.results(race_id)).placings.map(it => it.handicap)
-      == [90, 120, 150, 180]
+    expect club.admin.send(Server.races.results(race_id)).placings.map(it => (it.boat, it.handicap))
+      == [("Skua", 90), ("Gannet", 150), ("Tern", 120), ("Puffin", 180)]
   })
 }
 

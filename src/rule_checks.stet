@@ -46,8 +46,7 @@ fn races_are_this_seasons(before: State, after: State) -> Bool {
   })
 }
 
-// This compares a race with how it was just before, so it doesn't follow a boat that's taken off
-// the sheet and later put back.
+// A race that's deleted is forgotten, so one that's entered in its place counts as new.
 fn races_keep_their_handicaps(before: State, after: State) -> Bool {
   after.races.all_changes(before.races, (_, old_race, new_race) => {
     race = new_race else return true

@@ -114,7 +114,18 @@ spec fn total(adjustments: [Adjustment]) -> Int { adjustments.sum(it => it.chang
 
 // `handicap` is the one that the boat sailed under.
 pub data Entry { boat_id: Text, handicap: Int, finish: Finish }
-pub data Race { season: Int, name: Name, start: Moment, distance: Distance, entries: List<Entry> }
+
+// `taken_off` has the entries that corrections have removed. They count for nothing, except that a
+// boat that's put back has to have the same handicap.
+pub data Race {
+  season: Int,
+  name: Name,
+  start: Moment,
+  distance: Distance,
+  entries: List<Entry>,
+  taken_off: List<Entry> = [],
+}
+
 pub data RaceIndexes { boat: store.Index<Text> }
 
 pub RaceIndexes is store.Indexes<Text, Race> {
@@ -141,18 +152,22 @@ pub fn Race.corrected_time(self, entry: Entry) -> Int? {
   scoring.corrected_time(try entry.finish.elapsed(), entry.handicap, @distance)
 }
 
+// Whether this still has a handicap for every boat that was ever in `earlier`, and the same one.
 pub fn Race.keeps_handicaps_of(self, earlier: Race) -> Bool {
-  claim if result {
-    every was in earlier.entries {
-      every now in @entries {
-        if now.boat_id == was.boat_id { now.handicap == was.handicap }
-      }
-    }
-  }
+  claim result == (every was in earlier.entries + earlier.taken_off { @has_only_handicap_of(was) })
 
-  earlier.entries.all(was => {
-    @entries.all(now => now.boat_id != was.boat_id or now.handicap == was.handicap)
+  ever_in = @entries + @taken_off
+  (earlier.entries + earlier.taken_off).all(was => {
+    ever_in.any(now => now.boat_id == was.boat_id)
+      and ever_in.all(now => now.boat_id != was.boat_id or now.handicap == was.handicap)
   })
+}
+
+spec fn Race.has_only_handicap_of(self, was: Entry) -> Bool {
+  (any now in @entries + @taken_off { now.boat_id == was.boat_id })
+    and every now in @entries + @taken_off {
+      if now.boat_id == was.boat_id { now.handicap == was.handicap }
+    }
 }
 
 // ## Appeals

@@ -142,6 +142,25 @@ test "a race keeps the handicaps that it was sailed under" {
     == "a race keeps the handicaps that it was sailed under"
 }
 
+test "a race remembers the handicap of a boat that's taken off it" {
+  rule = "a race keeps the handicaps that it was sailed under"
+  [tern_entry, skua_entry] = race_under(120).entries else panic("it has two boats")
+  without_tern = Race { ..race_under(120), entries: [skua_entry], taken_off: [tern_entry] }
+  expect as_admin(sample_state(), db => db.races.put("opener", without_tern)) is none
+  for taken_off in [List<Entry>(), [Entry { ..tern_entry, handicap: 126 }]] {
+    expect as_admin(sample_state(), db => db.races.put("opener", Race {
+      ..without_tern,
+      taken_off,
+    })) == rule
+  }
+
+  var faster = sample_state()
+  faster.races.put("opener", without_tern)
+  expect as_admin(faster, db => db.races.put("opener", race_under(120))) is none
+  faster.boats.put("tern", Boat { ..tern(), first_handicap: 90 })
+  expect as_admin(faster, db => db.races.put("opener", race_under(90))) == rule
+}
+
 test "a boat that has raced keeps its first handicap" {
   rule = "a boat that has raced keeps its first handicap"
   expect broken_rule("bo", :officer, db => db.boats.put("tern", Boat {
