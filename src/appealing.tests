@@ -1,9 +1,10 @@
 import calls { Seen }
 import tasks
 import server/scenarios
-import ./club { sailor, set_up_club, summer }
+import ./club { february, sailor, set_up_club, summer }
 import ./main { play }
 import ./seasons { Settings }
+import ./appeals
 import ./races
 
 with scenarios
@@ -55,6 +56,29 @@ test "only the boat's owners can reply, and only whoever appealed can withdraw" 
     expect club.rory.client.send(replying) fails e
       and e.message == "That appeal has been withdrawn."
     _ = club.ann.lodge(club.skua)
+  })
+}
+
+test "an owner can't pile up appeals by lodging and withdrawing them" {
+  play(() => {
+    club = set_up_club()
+    club.change_boat(club.skua, boat => boat.owner_ids = [club.rory.id])
+    _ = club.sail_three_races()
+    for (owner, boat_id) in [(club.ann, club.tern), (club.ann, club.skua), (club.rory, club.tern)] {
+      for _ in 0..3 {
+        owner.client.send(Server.appealing.withdraw(owner.lodge(boat_id)))
+      }
+    }
+
+    // She may still appeal, but the committee now has to decide it.
+    id = club.ann.lodge(club.tern)
+    expect club.ann.client.send(Server.appealing.withdraw(id)) fails e
+      and e.message == "You've withdrawn 3 appeals about this boat this season, so this one stands."
+    expect not club.ann.client.send(Server.appeals.hearing(id)).may_withdraw
+
+    club.admin.send(Server.seasons.start(Seen.of(1), Settings { ..summer, min_races: 1 }))
+    _ = club.enter(club.sheet("Next", february(27), 5, ["1:00:00", "1:00:00", "", ""]))
+    club.ann.client.send(Server.appealing.withdraw(club.ann.lodge(club.tern)))
   })
 }
 
