@@ -98,6 +98,13 @@ fn appeals_are_fairly_amended(before: State, after: State, user_id: Str) -> Bool
   })
 }
 
+fn withdrawals_are_few(before: State, after: State) -> Bool {
+  after.appeals.all_changes(before.appeals, (_, _, new_appeal) => {
+    appeal = new_appeal else return true
+    appeal.outcome is not :withdrawn or after.withdrawals_like(appeal) <= most_withdrawals
+  })
+}
+
 fn votes_come_from_panel(before: State, after: State, user_id: Str) -> Bool {
   after.votes.all_changes(before.votes, ((id, voter_id), _, new_vote) => {
     voter_id == user_id

@@ -78,6 +78,10 @@ pub State is saved_state.Stored {
     )
     proved require kept_record
 
+    kept_few =
+      tx.keeps_rule("nobody piles up withdrawn appeals", withdrawals_are_few(before, after))
+    proved require kept_few
+
     kept_panel = tx.keeps_rule(
       "only an open appeal's panel votes, each for themselves",
       votes_come_from_panel(before, after, tx.user_id),

@@ -213,10 +213,15 @@ pub data Appeal {
   outcome: Outcome = :pending,
 }
 
+// Appeals are kept for good, and withdrawing one is the only way to make room for another without
+// the committee. So this is what stops an owner from filling the server.
+pub const most_withdrawals = 3
+
 pub data AppealIndexes {
   boat: store.Index<Text>,
   season: store.Index<Int>,
-  pending: store.Index<(Int, Text)>,  // by season and boat
+  pending: store.Index<(Int, Text)>,          // by season and boat
+  withdrawn: store.Index<(Int, Text, Text)>,  // by season, boat and appellant
 }
 
 pub AppealIndexes is store.Indexes<Text, Appeal> {
@@ -224,6 +229,9 @@ pub AppealIndexes is store.Indexes<Text, Appeal> {
     @boat.add(appeal.boat_id)
     @season.add(appeal.season)
     if appeal.outcome is :pending { @pending.add_unique((appeal.season, appeal.boat_id)) }
+    if appeal.outcome is :withdrawn {
+      @withdrawn.add((appeal.season, appeal.boat_id, appeal.appellant_id))
+    }
   }
 }
 
@@ -280,6 +288,11 @@ pub fn State.has_had_appeal(self, season: Int) -> Bool {
   claim result == (any id: Text { @appeals.row(id)?.season == season })
 
   @appeals.count_by(it => it.season, season) > 0
+}
+
+// How many appeals about this one's boat its appellant has withdrawn in its season.
+pub fn State.withdrawals_like(self, appeal: Appeal) -> Int {
+  @appeals.count_by(it => it.withdrawn, (appeal.season, appeal.boat_id, appeal.appellant_id))
 }
 
 pub fn State.is_open(self, appeal: Appeal) -> Bool {

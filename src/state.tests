@@ -232,6 +232,20 @@ test "an appeal is only changed while it's open, by those it concerns" {
   expect broken_rule("bo", :admin, db => db.appeals.remove("appeal")) == rule
 }
 
+test "nobody piles up withdrawn appeals" {
+  withdrawn = Appeal { ..appeal_by("bo", "tern"), outcome: :withdrawn }
+  var before = sample_state()
+  for id in ["first", "second"] { before.appeals.put(id, withdrawn) }
+  before.appeals.put("another boat", Appeal { ..withdrawn, boat_id: "skua" })
+  before.appeals.put("another owner", Appeal { ..withdrawn, appellant_id: "ann" })
+  before.appeals.put("another season", Appeal { ..withdrawn, season: 0 })
+  expect broken_from(before, "bo", :member, db => db.appeals.put("appeal", withdrawn)) is none
+
+  before.appeals.put("third", withdrawn)
+  expect broken_from(before, "bo", :member, db => db.appeals.put("appeal", withdrawn))
+    == "nobody piles up withdrawn appeals"
+}
+
 fn force_vote(edit db: State, voter_id: Str, change: Int) {
   db.votes.put(("appeal", voter_id), Private("appeal", Vote { change, note: "" }))
 }
