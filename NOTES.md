@@ -53,6 +53,7 @@ Appeals:
 - An appeal is decided by the vote that gives one figure more than half of the panel. If everyone votes and none has that, the result is the largest change that more than half went at least as far as, or else no change.
 - A panel that's smaller than the season's smallest panel can't vote until an admin adds to the committee.
 - A vote can be changed until the decision. An appeal can be withdrawn until the first vote.
+- An owner can withdraw three appeals about one boat in a season. They can still lodge another, but it then has to be decided.
 - Starting a season carries handicaps over, resets the cap, and lapses any open appeal.
 
 Boats and people:

@@ -26,7 +26,7 @@ These are proved, and are also checked before each change is saved (src/rules.st
 - A race is saved with each boat's first handicap plus the adjustments that were decided before its start. No correction or series of corrections changes a boat's handicap in it, even if the boat is taken off and put back.
 - The season only goes forward, one at a time. An earlier season can't be changed, and no race can be added to it, corrected or deleted.
 - A boat that's in a race or has been appealed keeps its first handicap, and a season that has had an appeal keeps its rules.
-- An appeal is lodged by an owner in their own name, and never changes once it has ended. Only the boat's owners reply, and only whoever lodged it withdraws it, before any vote.
+- An appeal is lodged by an owner in their own name, and never changes once it has ended. Only the boat's owners reply, and only whoever lodged it withdraws it, before any vote. A withdrawal is refused if it would take their count for that boat and season past three. The counting itself is only tested.
 - Only a race officer or an admin enters divisions, boats and races, and only an admin changes seasons or the committee.
 
 These are true of a new club, and it's proved that no mutation makes them false (src/harms.stet):

@@ -3,7 +3,7 @@
 import calls
 import server/private_rows { Reader }
 import ./roles { Role }
-import ./state { Appeal, Boat, Division, Race, Season, State }
+import ./state { Appeal, Boat, Division, most_withdrawals, Race, Season, State }
 
 // ## Roles
 
@@ -90,6 +90,8 @@ pub fn refusal(db: State, user_id: Str, id: Str, saved: Appeal, action: AppealAc
       "Only the boat's owners can reply."
     :withdraw if saved.appellant_id != user_id => "Only whoever lodged an appeal can withdraw it."
     :withdraw if db.votes.count_under(id) > 0 => "Voting has begun, so it can't be withdrawn."
+    :withdraw if db.withdrawals_like(saved) >= most_withdrawals =>
+      "You've withdrawn {most_withdrawals} appeals about this boat this season, so this one stands."
     :vote if not db.is_on_panel(saved, user_id) => why_no_vote(db, user_id, saved)
     :vote => pause(db, saved)
     else => none
