@@ -1,6 +1,6 @@
 import calls { Seen }
 import tasks
-import server/scenarios
+import server/scenarios { wait }
 import ./club { february, sailor, set_up_club, summer }
 import ./main { play }
 import ./seasons { Settings }
@@ -79,6 +79,26 @@ test "an owner can't pile up appeals by lodging and withdrawing them" {
     club.admin.send(Server.seasons.start(Seen.of(1), Settings { ..summer, min_races: 1 }))
     _ = club.enter(club.sheet("Next", february(27), 5, ["1:00:00", "1:00:00", "", ""]))
     club.ann.client.send(Server.appealing.withdraw(club.ann.lodge(club.tern)))
+  })
+}
+
+// The server keeps its answer to each save for a day, so that it can answer a repeat.
+test "one account can't fill the server by saving a reply over and over" {
+  set_time_limit(5m)
+  play(() => {
+    club = set_up_club()
+    _ = club.sail_three_races()
+    id = club.ann.lodge(club.tern)
+    replying = Server.appealing.reply(id, Edit.of("", ""))
+
+    // Entering a large club's people, boats and races in one day takes about 1,000 saves.
+    for _ in 0..4_900 { _ = club.ann.client.send(replying) }
+    for _ in 0..100 { _ = club.ann.client.post_call(replying) }
+    expect club.ann.client.post_call(replying).status() == 429
+
+    _ = club.enter(club.sheet("Next", february(27), 5, ["1:00:00", "1:00:00", "", ""]))
+    wait(25h)
+    expect club.ann.client.send(replying) == ""
   })
 }
 
