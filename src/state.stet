@@ -339,4 +339,6 @@ pub const store_options: saved_state.Options = saved_state.Options {
     names: :confirmed_emails,
     top_role: Role.admin.rank(),  // So that an admin who leaves can be removed by another.
   },
+  // Each save's answer stays in memory for a day, and a reply's can be 8 KB.
+  max_idempotency_keys_per_caller: 5_000,
 }
