@@ -89,3 +89,30 @@ test "namesakes are told apart when a boat's people are picked" with test_tabs {
       == ["Jo Lee (jo@example.com)", "Jo Lee (jo2@example.com)"]
   })
 }
+
+test "namesakes are told apart even if one has a space that doesn't show" with test_tabs {
+  play(() => {
+    (rory, _) = invited("rory", :officer)
+    _ = rory.send(Server.divisions.add("Sport"))
+    rory.send(Server.people.invite("Jo Lee", "jo@example.com", :member))
+    rory.send(Server.people.invite(each("Jo Lee ", "Jo  Lee"), "jo2@example.com", :member))
+
+    tab = rory.open_tab("/boats/new")
+    tab.type("Crew", "jo")
+    expect tab.texts(css("[role=listbox] [role=option]"))
+      == ["Jo Lee (jo@example.com)", "Jo Lee (jo2@example.com)"]
+  })
+}
+
+test "a pasted sail number or division name isn't taken for a new one" {
+  play(() => {
+    (rory, _) = invited("rory", :officer)
+    sport = rory.send(Server.divisions.add("Sport Boats"))
+    _ = rory.send(Server.boats.add(details("Tern", sport, 90)))
+    pasted = Details { ..details("Skua", sport, 90), sail_number: "GBR\u{a0}Tern" }
+    expect rory.send(Server.boats.add(pasted)) fails e
+      and e.message == "Tern already has that sail number."
+    expect rory.send(Server.divisions.add("Sport\u{a0}Boats")) fails e
+      and e.message == "There's already a division called Sport Boats."
+  })
+}
