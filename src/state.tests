@@ -343,3 +343,12 @@ test "a decision is never changed" {
   expect broken_from(decided, "bo", :admin, db => db.appeals.put("appeal", appeal_by("bo", "tern")))
     == "an appeal is only changed while it's open, by those it concerns"
 }
+
+test "no space or invisible character makes a name a new one" (start_of: Text, end_of: Text) {
+  unseen = each(" ", "\t", "\n", "\u{a0}", "\u{ad}", "\u{200b}", "\u{200e}", "\u{202f}", "\u{feff}")
+  expect unique_key(start_of + unseen + end_of) == unique_key(start_of + end_of)
+}
+
+test "names that read differently are different" {
+  expect unique_key(each("GBR 13", "GBR 1", "GBR-12", "GER 12")) != unique_key("GBR 12")
+}
