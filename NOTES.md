@@ -59,6 +59,6 @@ Appeals:
 Boats and people:
 - Anyone can change their own name. A race officer can invite members, disable them, and enable them again, even if an admin disabled them.
 - An account can save 5,000 changes in a day.
-- Sail numbers and division names are unique, ignoring case and spaces.
+- Sail numbers and division names are unique, ignoring case, spaces and characters that don't show.
 - A boat that's in a race or has been appealed can't be deleted, but can be retired, which leaves it off new race sheets. A division can only be deleted while it's empty.
 - Someone joins the committee only after accepting their invitation. Only an admin can disable a committee member, and that ends their seat.

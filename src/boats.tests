@@ -19,7 +19,7 @@ test "a race officer adds a boat with its owner, and then edits and deletes it" 
     tab.type("Division", "Sport")
     tab.type("First handicap, in seconds per mile", "-6")
     tab.type("Owners", "an")
-    tab.click(role(:option, "ann"))
+    tab.click(role(:option, "ann (ann@example.com)"))
     tab.click("Add boat")
     expect tab.is_visible("GBR 12 · Sport") and tab.is_visible("−6")
 

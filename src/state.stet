@@ -24,8 +24,16 @@ pub type UserName = Text
 pub type Name = Text
   where not it.is_blank() and it.char_count() <= 60, "Enter a name of up to 60 characters."
 
-// Two names or sail numbers are the same if they differ only in case or spaces.
-pub fn unique_key(name: Str) -> Text { unicode.name_key(name).replace(" ", "") }
+// Two names or sail numbers are the same if they differ only in case, in spaces of any kind, or in
+// characters that don't show.
+pub fn unique_key(name: Str) -> Text {
+  var visible = ""
+  for c in unicode.words(name).join("").chars {
+    if not unicode.is_default_ignorable(c) { visible.push_char(c) }
+  }
+
+  unicode.name_key(visible)
+}
 
 // ## Seasons
 

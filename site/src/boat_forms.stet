@@ -148,8 +148,7 @@ view PeoplePicker(
 ) {
   var typed = ""
   live matches = everyone.filter(person => text_search.contains(person.name, @typed))
-  live picked =
-    chosen.filter_map(id => option_for(try everyone.first_where(it => it.id == id), everyone))
+  live picked = chosen.filter_map(id => option_for(try everyone.first_where(it => it.id == id)))
 
   <div class="picker">
     <label for={label}>{label}</label>
@@ -157,17 +156,14 @@ view PeoplePicker(
       id={label}
       placeholder="Type a member's name"
       chosen={@picked}
-      options={@matches.map(person => option_for(person, everyone))}
+      options={@matches.map(option_for)}
       on.search={@typed = value}
       on.change={on.change(value.map(option => option.value))}
     />
   </div>
 }
 
-// Namesakes are told apart by their addresses, since listing the wrong one would give a rival a
-// vote.
-fn option_for(person: Person, everyone: [Person]) -> Option {
-  has_namesake = everyone.count(other => other.name == person.name) > 1
-  label = if has_namesake { "{person.name} ({person.email})" } else { person.name }
-  Option { value: person.id, label }
+// Names can look alike, and listing the wrong person would give a rival a vote.
+fn option_for(person: Person) -> Option {
+  Option { value: person.id, label: "{person.name} ({person.email})" }
 }
