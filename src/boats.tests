@@ -1,8 +1,8 @@
 import test_tabs { css, role }
-import server/scenarios
+import server/scenarios { wait }
 import ./main { play }
 import ./people { invited }
-import ./club { details, rows }
+import ./club { details, rows, set_up_club }
 import ./divisions
 
 with scenarios
@@ -72,6 +72,25 @@ test "a boat's division and its people can't be deleted from under it" {
     expect rory.send(
       Server.divisions.delete(Seen.of(rory.send(Server.divisions.list())[0]))
     ) fails e and e.message == "Sport still has boats. Move them to another division first."
+  })
+}
+
+test "someone whose invitation is withdrawn after they're picked can be removed" with test_tabs {
+  play(() => {
+    club = set_up_club()
+    club.admin.send(Server.people.invite("Jo", "jo@example.com", :member))
+    tab = club.rory.client.open_tab("/boats/{club.skua}/edit")
+    tab.type("Crew", "jo")
+    tab.click(role(:option, "Jo (jo@example.com)"))
+    guest = club.admin.send(Server.people.list()).filter(person => person.is_invited)
+    club.admin.send(Server.people.withdraw(guest[0].id))
+    wait(20s)
+
+    tab.click("Save")
+    expect tab.is_visible("One of those people is no longer a member.")
+    tab.click("Remove No longer a member")
+    tab.click("Save")
+    expect tab.address() == "/boats/{club.skua}"
   })
 }
 

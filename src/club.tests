@@ -112,6 +112,10 @@ pub fn Club.change_boat(self, id: Str, make_edit: fn(edit Details)) {
   _ = @admin.send(Server.boats.update(id, Edit.of(before, after)))
 }
 
+pub fn Club.delete_boat(self, id: Str) {
+  @admin.send(Server.boats.delete(Seen.of(@admin.send(Server.boats.to_edit(id)))))
+}
+
 pub fn Club.change_race(self, id: Str, make_edit: fn(edit Sheet)) {
   before = @admin.send(Server.race_sheets.to_edit(id)).sheet
   var after = copy before

@@ -1,7 +1,8 @@
 import test_tabs { BrowserTab, css }
 import server/scenarios { wait }
-import ./club { february, rows, set_up_club }
+import ./club { details, february, rows, set_up_club }
 import ./main { play }
+import ./boats
 
 with scenarios, test_tabs
 
@@ -51,6 +52,34 @@ test "a wrong time is pointed out beside its boat, and the rest of the sheet sta
 
     tab.reload()
     expect tab.value("Gannet's time") == "1:02:15"
+  })
+}
+
+test "a sheet can still be saved if a boat with a time on it is deleted" {
+  play(() => {
+    club = set_up_club()
+    tab = club.rory.client.open_tab("/races/new")
+    fill_sheet(tab)
+    club.delete_boat(club.puffin)
+    wait(20s)
+    tab.click("Leave out the deleted boat")
+    tab.click("Save results")
+    expect tab.texts(css("tbody a")) == ["Gannet", "Tern", "Skua"]
+  })
+}
+
+test "a boat that's added while a sheet is being typed can be given a time" {
+  play(() => {
+    club = set_up_club()
+    tab = club.rory.client.open_tab("/races/new")
+    fill_sheet(tab)
+    _ = club.admin.send(Server.boats.add(details("Petrel", club.sport, 100)))
+    tab.reload()
+    tab.click("Continue here")
+    tab.click("Add Petrel to this sheet")
+    tab.type("Petrel's time", "0:58:00")
+    tab.click("Save results")
+    expect tab.texts(css("tbody a")) == ["Petrel", "Gannet", "Tern", "Skua", "Puffin"]
   })
 }
 
