@@ -83,6 +83,41 @@ test "a boat that's added while a sheet is being typed can be given a time" {
   })
 }
 
+type FleetChange = add | delete | retire | move
+type FleetChanges = List<FleetChange> where it.size <= 3
+
+test "whatever happens to the fleet meanwhile, a sheet saves a time for each boat" (
+  changes: FleetChanges,
+) {
+  set_time_limit(2m)
+  play(() => {
+    club = set_up_club()
+    tab = club.rory.client.open_tab("/races/new")
+    fill_sheet(tab)
+    for i, change in changes {
+      id = [club.puffin, club.gannet, club.skua][i]
+      match change {
+        :add => _ = club.admin.send(Server.boats.add(details("New {i}", club.sport, 100)))
+        :delete => club.delete_boat(id)
+        :retire => club.change_boat(id, boat => boat.is_retired = true)
+        :move => club.change_boat(id, boat => boat.division_id = club.cruiser)
+      }
+    }
+
+    wait(20s)
+    if changes.has(:delete) { tab.click("Leave out the deleted boat") }
+    for i, change in changes {
+      if change is not :add { continue }
+      tab.click("Add New {i} to this sheet")
+      tab.type("New {i}'s time", "1:00:00")
+    }
+
+    tab.click("Save results")
+    expect tab.texts(css("tbody a")).sorted()
+      == club.admin.send(Server.boats.list()).map(boat => boat.name).sorted()
+  })
+}
+
 test "a race is entered once, whatever the network does" {
   play(() => {
     club = set_up_club()
