@@ -88,7 +88,8 @@ test "someone whose invitation is withdrawn after they're picked can be removed"
 
     tab.click("Save")
     expect tab.is_visible("One of those people is no longer a member.")
-    tab.click("Remove No longer a member")
+    expect tab.is_visible("No longer a member")
+    tab.press_in("Crew", "backspace")
     tab.click("Save")
     expect tab.address() == "/boats/{club.skua}"
   })

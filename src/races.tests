@@ -78,6 +78,7 @@ test "a boat that's added while a sheet is being typed can be given a time" {
     tab.click("Continue here")
     tab.click("Add Petrel to this sheet")
     tab.type("Petrel's time", "0:58:00")
+    tab.reload()
     tab.click("Save results")
     expect tab.texts(css("tbody a")) == ["Petrel", "Gannet", "Tern", "Skua", "Puffin"]
   })

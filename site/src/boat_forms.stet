@@ -148,7 +148,10 @@ view PeoplePicker(
 ) {
   var typed = ""
   live matches = everyone.filter(person => text_search.contains(person.name, @typed))
-  live picked = chosen.filter_map(id => option_for(try everyone.first_where(it => it.id == id)))
+  live picked = chosen.map(id => {
+    everyone.first_where(it => it.id == id).map(option_for)
+      else Option { value: id, label: "No longer a member" }
+  })
 
   <div class="picker">
     <label for={label}>{label}</label>

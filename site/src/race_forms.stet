@@ -120,6 +120,34 @@ view SheetFields(edit sheet: Draft<Sheet>, fleet: List<Boat>) {
       }
     </fieldset>
   }
+  <FleetChanges lines={edit @sheet.lines} fleet={fleet}/>
+}
+
+// Once typing has begun, a new race's draft keeps its lines, whatever happens to the fleet.
+view FleetChanges(edit lines: Draft<List<Line>>, fleet: List<Boat>) {
+  live missing = fleet.filter(boat => not boat.is_retired and position_of(@lines, boat.id) is none)
+
+  if @lines.any(line => not is_in(fleet, line) and not line.finish.text().is_empty()) {
+    <div class="alert warning row">
+      <span>"A boat that has a time on this sheet has since been deleted."</span>
+      <button type="button" on.click={@lines.retain(line => is_in(fleet, line))}>
+        "Leave out the deleted boat"
+      </button>
+    </div>
+  }
+  if not @missing.is_empty() {
+    <div class="row">
+      for boat in @missing {
+        <button type="button" on.click={@lines.add().boat_id.set(boat.id)}>
+          "Add {boat.name} to this sheet"
+        </button>
+      }
+    </div>
+  }
+}
+
+fn is_in(fleet: [Boat], line: Draft<Line>) -> Bool {
+  fleet.any(boat => boat.id == line.boat_id.text())
 }
 
 fn position_of(lines: Draft<List<Line>>, boat_id: Str) -> Int? {
