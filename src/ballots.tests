@@ -98,6 +98,18 @@ test "if the last to vote leaves the panel, the others can close the appeal" {
   })
 }
 
+test "the panel is told that votes which point opposite ways change nothing" {
+  play(() => {
+    Case { club, id, bo, cy, di, .. } = set_up_case()
+    club.admin.send(Server.committee.set_seat(di.id, false))
+    tab = bo.client.open_tab("/appeals/{id}")
+    expect tab.screen().contains("If those two point opposite ways, nothing changes.")
+    bo.vote(id, -3)
+    cy.vote(id, 9)
+    expect becomes_true(15s, () => tab.is_visible("No change: the handicap stays at 120"))
+  })
+}
+
 test "a paused appeal says why, and offers no vote" {
   play(() => {
     Case { club, id, last_race, bo, .. } = set_up_case()
