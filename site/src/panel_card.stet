@@ -36,7 +36,7 @@ pub view PanelCard(hearing: Hearing) {
     </ul>
     if hearing.votes_cast is not none {
       <small class="muted">
-        "It's decided as soon as more than half of the panel name the same figure. If all vote and they differ, the middle figure stands, or the milder of the middle two."
+        "It's decided as soon as more than half of the panel name the same figure. If all vote and they differ, the middle figure stands, or the milder of the middle two. If those two point opposite ways, nothing changes."
       </small>
     }
   </section>
