@@ -29,6 +29,20 @@ test "a race's mistakes are explained" {
   })
 }
 
+test "a finish that's still to come is refused, on a new sheet or in a correction" {
+  play(() => {
+    // It's just after 09:00, and the race began at 08:00.
+    (club, today) = (set_up_club(), february(28) + 21h)
+    by_the_clock = club.sheet("Dawn", today, 5, ["8:55:00", "8:52:30", "", ""])
+    expect club.enter(by_the_clock) fails e
+      and e.message.starts_with("Tern can't have finished yet.")
+
+    id = club.enter(club.sheet("Dawn", today, 5, ["1:00:00", "0:52:30", "DNF", ""]))
+    expect club.change_race(id, sheet => sheet.start = today + 1m) fails e
+      and e.message.starts_with("Tern can't have finished yet.")
+  })
+}
+
 test "once a boat has raced, a race officer can't change its handicap or delete it" {
   play(() => {
     club = set_up_club()
