@@ -63,6 +63,19 @@ spec fn State.has_no_race_after(self, now: Moment) -> Bool {
   }
 }
 
+// Whether this change saved no finish that hasn't happened yet.
+spec fn saves_only_past_finishes(before: State, after: State, now: Moment) -> Bool {
+  every id: Text {
+    if after.races.row(id) is some(race) and not identical(before.races.row(id), some(race)) {
+      every entry in race.entries { entry.is_over_by(now, race.start) }
+    }
+  }
+}
+
+pub spec fn Entry.is_over_by(self, now: Moment, start: Moment) -> Bool {
+  if @finish is :finished(elapsed) { start.ms() + 1000 * elapsed <= now.ms() } else { true }
+}
+
 // Every boat is within the cap of every season that it was adjusted in, as that cap stands now. The
 // adjustment's appeal is what keeps an admin from lowering it.
 spec fn State.is_within_caps(self) -> Bool {

@@ -121,6 +121,7 @@ pub State is saved_state.Stored {
     // These never run. harms.stet says what each means.
     if not tx.skips_proof {
       proved require has_no_vote_from_rival(before, after)
+      proved require saves_only_past_finishes(before, after, tx.now)
       proved require if before.has_no_double_appeal() { after.has_no_double_appeal() }
       proved require if before.has_no_double_entry() { after.has_no_double_entry() }
       proved require if before.is_within_caps() { after.is_within_caps() }
