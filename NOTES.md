@@ -38,7 +38,7 @@ Races:
 - Corrected time is elapsed time less handicap × distance, to the nearest second. Boats that tie share a place.
 - A race uses the handicaps that were in force at its start, even if it's entered after an adjustment.
 - A race belongs to the season in which it's entered, whatever its date.
-- A race is refused if it starts in the future, if a corrected time would be zero or less, or if one of its boats is in another race with the same start.
+- A race is refused if its start or one of its finishes is in the future, if a corrected time would be zero or less, or if one of its boats is in another race with the same start.
 - This season's races can be corrected or deleted, but a start can't be moved across an adjustment to a boat that stays on its sheet.
 
 The suggestion:

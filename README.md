@@ -29,6 +29,8 @@ These are proved, and are also checked before each change is saved (src/rules.st
 - An appeal is lodged by an owner in their own name, and never changes once it has ended. Only the boat's owners reply, and only whoever lodged it withdraws it, before any vote. A withdrawal is refused if it would take their count for that boat and season past three. The counting itself is only tested.
 - Only a race officer or an admin enters divisions, boats and races, and only an admin changes seasons or the committee.
 
+It's also proved that no mutation saves a finish that's still in the future.
+
 These are true of a new club, and it's proved that no mutation makes them false (src/harms.stet):
 - A boat has at most one open appeal. The store also checks that on every change, by a unique index.
 - Every boat stays within the cap of every season that it was adjusted in.

@@ -89,6 +89,9 @@ fn race_from(db: State, id: Str, sheet: Sheet, now: Moment) -> Race {
 
   claim if succeeds { is_copied(sheet, result) and result.start <= now }
   claim if succeeds { db.is_entered_once(id, result) and db.is_as_sailed(result) }
+  claim if succeeds {
+    every entry in result.entries { entry.is_over_by(now, result.start) }
+  }
 
   if sheet.start > now {
     fail calls.invalid(
@@ -109,7 +112,7 @@ fn race_from(db: State, id: Str, sheet: Sheet, now: Moment) -> Race {
       finish: typed.finish,
     }
 
-    if problem_with(db, id, sheet, entry) is some(problem) {
+    if problem_with(db, id, sheet, entry, now) is some(problem) {
       fail calls.invalid("{boat.name} {problem}", field: "lines[{position}].finish")
     }
 
@@ -143,10 +146,11 @@ spec fn typed_on(lines: [Line]) -> [(Text, Finish)] {
 }
 
 // Returns the rest of a sentence that begins with the boat's name.
-fn problem_with(db: State, race_id: Str, sheet: Sheet, entry: Entry) -> Text? {
+fn problem_with(db: State, race_id: Str, sheet: Sheet, entry: Entry, now: Moment) -> Text? {
   claim if result is none {
     sheet.lines.count(line => line.boat_id == entry.boat_id) <= 1
       and db.is_free_at(sheet.start, entry.boat_id, race_id)
+      and entry.is_over_by(now, sheet.start)
   }
 
   if sheet.lines.count(line => line.boat_id == entry.boat_id) > 1 { return "is listed twice." }
@@ -154,6 +158,10 @@ fn problem_with(db: State, race_id: Str, sheet: Sheet, entry: Entry) -> Text? {
   if entry.finish is :finished(elapsed)
       and (elapsed == 0 or scoring.corrected_time(elapsed, entry.handicap, sheet.distance) <= 0) {
     return "can't have sailed that far in so short a time."
+  }
+
+  if entry.finish is :finished(elapsed) and sheet.start.ms() > now.ms() - 1000 * elapsed {
+    return "can't have finished yet. Give its elapsed time, and not the time of day."
   }
 
   // A race that was entered twice would count twice toward an appeal.
