@@ -1,13 +1,16 @@
 # Notes
 
 ## Open questions
-The brief leaves these open. Each says what the app does today.
+The brief leaves these open. Each says what the app does today. The first three let someone get round a rule of the brief, so decide them before a release.
+- **May an admin or a race officer who has a stake in an appeal change its panel?** They can, with no trace. An admin who sails in the division can unseat people who have voted, which sets their votes aside, and seat others. A race officer can do the first by listing a voter as crew. Any other admin can also take a seat, read the votes so far, and leave. The alternative is to fix each panel when its appeal is lodged, and show every later change to it.
+- **May a race officer on the committee change where they themselves sail?** They can. If they weren't in the division when the appeal was lodged, or stepped out just before, they can take themselves off their boat, vote, and go back. The alternatives are that nobody edits a boat that they're aboard, or that anyone who has been in the division this season stands aside.
+- **Should a race officer be able to delete a finished race and enter it again under other handicaps?** They can, with no trace, by giving it a start on the other side of an adjustment. If a boat has never been appealed, they can also change its first handicap, past any cap, once they've deleted its races or taken it off them. It's the only way to put right a wrong date or a mistyped first handicap. The alternative is that only an admin deletes a race, and that deleted races stay on show.
 - **Does the cap limit the net change, or the total distance moved?** The net change, for each boat. With a cap of 12, +9 and then −6 leaves room for another +9, so the committee can undo a mistake.
 - **May an owner appeal someone else's handicap?** Yes. Whoever appeals doesn't vote on it, and the boat's owners may reply.
 - **Who is "in" a division?** The owners and the listed crew of every boat in it.
 - **Is a boat part of the fleet that it's compared with?** No. The middle of the fleet is the median corrected time of the *other* finishers, since the boat's own time moves with the handicap that's being looked for.
 - **Is the vote a yes or a no?** Neither. Each voter names a figure, which may be the suggested one, another, or no change.
-- **Should a race officer be able to delete a finished race and enter it again under other handicaps?** They can, with no trace, by giving it a start on the other side of an adjustment. If a boat has never been appealed, they can also change its first handicap, past any cap, once they've deleted its races or taken it off them. It's the only way to put right a wrong date or a mistyped first handicap. The alternative is that only an admin deletes a race, and that deleted races stay on show.
+- **Should a race from before this season count toward it?** It does, since a season has no dates and a race belongs to the one in which it's entered. So last season's results, entered late, can make up this season's minimum. The alternative is to give each season a first day.
 
 ## Rules that always hold
 Who may do what:
@@ -37,7 +40,6 @@ Races:
 - A finishing time is the elapsed time, as h:mm:ss, or else DNF or DSQ.
 - Corrected time is elapsed time less handicap × distance, to the nearest second. Boats that tie share a place.
 - A race uses the handicaps that were in force at its start, even if it's entered after an adjustment.
-- A race belongs to the season in which it's entered, whatever its date.
 - A race is refused if its start or one of its finishes is in the future, if a corrected time would be zero or less, or if one of its boats is in another race with the same start.
 - This season's races can be corrected or deleted, but a start can't be moved across an adjustment to a boat that stays on its sheet.
 

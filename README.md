@@ -35,7 +35,7 @@ These are true of a new club, and it's proved that no mutation makes them false 
 - A boat has at most one open appeal. The store also checks that on every change, by a unique index.
 - Every boat stays within the cap of every season that it was adjusted in.
 - No boat is listed twice in a race, or is in two races with the same start.
-- Every race has the handicaps that were in force at its start, unless the server's clock has been set back to before a saved race.
+- Every race has the handicaps that were in force at its start, unless the server's clock has been set back to before a saved race. If one of its boats is then adjusted, that race keeps its handicaps, but can't be corrected.
 
 **Where these stop.** A race that's deleted is forgotten. If a boat sailed under 100 and then got +6, a race officer can delete the race and enter it again with a later start, and it shows the boat under 106. A decision's own record of the race isn't affected. And a boat that has never been appealed can be given a new first handicap once it's in no race. NOTES.md puts both to the owner.
 
@@ -44,7 +44,7 @@ The proofs also say nothing of rows that an earlier release saved, and they take
 ### That the app does what it's asked
 It's proved that an appeal is accepted just when an owner lodges it against a boat that has enough races and no open appeal. A panel member's vote is accepted if voting isn't paused, their screen is up to date, and the cap has room for it and for the votes so far. It's saved as it was cast, and decides the appeal if it settles it. The race that's made from a sheet has just the times that were typed.
 
-It's only tested that a valid race, boat, reply or change of season is accepted, and who may invite people, give roles and see addresses.
+It's only tested that a valid race, boat, reply or change of season is accepted and saved as sent. That includes a boat's division, owners and crew, on which the rule about rivals rests. So is the refusal of a vote from a screen that's behind, and who may invite people, give roles and see addresses.
 
 ### The figures
 For each race that counts, it's proved that the corrected time is right to the nearest second, that the middle of the fleet is the median of the other finishers' corrected times, and that the implied handicap is the nearest whole one to level with it. The suggestion is proved to go as near to the median of those as the cap allows, and to appear just when there are enough races.
@@ -59,7 +59,7 @@ That no reply gives away a vote or an email address in some other way, as by a c
 ### The rest
 Nothing about the page is proved. Its tests read back the figures, lists and chart against answers worked out by hand. Others try stale screens, several people at once, lost replies, crashes, and generated requests from each role.
 
-The app trusts its race officers to enter true times and crews, and its admins to choose the committee fairly, even if they sail themselves. Admins can demote or disable each other.
+The app trusts its race officers to enter true times and crews, and its admins to choose the committee fairly, even if they sail themselves. Nothing that's proved stops either from changing who is on an open appeal's panel. Admins can demote or disable each other.
 
 ## Stet's page parts
 The page uses Stet's look, data tables, dialogs, menus, toasts, tooltips and MultiSelect. The chart is drawn by hand, since there's no part for one. The race sheet is a form and not the data table's editable grid, because a race is saved whole, and a form keeps a draft and merges two officers' corrections.

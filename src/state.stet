@@ -209,7 +209,7 @@ pub data Decision {
 // An appeal that's still pending when its season ends has lapsed.
 pub type Outcome = pending | withdrawn | decided(Decision)
 
-// With `rivals_when_lodged`, leaving the division doesn't earn someone a vote.
+// `rivals_when_lodged` stand aside even if they then leave the division.
 pub data Appeal {
   boat_id: Text,
   season: Int,
