@@ -2,9 +2,9 @@
 
 ## Open questions
 The brief leaves these open. Each says what the app does today. The first three let someone get round a rule of the brief, so decide them before a release.
-- **May an admin or a race officer who has a stake in an appeal change its panel?** They can, with no trace. An admin who sails in the division can unseat people who have voted, which sets their votes aside, and seat others. A race officer can do the first by listing a voter as crew. Any other admin can also take a seat, read the votes so far, and leave. The alternative is to fix each panel when its appeal is lodged, and show every later change to it.
+- **May an admin or a race officer who has a stake in an appeal change its panel?** They can, and members are shown no record of it. An admin who sails in the division can unseat people who have voted, which sets their votes aside, and seat others. A race officer can do the first by listing a voter as crew. Any other admin can also take a seat, read the votes so far, and leave. The alternative is to fix each panel when its appeal is lodged, and show every later change to it.
 - **May a race officer on the committee change where they themselves sail?** They can. If they weren't in the division when the appeal was lodged, or stepped out just before, they can take themselves off their boat, vote, and go back. The alternatives are that nobody edits a boat that they're aboard, or that anyone who has been in the division this season stands aside.
-- **Should a race officer be able to delete a finished race and enter it again under other handicaps?** They can, with no trace, by giving it a start on the other side of an adjustment. If a boat has never been appealed, they can also change its first handicap, past any cap, once they've deleted its races or taken it off them. It's the only way to put right a wrong date or a mistyped first handicap. The alternative is that only an admin deletes a race, and that deleted races stay on show.
+- **Should a race officer be able to delete a finished race and enter it again under other handicaps?** They can, by giving it a start on the other side of an adjustment, and members are shown no record of it. If a boat has never been appealed, they can also change its first handicap, past any cap, once they've deleted its races or taken it off them. It's the only way to put right a wrong date or a mistyped first handicap. The alternative is that only an admin deletes a race, and that deleted races stay on show.
 - **Does the cap limit the net change, or the total distance moved?** The net change, for each boat. With a cap of 12, +9 and then −6 leaves room for another +9, so the committee can undo a mistake.
 - **May an owner appeal someone else's handicap?** Yes. Whoever appeals doesn't vote on it, and the boat's owners may reply.
 - **Who is "in" a division?** The owners and the listed crew of every boat in it.
