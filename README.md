@@ -44,7 +44,7 @@ The proofs also say nothing of rows that an earlier release saved, and they take
 ### That the app does what it's asked
 It's proved that an appeal is accepted just when an owner lodges it against a boat that has enough races and no open appeal. A panel member's vote is accepted if voting isn't paused, their screen is up to date, and the cap has room for it and for the votes so far. It's saved as it was cast, and decides the appeal if it settles it. The race that's made from a sheet has just the times that were typed.
 
-It's only tested that a valid race, boat, reply or change of season is accepted and saved as sent. That includes a boat's division, owners and crew, on which the rule about rivals rests. So is the refusal of a vote from a screen that's behind, and who may invite people, give roles and see addresses.
+It's only tested that a valid race, boat, reply or change of season is accepted and saved as sent. That includes a boat's division, owners and crew, on which the rule about rivals rests. It's also only tested that a vote from a screen that's behind is refused, and who may invite people, give roles and see addresses.
 
 ### The figures
 For each race that counts, it's proved that the corrected time is right to the nearest second, that the middle of the fleet is the median of the other finishers' corrected times, and that the implied handicap is the nearest whole one to level with it. The suggestion is proved to go as near to the median of those as the cap allows, and to appear just when there are enough races.
