@@ -3,6 +3,7 @@ import server/scenarios { wait }
 import ./main { play }
 import ./people { invited }
 import ./club { details, rows, set_up_club }
+import ./two_boats { change_boat, set_up_two_boats }
 import ./divisions
 
 with scenarios
@@ -34,6 +35,19 @@ test "a race officer adds a boat with its owner, and then edits and deletes it" 
     tab.click("Delete boat")
     tab.click("Delete")
     expect tab.is_visible("No boats have been entered yet.")
+  })
+}
+
+test "a boat keeps its whole crew, and the last of them stands aside" {
+  play(() => {
+    club = set_up_two_boats()
+    crew_ids = [club.oz, club.flo, club.gus, club.bo].map(member => member.id)
+    change_boat(club.admin, club.gull, boat => boat.crew_ids = crew_ids)
+    expect club.ann.client.send(Server.boats.one(club.gull)).crew == "oz, flo, gus, bo"
+
+    id = club.ann.lodge(club.tern)
+    expect club.panel(id) == ["cy", "di", "ed"]
+      and club.why_aside(id, club.bo) is some(:in_division)
   })
 }
 

@@ -3,6 +3,7 @@ import server/scenarios { kill, start, wait }
 import ../share/measures { TypedFinish }
 import ./club { Case, february, set_up_case, set_up_club, summer }
 import ./main { play }
+import ./two_boats { change_race, set_up_two_boats }
 import ./committee
 import ./seasons
 import ./evidence
@@ -168,6 +169,23 @@ test "a vote from a screen that's behind is refused" {
     _ = club.enter(club.sheet("Fourth", february(27), 5, ["1:00:00", "1:00:00", "", ""]))
     expect cy.client.send(Server.votes.cast(before_race, 9, "")) fails e
       and e.code == "changed_elsewhere"
+  })
+}
+
+test "a vote is refused if a correction has moved the median since the voter looked" {
+  play(() => {
+    club = set_up_two_boats()
+    id = club.ann.lodge(club.tern)
+    first = club.bo.question(id)
+    change_race(club.oz, club.race, sheet => sheet.lines[0].finish = TypedFinish.read("1:00:30"))
+    again = club.bo.question(id)
+    expect club.bo.client.send(Server.votes.cast(first, 6, "")) fails e
+      and e.code == "changed_elsewhere"
+    expect [first, again].map(seen => (seen.value.races, seen.value.median?.doubled))
+      == [(1, some(2 * 112)), (1, some(2 * 106))]
+
+    club.bo.client.send(Server.votes.cast(again, 6, ""))
+    expect club.bo.question(id).value.my_vote == 6
   })
 }
 

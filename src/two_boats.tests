@@ -1,0 +1,105 @@
+// A club of two boats, in which an admin and a race officer are rivals of the boat that's appealed.
+import calls { Edit, Seen }
+import ../share/measures { TypedFinish }
+import ./account { signed_in }
+import ./boats { Details }
+import ./club { Sailor, details, february, sailor }
+import ./race_sheets { Line, Sheet }
+import ./seasons { Settings }
+import ./appeals
+import ./committee
+import ./divisions
+import ./people
+
+// Tern and Gull are in Sport, both at 100, and Cruiser is empty. Ann owns Tern. Rex, an admin, owns
+// Gull, and Oz, a race officer, is its crew. Admin doesn't sail. The committee is Bo, Cy, Di and
+// Ed. In the one race, Tern took 1:01:00 and Gull 1:00:00 over 5 miles, which implies 112 for Tern.
+pub data TwoBoats {
+  admin: Sailor,
+  ann: Sailor,
+  rex: Sailor,
+  oz: Sailor,
+  bo: Sailor,
+  cy: Sailor,
+  di: Sailor,
+  ed: Sailor,
+  flo: Sailor,
+  gus: Sailor,
+  sport: Text,
+  cruiser: Text,
+  tern: Text,
+  gull: Text,
+  race: Text = "",
+}
+
+pub const spring = Settings { name: "Spring", cap: 12, min_races: 1, smallest_panel: 3 }
+
+pub fn set_up_two_boats() -> TwoBoats {
+  office = signed_in("admin")
+  admin = Sailor { client: office, id: office.send(Server.people.list())[0].id }
+  (ann, rex, oz) = (sailor("ann"), sailor("rex", :admin), sailor("oz", :officer))
+  office.send(Server.seasons.start(Seen.of(0), spring))
+  (sport, cruiser) =
+    (office.send(Server.divisions.add("Sport")), office.send(Server.divisions.add("Cruiser")))
+  tern = Details { ..details("Tern", sport, 100), owner_ids: [ann.id] }
+  gull = Details { ..details("Gull", sport, 100), owner_ids: [rex.id], crew_ids: [oz.id] }
+  var club = TwoBoats {
+    admin,
+    ann,
+    rex,
+    oz,
+    bo: sailor("bo"),
+    cy: sailor("cy"),
+    di: sailor("di"),
+    ed: sailor("ed"),
+    flo: sailor("flo"),
+    gus: sailor("gus"),
+    sport,
+    cruiser,
+    tern: office.send(Server.boats.add(tern)),
+    gull: office.send(Server.boats.add(gull)),
+  }
+
+  for member in [club.bo, club.cy, club.di, club.ed] { seat(club.admin, member) }
+  club.race = club.enter_race(february(6))
+  club
+}
+
+// Has Oz enter a race with the same times as the first.
+pub fn TwoBoats.enter_race(self, start: Moment) -> Text {
+  lines = [
+    Line { boat_id: @tern, finish: TypedFinish.read("1:01:00") },
+    Line { boat_id: @gull, finish: TypedFinish.read("1:00:00") },
+  ]
+
+  @oz.client.send(Server.race_sheets.add(Sheet { name: "Opener", start, distance: 5, lines }))
+}
+
+// The names of an appeal's panel, in alphabetical order.
+pub fn TwoBoats.panel(self, appeal_id: Str) -> List<Text> {
+  sitters = @ann.client.send(Server.appeals.hearing(appeal_id)).committee
+  sitters.filter(it => it.conflict is none).map(it => it.name).sorted()
+}
+
+pub fn TwoBoats.why_aside(self, appeal_id: Str, member: Sailor) -> appeals.Conflict? {
+  sitters = @ann.client.send(Server.appeals.hearing(appeal_id)).committee
+  sitters.first_where(it => it.id == member.id)?.conflict
+}
+
+pub fn seat(by: Sailor, member: Sailor) {
+  by.client.send(Server.committee.set_seat(member.id, true))
+}
+
+pub fn change_boat(by: Sailor, id: Str, make_edit: fn(edit Details)) {
+  before = by.client.send(Server.boats.to_edit(id)).details
+  var after = copy before
+  make_edit(edit after)
+  _ = by.client.send(Server.boats.update(id, Edit.of(before, after)))
+}
+
+pub fn change_race(by: Sailor, id: Str, make_edit: fn(edit Sheet)) {
+  before = by.client.send(Server.race_sheets.to_edit(id)).sheet
+  var after = copy before
+  make_edit(edit after)
+  _ = by.client.send(Server.race_sheets.update(id, Edit.of(before, after)))
+}
