@@ -42,7 +42,16 @@ pub Standing is fields.Fields
 
 pub data EditedBoat { id: Text, details: Details, has_raced: Bool }
 
+// The rule about rivals rests on a boat's division, owners and crew.
+spec fn Details.describes(self, boat: state.Boat) -> Bool {
+  (boat.name, boat.sail_number, boat.design) == (@name, @sail_number, @design)
+    and (boat.division_id, boat.owner_ids, boat.crew_ids) == (@division_id, @owner_ids, @crew_ids)
+    and (boat.first_handicap, boat.is_retired) == (@first_handicap, @is_retired)
+}
+
 fn Details.new(boat: state.Boat) -> Details {
+  claim result.describes(boat)
+
   Details {
     name: boat.name,
     sail_number: boat.sail_number,
@@ -112,6 +121,10 @@ export query to_edit(user: User, db: State, id: Text) -> EditedBoat {
 }
 
 export mutation add(_user: User, edit db: State, edit tx: Tx, details: Details) -> Text {
+  claim if succeeds {
+    db.boats.row(result) is some(saved) and details.describes(saved)
+  }
+
   access.check_officer(tx.role)
   id = tx.new_id()
   check_details(db, id, details)
@@ -126,6 +139,12 @@ export mutation update(
   id: Text,
   change: Edit<Details>,
 ) -> Details {
+  claim if succeeds {
+    (old db).boats.row(id) is some(was) and change.over(Details(was)) == result
+  }
+
+  claim if succeeds { db.boats.row(id) is some(saved) and result.describes(saved) }
+
   access.check_officer(tx.role)
   boat = access.boat(db, id)
   details = change.over(Details(boat))

@@ -79,6 +79,7 @@ export mutation cast(
   }
 
   claim if succeeds { is_decided_if_settled(old db, db, asked, tx.user_id) }
+  claim if succeeds { is_up_to_date(old db, tx.user_id, seen.value) }
 
   id = seen.value.appeal_id
   appeal = access.appeal_for(db, tx.user_id, id, :vote)
@@ -163,6 +164,18 @@ spec fn is_valid_vote(db: State, voter_id: Str, asked: Question, change: Int) ->
     and every id in db.panel(appeal) {
       if state.figure_from(db.votes, reader, id) is some(named) { fits_cap(db, appeal, named) }
     }
+}
+
+// Whether this has the boat's races and their median as they stand, and the voter's own vote. It
+// doesn't call `question`, which the screen and the vote both rely on.
+spec fn is_up_to_date(db: State, voter_id: Str, asked: Question) -> Bool {
+  appeal = db.appeals.row(asked.appeal_id) else return false
+  reader = access.vote_reader(db, voter_id, asked.appeal_id) else return false
+  implied = db.findings(appeal.boat_id).map(finding => finding.implied)
+  asked.races == implied.size
+    and asked.median is some(middle)
+    and scoring.is_median(middle, implied)
+    and asked.my_vote == state.figure_from(db.votes, reader, voter_id)
 }
 
 spec fn fits_cap(db: State, appeal: Appeal, change: Int) -> Bool {
