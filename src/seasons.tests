@@ -1,8 +1,10 @@
 import test_tabs { css }
 import server/scenarios
 import ./account { signed_in }
+import ./club { february }
 import ./main { play }
 import ./people { invited }
+import ./two_boats { set_up_two_boats }
 
 with scenarios
 
@@ -42,5 +44,22 @@ test "a form for a season that has ended doesn't change the next one" {
     change = Edit.of(settings, Settings { ..settings, cap: 30 })
     expect admin.send(Server.seasons.update(1, change)) fails e
       and e.message == "That season is over."
+  })
+}
+
+test "last season's races don't count toward a season that's started today" with test_tabs {
+  play(() => {
+    club = set_up_two_boats()
+    tab = club.admin.client.open_tab("/club")
+    tab.click("Start a season")
+    tab.type("Season's name", "Summer")
+    tab.click("Start")
+
+    midnight = february(28) + 13h
+    for start in [midnight - 24h * 300, midnight - 1m] {
+      expect club.enter_race(start) fails e and e.message == "That's before this season opened."
+    }
+
+    _ = club.enter_race(midnight)
   })
 }
