@@ -7,6 +7,7 @@ pub proof fn new_club_is_sound() {
   claim State {}.has_no_double_entry()
   claim State {}.is_within_caps()
   claim State {}.shows_handicaps_as_sailed()
+  claim State {}.has_no_race_out_of_season()
 }
 
 spec fn State.has_no_double_appeal(self) -> Bool {
@@ -29,6 +30,16 @@ spec fn State.has_no_double_appeal(self) -> Bool {
 spec fn State.has_no_double_entry(self) -> Bool {
   every id: Text {
     if @races.row(id) is some(race) { @is_entered_once(id, race) }
+  }
+}
+
+// No season has a race that was sailed before it opened, as its opening now stands.
+spec fn State.has_no_race_out_of_season(self) -> Bool {
+  every id: Text {
+    if @races.row(id) is some(race) {
+      @seasons.row(race.season) is some(season)
+        and if season.rules.opening is some(opening) { opening <= race.start }
+    }
   }
 }
 

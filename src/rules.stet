@@ -124,6 +124,7 @@ pub State is saved_state.Stored {
       proved require saves_only_past_finishes(before, after, tx.now)
       proved require if before.has_no_double_appeal() { after.has_no_double_appeal() }
       proved require if before.has_no_double_entry() { after.has_no_double_entry() }
+      proved require if before.has_no_race_out_of_season() { after.has_no_race_out_of_season() }
       proved require if before.is_within_caps() { after.is_within_caps() }
       proved require if before.shows_handicaps_as_sailed() and before.has_no_race_after(tx.now) {
         after.shows_handicaps_as_sailed() and after.has_no_race_after(tx.now)

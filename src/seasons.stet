@@ -9,17 +9,24 @@ pub data Settings {
   cap: Cap = 12,
   min_races: RaceCount = 5,
   smallest_panel: PanelSize = 3,
+  opening: Moment? = none,
 }
 
 pub data Season { number: Int, settings: Settings, has_fixed_rules: Bool }
 
 fn Settings.new(saved: state.Season) -> Settings {
-  state.SeasonRules { cap, min_races, smallest_panel } = saved.rules
-  Settings { name: saved.name, cap, min_races, smallest_panel }
+  state.SeasonRules { cap, min_races, smallest_panel, opening } = saved.rules
+  Settings { name: saved.name, cap, min_races, smallest_panel, opening }
 }
 
 fn Settings.to_save(self) -> state.Season {
-  rules = state.SeasonRules { cap: @cap, min_races: @min_races, smallest_panel: @smallest_panel }
+  rules = state.SeasonRules {
+    cap: @cap,
+    min_races: @min_races,
+    smallest_panel: @smallest_panel,
+    opening: @opening,
+  }
+
   state.Season { name: @name, rules }
 }
 

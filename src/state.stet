@@ -41,7 +41,14 @@ pub type Cap = Int where 1 <= it <= 999, "Enter a whole number of seconds from 1
 pub type RaceCount = Int where 1 <= it <= 99, "Enter a number of races from 1 to 99."
 pub type PanelSize = Int where 1 <= it <= 15, "Enter a number of people from 1 to 15."
 
-pub data SeasonRules { cap: Cap, min_races: RaceCount, smallest_panel: PanelSize }
+// A season with no opening takes races from any time.
+pub data SeasonRules {
+  cap: Cap,
+  min_races: RaceCount,
+  smallest_panel: PanelSize,
+  opening: Moment? = none,
+}
+
 pub data Season { name: Name, rules: SeasonRules }
 
 // ## Divisions
