@@ -10,7 +10,6 @@ The brief leaves these open. Each says what the app does today. The first three 
 - **Who is "in" a division?** The owners and the listed crew of every boat in it.
 - **Is a boat part of the fleet that it's compared with?** No. The middle of the fleet is the median corrected time of the *other* finishers, since the boat's own time moves with the handicap that's being looked for.
 - **Is the vote a yes or a no?** Neither. Each voter names a figure, which may be the suggested one, another, or no change.
-- **Should a race from before this season count toward it?** It does, since a season has no dates and a race belongs to the one in which it's entered. So last season's results, entered late, can make up this season's minimum. The alternative is to give each season a first day.
 
 ## Rules that always hold
 Who may do what:
@@ -29,7 +28,8 @@ Handicaps:
 - An adjustment is a whole number of seconds per mile.
 - No appeal is decided on fewer than the season's minimum number of races.
 - A boat's adjustments in a season together stay within that season's cap.
-- A season's rules don't change once it has had an appeal.
+- A season's rules and its opening don't change once it has had an appeal.
+- No season has a race that started before its opening.
 - While a boat is in a race, or once it has been appealed, only a decided appeal changes its handicap.
 - A finished race keeps the handicaps that it was sailed under, which are those in force at the start that's entered for it. A boat that's taken off it can only be put back under the same one.
 - The season only goes forward, and an earlier season and its races never change.
@@ -41,6 +41,7 @@ Races:
 - Corrected time is elapsed time less handicap × distance, to the nearest second. Boats that tie share a place.
 - A race uses the handicaps that were in force at its start, even if it's entered after an adjustment.
 - A race is refused if its start or one of its finishes is in the future, if a corrected time would be zero or less, or if one of its boats is in another race with the same start.
+- A race belongs to the season in which it's entered. A new season's form offers the start of today, by the admin's clock, as its opening. If that's left blank, or the season is from before there were openings, it takes races from any time.
 - This season's races can be corrected or deleted, but a start can't be moved across an adjustment to a boat that stays on its sheet.
 
 The suggestion:

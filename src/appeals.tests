@@ -82,7 +82,7 @@ test "after an appeal, the forms lock the figures that can no longer change" {
       and not tab.is_visible("Delete boat")
     tab.visit("/club")
     tab.click("Edit the rules")
-    expect tab.is_disabled("Minimum races")
+    expect tab.is_disabled("Minimum races") and tab.is_disabled("Opening")
     tab.type("Season's name", "Summer 2027")
     tab.click("Save")
     expect tab.is_visible("Summer 2027")

@@ -40,7 +40,6 @@ export query to_edit(user: User, db: State, id: Text) -> EditedRace {
 
 export mutation add(_user: User, edit db: State, edit tx: Tx, sheet: Sheet) -> Text {
   access.check_officer(tx.role)
-  _ = access.current_season(db)
   id = tx.new_id()
   db.races.insert(id, race_from(db, id, sheet, tx.now))
   id
@@ -88,11 +87,16 @@ fn race_from(db: State, id: Str, sheet: Sheet, now: Moment) -> Race {
   }
 
   claim if succeeds { is_copied(sheet, result) and result.start <= now }
+  claim if succeeds {
+    db.seasons.row(result.season) is some(season) and not season.opens_after(result.start)
+  }
+
   claim if succeeds { db.is_entered_once(id, result) and db.is_as_sailed(result) }
   claim if succeeds {
     every entry in result.entries { entry.is_over_by(now, result.start) }
   }
 
+  current = access.current_season(db)
   if sheet.start > now {
     fail calls.invalid(
       "That's in the future. Enter a race once it has been sailed.",
@@ -101,6 +105,9 @@ fn race_from(db: State, id: Str, sheet: Sheet, now: Moment) -> Race {
   }
 
   if sheet.start < Moment.epoch() { fail calls.invalid("Check the year.", field: "start") }
+  if current.opens_after(sheet.start) {
+    fail calls.invalid("That's before this season opened.", field: "start")
+  }
 
   var entries = List<Entry>()
   for position, line in sheet.lines {

@@ -46,6 +46,20 @@ fn races_are_this_seasons(before: State, after: State) -> Bool {
   })
 }
 
+fn races_follow_opening(before: State, after: State) -> Bool {
+  starts_in_season = after.races.all_changes(before.races, (_, _, new_race) => {
+    race = new_race else return true
+    after.seasons.get(race.season) is some(season) and not season.opens_after(race.start)
+  })
+
+  starts_in_season
+    and after.seasons.all_changes(before.seasons, (number, old_season, new_season) => {
+      old_season is none
+        or new_season is not some(season)
+        or after.race_before_opening(number, season) is none
+    })
+}
+
 // A race that's deleted is forgotten, so one that's entered in its place counts as new.
 fn races_keep_their_handicaps(before: State, after: State) -> Bool {
   after.races.all_changes(before.races, (_, old_race, new_race) => {

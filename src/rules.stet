@@ -48,6 +48,10 @@ pub State is saved_state.Stored {
       tx.keeps_rule("an earlier season's races are closed", races_are_this_seasons(before, after))
     proved require kept_results
 
+    kept_opening =
+      tx.keeps_rule("no race starts before its season opens", races_follow_opening(before, after))
+    proved require kept_opening
+
     kept_handicaps = tx.keeps_rule(
       "a race keeps the handicaps that it was sailed under",
       races_keep_their_handicaps(before, after),

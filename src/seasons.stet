@@ -69,6 +69,13 @@ export mutation update(
     fail calls.invalid("This season has had an appeal, so only its name can change.")
   }
 
+  if db.race_before_opening(number, settings.to_save()) is some(race) {
+    fail calls.invalid(
+      "{race.name} started before that, and it's one of this season's races.",
+      field: "opening",
+    )
+  }
+
   db.seasons.put(number, settings.to_save())
   settings
 }

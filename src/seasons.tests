@@ -1,10 +1,10 @@
 import test_tabs { css }
 import server/scenarios
 import ./account { signed_in }
-import ./club { february }
+import ./club { Sailor, february }
 import ./main { play }
 import ./people { invited }
-import ./two_boats { set_up_two_boats }
+import ./two_boats { change_race, set_up_two_boats, spring }
 
 with scenarios
 
@@ -54,6 +54,7 @@ test "last season's races don't count toward a season that's started today" with
     tab.click("Start a season")
     tab.type("Season's name", "Summer")
     tab.click("Start")
+    expect tab.is_visible("It takes races that start from Mar 1, 2027, 12:00 AM.")
 
     midnight = february(28) + 13h
     for start in [midnight - 24h * 300, midnight - 1m] {
@@ -61,5 +62,47 @@ test "last season's races don't count toward a season that's started today" with
     }
 
     _ = club.enter_race(midnight)
+  })
+}
+
+fn move_opening(admin: Sailor, opening: Moment?) {
+  season = admin.client.send(Server.seasons.current()) else panic("there's a season")
+  change = Edit.of(season.settings, Settings { ..season.settings, opening })
+  _ = admin.client.send(Server.seasons.update(season.number, change))
+}
+
+test "a season's races and its opening can't be moved past each other" {
+  play(() => {
+    (club, noon) = (set_up_two_boats(), february(19) + 1h)
+    club.admin.client.send(Server.seasons.start(Seen.of(1), Settings { ..spring, opening: noon }))
+    expect club.enter_race(noon - 1m) fails e and e.message == "That's before this season opened."
+    race = club.enter_race(noon)
+    expect change_race(club.oz, race, sheet => sheet.start = noon - 1m) fails e
+      and e.message == "That's before this season opened."
+    expect move_opening(club.admin, noon + 1m) fails e
+      and e.message == "Opener started before that, and it's one of this season's races."
+    move_opening(club.admin, noon - 24h)
+    change_race(club.oz, race, sheet => sheet.start = noon - 24h)
+
+    _ = club.ann.lodge(club.tern)
+    expect move_opening(club.admin, each(some(noon - 48h), none)) fails e
+      and e.message == "This season has had an appeal, so only its name can change."
+  })
+}
+
+test "a season with no opening takes any race, and its form doesn't make one up" with test_tabs {
+  play(() => {
+    club = set_up_two_boats()
+    tab = club.admin.client.open_tab("/club")
+    tab.click("Edit the rules")
+    expect tab.value("Opening") == ""
+    tab.click("Save")
+    _ = club.enter_race(february(6) - 24h * 300)
+
+    tab.click("Edit the rules")
+    tab.type("Opening", "2027-02-01T00:00")
+    tab.click("Save")
+    expect tab.texts(css(".field-error"))
+      == ["Opener started before that, and it's one of this season's races."]
   })
 }

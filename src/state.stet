@@ -51,6 +51,10 @@ pub data SeasonRules {
 
 pub data Season { name: Name, rules: SeasonRules }
 
+pub fn Season.opens_after(self, start: Moment) -> Bool {
+  @rules.opening is some(opening) and start < opening
+}
+
 // ## Divisions
 
 pub data Division { name: Name }
@@ -141,7 +145,7 @@ pub data Race {
   taken_off: List<Entry> = [],
 }
 
-pub data RaceIndexes { boat: store.Index<Text> }
+pub data RaceIndexes { boat: store.Index<Text>, season: store.Index<Int> }
 
 pub RaceIndexes is store.Indexes<Text, Race> {
   fn add_keys(edit self, _id: Text, race: Race) {
@@ -149,7 +153,12 @@ pub RaceIndexes is store.Indexes<Text, Race> {
       @boat.has(id) == ((old @boat).has(id) or race.has_entered(id))
     }
 
+    claim every number: Int {
+      @season.has(number) == ((old @season).has(number) or number == race.season)
+    }
+
     for entry in race.entries { @boat.add(entry.boat_id) }
+    @season.add(race.season)
   }
 }
 
@@ -303,6 +312,19 @@ pub fn State.has_had_appeal(self, season: Int) -> Bool {
   claim result == (any id: Text { @appeals.row(id)?.season == season })
 
   @appeals.count_by(it => it.season, season) > 0
+}
+
+// One of a season's races that these settings for it would leave out, or none if they take them
+// all.
+pub fn State.race_before_opening(self, number: Int, season: Season) -> Race? {
+  claim (result is none) == (every id: Text {
+    if @races.row(id) is some(race) and race.season == number { not season.opens_after(race.start) }
+  })
+
+  @races
+    .all_with_key(it => it.season, number)
+    .values()
+    .first_where(race => season.opens_after(race.start))
 }
 
 // How many appeals about this one's boat its appellant has withdrawn in its season.

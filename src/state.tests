@@ -136,6 +136,22 @@ test "an earlier season's races are closed" {
   }
 }
 
+test "no race starts before its season opens" {
+  rule = "no race starts before its season opens"
+  var before = sample_state()
+  before.appeals.remove("appeal")
+  expect as_admin(before, db => force_opening(edit db, start)) is none
+  expect as_admin(before, db => force_opening(edit db, start + 1ms)) == rule
+
+  force_opening(edit before, start)
+  early = Race { ..race_under(120), start: start - 1ms }
+  expect as_admin(before, db => db.races.put(each("opener", "second"), early)) == rule
+}
+
+fn force_opening(edit db: State, opening: Moment) {
+  _ = db.seasons.update(1, season => season.rules.opening = opening)
+}
+
 test "a race keeps the handicaps that it was sailed under" {
   expect broken_rule("bo", :officer, db => db.races.put("second", race_under(120))) is none
   expect broken_rule("bo", :officer, db => db.races.put(each("opener", "second"), race_under(126)))
@@ -198,6 +214,8 @@ test "a season's rules are fixed by its first appeal" {
   expect broken_rule("di", :admin, db => _ = db.seasons.update(1, season => season.name = "Summer"))
     is none
   expect broken_rule("di", :admin, db => _ = db.seasons.update(1, season => season.rules.cap = 30))
+    == "a season's rules are fixed by its first appeal"
+  expect broken_rule("di", :admin, db => force_opening(edit db, start))
     == "a season's rules are fixed by its first appeal"
 }
 

@@ -1,6 +1,8 @@
 // The season's rules, and the forms with which an admin changes them or starts the next season.
 import calls
 import editing { Draft }
+import locale
+import time
 import widgets/dialog
 import ../../src/seasons { Season, Settings }
 import ./layout { Field }
@@ -23,6 +25,9 @@ pub view SeasonCard(season: Season?, may_edit: Bool) {
     </header>
     if season is some(current) {
       <SeasonRules settings={current.settings}/>
+      if current.settings.opening is some(opening) {
+        <p class="footnote">"It takes races that start from {locale.date_time(opening)}."</p>
+      }
       if @is_editing {
         <EditSeason season={current} on.close={@is_editing = false}/>
       }
@@ -79,7 +84,8 @@ view EditSeason(season: Season, on.close) {
 
 view StartSeason(ending: Season?, on.close) {
   live decision = calls.deciding_on(ending?.number else 0)
-  var draft = Draft<Settings>.blank()
+  var opening = start_of_day(Clock.now())
+  var draft = Draft<Settings>.blank().preset((edit new) => new.opening.set(@opening))
 
   <dialog.Dialog aria-label="Start a season" on.close={on.close()}>
     <form
@@ -105,8 +111,13 @@ view StartSeason(ending: Season?, on.close) {
   </dialog.Dialog>
 }
 
+fn start_of_day(now: Moment) -> Moment? {
+  locale.moment_at(try locale.local_date(now), time.TimeOfDay.from_ms_since_midnight(0))
+}
+
 view SeasonFields(edit settings: Draft<Settings>, is_fixed: Bool = false) {
   <Field label="Season's name" placeholder="Summer 2027" value={edit @settings.name} required/>
+  <Field label="Opening" type="datetime-local" value={edit @settings.opening} disabled={is_fixed}/>
   <Field
     label="Cap, in seconds per mile"
     type="number"
@@ -128,5 +139,5 @@ view SeasonFields(edit settings: Draft<Settings>, is_fixed: Bool = false) {
     disabled={is_fixed}
     required
   />
-  <p class="muted">"The three figures are fixed once the season has had its first appeal."</p>
+  <p class="muted">"A race that starts before the opening is refused. The opening and the three figures are fixed once the season has had its first appeal."</p>
 }
