@@ -97,6 +97,10 @@ pub fn change_boat(by: Sailor, id: Str, make_edit: fn(edit Details)) {
   _ = by.client.send(Server.boats.update(id, Edit.of(before, after)))
 }
 
+pub fn delete_race(by: Sailor, id: Str) {
+  by.client.send(Server.race_sheets.delete(Seen.of(by.client.send(Server.race_sheets.to_edit(id)))))
+}
+
 pub fn change_race(by: Sailor, id: Str, make_edit: fn(edit Sheet)) {
   before = by.client.send(Server.race_sheets.to_edit(id)).sheet
   var after = copy before
