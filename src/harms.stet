@@ -74,6 +74,29 @@ spec fn State.has_no_race_after(self, now: Moment) -> Bool {
   }
 }
 
+// Whether each race that this change removed is on the record as it stood, with who did it and
+// when, and all that was on the record still is.
+spec fn loses_no_race_unseen(before: State, after: State, user_id: Str, now: Moment) -> Bool {
+  every id: Text {
+    (before.deleted_races.row(id) is none
+        or after.deleted_races.row(id) == before.deleted_races.row(id))
+      and if before.races.row(id) is some(race) and after.races.row(id) is none {
+        after.deleted_races.row(id) is some(record)
+          and (record.season, record.name, record.start) == (race.season, race.name, race.start)
+          and lists_handicaps(record.starters, race.entries)
+          and lists_handicaps(record.taken_off, race.taken_off)
+          and record.deleted_by.id == user_id
+          and record.deleted_at == now
+      }
+  }
+}
+
+spec fn lists_handicaps(starters: [Starter], entries: [Entry]) -> Bool {
+  starters.size == entries.size and every i, entry in entries {
+    starters[i].boat.id == entry.boat_id and starters[i].handicap == entry.handicap
+  }
+}
+
 // Whether this change saved no finish that hasn't happened yet.
 spec fn saves_only_past_finishes(before: State, after: State, now: Moment) -> Bool {
   every id: Text {

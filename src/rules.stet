@@ -17,6 +17,7 @@ pub State is saved_state.Stored {
       divisions: _,
       boats: _,
       races: _,
+      deleted_races: _,
       committee: _,
       appeals: _,
       votes: _,
@@ -125,6 +126,7 @@ pub State is saved_state.Stored {
     // These never run. harms.stet says what each means.
     if not tx.skips_proof {
       proved require has_no_vote_from_rival(before, after)
+      proved require loses_no_race_unseen(before, after, tx.user_id, tx.now)
       proved require saves_only_past_finishes(before, after, tx.now)
       proved require if before.has_no_double_appeal() { after.has_no_double_appeal() }
       proved require if before.has_no_double_entry() { after.has_no_double_entry() }

@@ -3,6 +3,7 @@
 part findings
 part harms
 part panels
+part records
 part rule_checks
 part rules
 
@@ -269,7 +270,8 @@ pub type State {
   pub divisions: store.Table<Text, Division, store.InMemory, DivisionIndexes> = store.Table(),
   pub boats: store.Table<Text, Boat, store.InMemory, BoatIndexes> = store.Table(),
   pub races: store.Table<Text, Race, store.InMemory, RaceIndexes> = store.Table(),
-  pub committee: store.Table<Text, Seat> = store.Table(),  // by user id
+  pub deleted_races: store.Table<Text, DeletedRace> = store.Table(),  // by the race's id
+  pub committee: store.Table<Text, Seat> = store.Table(),             // by user id
   pub appeals: store.Table<Text, Appeal, store.InMemory, AppealIndexes> = store.Table(),
   pub votes: Votes = store.Table(),
 }

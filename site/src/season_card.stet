@@ -139,5 +139,7 @@ view SeasonFields(edit settings: Draft<Settings>, is_fixed: Bool = false) {
     disabled={is_fixed}
     required
   />
-  <p class="muted">"A race that starts before the opening is refused. The opening and the three figures are fixed once the season has had its first appeal."</p>
+  <p class="muted">
+    "A race that starts before the opening is refused. The opening and the three figures are fixed once the season has had its first appeal."
+  </p>
 }
