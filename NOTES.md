@@ -4,7 +4,6 @@
 The brief leaves these open. Each says what the app does today. The first three let someone get round a rule of the brief, so decide them before a release.
 - **May an admin or a race officer who has a stake in an appeal change its panel?** They can, and members are shown no record of it. An admin who sails in the division can unseat people who have voted, which sets their votes aside, and seat others. A race officer can do the first by listing a voter as crew. Any other admin can also take a seat, read the votes so far, and leave. The alternative is to fix each panel when its appeal is lodged, and show every later change to it.
 - **May a race officer on the committee change where they themselves sail?** They can. If they weren't in the division when the appeal was lodged, or stepped out just before, they can take themselves off their boat, vote, and go back. The alternatives are that nobody edits a boat that they're aboard, or that anyone who has been in the division this season stands aside.
-- **Should a race officer be able to delete a finished race and enter it again under other handicaps?** They can, by giving it a start on the other side of an adjustment, and members are shown no record of it. If a boat has never been appealed, they can also change its first handicap, past any cap, once they've deleted its races or taken it off them. It's the only way to put right a wrong date or a mistyped first handicap. The alternative is that only an admin deletes a race, and that deleted races stay on show.
 - **Does the cap limit the net change, or the total distance moved?** The net change, for each boat. With a cap of 12, +9 and then −6 leaves room for another +9, so the committee can undo a mistake.
 - **May an owner appeal someone else's handicap?** Yes. Whoever appeals doesn't vote on it, and the boat's owners may reply.
 - **Who is "in" a division?** The owners and the listed crew of every boat in it.
@@ -32,6 +31,7 @@ Handicaps:
 - No season has a race that started before its opening.
 - While a boat is in a race, or once it has been appealed, only a decided appeal changes its handicap.
 - A finished race keeps the handicaps that it was sailed under, which are those in force at the start that's entered for it. A boat that's taken off it can only be put back under the same one.
+- Every deleted race is on a record that all members see and nobody can alter: its name, start, boats and their handicaps, and who deleted it and when.
 - The season only goes forward, and an earlier season and its races never change.
 - A boat has at most one open appeal.
 
@@ -43,6 +43,8 @@ Races:
 - A race is refused if its start or one of its finishes is in the future, if a corrected time would be zero or less, or if one of its boats is in another race with the same start.
 - A race belongs to the season in which it's entered. A new season's form offers the start of today, by the admin's clock, as its opening. If that's left blank, or the season is from before there were openings, it takes races from any time.
 - This season's races can be corrected or deleted, but a start can't be moved across an adjustment to a boat that stays on its sheet.
+- A deleted race counts for nothing and blocks nothing, so it can be entered again, even under other handicaps. Its record also lists the boats that corrections had taken off it.
+- A record shows each person and boat under the name that they had at the time, and adds today's if that's different.
 
 The suggestion:
 - A race counts for a boat if it's in this season, and that boat and at least one other finished it.

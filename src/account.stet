@@ -4,13 +4,15 @@ import server/backend { Password, Session, User }
 import ../share/joining { anyone_may_join }
 import ./access
 import ./account_mail
-import ./state { database, State }
+import ./state { database, Named, State }
 
 pub type UserName = state.UserName
 
 pub fn name_of(db: State, user_id: Str) -> Text { db.names.get(user_id) else "" }
 
 pub fn names_of(db: State, user_ids: [Text]) -> List<Text> { user_ids.map(id => name_of(db, id)) }
+
+pub fn name_on_record(db: State, person: Named) -> Text { person.shown(db.names.get(person.id)) }
 
 pub data Me { name: UserName, is_officer: Bool, is_admin: Bool }
 

@@ -1,10 +1,15 @@
 // The record of deleted races.
+import calls { Edit, Seen }
 import test_tabs
 import server/scenarios { kill, start, wait }
 import ./club { february, rows }
 import ./main { play }
-import ./two_boats { change_boat, delete_race, set_up_two_boats }
+import ./two_boats { change_boat, change_race, delete_race, set_up_two_boats, spring }
+import ./seasons { Settings }
+import ./account
+import ./boats
 import ./evidence
+import ./races
 
 with scenarios, test_tabs
 
@@ -28,5 +33,36 @@ test "a race can be entered again under other handicaps, and every member sees w
     expect tab.is_visible("Deleted races")
     expect rows(tab, "Deleted races")
       == ["Opener | Feb 6, 2027, 11:00 AM | Tern 100, Gull 100 | oz | Mar 1, 2027, 9:10 AM"]
+  })
+}
+
+test "the record has a boat that was taken off first, and outlasts new names and the season" {
+  play(() => {
+    club = set_up_two_boats()
+    change_race(club.oz, club.race, sheet => sheet.lines[1].finish = none)
+    change_boat(club.oz, club.gull, boat => boat.first_handicap = 160)
+    delete_race(club.oz, club.race)
+
+    _ = club.oz.client.send(Server.account.rename(Edit.of("oz", "bo")))
+    change_boat(club.oz, club.tern, boat => boat.name = "Skua")
+    club.admin.client.send(Server.seasons.start(Seen.of(1), spring))
+    expect club.ann.client.send(Server.races.deleted()).map(it => "{it.boats}, by {it.deleted_by}")
+      == ["Tern (now Skua) 100, Gull 100 (taken off earlier), by oz (now bo)"]
+  })
+}
+
+test "a deleted race doesn't stop its boats from being deleted, or the opening from moving" {
+  play(() => {
+    club = set_up_two_boats()
+    delete_race(club.oz, club.race)
+    office = club.admin.client
+    office.send(Server.boats.delete(Seen.of(office.send(Server.boats.to_edit(club.gull)))))
+    _ = office.send(Server.seasons.update(1, Edit.of(spring, Settings {
+      ..spring,
+      opening: february(7),
+    })))
+
+    expect club.ann.client.send(Server.races.deleted()).map(it => it.boats)
+      == ["Tern 100, Gull 100"]
   })
 }

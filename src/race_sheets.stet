@@ -77,7 +77,9 @@ fn check_handicaps_are_kept(race: Race, saved: Race) {
 export mutation delete(_user: User, edit db: State, edit tx: Tx, seen: Seen<EditedRace>) {
   access.check_officer(tx.role)
   id = seen.value.id
-  seen.check_unchanged(EditedRace { id, sheet: Sheet(db, access.race_to_change(db, id)) })
+  race = access.race_to_change(db, id)
+  seen.check_unchanged(EditedRace { id, sheet: Sheet(db, race) })
+  db.deleted_races.insert(id, db.record_of_deleting(race, tx.user_id, tx.now))
   db.races.remove(id)
 }
 

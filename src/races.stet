@@ -1,11 +1,12 @@
 // The races, and their results on corrected time.
 import fields
 import server/backend { User }
-import ../share/measures { Finish, Miles }
+import ../share/measures { figure, Finish, Miles }
 import ../share/scoring
 import ./access
+import ./account
 import ./boats
-import ./state { Race, State }
+import ./state { Race, Starter, State }
 
 pub data Summary {
   key id: Text,
@@ -34,6 +35,18 @@ pub Placing is fields.Fields
 
 pub data Results { summary: Summary, placings: List<Placing>, may_edit: Bool }
 
+// `boats` has each one's name and handicap.
+pub data Deleted {
+  key id: Text,
+  name: Text,
+  start: Moment,
+  boats: Text,
+  deleted_by: Text,
+  deleted_at: Moment,
+}
+
+pub Deleted is fields.Fields
+
 export query list(_user: User, db: State) -> List<Summary> {
   db.races.all().map(row => summary(db, row.key(), row.value()))
 }
@@ -45,6 +58,26 @@ export query results(user: User, db: State, id: Text) -> Results {
     placings: placings(db, race),
     may_edit: access.is_officer(user.role) and race.season == db.current_season,
   }
+}
+
+export query deleted(_user: User, db: State) -> List<Deleted> {
+  db.deleted_races.all().map(row => {
+    record = row.value()
+    listed = record.starters.map(starter => starter_text(db, starter))
+      + record.taken_off.map(starter => "{starter_text(db, starter)} (taken off earlier)")
+    Deleted {
+      id: row.key(),
+      name: record.name,
+      start: record.start,
+      boats: listed.join(", "),
+      deleted_by: account.name_on_record(db, record.deleted_by),
+      deleted_at: record.deleted_at,
+    }
+  })
+}
+
+fn starter_text(db: State, starter: Starter) -> Text {
+  "{starter.boat.shown(db.boats.get(starter.boat.id)?.name)} {figure(starter.handicap)}"
 }
 
 fn summary(db: State, id: Str, race: Race) -> Summary {

@@ -4,6 +4,13 @@ part of state
 // A person or a boat, under the name that it had at the time, since both can be renamed.
 pub data Named { id: Text, name: Text }
 
+// `today` is the name that it has now, or none if it's gone.
+pub fn Named.shown(self, today: Text?) -> Text {
+  if today is some(renamed) and renamed != @name { "{@name} (now {renamed})" } else { @name }
+}
+
+fn State.named_person(self, id: Str) -> Named { Named { id, name: @names.get(id) else "" } }
+
 // ## Deleted races
 
 pub data Starter { boat: Named, handicap: Int }
@@ -17,4 +24,22 @@ pub data DeletedRace {
   taken_off: List<Starter>,
   deleted_by: Named,
   deleted_at: Moment,
+}
+
+pub fn State.record_of_deleting(self, race: Race, user_id: Str, now: Moment) -> DeletedRace {
+  DeletedRace {
+    season: race.season,
+    name: race.name,
+    start: race.start,
+    starters: race.entries.map(entry => @starter(entry)),
+    taken_off: race.taken_off.map(entry => @starter(entry)),
+    deleted_by: @named_person(user_id),
+    deleted_at: now,
+  }
+}
+
+// A boat that was taken off its only race may have been deleted since.
+fn State.starter(self, entry: Entry) -> Starter {
+  name = @boats.get(entry.boat_id)?.name else "A deleted boat"
+  Starter { boat: Named { id: entry.boat_id, name }, handicap: entry.handicap }
 }

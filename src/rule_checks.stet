@@ -60,7 +60,21 @@ fn races_follow_opening(before: State, after: State) -> Bool {
     })
 }
 
-// A race that's deleted is forgotten, so one that's entered in its place counts as new.
+fn deletions_are_recorded(before: State, after: State, user_id: Str, now: Moment) -> Bool {
+  is_recorded = after.races.all_changes(before.races, (id, _, new_race) => {
+    new_race is not none or after.deleted_races.has(id)
+  })
+
+  is_recorded
+    and after.deleted_races.all_changes(before.deleted_races, (id, old_record, new_record) => {
+      old_record is none
+        and not after.races.has(id)
+        and before.races.get(id) is some(race)
+        and new_record == before.record_of_deleting(race, user_id, now)
+    })
+}
+
+// A race that's entered in place of a deleted one counts as new.
 fn races_keep_their_handicaps(before: State, after: State) -> Bool {
   after.races.all_changes(before.races, (_, old_race, new_race) => {
     race = new_race else return true

@@ -53,6 +53,12 @@ pub State is saved_state.Stored {
       tx.keeps_rule("no race starts before its season opens", races_follow_opening(before, after))
     proved require kept_opening
 
+    kept_deletions = tx.keeps_rule(
+      "a deleted race goes on a record that's never changed",
+      deletions_are_recorded(before, after, tx.user_id, tx.now),
+    )
+    proved require kept_deletions
+
     kept_handicaps = tx.keeps_rule(
       "a race keeps the handicaps that it was sailed under",
       races_keep_their_handicaps(before, after),

@@ -127,13 +127,44 @@ test "the season only goes forward, and one that's over isn't changed" {
 test "an earlier season's races are closed" {
   rule = "an earlier season's races are closed"
   later = Race { ..race_under(120), start: start + 1h }
-  expect as_admin(sample_state(), db => db.races.remove("opener")) is none
+  expect as_admin(sample_state(), db => force_deletion(edit db, _ => {})) is none
   expect as_admin(next_season(), db => db.races.put("second", Race { ..later, season: 2 })) is none
   expect as_admin(next_season(), db => db.races.put(each("opener", "second"), later)) == rule
-  expect as_admin(next_season(), db => db.races.remove("opener")) == rule
+  expect as_admin(next_season(), db => force_deletion(edit db, _ => {})) == rule
   for before in [sample_state(), next_season()] {
     expect as_admin(before, db => _ = db.races.update("opener", it => it.season = 2)) == rule
   }
+}
+
+// Has Di delete the race, without any of the mutation's checks.
+fn force_deletion(edit db: State, tamper: fn(edit DeletedRace)) {
+  var record = db.record_of_deleting(race_under(120), "di", Moment.epoch())
+  tamper(edit record)
+  db.deleted_races.put("opener", record)
+  db.races.remove("opener")
+}
+
+test "a deleted race goes on a record that's never changed" {
+  rule = "a deleted race goes on a record that's never changed"
+  expect as_admin(sample_state(), db => db.races.remove("opener")) == rule
+  expect as_admin(sample_state(), db => force_deletion(edit db, it => it.deleted_by.id = "bo"))
+    == rule
+  expect as_admin(sample_state(), db => force_deletion(edit db, it => it.deleted_at = start))
+    == rule
+  expect as_admin(
+    sample_state(),
+    db => force_deletion(edit db, it => it.starters[0].handicap = 160),
+  ) == rule
+  expect as_admin(sample_state(), db => {
+    force_deletion(edit db, _ => {})
+    db.races.put("opener", race_under(120))
+  }) == rule
+
+  var deleted = sample_state()
+  force_deletion(edit deleted, _ => {})
+  expect as_admin(deleted, db => db.deleted_races.remove("opener")) == rule
+  expect as_admin(deleted, db => _ = db.deleted_races.update("opener", it => it.name = "Drill"))
+    == rule
 }
 
 test "no race starts before its season opens" {

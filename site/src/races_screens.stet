@@ -1,15 +1,16 @@
-// The list of races, and one race's results.
+// The lists of races and of deleted ones, and one race's results.
 import icons { Icon }
 import locale
 import extra/data_table { DataTable }
 import ../../share/measures { clock_text, figure, finish_text, Miles }
 import ../../src/account
-import ../../src/races { Placing }
+import ../../src/races { Deleted, Placing }
 import ./layout { Shell }
 
 view RacesScreen() at "/races" in Shell {
   live me = await Server.account.me()
   live all_races = await Server.races.list()
+  live deleted = await Server.races.deleted()
   live columns = [
     data_table.column("name", "Race"),
     data_table.column("start", "Start"),
@@ -39,6 +40,35 @@ view RacesScreen() at "/races" in Shell {
       }
     }
   </DataTable>
+  if not @deleted.is_empty() { <DeletedRaces deleted={@deleted}/> }
+}
+
+view DeletedRaces(deleted: List<Deleted>) {
+  live columns = [
+    data_table.column("name", "Race"),
+    data_table.column("start", "Start"),
+    data_table.column("boats", "Boats and handicaps", sortable: false, cell_class: "wrap"),
+    data_table.column("deleted_by", "Deleted by"),
+    data_table.column("deleted_at", "Deleted on"),
+  ]
+  live table = data_table.table(deleted, race => race.id, @columns, default_sort: "-deleted_at")
+
+  <section>
+    <hgroup>
+      <h2>"Deleted races"</h2>
+      <p>"These count for nothing. They're listed so that no result is replaced unseen."</p>
+    </hgroup>
+    <data_table.Table table={@table} label="Deleted races">
+      view cell(race, field) {
+        match field {
+          "start" => "{locale.date_time(race.start)}"
+          "deleted_at" => "{locale.date_time(race.deleted_at)}"
+          else => "{@table.cell_text(race, field)}"
+        }
+      }
+    </data_table.Table>
+    if @table.page_count > 1 { <data_table.Footer table={@table}/> }
+  </section>
 }
 
 view RaceScreen(id: Text) at "/races/{id}" in Shell {
