@@ -1,0 +1,80 @@
+// Who counts as a boat's rival, as people and boats move between divisions.
+import calls { Seen }
+import server/scenarios
+import ./boats { Details }
+import ./club { details, february }
+import ./main { play }
+import ./two_boats { change_boat, delete_race, seat, set_up_two_boats, spring }
+import ./seasons
+
+with scenarios
+
+const was_a_rival =
+  "You've been in a division that this boat has been in this season, so you can't vote on it."
+
+test "a race officer can't free himself to vote by leaving his boat, or by moving the other" {
+  play(() => {
+    club = set_up_two_boats()
+    seat(club.admin, club.oz)
+    if each(true, false) {
+      change_boat(club.oz, club.gull, boat => boat.crew_ids = [])
+    } else {
+      change_boat(club.oz, club.tern, boat => boat.division_id = club.cruiser)
+    }
+
+    id = club.ann.lodge(club.tern)
+    expect club.panel(id) == ["bo", "cy", "di", "ed"]
+    expect club.oz.vote(id, -12) fails e and e.message == was_a_rival
+  })
+}
+
+test "someone who leaves a division before the season's first race can vote on it" {
+  play(() => {
+    club = set_up_two_boats()
+    seat(club.admin, club.oz)
+    club.admin.client.send(Server.seasons.start(Seen.of(1), spring))
+    change_boat(club.oz, club.gull, boat => boat.crew_ids = [])
+    _ = club.enter_race(february(13))
+
+    id = club.ann.lodge(club.tern)
+    expect club.panel(id) == ["bo", "cy", "di", "ed", "oz"]
+    club.oz.vote(id, 6)
+  })
+}
+
+test "deleting the season's only race, and then a boat, frees none of its crew" {
+  play(() => {
+    club = set_up_two_boats()
+    delete_race(club.oz, club.race)
+    office = club.oz.client
+    spare = office.send(Server.boats.add(Details {
+      ..details("Spare", club.sport, 100),
+      crew_ids: [club.bo.id],
+    }))
+
+    office.send(Server.boats.delete(Seen.of(office.send(Server.boats.to_edit(spare)))))
+    _ = club.enter_race(february(6))
+
+    id = club.ann.lodge(club.tern)
+    expect club.bo.vote(id, -12) fails e and e.message == was_a_rival
+  })
+}
+
+test "a sailor is a rival of a boat that only came to the division after they had left it" {
+  play(() => {
+    club = set_up_two_boats()
+    change_boat(
+      club.oz,
+      club.gull,
+      boat => (boat.division_id, boat.crew_ids) = (club.cruiser, [club.bo.id]),
+    )
+    change_boat(club.oz, club.gull, boat => (boat.division_id, boat.crew_ids) = (club.sport, []))
+    first = club.ann.lodge(club.tern)
+    expect club.panel(first) == ["bo", "cy", "di", "ed"]
+
+    for division_id in [club.cruiser, club.sport] {
+      change_boat(club.admin, club.tern, boat => boat.division_id = division_id)
+      expect club.panel(first) == ["cy", "di", "ed"]
+    }
+  })
+}
