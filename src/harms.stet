@@ -125,18 +125,59 @@ spec fn State.is_within_caps(self) -> Bool {
   }
 }
 
-// Whether this change saved or altered no vote by someone who sails in the appealed boat's
-// division.
+// Whether this change saved or altered no vote by someone who has been in a division that the
+// appealed boat has been in.
 spec fn has_no_vote_from_rival(before: State, after: State) -> Bool {
   every key: (Text, Text) {
     if not identical(after.votes.row(key), before.votes.row(key)) {
       before.appeals.row(key.0) is some(appeal)
-        and before.boats.row(appeal.boat_id) is some(appealed)
-        and every id: Text {
-          if before.boats.row(id) is some(boat) and boat.division_id == appealed.division_id {
-            not boat.owner_ids.has(key.1) and not boat.crew_ids.has(key.1)
-          }
-        }
+        and before.boats.has(appeal.boat_id)
+        and not before.have_shared_division(key.1, appeal.boat_id)
     }
   }
+}
+
+// Once a season has had a race, no change undoes that, or that a person or a boat has been in a
+// division. So from then on, "has been in" covers every moment.
+spec fn forgets_no_rival(before: State, after: State) -> Bool {
+  if before.has_had_race() and after.current_season == before.current_season {
+    after.has_had_race() and every id: Text {
+      every division_id: Text {
+        (if before.sailor_has_been_in(id, division_id) {
+          after.sailor_has_been_in(id, division_id)
+        })
+          and (if before.boat_has_been_in(id, division_id) {
+            after.boat_has_been_in(id, division_id)
+          })
+      }
+    }
+  }
+}
+
+// An appeal needs a race, so it shows that there was one even if that went unrecorded.
+spec fn State.has_had_race(self) -> Bool {
+  any id: Text {
+    @races.row(id)?.season == @current_season
+      or @deleted_races.row(id)?.season == @current_season
+      or @appeals.row(id)?.season == @current_season
+  }
+}
+
+spec fn State.have_shared_division(self, person_id: Str, boat_id: Str) -> Bool {
+  any division_id: Text {
+    @sailor_has_been_in(person_id, division_id) and @boat_has_been_in(boat_id, division_id)
+  }
+}
+
+spec fn State.sailor_has_been_in(self, person_id: Str, division_id: Str) -> Bool {
+  @past_sailors.row((@current_season, person_id, division_id)) is not none or any id: Text {
+    @boats.row(id) is some(boat)
+      and boat.division_id == division_id
+      and (boat.owner_ids.has(person_id) or boat.crew_ids.has(person_id))
+  }
+}
+
+spec fn State.boat_has_been_in(self, boat_id: Str, division_id: Str) -> Bool {
+  @past_boats.row((@current_season, boat_id, division_id)) is not none
+    or @boats.row(boat_id)?.division_id == division_id
 }

@@ -16,6 +16,8 @@ pub State is saved_state.Stored {
       seasons: _,
       divisions: _,
       boats: _,
+      past_sailors: _,
+      past_boats: _,
       races: _,
       deleted_races: _,
       committee: _,
@@ -132,6 +134,7 @@ pub State is saved_state.Stored {
     // These never run. harms.stet says what each means.
     if not tx.skips_proof {
       proved require has_no_vote_from_rival(before, after)
+      proved require forgets_no_rival(before, after)
       proved require loses_no_race_unseen(before, after, tx.user_id, tx.now)
       proved require saves_only_past_finishes(before, after, tx.now)
       proved require if before.has_no_double_appeal() { after.has_no_double_appeal() }

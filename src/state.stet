@@ -197,6 +197,10 @@ spec fn Race.has_only_handicap_of(self, was: Entry) -> Bool {
 
 // ## Appeals
 
+// By season, person or boat, and division. A row says that they were in it at that time, which was
+// after the season's first race had been entered. Those who are still in it may have no row.
+pub type PastDivisions = store.Table<(Int, Text, Text), Moment>
+
 // A seat on the handicap committee.
 pub data Seat { since: Moment }
 
@@ -269,6 +273,8 @@ pub type State {
   pub seasons: store.Table<Int, Season> = store.Table(),
   pub divisions: store.Table<Text, Division, store.InMemory, DivisionIndexes> = store.Table(),
   pub boats: store.Table<Text, Boat, store.InMemory, BoatIndexes> = store.Table(),
+  pub past_sailors: PastDivisions = store.Table(),
+  pub past_boats: PastDivisions = store.Table(),
   pub races: store.Table<Text, Race, store.InMemory, RaceIndexes> = store.Table(),
   pub deleted_races: store.Table<Text, DeletedRace> = store.Table(),  // by the race's id
   pub committee: store.Table<Text, Seat> = store.Table(),             // by user id

@@ -52,7 +52,8 @@ view EditRace(id: Text) at "/races/{id}/edit" in Shell {
   action delete() {
     skip if running
 
-    detail = "It will no longer count toward any open appeal. Every member will see that you deleted it."
+    detail =
+      "It will no longer count toward any open appeal. Every member will see that you deleted it."
     if await dialog.confirm(
       "Delete {@race.sheet.name}?",
       detail: detail,
