@@ -3,7 +3,6 @@
 ## Open questions
 The brief leaves these open. Each says what the app does today. The first three let someone get round a rule of the brief, so decide them before a release.
 - **May an admin or a race officer who has a stake in an appeal change its panel?** They can, and members are shown no record of it. An admin who sails in the division can unseat people who have voted, which sets their votes aside, and seat others. A race officer can do the first by listing a voter as crew. Any other admin can also take a seat, read the votes so far, and leave. The alternative is to fix each panel when its appeal is lodged, and show every later change to it.
-- **May a race officer on the committee change where they themselves sail?** They can. If they weren't in the division when the appeal was lodged, or stepped out just before, they can take themselves off their boat, vote, and go back. The alternatives are that nobody edits a boat that they're aboard, or that anyone who has been in the division this season stands aside.
 - **Does the cap limit the net change, or the total distance moved?** The net change, for each boat. With a cap of 12, +9 and then −6 leaves room for another +9, so the committee can undo a mistake.
 - **May an owner appeal someone else's handicap?** Yes. Whoever appeals doesn't vote on it, and the boat's owners may reply.
 - **Who is "in" a division?** The owners and the listed crew of every boat in it.
@@ -21,7 +20,7 @@ Who may do what:
 - Only an appeal's panel can see who voted for what, and why. Everyone else sees how many have voted, and the result.
 
 Handicaps:
-- Nobody votes on a boat in their own division.
+- Nobody votes on a boat in their own division, or on one that they've shared a division with since the season's first race was entered.
 - An appeal is decided only as its panel voted, and a decision is never changed.
 - A decision records when it was made, the races, the handicap and season's total from before it, and who stood aside.
 - An adjustment is a whole number of seconds per mile.
@@ -54,7 +53,8 @@ The suggestion:
 
 Appeals:
 - An appeal can't be lodged until the boat has the minimum number of races. If corrections take it below that, voting pauses.
-- The panel is the committee, without whoever appealed, and without anyone who is in the boat's division or was when the appeal was lodged. A vote only counts while its voter is on the panel.
+- Once a season's first race has been entered, whoever is in a division at any time is a rival, for the rest of that season, of every boat that's in it at any time. Changes before that race leave no mark, and deleting it doesn't stop later ones from counting.
+- The panel is the committee, without whoever appealed, and without the boat's rivals. A vote only counts while its voter is on the panel.
 - An appeal is decided by the vote that gives one figure more than half of the panel. If everyone votes and none has that, the result is the largest change that more than half went at least as far as, or else no change.
 - A panel that's smaller than the season's smallest panel can't vote until an admin adds to the committee.
 - A vote can be changed until the decision. An appeal can be withdrawn until the first vote.

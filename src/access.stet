@@ -112,6 +112,8 @@ fn why_no_vote(db: State, user_id: Str, saved: Appeal) -> Text {
     some(:appellant) => "You can't vote on an appeal that you lodged."
     some(:was_in_division) =>
       "You were in this boat's division when the appeal was lodged, so you can't vote on it."
+    some(:shared_division) =>
+      "You've been in a division that this boat has been in this season, so you can't vote on it."
     else => "You can't vote on a boat in your own division."
   }
 }

@@ -156,6 +156,7 @@ export mutation update(
     )
   }
 
+  db.note_division(id, boat, tx.now)
   db.boats.put(id, details.to_save(boat.adjustments))
   details
 }
@@ -169,6 +170,7 @@ export mutation delete(_user: User, edit db: State, edit tx: Tx, seen: Seen<Edit
   }
 
   seen.check_unchanged(EditedBoat { id, details: Details(boat), has_raced: false })
+  db.note_division(id, boat, tx.now)
   db.boats.remove(id)
 }
 

@@ -3,16 +3,17 @@ import calls
 import server/backend { Tx, User }
 import ./access
 import ./account
-import ./boats
 import ./state { Seat, State }
 
-// `divisions` are those that they sail in, and so can't vote on.
+// `divisions` are those that they've been in this season, and so can't vote on.
 pub data CommitteeMember { key id: Text, name: Text, divisions: List<Text> }
 
 export query list(_user: User, db: State) -> List<CommitteeMember> {
   fleet = db.boats.all().values()
   db.committee.all().keys().map(id => {
-    divisions = fleet.filter(boat => boat.has_aboard(id)).map(boat => boats.division_name(db, boat))
+    division_ids = fleet.filter(boat => boat.has_aboard(id)).map(boat => boat.division_id)
+      + state.noted_divisions(db.past_sailors, db.current_season, id)
+    divisions = division_ids.filter_map(division_id => db.divisions.get(division_id)?.name)
     CommitteeMember {
       id,
       name: account.name_of(db, id),

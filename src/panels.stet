@@ -2,7 +2,7 @@
 part of state
 
 // Why someone on the committee has no say in an appeal.
-pub type Conflict = aboard | in_division | was_in_division | appellant
+pub type Conflict = aboard | in_division | was_in_division | appellant | shared_division
 pub data Recusal { person_id: Text, conflict: Conflict }
 
 // The owners and crew of every boat in a division. Someone on two of them is listed twice.
@@ -41,6 +41,7 @@ pub fn State.conflict(self, appeal: Appeal, person_id: Str) -> Conflict? {
       (@boat(appeal.boat_id).owner_ids + @boat(appeal.boat_id).crew_ids).has(person_id)
     some(:in_division) => @sails_in(person_id, @boat(appeal.boat_id).division_id)
     some(:was_in_division) => appeal.rivals_when_lodged.has(person_id)
+    some(:shared_division) => @have_shared_division(person_id, appeal.boat_id)
     some(:appellant) => appeal.appellant_id == person_id
     none => true
   }
@@ -51,6 +52,7 @@ pub fn State.conflict(self, appeal: Appeal, person_id: Str) -> Conflict? {
   }
 
   if appeal.rivals_when_lodged.has(person_id) { return some(:was_in_division) }
+  if @is_rival(person_id, appeal.boat_id) { return some(:shared_division) }
   if appeal.appellant_id == person_id { some(:appellant) } else { none }
 }
 
@@ -60,7 +62,8 @@ pub fn State.is_on_panel(self, appeal: Appeal, person_id: Str) -> Bool {
     == (@committee.has(person_id)
       and person_id != appeal.appellant_id
       and not appeal.rivals_when_lodged.has(person_id)
-      and not @sails_in(person_id, @boat(appeal.boat_id).division_id))
+      and not @sails_in(person_id, @boat(appeal.boat_id).division_id)
+      and not @have_shared_division(person_id, appeal.boat_id))
 
   conflict = @conflict(appeal, person_id)
   @committee.has(person_id) and conflict is none

@@ -1,5 +1,6 @@
 // Who counts as a boat's rival, as people and boats move between divisions.
 import calls { Seen }
+import test_tabs { css }
 import server/scenarios
 import ./boats { Details }
 import ./club { details, february }
@@ -7,7 +8,7 @@ import ./main { play }
 import ./two_boats { change_boat, delete_race, seat, set_up_two_boats, spring }
 import ./seasons
 
-with scenarios
+with scenarios, test_tabs
 
 const was_a_rival =
   "You've been in a division that this boat has been in this season, so you can't vote on it."
@@ -25,6 +26,12 @@ test "a race officer can't free himself to vote by leaving his boat, or by movin
     id = club.ann.lodge(club.tern)
     expect club.panel(id) == ["bo", "cy", "di", "ed"]
     expect club.oz.vote(id, -12) fails e and e.message == was_a_rival
+
+    tab = club.ann.client.open_tab("/appeals/{id}")
+    expect tab.texts(css(".aside :is(strong, small)"))
+      == ["oz", "Has been in a division that this boat has been in this season"]
+    tab.visit("/club")
+    expect tab.texts(css(".committee li small"))[0] == "Stands aside for Sport"
   })
 }
 

@@ -30,6 +30,26 @@ fn boats_have_divisions(before: State, after: State) -> Bool {
     })
 }
 
+fn past_divisions_are_true(before: State, after: State) -> Bool {
+  are_sailors_true = after.past_sailors.all_changes(
+    before.past_sailors,
+    ((season, id, division_id), _, noted) => {
+      noted is not none
+        and season == before.current_season
+        and before.is_racing()
+        and before.sails_in(id, division_id)
+    },
+  )
+
+  are_sailors_true
+    and after.past_boats.all_changes(before.past_boats, ((season, id, division_id), _, noted) => {
+      noted is not none
+        and season == before.current_season
+        and before.is_racing()
+        and before.boats.get(id)?.division_id == division_id
+    })
+}
+
 fn seasons_go_forward(before: State, after: State) -> Bool {
   (was, now) = (before.current_season, after.current_season)
   (now == was or (now > was and now - 1 == was and after.seasons.has(now)))

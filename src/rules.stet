@@ -41,6 +41,12 @@ pub State is saved_state.Stored {
     )
     proved require kept_officer
 
+    kept_past = tx.keeps_rule(
+      "who has been in a division is noted truly, and for good",
+      past_divisions_are_true(before, after),
+    )
+    proved require kept_past
+
     kept_order = tx.keeps_rule(
       "the season only goes forward, and one that's over isn't changed",
       seasons_go_forward(before, after),

@@ -4,6 +4,7 @@ part findings
 part harms
 part panels
 part records
+part rivals
 part rule_checks
 part rules
 

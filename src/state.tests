@@ -82,6 +82,22 @@ test "a boat's division exists" {
     == "a boat's division exists"
 }
 
+test "who has been in a division is noted truly, and for good" {
+  rule = "who has been in a division is noted truly, and for good"
+  expect as_admin(sample_state(), db => db.note_division("tern", tern(), start)) is none
+  for key in [(1, "cy", "sport"), (1, "ann", "cruiser"), (2, "ann", "sport")] {
+    expect as_admin(sample_state(), db => db.past_sailors.put(key, start)) == rule
+  }
+
+  expect as_admin(sample_state(), db => db.past_boats.put((1, "tern", "cruiser"), start)) == rule
+  expect as_admin(next_season(), db => db.past_sailors.put((2, "ann", "sport"), start)) == rule
+
+  var noted = sample_state()
+  noted.note_division("tern", tern(), start)
+  expect as_admin(noted, db => db.past_sailors.remove((1, "ann", "sport"))) == rule
+  expect as_admin(noted, db => db.past_boats.remove((1, "tern", "sport"))) == rule
+}
+
 const generous = Season {
   name: "2028",
   rules: SeasonRules { cap: 99, min_races: 1, smallest_panel: 1 },

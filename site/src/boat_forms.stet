@@ -136,7 +136,7 @@ view BoatFields(
     on.change={@boat.crew_ids.set(value)}
   />
   <p class="muted">
-    "Owners can appeal. Neither owners nor crew can vote on a boat in this division, so list any committee member who sails aboard."
+    "Owners can appeal. Neither owners nor crew can vote on a boat in this division, so list any committee member who sails aboard. Once the season's first race has been entered, a listing counts for the rest of the season, even if it's a mistake."
   </p>
 }
 

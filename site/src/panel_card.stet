@@ -46,5 +46,6 @@ table conflict_label(conflict: Conflict) -> Str {
   :aboard          => "Sails on this boat"
   :in_division     => "Sails in the same division"
   :was_in_division => "Was in the division when this was lodged"
+  :shared_division => "Has been in a division that this boat has been in this season"
   :appellant       => "Lodged this appeal"
 }
