@@ -21,6 +21,7 @@ Who may do what:
 
 Handicaps:
 - Nobody votes on a boat in their own division, or on one that they've shared a division with since the season's first race was entered.
+- Someone seated or reseated after an appeal was lodged joins its panel only to bring it up to the season's smallest, earliest seated first, and never if they seated themselves.
 - An appeal is decided only as its panel voted, and a decision is never changed.
 - A decision records when it was made, the races, the handicap and season's total from before it, and who stood aside.
 - An adjustment is a whole number of seconds per mile.
@@ -54,7 +55,7 @@ The suggestion:
 Appeals:
 - An appeal can't be lodged until the boat has the minimum number of races. If corrections take it below that, voting pauses.
 - Once a season's first race has been entered, whoever is in a division at any time is a rival, for the rest of that season, of every boat that's in it at any time. Changes before that race leave no mark, and deleting it doesn't stop later ones from counting.
-- The panel is the committee, without whoever appealed, and without the boat's rivals. A vote only counts while its voter is on the panel.
+- The panel is the committee as it was at the lodging, without whoever appealed, the boat's rivals, and anyone who has since been unseated. A vote only counts while its voter is on the panel.
 - An appeal is decided by the vote that gives one figure more than half of the panel. If everyone votes and none has that, the result is the largest change that more than half went at least as far as, or else no change.
 - A panel that's smaller than the season's smallest panel can't vote until an admin adds to the committee.
 - A vote can be changed until the decision. An appeal can be withdrawn until the first vote.

@@ -108,13 +108,16 @@ pub spec fn may_vote(db: State, user_id: Str, saved: Appeal) -> Bool {
 
 fn why_no_vote(db: State, user_id: Str, saved: Appeal) -> Text {
   if not db.committee.has(user_id) { return "Only the handicap committee votes." }
-  match db.conflict(saved, user_id) {
-    some(:appellant) => "You can't vote on an appeal that you lodged."
-    some(:was_in_division) =>
+  match db.why_aside(saved, user_id) {
+    :aboard | :in_division => "You can't vote on a boat in your own division."
+    :appellant => "You can't vote on an appeal that you lodged."
+    :was_in_division =>
       "You were in this boat's division when the appeal was lodged, so you can't vote on it."
-    some(:shared_division) =>
+    :shared_division =>
       "You've been in a division that this boat has been in this season, so you can't vote on it."
-    else => "You can't vote on a boat in your own division."
+    :seated_late => "You were seated after this appeal was lodged, and its panel isn't short."
+    :seated_themselves =>
+      "You seated yourself after this appeal was lodged, so you can't vote on it."
   }
 }
 

@@ -41,6 +41,7 @@ export mutation lodge(
     lodged_at: tx.now,
     grounds,
     rivals_when_lodged: db.sailors_in(boat.division_id),
+    seats_given: db.seats_given,
   }
 
   db.appeals.insert(id, appeal)

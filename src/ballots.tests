@@ -2,7 +2,7 @@
 import calls { Seen }
 import test_tabs { css }
 import server/scenarios { becomes_true, wait }
-import ./club { Case, february, rows, set_up_case }
+import ./club { Case, february, rows, set_up_case, set_up_club }
 import ./main { play }
 import ./seasons { Settings }
 import ./committee
@@ -124,8 +124,10 @@ test "a paused appeal says why, and offers no vote" {
 
 test "a vote that no longer counts leaves the turnout and the panel's list" {
   play(() => {
-    Case { club, id, bo, cy, di, .. } = set_up_case()
-    _ = club.seat("ed")
+    club = set_up_club()
+    (bo, cy, di, _) = (club.seat("bo"), club.seat("cy"), club.seat("di"), club.seat("ed"))
+    _ = club.sail_three_races()
+    id = club.ann.lodge(club.tern)
     for (voter, change) in [(bo, -12), (cy, 3), (di, 6)] { voter.vote(id, change) }
     club.change_boat(club.skua, boat => boat.crew_ids = [bo.id])
     tab = cy.client.open_tab("/appeals/{id}")

@@ -32,5 +32,11 @@ export mutation set_seat(_user: User, edit db: State, edit tx: Tx, id: Text, is_
     fail calls.invalid("Only someone who can sign in can join the committee.")
   }
 
-  if not db.committee.has(id) { db.committee.insert(id, Seat { since: tx.now }) }
+  if db.committee.has(id) { return }
+  db.seats_given += 1
+  db.committee.insert(id, Seat {
+    since: tx.now,
+    number: db.seats_given,
+    is_self_given: id == tx.user_id,
+  })
 }

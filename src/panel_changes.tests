@@ -1,11 +1,12 @@
 // How an open appeal's panel may change, and by whom.
+import test_tabs { css }
 import server/scenarios
 import ./main { play }
 import ./two_boats { change_boat, seat, set_up_two_boats, unseat }
 import ./appeals
 import ./votes
 
-with scenarios
+with scenarios, test_tabs
 
 test "someone who is seated late only fills a short panel, and never if they seated themselves" {
   play(() => {
@@ -26,6 +27,14 @@ test "someone who is seated late only fills a short panel, and never if they sea
       and e.message == "You were seated after this appeal was lodged, and its panel isn't short."
     expect club.admin.vote(id, 6) fails e
       and e.message == "You seated yourself after this appeal was lodged, so you can't vote on it."
+    expect club.ann.client.open_tab("/appeals/{id}").texts(css(".aside :is(strong, small)")) == [
+      "Admin",
+      "Seated themselves after this was lodged",
+      "bo",
+      "Sails in the same division",
+      "gus",
+      "Seated after this was lodged",
+    ]
   })
 }
 

@@ -2,7 +2,15 @@
 part of state
 
 // Why someone on the committee has no say in an appeal.
-pub type Conflict = aboard | in_division | was_in_division | appellant | shared_division
+pub type Conflict =
+  | aboard
+  | in_division
+  | was_in_division
+  | appellant
+  | shared_division
+  | seated_late
+  | seated_themselves
+
 pub data Recusal { person_id: Text, conflict: Conflict }
 
 // The owners and crew of every boat in a division. Someone on two of them is listed twice.
@@ -34,7 +42,10 @@ fn State.sails_in(self, person_id: Str, division_id: Str) -> Bool {
     .any(boat => boat.has_aboard(person_id))
 }
 
-pub fn State.conflict(self, appeal: Appeal, person_id: Str) -> Conflict? {
+// Someone's stake in an appeal, or none if they have none. They needn't be on the committee.
+pub fn State.stake(self, appeal: Appeal, person_id: Str) -> Conflict? {
+  claim (result is not none) == @has_stake(appeal, person_id)
+
   // The reason that's given for standing aside is a true one.
   claim match result {
     some(:aboard) =>
@@ -43,41 +54,145 @@ pub fn State.conflict(self, appeal: Appeal, person_id: Str) -> Conflict? {
     some(:was_in_division) => appeal.rivals_when_lodged.has(person_id)
     some(:shared_division) => @have_shared_division(person_id, appeal.boat_id)
     some(:appellant) => appeal.appellant_id == person_id
+    some(:seated_late | :seated_themselves) => false
     none => true
   }
 
   boat = @boat(appeal.boat_id)
-  if @sails_in(person_id, boat.division_id) {
+  is_rival = @is_rival(person_id, appeal.boat_id)
+  if is_rival and @sails_in(person_id, boat.division_id) {
     return some(if boat.has_aboard(person_id) { :aboard } else { :in_division })
   }
 
   if appeal.rivals_when_lodged.has(person_id) { return some(:was_in_division) }
-  if @is_rival(person_id, appeal.boat_id) { return some(:shared_division) }
+  if is_rival { return some(:shared_division) }
   if appeal.appellant_id == person_id { some(:appellant) } else { none }
 }
 
-pub fn State.is_on_panel(self, appeal: Appeal, person_id: Str) -> Bool {
-  // The rules and the mutations both call this, so only this claim would notice a mistake in it.
-  claim result
-    == (@committee.has(person_id)
-      and person_id != appeal.appellant_id
-      and not appeal.rivals_when_lodged.has(person_id)
-      and not @sails_in(person_id, @boat(appeal.boat_id).division_id)
-      and not @have_shared_division(person_id, appeal.boat_id))
+pub spec fn State.has_stake(self, appeal: Appeal, person_id: Str) -> Bool {
+  person_id == appeal.appellant_id
+    or appeal.rivals_when_lodged.has(person_id)
+    or @have_shared_division(person_id, appeal.boat_id)
+}
 
-  conflict = @conflict(appeal, person_id)
-  @committee.has(person_id) and conflict is none
+// The rules and the mutations both call the next two, so only their claims would notice a slip.
+pub fn State.is_on_panel(self, appeal: Appeal, person_id: Str) -> Bool {
+  claim if @committee.row(person_id) is some(seat) {
+    if seat.number <= appeal.seats_given {
+      result == not @has_stake(appeal, person_id)
+    } else {
+      result == @panel(appeal).has(person_id)
+    }
+  } else {
+    not result
+  }
+
+  seat = @committee.get(person_id) else return false
+  if seat.number > appeal.seats_given { return @panel(appeal).has(person_id) }
+  @stake(appeal, person_id) is none
 }
 
 pub fn State.panel(self, appeal: Appeal) -> List<Text> {
+  spec smallest = @season(appeal.season).rules.smallest_panel
+
+  // Whoever was seated before the lodging is on it just if they have no stake.
   claim every id: Text {
-    result.has(id) == (@committee.has(id) and @is_on_panel(appeal, id))
+    if @committee.row(id) is some(seat) and seat.number <= appeal.seats_given {
+      result.has(id) == not @has_stake(appeal, id)
+    }
+  }
+
+  // Anyone else only makes up the smallest panel, and didn't seat themselves.
+  claim every id in result {
+    @committee.row(id) is some(seat)
+      and not @has_stake(appeal, id)
+      and (seat.number <= appeal.seats_given
+        or (not seat.is_self_given and result.size <= smallest))
+  }
+
+  // Nobody waits while it's short, or is passed over for someone who was seated later.
+  claim every id: Text {
+    if @committee.row(id) is some(seat)
+        and not seat.is_self_given
+        and not @has_stake(appeal, id)
+        and not result.has(id) {
+      result.size >= smallest and every other in result {
+        @committee.row(other) is some(taken) and taken.number <= seat.number
+      }
+    }
   }
 
   // Nobody's vote counts twice.
   claim every id in result { result.count(other => other == id) == 1 }
 
-  @committee.all().keys().filter(id => @is_on_panel(appeal, id))
+  drawn =
+    draw_panel(@free_seats(appeal), appeal.seats_given, @season(appeal.season).rules.smallest_panel)
+  ids = drawn.map(it => it.0)
+  prove every id: Text {
+    ids.count(other => other == id) == drawn.count(it => it.0 == id)
+  }
+
+  ids
+}
+
+// The seats of those who have no stake.
+fn State.free_seats(self, appeal: Appeal) -> List<(Text, Seat)> {
+  claim every id: Text {
+    every seat: Seat {
+      result.has((id, seat)) == (@committee.row(id) == seat and not @has_stake(appeal, id))
+    }
+  }
+
+  claim every id: Text { result.count(it => it.0 == id) <= 1 }
+
+  @committee.all().to_list().filter(((id, _)) => @stake(appeal, id) is none)
+}
+
+fn draw_panel(seats: [(Text, Seat)], seats_given: Int, smallest: PanelSize) -> List<(Text, Seat)> {
+  claim every id: Text {
+    result.count(it => it.0 == id) <= seats.count(it => it.0 == id)
+  }
+
+  claim every drawn in result {
+    seats.has(drawn)
+      and (drawn.1.number <= seats_given or (not drawn.1.is_self_given and result.size <= smallest))
+  }
+
+  claim every waiting in seats {
+    result.has(waiting)
+      or (waiting.1.number > seats_given
+        and (waiting.1.is_self_given
+          or (result.size >= smallest
+            and every drawn in result { drawn.1.number <= waiting.1.number })))
+  }
+
+  early = seats.filter(it => it.1.number <= seats_given)
+  late = seats
+    .filter(it => it.1.number > seats_given and not it.1.is_self_given)
+    .sorted_by(it => it.1.number)
+  needed = min(max(smallest - early.size, 0), late.size)
+  prove identical(late[..needed] + late[needed..], late)
+  prove every id: Text {
+    late[..needed].count(it => it.0 == id) <= late.count(it => it.0 == id)
+  } by {
+    count_join(late[..needed], late[needed..], it => it.0 == id)
+  }
+
+  prove every id: Text {
+    early.count(it => it.0 == id) + late.count(it => it.0 == id) <= seats.count(it => it.0 == id)
+  }
+
+  early + late[..needed]
+}
+
+// For someone on the committee who isn't on the panel.
+pub fn State.why_aside(self, appeal: Appeal, person_id: Str) -> Conflict {
+  @stake(appeal, person_id)
+    else if @committee.get(person_id)?.is_self_given == true {
+      :seated_themselves
+    } else {
+      :seated_late
+    }
 }
 
 pub fn State.standing_aside(self, appeal: Appeal) -> List<Recusal> {
@@ -85,11 +200,18 @@ pub fn State.standing_aside(self, appeal: Appeal) -> List<Recusal> {
     result.any(it => it.person_id == id) == (@committee.has(id) and not @is_on_panel(appeal, id))
   }
 
-  claim every recusal in result { @conflict(appeal, recusal.person_id) == recusal.conflict }
+  claim every recusal in result {
+    @stake(appeal, recusal.person_id) == recusal.conflict
+      or (@committee.row(recusal.person_id) is some(seat)
+        and seat.number > appeal.seats_given
+        and recusal.conflict == if seat.is_self_given { :seated_themselves } else { :seated_late })
+  }
 
+  panel = @panel(appeal)
   @committee.all()
     .keys()
-    .filter_map(id => Recusal { person_id: id, conflict: try @conflict(appeal, id) })
+    .filter(id => not panel.has(id))
+    .map(id => Recusal { person_id: id, conflict: @why_aside(appeal, id) })
 }
 
 // The panel as it stands, or as it was when it decided. An appeal that ended undecided has none.

@@ -5,6 +5,7 @@ part of state
 
 fn leaves_club_alone(before: State, after: State) -> Bool {
   after.current_season == before.current_season
+    and after.seats_given == before.seats_given
     and after.seasons.all_changes(before.seasons, (_, _, _) => false)
     and after.committee.all_changes(before.committee, (_, _, _) => false)
 }
@@ -121,6 +122,16 @@ fn seasons_keep_their_rules(before: State, after: State) -> Bool {
 
 // ## Appeals and votes
 
+fn seats_are_numbered(before: State, after: State, user_id: Str) -> Bool {
+  after.seats_given >= before.seats_given
+    and after.committee.all_changes(before.committee, (id, old_seat, new_seat) => {
+      seat = new_seat else return true
+      old_seat is none
+        and before.seats_given < seat.number <= after.seats_given
+        and seat.is_self_given == (id == user_id)
+    })
+}
+
 fn appeals_come_from_owners(before: State, after: State, user_id: Str) -> Bool {
   after.appeals.all_changes(before.appeals, (_, old_appeal, new_appeal) => {
     if old_appeal is not none { return true }
@@ -129,6 +140,7 @@ fn appeals_come_from_owners(before: State, after: State, user_id: Str) -> Bool {
       and before.is_owner(user_id)
       and before.is_open(appeal)
       and appeal.reply == ""
+      and appeal.seats_given == before.seats_given
       and before.boats.get(appeal.boat_id) is some(boat)
       and appeal.rivals_when_lodged == before.sailors_in(boat.division_id)
   })

@@ -21,6 +21,7 @@ pub State is saved_state.Stored {
       races: _,
       deleted_races: _,
       committee: _,
+      seats_given: _,
       appeals: _,
       votes: _,
     } = after
@@ -84,6 +85,12 @@ pub State is saved_state.Stored {
       seasons_keep_their_rules(before, after),
     )
     proved require kept_season_rules
+
+    kept_seats = tx.keeps_rule(
+      "a new seat comes after all others, and shows if it was self-given",
+      seats_are_numbered(before, after, tx.user_id),
+    )
+    proved require kept_seats
 
     kept_lodging = tx.keeps_rule(
       "an appeal is lodged by an owner, in their own name",

@@ -32,9 +32,12 @@ test "only a race officer can tell what a member's email address is" {
 test "nobody outside the panel can tell how a vote went, or who cast it" {
   set_time_limit(5m)
   two_worlds.run(play, worlds => {
-    Case { club, id, bo, cy, di, .. } = set_up_case()
-    rival = club.seat("ed")
+    club = set_up_club()
+    (bo, cy, di, rival) = (club.seat("bo"), club.seat("cy"), club.seat("di"), club.seat("ed"))
+    _ = club.sail_three_races()
+    id = club.ann.lodge(club.tern)
     club.change_boat(club.skua, boat => boat.crew_ids = [rival.id])
+    club.admin.send(Server.committee.set_seat(club.rory.id, true))
     question = bo.question(id)
     outsiders = [club.ann.client, rival.client, club.rory.client, anonymous()]
     _ = worlds.secretly_either(

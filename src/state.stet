@@ -202,8 +202,9 @@ spec fn Race.has_only_handicap_of(self, was: Entry) -> Bool {
 // after the season's first race had been entered. Those who are still in it may have no row.
 pub type PastDivisions = store.Table<(Int, Text, Text), Moment>
 
-// A seat on the handicap committee.
-pub data Seat { since: Moment }
+// A seat on the handicap committee. Seats are numbered as they're given, since two can have the
+// same time and a clock can be set back. Those from before there were numbers have 0.
+pub data Seat { since: Moment, number: Int = 0, is_self_given: Bool = false }
 
 pub type Grounds = Text
   where not it.is_blank() and it.char_count() <= 2_000, "Say why, in up to 2,000 characters."
@@ -231,7 +232,8 @@ pub data Decision {
 // An appeal that's still pending when its season ends has lapsed.
 pub type Outcome = pending | withdrawn | decided(Decision)
 
-// `rivals_when_lodged` stand aside even if they then leave the division.
+// `rivals_when_lodged` stand aside even if they then leave the division. A seat whose number is
+// over `seats_given` came after the lodging.
 pub data Appeal {
   boat_id: Text,
   season: Int,
@@ -239,6 +241,7 @@ pub data Appeal {
   lodged_at: Moment,
   grounds: Grounds,
   rivals_when_lodged: List<Text>,
+  seats_given: Int = 0,
   reply: Reply = "",
   outcome: Outcome = :pending,
 }
@@ -279,6 +282,7 @@ pub type State {
   pub races: store.Table<Text, Race, store.InMemory, RaceIndexes> = store.Table(),
   pub deleted_races: store.Table<Text, DeletedRace> = store.Table(),  // by the race's id
   pub committee: store.Table<Text, Seat> = store.Table(),             // by user id
+  pub seats_given: Int = 0,
   pub appeals: store.Table<Text, Appeal, store.InMemory, AppealIndexes> = store.Table(),
   pub votes: Votes = store.Table(),
 }

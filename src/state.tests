@@ -266,6 +266,23 @@ test "a season's rules are fixed by its first appeal" {
     == "a season's rules are fixed by its first appeal"
 }
 
+// Has Di give a seat, without any of the mutation's checks.
+fn seating(id: Str, number: Int, is_self_given: Bool) -> Text? {
+  as_admin(sample_state(), db => {
+    db.seats_given += 1
+    db.committee.put(id, Seat { since: start, number, is_self_given })
+  })
+}
+
+test "a new seat comes after all others, and shows if it was self-given" {
+  rule = "a new seat comes after all others, and shows if it was self-given"
+  expect seating("ed", 1, false) is none and seating("di", 1, true) is none
+  expect seating("ed", each(0, 2), false) == rule
+  expect seating("di", 1, false) == rule
+  expect seating("cy", 1, false) == rule
+  expect as_admin(sample_state(), db => db.seats_given -= 1) == rule
+}
+
 test "an appeal is lodged by an owner, in their own name" {
   anns = appeal_by("ann", "skua")
   expect broken_rule("ann", db => db.appeals.put("new", anns)) is none
@@ -275,6 +292,7 @@ test "an appeal is lodged by an owner, in their own name" {
     ("ann", Appeal { ..anns, rivals_when_lodged: [] }),
     ("ann", Appeal { ..anns, reply: "We agree." }),
     ("ann", Appeal { ..anns, season: 2 }),
+    ("ann", Appeal { ..anns, seats_given: 1 }),
   ]
 
   for (user_id, appeal) in forgeries {

@@ -90,7 +90,9 @@ pub fn seat(by: Sailor, member: Sailor) {
   by.client.send(Server.committee.set_seat(member.id, true))
 }
 
-pub fn unseat(by: Sailor, member: Sailor) { by.client.send(Server.committee.set_seat(member.id, false)) }
+pub fn unseat(by: Sailor, member: Sailor) {
+  by.client.send(Server.committee.set_seat(member.id, false))
+}
 
 pub fn change_boat(by: Sailor, id: Str, make_edit: fn(edit Details)) {
   before = by.client.send(Server.boats.to_edit(id)).details

@@ -43,9 +43,11 @@ pub view PanelCard(hearing: Hearing) {
 }
 
 table conflict_label(conflict: Conflict) -> Str {
-  :aboard          => "Sails on this boat"
-  :in_division     => "Sails in the same division"
-  :was_in_division => "Was in the division when this was lodged"
-  :shared_division => "Has been in a division that this boat has been in this season"
-  :appellant       => "Lodged this appeal"
+  :aboard            => "Sails on this boat"
+  :in_division       => "Sails in the same division"
+  :was_in_division   => "Was in the division when this was lodged"
+  :shared_division   => "Has been in a division that this boat has been in this season"
+  :appellant         => "Lodged this appeal"
+  :seated_late       => "Seated after this was lodged"
+  :seated_themselves => "Seated themselves after this was lodged"
 }
