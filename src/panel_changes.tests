@@ -1,12 +1,75 @@
 // How an open appeal's panel may change, and by whom.
+import calls { Seen }
 import test_tabs { css }
 import server/scenarios
+import ./boats { Details }
+import ./club { details }
 import ./main { play }
-import ./two_boats { change_boat, seat, set_up_two_boats, unseat }
+import ./two_boats { change_boat, seat, set_up_two_boats, spring, unseat }
 import ./appeals
+import ./people
+import ./seasons
 import ./votes
 
 with scenarios, test_tabs
+
+const has_a_stake = "That would take someone off the panel for Tern's appeal, in which you have a stake. Someone with no stake must do it."
+
+test "a rival can't take anyone off a panel, or put anyone on a full one" {
+  play(() => {
+    club = set_up_two_boats()
+    id = club.ann.lodge(club.tern)
+    for voter in [club.bo, club.cy] { voter.vote(id, 6) }
+    for member in [club.bo, club.ed] {
+      expect unseat(club.rex, member) fails e and e.message == has_a_stake
+    }
+
+    expect club.rex.client.send(Server.people.set_disabled(club.cy.id, true)) fails e
+      and e.message == has_a_stake
+    expect change_boat(club.oz, club.gull, boat => boat.crew_ids.push(club.bo.id)) fails e
+      and e.message == has_a_stake
+
+    for member in [club.flo, club.gus] {
+      seat(club.rex, member)
+      expect member.client.send(Server.votes.ballot(id)) is none
+    }
+
+    expect club.panel(id) == ["bo", "cy", "di", "ed"] and club.cy.question(id).value.my_vote == 6
+    club.di.vote(id, 6)
+    expect club.ann.client.send(Server.boats.one(club.tern)).handicap == 106
+    expect club.panel(club.ann.lodge(club.tern)) == ["bo", "cy", "di", "ed", "flo", "gus"]
+  })
+}
+
+test "a rival can't take anyone off a panel by adding a boat or moving one, even after leaving" {
+  play(() => {
+    club = set_up_two_boats()
+    puffin = Details { ..details("Puffin", club.cruiser, 100), owner_ids: [club.bo.id] }
+    puffin_id = club.oz.client.send(Server.boats.add(puffin))
+    change_boat(club.oz, club.gull, boat => boat.crew_ids = [])
+    _ = club.ann.lodge(club.tern)
+
+    skua = Details { ..details("Skua", club.sport, 100), owner_ids: [club.bo.id] }
+    expect club.oz.client.send(Server.boats.add(skua)) fails e and e.message == has_a_stake
+    for (boat_id, division_id) in [(puffin_id, club.sport), (club.tern, club.cruiser)] {
+      expect change_boat(club.oz, boat_id, boat => boat.division_id = division_id) fails e
+        and e.message == has_a_stake
+    }
+  })
+}
+
+test "whoever lodged an appeal has a stake in it, until the season that they may end is over" {
+  play(() => {
+    club = set_up_two_boats()
+    puffin = Details { ..details("Puffin", club.cruiser, 100), owner_ids: [club.admin.id] }
+    _ = club.oz.client.send(Server.boats.add(puffin))
+    _ = club.admin.lodge(club.tern)
+    expect unseat(club.admin, club.bo) fails e and e.message == has_a_stake
+
+    club.admin.client.send(Server.seasons.start(Seen.of(1), spring))
+    unseat(club.admin, club.bo)
+  })
+}
 
 test "someone who is seated late only fills a short panel, and never if they seated themselves" {
   play(() => {
