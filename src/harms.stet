@@ -137,6 +137,15 @@ spec fn has_no_vote_from_rival(before: State, after: State) -> Bool {
   }
 }
 
+// Whether everyone is still on the panel of each open appeal in which this user had a stake.
+spec fn takes_nobody_off_for_gain(before: State, after: State, user_id: Text) -> Bool {
+  every id: Text {
+    if before.appeals.row(id) is some(appeal) and before.is_open(appeal) and after.is_open(appeal) and before.has_stake(appeal, user_id) {
+      every person_id in before.panel(appeal) { after.panel(appeal).has(person_id) }
+    }
+  }
+}
+
 // Once a season has had a race, no change undoes that, or that a person or a boat has been in a
 // division. So from then on, "has been in" covers every moment.
 spec fn forgets_no_rival(before: State, after: State) -> Bool {

@@ -141,8 +141,16 @@ fn Played.apply(self, step: Step) {
 }
 
 fn Played.take_step(self, edit model: Model, step: Step) {
-  model.apply(step)
-  @apply(step)
+  var next = copy model
+  next.apply(step)
+  if model.has_stake(step.by)
+      and model.panel is some(panel)
+      and panel.any(person => not (next.panel else []).has(person)) {
+    expect @apply(step) fails e and e.message.contains("Someone with no stake must do it.")
+  } else {
+    @apply(step)
+    model = next
+  }
 }
 
 fn names(people: [Person]) -> List<Text> {
