@@ -15,6 +15,7 @@ Who may do what:
 - Every member may see the boats, the races, the charts, the appeals and their outcomes.
 - Only a race officer or an admin enters divisions, boats and races, or sees email addresses.
 - Only an admin starts a season, sets its rules, gives roles, or chooses the committee.
+- Whoever lodged an appeal, or is a rival of its boat, has a stake in it. While it's open, no change of theirs takes anyone off its panel, except starting a season.
 - Only a boat owner can appeal, and only in their own name. Only the boat's owners can reply.
 - Only an appeal's panel votes on it, and each casts only their own vote.
 - Only an appeal's panel can see who voted for what, and why. Everyone else sees how many have voted, and the result.

@@ -141,6 +141,30 @@ pub fn appeal_for(db: State, user_id: Str, id: Str, action: AppealAction) -> App
   saved
 }
 
+// ## Panels
+
+// Refuses a change that has taken someone off the panel of an appeal in which the user had a stake.
+pub fn check_panels_kept(before: State, after: State, user_id: Text) {
+  claim succeeds == state.takes_nobody_off_for_gain(before, after, user_id)
+
+  open = before.open_appeals()
+  for done, (_, appeal) in open {
+    invariant every (_, earlier) in open[..done] {
+      if after.is_open(earlier) and before.has_stake(earlier, user_id) {
+        every id in before.panel_of(earlier) { after.panel_of(earlier).has(id) }
+      }
+    }
+
+    if not after.is_open(appeal) or before.stake(appeal, user_id) is none { continue }
+    remaining = after.panel(appeal)
+    if before.panel(appeal).any(id => not remaining.has(id)) {
+      fail calls.forbidden(
+        "That would take someone off the panel for {before.boat(appeal.boat_id).name}'s appeal, in which you have a stake. Someone with no stake must do it."
+      )
+    }
+  }
+}
+
 // ## Votes
 
 // The right to read an appeal's votes. No export can get one in any other way.

@@ -128,7 +128,9 @@ export mutation add(_user: User, edit db: State, edit tx: Tx, details: Details) 
   access.check_officer(tx.role)
   id = tx.new_id()
   check_details(db, id, details)
+  before = copy db
   db.boats.insert(id, details.to_save([]))
+  access.check_panels_kept(before, db, tx.user_id)
   id
 }
 
@@ -156,8 +158,10 @@ export mutation update(
     )
   }
 
+  before = copy db
   db.note_division(id, boat, tx.now)
   db.boats.put(id, details.to_save(boat.adjustments))
+  access.check_panels_kept(before, db, tx.user_id)
   details
 }
 
@@ -170,8 +174,10 @@ export mutation delete(_user: User, edit db: State, edit tx: Tx, seen: Seen<Edit
   }
 
   seen.check_unchanged(EditedBoat { id, details: Details(boat), has_raced: false })
+  before = copy db
   db.note_division(id, boat, tx.now)
   db.boats.remove(id)
+  access.check_panels_kept(before, db, tx.user_id)
 }
 
 fn check_details(db: State, id: Str, details: Details) {

@@ -24,7 +24,7 @@ export query list(_user: User, db: State) -> List<CommitteeMember> {
 
 export mutation set_seat(_user: User, edit db: State, edit tx: Tx, id: Text, is_seated: Bool) {
   access.check_admin(tx.role)
-  if not is_seated { return db.committee.remove(id) }
+  if not is_seated { return unseat(edit db, tx, id) }
 
   // Someone who can't sign in would count toward each panel, and never vote.
   member = tx.members.get(id) else fail calls.not_found("That person is no longer a member.")
@@ -33,10 +33,19 @@ export mutation set_seat(_user: User, edit db: State, edit tx: Tx, id: Text, is_
   }
 
   if db.committee.has(id) { return }
+  before = copy db
   db.seats_given += 1
   db.committee.insert(id, Seat {
     since: tx.now,
     number: db.seats_given,
     is_self_given: id == tx.user_id,
   })
+
+  access.check_panels_kept(before, db, tx.user_id)
+}
+
+pub fn unseat(edit db: State, tx: Tx, id: Str) {
+  before = copy db
+  db.committee.remove(id)
+  access.check_panels_kept(before, db, tx.user_id)
 }

@@ -138,10 +138,13 @@ spec fn has_no_vote_from_rival(before: State, after: State) -> Bool {
 }
 
 // Whether everyone is still on the panel of each open appeal in which this user had a stake.
-spec fn takes_nobody_off_for_gain(before: State, after: State, user_id: Text) -> Bool {
+pub spec fn takes_nobody_off_for_gain(before: State, after: State, user_id: Text) -> Bool {
   every id: Text {
-    if before.appeals.row(id) is some(appeal) and before.is_open(appeal) and after.is_open(appeal) and before.has_stake(appeal, user_id) {
-      every person_id in before.panel(appeal) { after.panel(appeal).has(person_id) }
+    if before.appeals.row(id) is some(appeal)
+        and before.is_open(appeal)
+        and after.is_open(appeal)
+        and before.has_stake(appeal, user_id) {
+      every person_id in before.panel_of(appeal) { after.panel_of(appeal).has(person_id) }
     }
   }
 }

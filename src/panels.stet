@@ -95,6 +95,8 @@ pub fn State.is_on_panel(self, appeal: Appeal, person_id: Str) -> Bool {
 pub fn State.panel(self, appeal: Appeal) -> List<Text> {
   spec smallest = @season(appeal.season).rules.smallest_panel
 
+  claim result == @panel_of(appeal)
+
   // Whoever was seated before the lodging is on it just if they have no stake.
   claim every id: Text {
     if @committee.row(id) is some(seat) and seat.number <= appeal.seats_given {
@@ -135,6 +137,39 @@ pub fn State.panel(self, appeal: Appeal) -> List<Text> {
   ids
 }
 
+// The panel as the claims about changes see it, which unlike `panel` is defined for any rows.
+pub spec fn State.panel_of(self, appeal: Appeal) -> [Text] {
+  season = @seasons.row(appeal.season) else return []
+  free = @committee.entries().filter(it => not @has_stake(appeal, it.0))
+  if free.size > Size.max_items() { return [] }  // No table is that large.
+  draw_panel(free, appeal.seats_given, season.rules.smallest_panel).map(it => it.0)
+}
+
+// A change that leaves the seats, the seasons and the rivals alone leaves every panel alone.
+proof fn panels_stay(before: State, after: State) {
+  spec is_untouched = identical(before.committee, after.committee)
+    and identical(before.seasons, after.seasons)
+    and every id: Text {
+      every division_id: Text {
+        before.sailor_has_been_in(id, division_id) == after.sailor_has_been_in(id, division_id)
+          and before.boat_has_been_in(id, division_id) == after.boat_has_been_in(id, division_id)
+      }
+    }
+
+  claim if is_untouched {
+    every appeal: Appeal { identical(before.panel_of(appeal), after.panel_of(appeal)) }
+  }
+
+  if not is_untouched { return }
+  prove every appeal: Appeal { identical(before.panel_of(appeal), after.panel_of(appeal)) } by {
+    filter_same(
+      before.committee.entries(),
+      it => not before.has_stake(appeal, it.0),
+      it => not after.has_stake(appeal, it.0),
+    )
+  }
+}
+
 // The seats of those who have no stake.
 fn State.free_seats(self, appeal: Appeal) -> List<(Text, Seat)> {
   claim every id: Text {
@@ -144,11 +179,13 @@ fn State.free_seats(self, appeal: Appeal) -> List<(Text, Seat)> {
   }
 
   claim every id: Text { result.count(it => it.0 == id) <= 1 }
+  claim identical(result, @committee.entries().filter(it => not @has_stake(appeal, it.0)))
 
   @committee.all().to_list().filter(((id, _)) => @stake(appeal, id) is none)
 }
 
 fn draw_panel(seats: [(Text, Seat)], seats_given: Int, smallest: PanelSize) -> List<(Text, Seat)> {
+  claim never panics
   claim every id: Text {
     result.count(it => it.0 == id) <= seats.count(it => it.0 == id)
   }

@@ -13,6 +13,7 @@ import ./access
 import ./account
 import ./account { UserName }
 import ./account_mail
+import ./committee
 import ./roles
 import ./roles { Role }
 import ./state { database, State }
@@ -110,7 +111,7 @@ export mutation set_disabled(
       fail calls.forbidden("Only an admin can disable a committee member.")
     }
 
-    db.committee.remove(id)
+    committee.unseat(edit db, tx, id)
   }
 
   if is_disabled {

@@ -147,6 +147,7 @@ pub State is saved_state.Stored {
     // These never run. harms.stet says what each means.
     if not tx.skips_proof {
       proved require has_no_vote_from_rival(before, after)
+      proof panels_stay(before, after)
       proved require takes_nobody_off_for_gain(before, after, tx.user_id)
       proved require forgets_no_rival(before, after)
       proved require loses_no_race_unseen(before, after, tx.user_id, tx.now)

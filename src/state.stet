@@ -355,6 +355,16 @@ pub fn State.is_open(self, appeal: Appeal) -> Bool {
   appeal.outcome is :pending and appeal.season == @current_season
 }
 
+pub fn State.open_appeals(self) -> List<(Text, Appeal)> {
+  claim every id: Text {
+    every appeal: Appeal {
+      result.has((id, appeal)) == (@appeals.row(id) == appeal and @is_open(appeal))
+    }
+  }
+
+  @appeals.all_with_key(it => it.season, @current_season).to_list().filter(it => @is_open(it.1))
+}
+
 // Whether each of a race's boats has the handicap that was in force at its start.
 pub fn State.has_handicaps_at_start(self, race: Race) -> Bool {
   claim result == @is_as_sailed(race)
