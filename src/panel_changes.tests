@@ -1,7 +1,7 @@
 // How an open appeal's panel may change, and by whom.
 import calls { Seen }
 import test_tabs { css }
-import server/scenarios
+import server/scenarios { kill, start, wait }
 import ./boats { Details }
 import ./club { details }
 import ./main { play }
@@ -113,5 +113,42 @@ test "someone who is seated again waits behind those who were seated before" {
     expect club.panel(id) == ["di", "ed", "gus"]
     unseat(club.admin, club.di)
     expect club.panel(id) == ["bo", "ed", "gus"]
+  })
+}
+
+test "every member sees who left and joined a panel, when and by whose change, for good" {
+  play(() => {
+    club = set_up_two_boats()
+    id = club.ann.lodge(club.tern)
+    club.bo.vote(id, 6)
+    for member in [club.admin, club.flo, club.gus] { seat(club.admin, member) }
+    wait(10m)
+    change_boat(club.admin, club.gull, boat => boat.crew_ids.push(club.bo.id))
+    wait(10m)
+    unseat(club.admin, club.cy)
+    record: List<Text> = [
+      "bo left",
+      "Mar 1, 2027, 9:10 AM, by Admin's change",
+      "cy left",
+      "Mar 1, 2027, 9:20 AM, by Admin's change",
+      "flo joined",
+      "Mar 1, 2027, 9:20 AM, by Admin's change",
+    ]
+
+    tab = club.ann.client.open_tab("/appeals/{id}")
+    expect tab.texts(css(".panel-changes :is(strong, small)")) == record
+
+    if each(true, false) {
+      for voter in [club.di, club.flo] { voter.vote(id, 6) }
+      expect club.ann.client.send(Server.boats.one(club.tern)).handicap == 106
+    } else {
+      club.rex.client.send(Server.seasons.start(Seen.of(1), spring))
+    }
+
+    unseat(club.admin, club.di)
+    kill()
+    start([])
+    tab.reload()
+    expect tab.texts(css(".panel-changes :is(strong, small)")) == record
   })
 }
