@@ -149,6 +149,31 @@ pub spec fn takes_nobody_off_for_gain(before: State, after: State, user_id: Text
   }
 }
 
+// Whether all that this change did to an open appeal's panel is next on that appeal's record, and
+// all that was on the record still is.
+spec fn changes_no_panel_unseen(before: State, after: State, user_id: Text, now: Moment) -> Bool {
+  (every key: (Text, Int) {
+    before.panel_changes.row(key) is none or after.panel_changes.row(key) == before.panel_changes.row(key)
+  })
+    and every id: Text {
+      if before.appeals.row(id) is some(appeal) and before.is_open(appeal) and after.is_open(appeal) {
+        record = after.panel_changes.row((id, before.panel_changes.count_under(id)))
+        accounts_for(record, before.panel_of(appeal), after.panel_of(appeal), user_id, now)
+      }
+    }
+}
+
+spec fn accounts_for(record: PanelChange?, was: [Text], now: [Text], user_id: Text, at: Moment) -> Bool {
+  (every id: Text { was.has(id) == now.has(id) })
+    or (record is some(change)
+      and change.made_by.id == user_id
+      and change.made_at == at
+      and every id: Text {
+        change.left.any(it => it.id == id) == (was.has(id) and not now.has(id))
+          and change.joined.any(it => it.id == id) == (now.has(id) and not was.has(id))
+      })
+}
+
 // Once a season has had a race, no change undoes that, or that a person or a boat has been in a
 // division. So from then on, "has been in" covers every moment.
 spec fn forgets_no_rival(before: State, after: State) -> Bool {

@@ -11,6 +11,11 @@ pub fn Named.shown(self, today: Text?) -> Text {
 
 fn State.named_person(self, id: Str) -> Named { Named { id, name: @names.get(id) else "" } }
 
+// ## Panels
+
+// What one change to the committee or the fleet did to an open appeal's panel.
+pub data PanelChange { left: List<Named>, joined: List<Named>, made_by: Named, made_at: Moment }
+
 // ## Deleted races
 
 pub data Starter { boat: Named, handicap: Int }

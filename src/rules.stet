@@ -23,6 +23,7 @@ pub State is saved_state.Stored {
       committee: _,
       seats_given: _,
       appeals: _,
+      panel_changes: _,
       votes: _,
     } = after
 
@@ -149,6 +150,7 @@ pub State is saved_state.Stored {
       proved require has_no_vote_from_rival(before, after)
       proof panels_stay(before, after)
       proved require takes_nobody_off_for_gain(before, after, tx.user_id)
+      proved require changes_no_panel_unseen(before, after, tx.user_id, tx.now)
       proved require forgets_no_rival(before, after)
       proved require loses_no_race_unseen(before, after, tx.user_id, tx.now)
       proved require saves_only_past_finishes(before, after, tx.now)
