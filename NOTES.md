@@ -2,7 +2,6 @@
 
 ## Open questions
 The brief leaves these open. Each says what the app does today. The first three let someone get round a rule of the brief, so decide them before a release.
-- **May an admin or a race officer who has a stake in an appeal change its panel?** They can, and members are shown no record of it. An admin who sails in the division can unseat people who have voted, which sets their votes aside, and seat others. A race officer can do the first by listing a voter as crew. Any other admin can also take a seat, read the votes so far, and leave. The alternative is to fix each panel when its appeal is lodged, and show every later change to it.
 - **Does the cap limit the net change, or the total distance moved?** The net change, for each boat. With a cap of 12, +9 and then −6 leaves room for another +9, so the committee can undo a mistake.
 - **May an owner appeal someone else's handicap?** Yes. Whoever appeals doesn't vote on it, and the boat's owners may reply.
 - **Who is "in" a division?** The owners and the listed crew of every boat in it.
@@ -23,6 +22,7 @@ Who may do what:
 Handicaps:
 - Nobody votes on a boat in their own division, or on one that they've shared a division with since the season's first race was entered.
 - Someone seated or reseated after an appeal was lodged joins its panel only to bring it up to the season's smallest, earliest seated first, and never if they seated themselves.
+- Every change to an open appeal's panel is on a record that all members see and nobody can alter: who left or joined, when, and by whose change. It says nothing of votes.
 - An appeal is decided only as its panel voted, and a decision is never changed.
 - A decision records when it was made, the races, the handicap and season's total from before it, and who stood aside.
 - An adjustment is a whole number of seconds per mile.

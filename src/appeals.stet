@@ -5,6 +5,7 @@ import ./access
 import ./account
 import ./boats { Boat }
 import ./evidence { Evidence }
+import ./panel_changes { Move }
 import ./state { Appeal, State }
 
 pub type Conflict = state.Conflict
@@ -39,6 +40,7 @@ pub data Hearing {
   reply: state.Reply,
   evidence: Evidence?,
   committee: List<Sitter>,
+  moves: List<Move>,
   votes_cast: Int?,  // while it's open
   pause: Text?,
   may_reply: Bool,
@@ -88,6 +90,7 @@ export query hearing(user: User, db: State, id: Text) -> Hearing {
     reply: appeal.reply,
     evidence: evidence_for(db, appeal),
     committee: committee_for(db, appeal),
+    moves: panel_changes.moves(db, id),
     votes_cast: if db.is_open(appeal) {
       db.panel(appeal).count(voter_id => db.votes.has((id, voter_id)))
     } else {

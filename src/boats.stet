@@ -6,6 +6,7 @@ import ../share/measures { Handicap }
 import ./access
 import ./account
 import ./evidence
+import ./panel_changes
 import ./state { Design, Name, SailNumber, State }
 
 // What a race officer enters.
@@ -130,7 +131,7 @@ export mutation add(_user: User, edit db: State, edit tx: Tx, details: Details) 
   check_details(db, id, details)
   before = copy db
   db.boats.insert(id, details.to_save([]))
-  access.check_panels_kept(before, db, tx.user_id)
+  panel_changes.review(before, edit db, tx)
   id
 }
 
@@ -161,7 +162,7 @@ export mutation update(
   before = copy db
   db.note_division(id, boat, tx.now)
   db.boats.put(id, details.to_save(boat.adjustments))
-  access.check_panels_kept(before, db, tx.user_id)
+  panel_changes.review(before, edit db, tx)
   details
 }
 
@@ -177,7 +178,7 @@ export mutation delete(_user: User, edit db: State, edit tx: Tx, seen: Seen<Edit
   before = copy db
   db.note_division(id, boat, tx.now)
   db.boats.remove(id)
-  access.check_panels_kept(before, db, tx.user_id)
+  panel_changes.review(before, edit db, tx)
 }
 
 fn check_details(db: State, id: Str, details: Details) {

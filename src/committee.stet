@@ -3,6 +3,7 @@ import calls
 import server/backend { Tx, User }
 import ./access
 import ./account
+import ./panel_changes
 import ./state { Seat, State }
 
 // `divisions` are those that they've been in this season, and so can't vote on.
@@ -41,11 +42,11 @@ export mutation set_seat(_user: User, edit db: State, edit tx: Tx, id: Text, is_
     is_self_given: id == tx.user_id,
   })
 
-  access.check_panels_kept(before, db, tx.user_id)
+  panel_changes.review(before, edit db, tx)
 }
 
 pub fn unseat(edit db: State, tx: Tx, id: Str) {
   before = copy db
   db.committee.remove(id)
-  access.check_panels_kept(before, db, tx.user_id)
+  panel_changes.review(before, edit db, tx)
 }

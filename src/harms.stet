@@ -149,29 +149,41 @@ pub spec fn takes_nobody_off_for_gain(before: State, after: State, user_id: Text
   }
 }
 
-// Whether all that this change did to an open appeal's panel is next on that appeal's record, and
-// all that was on the record still is.
+// Whether all that this change did to an open appeal's panel is in a new row of its record.
 spec fn changes_no_panel_unseen(before: State, after: State, user_id: Text, now: Moment) -> Bool {
-  (every key: (Text, Int) {
-    before.panel_changes.row(key) is none or after.panel_changes.row(key) == before.panel_changes.row(key)
-  })
-    and every id: Text {
-      if before.appeals.row(id) is some(appeal) and before.is_open(appeal) and after.is_open(appeal) {
-        record = after.panel_changes.row((id, before.panel_changes.count_under(id)))
-        accounts_for(record, before.panel_of(appeal), after.panel_of(appeal), user_id, now)
+  every id: Text {
+    if before.appeals.row(id) is some(appeal) and before.is_open(appeal) and after.is_open(appeal) {
+      has_same_people(before.panel_of(appeal), after.panel_of(appeal)) or any key: (Text, Int) {
+        key.0 == id
+          and before.panel_changes.row(key) is none
+          and after.panel_changes.row(key) is some(change)
+          and change.tells(before.panel_of(appeal), after.panel_of(appeal), user_id, now)
       }
     }
+  }
 }
 
-spec fn accounts_for(record: PanelChange?, was: [Text], now: [Text], user_id: Text, at: Moment) -> Bool {
-  (every id: Text { was.has(id) == now.has(id) })
-    or (record is some(change)
-      and change.made_by.id == user_id
-      and change.made_at == at
-      and every id: Text {
-        change.left.any(it => it.id == id) == (was.has(id) and not now.has(id))
-          and change.joined.any(it => it.id == id) == (now.has(id) and not was.has(id))
-      })
+spec fn has_same_people(earlier: [Text], later: [Text]) -> Bool {
+  every id: Text { earlier.has(id) == later.has(id) }
+}
+
+spec fn PanelChange.tells(
+  self,
+  earlier: [Text],
+  later: [Text],
+  user_id: Text,
+  now: Moment,
+) -> Bool {
+  @made_by.id == user_id and @made_at == now and every id: Text {
+    @left.any(it => it.id == id) == (earlier.has(id) and not later.has(id))
+      and @joined.any(it => it.id == id) == (later.has(id) and not earlier.has(id))
+  }
+}
+
+spec fn keeps_all(earlier: PanelChanges, later: PanelChanges) -> Bool {
+  every key: (Text, Int) {
+    earlier.row(key) is none or later.row(key) == earlier.row(key)
+  }
 }
 
 // Once a season has had a race, no change undoes that, or that a person or a boat has been in a

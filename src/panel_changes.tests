@@ -152,3 +152,14 @@ test "every member sees who left and joined a panel, when and by whose change, f
     expect tab.texts(css(".panel-changes :is(strong, small)")) == record
   })
 }
+
+test "the record is the same for someone who had voted as for someone who hadn't" {
+  play(() => {
+    club = set_up_two_boats()
+    id = club.ann.lodge(club.tern)
+    club.bo.vote(id, 6, "Clear enough.")
+    change_boat(club.admin, club.gull, boat => boat.crew_ids = [club.bo.id, club.cy.id])
+    [voter, other] = club.ann.client.send(Server.appeals.hearing(id)).moves else panic("two left")
+    expect voter.person == "bo" and other == Move { ..voter, person: "cy" }
+  })
+}

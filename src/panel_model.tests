@@ -1,5 +1,6 @@
-// Draws changes to the committee and the fleet, and compares an appeal's panel with a slow model.
-// The model is written from the rules in NOTES.md, and keeps the panel as a list that it edits.
+// Draws changes to the committee and the fleet, and compares an appeal's panel and its record with
+// a slow model. The model is written from the rules in NOTES.md, and keeps the panel as a list that
+// it edits.
 import calls { Seen }
 import random
 import server/scenarios
@@ -10,6 +11,7 @@ import ./divisions
 import ./people
 import ./seasons
 import ./boats
+import ./appeals
 
 with scenarios
 
@@ -53,6 +55,7 @@ data Model {
   terns_divisions: List<Int> = [],
   sailed_in: List<(Person, Int)> = [],
   panel: List<Person>? = none,
+  record: List<Text> = [],
 }
 
 fn Model.new() -> Model {
@@ -89,6 +92,11 @@ fn Model.apply(edit self, step: Step) {
     }
   }
 
+  by = names([step.by])[0]
+  @record += names(earlier.filter(person => not panel.has(person)))
+    .map(name => "{name} left, by {by}")
+  @record += names(panel.filter(person => not earlier.has(person)))
+    .map(name => "{name} joined, by {by}")
   @panel = panel
 }
 
@@ -140,6 +148,11 @@ fn Played.apply(self, step: Step) {
   }
 }
 
+fn Played.record(self, appeal_id: Str) -> List<Text> {
+  moves = @club.ann.client.send(Server.appeals.hearing(appeal_id)).moves
+  moves.map(it => "{it.person} {if it.has_joined { "joined" } else { "left" }}, by {it.made_by}")
+}
+
 fn Played.take_step(self, edit model: Model, step: Step) {
   var next = copy model
   next.apply(step)
@@ -173,6 +186,7 @@ test "an appeal's panel is the model's, whatever is changed and whenever" (seed:
     for _ in 0..30 {
       played.take_step(edit model, draw_step(edit rng))
       expect played.club.panel(id) == names(model.panel else [])
+      expect played.record(id).sorted() == model.record.sorted()
     }
   })
 }

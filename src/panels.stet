@@ -140,28 +140,36 @@ pub fn State.panel(self, appeal: Appeal) -> List<Text> {
 // The panel as the claims about changes see it, which unlike `panel` is defined for any rows.
 pub spec fn State.panel_of(self, appeal: Appeal) -> [Text] {
   season = @seasons.row(appeal.season) else return []
-  free = @committee.entries().filter(it => not @has_stake(appeal, it.0))
+  free = @seats_without_stake(appeal)
   if free.size > Size.max_items() { return [] }  // No table is that large.
   draw_panel(free, appeal.seats_given, season.rules.smallest_panel).map(it => it.0)
 }
 
-// A change that leaves the seats, the seasons and the rivals alone leaves every panel alone.
+spec fn State.seats_without_stake(self, appeal: Appeal) -> [(Text, Seat)] {
+  @committee.entries().filter(it => not @has_stake(appeal, it.0))
+}
+
+// A panel depends only on the seats, the rivals and its season's rules.
 proof fn panels_stay(before: State, after: State) {
-  spec is_untouched = identical(before.committee, after.committee)
-    and identical(before.seasons, after.seasons)
-    and every id: Text {
-      every division_id: Text {
-        before.sailor_has_been_in(id, division_id) == after.sailor_has_been_in(id, division_id)
-          and before.boat_has_been_in(id, division_id) == after.boat_has_been_in(id, division_id)
-      }
+  spec is_untouched = identical(before.committee, after.committee) and every id: Text {
+    every division_id: Text {
+      before.sailor_has_been_in(id, division_id) == after.sailor_has_been_in(id, division_id)
+        and before.boat_has_been_in(id, division_id) == after.boat_has_been_in(id, division_id)
     }
+  }
 
   claim if is_untouched {
-    every appeal: Appeal { identical(before.panel_of(appeal), after.panel_of(appeal)) }
+    every appeal: Appeal {
+      if before.seasons.row(appeal.season)?.rules == after.seasons.row(appeal.season)?.rules {
+        identical(before.panel_of(appeal), after.panel_of(appeal))
+      }
+    }
   }
 
   if not is_untouched { return }
-  prove every appeal: Appeal { identical(before.panel_of(appeal), after.panel_of(appeal)) } by {
+  prove every appeal: Appeal {
+    identical(before.seats_without_stake(appeal), after.seats_without_stake(appeal))
+  } by {
     filter_same(
       before.committee.entries(),
       it => not before.has_stake(appeal, it.0),
@@ -179,7 +187,7 @@ fn State.free_seats(self, appeal: Appeal) -> List<(Text, Seat)> {
   }
 
   claim every id: Text { result.count(it => it.0 == id) <= 1 }
-  claim identical(result, @committee.entries().filter(it => not @has_stake(appeal, it.0)))
+  claim identical(result, @seats_without_stake(appeal))
 
   @committee.all().to_list().filter(((id, _)) => @stake(appeal, id) is none)
 }

@@ -16,6 +16,56 @@ fn State.named_person(self, id: Str) -> Named { Named { id, name: @names.get(id)
 // What one change to the committee or the fleet did to an open appeal's panel.
 pub data PanelChange { left: List<Named>, joined: List<Named>, made_by: Named, made_at: Moment }
 
+// By appeal, and then numbered from 0.
+pub type PanelChanges = store.Table<(Text, Int), PanelChange>
+
+// This is none if the appeal has the same panel before and after.
+fn panel_change(
+  before: State,
+  after: State,
+  appeal: Appeal,
+  user_id: Text,
+  now: Moment,
+) -> PanelChange? {
+  claim if result is some(change) {
+    change.tells(before.panel_of(appeal), after.panel_of(appeal), user_id, now)
+  } else {
+    has_same_people(before.panel_of(appeal), after.panel_of(appeal))
+  }
+
+  (earlier, later) = (before.panel(appeal), after.panel(appeal))
+  left = earlier.filter(id => not later.has(id)).map(id => before.named_person(id))
+  joined = later.filter(id => not earlier.has(id)).map(id => before.named_person(id))
+  if left.is_empty() and joined.is_empty() { return none }
+  PanelChange { left, joined, made_by: before.named_person(user_id), made_at: now }
+}
+
+pub fn State.record_panel_changes(edit self, before: State, user_id: Text, now: Moment) {
+  claim identical(self, State { ..old self, panel_changes: @panel_changes })
+  claim keeps_all(old @panel_changes, @panel_changes)
+  claim if identical(old @panel_changes, before.panel_changes) {
+    changes_no_panel_unseen(before, self, user_id, now)
+  }
+
+  (after, open) = (copy self, before.open_appeals())
+  for done, (id, appeal) in open {
+    invariant keeps_all(after.panel_changes, @panel_changes)
+    invariant every (seen_id, seen) in open[..done] {
+      has_same_people(before.panel_of(seen), after.panel_of(seen)) or any key: (Text, Int) {
+        key.0 == seen_id
+          and after.panel_changes.row(key) is none
+          and @panel_changes.row(key) is some(added)
+          and added.tells(before.panel_of(seen), after.panel_of(seen), user_id, now)
+      }
+    }
+
+    change = panel_change(before, after, appeal, user_id, now) else continue
+    @panel_changes.insert((id, @panel_changes.count_under(id)), change)
+  }
+
+  proof panels_stay(after, self)
+}
+
 // ## Deleted races
 
 pub data Starter { boat: Named, handicap: Int }

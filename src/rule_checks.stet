@@ -165,6 +165,16 @@ fn withdrawals_are_few(before: State, after: State) -> Bool {
   })
 }
 
+fn panel_records_are_true(before: State, after: State, user_id: Text, now: Moment) -> Bool {
+  after.panel_changes.all_changes(before.panel_changes, ((id, number), old_record, new_record) => {
+    old_record is none
+      and number == before.panel_changes.count_under(id)
+      and before.appeals.get(id) is some(appeal)
+      and before.is_open(appeal)
+      and new_record == panel_change(before, after, appeal, user_id, now)
+  })
+}
+
 fn votes_come_from_panel(before: State, after: State, user_id: Str) -> Bool {
   after.votes.all_changes(before.votes, ((id, voter_id), _, new_vote) => {
     voter_id == user_id

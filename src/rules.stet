@@ -109,6 +109,11 @@ pub State is saved_state.Stored {
       tx.keeps_rule("nobody piles up withdrawn appeals", withdrawals_are_few(before, after))
     proved require kept_few
 
+    tx.guard_rule(
+      "a panel's record only gains what has just happened to it",
+      panel_records_are_true(before, after, tx.user_id, tx.now),
+    )
+
     kept_panel = tx.keeps_rule(
       "only an open appeal's panel votes, each for themselves",
       votes_come_from_panel(before, after, tx.user_id),
@@ -151,6 +156,7 @@ pub State is saved_state.Stored {
       proof panels_stay(before, after)
       proved require takes_nobody_off_for_gain(before, after, tx.user_id)
       proved require changes_no_panel_unseen(before, after, tx.user_id, tx.now)
+      proved require keeps_all(before.panel_changes, after.panel_changes)
       proved require forgets_no_rival(before, after)
       proved require loses_no_race_unseen(before, after, tx.user_id, tx.now)
       proved require saves_only_past_finishes(before, after, tx.now)

@@ -284,8 +284,7 @@ pub type State {
   pub committee: store.Table<Text, Seat> = store.Table(),             // by user id
   pub seats_given: Int = 0,
   pub appeals: store.Table<Text, Appeal, store.InMemory, AppealIndexes> = store.Table(),
-  // By appeal, and then numbered from 0.
-  pub panel_changes: store.Table<(Text, Int), PanelChange> = store.Table(),
+  pub panel_changes: PanelChanges = store.Table(),
   pub votes: Votes = store.Table(),
 }
 

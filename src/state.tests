@@ -329,6 +329,31 @@ test "nobody piles up withdrawn appeals" {
     == "nobody piles up withdrawn appeals"
 }
 
+// Has Di unseat Cy and record that, without any of the mutation's checks.
+fn force_unseating(edit db: State, tamper: fn(edit PanelChange)) {
+  before = copy db
+  db.committee.remove("cy")
+  db.record_panel_changes(before, "di", Moment.epoch())
+  _ = db.panel_changes.update(("appeal", 0), tamper)
+}
+
+test "a panel's record only gains what has just happened to it" {
+  rule = "a panel's record only gains what has just happened to it"
+  expect as_admin(sample_state(), db => force_unseating(edit db, _ => {})) is none
+  expect as_admin(sample_state(), db => force_unseating(edit db, it => it.made_by.id = "bo"))
+    == rule
+  expect as_admin(sample_state(), db => force_unseating(edit db, it => it.made_at = start)) == rule
+  expect as_admin(sample_state(), db => force_unseating(edit db, it => it.left = [])) == rule
+
+  var changed = sample_state()
+  force_unseating(edit changed, _ => {})
+  expect as_admin(changed, db => db.panel_changes.remove(("appeal", 0))) == rule
+  expect as_admin(
+    changed,
+    db => _ = db.panel_changes.update(("appeal", 0), it => it.made_by.name = "Bo"),
+  ) == rule
+}
+
 fn force_vote(edit db: State, voter_id: Str, change: Int) {
   db.votes.put(("appeal", voter_id), Private("appeal", Vote { change, note: "" }))
 }

@@ -11,7 +11,7 @@ import ./ballot_card { BallotCard }
 import ./boats_screen { boat_line }
 import ./evidence_views { ImpliedHandicaps, KeyFigures }
 import ./layout { Shell }
-import ./panel_card { PanelCard }
+import ./panel_card { PanelCard, PanelChanges }
 import ./statements { Statements }
 
 view AppealScreen(id: Text) at "/appeals/{id}" in Shell {
@@ -32,11 +32,13 @@ view AppealScreen(id: Text) at "/appeals/{id}" in Shell {
       <div class="stack">
         if @ballot is some(mine) { <BallotCard ballot={mine} evidence={evidence}/> }
         <PanelCard hearing={@hearing}/>
+        <PanelChanges moves={@hearing.moves}/>
       </div>
     </div>
   } else {
     <p class="alert">"This appeal ended without a decision, so it changed nothing."</p>
     <Statements hearing={@hearing}/>
+    <PanelChanges moves={@hearing.moves}/>
   }
 }
 

@@ -1,6 +1,8 @@
-// Who decides an appeal, and who stands aside.
+// Who decides an appeal, who stands aside, and how that has changed.
 import avatar { Avatar }
+import locale
 import ../../src/appeals { Conflict, Hearing }
+import ../../src/panel_changes { Move }
 
 pub view PanelCard(hearing: Hearing) {
   live panel = hearing.committee.filter(sitter => sitter.conflict is none)
@@ -40,6 +42,24 @@ pub view PanelCard(hearing: Hearing) {
       </small>
     }
   </section>
+}
+
+pub view PanelChanges(moves: List<Move>) {
+  if not moves.is_empty() {
+    <section class="card stack" aria-label="Changes to the panel">
+      <h2>"Changes to the panel"</h2>
+      <ol class="people panel-changes">
+        for i, move in moves key i {
+          <li>
+            <div class="titled">
+              <strong>"{move.person} {if move.has_joined { "joined" } else { "left" }}"</strong>
+              <small>"{locale.date_time(move.made_at)}, by {move.made_by}'s change"</small>
+            </div>
+          </li>
+        }
+      </ol>
+    </section>
+  }
 }
 
 table conflict_label(conflict: Conflict) -> Str {
