@@ -68,7 +68,7 @@ fn set_up_users(name: Str) -> Customer {
   }
 }
 
-const one_race = Settings { ..summer, min_races: 1 }
+const one_race = Settings { ..summer, min_races: 1, opening: Moment.epoch() }
 
 fn play_in_season(scene: fn()) {
   play(() => {
@@ -116,6 +116,10 @@ fn race_two_boats(admin: TestClient, name: Str, owner: Sailor) -> (Text, Text) {
   admin.send(Server.boats.delete(Seen.of(admin.send(Server.boats.to_edit(spare)))))
 
   lines = [own, rival].map(boat_id => Line { boat_id, finish: TypedFinish(:finished(3600)) })
+  mistake =
+    admin.send(Server.race_sheets.add(Sheet { name, start: february(5), distance: 4, lines }))
+  admin.send(Server.race_sheets.delete(Seen.of(admin.send(Server.race_sheets.to_edit(mistake)))))
+
   race = admin.send(Server.race_sheets.add(Sheet { name, start: february(6), distance: 4, lines }))
   sheet = admin.send(Server.race_sheets.to_edit(race)).sheet
   _ = admin.send(Server.race_sheets.update(race, Edit.of(sheet, Sheet { ..sheet, distance: 5 })))

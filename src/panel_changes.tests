@@ -1,5 +1,6 @@
 // How an open appeal's panel may change, and by whom.
 import calls { Seen }
+import tasks
 import test_tabs { css }
 import server/scenarios { kill, start, wait }
 import ./boats { Details }
@@ -7,6 +8,8 @@ import ./club { details }
 import ./main { play }
 import ./two_boats { change_boat, seat, set_up_two_boats, spring, unseat }
 import ./appeals
+import ./appealing
+import ./committee
 import ./people
 import ./seasons
 import ./votes
@@ -161,5 +164,36 @@ test "the record is the same for someone who had voted as for someone who hadn't
     change_boat(club.admin, club.gull, boat => boat.crew_ids = [club.bo.id, club.cy.id])
     [voter, other] = club.ann.client.send(Server.appeals.hearing(id)).moves else panic("two left")
     expect voter.person == "bo" and other == Move { ..voter, person: "cy" }
+  })
+}
+
+test "a rival's unseating that meets the lodging comes wholly before it, or is refused" {
+  play(() => {
+    club = set_up_two_boats()
+    (lodging, unseating) = (
+      Server.appealing.lodge(club.tern, "Too harsh."),
+      Server.committee.set_seat(club.bo.id, false),
+    )
+    simulate(only: [], () => {
+      (id, unseated) =
+        tasks.all(() => club.ann.client.send(lodging), () => club.rex.client.post_call(unseating))
+      expect (unseated.status(), club.panel(id).size) is (200, 3) | (403, 4)
+      expect club.ann.client.send(Server.appeals.hearing(id)).moves.is_empty()
+    })
+  })
+}
+
+test "of two people who are seated at once, just one fills a panel that's one short" {
+  play(() => {
+    club = set_up_two_boats()
+    id = club.ann.lodge(club.tern)
+    for member in [club.bo, club.cy] { unseat(club.admin, member) }
+    simulate(only: [], () => {
+      _ = tasks.all(() => seat(club.admin, club.flo), () => seat(club.rex, club.gus))
+      [_, _, joined] =
+        club.ann.client.send(Server.appeals.hearing(id)).moves else panic("one joined")
+      expect (joined.person, joined.made_by) is ("flo", "Admin") | ("gus", "rex")
+      expect club.panel(id) == ["di", "ed", joined.person]
+    })
   })
 }

@@ -354,6 +354,22 @@ test "a panel's record only gains what has just happened to it" {
   ) == rule
 }
 
+// The sample's seats and appeal have the defaults that an earlier release's rows are read with.
+test "an appeal from before seats were numbered keeps its panel, and its rivals stay rivals" {
+  var db = sample_state()
+  appeal = appeal_by("bo", "tern")
+  db.races.remove("opener")
+  for id in ["di", "ed"] { db.committee.put(id, Seat { since: appeal.lodged_at + 1h }) }
+  skua = Boat { ..db.boat("skua"), crew_ids: ["ed"] }
+  db.boats.put("skua", skua)
+  expect db.panel(appeal) == ["cy", "di"]
+
+  db.committee.put("flo", Seat { since: start + 2h, number: 1 })
+  db.note_division("skua", skua, start + 2h)
+  db.boats.put("skua", Boat { ..skua, crew_ids: [] })
+  expect db.panel(appeal) == ["cy", "di"]
+}
+
 fn force_vote(edit db: State, voter_id: Str, change: Int) {
   db.votes.put(("appeal", voter_id), Private("appeal", Vote { change, note: "" }))
 }
