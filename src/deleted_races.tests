@@ -66,3 +66,17 @@ test "a deleted race doesn't stop its boats from being deleted, or the opening f
       == ["Tern 100, Gull 100"]
   })
 }
+
+test "a boat that's taken off a race, in place of deleting it, still shows there with its handicap" {
+  play(() => {
+    club = set_up_two_boats()
+    tab = club.ann.client.open_tab("/races/{club.race}")
+    expect not tab.screen().contains("Taken off")
+    change_race(club.oz, club.race, sheet => sheet.lines[1].finish = none)
+    change_boat(club.oz, club.gull, boat => boat.first_handicap = 160)
+    _ = club.enter_race(february(6) + 1m)
+
+    tab.reload()
+    expect tab.is_visible("Taken off by a correction, with their handicaps: Gull 100.")
+  })
+}
