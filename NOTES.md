@@ -44,7 +44,8 @@ Races:
 - A race is refused if its start or one of its finishes is in the future, if a corrected time would be zero or less, or if one of its boats is in another race with the same start.
 - A race belongs to the season in which it's entered. A new season's form offers the start of today, by the admin's clock, as its opening. If that's left blank, or the season is from before there were openings, it takes races from any time.
 - This season's races can be corrected or deleted, but a start can't be moved across an adjustment to a boat that stays on its sheet.
-- A deleted race counts for nothing and blocks nothing, so it can be entered again, even under other handicaps. Its record also lists the boats that corrections had taken off it.
+- A deleted race counts for nothing and blocks nothing, so it can be entered again, even under other handicaps.
+- A race shows the boats that corrections have taken off it, with their handicaps, and so does its record if it's deleted.
 - A record shows each person and boat under the name that they had at the time, and adds today's if that's different.
 
 The suggestion:

@@ -33,7 +33,13 @@ pub data Placing {
 
 pub Placing is fields.Fields
 
-pub data Results { summary: Summary, placings: List<Placing>, may_edit: Bool }
+// `taken_off` has the name and handicap of each boat that a correction has removed.
+pub data Results {
+  summary: Summary,
+  placings: List<Placing>,
+  taken_off: List<Text>,
+  may_edit: Bool,
+}
 
 // `boats` has each one's name and handicap.
 pub data Deleted {
@@ -56,6 +62,7 @@ export query results(user: User, db: State, id: Text) -> Results {
   Results {
     summary: summary(db, id, race),
     placings: placings(db, race),
+    taken_off: race.taken_off.map(entry => starter_text(db, db.starter(entry))),
     may_edit: access.is_officer(user.role) and race.season == db.current_season,
   }
 }

@@ -94,7 +94,7 @@ pub fn State.record_of_deleting(self, race: Race, user_id: Str, now: Moment) -> 
 }
 
 // A boat that was taken off its only race may have been deleted since.
-fn State.starter(self, entry: Entry) -> Starter {
+pub fn State.starter(self, entry: Entry) -> Starter {
   name = @boats.get(entry.boat_id)?.name else "A deleted boat"
   Starter { boat: Named { id: entry.boat_id, name }, handicap: entry.handicap }
 }

@@ -56,7 +56,7 @@ view DeletedRaces(deleted: List<Deleted>) {
   <section>
     <hgroup>
       <h2>"Deleted races"</h2>
-      <p>"These count for nothing. They're listed so that no result is replaced unseen."</p>
+      <p>"These count for nothing, and stay on this list for good."</p>
     </hgroup>
     <data_table.Table table={@table} label="Deleted races">
       view cell(race, field) {
@@ -84,6 +84,9 @@ view RaceScreen(id: Text) at "/races/{id}" in Shell {
     if @results.may_edit { <a class="button" href="/races/{id}/edit">"Edit results"</a> }
   </header>
   <Placings placings={@results.placings}/>
+  if not @results.taken_off.is_empty() {
+    <p class="footnote">"Taken off by a correction, with their handicaps: {@results.taken_off.join(", ")}."</p>
+  }
   <p class="footnote">
     "Corrected time is elapsed time less handicap × distance. The handicaps are those in force at the start, whatever has been decided since."
   </p>
