@@ -242,7 +242,7 @@ pub fn State.why_aside(self, appeal: Appeal, person_id: Str) -> Conflict {
 
 pub fn State.standing_aside(self, appeal: Appeal) -> List<Recusal> {
   claim every id: Text {
-    result.any(it => it.person_id == id) == (@committee.has(id) and not @is_on_panel(appeal, id))
+    result.any(it => it.person_id == id) == (@committee.has(id) and not @panel_of(appeal).has(id))
   }
 
   claim every recusal in result {

@@ -109,6 +109,7 @@ export mutation cast(
 
     check_cap(unvoted, appeal, agreed)
     record(edit db, id, appeal, decision(unvoted, appeal, agreed, tx.now))
+    prove db.appeals.row(id)?.outcome is some(:decided(_))
   }
 }
 

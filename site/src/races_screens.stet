@@ -85,7 +85,9 @@ view RaceScreen(id: Text) at "/races/{id}" in Shell {
   </header>
   <Placings placings={@results.placings}/>
   if not @results.taken_off.is_empty() {
-    <p class="footnote">"Taken off by a correction, with their handicaps: {@results.taken_off.join(", ")}."</p>
+    <p class="footnote">
+      "Taken off by a correction, with their handicaps: {@results.taken_off.join(", ")}."
+    </p>
   }
   <p class="footnote">
     "Corrected time is elapsed time less handicap × distance. The handicaps are those in force at the start, whatever has been decided since."
