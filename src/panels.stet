@@ -218,12 +218,6 @@ fn draw_panel(seats: [(Text, Seat)], seats_given: Int, smallest: PanelSize) -> L
   needed = min(max(smallest - early.size, 0), late.size)
   prove identical(late[..needed] + late[needed..], late)
   prove every id: Text {
-    late[..needed].count(it => it.0 == id) <= late.count(it => it.0 == id)
-  } by {
-    count_join(late[..needed], late[needed..], it => it.0 == id)
-  }
-
-  prove every id: Text {
     early.count(it => it.0 == id) + late.count(it => it.0 == id) <= seats.count(it => it.0 == id)
   }
 
