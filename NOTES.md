@@ -1,12 +1,9 @@
 # Notes
 
 ## Open questions
-The brief leaves these open. Each says what the app does today. The first three let someone get round a rule of the brief, so decide them before a release.
-- **Does the cap limit the net change, or the total distance moved?** The net change, for each boat. With a cap of 12, +9 and then −6 leaves room for another +9, so the committee can undo a mistake.
-- **May an owner appeal someone else's handicap?** Yes. Whoever appeals doesn't vote on it, and the boat's owners may reply.
-- **Who is "in" a division?** The owners and the listed crew of every boat in it.
-- **Is a boat part of the fleet that it's compared with?** No. The middle of the fleet is the median corrected time of the *other* finishers, since the boat's own time moves with the handicap that's being looked for.
-- **Is the vote a yes or a no?** Neither. Each voter names a figure, which may be the suggested one, another, or no change.
+Each says what the app does today.
+- **Should a correction to a race go on a record, as a deletion does?** It doesn't. A race officer can change a race's name, start, distance or times, and members aren't shown that, or who did it. They're only shown the boats that were taken off it.
+- **May someone with a stake change who is waiting to fill a short panel?** They may, since those people aren't on it. A rival can unseat them or list them as crew, and that's on no record.
 
 ## Rules that always hold
 Who may do what:
@@ -15,7 +12,7 @@ Who may do what:
 - Only a race officer or an admin enters divisions, boats and races, or sees email addresses.
 - Only an admin starts a season, sets its rules, gives roles, or chooses the committee.
 - Whoever lodged an appeal, or is a rival of its boat, has a stake in it. While it's open, no change of theirs takes anyone off its panel, except starting a season.
-- Only a boat owner can appeal, and only in their own name. Only the boat's owners can reply.
+- Only a boat owner can appeal, and only in their own name. They may appeal any boat's handicap. Only the boat's owners can reply.
 - Only an appeal's panel votes on it, and each casts only their own vote.
 - Only an appeal's panel can see who voted for what, and why. Everyone else sees how many have voted, and the result.
 
@@ -27,7 +24,7 @@ Handicaps:
 - A decision records when it was made, the races, the handicap and season's total from before it, and who stood aside.
 - An adjustment is a whole number of seconds per mile.
 - No appeal is decided on fewer than the season's minimum number of races.
-- A boat's adjustments in a season together stay within that season's cap.
+- A boat's adjustments in a season together stay within that season's cap, which limits the net change. With a cap of 12, +9 and then −6 leaves room for another +9.
 - A season's rules and its opening don't change once it has had an appeal.
 - No season has a race that started before its opening.
 - While a boat is in a race, or once it has been appealed, only a decided appeal changes its handicap.
@@ -50,19 +47,23 @@ Races:
 
 The suggestion:
 - A race counts for a boat if it's in this season, and that boat and at least one other finished it.
+- The middle of the fleet is the median corrected time of the *other* finishers.
 - An implied handicap is rounded to the nearest whole second per mile, and a half goes up.
 - A median that ends in a half is rounded toward the current handicap. The suggestion is then cut to what the cap leaves.
 - An open appeal follows new and corrected races. A decided one keeps the figures that it was decided on.
 
 Appeals:
 - An appeal can't be lodged until the boat has the minimum number of races. If corrections take it below that, voting pauses.
+- The people in a division are the owners and the listed crew of every boat in it.
 - Once a season's first race has been entered, whoever is in a division at any time is a rival, for the rest of that season, of every boat that's in it at any time. Changes before that race leave no mark, and deleting it doesn't stop later ones from counting.
-- The panel is the committee as it was at the lodging, without whoever appealed, the boat's rivals, and anyone who has since been unseated. A vote only counts while its voter is on the panel.
+- The panel is the committee as it was at the lodging, without whoever appealed, the boat's rivals, and anyone who has since been unseated. A vote only counts while its voter is on the panel, and counts again if they come back to make it up.
+- A change is judged by the stake that its maker had before it. So a race officer on a panel can list themselves as crew in that division, and leave it.
+- Each voter names a figure, which may be the suggested one, another, or no change.
 - An appeal is decided by the vote that gives one figure more than half of the panel. If everyone votes and none has that, the result is the largest change that more than half went at least as far as, or else no change.
-- A panel that's smaller than the season's smallest panel can't vote until an admin adds to the committee.
+- A panel that's smaller than the season's smallest panel can't vote until an admin seats someone else.
 - A vote can be changed until the decision. An appeal can be withdrawn until the first vote.
 - An owner can withdraw three appeals about one boat in a season. They can still lodge another, but it then has to be decided.
-- Starting a season carries handicaps over, resets the cap, and lapses any open appeal.
+- Starting a season carries handicaps over, resets the cap, and lapses any open appeal. Anyone who is an admin may do it, even with a stake in one.
 
 Boats and people:
 - Anyone can change their own name. A race officer can invite members, disable them, and enable them again, even if an admin disabled them.
@@ -70,3 +71,6 @@ Boats and people:
 - Sail numbers and division names are unique, ignoring case, spaces and characters that don't show.
 - A boat that's in a race or has been appealed can't be deleted, but can be retired, which leaves it off new race sheets. A division can only be deleted while it's empty.
 - Someone joins the committee only after accepting their invitation. Only an admin can disable a committee member, and that ends their seat.
+
+Older data:
+- The records of panels, deleted races and past divisions begin with the release that added them. An appeal that was open then keeps its panel, and whoever was in a division then is a rival for that season.

@@ -1,6 +1,6 @@
 # Handicap Appeals
 
-A yacht club's appeal desk. The race officer enters boats and finishing times. For each boat, the app charts the handicap that would have put it level with the middle of the fleet in each race, and suggests the median. Any owner can appeal a handicap, and the committee members who don't sail in that division vote on the adjustment. NOTES.md has the rules, and the questions that the brief left open.
+A yacht club's appeal desk. The race officer enters boats and finishing times. For each boat, the app charts the handicap that would have put it level with the middle of the fleet in each race, and suggests the median. Any owner can appeal a handicap, and the committee members who haven't been in its division this season vote on the adjustment. NOTES.md has the rules, and the questions that are still open.
 
 ## Starting it
 It's written in Stet, and its tests and `stet run --watch` need Node 22.15 or later.
@@ -18,33 +18,42 @@ Start reading at src/state.stet, which has the data, src/rules.stet, which every
 ## What's proved, and what's only tested
 ### For every mutation
 These are proved, and are also checked before each change is saved (src/rules.stet):
-- A vote is cast only by a committee member, for themselves, who didn't lodge the appeal, and who neither owns nor crews a boat in that division, now or when it was lodged.
+- A vote is cast only by someone on the appeal's panel, for themselves. That's the committee members who were seated before the lodging, and have no stake in it. A later seat only brings the panel up to the season's smallest, in the order that seats were given, and never if it was self-given.
 - A decision counts the votes of just that panel, once each, and the panel is no smaller than the season allows. Its figure is the one that most of them named or, once all have voted, the largest change that most went as far as.
 - A decision rests on at least the season's minimum number of races. Those are just this season's races that the boat and another finished, each counted once.
 - A decision records its time, those races, the boat's handicap and season's total from before it, and who stood aside, with a true reason for each.
 - An adjustment is a whole number, comes only from a decision, and leaves the sum of the boat's adjustments that season within the cap. That holds because the cap is checked on every vote.
 - A race is saved with each boat's first handicap plus the adjustments that were decided before its start. No correction or series of corrections changes a boat's handicap in it, even if the boat is taken off and put back.
 - The season only goes forward, one at a time. An earlier season can't be changed, and no race can be added to it, corrected or deleted.
-- A boat that's in a race or has been appealed keeps its first handicap, and a season that has had an appeal keeps its rules.
+- A boat that's in a race or has been appealed keeps its first handicap, and a season that has had an appeal keeps its rules and its opening.
+- A race is only deleted with a record of its name, start, boats and handicaps, and of who did it and when. That record is never changed or removed.
+- A person or a boat is only noted as having been in a division if they were in it after the season's first race was entered.
 - An appeal is lodged by an owner in their own name, and never changes once it has ended. Only the boat's owners reply, and only whoever lodged it withdraws it, before any vote. A withdrawal is refused if it would take their count for that boat and season past three. The counting itself is only tested.
 - Only a race officer or an admin enters divisions, boats and races, and only an admin changes seasons or the committee.
 
-It's also proved that no mutation saves a finish that's still in the future.
+These are proved too (src/harms.stet):
+- Nobody with a stake in an open appeal takes anyone off its panel, except by starting a season.
+- Nobody votes on a boat if they've been in a division that it has been in, at any time since the season's first race was entered.
+- Everyone who leaves or joins an open appeal's panel goes on its record, with the time and whose change it was. Nothing on that record is changed or removed.
+- No mutation saves a finish that's still in the future.
 
 These are true of a new club, and it's proved that no mutation makes them false (src/harms.stet):
 - A boat has at most one open appeal. The store also checks that on every change, by a unique index.
 - Every boat stays within the cap of every season that it was adjusted in.
+- No season has a race that started before its opening.
 - No boat is listed twice in a race, or is in two races with the same start.
 - Every race has the handicaps that were in force at its start, unless the server's clock has been set back to before a saved race. If one of its boats is then adjusted, that race keeps its handicaps, but can't be corrected.
 
-**Where these stop.** A race that's deleted is forgotten. If a boat sailed under 100 and then got +6, a race officer can delete the race and enter it again with a later start, and it shows the boat under 106. A decision's own record of the race isn't affected. And a boat that has never been appealed can be given a new first handicap once it's in no race. NOTES.md puts both to the owner.
+**Where these stop.** A race officer can delete a race and enter it again, so that mistakes can be mended. With a start on the other side of an adjustment, it then has other handicaps. And a boat that has never been appealed can be given a new first handicap once it's in no race. Members can see the deleted race, or that the boat was taken off it, with the handicaps that it had. A decision's own record of the race isn't affected.
 
-The proofs also say nothing of rows that an earlier release saved, and they take the store's word for how its tables work. Two rules are only checked at run time: that a boat's division exists, and that only a race officer can set someone else's name. Unique sail numbers and division names are checked by the store.
+The proofs also say nothing of rows that an earlier release saved, or of who was in a division before it was upgraded, and they take the store's word for how its tables work. Three rules are only checked at run time: that a boat's division exists, that only a race officer can set someone else's name, and that a panel's record gains nothing that didn't happen. Unique sail numbers and division names are checked by the store.
 
 ### That the app does what it's asked
 It's proved that an appeal is accepted just when an owner lodges it against a boat that has enough races and no open appeal. A panel member's vote is accepted if voting isn't paused, their screen is up to date, and the cap has room for it and for the votes so far. It's saved as it was cast, and decides the appeal if it settles it. The race that's made from a sheet has just the times that were typed.
 
-It's only tested that a valid race, boat, reply or change of season is accepted and saved as sent. That includes a boat's division, owners and crew, on which the rule about rivals rests. It's also only tested that a vote from a screen that's behind is refused, and who may invite people, give roles and see addresses.
+It's proved that a boat is saved as it was sent, with its division, owners and crew. A vote is proved to be refused unless the voter's screen had the number of races, their median and the voter's own vote as they stand.
+
+It's only tested that a valid race, boat, reply or change of season or committee is accepted, and that a reply or a season is saved as sent. So is who may invite people, give roles and see addresses, and that the records have the right names and reach the screen. One test draws changes to the committee and the fleet, and compares the panel, the refusals and the record with a slow model.
 
 ### The figures
 For each race that counts, it's proved that the corrected time is right to the nearest second, that the middle of the fleet is the median of the other finishers' corrected times, and that the implied handicap is the nearest whole one to level with it. The suggestion is proved to go as near to the median of those as the cap allows, and to appear just when there are enough races.
@@ -54,12 +63,17 @@ It's only tested that each screen's query passes these on for the right boat, th
 ### Secrets
 It's proved that a saved vote can be opened only by the rules and by three routes (the ballot, the desk and voting), that those ask only on behalf of their caller, and that they're admitted only if that's someone on the appeal's panel.
 
-That no reply gives away a vote or an email address in some other way, as by a count or a refusal, is only tested. Those tests play a scene twice with only the secret changed, for an open appeal, a decided one and an invitation. The result itself says something, especially of a small panel. An admin can also read an open appeal's votes by taking a seat on its panel.
+That no reply gives away a vote or an email address in some other way, as by a count or a refusal, is only tested. Those tests play a scene twice with only the secret changed, for an open appeal, a decided one and an invitation. The result itself says something, especially of a small panel. So does the count of votes, which shows whether someone who leaves the panel had voted.
 
 ### The rest
 Nothing about the page is proved. Its tests read back the figures, lists and chart against answers worked out by hand. Others try stale screens, several people at once, lost replies, crashes, and generated requests from each role.
 
-The app trusts its race officers to enter true times and crews, and its admins to choose the committee fairly, even if they sail themselves. Nothing that's proved stops either from changing who is on an open appeal's panel. Admins can demote or disable each other.
+## What's still trusted
+- **Race officers enter true crew lists and times.** The app only knows who sails where from those lists. Once the season's first race has been entered, a mistaken crew listing counts for the rest of the season, even if it's taken back at once.
+- **Admins choose the committee fairly,** before an appeal is lodged and when its panel is short, even if they sail themselves.
+- **Each person has one account.** Admins can also make other admins, and demote or disable each other.
+
+**A club whose admin races needs a second admin.** While an appeal in their division is open, they can't unseat or disable anyone on its panel, so someone with no stake has to.
 
 ## Stet's page parts
 The page uses Stet's look, data tables, dialogs, menus, toasts, tooltips and MultiSelect. The chart is drawn by hand, since there's no part for one. The race sheet is a form and not the data table's editable grid, because a race is saved whole, and a form keeps a draft and merges two officers' corrections.
