@@ -73,4 +73,4 @@ Boats and people:
 - Someone joins the committee only after accepting their invitation. Only an admin can disable a committee member, and that ends their seat.
 
 Older data:
-- The records of panels, deleted races and past divisions begin with the release that added them. An appeal that was open then keeps its panel, and whoever was in a division then is a rival for that season.
+- The records of panels, deleted races and past divisions begin with the release that added them. An appeal that was open then keeps its panel, and if the season had a race, whoever was in a division then stays a rival.
