@@ -2,8 +2,8 @@
 
 ## Open questions
 Each says what the app does today.
-- **Should a correction to a race go on a record, as a deletion does?** It doesn't. A race officer can change a race's name, start, distance or times, and members aren't shown that, or who did it. They're only shown the boats that were taken off it.
-- **May someone with a stake change who is waiting to fill a short panel?** They may, since those people aren't on it. A rival can unseat them or list them as crew, and that's on no record.
+- **Should a pause that a rival caused make an appeal expire?** It does. A race officer with a stake can correct a finish to DNF just before the close, and put it back afterwards. The appeal says that it expired for too few races, but corrections are on no record, so not who did it.
+- **Should the admins be told if a panel becomes short after voting has opened?** They're only mailed if it's short at the opening. Otherwise the appeal's screen says so, and it expires unless someone notices.
 
 ## Rules that always hold
 Who may do what:
@@ -13,8 +13,9 @@ Who may do what:
 - Only an admin starts a season, sets its rules, gives roles, or chooses the committee.
 - Whoever lodged an appeal, or is a rival of its boat, has a stake in it. While it's open, no change of theirs takes anyone off its panel, except starting a season.
 - Only a boat owner can appeal, and only in their own name. They may appeal any boat's handicap. Only the boat's owners can reply.
+- Only those who owned the boat at the lodging can say "Ready for the vote", each for themselves, and nobody can take it back.
 - Only an appeal's panel votes on it, and each casts only their own vote.
-- Only an appeal's panel can see who voted for what, and why. Everyone else sees how many have voted, and the result.
+- Only an appeal's panel can see who voted for what, and why. Everyone else sees how many have voted, and the result. No mail shows a vote, or goes to someone disabled.
 
 Handicaps:
 - Nobody votes on a boat in their own division, or on one that they've shared a division with since the season's first race was entered.
@@ -33,6 +34,12 @@ Handicaps:
 - The season only goes forward, and an earlier season and its races never change.
 - A boat has at most one open appeal.
 
+The timetable:
+- No vote is taken before the owners have had their days or are ready, or once voting has closed.
+- Silence never moves a handicap: no adjustment goes further than more than half of the whole panel voted to go.
+- An appeal that's open at its close ends, once, with nobody signed in, and under every rule that a decision has.
+- Mail that's down or not set up holds nothing up.
+
 ## Other rules
 Races:
 - A finishing time is the elapsed time, as h:mm:ss, or else DNF or DSQ.
@@ -41,6 +48,7 @@ Races:
 - A race is refused if its start or one of its finishes is in the future, if a corrected time would be zero or less, or if one of its boats is in another race with the same start.
 - A race belongs to the season in which it's entered. A new season's form offers the start of today, by the admin's clock, as its opening. If that's left blank, or the season is from before there were openings, it takes races from any time.
 - This season's races can be corrected or deleted, but a start can't be moved across an adjustment to a boat that stays on its sheet.
+- A correction to a race's name, start, distance or times goes on no record.
 - A deleted race counts for nothing and blocks nothing, so it can be entered again, even under other handicaps.
 - A race shows the boats that corrections have taken off it, with their handicaps, and so does its record if it's deleted.
 - A record shows each person and boat under the name that they had at the time, and adds today's if that's different.
@@ -54,16 +62,37 @@ The suggestion:
 
 Appeals:
 - An appeal can't be lodged until the boat has the minimum number of races. If corrections take it below that, voting pauses.
+- After a decision, even for no change, nobody can appeal that boat again that season until it has the season's number of new races. Those count for it, and started after its latest decision. That's only checked at the lodging, and the evidence is still the whole season's.
 - The people in a division are the owners and the listed crew of every boat in it.
 - Once a season's first race has been entered, whoever is in a division at any time is a rival, for the rest of that season, of every boat that's in it at any time. Changes before that race leave no mark, and deleting it doesn't stop later ones from counting.
 - The panel is the committee as it was at the lodging, without whoever appealed, the boat's rivals, and anyone who has since been unseated. A vote only counts while its voter is on the panel, and counts again if they come back to make it up.
 - A change is judged by the stake that its maker had before it. So a race officer on a panel can list themselves as crew in that division, and leave it.
+- Someone with a stake may unseat, or list as crew, a person who is only waiting to fill a short panel. That goes on no record.
 - Each voter names a figure, which may be the suggested one, another, or no change.
-- An appeal is decided by the vote that gives one figure more than half of the panel. If everyone votes and none has that, the result is the largest change that more than half went at least as far as, or else no change.
+- Until the close, an appeal is decided by the vote that gives one figure more than half of the panel. If everyone votes and none has that, the result is the largest change that more than half went at least as far as, or else no change.
 - A panel that's smaller than the season's smallest panel can't vote until an admin seats someone else.
 - A vote can be changed until the decision. An appeal can be withdrawn until the first vote.
-- An owner can withdraw three appeals about one boat in a season. They can still lodge another, but it then has to be decided.
+- An owner can withdraw three appeals about one boat in a season. They can still lodge another, but it then has to be decided or expire.
 - Starting a season carries handicaps over, resets the cap, and lapses any open appeal. Anyone who is an admin may do it, even with a stake in one.
+
+The timetable:
+- A season has 0 to 30 days to reply, 1 to 60 days to vote or no close, and 0 to 99 new races between appeals. Its form offers 7, 14 and 2. A day is 24 hours.
+- Voting opens when the days to reply have passed since the lodging, or sooner once everyone who owned the boat at the lodging is ready. Whoever lodged it counts as ready, and a boat with no owner waits the full time.
+- "Ready" is refused once voting has opened. An owner who has since left the boat, or been disabled, is still waited for.
+- Voting closes the days to vote after it opened, and a pause doesn't stop the clock.
+- At the close, an appeal expires if voting is paused, or no more than half of the panel have voted. That's no decision, so the boat can be appealed again at once, and nobody can see its votes any more.
+- Otherwise it's decided, for the largest change that more than half of the whole panel went at least as far as, or else no change.
+- If the server is down at the close, the appeal ends on restart and is dated then.
+- In the moment between a close and the appeal's ending, it takes no reply or withdrawal, and a change to the season, committee, fleet or races is refused with a request to try again.
+
+Mail:
+- Each mail goes to one person, and has the boat, a link to the appeal, and the next deadline in UTC or the result.
+- At the lodging, the boat's owners are told, apart from whoever lodged it.
+- When voting opens, the panel is told, and the admins if it's short. Anyone who joins the panel afterwards is told then.
+- Halfway to the close, each panel member who hasn't voted is reminded.
+- At a decision or an expiry, whoever owns the boat then is told, and whoever lodged it. Nobody is told of a withdrawal or a lapse.
+- Someone who has been invited gets these even before they accept.
+- A mail that can't be sent is tried for three days, and can arrive twice after a crash. A late one gives the deadline as it then stands. Unless it's a result, it's dropped if the appeal has ended, or it would ask for a vote from someone who has left the panel or has no need of a reminder.
 
 Boats and people:
 - Anyone can change their own name. A race officer can invite members, disable them, and enable them again, even if an admin disabled them.
@@ -74,3 +103,4 @@ Boats and people:
 
 Older data:
 - The records of panels, deleted races and past divisions begin with the release that added them. An appeal that was open then keeps its panel, and if the season had a race, whoever was in a division then stays a rival.
+- A season from before there were timetables has 0 days to reply, no close and 0 new races between appeals. No mail is sent for what happened before that upgrade, but it is for what happens to an open appeal afterwards.
