@@ -31,7 +31,16 @@ pub data Club {
   puffin: Text,
 }
 
-pub const summer = Settings { name: "Summer", cap: 12, min_races: 3, smallest_panel: 2 }
+// Like a season from before there were timetables, this has no waits and no close.
+pub const summer = Settings {
+  name: "Summer",
+  cap: 12,
+  min_races: 3,
+  smallest_panel: 2,
+  days_to_reply: 0,
+  days_to_vote: none,
+  new_races: 0,
+}
 
 pub fn sailor(name: Str, role: roles.Role = :member) -> Sailor {
   (client, id) = invited(name, role)

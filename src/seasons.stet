@@ -2,7 +2,7 @@
 import calls { Edit, Seen }
 import server/backend { Tx, User }
 import ./access
-import ./state { Cap, Name, PanelSize, RaceCount, State }
+import ./state { Cap, DaysToReply, DaysToVote, Name, NewRaces, PanelSize, RaceCount, State }
 
 pub data Settings {
   name: Name,
@@ -10,13 +10,34 @@ pub data Settings {
   min_races: RaceCount = 5,
   smallest_panel: PanelSize = 3,
   opening: Moment? = none,
+  days_to_reply: DaysToReply = 7,
+  days_to_vote: DaysToVote? = 14,
+  new_races: NewRaces = 2,
 }
 
 pub data Season { number: Int, settings: Settings, has_fixed_rules: Bool }
 
 fn Settings.new(saved: state.Season) -> Settings {
-  state.SeasonRules { cap, min_races, smallest_panel, opening } = saved.rules
-  Settings { name: saved.name, cap, min_races, smallest_panel, opening }
+  state.SeasonRules {
+    cap,
+    min_races,
+    smallest_panel,
+    opening,
+    days_to_reply,
+    days_to_vote,
+    new_races,
+  } = saved.rules
+
+  Settings {
+    name: saved.name,
+    cap,
+    min_races,
+    smallest_panel,
+    opening,
+    days_to_reply,
+    days_to_vote,
+    new_races,
+  }
 }
 
 fn Settings.to_save(self) -> state.Season {
@@ -25,6 +46,9 @@ fn Settings.to_save(self) -> state.Season {
     min_races: @min_races,
     smallest_panel: @smallest_panel,
     opening: @opening,
+    days_to_reply: @days_to_reply,
+    days_to_vote: @days_to_vote,
+    new_races: @new_races,
   }
 
   state.Season { name: @name, rules }

@@ -4,7 +4,7 @@ import ./account { signed_in }
 import ./club { Sailor, february }
 import ./main { play }
 import ./people { invited }
-import ./two_boats { change_race, set_up_two_boats, spring }
+import ./two_boats { change_race, set_up_two_boats, spring, timed }
 
 with scenarios
 
@@ -23,7 +23,7 @@ test "an admin starts a season, and corrects its rules" with test_tabs {
     tab.click("Edit the rules")
     tab.type("Minimum races", "4")
     tab.click("Save")
-    expect tab.texts(css(".stats dt + dd")) == ["±9", "4", "3"]
+    expect tab.texts(css(".stats dt + dd")) == ["±9", "4", "3", "7", "14", "2"]
   })
 }
 
@@ -104,5 +104,56 @@ test "a season with no opening takes any race, and its form doesn't make one up"
     tab.click("Save")
     expect tab.texts(css(".field-error"))
       == ["Opener started before that, and it's one of this season's races."]
+  })
+}
+
+test "a season's timetable has limits, and its days to vote can be left blank" with test_tabs {
+  play(() => {
+    tab = signed_in("admin").open_tab("/club")
+    tab.click("Start a season")
+    tab.type("Season's name", "Summer")
+    labels = ["Days to reply", "Days to vote", "New races between appeals"]
+    expect labels.map(label => tab.value(label)) == ["7", "14", "2"]
+    for wrong in [["-1", "0", "-1"], ["31", "61", "100"]] {
+      for i, label in labels { tab.type(label, wrong[i]) }
+      tab.click("Start")
+      expect tab.texts(css(".field-error")) == [
+        "Enter a number of days from 0 to 30.",
+        "Enter a number of days from 1 to 60.",
+        "Enter a number of races from 0 to 99.",
+      ]
+    }
+
+    for i, label in labels { tab.type(label, ["0", "", "0"][i]) }
+    tab.click("Start")
+    expect tab.texts(css(".stats dt + dd"))[3..] == ["0", "No close", "0"]
+
+    tab.click("Edit the rules")
+    expect labels.map(label => tab.value(label)) == ["0", "", "0"]
+    for i, label in labels { tab.type(label, ["30", "60", "99"][i]) }
+    tab.click("Save")
+    expect tab.texts(css(".stats dt + dd"))[3..] == ["30", "60", "99"]
+  })
+}
+
+test "a season's first appeal fixes its timetable" with test_tabs {
+  play(() => {
+    club = set_up_two_boats(timed)
+    _ = club.rex.lodge(club.tern)
+    changes = [
+      Settings { ..timed, days_to_reply: 0 },
+      Settings { ..timed, days_to_vote: 15 },
+      Settings { ..timed, days_to_vote: none },
+      Settings { ..timed, new_races: 0 },
+    ]
+
+    for changed in changes {
+      expect club.admin.client.send(Server.seasons.update(1, Edit.of(timed, changed))) fails e
+        and e.message == "This season has had an appeal, so only its name can change."
+    }
+
+    tab = club.admin.client.open_tab("/club")
+    tab.click("Edit the rules")
+    expect tab.is_disabled(each("Days to reply", "Days to vote", "New races between appeals"))
   })
 }

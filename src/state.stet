@@ -42,13 +42,20 @@ pub fn unique_key(name: Str) -> Text {
 pub type Cap = Int where 1 <= it <= 999, "Enter a whole number of seconds from 1 to 999."
 pub type RaceCount = Int where 1 <= it <= 99, "Enter a number of races from 1 to 99."
 pub type PanelSize = Int where 1 <= it <= 15, "Enter a number of people from 1 to 15."
+pub type DaysToReply = Int where 0 <= it <= 30, "Enter a number of days from 0 to 30."
+pub type DaysToVote = Int where 1 <= it <= 60, "Enter a number of days from 1 to 60."
+pub type NewRaces = Int where 0 <= it <= 99, "Enter a number of races from 0 to 99."
 
-// A season with no opening takes races from any time.
+// A season with no opening takes races from any time, and with no days to vote, voting never
+// closes. The defaults are what a season that was saved without these has.
 pub data SeasonRules {
   cap: Cap,
   min_races: RaceCount,
   smallest_panel: PanelSize,
   opening: Moment? = none,
+  days_to_reply: DaysToReply = 0,
+  days_to_vote: DaysToVote? = none,
+  new_races: NewRaces = 0,
 }
 
 pub data Season { name: Name, rules: SeasonRules }

@@ -3,7 +3,7 @@ import calls { Edit, Seen }
 import ../share/measures { TypedFinish }
 import ./account { signed_in }
 import ./boats { Details }
-import ./club { Sailor, details, february, sailor }
+import ./club { Sailor, details, february, sailor, summer }
 import ./race_sheets { Line, Sheet }
 import ./seasons { Settings }
 import ./appeals
@@ -32,13 +32,14 @@ pub data TwoBoats {
   race: Text = "",
 }
 
-pub const spring = Settings { name: "Spring", cap: 12, min_races: 1, smallest_panel: 3 }
+pub const spring = Settings { ..summer, name: "Spring", min_races: 1, smallest_panel: 3 }
+pub const timed = Settings { ..spring, days_to_reply: 7, days_to_vote: 14, new_races: 2 }
 
-pub fn set_up_two_boats() -> TwoBoats {
+pub fn set_up_two_boats(season: Settings = spring) -> TwoBoats {
   office = signed_in("admin")
   admin = Sailor { client: office, id: office.send(Server.people.list())[0].id }
   (ann, rex, oz) = (sailor("ann"), sailor("rex", :admin), sailor("oz", :officer))
-  office.send(Server.seasons.start(Seen.of(0), spring))
+  office.send(Server.seasons.start(Seen.of(0), season))
   (sport, cruiser) =
     (office.send(Server.divisions.add("Sport")), office.send(Server.divisions.add("Cruiser")))
   tern = Details { ..details("Tern", sport, 100), owner_ids: [ann.id] }

@@ -58,6 +58,28 @@ view SeasonRules(settings: Settings) {
       <dd>"committee members left, once the rivals stand aside"</dd>
     </div>
   </dl>
+  <dl class="stats">
+    <div>
+      <dt>"Days to reply"</dt>
+      <dd>{settings.days_to_reply}</dd>
+      <dd>"before voting opens, unless the owners are ready sooner"</dd>
+    </div>
+    <div>
+      <dt>"Days to vote"</dt>
+      if settings.days_to_vote is some(days) {
+        <dd>{days}</dd>
+        <dd>"from when voting opens until it closes"</dd>
+      } else {
+        <dd>"No close"</dd>
+        <dd>"voting stays open until the panel decides"</dd>
+      }
+    </div>
+    <div>
+      <dt>"New races between appeals"</dt>
+      <dd>{settings.new_races}</dd>
+      <dd>"after a decision, before that boat can be appealed again"</dd>
+    </div>
+  </dl>
 }
 
 view EditSeason(season: Season, on.close) {
@@ -139,7 +161,28 @@ view SeasonFields(edit settings: Draft<Settings>, is_fixed: Bool = false) {
     disabled={is_fixed}
     required
   />
+  <Field
+    label="Days to reply"
+    type="number"
+    value={edit @settings.days_to_reply}
+    disabled={is_fixed}
+    required
+  />
+  <Field
+    label="Days to vote"
+    type="number"
+    placeholder="No close"
+    value={edit @settings.days_to_vote}
+    disabled={is_fixed}
+  />
+  <Field
+    label="New races between appeals"
+    type="number"
+    value={edit @settings.new_races}
+    disabled={is_fixed}
+    required
+  />
   <p class="muted">
-    "A race that starts before the opening is refused. The opening and the three figures are fixed once the season has had its first appeal."
+    "A race that starts before the opening is refused. Leave the days to vote blank for no close. All but the name are fixed once the season has had its first appeal."
   </p>
 }
