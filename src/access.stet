@@ -54,6 +54,7 @@ pub fn appeal(db: State, id: Str) -> Appeal {
 // the server would allow.
 
 pub fn appeal_refusal(db: State, user_id: Str, boat_id: Str, appealed: Boat) -> Text? {
+  proved require db.boats.row(boat_id) == appealed
   claim (result is none) == may_appeal(db, user_id, boat_id)
 
   if not db.is_owner(user_id) { return "Only a boat owner can appeal a handicap." }
@@ -62,9 +63,16 @@ pub fn appeal_refusal(db: State, user_id: Str, boat_id: Str, appealed: Boat) -> 
     return "{appealed.name} already has an open appeal."
   }
 
-  (needed, sailed) = (season.rules.min_races, db.findings(boat_id).size)
-  if sailed >= needed { return none }
-  "An appeal needs {needed.with_noun("race", "races")} this season, and {appealed.name} has {sailed}."
+  (needed, findings) = (season.rules.min_races, db.findings(boat_id))
+  if findings.size < needed {
+    return "An appeal needs {needed.with_noun("race", "races")} this season, and {appealed.name} has {findings.size}."
+  }
+
+  // Every decision adds an adjustment, even one for no change.
+  latest = try appealed.adjustments.last_where(it => it.season == db.current_season)
+  missing = season.rules.new_races - findings.count(finding => finding.start > latest.at)
+  if missing <= 0 { return none }
+  "{appealed.name} still needs {missing.with_noun("new race", "new races")} since its last decision, before it can be appealed again."
 }
 
 pub spec fn may_appeal(db: State, user_id: Str, boat_id: Str) -> Bool {
@@ -73,6 +81,10 @@ pub spec fn may_appeal(db: State, user_id: Str, boat_id: Str) -> Bool {
     and db.findings(boat_id).size >= season.rules.min_races
     and every id: Text {
       if db.appeals.row(id) is some(other) and other.boat_id == boat_id { not db.is_open(other) }
+    }
+    and db.boats.row(boat_id) is some(appealed)
+    and if appealed.adjustments.last_where(it => it.season == db.current_season) is some(latest) {
+      db.findings(boat_id).count(finding => finding.start > latest.at) >= season.rules.new_races
     }
 }
 

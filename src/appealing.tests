@@ -4,6 +4,7 @@ import server/scenarios { wait }
 import ./club { february, sailor, set_up_club, summer }
 import ./main { play }
 import ./seasons { Settings }
+import ./two_boats { delete_race, set_up_two_boats, spring }
 import ./appeals
 import ./races
 
@@ -129,5 +130,35 @@ test "deleting an appealed boat's races doesn't free its handicap" {
     for race in club.admin.send(Server.races.list()) { club.delete_race(race.id) }
     expect club.change_boat(club.tern, boat => boat.first_handicap = 150) fails e
       and e.message == "Tern has raced, so only an appeal can change its handicap."
+  })
+}
+
+test "even after no change, a boat needs new races since its latest decision this season" {
+  play(() => {
+    season = Settings { ..spring, new_races: 1 }
+    club = set_up_two_boats(season)
+    refusal =
+      "Tern still needs 1 new race since its last decision, before it can be appealed again."
+    var id = club.ann.lodge(club.tern)
+    for _ in 0..2 {
+      for voter in [club.bo, club.cy, club.di] { voter.vote(id, 0) }
+      ruling = club.ann.client.send(Server.appeals.hearing(id)).summary.ruling else panic("decided")
+      wait(2h)
+
+      // A race that started at the very moment of the decision isn't new.
+      _ = club.enter_race(ruling.at)
+      expect club.rex.lodge(club.tern) fails e and e.message == refusal
+      _ = club.enter_race(ruling.at + 1ms)
+      id = club.rex.lodge(club.tern)
+    }
+
+    // It's only checked at the lodging.
+    delete_race(club.admin, club.admin.client.send(Server.races.list())[4].id)
+    for voter in [club.bo, club.cy, club.di] { voter.vote(id, 0) }
+    expect club.ann.client.send(Server.appealing.obstacle(club.tern)) == refusal
+
+    club.admin.client.send(Server.seasons.start(Seen.of(1), season))
+    _ = club.enter_race(february(27))
+    _ = club.ann.lodge(club.tern)
   })
 }

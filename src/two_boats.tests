@@ -66,10 +66,10 @@ pub fn set_up_two_boats(season: Settings = spring) -> TwoBoats {
   club
 }
 
-// Has Oz enter a race with the same times as the first.
-pub fn TwoBoats.enter_race(self, start: Moment) -> Text {
+// Has Oz enter a race with the same times as the first, unless Tern's is given.
+pub fn TwoBoats.enter_race(self, start: Moment, tern: Str = "1:01:00") -> Text {
   lines = [
-    Line { boat_id: @tern, finish: TypedFinish.read("1:01:00") },
+    Line { boat_id: @tern, finish: TypedFinish.read(tern) },
     Line { boat_id: @gull, finish: TypedFinish.read("1:00:00") },
   ]
 
