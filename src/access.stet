@@ -88,30 +88,54 @@ pub spec fn may_appeal(db: State, user_id: Str, boat_id: Str) -> Bool {
     }
 }
 
-pub type AppealAction = reply | withdraw | vote
+pub type AppealAction = reply | say_ready | withdraw | vote
 
-pub fn refusal(db: State, user_id: Str, id: Str, saved: Appeal, action: AppealAction) -> Text? {
-  claim if action is :vote { (result is none) == may_vote(db, user_id, saved) }
+pub fn refusal(
+  db: State,
+  user_id: Str,
+  id: Str,
+  saved: Appeal,
+  action: AppealAction,
+  now: Moment,
+) -> Text? {
+  claim if action is :vote { (result is none) == may_vote(db, user_id, saved, now) }
+  claim if action is :say_ready { (result is none) == may_say_ready(db, user_id, saved, now) }
 
   if saved.outcome is :withdrawn { return "That appeal has been withdrawn." }
   if saved.outcome is :decided(_) { return "That appeal has already been decided." }
   if not db.is_open(saved) { return "That appeal lapsed when its season ended." }
 
+  stage = db.stage(saved, now)
   match action {
     :reply if not db.boat(saved.boat_id).owner_ids.has(user_id) =>
       "Only the boat's owners can reply."
+    :say_ready if not saved.owners_when_lodged.has(user_id) =>
+      "Only those who owned the boat when this was lodged can say that they're ready."
+    :say_ready if stage is not :reply(_) => "Voting has already opened."
+    :say_ready if not saved.awaited().has(user_id) => "You already count as ready."
     :withdraw if saved.appellant_id != user_id => "Only whoever lodged an appeal can withdraw it."
     :withdraw if db.votes.count_under(id) > 0 => "Voting has begun, so it can't be withdrawn."
     :withdraw if db.withdrawals_like(saved) >= most_withdrawals =>
       "You've withdrawn {most_withdrawals} appeals about this boat this season, so this one stands."
     :vote if not db.is_on_panel(saved, user_id) => why_no_vote(db, user_id, saved)
+    :vote if stage is :reply(_) =>
+      "Voting hasn't opened, since the owners still have time to reply."
     :vote => pause(db, saved)
     else => none
   }
 }
 
-pub spec fn may_vote(db: State, user_id: Str, saved: Appeal) -> Bool {
+pub spec fn may_say_ready(db: State, user_id: Str, saved: Appeal, now: Moment) -> Bool {
   db.is_open(saved)
+    and db.stage(saved, now) is :reply(_)
+    and saved.owners_when_lodged.has(user_id)
+    and user_id != saved.appellant_id
+    and every said in saved.ready { said.person_id != user_id }
+}
+
+pub spec fn may_vote(db: State, user_id: Str, saved: Appeal, now: Moment) -> Bool {
+  db.is_open(saved)
+    and db.stage(saved, now) is :voting
     and db.is_on_panel(saved, user_id)
     and db.seasons.row(saved.season) is some(season)
     and db.findings(saved.boat_id).size >= season.rules.min_races
@@ -147,9 +171,9 @@ pub fn pause(db: State, saved: Appeal) -> Text? {
 }
 
 // Returns the appeal if the user may do `action` to it.
-pub fn appeal_for(db: State, user_id: Str, id: Str, action: AppealAction) -> Appeal {
+pub fn appeal_for(db: State, user_id: Str, id: Str, action: AppealAction, now: Moment) -> Appeal {
   saved = appeal(db, id)
-  if refusal(db, user_id, id, saved, action) is some(reason) { fail calls.forbidden(reason) }
+  if refusal(db, user_id, id, saved, action, now) is some(reason) { fail calls.forbidden(reason) }
   saved
 }
 

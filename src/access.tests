@@ -54,10 +54,11 @@ fn set_up_users(name: Str) -> Customer {
   ((clerk, _), (leaver, leaver_id)) =
     (invited("clerk-{name}", :officer), invited("left-{name}", :officer))
   admin.send(Server.people.set_disabled(leaver_id, true))
-  voter = hold_appeals(admin, name, user)
+  mate = sailor("mate-{name}")
+  voter = hold_appeals(admin, name, user, mate)
   take_back_mistakes(admin, name)
   Customer {
-    people: [admin, copy clerk, copy user.client, copy voter],
+    people: [admin, copy clerk, copy user.client, copy voter, copy mate.client],
     refused: [
       (signed_out, only_for_members),
       (leaver, only_for_members),
@@ -68,7 +69,13 @@ fn set_up_users(name: Str) -> Customer {
   }
 }
 
-const one_race = Settings { ..summer, min_races: 1, opening: Moment.epoch() }
+const one_race = Settings {
+  ..summer,
+  min_races: 1,
+  opening: Moment.epoch(),
+  days_to_reply: 7,
+  days_to_vote: 14,
+}
 
 fn play_in_season(scene: fn()) {
   play(() => {
@@ -84,30 +91,37 @@ fn play_in_season(scene: fn()) {
 
 // Takes two boats through a race and three appeals, so that the tests above see each kind of call
 // work. The last is left open, with one vote. Returns the voter who could decide it.
-fn hold_appeals(admin: TestClient, name: Str, owner: Sailor) -> TestClient {
+fn hold_appeals(admin: TestClient, name: Str, owner: Sailor, mate: Sailor) -> TestClient {
   _ = admin.send(Server.seasons.update(1, Edit.of(one_race, one_race)))
   (first, second) = (sailor("first-{name}"), sailor("second-{name}"))
   for voter in [first, second] { admin.send(Server.committee.set_seat(voter.id, true)) }
-  (own, rival) = race_two_boats(admin, name, owner)
+  (own, rival) = race_two_boats(admin, name, owner, mate)
 
   owner.client.send(Server.appealing.withdraw(owner.lodge(rival)))
   again = owner.lodge(rival)
+  mate.say_ready(again)
   for voter in [first, second] { voter.vote(again, 0) }
 
-  open = owner.lodge(own)
+  open = mate.lodge(own)
+  owner.say_ready(open)
   _ = owner.client.send(Server.appealing.reply(open, Edit.of("", "From {name}.")))
   first.vote(open, 3)
   second.client
 }
 
-fn race_two_boats(admin: TestClient, name: Str, owner: Sailor) -> (Text, Text) {
-  (division, mate) = (admin.send(Server.divisions.add(name)), sailor("mate-{name}"))
+fn race_two_boats(admin: TestClient, name: Str, owner: Sailor, mate: Sailor) -> (Text, Text) {
+  division = admin.send(Server.divisions.add(name))
   own = admin.send(Server.boats.add(Details {
     ..details(name, division, 120),
     owner_ids: [owner.id, mate.id],
   }))
 
-  entered = Details { ..details("rival-{name}", division, 90), crew_ids: [owner.id, mate.id] }
+  entered = Details {
+    ..details("rival-{name}", division, 90),
+    owner_ids: [mate.id],
+    crew_ids: [owner.id],
+  }
+
   rival = admin.send(Server.boats.add(entered))
   _ = admin.send(Server.boats.update(rival, Edit.of(entered, Details { ..entered, design: name })))
 

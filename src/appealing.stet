@@ -1,8 +1,8 @@
-// How an owner lodges an appeal, replies to one or withdraws their own.
+// How an owner lodges an appeal, replies to one, says that they're ready or withdraws their own.
 import calls { Edit }
 import server/backend { Tx, User }
 import ./access
-import ./state { Appeal, State }
+import ./state { Appeal, Ready, State }
 
 pub type Grounds = state.Grounds
 pub type Reply = state.Reply
@@ -42,6 +42,7 @@ export mutation lodge(
     grounds,
     rivals_when_lodged: db.sailors_in(boat.division_id),
     seats_given: db.seats_given,
+    owners_when_lodged: boat.owner_ids,
   }
 
   db.appeals.insert(id, appeal)
@@ -55,14 +56,28 @@ export mutation reply(
   id: Text,
   change: Edit<Reply>,
 ) -> Reply {
-  var appeal = access.appeal_for(db, tx.user_id, id, :reply)
+  var appeal = access.appeal_for(db, tx.user_id, id, :reply, tx.now)
   appeal.reply = change.over(appeal.reply)
   db.appeals.put(id, appeal)
   appeal.reply
 }
 
+export mutation say_ready(_user: User, edit db: State, edit tx: Tx, id: Text) {
+  // The rules would let it refuse everyone, or save nothing.
+  claim succeeds
+    == ((old db).appeals.row(id) is some(was)
+      and access.may_say_ready(old db, tx.user_id, was, tx.now))
+  claim if succeeds {
+    db.appeals.row(id)?.ready.last() == Ready { person_id: tx.user_id, at: tx.now }
+  }
+
+  var appeal = access.appeal_for(db, tx.user_id, id, :say_ready, tx.now)
+  appeal.ready.push(Ready { person_id: tx.user_id, at: tx.now })
+  db.appeals.put(id, appeal)
+}
+
 export mutation withdraw(_user: User, edit db: State, edit tx: Tx, id: Text) {
-  var appeal = access.appeal_for(db, tx.user_id, id, :withdraw)
+  var appeal = access.appeal_for(db, tx.user_id, id, :withdraw, tx.now)
   appeal.outcome = :withdrawn
   db.appeals.put(id, appeal)
 }

@@ -1,6 +1,6 @@
 // What every member can read about an appeal.
 import fields
-import server/backend { User }
+import server/backend { Now, User }
 import ./access
 import ./account
 import ./boats { Boat }
@@ -9,6 +9,7 @@ import ./panel_changes { Move }
 import ./state { Appeal, State }
 
 pub type Conflict = state.Conflict
+pub type Stage = state.Stage
 pub type Status = open | adjusted | unchanged | withdrawn | lapsed
 
 pub data Ruling { at: Moment, from: Int, change: Int }
@@ -24,6 +25,7 @@ pub data Summary {
   appellant: Text,
   lodged_at: Moment,
   status: Status,
+  stage: Stage?,  // while it's open
   ruling: Ruling?,
 }
 
@@ -43,11 +45,13 @@ pub data Hearing {
   moves: List<Move>,
   votes_cast: Int?,  // while it's open
   pause: Text?,
+  awaited: List<Text>,  // the names of the owners who haven't said that they're ready
   may_reply: Bool,
+  may_say_ready: Bool,
   may_withdraw: Bool,
 }
 
-pub fn summary(db: State, id: Str, appeal: Appeal) -> Summary {
+pub fn summary(db: State, id: Str, appeal: Appeal, now: Moment) -> Summary {
   boat = db.boat(appeal.boat_id)
   Summary {
     id,
@@ -62,6 +66,7 @@ pub fn summary(db: State, id: Str, appeal: Appeal) -> Summary {
       :withdrawn => :withdrawn
       :decided(decision) => if decision.change == 0 { :unchanged } else { :adjusted }
     },
+    stage: if db.is_open(appeal) { db.stage(appeal, now) } else { none },
     ruling: if appeal.outcome is :decided(decision) {
       Ruling { at: decision.at, from: decision.handicap, change: decision.change }
     } else {
@@ -71,20 +76,20 @@ pub fn summary(db: State, id: Str, appeal: Appeal) -> Summary {
 }
 
 // Both lists have the newest first.
-export query list(_user: User, db: State) -> List<Summary> {
-  db.appeals.all().reversed().map(row => summary(db, row.key(), row.value()))
+export query list(_user: User, db: State, now: Now) -> List<Summary> {
+  db.appeals.all().reversed().map(row => summary(db, row.key(), row.value(), now))
 }
 
-export query for_boat(_user: User, db: State, boat_id: Text) -> List<Summary> {
+export query for_boat(_user: User, db: State, now: Now, boat_id: Text) -> List<Summary> {
   newest_first = db.appeals.all_with_key(it => it.boat, boat_id).reversed()
-  newest_first.map(row => summary(db, row.key(), row.value()))
+  newest_first.map(row => summary(db, row.key(), row.value(), now))
 }
 
-export query hearing(user: User, db: State, id: Text) -> Hearing {
+export query hearing(user: User, db: State, now: Now, id: Text) -> Hearing {
   appeal = access.appeal(db, id)
   boat = db.boat(appeal.boat_id)
   Hearing {
-    summary: summary(db, id, appeal),
+    summary: summary(db, id, appeal, now),
     boat: boats.shown(db, appeal.boat_id, boat),
     grounds: appeal.grounds,
     reply: appeal.reply,
@@ -97,8 +102,10 @@ export query hearing(user: User, db: State, id: Text) -> Hearing {
       none
     },
     pause: if db.is_open(appeal) { access.pause(db, appeal) } else { none },
-    may_reply: access.refusal(db, user.id, id, appeal, :reply) is none,
-    may_withdraw: access.refusal(db, user.id, id, appeal, :withdraw) is none,
+    awaited: account.names_of(db, appeal.awaited()),
+    may_reply: access.refusal(db, user.id, id, appeal, :reply, now) is none,
+    may_say_ready: access.refusal(db, user.id, id, appeal, :say_ready, now) is none,
+    may_withdraw: access.refusal(db, user.id, id, appeal, :withdraw, now) is none,
   }
 }
 

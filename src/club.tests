@@ -51,6 +51,10 @@ pub fn Sailor.lodge(self, boat_id: Str) -> Text {
   @client.send(Server.appealing.lodge(boat_id, "The results speak for themselves."))
 }
 
+pub fn Sailor.say_ready(self, appeal_id: Str) {
+  @client.send(Server.appealing.say_ready(appeal_id))
+}
+
 pub fn Sailor.vote(self, appeal_id: Str, change: Int, note: Str = "") {
   @client.send(Server.votes.cast(@question(appeal_id), change, note))
 }

@@ -132,17 +132,20 @@ fn seats_are_numbered(before: State, after: State, user_id: Str) -> Bool {
     })
 }
 
-fn appeals_come_from_owners(before: State, after: State, user_id: Str) -> Bool {
+fn appeals_come_from_owners(before: State, after: State, user_id: Str, now: Moment) -> Bool {
   after.appeals.all_changes(before.appeals, (_, old_appeal, new_appeal) => {
     if old_appeal is not none { return true }
     new_appeal is some(appeal)
       and appeal.appellant_id == user_id
       and before.is_owner(user_id)
       and before.is_open(appeal)
+      and appeal.lodged_at == now
       and appeal.reply == ""
+      and appeal.ready.is_empty()
       and appeal.seats_given == before.seats_given
       and before.boats.get(appeal.boat_id) is some(boat)
       and appeal.rivals_when_lodged == before.sailors_in(boat.division_id)
+      and appeal.owners_when_lodged == boat.owner_ids
   })
 }
 
@@ -152,9 +155,20 @@ fn appeals_are_fairly_amended(before: State, after: State, user_id: Str) -> Bool
     later = new_appeal else return false
     may_withdraw = earlier.appellant_id == user_id and before.votes.count_under(id) == 0
     before.is_open(earlier)
-      and later == Appeal { ..earlier, reply: later.reply, outcome: later.outcome }
+      and later
+        == Appeal { ..earlier, reply: later.reply, ready: later.ready, outcome: later.outcome }
       and (later.reply == earlier.reply or before.boat(earlier.boat_id).owner_ids.has(user_id))
       and (later.outcome is not :withdrawn or may_withdraw)
+  })
+}
+
+fn owners_say_when_ready(before: State, after: State, user_id: Text, now: Moment) -> Bool {
+  after.appeals.all_changes(before.appeals, (_, old_appeal, new_appeal) => {
+    (some(earlier), some(later)) = (old_appeal, new_appeal) else return true
+    later.ready == earlier.ready
+      or (later.ready == earlier.ready + [Ready { person_id: user_id, at: now }]
+        and earlier.awaited().has(user_id)
+        and before.stage(earlier, now) is :reply(_))
   })
 }
 
@@ -182,6 +196,12 @@ fn votes_come_from_panel(before: State, after: State, user_id: Str) -> Bool {
       and before.appeals.get(id) is some(appeal)
       and before.is_open(appeal)
       and before.is_on_panel(appeal, voter_id)
+  })
+}
+
+fn votes_come_in_time(before: State, after: State, now: Moment) -> Bool {
+  after.votes.all_changes(before.votes, ((id, _), _, _) => {
+    before.appeals.get(id) is some(appeal) and before.stage(appeal, now) is :voting
   })
 }
 

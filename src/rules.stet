@@ -95,7 +95,7 @@ pub State is saved_state.Stored {
 
     kept_lodging = tx.keeps_rule(
       "an appeal is lodged by an owner, in their own name",
-      appeals_come_from_owners(before, after, tx.user_id),
+      appeals_come_from_owners(before, after, tx.user_id, tx.now),
     )
     proved require kept_lodging
 
@@ -104,6 +104,12 @@ pub State is saved_state.Stored {
       appeals_are_fairly_amended(before, after, tx.user_id),
     )
     proved require kept_record
+
+    kept_readiness = tx.keeps_rule(
+      "an owner says for themselves that they're ready, and can't take it back",
+      owners_say_when_ready(before, after, tx.user_id, tx.now),
+    )
+    proved require kept_readiness
 
     kept_few =
       tx.keeps_rule("nobody piles up withdrawn appeals", withdrawals_are_few(before, after))
@@ -119,6 +125,12 @@ pub State is saved_state.Stored {
       votes_come_from_panel(before, after, tx.user_id),
     )
     proved require kept_panel
+
+    kept_hours = tx.keeps_rule(
+      "a vote is only taken while voting is open",
+      votes_come_in_time(before, after, tx.now),
+    )
+    proved require kept_hours
 
     kept_verdict = tx.keeps_rule(
       "an appeal is decided as its panel voted",

@@ -7,6 +7,7 @@ part records
 part rivals
 part rule_checks
 part rules
+part timetables
 
 import fields
 import unicode
@@ -251,6 +252,8 @@ pub data Appeal {
   seats_given: Int = 0,
   reply: Reply = "",
   outcome: Outcome = :pending,
+  owners_when_lodged: List<Text> = [],
+  ready: List<Ready> = [],  // in the order that they said it
 }
 
 // Appeals are kept for good, and withdrawing one is the only way to make room for another without

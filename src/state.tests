@@ -284,15 +284,23 @@ test "a new seat comes after all others, and shows if it was self-given" {
 }
 
 test "an appeal is lodged by an owner, in their own name" {
-  anns = appeal_by("ann", "skua")
+  anns = Appeal {
+    ..appeal_by("ann", "skua"),
+    lodged_at: Moment.epoch(),
+    owners_when_lodged: ["bo"],
+  }
+
   expect broken_rule("ann", db => db.appeals.put("new", anns)) is none
   forgeries = [
     ("bo", anns),
-    ("cy", appeal_by("cy", "skua")),
+    ("cy", Appeal { ..anns, appellant_id: "cy" }),
     ("ann", Appeal { ..anns, rivals_when_lodged: [] }),
     ("ann", Appeal { ..anns, reply: "We agree." }),
     ("ann", Appeal { ..anns, season: 2 }),
     ("ann", Appeal { ..anns, seats_given: 1 }),
+    ("ann", Appeal { ..anns, lodged_at: Moment.epoch() - 1ms }),
+    ("ann", Appeal { ..anns, owners_when_lodged: ["ann"] }),
+    ("ann", Appeal { ..anns, ready: [ready_now("bo")] }),
   ]
 
   for (user_id, appeal) in forgeries {
@@ -313,6 +321,40 @@ test "an appeal is only changed while it's open, by those it concerns" {
   expect amending("ann", appeal => appeal.outcome = :withdrawn) == rule
   expect amending("bo", appeal => appeal.rivals_when_lodged = []) == rule
   expect broken_rule("bo", :admin, db => db.appeals.remove("appeal")) == rule
+}
+
+// The sample with a day to reply, in which Ann and Di owned Tern when it was appealed `age` ago.
+fn timed_state(age: Duration) -> State {
+  var db = sample_state()
+  _ = db.seasons.update(1, season => season.rules.days_to_reply = 1)
+  db.appeals.put("appeal", Appeal {
+    ..appeal_by("bo", "tern"),
+    lodged_at: Moment.epoch() - age,
+    owners_when_lodged: ["ann", "di"],
+  })
+
+  db
+}
+
+fn ready_now(person_id: Str) -> Ready { Ready { person_id, at: Moment.epoch() } }
+
+fn force_ready(edit db: State, ready: List<Ready>) {
+  _ = db.appeals.update("appeal", appeal => appeal.ready = ready)
+}
+
+test "an owner says for themselves that they're ready, and can't take it back" {
+  rule = "an owner says for themselves that they're ready, and can't take it back"
+  expect as_admin(timed_state(1h), db => force_ready(edit db, [ready_now("di")])) is none
+  expect as_admin(timed_state(24h), db => force_ready(edit db, [ready_now("di")])) == rule
+  expect as_admin(timed_state(1h), db => force_ready(edit db, [ready_now("ann")])) == rule
+  backdated = Ready { person_id: "di", at: Moment.epoch() - 1h }
+  expect as_admin(timed_state(1h), db => force_ready(edit db, [backdated])) == rule
+  expect broken_from(timed_state(1h), "cy", :admin, db => force_ready(edit db, [ready_now("cy")]))
+    == rule
+
+  var said = timed_state(1h)
+  force_ready(edit said, [ready_now("di")])
+  expect as_admin(said, db => force_ready(edit db, [])) == rule
 }
 
 test "nobody piles up withdrawn appeals" {
@@ -402,6 +444,21 @@ test "only an open appeal's panel votes, each for themselves" {
   (user_id, voter_id) = each(("ann", "ann"), ("di", "di"), ("ann", "cy"))
   expect broken_rule(user_id, :admin, db => force_vote(edit db, voter_id, 3))
     == "only an open appeal's panel votes, each for themselves"
+}
+
+fn voting_in(before: State) -> Text? {
+  broken_from(before, "cy", :member, db => force_vote(edit db, "cy", 3))
+}
+
+test "a vote is only taken while voting is open" {
+  rule = "a vote is only taken while voting is open"
+  expect voting_in(timed_state(24h)) is none
+  var early = timed_state(24h - 1ms)
+  expect voting_in(early) == rule
+  force_ready(edit early, [ready_now("di")])
+  expect voting_in(early) == rule
+  force_ready(edit early, [ready_now("di"), ready_now("ann")])
+  expect voting_in(early) is none
 }
 
 test "an appeal is decided as its panel voted" {

@@ -1,6 +1,6 @@
 // How a panel votes. The vote that settles an appeal also decides it, in the same change.
 import calls { Seen }
-import server/backend { Tx, User }
+import server/backend { Now, Tx, User }
 import server/private_rows { Private }
 import ../share/adjusting
 import ../share/measures { signed }
@@ -21,13 +21,13 @@ pub data ShownVote { key voter_id: Text, voter: Text, change: Int, note: Text, i
 pub data Ballot { question: Question, votes: List<ShownVote>, may_vote: Bool, is_settled: Bool }
 
 // This is none for anyone who isn't on the appeal's panel.
-export query ballot(user: User, db: State, id: Text) -> Ballot? {
+export query ballot(user: User, db: State, now: Now, id: Text) -> Ballot? {
   claim before access.vote_reader(_, reading_id, _) { reading_id == user.id }
 
-  ballot_for(db, user.id, id)
+  ballot_for(db, user.id, id, now)
 }
 
-pub fn ballot_for(db: State, user_id: Str, id: Str) -> Ballot? {
+pub fn ballot_for(db: State, user_id: Str, id: Str, now: Moment) -> Ballot? {
   appeal = access.appeal(db, id)
   reader = try access.vote_reader(db, user_id, id)
   panel = db.deciders(appeal)
@@ -42,7 +42,7 @@ pub fn ballot_for(db: State, user_id: Str, id: Str) -> Ballot? {
     }
   })
 
-  may_vote = access.refusal(db, user_id, id, appeal, :vote) is none
+  may_vote = access.refusal(db, user_id, id, appeal, :vote, now) is none
   Ballot {
     question: question(db, appeal, reader, user_id),
     votes,
@@ -73,7 +73,7 @@ export mutation cast(
 
   // The rules would let it refuse everyone, save another figure, or never decide.
   spec asked = seen.value.appeal_id
-  claim if is_valid_vote(old db, tx.user_id, seen.value, change) { succeeds }
+  claim if is_valid_vote(old db, tx.user_id, seen.value, change, tx.now) { succeeds }
   claim if succeeds {
     db.votes.row((asked, tx.user_id)) == Private(asked, Vote { change, note })
   }
@@ -82,7 +82,7 @@ export mutation cast(
   claim if succeeds { is_up_to_date(old db, tx.user_id, seen.value) }
 
   id = seen.value.appeal_id
-  appeal = access.appeal_for(db, tx.user_id, id, :vote)
+  appeal = access.appeal_for(db, tx.user_id, id, :vote, tx.now)
   reader = access.vote_reader(db, tx.user_id, id) else panic("a voter is on the panel")
   seen.check_unchanged(
     question(db, appeal, reader, tx.user_id),
@@ -103,7 +103,7 @@ export mutation cast(
         }
     }
 
-    prove if is_valid_vote(old db, tx.user_id, seen.value, change) {
+    prove if is_valid_vote(old db, tx.user_id, seen.value, change, tx.now) {
       fits_cap(unvoted, appeal, agreed)
     }
 
@@ -155,10 +155,10 @@ fn record(edit db: State, id: Str, appeal: Appeal, decided: Decision) {
 
 // Whether someone who may vote is answering the question as it stands, and the cap leaves room for
 // their figure and for each that's already been named.
-spec fn is_valid_vote(db: State, voter_id: Str, asked: Question, change: Int) -> Bool {
+spec fn is_valid_vote(db: State, voter_id: Str, asked: Question, change: Int, now: Moment) -> Bool {
   appeal = db.appeals.row(asked.appeal_id) else return false
   reader = access.vote_reader(db, voter_id, asked.appeal_id) else return false
-  access.may_vote(db, voter_id, appeal)
+  access.may_vote(db, voter_id, appeal, now)
     and asked == question(db, appeal, reader, voter_id)
     and fits_cap(db, appeal, change)
     and fits_cap(db, appeal, 0)

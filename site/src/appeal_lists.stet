@@ -4,6 +4,7 @@ import extra/data_table { DataTable }
 import ../../share/measures { figure, signed }
 import ../../src/appeals { Status, Summary }
 import ./layout { Shell }
+import ./stage_banner { stage_text }
 
 view AppealsScreen() at "/appeals" in Shell {
   live all_appeals = await Server.appeals.list()
@@ -39,7 +40,13 @@ view AppealsScreen() at "/appeals" in Shell {
   </DataTable>
 }
 
-pub view AppealList(shown: List<Summary>, empty: Str = "", asks_for_vote: Bool = false) {
+// What an appeal is waiting for from the reader.
+pub table Ask | button: Str        | verb: Str {
+  answer      | "Review and reply" | "Reply about"
+  vote        | "Review and vote"  | "Vote on"
+}
+
+pub view AppealList(shown: List<Summary>, empty: Str = "", asks_for: Ask? = none) {
   if shown.is_empty() { <p class="empty">{empty}</p> }
   <ul class="list appeals">
     for appeal in shown {
@@ -47,10 +54,11 @@ pub view AppealList(shown: List<Summary>, empty: Str = "", asks_for_vote: Bool =
         <div>
           <a href="/appeals/{appeal.id}">{appeal.boat}</a>
           <small>{byline(appeal)}</small>
+          if appeal.stage is some(stage) { <small class="deadline">{stage_text(stage)}</small> }
         </div>
-        if asks_for_vote {
-          <a class="button" href="/appeals/{appeal.id}" aria-label="Vote on {appeal.boat}">
-            "Review and vote"
+        if asks_for is some(ask) {
+          <a class="button" href="/appeals/{appeal.id}" aria-label="{ask.verb} {appeal.boat}">
+            {ask.button}
           </a>
         } else {
           <StatusBadge appeal={appeal}/>

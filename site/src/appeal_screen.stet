@@ -12,6 +12,7 @@ import ./boats_screen { boat_line }
 import ./evidence_views { ImpliedHandicaps, KeyFigures }
 import ./layout { Shell }
 import ./panel_card { PanelCard, PanelChanges }
+import ./stage_banner { StageBanner }
 import ./statements { Statements }
 
 view AppealScreen(id: Text) at "/appeals/{id}" in Shell {
@@ -21,6 +22,7 @@ view AppealScreen(id: Text) at "/appeals/{id}" in Shell {
   <title>"{@hearing.boat.name}'s handicap"</title>
   <Heading hearing={@hearing}/>
   if @hearing.summary.ruling is some(ruling) { <RulingBanner ruling={ruling}/> }
+  if @hearing.summary.stage is some(stage) { <StageBanner hearing={@hearing} stage={stage}/> }
   if @hearing.pause is some(reason) { <p class="alert warning">{reason}</p> }
   if @hearing.evidence is some(evidence) {
     <KeyFigures evidence={evidence}/>

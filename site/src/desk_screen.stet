@@ -18,10 +18,16 @@ view DeskScreen() at "/" in Shell {
   if @me.is_officer and not @overview.steps_left.is_empty() {
     <SetUpSteps left={@overview.steps_left} is_admin={@me.is_admin}/>
   }
+  if not @overview.to_answer.is_empty() {
+    <section class="card stack ballot" aria-label="Waiting for you to be ready">
+      <h2>"Waiting for you to be ready"</h2>
+      <AppealList shown={@overview.to_answer} asks_for={some(:answer)}/>
+    </section>
+  }
   if not @overview.to_vote.is_empty() {
     <section class="card stack ballot" aria-label="Waiting for your vote">
       <h2>"Waiting for your vote"</h2>
-      <AppealList shown={@overview.to_vote} asks_for_vote={true}/>
+      <AppealList shown={@overview.to_vote} asks_for={some(:vote)}/>
     </section>
   }
   if not @overview.my_boats.is_empty() {
@@ -35,7 +41,11 @@ view DeskScreen() at "/" in Shell {
   <div class="columns">
     <section aria-label="Open appeals">
       <h2>
-        if @overview.to_vote.is_empty() { "Open appeals" } else { "Other open appeals" }
+        if @overview.to_answer.is_empty() and @overview.to_vote.is_empty() {
+          "Open appeals"
+        } else {
+          "Other open appeals"
+        }
       </h2>
       <AppealList shown={@overview.open} empty="There are none at the moment."/>
     </section>
