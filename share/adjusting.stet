@@ -57,6 +57,17 @@ pub fn verdict(votes: [Int], panel_size: Size) -> Int? {
   agreed = votes.first_where(change => 2 * votes.count(vote => vote == change) > panel_size)
   if agreed is some(change) { return change }
   if votes.is_empty() or votes.size < panel_size { return none }
+  furthest(votes, panel_size)
+}
+
+// The largest change that more than half of the whole panel went at least as far as, or else no
+// change. Someone who hasn't voted backs nothing.
+pub fn furthest(votes: [Int], panel_size: Size) -> Int {
+  claim if votes.size <= panel_size { is_furthest(result, votes, panel_size) }
+  claim result <= 0 or 2 * votes.count(vote => vote >= result) > panel_size
+  claim result >= 0 or 2 * votes.count(vote => vote <= result) > panel_size
+  claim result == 0 or votes.has(result)
+
   backed = votes.filter(change => 2 * backers(votes, change) > panel_size)
   largest = backed.max_by(change => change.abs()) else 0
   proof next_above(votes, max(largest, 0))
@@ -68,13 +79,15 @@ pub fn verdict(votes: [Int], panel_size: Size) -> Int? {
 pub spec fn is_verdict(decided: Int?, votes: [Int], panel_size: Int) -> Bool {
   change = decided else return not is_settled(votes, panel_size)
   if votes.size < panel_size { return 2 * votes.count(vote => vote == change) > panel_size }
+  is_furthest(change, votes, panel_size) and panel_size > 0
+}
 
-  // Most of the panel went as far as this, and no further.
+// Whether most of the panel went as far as this, and no further.
+pub spec fn is_furthest(change: Int, votes: [Int], panel_size: Int) -> Bool {
   (change <= 0 or 2 * votes.count(vote => vote >= change) > panel_size)
     and (change >= 0 or 2 * votes.count(vote => vote <= change) > panel_size)
     and 2 * votes.count(vote => vote > max(change, 0)) <= panel_size
     and 2 * votes.count(vote => vote < min(change, 0)) <= panel_size
-    and panel_size > 0
 }
 
 spec fn is_settled(votes: [Int], panel_size: Int) -> Bool {

@@ -33,3 +33,18 @@ test "a full panel gets its middle vote, or the milder of the middle two" (votes
   expected = if low > 0 { low } else if high < 0 { high } else { 0 }
   expect verdict(votes.map(vote => Int(vote)), votes.size) == expected
 }
+
+test "at the close, someone who hasn't voted counts against any change" {
+  expect furthest([9, 6, 4], 4) == 4
+  expect furthest([9, 6], 3) == 6
+  expect furthest([-9, -6, -4], 5) == -4
+  expect furthest([9, 6, -3], 4) == 0
+  expect furthest([12, 12], 4) == 0
+}
+
+test "silence comes to the same as a vote for no change" (votes: List<i8>, silent: u8) {
+  cast = votes.map(vote => Int(vote))
+  in_order = (cast + List.filled(silent % 4 + 1, 0)).sorted()
+  (low, high) = (in_order[(in_order.size - 1) / 2], in_order[in_order.size / 2])
+  expect furthest(cast, in_order.size) == if low > 0 { low } else if high < 0 { high } else { 0 }
+}

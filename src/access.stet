@@ -103,9 +103,11 @@ pub fn refusal(
 
   if saved.outcome is :withdrawn { return "That appeal has been withdrawn." }
   if saved.outcome is :decided(_) { return "That appeal has already been decided." }
+  if saved.outcome is :expired(_) { return "That appeal expired when voting closed." }
   if not db.is_open(saved) { return "That appeal lapsed when its season ended." }
 
   stage = db.stage(saved, now)
+  if stage is :closed { return "Voting on that appeal has closed." }
   match action {
     :reply if not db.boat(saved.boat_id).owner_ids.has(user_id) =>
       "Only the boat's owners can reply."
@@ -135,7 +137,7 @@ pub spec fn may_say_ready(db: State, user_id: Str, saved: Appeal, now: Moment) -
 
 pub spec fn may_vote(db: State, user_id: Str, saved: Appeal, now: Moment) -> Bool {
   db.is_open(saved)
-    and db.stage(saved, now) is :voting
+    and db.stage(saved, now) is :voting(_)
     and db.is_on_panel(saved, user_id)
     and db.seasons.row(saved.season) is some(season)
     and db.findings(saved.boat_id).size >= season.rules.min_races
@@ -160,13 +162,9 @@ fn why_no_vote(db: State, user_id: Str, saved: Appeal) -> Text {
 // Why nobody can vote on an open appeal just now, or none if its panel can.
 pub fn pause(db: State, saved: Appeal) -> Text? {
   rules = db.season(saved.season).rules
-  (races, panel) = (db.findings(saved.boat_id).size, db.panel(saved).size)
-  if races < rules.min_races {
-    "Voting is paused, since the boat now has {races} of the {rules.min_races} races that it needs."
-  } else if panel < rules.smallest_panel {
-    "Voting is paused, since the panel has {panel} of the {rules.smallest_panel} people that it needs. An admin can add to the committee."
-  } else {
-    none
+  match try db.pause(saved) {
+    :races(races) => "Voting is paused, since the boat now has {races} of the {rules.min_races} races that it needs."
+    :people(people) => "Voting is paused, since the panel has {people} of the {rules.smallest_panel} people that it needs. An admin can add to the committee."
   }
 }
 

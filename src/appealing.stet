@@ -2,6 +2,7 @@
 import calls { Edit }
 import server/backend { Tx, User }
 import ./access
+import ./alarms
 import ./state { Appeal, Ready, State }
 
 pub type Grounds = state.Grounds
@@ -46,6 +47,7 @@ export mutation lodge(
   }
 
   db.appeals.insert(id, appeal)
+  alarms.set(edit db, id, appeal, :opening)
   id
 }
 
@@ -74,6 +76,7 @@ export mutation say_ready(_user: User, edit db: State, edit tx: Tx, id: Text) {
   var appeal = access.appeal_for(db, tx.user_id, id, :say_ready, tx.now)
   appeal.ready.push(Ready { person_id: tx.user_id, at: tx.now })
   db.appeals.put(id, appeal)
+  alarms.set(edit db, id, appeal, :opening)
 }
 
 export mutation withdraw(_user: User, edit db: State, edit tx: Tx, id: Text) {

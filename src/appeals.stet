@@ -10,7 +10,7 @@ import ./state { Appeal, State }
 
 pub type Conflict = state.Conflict
 pub type Stage = state.Stage
-pub type Status = open | adjusted | unchanged | withdrawn | lapsed
+pub type Status = open | adjusted | unchanged | withdrawn | lapsed | expired
 
 pub data Ruling { at: Moment, from: Int, change: Int }
 
@@ -64,6 +64,7 @@ pub fn summary(db: State, id: Str, appeal: Appeal, now: Moment) -> Summary {
     status: match appeal.outcome {
       :pending => if db.is_open(appeal) { :open } else { :lapsed }
       :withdrawn => :withdrawn
+      :expired(_) => :expired
       :decided(decision) => if decision.change == 0 { :unchanged } else { :adjusted }
     },
     stage: if db.is_open(appeal) { db.stage(appeal, now) } else { none },

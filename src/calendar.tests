@@ -1,6 +1,6 @@
 // For scenes that count their days from an appeal's lodging.
 import server/scenarios { checkpoint, wait }
-import ./appeals { Hearing }
+import ./appeals { Hearing, Status }
 import ./club { Sailor }
 import ./two_boats { TwoBoats, set_up_two_boats, timed }
 import ./boats
@@ -13,9 +13,24 @@ pub fn Lodged.new(club: TwoBoats, by: Sailor) -> Lodged {
   Lodged { club, at: by.client.send(Server.appeals.hearing(id)).summary.lodged_at, id }
 }
 
+// Ann appeals Tern, so voting opens at once. Bo, Cy and Di, or the first of them, name these
+// figures.
+pub fn voted(figures: [Int] = [9, 6, 4]) -> Lodged {
+  club = set_up_two_boats(timed)
+  appeal = Lodged(club, by: club.ann)
+  for i, change in figures { [club.bo, club.cy, club.di][i].vote(appeal.id, change) }
+  appeal
+}
+
 pub fn Lodged.day(self, number: Int) -> Moment { @at + 24h * number }
 pub fn Lodged.hearing(self) -> Hearing { @club.ann.client.send(Server.appeals.hearing(@id)) }
+pub fn Lodged.status(self) -> Status { @hearing().summary.status }
 pub fn Lodged.handicap(self) -> Int { @club.ann.client.send(Server.boats.one(@club.tern)).handicap }
 
 pub fn server_time() -> Moment { Moment.from_ms(checkpoint().at) }
 pub fn wait_until(time: Moment) { wait(time - server_time(), jumps: 2) }
+
+// A scene's steps take a little time.
+pub fn is_just_after(time: Moment?, due: Moment) -> Bool {
+  time is some(at) and due <= at < due + 5s
+}

@@ -13,14 +13,20 @@ import server/http
 import server/private_rows
 import server/saved_state
 import ./access
+import ./alarms
 import ./desk
 import ./people
 import ./routes
 import ./state { database }
 import ./votes
 
-// Only an appeal's panel, and the rules that check its decision, can look inside a saved vote.
-claim never uses private_rows.read_as except [access.vote_reader, state.State.rules]
+// Only an appeal's panel, the alarm that decides it at the close, and the rules that check its
+// decision can look inside a saved vote.
+claim never uses private_rows.read_as except [
+  access.vote_reader,
+  alarms.keep_time,
+  state.State.rules,
+]
 
 // Only these routes ask for that right, and each claims to ask only on behalf of its caller.
 claim never uses access.vote_reader except [desk.overview, votes.ballot, votes.cast]

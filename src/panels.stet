@@ -282,6 +282,18 @@ pub fn verdict(votes: Votes, reader: Reader, panel: [Text]) -> Int? {
   adjusting.verdict(panel.filter_map(id => vote_of(votes, reader, id)?.change), panel.size)
 }
 
+// What the panel's votes come to at the close, if enough have voted.
+pub fn verdict_at_close(votes: Votes, reader: Reader, panel: [Text]) -> Int {
+  claim adjusting.is_furthest(
+    result,
+    panel.filter_map(id => figure_from(votes, reader, id)),
+    panel.size,
+  )
+  claim result == 0 or any id in panel { figure_from(votes, reader, id) == result }
+
+  adjusting.furthest(panel.filter_map(id => vote_of(votes, reader, id)?.change), panel.size)
+}
+
 // The figure in the row that's saved under this appeal and this voter.
 pub spec fn figure_from(votes: Votes, reader: Reader, voter_id: Str) -> Int? {
   stored = votes.row((reader.owner, voter_id)) else return none

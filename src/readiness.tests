@@ -3,7 +3,7 @@ import calls { Edit }
 import tasks
 import test_tabs { css }
 import server/scenarios { becomes_true, move_clock }
-import ./calendar { Lodged, wait_until }
+import ./calendar { is_just_after, Lodged, wait_until }
 import ./club { Sailor }
 import ./main { play }
 import ./two_boats { change_boat, set_up_two_boats, timed }
@@ -38,6 +38,7 @@ test "an owner who replies, but doesn't say that she's ready, has her full days"
     wait_until(appeal.day(7))
     expect [club.ann, club.bo].map(waiting_for) == [(0, 0), (0, 1)]
     club.bo.vote(appeal.id, 6)
+    expect appeal.hearing().summary.stage == some(:voting(appeal.day(21)))
     expect club.ann.say_ready(appeal.id) fails e and e.message == "Voting has already opened."
     _ = club.ann.client.send(Server.appealing.reply(appeal.id, Edit.of("We were lucky.", "Very.")))
   })
@@ -62,6 +63,8 @@ test "voting opens once everyone who owned the boat at the lodging is ready" {
 
     wait_until(appeal.day(2))
     club.flo.say_ready(appeal.id)
+    expect appeal.hearing().summary.stage is some(:voting(some(closes)))
+      and is_just_after(closes, appeal.day(16))
     wait_until(appeal.day(3))
     for voter in [club.bo, club.cy, club.di] { voter.vote(appeal.id, 6) }
     expect appeal.handicap() == 106

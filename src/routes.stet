@@ -2,6 +2,7 @@
 import server/backend
 import server/http
 import ./account
+import ./alarms
 import ./appealing
 import ./appeals
 import ./boats
@@ -42,6 +43,7 @@ pub fn add(edit router: backend.Router) {
   seasons.add_routes(edit router)
   votes.add_routes(edit router)
   backend.add_sign_out(edit router, database)
+  router.background(() => alarms.keep_time())
   router.background(() => account_mail.send_codes(database))
   router.background(() => account_mail.send_links(database))
 }

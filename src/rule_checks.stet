@@ -10,7 +10,7 @@ fn leaves_club_alone(before: State, after: State) -> Bool {
     and after.committee.all_changes(before.committee, (_, _, _) => false)
 }
 
-// A voter's change may adjust a handicap, which has rules of its own.
+// A decision may adjust a handicap, which has rules of its own.
 fn leaves_fleet_alone(before: State, after: State) -> Bool {
   is_only_adjusted = after.boats.all_changes(before.boats, (_, old_boat, new_boat) => {
     old_boat is some(earlier)
@@ -201,7 +201,7 @@ fn votes_come_from_panel(before: State, after: State, user_id: Str) -> Bool {
 
 fn votes_come_in_time(before: State, after: State, now: Moment) -> Bool {
   after.votes.all_changes(before.votes, ((id, _), _, _) => {
-    before.appeals.get(id) is some(appeal) and before.stage(appeal, now) is :voting
+    before.appeals.get(id) is some(appeal) and before.stage(appeal, now) is :voting(_)
   })
 }
 
@@ -213,8 +213,44 @@ fn decisions_follow_votes(before: State, after: State) -> Bool {
     appeal = old_appeal else return false
     decision.panel == before.panel(appeal)
       and decision.panel.size >= before.season(appeal.season).rules.smallest_panel
-      and verdict(after.votes, private_rows.read_as(id), decision.panel) == decision.change
+      and if decision.is_at_close {
+        verdict_at_close(before.votes, private_rows.read_as(id), decision.panel) == decision.change
+      } else {
+        verdict(after.votes, private_rows.read_as(id), decision.panel) == decision.change
+      }
   })
+}
+
+fn appeals_end_by_timetable(before: State, after: State, now: Moment) -> Bool {
+  after.appeals.all_changes(before.appeals, (id, old_appeal, new_appeal) => {
+    (some(earlier), some(later)) = (old_appeal, new_appeal) else return true
+    stage = before.stage(earlier, now)
+    match later.outcome {
+      :pending | :withdrawn => stage is not :closed
+      :decided(decision) if not decision.is_at_close => stage is :voting(_)
+      :decided(_) => stage is :closed and before.shortfall(id, earlier) is none
+      :expired(expiry) =>
+        stage is :closed and expiry.at == now and before.shortfall(id, earlier) == expiry.reason
+    }
+  })
+}
+
+// Otherwise a change that beat an alarm, as after a restart, could alter a result or lapse it.
+fn closes_come_first(before: State, after: State, now: Moment) -> Bool {
+  not before.has_appeal_to_end(now)
+    or (leaves_club_alone(before, after) and leaves_fleet_alone(before, after))
+}
+
+fn closes_have_alarms(before: State, after: State) -> Bool {
+  after.appeals.all_changes(before.appeals, (id, _, _) => after.will_end_in_time(id))
+    and after.alarms.all_changes(before.alarms, (id, _, _) => after.will_end_in_time(id))
+}
+
+fn State.will_end_in_time(self, id: Str) -> Bool {
+  appeal = @appeals.get(id) else return true
+  if not @is_open(appeal) { return true }
+  closes = @voting_closes(appeal) else return true
+  @alarms.get(id) is some(alarm) and alarm.at <= closes
 }
 
 fn decisions_have_races(before: State, after: State) -> Bool {

@@ -25,6 +25,7 @@ pub State is saved_state.Stored {
       appeals: _,
       panel_changes: _,
       votes: _,
+      alarms: _,
     } = after
 
     is_officer = tx.role >= Role.officer.rank()
@@ -138,6 +139,18 @@ pub State is saved_state.Stored {
     )
     proved require kept_verdict
 
+    kept_timetable = tx.keeps_rule(
+      "an appeal ends as its timetable says, and only expires for a true reason",
+      appeals_end_by_timetable(before, after, tx.now),
+    )
+    proved require kept_timetable
+
+    tx.guard_rule(
+      "nothing comes between an appeal's close and its ending",
+      closes_come_first(before, after, tx.now),
+      message: "Voting has just closed on an appeal. Try again in a moment.",
+    )
+
     kept_minimum = tx.keeps_rule(
       "a decision rests on the minimum number of races",
       decisions_have_races(before, after),
@@ -185,5 +198,6 @@ pub State is saved_state.Stored {
   // A new release also tests this on the rows that it starts with.
   fn invariants(before: State, after: State, edit checks: saved_state.Checks) {
     checks.guard_rule("a boat's division exists", boats_have_divisions(before, after))
+    checks.guard_rule("an open appeal has an alarm by its close", closes_have_alarms(before, after))
   }
 }

@@ -235,10 +235,11 @@ pub data Decision {
   findings: List<Finding>,
   panel: List<Text>,
   stood_aside: List<Recusal>,
+  is_at_close: Bool = false,
 }
 
 // An appeal that's still pending when its season ends has lapsed.
-pub type Outcome = pending | withdrawn | decided(Decision)
+pub type Outcome = pending | withdrawn | decided(Decision) | expired(Expiry)
 
 // `rivals_when_lodged` stand aside even if they then leave the division. A seat whose number is
 // over `seats_given` came after the lodging.
@@ -257,7 +258,7 @@ pub data Appeal {
 }
 
 // Appeals are kept for good, and withdrawing one is the only way to make room for another without
-// the committee. So this is what stops an owner from filling the server.
+// the committee or a day's wait. So this is what stops an owner from filling the server.
 pub const most_withdrawals = 3
 
 pub data AppealIndexes {
@@ -296,6 +297,7 @@ pub type State {
   pub appeals: store.Table<Text, Appeal, store.InMemory, AppealIndexes> = store.Table(),
   pub panel_changes: PanelChanges = store.Table(),
   pub votes: Votes = store.Table(),
+  pub alarms: store.Table<Text, Alarm, store.InMemory, AlarmIndexes> = store.Table(),  // by appeal
 }
 
 pub State is store.Tables
@@ -357,7 +359,8 @@ pub fn State.withdrawals_like(self, appeal: Appeal) -> Int {
 }
 
 pub fn State.is_open(self, appeal: Appeal) -> Bool {
-  claim if appeal.outcome is :withdrawn | :decided(_) or appeal.season < @current_season {
+  claim if appeal.outcome is :withdrawn | :decided(_) | :expired(_)
+      or appeal.season < @current_season {
     not result
   }
 

@@ -323,10 +323,15 @@ test "an appeal is only changed while it's open, by those it concerns" {
   expect broken_rule("bo", :admin, db => db.appeals.remove("appeal")) == rule
 }
 
-// The sample with a day to reply, in which Ann and Di owned Tern when it was appealed `age` ago.
+// The sample with a day to reply and a day to vote, in which Ann and Di owned Tern when it was
+// appealed `age` ago.
 fn timed_state(age: Duration) -> State {
   var db = sample_state()
-  _ = db.seasons.update(1, season => season.rules.days_to_reply = 1)
+  _ = db.seasons.update(
+    1,
+    season => (season.rules.days_to_reply, season.rules.days_to_vote) = (1, some(1)),
+  )
+  db.alarms.put("appeal", Alarm { at: Moment.epoch() - age + 24h, event: :opening })
   db.appeals.put("appeal", Appeal {
     ..appeal_by("bo", "tern"),
     lodged_at: Moment.epoch() - age,
@@ -419,6 +424,10 @@ fn force_vote(edit db: State, voter_id: Str, change: Int) {
 // Has Cy vote for `change` and records that as the decision, without any of the mutation's checks.
 fn force_decision(edit db: State, change: Int, tamper: fn(edit Decision)) {
   force_vote(edit db, "cy", change)
+  force_ruling(edit db, change, tamper)
+}
+
+fn force_ruling(edit db: State, change: Int, tamper: fn(edit Decision)) {
   var decision = Decision {
     at: Moment.epoch(),
     change,
@@ -452,7 +461,8 @@ fn voting_in(before: State) -> Text? {
 
 test "a vote is only taken while voting is open" {
   rule = "a vote is only taken while voting is open"
-  expect voting_in(timed_state(24h)) is none
+  expect voting_in(timed_state(each(24h, 48h - 1ms))) is none
+  expect voting_in(timed_state(48h)) == rule
   var early = timed_state(24h - 1ms)
   expect voting_in(early) == rule
   force_ready(edit early, [ready_now("di")])
@@ -473,6 +483,73 @@ test "an appeal is decided as its panel voted" {
   var small_panel = sample_state()
   _ = small_panel.seasons.update(1, season => season.rules.smallest_panel = 2)
   expect broken_from(small_panel, "cy", :member, db => force_decision(edit db, 3, _ => {})) == rule
+}
+
+// Cy, who is the whole panel, has voted for +3.
+fn voted_state(age: Duration) -> State {
+  var db = timed_state(age)
+  force_vote(edit db, "cy", 3)
+  db
+}
+
+fn closing(before: State, change: Int, is_at_close: Bool = true) -> Text? {
+  broken_from(
+    before,
+    "",
+    :member,
+    db => force_ruling(edit db, change, it => it.is_at_close = is_at_close),
+  )
+}
+
+fn ending(before: State, outcome: Outcome) -> Text? {
+  broken_from(
+    before,
+    "bo",
+    :member,
+    db => _ = db.appeals.update("appeal", it => it.outcome = outcome),
+  )
+}
+
+test "at the close, an appeal is decided as its panel voted" {
+  expect closing(voted_state(48h), 3) is none
+  expect closing(voted_state(48h), each(0, 2, 4)) == "an appeal is decided as its panel voted"
+}
+
+test "an appeal ends as its timetable says, and only expires for a true reason" {
+  rule = "an appeal ends as its timetable says, and only expires for a true reason"
+  expect closing(voted_state(48h - 1ms), 3) == rule
+  expect closing(voted_state(48h), 3, is_at_close: false) == rule
+  expect closing(timed_state(48h), 0) == rule
+
+  silence = Expiry { at: Moment.epoch(), reason: :votes(0, 1) }
+  expect ending(timed_state(48h), :expired(silence)) is none
+  for before in [timed_state(48h - 1ms), voted_state(48h), sample_state()] {
+    expect ending(before, :expired(silence)) == rule
+  }
+
+  for outcome in [
+    Outcome.withdrawn,
+    :expired(Expiry { ..silence, at: start }),
+    :expired(Expiry { ..silence, reason: :paused(:races(0)) }),
+  ] {
+    expect ending(timed_state(48h), outcome) == rule
+  }
+}
+
+test "nothing comes between an appeal's close and its ending" {
+  refusal = "Voting has just closed on an appeal. Try again in a moment."
+  expect as_admin(voted_state(48h - 1ms), db => force_season(edit db, 2)) is none
+  expect as_admin(voted_state(48h), db => force_season(edit db, 2)) == refusal
+  expect as_admin(voted_state(48h), db => db.committee.remove("cy")) == refusal
+  expect as_admin(voted_state(48h), db => force_deletion(edit db, _ => {})) == refusal
+}
+
+test "an open appeal has an alarm by its close" {
+  rule = "an open appeal has an alarm by its close"
+  alarm = Alarm { at: Moment.epoch() + 47h, event: :close }
+  expect as_admin(timed_state(1h), db => db.alarms.put("appeal", alarm)) is none
+  expect as_admin(timed_state(1h + 1ms), db => db.alarms.put("appeal", alarm)) == rule
+  expect as_admin(timed_state(1h), db => db.alarms.remove("appeal")) == rule
 }
 
 test "a decision rests on the minimum number of races" {

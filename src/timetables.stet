@@ -6,7 +6,22 @@ part of state
 pub data Ready { person_id: Text, at: Moment }
 
 // How far an open appeal has got, and its next deadline.
-pub type Stage = reply(until: Moment) | voting
+// It's only `closed` for the moment before its alarm ends it.
+pub type Stage = reply(until: Moment) | voting(until: Moment?) | closed
+
+// The next thing that's due in an appeal's timetable.
+pub type Event = opening | close
+pub data Alarm { at: Moment, event: Event }
+pub data AlarmIndexes { due: store.Due }
+
+pub AlarmIndexes is store.Indexes<Text, Alarm> {
+  fn add_keys(edit self, _id: Text, alarm: Alarm) { @due.add(alarm.at) }
+}
+
+// What there are too few of, and how many there are.
+pub type Pause = races(Int) | people(Int)
+pub type Shortfall = paused(Pause) | votes(cast: Int, panel: Int)
+pub data Expiry { at: Moment, reason: Shortfall }
 
 // Those who owned the boat at the lodging, and aren't ready yet.
 pub fn Appeal.awaited(self) -> List<Text> {
@@ -24,9 +39,37 @@ pub fn State.voting_opens(self, appeal: Appeal) -> Moment {
   }
 }
 
+pub fn State.voting_closes(self, appeal: Appeal) -> Moment? {
+  @voting_opens(appeal) + 24h * (try @season(appeal.season).rules.days_to_vote)
+}
+
 pub fn State.stage(self, appeal: Appeal, now: Moment) -> Stage {
   // A clock that's set back doesn't stop a vote that had nobody to wait for.
   has_wait = @season(appeal.season).rules.days_to_reply > 0 and not appeal.is_ready()
-  opens = @voting_opens(appeal)
-  if has_wait and now < opens { :reply(opens) } else { :voting }
+  (opens, closes) = (@voting_opens(appeal), @voting_closes(appeal))
+  if has_wait and now < opens { return :reply(opens) }
+  if closes is some(deadline) and now >= deadline { :closed } else { :voting(closes) }
+}
+
+// Whether voting has closed on an appeal that hasn't ended yet.
+fn State.has_appeal_to_end(self, now: Moment) -> Bool {
+  @alarms.all_by(it => it.due.index).through(now).keys().any(id => {
+    @appeals.get(id) is some(appeal) and @is_open(appeal) and @stage(appeal, now) is :closed
+  })
+}
+
+// Why nobody can vote on an open appeal just now, or none if its panel can.
+pub fn State.pause(self, appeal: Appeal) -> Pause? {
+  rules = @season(appeal.season).rules
+  (races, people) = (@findings(appeal.boat_id).size, @panel(appeal).size)
+  if races < rules.min_races { return some(:races(races)) }
+  if people < rules.smallest_panel { some(:people(people)) } else { none }
+}
+
+// Why an open appeal would expire if voting closed now, or none if it would be decided.
+pub fn State.shortfall(self, id: Str, appeal: Appeal) -> Shortfall? {
+  if @pause(appeal) is some(reason) { return some(:paused(reason)) }
+  panel = @panel(appeal)
+  cast = panel.count(voter_id => @votes.has((id, voter_id)))
+  if 2 * cast <= panel.size { some(:votes(cast, panel.size)) } else { none }
 }

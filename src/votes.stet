@@ -1,4 +1,5 @@
-// How a panel votes. The vote that settles an appeal also decides it, in the same change.
+// How a panel votes. The vote that settles an appeal also decides it, in the same change. If none
+// has by the close, the appeal's alarm ends it.
 import calls { Seen }
 import server/backend { Now, Tx, User }
 import server/private_rows { Private }
@@ -7,7 +8,7 @@ import ../share/measures { signed }
 import ../share/scoring { Median }
 import ./access
 import ./account
-import ./state { Adjustment, Appeal, Decision, State, Vote }
+import ./state { Adjustment, Appeal, Decision, Expiry, State, Vote }
 
 pub type Note = state.Note
 
@@ -111,6 +112,21 @@ export mutation cast(
     record(edit db, id, appeal, decision(unvoted, appeal, agreed, tx.now))
     prove db.appeals.row(id)?.outcome is some(:decided(_))
   }
+}
+
+// Ends an appeal whose voting has closed.
+pub fn close(edit db: State, id: Str, appeal: Appeal, now: Moment) {
+  if db.shortfall(id, appeal) is some(reason) {
+    db.appeals.put(id, Appeal { ..appeal, outcome: :expired(Expiry { at: now, reason }) })
+    return
+  }
+
+  agreed = state.verdict_at_close(db.votes, private_rows.read_as(id), db.panel(appeal))
+  check_cap(db, appeal, agreed) catch _ {
+    panic("each vote was within the cap, which can't change")
+  }
+
+  record(edit db, id, appeal, Decision { ..decision(db, appeal, agreed, now), is_at_close: true })
 }
 
 fn check_cap(db: State, appeal: Appeal, change: Int) {

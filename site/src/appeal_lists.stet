@@ -91,4 +91,5 @@ table status_label(status: Status) -> Str {
   :unchanged => "No change"
   :withdrawn => "Withdrawn"
   :lapsed    => "Lapsed"
+  :expired   => "Expired"
 }

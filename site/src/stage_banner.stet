@@ -8,7 +8,9 @@ import ../../src/appeals { Hearing, Stage }
 pub fn stage_text(stage: Stage) -> Text {
   match stage {
     :reply(until) => "The owners have until {locale.date_time(until)} to reply"
-    :voting => "Voting is open"
+    :voting(some(until)) => "Voting closes on {locale.date_time(until)}"
+    :voting(none) => "Voting is open"
+    :closed => "Voting has closed"
   }
 }
 

@@ -1,0 +1,33 @@
+// Moves each open appeal through its timetable, with nobody signed in. An appeal has one alarm, for
+// the next thing that's due. Requests go by the clock and not by these, since one can ring late.
+import server/jobs
+import server/saved_state { Tx }
+import ./state { Alarm, Appeal, database, Event, State }
+import ./votes
+
+// Runs until the server stops.
+pub fn keep_time() {
+  jobs.when_due(database, db => db.alarms.times(it => it.due), ring)
+}
+
+// This sets none for something that will never happen.
+pub fn set(edit db: State, id: Str, appeal: Appeal, event: Event) {
+  due = match event {
+    :opening => some(db.voting_opens(appeal))
+    :close => db.voting_closes(appeal)
+  }
+
+  if due is some(at) { db.alarms.put(id, Alarm { at, event }) } else { db.alarms.remove(id) }
+}
+
+fn ring(edit db: State, edit tx: Tx, id: Str) {
+  appeal = db.appeals.get(id) else panic("an appeal is kept for good")
+  if not db.is_open(appeal) {
+    db.alarms.remove(id)
+  } else if db.stage(appeal, tx.now) is :closed {
+    votes.close(edit db, id, appeal, tx.now)
+    db.alarms.remove(id)
+  } else {
+    set(edit db, id, appeal, :close)
+  }
+}
