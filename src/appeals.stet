@@ -12,7 +12,7 @@ pub type Conflict = state.Conflict
 pub type Stage = state.Stage
 pub type Status = open | adjusted | unchanged | withdrawn | lapsed | expired
 
-pub data Ruling { at: Moment, from: Int, change: Int }
+pub data Ruling { at: Moment, from: Int, change: Int, is_at_close: Bool }
 
 pub Ruling is fields.Fields
 
@@ -34,6 +34,9 @@ pub Summary is fields.Fields
 // Someone on the committee. They're on the panel unless they have a conflict.
 pub data Sitter { key id: Text, name: Text, conflict: Conflict? }
 
+// `reason` can follow "since".
+pub data Expiry { at: Moment, reason: Text }
+
 // An appeal that ended with no decision has no evidence and no committee.
 pub data Hearing {
   summary: Summary,
@@ -45,6 +48,8 @@ pub data Hearing {
   moves: List<Move>,
   votes_cast: Int?,  // while it's open
   pause: Text?,
+  expiry: Expiry?,
+  has_close: Bool,
   awaited: List<Text>,  // the names of the owners who haven't said that they're ready
   may_reply: Bool,
   may_say_ready: Bool,
@@ -69,7 +74,7 @@ pub fn summary(db: State, id: Str, appeal: Appeal, now: Moment) -> Summary {
     },
     stage: if db.is_open(appeal) { db.stage(appeal, now) } else { none },
     ruling: if appeal.outcome is :decided(decision) {
-      Ruling { at: decision.at, from: decision.handicap, change: decision.change }
+      Ruling { at: decision.at, from: decision.handicap, change: decision.change, is_at_close: decision.is_at_close }
     } else {
       none
     },
@@ -103,11 +108,28 @@ export query hearing(user: User, db: State, now: Now, id: Text) -> Hearing {
       none
     },
     pause: if db.is_open(appeal) { access.pause(db, appeal) } else { none },
+    expiry: expiry_of(db, appeal),
+    has_close: db.voting_closes(appeal) is not none,
     awaited: account.names_of(db, appeal.awaited()),
     may_reply: access.refusal(db, user.id, id, appeal, :reply, now) is none,
     may_say_ready: access.refusal(db, user.id, id, appeal, :say_ready, now) is none,
     may_withdraw: access.refusal(db, user.id, id, appeal, :withdraw, now) is none,
   }
+}
+
+pub fn expiry_of(db: State, appeal: Appeal) -> Expiry? {
+  :expired(expiry) = appeal.outcome else return none
+  rules = db.season(appeal.season).rules
+  reason = match expiry.reason {
+    :paused(:races(races)) =>
+      "voting was paused at the close: the boat had {races} of the {rules.min_races.with_noun("race", "races")} that it needed"
+    :paused(:people(people)) =>
+      "voting was paused at the close: the panel had {people} of the {rules.smallest_panel.with_noun("person", "people")} that it needed"
+    :votes(cast, panel) =>
+      "{cast} of the {panel} on the panel had voted by the close, and it needed more than half"
+  }
+
+  Expiry { at: expiry.at, reason }
 }
 
 fn evidence_for(db: State, appeal: Appeal) -> Evidence? {

@@ -1,8 +1,10 @@
 // How an appeal ends when its voting closes.
 import calls { Seen }
 import tasks
-import server/scenarios { kill, move_clock, start, wait }
+import test_tabs { css }
+import server/scenarios { becomes_true, kill, move_clock, start, wait }
 import ./calendar { is_just_after, server_time, voted, wait_until }
+import ./club { rows }
 import ./main { play }
 import ./two_boats { change_boat, delete_race, seat, timed, unseat }
 import ./appeals
@@ -157,5 +159,58 @@ test "the close is saved once, even if the server crashes or its disk fails" {
     simulate(() => wait(3s))
     wait(2m)
     expect appeal.handicap() == 104
+  })
+}
+
+test "the appeal and the desk show the close, and then that it was decided there" with test_tabs {
+  play(() => {
+    appeal = voted()
+    wait_until(appeal.day(14) - 10s)
+    (ann, ed) =
+      (appeal.club.ann.client.open_tab("/appeals/{appeal.id}"), appeal.club.ed.client.open_tab("/"))
+    deadline = "Voting closes on Mar 15, 2027, 9:00 AM"
+    expect ann.texts(css(".stage strong")) == [deadline]
+    expect ann.screen().contains("At the close, anyone who hasn't voted counts as no change.")
+    expect ed.texts(css(`[aria-label="Waiting for your vote"] .deadline`)) == [deadline]
+
+    expect becomes_true(25s, () => ann.is_visible("Adjusted by +4, from 100 to 104"))
+    expect ann.is_visible("Decided at the close of voting, on the votes that had been cast.")
+    expect ann.count(css(".stage, .ballot")) == 0 and ed.count(css(".deadline")) == 0
+  })
+}
+
+test "an appeal that a vote settles isn't said to be decided at the close" with test_tabs {
+  play(() => {
+    appeal = voted([6, 6, 6])
+    wait_until(appeal.day(15))
+    tab = appeal.club.ann.client.open_tab("/appeals/{appeal.id}")
+    expect tab.is_visible("Adjusted by +6, from 100 to 106") and not tab.screen().contains("close")
+  })
+}
+
+test "an expired appeal says why, as things stood at the close" with test_tabs {
+  (cause, reason) = each(
+    ("votes", "2 of the 4 on the panel had voted by the close, and it needed more than half"),
+    ("races", "voting was paused at the close: the boat had 0 of the 1 race that it needed"),
+    ("people", "voting was paused at the close: the panel had 2 of the 3 people that it needed"),
+  )
+  play(() => {
+    appeal = voted([6, 6])
+    club = appeal.club
+    if cause == "races" { delete_race(club.oz, club.race) }
+    if cause == "people" {
+      for member in [club.di, club.ed] { unseat(club.admin, member) }
+    }
+
+    wait_until(appeal.day(14) + 1s)
+    _ = club.enter_race(appeal.day(1))
+    seat(club.admin, club.flo)
+
+    tab = club.ann.client.open_tab("/appeals/{appeal.id}")
+    expect tab.texts(css("main .alert")) == [
+      "This appeal expired on Mar 15, 2027, 9:00 AM, since {reason}. That's no decision, so it changed nothing.",
+    ]
+    tab.visit("/appeals")
+    expect rows(tab, "Appeals") == ["Tern | Sport | ann | Mar 1, 2027 | Spring | Expired"]
   })
 }

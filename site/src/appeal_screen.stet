@@ -38,7 +38,13 @@ view AppealScreen(id: Text) at "/appeals/{id}" in Shell {
       </div>
     </div>
   } else {
-    <p class="alert">"This appeal ended without a decision, so it changed nothing."</p>
+    if @hearing.expiry is some(expiry) {
+      <p class="alert">
+        "This appeal expired on {locale.date_time(expiry.at)}, since {expiry.reason}. That's no decision, so it changed nothing."
+      </p>
+    } else {
+      <p class="alert">"This appeal ended without a decision, so it changed nothing."</p>
+    }
     <Statements hearing={@hearing}/>
     <PanelChanges moves={@hearing.moves}/>
   }
@@ -78,6 +84,7 @@ view RulingBanner(ruling: Ruling) {
           "Adjusted by {signed(ruling.change)}, from {figure(ruling.from)} to {figure(ruling.from + ruling.change)}"
         }
       </strong>
+      if ruling.is_at_close { <p>"Decided at the close of voting, on the votes that had been cast."</p> }
       <p>
         if ruling.change == 0 { "Decided on " } else { "For races that start after " }
         "{locale.date_time(ruling.at)}. The figures below are as they stood then."

@@ -39,6 +39,9 @@ pub view PanelCard(hearing: Hearing) {
     if hearing.votes_cast is not none {
       <small class="muted">
         "It's decided as soon as more than half of the panel name the same figure. If all vote and they differ, the middle figure stands, or the milder of the middle two. If those two point opposite ways, nothing changes."
+        if hearing.has_close {
+          " At the close, anyone who hasn't voted counts as no change. It expires instead if half or more haven't, or voting is paused."
+        }
       </small>
     }
   </section>
