@@ -93,7 +93,10 @@ fn play_in_season(scene: fn()) {
 // work. The last is left open, with one vote. Returns the voter who could decide it.
 fn hold_appeals(admin: TestClient, name: Str, owner: Sailor, mate: Sailor) -> TestClient {
   _ = admin.send(Server.seasons.update(1, Edit.of(one_race, one_race)))
-  (first, second) = (sailor("first-{name}"), sailor("second-{name}"))
+
+  // The committee is the whole club's, and is mailed about every boat. So its members don't have
+  // the customer's name in theirs, which the test would take for a leak.
+  (first, second) = (sailor("first-{name[..2]}"), sailor("second-{name[..2]}"))
   for voter in [first, second] { admin.send(Server.committee.set_seat(voter.id, true)) }
   (own, rival) = race_two_boats(admin, name, owner, mate)
 

@@ -2,6 +2,7 @@
 // the next thing that's due. Requests go by the clock and not by these, since one can ring late.
 import server/jobs
 import server/saved_state { Tx }
+import ./notices
 import ./state { Alarm, Appeal, database, Event, State }
 import ./votes
 
@@ -12,9 +13,11 @@ pub fn keep_time() {
 
 // This sets none for something that will never happen.
 pub fn set(edit db: State, id: Str, appeal: Appeal, event: Event) {
+  (opens, closes) = (db.voting_opens(appeal), db.voting_closes(appeal))
   due = match event {
-    :opening => some(db.voting_opens(appeal))
-    :close => db.voting_closes(appeal)
+    :opening => some(opens)
+    :halfway => closes.map(end => opens + (end - opens) / 2)
+    :close => closes
   }
 
   if due is some(at) { db.alarms.put(id, Alarm { at, event }) } else { db.alarms.remove(id) }
@@ -27,7 +30,12 @@ fn ring(edit db: State, edit tx: Tx, id: Str) {
   } else if db.stage(appeal, tx.now) is :closed {
     votes.close(edit db, id, appeal, tx.now)
     db.alarms.remove(id)
+    notices.tell_of_ending(db, edit tx, id, appeal)
+  } else if db.alarms.get(id)?.event is some(:opening) {
+    notices.tell_of_opening(db, edit tx, id, appeal)
+    set(edit db, id, appeal, :halfway)
   } else {
+    notices.remind(db, edit tx, id, appeal)
     set(edit db, id, appeal, :close)
   }
 }

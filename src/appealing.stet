@@ -3,6 +3,7 @@ import calls { Edit }
 import server/backend { Tx, User }
 import ./access
 import ./alarms
+import ./notices
 import ./state { Appeal, Ready, State }
 
 pub type Grounds = state.Grounds
@@ -48,6 +49,7 @@ export mutation lodge(
 
   db.appeals.insert(id, appeal)
   alarms.set(edit db, id, appeal, :opening)
+  notices.tell_of_lodging(edit tx, id, appeal)
   id
 }
 

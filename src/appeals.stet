@@ -74,7 +74,12 @@ pub fn summary(db: State, id: Str, appeal: Appeal, now: Moment) -> Summary {
     },
     stage: if db.is_open(appeal) { db.stage(appeal, now) } else { none },
     ruling: if appeal.outcome is :decided(decision) {
-      Ruling { at: decision.at, from: decision.handicap, change: decision.change, is_at_close: decision.is_at_close }
+      Ruling {
+        at: decision.at,
+        from: decision.handicap,
+        change: decision.change,
+        is_at_close: decision.is_at_close,
+      }
     } else {
       none
     },
@@ -121,10 +126,8 @@ pub fn expiry_of(db: State, appeal: Appeal) -> Expiry? {
   :expired(expiry) = appeal.outcome else return none
   rules = db.season(appeal.season).rules
   reason = match expiry.reason {
-    :paused(:races(races)) =>
-      "voting was paused at the close: the boat had {races} of the {rules.min_races.with_noun("race", "races")} that it needed"
-    :paused(:people(people)) =>
-      "voting was paused at the close: the panel had {people} of the {rules.smallest_panel.with_noun("person", "people")} that it needed"
+    :paused(:races(races)) => "voting was paused at the close: the boat had {races} of the {rules.min_races.with_noun("race", "races")} that it needed"
+    :paused(:people(people)) => "voting was paused at the close: the panel had {people} of the {rules.smallest_panel.with_noun("person", "people")} that it needed"
     :votes(cast, panel) =>
       "{cast} of the {panel} on the panel had voted by the close, and it needed more than half"
   }

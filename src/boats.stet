@@ -131,7 +131,7 @@ export mutation add(_user: User, edit db: State, edit tx: Tx, details: Details) 
   check_details(db, id, details)
   before = copy db
   db.boats.insert(id, details.to_save([]))
-  panel_changes.review(before, edit db, tx)
+  panel_changes.review(before, edit db, edit tx)
   id
 }
 
@@ -162,7 +162,7 @@ export mutation update(
   before = copy db
   db.note_division(id, boat, tx.now)
   db.boats.put(id, details.to_save(boat.adjustments))
-  panel_changes.review(before, edit db, tx)
+  panel_changes.review(before, edit db, edit tx)
   details
 }
 
@@ -178,7 +178,7 @@ export mutation delete(_user: User, edit db: State, edit tx: Tx, seen: Seen<Edit
   before = copy db
   db.note_division(id, boat, tx.now)
   db.boats.remove(id)
-  panel_changes.review(before, edit db, tx)
+  panel_changes.review(before, edit db, edit tx)
 }
 
 fn check_details(db: State, id: Str, details: Details) {

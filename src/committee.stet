@@ -25,7 +25,7 @@ export query list(_user: User, db: State) -> List<CommitteeMember> {
 
 export mutation set_seat(_user: User, edit db: State, edit tx: Tx, id: Text, is_seated: Bool) {
   access.check_admin(tx.role)
-  if not is_seated { return unseat(edit db, tx, id) }
+  if not is_seated { return unseat(edit db, edit tx, id) }
 
   // Someone who can't sign in would count toward each panel, and never vote.
   member = tx.members.get(id) else fail calls.not_found("That person is no longer a member.")
@@ -42,11 +42,11 @@ export mutation set_seat(_user: User, edit db: State, edit tx: Tx, id: Text, is_
     is_self_given: id == tx.user_id,
   })
 
-  panel_changes.review(before, edit db, tx)
+  panel_changes.review(before, edit db, edit tx)
 }
 
-pub fn unseat(edit db: State, tx: Tx, id: Str) {
+pub fn unseat(edit db: State, edit tx: Tx, id: Str) {
   before = copy db
   db.committee.remove(id)
-  panel_changes.review(before, edit db, tx)
+  panel_changes.review(before, edit db, edit tx)
 }

@@ -2,15 +2,17 @@
 import server/backend { Tx }
 import ./access
 import ./account
+import ./notices
 import ./state { State }
 
 pub data Move { person: Text, has_joined: Bool, made_by: Text, made_at: Moment }
 
 // Every mutation that changes a seat or a boat calls this afterwards. It puts what the change did
 // on each appeal's record, unless it refuses the change, and then nothing is saved.
-pub fn review(before: State, edit db: State, tx: Tx) {
+pub fn review(before: State, edit db: State, edit tx: Tx) {
   db.record_panel_changes(before, tx.user_id, tx.now)
   access.check_panels_kept(before, db, tx.user_id)
+  notices.tell_newcomers(before, db, edit tx)
 }
 
 // Earliest first. Those who left come before those who took their places.

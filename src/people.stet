@@ -111,7 +111,7 @@ export mutation set_disabled(
       fail calls.forbidden("Only an admin can disable a committee member.")
     }
 
-    committee.unseat(edit db, tx, id)
+    committee.unseat(edit db, edit tx, id)
   }
 
   if is_disabled {

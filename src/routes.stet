@@ -3,6 +3,7 @@ import server/backend
 import server/http
 import ./account
 import ./alarms
+import ./appeal_mail
 import ./appealing
 import ./appeals
 import ./boats
@@ -44,6 +45,7 @@ pub fn add(edit router: backend.Router) {
   votes.add_routes(edit router)
   backend.add_sign_out(edit router, database)
   router.background(() => alarms.keep_time())
+  router.background(() => appeal_mail.send_notices())
   router.background(() => account_mail.send_codes(database))
   router.background(() => account_mail.send_links(database))
 }

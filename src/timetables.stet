@@ -10,7 +10,7 @@ pub data Ready { person_id: Text, at: Moment }
 pub type Stage = reply(until: Moment) | voting(until: Moment?) | closed
 
 // The next thing that's due in an appeal's timetable.
-pub type Event = opening | close
+pub type Event = opening | halfway | close
 pub data Alarm { at: Moment, event: Event }
 pub data AlarmIndexes { due: store.Due }
 

@@ -8,6 +8,7 @@ import ../share/measures { signed }
 import ../share/scoring { Median }
 import ./access
 import ./account
+import ./notices
 import ./state { Adjustment, Appeal, Decision, Expiry, State, Vote }
 
 pub type Note = state.Note
@@ -111,6 +112,7 @@ export mutation cast(
     check_cap(unvoted, appeal, agreed)
     record(edit db, id, appeal, decision(unvoted, appeal, agreed, tx.now))
     prove db.appeals.row(id)?.outcome is some(:decided(_))
+    notices.tell_of_ending(db, edit tx, id, appeal)
   }
 }
 

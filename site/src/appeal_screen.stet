@@ -84,7 +84,9 @@ view RulingBanner(ruling: Ruling) {
           "Adjusted by {signed(ruling.change)}, from {figure(ruling.from)} to {figure(ruling.from + ruling.change)}"
         }
       </strong>
-      if ruling.is_at_close { <p>"Decided at the close of voting, on the votes that had been cast."</p> }
+      if ruling.is_at_close {
+        <p>"Decided at the close of voting, on the votes that had been cast."</p>
+      }
       <p>
         if ruling.change == 0 { "Decided on " } else { "For races that start after " }
         "{locale.date_time(ruling.at)}. The figures below are as they stood then."

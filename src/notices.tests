@@ -1,0 +1,255 @@
+// Who is mailed, when, and what it says.
+import calls { Seen }
+import server/scenarios { Checkpoint, checkpoint, kill, set_peer, start, wait }
+import ./calendar { is_just_after, Lodged, voted, wait_until }
+import ./main { play }
+import ./two_boats { change_boat, seat, set_up_two_boats, spring, timed, unseat }
+import ./people
+import ./seasons
+
+with scenarios
+
+const everyone: List<Text> = ["admin", "ann", "bo", "cy", "di", "ed", "flo", "gus", "oz", "rex"]
+
+// Reads the mail that has gone out since it was last read.
+type Post { since: Checkpoint }
+
+fn Post.new() -> Post {
+  wait(2s)
+  Post { since: checkpoint() }
+}
+
+// Each mail as "name: text", by name. Every one has to end in the appeal's link, which is cut off.
+fn Post.read(edit self, appeal: Lodged) -> List<Text> {
+  wait(2s)
+  link = "https://app.example/appeals/{appeal.id}"
+  var found = List<Text>()
+  for name in everyone {
+    for mail in @since.outgoing_calls("MAIL {name}@example.com") {
+      expect mail.header("to") == "{name}@example.com"
+      text = mail.body.trim().strip_suffix(link) else panic("a mail ends in the link")
+      found.push("{name}: {text.trim()}")
+    }
+  }
+
+  expect found.size == @since.outgoing_calls("MAIL").size
+  @since = checkpoint()
+  found
+}
+
+fn to(names: [Str], text: Str) -> List<Text> { names.map(name => "{name}: {text}") }
+fn march(day: Int) -> Text { "{day} March 2027 at 09:00 UTC" }
+
+fn appealed(opens: Int) -> Text {
+  "Tern's handicap has been appealed, and its owners can reply. Voting opens on {march(opens)}, or sooner if every owner says \"Ready for the vote\"."
+}
+
+fn on_panel(closes: Int) -> Text {
+  "You're on the panel for the appeal of Tern's handicap. Voting closes on {march(closes)}."
+}
+
+fn reminder(closes: Int) -> Text {
+  "You haven't voted on the appeal of Tern's handicap. Voting closes on {march(closes)}."
+}
+
+fn adjusted(change: Int, on: Int) -> Text {
+  "Tern's handicap is adjusted by +{change}, from 100 to {100 + change}, for races that start after {march(on)}."
+}
+
+test "the owner hears of an appeal at once, and the panel when voting opens" {
+  play(() => {
+    club = set_up_two_boats(timed)
+    var post = Post()
+    appeal = Lodged(club, by: club.rex)
+    expect post.read(appeal) == to(["ann"], appealed(opens: 8))
+    wait_until(appeal.day(7) - 1m)
+    expect post.read(appeal) == []
+    wait_until(appeal.day(7))
+    expect post.read(appeal) == to(["bo", "cy", "di", "ed"], on_panel(closes: 22))
+  })
+}
+
+test "the result goes to whoever owns the boat then, and whoever lodged the appeal" {
+  play(() => {
+    club = set_up_two_boats(timed)
+    change_boat(club.oz, club.tern, boat => boat.owner_ids.push(club.flo.id))
+    var post = Post()
+    appeal = Lodged(club, by: club.rex)
+    wait_until(appeal.day(1))
+    club.ann.say_ready(appeal.id)
+    change_boat(club.oz, club.tern, boat => boat.owner_ids = [club.ann.id])
+    expect post.read(appeal) == to(["ann", "flo"], appealed(opens: 8))
+
+    wait_until(appeal.day(2))
+    club.flo.say_ready(appeal.id)
+    expect post.read(appeal) == to(["bo", "cy", "di", "ed"], on_panel(closes: 17))
+    wait_until(appeal.day(3))
+    for voter in [club.bo, club.cy, club.di] { voter.vote(appeal.id, 6, "A secret.") }
+    expect post.read(appeal) == to(["ann", "rex"], adjusted(6, on: 4))
+    wait_until(appeal.day(20))
+    expect post.read(appeal) == []
+  })
+}
+
+test "only those who haven't voted are reminded, and an owner who appealed gets one result" {
+  (third, outcome) =
+    each((4, adjusted(4, on: 15)), (-3, "No change: Tern's handicap stays at 100."))
+  play(() => {
+    club = set_up_two_boats(timed)
+    var post = Post()
+    appeal = Lodged(club, by: club.ann)
+    expect post.read(appeal) == to(["bo", "cy", "di", "ed"], on_panel(closes: 15))
+    for (voter, change) in [(club.bo, 9), (club.cy, 6), (club.di, third)] {
+      voter.vote(appeal.id, change)
+    }
+
+    wait_until(appeal.day(7) - 1m)
+    expect post.read(appeal) == []
+    wait_until(appeal.day(7))
+    expect post.read(appeal) == to(["ed"], reminder(closes: 15))
+    wait_until(appeal.day(14))
+    expect post.read(appeal) == to(["ann"], outcome)
+  })
+}
+
+test "an expiry is mailed with its reason" {
+  play(() => {
+    appeal = voted([6, 6])
+    wait_until(appeal.day(13))
+    var post = Post()
+    wait_until(appeal.day(14))
+    expect post.read(appeal) == [
+      "ann: The appeal of Tern's handicap has expired, since 2 of the 4 on the panel had voted by the close, and it needed more than half. That's no decision, so it changed nothing.",
+    ]
+  })
+}
+
+test "an appeal that has lapsed sends no reminder or result" {
+  play(() => {
+    appeal = voted()
+    var post = Post()
+    wait_until(appeal.day(5))
+    appeal.club.admin.client.send(Server.seasons.start(Seen.of(1), timed))
+    for day in [7, 14, 20] {
+      wait_until(appeal.day(day))
+      expect post.read(appeal) == []
+    }
+  })
+}
+
+test "someone who joins the panel is told then, and not when they're seated" {
+  play(() => {
+    appeal = voted()
+    club = appeal.club
+    wait_until(appeal.day(8))
+    var post = Post()
+    seat(club.admin, club.flo)
+    wait_until(appeal.day(10))
+    change_boat(club.admin, club.gull, boat => boat.crew_ids.push(club.di.id))
+    expect post.read(appeal) == []
+    wait_until(appeal.day(11))
+    unseat(club.admin, club.ed)
+    expect post.read(appeal) == to(["flo"], on_panel(closes: 15))
+    seat(club.admin, club.gus)
+    wait_until(appeal.day(14))
+    expect post.read(appeal) == to(["ann"], adjusted(6, on: 15))
+  })
+}
+
+test "the admins are told of a short panel, and nobody is told twice or before the opening" {
+  play(() => {
+    club = set_up_two_boats(timed)
+    for member in [club.cy, club.di, club.ed] { unseat(club.admin, member) }
+    appeal = Lodged(club, by: club.rex)
+    var post = Post()
+    seat(club.rex, club.admin)
+    expect post.read(appeal) == []
+
+    club.ann.say_ready(appeal.id)
+    short = "The panel has 2 of the 3 people that it needs, so nobody can vote until an admin adds to the committee."
+    expect post.read(appeal)
+      == to(["admin", "bo"], "{on_panel(closes: 15)} {short}") + [
+        "rex: Voting has opened on the appeal of Tern's handicap. Voting closes on {march(15)}. {short}",
+      ]
+  })
+}
+
+test "nobody who is disabled is mailed, even if the mail was already waiting" {
+  play(() => {
+    club = set_up_two_boats(timed)
+    change_boat(club.oz, club.tern, boat => boat.owner_ids += [club.flo.id, club.gus.id])
+    club.admin.client.send(Server.people.set_disabled(club.flo.id, true))
+    var post = Post()
+    set_peer("smtp", :down)
+    appeal = Lodged(club, by: club.rex)
+    club.admin.client.send(Server.people.set_disabled(club.gus.id, true))
+    set_peer("smtp", :ok)
+    wait(5m)
+    expect post.read(appeal) == to(["ann"], appealed(opens: 8))
+  })
+}
+
+test "mail that's down or not set up holds nothing up, and only what's still true is sent later" {
+  is_down = each(true, false)
+  play(() => {
+    club = set_up_two_boats(timed)
+    var post = Post()
+    if is_down { set_peer("smtp", :down) } else { start(["MAIL_FROM="]) }
+    appeal = Lodged(club, by: club.ann)
+    for (voter, change) in [(club.bo, 9), (club.cy, 6), (club.di, 4)] {
+      voter.vote(appeal.id, change)
+    }
+
+    wait_until(appeal.day(7))
+    wait_until(appeal.day(14) + 1s)
+    expect appeal.handicap() == 104
+    expect is_just_after(appeal.hearing().summary.ruling?.at, appeal.day(14))
+
+    if is_down { set_peer("smtp", :ok) } else { start(["MAIL_FROM=app@example.com"]) }
+    wait(30m)
+    expect post.read(appeal) == to(["ann"], adjusted(4, on: 15))
+  })
+}
+
+test "a server that was down over the reminder and the close sends just the result, once" {
+  play(() => {
+    appeal = voted()
+    var post = Post()
+    kill()
+    wait_until(appeal.day(16))
+    for _ in 0..2 {
+      start([])
+      wait(10s)
+    }
+
+    expect post.read(appeal) == to(["ann"], adjusted(4, on: 17))
+  })
+}
+
+test "with no close, the mail says so, and nobody is reminded" {
+  play(() => {
+    club = set_up_two_boats(spring)
+    var post = Post()
+    appeal = Lodged(club, by: club.rex)
+    no_close = "Voting stays open until the panel decides."
+    expect post.read(appeal)
+      == ["ann: Tern's handicap has been appealed, and its owners can reply. {no_close}"] + to(
+        ["bo", "cy", "di", "ed"],
+        "You're on the panel for the appeal of Tern's handicap. {no_close}",
+      )
+    wait_until(appeal.day(100))
+    expect post.read(appeal) == []
+  })
+}
+
+test "a boat's name can't stop its owner from being told" {
+  play(() => {
+    club = set_up_two_boats(timed)
+    change_boat(club.oz, club.tern, boat => boat.name = "Térn\r\nBcc:\u{0}\t\u{7f}2")
+    since = checkpoint()
+    _ = club.rex.lodge(club.tern)
+    wait(2s)
+    expect since.outgoing_calls("MAIL ann@example.com").map(mail => mail.header("subject"))
+      == ["Térn  Bcc:   2's handicap has been appealed"]
+  })
+}
