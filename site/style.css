@@ -66,7 +66,7 @@ h1 .badge { font-family: var(--font-sans); vertical-align: middle }
 .stage { display: flex; flex-wrap: wrap; align-items: center; gap: .75rem 1rem }
 .stage > svg { flex: none; width: 1.75rem; height: 1.75rem; color: var(--primary-text) }
 .stage .titled { flex: 1 1 14rem }
-.ballot { border-color: var(--ring) }
+.ballot { border-color: var(--ring); scroll-margin-top: 5rem }
 .ballot .segmented { display: flex }
 .ballot .segmented button { flex: 1 }
 .adjustment { display: grid; grid-template-columns: 1fr auto; gap: 1rem; align-items: end }

@@ -168,7 +168,7 @@ test "the appeal and the desk show the close, and then that it was decided there
     wait_until(appeal.day(14) - 10s)
     (ann, ed) =
       (appeal.club.ann.client.open_tab("/appeals/{appeal.id}"), appeal.club.ed.client.open_tab("/"))
-    deadline = "Voting closes on Mar 15, 2027, 9:00 AM"
+    deadline = "Panel's vote: voting closes on Mar 15, 2027, 9:00 AM"
     expect ann.texts(css(".stage strong")) == [deadline]
     expect ann.screen().contains("At the close, anyone who hasn't voted counts as no change.")
     expect ed.texts(css(`[aria-label="Waiting for your vote"] .deadline`)) == [deadline]

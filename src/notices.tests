@@ -1,6 +1,8 @@
 // Who is mailed, when, and what it says.
 import calls { Seen }
+import test_tabs { css, open_tab }
 import server/scenarios { Checkpoint, checkpoint, kill, set_peer, start, wait }
+import ./account { sign_in_by_form }
 import ./calendar { is_just_after, Lodged, voted, wait_until }
 import ./main { play }
 import ./two_boats { change_boat, seat, set_up_two_boats, spring, timed, unseat }
@@ -251,5 +253,19 @@ test "a boat's name can't stop its owner from being told" {
     wait(2s)
     expect since.outgoing_calls("MAIL ann@example.com").map(mail => mail.header("subject"))
       == ["Térn  Bcc:   2's handicap has been appealed"]
+  })
+}
+
+test "a mail's link leads through signing in to the appeal, and hides no working on a phone"
+    with test_tabs {
+  play(() => {
+    appeal = voted()
+    tab = open_tab("/appeals/{appeal.id}")
+    tab.resize(390, 800)
+    sign_in_by_form(tab, "ed", "a-password")
+    expect tab.texts(css("tbody :is(td, th)"))
+      == ["Opener Feb 6, 2027", "2 of 2", "5.00", "100", "0:52:40", "0:51:40", "112"]
+    tab.click("Go to your vote")
+    expect tab.address() == "/appeals/{appeal.id}#ballot" and tab.is_visible("Cast vote")
   })
 }

@@ -117,16 +117,16 @@ test "an owner finds an appeal on her desk, and says that she's ready" with test
     change_boat(club.oz, club.tern, boat => boat.owner_ids.push(club.flo.id))
     id = club.rex.lodge(club.tern)
     (ann, bo) = (club.ann.client.open_tab("/"), club.bo.client.open_tab("/appeals/{id}"))
-    deadline = "The owners have until Mar 8, 2027, 9:00 AM to reply"
+    deadline = "Owners' reply: voting opens on Mar 8, 2027, 9:00 AM"
     expect ann.texts(css(`[aria-label="Waiting for you to be ready"] .deadline`)) == [deadline]
     expect bo.texts(css(".stage .titled > *"))
-      == [deadline, "Voting opens then, or as soon as ann and flo are ready."]
+      == [deadline, "It opens sooner once ann and flo are ready."]
     expect not bo.is_visible("Cast vote") and not bo.is_visible("Ready for the vote")
 
     ann.click("Reply about Tern")
     ann.click("Ready for the vote")
     ann.click("I'm ready")
-    expect ann.is_visible("Voting opens then, or as soon as flo is ready.")
+    expect ann.is_visible("It opens sooner once flo is ready.")
     expect not ann.is_visible("Ready for the vote")
     ann.visit("/")
     expect ann.texts(css(`[aria-label="Open appeals"] .deadline`)) == [deadline]

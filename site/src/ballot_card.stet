@@ -7,7 +7,7 @@ import ../../src/evidence { Evidence }
 import ../../src/votes { Ballot, Note, ShownVote }
 
 pub view BallotCard(ballot: Ballot, evidence: Evidence) {
-  <section class="card stack ballot" aria-label="Votes">
+  <section id="ballot" class="card stack ballot" aria-label="Votes">
     <h2>
       if ballot.may_vote { "Your vote" } else { "The votes" }
     </h2>

@@ -65,12 +65,12 @@ pub view ImpliedHandicaps(evidence: Evidence) {
 view FindingsTable(findings: List<Finding>) {
   live columns = [
     data_table.column("start", "Race"),
-    data_table.column("place", "Place", cell_class: "wide-only"),
-    data_table.column("distance", "Miles", cell_class: "wide-only"),
-    data_table.column("sailed_under", "Sailed under", cell_class: "wide-only"),
-    data_table.column("corrected", "Corrected", cell_class: "wide-only"),
-    data_table.column("middle.doubled", "Fleet's middle", cell_class: "wide-only"),
-    data_table.column("implied", "Implies", cell_class: "card-top"),
+    data_table.column("place", "Place"),
+    data_table.column("distance", "Miles"),
+    data_table.column("sailed_under", "Sailed under"),
+    data_table.column("corrected", "Corrected"),
+    data_table.column("middle.doubled", "Fleet's middle"),
+    data_table.column("implied", "Implies"),
   ]
   live table = data_table.table(findings, finding => finding.race_id, @columns)
 

@@ -7,14 +7,14 @@ import ../../src/appeals { Hearing, Stage }
 
 pub fn stage_text(stage: Stage) -> Text {
   match stage {
-    :reply(until) => "The owners have until {locale.date_time(until)} to reply"
-    :voting(some(until)) => "Voting closes on {locale.date_time(until)}"
-    :voting(none) => "Voting is open"
+    :reply(until) => "Owners' reply: voting opens on {locale.date_time(until)}"
+    :voting(some(until)) => "Panel's vote: voting closes on {locale.date_time(until)}"
+    :voting(none) => "Panel's vote: no deadline"
     :closed => "Voting has closed"
   }
 }
 
-pub view StageBanner(hearing: Hearing, stage: Stage) {
+pub view StageBanner(hearing: Hearing, stage: Stage, may_vote: Bool) {
   action say_ready() {
     skip if running
 
@@ -33,13 +33,16 @@ pub view StageBanner(hearing: Hearing, stage: Stage) {
     if hearing.may_say_ready {
       <button class="primary" on.click={say_ready()}>"Ready for the vote"</button>
     }
+
+    // On a phone, the ballot comes after every race's working.
+    if may_vote { <a class="button narrow-only" href="#ballot">"Go to your vote"</a> }
   </div>
 }
 
 fn wait_text(awaited: [Text]) -> Text {
   if awaited.is_empty() {
-    return "Voting opens then, since the boat had no owner to be ready sooner."
+    return "It waits the full time, since the boat had no owner."
   }
 
-  "Voting opens then, or as soon as {locale.list(awaited)} {if awaited.size == 1 { "is" } else { "are" }} ready."
+  "It opens sooner once {locale.list(awaited)} {if awaited.size == 1 { "is" } else { "are" }} ready."
 }
