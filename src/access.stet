@@ -71,6 +71,7 @@ pub fn appeal_refusal(db: State, user_id: Str, boat_id: Str, appealed: Boat) -> 
   // Every decision adds an adjustment, even one for no change.
   latest = try appealed.adjustments.last_where(it => it.season == db.current_season)
   missing = season.rules.new_races - findings.count(finding => finding.start > latest.at)
+  prove (missing <= 0) == may_appeal(db, user_id, boat_id)
   if missing <= 0 { return none }
   "{appealed.name} still needs {missing.with_noun("new race", "new races")} since its last decision, before it can be appealed again."
 }

@@ -24,6 +24,14 @@ pub fn set(edit db: State, id: Str, appeal: Appeal, event: Event) {
 }
 
 fn ring(edit db: State, edit tx: Tx, id: Str) {
+  // The rules would let it leave an appeal open.
+  claim if (old db).appeals.row(id) is some(was)
+      and (old db).is_open(was)
+      and (old db).seasons.row(was.season) is some(season)
+      and was.is_past_close(season.rules, tx.now) {
+    succeeds and db.appeals.row(id)?.outcome is some(:decided(_) | :expired(_))
+  }
+
   appeal = db.appeals.get(id) else panic("an appeal is kept for good")
   if not db.is_open(appeal) {
     db.alarms.remove(id)

@@ -8,6 +8,7 @@ pub proof fn new_club_is_sound() {
   claim State {}.is_within_caps()
   claim State {}.shows_handicaps_as_sailed()
   claim State {}.has_no_race_out_of_season()
+  claim State {}.misses_no_close()
 }
 
 spec fn State.has_no_double_appeal(self) -> Bool {
@@ -133,6 +134,60 @@ spec fn has_no_vote_from_rival(before: State, after: State) -> Bool {
       before.appeals.row(key.0) is some(appeal)
         and before.boats.has(appeal.boat_id)
         and not before.have_shared_division(key.1, appeal.boat_id)
+    }
+  }
+}
+
+// Whether this change saved or altered no vote before the owners had had their days or were ready,
+// or once voting had closed.
+spec fn has_no_untimely_vote(before: State, after: State, now: Moment) -> Bool {
+  every key: (Text, Text) {
+    if not identical(after.votes.row(key), before.votes.row(key)) {
+      before.appeals.row(key.0) is some(appeal)
+        and before.seasons.row(appeal.season) is some(season)
+        and appeal.has_heard_owners(season.rules, now)
+        and not appeal.is_past_close(season.rules, now)
+    }
+  }
+}
+
+// Whether each adjustment that this change made went no further than more than half of its appeal's
+// whole panel had voted to go.
+spec fn moves_nothing_by_silence(before: State, after: State) -> Bool {
+  every id: Text {
+    if after.boats.row(id) is some(boat) {
+      every made in boat.adjustments {
+        (before.boats.row(id) is some(was) and was.adjustments.has(made))
+          or (before.appeals.row(made.appeal_id) is some(appeal)
+            and appeal.boat_id == id
+            and is_backed(
+              made.change,
+              after.votes,
+              private_rows.read_as(made.appeal_id),
+              before.panel_of(appeal),
+            ))
+      }
+    }
+  }
+}
+
+spec fn is_backed(change: Int, votes: Votes, reader: Reader, panel: [Text]) -> Bool {
+  figures = panel.filter_map(id => figure_from(votes, reader, id))
+  (change <= 0 or 2 * figures.count(vote => vote >= change) > panel.size)
+    and (change >= 0 or 2 * figures.count(vote => vote <= change) > panel.size)
+}
+
+// From the moment that an open appeal's voting closes, it has an alarm that's due.
+spec fn State.misses_no_close(self) -> Bool {
+  every id: Text {
+    if @appeals.row(id) is some(appeal) and appeal.season >= @current_season {
+      appeal.season == @current_season
+        and @seasons.row(appeal.season) is some(season)
+        and every now: Moment {
+          if appeal.outcome is :pending and appeal.is_past_close(season.rules, now) {
+            @alarms.row(id) is some(alarm) and alarm.at <= now
+          }
+        }
     }
   }
 }

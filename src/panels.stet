@@ -279,6 +279,8 @@ pub fn verdict(votes: Votes, reader: Reader, panel: [Text]) -> Int? {
     change == 0 or any id in panel { figure_from(votes, reader, id) == change }
   }
 
+  claim if result is some(change) { is_backed(change, votes, reader, panel) }
+
   adjusting.verdict(panel.filter_map(id => vote_of(votes, reader, id)?.change), panel.size)
 }
 

@@ -43,7 +43,24 @@ pub fn State.voting_closes(self, appeal: Appeal) -> Moment? {
   @voting_opens(appeal) + 24h * (try @season(appeal.season).rules.days_to_vote)
 }
 
+// The rules and the mutations both call this and `shortfall`, so only their claims would notice a
+// slip.
 pub fn State.stage(self, appeal: Appeal, now: Moment) -> Stage {
+  spec rules = @season(appeal.season).rules
+
+  claim (result is :reply(_)) == not appeal.has_heard_owners(rules, now)
+  claim (result is :closed) == appeal.is_past_close(rules, now)
+
+  // The deadline that's shown is the moment at which the stage ends.
+  claim every later: Moment {
+    match result {
+      :reply(until) => appeal.has_heard_owners(rules, later) == (later >= until)
+      :voting(some(until)) => appeal.is_past_close(rules, later) == (later >= until)
+      :voting(none) => not appeal.is_past_close(rules, later)
+      :closed => true
+    }
+  }
+
   // A clock that's set back doesn't stop a vote that had nobody to wait for.
   has_wait = @season(appeal.season).rules.days_to_reply > 0 and not appeal.is_ready()
   (opens, closes) = (@voting_opens(appeal), @voting_closes(appeal))
@@ -68,8 +85,40 @@ pub fn State.pause(self, appeal: Appeal) -> Pause? {
 
 // Why an open appeal would expire if voting closed now, or none if it would be decided.
 pub fn State.shortfall(self, id: Str, appeal: Appeal) -> Shortfall? {
+  spec rules = @season(appeal.season).rules
+  spec races = @findings(appeal.boat_id).size
+  spec people = @panel_of(appeal).size
+  spec voted = @panel_of(appeal).count(voter_id => @votes.row((id, voter_id)) is not none)
+
+  claim match result {
+    some(:paused(:races(had))) => had == races and races < rules.min_races
+    some(:paused(:people(had))) => had == people and people < rules.smallest_panel
+    some(:votes(had, of)) => had == voted and of == people and 2 * voted <= people
+    none => races >= rules.min_races and people >= rules.smallest_panel and 2 * voted > people
+  }
+
   if @pause(appeal) is some(reason) { return some(:paused(reason)) }
   panel = @panel(appeal)
   cast = panel.count(voter_id => @votes.has((id, voter_id)))
   if 2 * cast <= panel.size { some(:votes(cast, panel.size)) } else { none }
+}
+
+// ## What the claims mean
+// These are written from NOTES.md, and call none of the code above.
+
+pub spec fn Appeal.has_heard_owners(self, rules: SeasonRules, now: Moment) -> Bool {
+  rules.days_to_reply == 0 or now >= @lodged_at + 24h * rules.days_to_reply or @has_ready_owners()
+}
+
+spec fn Appeal.has_ready_owners(self) -> Bool {
+  @owners_when_lodged.size > 0 and every id in @owners_when_lodged {
+    id == @appellant_id or any said in @ready { said.person_id == id }
+  }
+}
+
+// Whether the days to vote have passed since either thing that opens the vote.
+pub spec fn Appeal.is_past_close(self, rules: SeasonRules, now: Moment) -> Bool {
+  days = rules.days_to_vote else return false
+  now >= @lodged_at + 24h * rules.days_to_reply + 24h * days
+    or (@has_ready_owners() and now >= (@ready.last()?.at else @lodged_at) + 24h * days)
 }

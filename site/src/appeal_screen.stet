@@ -22,7 +22,9 @@ view AppealScreen(id: Text) at "/appeals/{id}" in Shell {
   <title>"{@hearing.boat.name}'s handicap"</title>
   <Heading hearing={@hearing}/>
   if @hearing.summary.ruling is some(ruling) { <RulingBanner ruling={ruling}/> }
-  if @hearing.summary.stage is some(stage) { <StageBanner hearing={@hearing} stage={stage} may_vote={@ballot?.may_vote == true}/> }
+  if @hearing.summary.stage is some(stage) {
+    <StageBanner hearing={@hearing} stage={stage} may_vote={@ballot?.may_vote == true}/>
+  }
   if @hearing.pause is some(reason) { <p class="alert warning">{reason}</p> }
   if @hearing.evidence is some(evidence) {
     <KeyFigures evidence={evidence}/>

@@ -35,7 +35,9 @@ pub view StageBanner(hearing: Hearing, stage: Stage, may_vote: Bool) {
     }
 
     // On a phone, the ballot comes after every race's working.
-    if may_vote { <a class="button narrow-only" href="#ballot">"Go to your vote"</a> }
+    if may_vote {
+      <a class="button narrow-only" href="#ballot">"Go to your vote"</a>
+    }
   </div>
 }
 
