@@ -14,15 +14,15 @@ with scenarios
 const everyone: List<Text> = ["admin", "ann", "bo", "cy", "di", "ed", "flo", "gus", "oz", "rex"]
 
 // Reads the mail that has gone out since it was last read.
-type Post { since: Checkpoint }
+pub type Post { since: Checkpoint }
 
-fn Post.new() -> Post {
+pub fn Post.new() -> Post {
   wait(2s)
   Post { since: checkpoint() }
 }
 
 // Each mail as "name: text", by name. Every one has to end in the appeal's link, which is cut off.
-fn Post.read(edit self, appeal: Lodged) -> List<Text> {
+pub fn Post.read(edit self, appeal: Lodged) -> List<Text> {
   wait(2s)
   link = "https://app.example/appeals/{appeal.id}"
   var found = List<Text>()
