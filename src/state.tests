@@ -417,6 +417,13 @@ test "an appeal from before seats were numbered keeps its panel, and its rivals 
   expect db.panel(appeal) == ["cy", "di"]
 }
 
+test "a season and an appeal from before there were timetables have no wait and no close" {
+  db = sample_state()
+  rules = db.season(1).rules
+  expect (rules.days_to_reply, rules.new_races) == (0, 0) and rules.days_to_vote is none
+  expect db.stage(appeal_by("bo", "tern"), start + each(-1h, 0s, 24h * 100)) is :voting(none)
+}
+
 fn force_vote(edit db: State, voter_id: Str, change: Int) {
   db.votes.put(("appeal", voter_id), Private("appeal", Vote { change, note: "" }))
 }
