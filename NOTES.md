@@ -92,7 +92,7 @@ Mail:
 - Halfway to the close, each panel member who hasn't voted is reminded.
 - At a decision or an expiry, whoever owns the boat then is told, and whoever lodged it. Nobody is told of a withdrawal or a lapse.
 - Someone who has been invited gets these even before they accept.
-- A mail that can't be sent is tried for three days, and can arrive twice after a crash. A late one gives the deadline as it then stands. Unless it's a result, it's dropped if the appeal has ended, or it would ask for a vote from someone who has left the panel or has no need of a reminder.
+- A mail that can't be sent is tried for three days, and can arrive twice after a crash. A late one gives the deadline as it then stands. Unless it's a result, it's dropped if the appeal has ended, or if it no longer applies, as with a reminder to someone who has since voted.
 
 Boats and people:
 - Anyone can change their own name. A race officer can invite members, disable them, and enable them again, even if an admin disabled them.

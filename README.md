@@ -1,13 +1,13 @@
 # Handicap Appeals
 
-A yacht club's appeal desk. The race officer enters boats and finishing times. For each boat, the app charts the handicap that would have put it level with the middle of the fleet in each race, and suggests the median. Any owner can appeal a handicap, and the committee members who haven't been in its division this season vote on the adjustment. NOTES.md has the rules, and the questions that are still open.
+A yacht club's appeal desk. The race officer enters boats and finishing times. For each boat, the app charts the handicap that would have put it level with the middle of the fleet in each race, and suggests the median. Any owner can appeal a handicap, and the committee members who haven't been in its division this season vote on the adjustment. The boat's owners first get time to reply, voting then runs to a close, and those concerned are told by mail. NOTES.md has the rules, and the questions that are still open.
 
 ## Starting it
 It's written in Stet, and its tests and `stet run --watch` need Node 22.15 or later.
 
     ADMIN_EMAIL=you@example.com ADMIN_PASSWORD=a-long-password stet run --watch
 
-Sign in at http://127.0.0.1:8081, and the first screen lists what to set up. Everyone else joins by invitation, and until mail is set up, each invitation's link is printed in the terminal. The server also starts with no settings, but then has no admin.
+Sign in at http://127.0.0.1:8081, and the first screen lists what to set up. Everyone else joins by invitation, and until mail is set up, each invitation's link and each notice about an appeal is printed in the terminal. The server also starts with no settings, but then has no admin.
 
     stet prove --thorough             # proves the claims
     stet test --thorough --scripts    # runs every test, and opens the built page in Chromium
@@ -17,12 +17,14 @@ Start reading at src/state.stet, which has the data, src/rules.stet, which every
 
 ## What's proved, and what's only tested
 ### For every mutation
-These are proved, and are also checked before each change is saved (src/rules.stet):
+These are proved, of the server's own change at a close too, and are also checked before each change is saved (src/rules.stet):
 - A vote is cast only by someone on the appeal's panel, for themselves. That's the committee members who were seated before the lodging, and have no stake in it. A later seat only brings the panel up to the season's smallest, in the order that seats were given, and never if it was self-given.
-- A decision counts the votes of just that panel, once each, and the panel is no smaller than the season allows. Its figure is the one that most of them named or, once all have voted, the largest change that most went as far as.
+- A decision counts the votes of just that panel, once each, and the panel is no smaller than the season allows. Its figure is the one that most of them named or, once all have voted or voting has closed, the largest change that most of the whole panel went as far as.
+- Only someone who owned the boat at the lodging says that they're ready, for themselves and before voting opens, and it's never taken back.
+- Until its close, an appeal doesn't expire, and is only decided by a majority for one figure or a full panel. After that, it can only expire, for a true reason, or be decided with more than half of the panel having voted and no pause.
 - A decision rests on at least the season's minimum number of races. Those are just this season's races that the boat and another finished, each counted once.
 - A decision records its time, those races, the boat's handicap and season's total from before it, and who stood aside, with a true reason for each.
-- An adjustment is a whole number, comes only from a decision, and leaves the sum of the boat's adjustments that season within the cap. That holds because the cap is checked on every vote.
+- An adjustment is a whole number, comes only from a decision, and leaves the sum of the boat's adjustments that season within the cap. That holds because the cap is checked on every vote, and again at the close.
 - A race is saved with each boat's first handicap plus the adjustments that were decided before its start. No correction or series of corrections changes a boat's handicap in it, even if the boat is taken off and put back.
 - The season only goes forward, one at a time. An earlier season can't be changed, and no race can be added to it, corrected or deleted.
 - A boat that's in a race or has been appealed keeps its first handicap, and a season that has had an appeal keeps its rules and its opening.
@@ -32,6 +34,8 @@ These are proved, and are also checked before each change is saved (src/rules.st
 - Only a race officer or an admin enters divisions, boats and races, and only an admin changes seasons or the committee.
 
 These are proved too (src/harms.stet):
+- No vote is saved before the owners have had their days or are ready, or once voting has closed.
+- No adjustment goes further than more than half of the whole panel voted to go.
 - Nobody with a stake in an open appeal takes anyone off its panel, except by starting a season.
 - Nobody votes on a boat if they've been in a division that it has been in, at any time since the season's first race was entered.
 - Everyone who leaves or joins an open appeal's panel goes on its record, with the time and whose change it was. Nothing on that record is changed or removed.
@@ -39,6 +43,7 @@ These are proved too (src/harms.stet):
 
 These are true of a new club, and it's proved that no mutation makes them false (src/harms.stet):
 - A boat has at most one open appeal. The store also checks that on every change, by a unique index.
+- From the moment that an open appeal's voting closes, it has an alarm that's due.
 - Every boat stays within the cap of every season that it was adjusted in.
 - No season has a race that started before its opening.
 - No boat is listed twice in a race, or is in two races with the same start.
@@ -46,10 +51,14 @@ These are true of a new club, and it's proved that no mutation makes them false 
 
 **Where these stop.** A race officer can delete a race and enter it again, so that mistakes can be mended. With a start on the other side of an adjustment, it then has other handicaps. And a boat that has never been appealed can be given a new first handicap once it's in no race. Members can see the deleted race, or that the boat was taken off it, with the handicaps that it had. A decision's own record of the race isn't affected.
 
-The proofs also say nothing of rows that an earlier release saved, or of who was in a division before it was upgraded, and they take the store's word for how its tables work. Three rules are only checked at run time: that a boat's division exists, that only a race officer can set someone else's name, and that a panel's record gains nothing that didn't happen. Unique sail numbers and division names are checked by the store.
+The proofs also say nothing of rows that an earlier release saved, or of who was in a division before it was upgraded, and they take the store's word for how its tables work. Four rules are only checked at run time: that a boat's division exists, that only a race officer can set someone else's name, that a panel's record gains nothing that didn't happen, and that the season, committee, fleet and races don't change between an appeal's close and its ending. Unique sail numbers and division names are checked by the store.
 
 ### That the app does what it's asked
-It's proved that an appeal is accepted just when an owner lodges it against a boat that has enough races and no open appeal. A panel member's vote is accepted if voting isn't paused, their screen is up to date, and the cap has room for it and for the votes so far. It's saved as it was cast, and decides the appeal if it settles it. The race that's made from a sheet has just the times that were typed.
+It's proved that an appeal is accepted just when an owner lodges it against a boat that has enough races, enough new ones since its latest decision this season, and no open appeal. "Ready" is accepted just when it's from an owner who is still awaited, before voting opens. A panel member's vote is accepted if voting is open and isn't paused, their screen is up to date, and the cap has room for it and for the votes so far. It's saved as it was cast, and decides the appeal if it settles it. The race that's made from a sheet has just the times that were typed.
+
+It's proved that an alarm which rings after an open appeal's close decides it or lets it expire, unless it panics. It would if the result broke the cap, and that checking each vote rules this out isn't proved. It's only tested that alarms do ring, on time and after a restart or a crash. The deadline that's worked out for a stage is proved to be the moment at which that stage ends.
+
+Who is mailed, when, and what it says are only tested, and so is that mail which is down or not set up holds nothing up. One test draws what happens during an appeal, and compares the refusals, the ending and who is mailed with a slow model.
 
 It's proved that a boat is saved as it was sent, with its division, owners and crew. A vote is proved to be refused unless the voter's screen had the number of races, their median and the voter's own vote as they stand.
 
@@ -61,7 +70,7 @@ For each race that counts, it's proved that the corrected time is right to the n
 It's only tested that each screen's query passes these on for the right boat, that a decided appeal shows its recorded figures, how a race's results are placed, and how a typed time is read.
 
 ### Secrets
-It's proved that a saved vote can be opened only by the rules and by three routes (the ballot, the desk and voting), that those ask only on behalf of their caller, and that they're admitted only if that's someone on the appeal's panel.
+It's proved that a saved vote can be opened only by the rules, by the alarm that ends an appeal and by three routes (the ballot, the desk and voting), that those routes ask only on behalf of their caller, and that they're admitted only if that's someone on the appeal's panel. So the code that writes a mail can't open one.
 
 That no reply gives away a vote or an email address in some other way, as by a count or a refusal, is only tested. Those tests play a scene twice with only the secret changed, for an open appeal, a decided one and an invitation. The result itself says something, especially of a small panel. So does the count of votes, which shows whether someone who leaves the panel had voted.
 
@@ -69,7 +78,8 @@ That no reply gives away a vote or an email address in some other way, as by a c
 Nothing about the page is proved. Its tests read back the figures, lists and chart against answers worked out by hand. Others try stale screens, several people at once, lost replies, crashes, and generated requests from each role.
 
 ## What's still trusted
-- **Race officers enter true crew lists and times.** The app only knows who sails where from those lists. Once the season's first race has been entered, a mistaken crew listing counts for the rest of the season, even if it's taken back at once.
+- **Race officers enter true crew lists and times.** The app only knows who sails where from those lists. Once the season's first race has been entered, a mistaken crew listing counts for the rest of the season, even if it's taken back at once. The owners who are listed at the lodging are the ones who are told and waited for.
+- **The server's clock is right.** One that jumps forward past a close ends that appeal for good.
 - **Admins choose the committee fairly,** before an appeal is lodged and when its panel is short, even if they sail themselves.
 - **Each person has one account.** Admins can also make other admins, and demote or disable each other.
 
@@ -86,4 +96,4 @@ For a hosting service, run `stet release --verify --target x86_64-linux-gnu` and
 - STET_BEHIND_PROXY=https says that a proxy in front of it handles TLS. With no proxy, as on a local network, set it to `none`. Passwords and cookies then travel unencrypted.
 - DATA is the folder that it saves in, which has to be on a disk that lasts. After the first start, set DATA_THERE=1, so that it won't start empty if that disk is missing. Back it up with `out/backup --from FOLDER --to NEW_FOLDER`, and never with cp.
 - ADMIN_EMAIL and ADMIN_PASSWORD add an admin. Use an address that's yours, since its mail can reset the password. If no admin can sign in, a new address adds another.
-- SMTP is the mail relay's HOST:PORT, and SMTP_LOGIN is user:password@HOST if it needs a login. MAIL_FROM is the sender's address, and SITE_URL is where a mail's links lead.
+- SMTP is the mail relay's HOST:PORT, and SMTP_LOGIN is user:password@HOST if it needs a login. MAIL_FROM is the sender's address, and SITE_URL is where a mail's links lead. Without them, appeals keep to their timetables but nobody is told. Each notice is then logged as failing, and given up after three days.
