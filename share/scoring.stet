@@ -61,6 +61,7 @@ proof fn sorted_by_rank(in_order: [Int], rank: Int) {
 
   claim has_rank(in_order[rank], rank, in_order)
 
+  // Nothing from this rank on is less than it, and nothing up to it is more.
   prove in_order[rank..].count(other => other < in_order[rank]) == 0
   prove in_order[..rank + 1].count(other => other <= in_order[rank]) == rank + 1
 }

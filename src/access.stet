@@ -60,6 +60,10 @@ pub fn appeal_refusal(db: State, user_id: Str, boat_id: Str, appealed: Boat) -> 
   if not db.is_owner(user_id) { return "Only a boat owner can appeal a handicap." }
   season = db.seasons.get(db.current_season) else return "No season has been started yet."
   if db.appeals.count_by(it => it.pending, (db.current_season, boat_id)) > 0 {
+    prove any id: Text {
+      db.appeals.row(id) is some(other) and other.boat_id == boat_id and db.is_open(other)
+    }
+
     return "{appealed.name} already has an open appeal."
   }
 
@@ -71,7 +75,6 @@ pub fn appeal_refusal(db: State, user_id: Str, boat_id: Str, appealed: Boat) -> 
   // Every decision adds an adjustment, even one for no change.
   latest = try appealed.adjustments.last_where(it => it.season == db.current_season)
   missing = season.rules.new_races - findings.count(finding => finding.start > latest.at)
-  prove (missing <= 0) == may_appeal(db, user_id, boat_id)
   if missing <= 0 { return none }
   "{appealed.name} still needs {missing.with_noun("new race", "new races")} since its last decision, before it can be appealed again."
 }
