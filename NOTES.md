@@ -2,8 +2,7 @@
 
 ## Open questions
 Each says what the app does today.
-- **Should a pause that a rival caused make an appeal expire?** It does. A race officer with a stake can correct a finish to DNF just before the close, and put it back afterwards. The appeal says that it expired for too few races, but corrections are on no record, so not who did it.
-- **Should the admins be told if a panel becomes short after voting has opened?** They're only mailed if it's short at the opening. Otherwise the appeal's screen says so, and it expires unless someone notices.
+- **What if an appeal's "Applies from" date has passed by the time it's decided?** The adjustment is then for races that start after the decision, and the appeal's screen and the mail say so. Going back to the date would change the handicaps of races that have been sailed, and a finished race keeps those.
 
 ## Rules that always hold
 Who may do what:
@@ -14,6 +13,7 @@ Who may do what:
 - Whoever lodged an appeal, or is a rival of its boat, has a stake in it. While it's open, no change of theirs takes anyone off its panel, except starting a season.
 - Only a boat owner can appeal, and only in their own name. They may appeal any boat's handicap. Only the boat's owners can reply.
 - Only those who owned the boat at the lodging can say "Ready for the vote", each for themselves, and nobody can take it back.
+- Only an admin with no stake in an appeal sets or clears its "Applies from" date, and never once it has ended.
 - Only an appeal's panel votes on it, and each casts only their own vote.
 - Only an appeal's panel can see who voted for what, and why. Everyone else sees how many have voted, and the result. No mail shows a vote, or goes to someone disabled.
 
@@ -30,6 +30,7 @@ Handicaps:
 - No season has a race that started before its opening.
 - While a boat is in a race, or once it has been appealed, only a decided appeal changes its handicap.
 - A finished race keeps the handicaps that it was sailed under, which are those in force at the start that's entered for it. A boat that's taken off it can only be put back under the same one.
+- No race that starts at or before an appeal's date has that appeal's adjustment.
 - Every deleted race is on a record that all members see and nobody can alter: its name, start, boats and their handicaps, and who deleted it and when.
 - The season only goes forward, and an earlier season and its races never change.
 - A boat has at most one open appeal.
@@ -62,7 +63,7 @@ The suggestion:
 
 Appeals:
 - An appeal can't be lodged until the boat has the minimum number of races. If corrections take it below that, voting pauses.
-- After a decision, even for no change, nobody can appeal that boat again that season until it has the season's number of new races. Those count for it, and started after its latest decision. That's only checked at the lodging, and the evidence is still the whole season's.
+- After a decision, even for no change, nobody can appeal that boat again that season until it has the season's number of new races. Those count for it, and started after its latest decision, or after that decision's date if its adjustment waited. That's only checked at the lodging, and the evidence is still the whole season's.
 - The people in a division are the owners and the listed crew of every boat in it.
 - Once a season's first race has been entered, whoever is in a division at any time is a rival, for the rest of that season, of every boat that's in it at any time. Changes before that race leave no mark, and deleting it doesn't stop later ones from counting.
 - The panel is the committee as it was at the lodging, without whoever appealed, the boat's rivals, and anyone who has since been unseated. A vote only counts while its voter is on the panel, and counts again if they come back to make it up.
@@ -80,15 +81,24 @@ The timetable:
 - Voting opens when the days to reply have passed since the lodging, or sooner once everyone who owned the boat at the lodging is ready. Whoever lodged it counts as ready, and a boat with no owner waits the full time.
 - "Ready" is refused once voting has opened. An owner who has since left the boat, or been disabled, is still waited for.
 - Voting closes the days to vote after it opened, and a pause doesn't stop the clock.
-- At the close, an appeal expires if voting is paused, or no more than half of the panel have voted. That's no decision, so the boat can be appealed again at once, and nobody can see its votes any more.
+- At the close, an appeal expires if voting is paused, whoever caused that, or if no more than half of the panel have voted. That's no decision, so the boat can be appealed again at once, and nobody can see its votes any more.
 - Otherwise it's decided, for the largest change that more than half of the whole panel went at least as far as, or else no change.
 - If the server is down at the close, the appeal ends on restart and is dated then.
-- In the moment between a close and the appeal's ending, it takes no reply or withdrawal, and a change to the season, committee, fleet or races is refused with a request to try again.
+- In the moment between a close and the appeal's ending, it takes no reply, withdrawal or date, and a change to the season, committee, fleet or races is refused with a request to try again.
+
+"Applies from":
+- An appeal's date has to be after its lodging, by 90 days at most. It can be changed or cleared until the appeal ends, and the votes and the timetable stand.
+- Every member sees the date and who set it, even after the appeal has ended. It stands if they later gain a stake or stop being an admin. Earlier dates, and who cleared one, go on no record.
+- The adjustment is for races that start after the date or the decision, whichever is later. A decision for no change ignores the date.
+- While an adjustment waits, the boat's screen, the list of boats and the desk show the handicap in force, and the coming one with its date. The suggestion, the chart and the cap go by the coming one.
+- Nobody can appeal a boat while its adjustment waits, and the refusal says until when, in UTC.
+- Starting a season doesn't cancel a waiting adjustment. It counts toward the cap of the season that decided it, and the boat needs no new races between appeals in a later one.
 
 Mail:
 - Each mail goes to one person, and has the boat, a link to the appeal, and the next deadline in UTC or the result.
 - At the lodging, the boat's owners are told, apart from whoever lodged it.
 - When voting opens, the panel is told, and the admins if it's short. Anyone who joins the panel afterwards is told then.
+- When a change makes a panel short while voting is open, the admins are told. They're told again only if it has been made up in between.
 - Halfway to the close, each panel member who hasn't voted is reminded.
 - At a decision or an expiry, whoever owns the boat then is told, and whoever lodged it. Nobody is told of a withdrawal or a lapse.
 - Someone who has been invited gets these even before they accept.
