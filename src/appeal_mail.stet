@@ -67,7 +67,7 @@ fn letter(db: State, notice: Notice, member: Member, now: Moment) -> Letter? {
       subject: "You haven't voted on {boat}'s handicap",
       text: "You haven't voted on the appeal of {boat}'s handicap. {news}",
     }
-  } else if panel.has(member.id) {
+  } else if notice.topic is :voting and panel.has(member.id) {
     Letter {
       subject: "Voting has opened on {boat}'s handicap",
       text: "You're on the panel for the appeal of {boat}'s handicap. {news}",

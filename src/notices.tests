@@ -54,6 +54,14 @@ fn reminder(closes: Int) -> Text {
   "You haven't voted on the appeal of Tern's handicap. Voting closes on {march(closes)}."
 }
 
+fn panel_has(people: Int) -> Text {
+  "The panel has {people} of the 3 people that it needs, so nobody can vote until an admin adds to the committee."
+}
+
+fn short_panel(people: Int) -> Text {
+  "Voting has opened on the appeal of Tern's handicap. Voting closes on {march(15)}. {panel_has(people)}"
+}
+
 fn adjusted(change: Int, on: Int) -> Text {
   "Tern's handicap is adjusted by +{change}, from 100 to {100 + change}, for races that start after {march(on)}."
 }
@@ -168,11 +176,71 @@ test "the admins are told of a short panel, and nobody is told twice or before t
     expect post.read(appeal) == []
 
     club.ann.say_ready(appeal.id)
-    short = "The panel has 2 of the 3 people that it needs, so nobody can vote until an admin adds to the committee."
     expect post.read(appeal)
-      == to(["admin", "bo"], "{on_panel(closes: 15)} {short}") + [
-        "rex: Voting has opened on the appeal of Tern's handicap. Voting closes on {march(15)}. {short}",
-      ]
+      == to(["admin", "bo"], "{on_panel(closes: 15)} {panel_has(2)}") + ["rex: {short_panel(2)}"]
+  })
+}
+
+test "the admins are told when a change makes a panel short, and not while it stays short" {
+  play(() => {
+    appeal = voted([])
+    club = appeal.club
+    var post = Post()
+    wait_until(appeal.day(1))
+    unseat(club.admin, club.ed)
+    expect post.read(appeal) == []
+    wait_until(appeal.day(2))
+    unseat(club.admin, club.di)
+    expect post.read(appeal) == to(["admin", "rex"], short_panel(2))
+    wait_until(appeal.day(3))
+    unseat(club.admin, club.cy)
+    expect post.read(appeal) == []
+
+    // Once it has been made up, it can become short again.
+    for member in [club.flo, club.gus] { seat(club.admin, member) }
+    expect post.read(appeal).map(mail => Text(mail.cut(':').0)) == ["flo", "gus"]
+    change_boat(club.admin, club.gull, boat => boat.crew_ids += [club.flo.id, club.gus.id])
+    expect post.read(appeal) == to(["admin", "rex"], short_panel(1))
+  })
+}
+
+test "an admin who joins a panel as it becomes short gets one mail" {
+  play(() => {
+    appeal = voted([])
+    club = appeal.club
+    seat(club.rex, club.admin)
+    var post = Post()
+    leaving = [club.cy.id, club.di.id, club.ed.id]
+    change_boat(club.admin, club.gull, boat => boat.crew_ids += leaving)
+    expect post.read(appeal)
+      == ["admin: {on_panel(closes: 15)} {panel_has(2)}", "rex: {short_panel(2)}"]
+  })
+}
+
+test "a panel that becomes short before the opening is told of at the opening, once" {
+  play(() => {
+    club = set_up_two_boats(timed)
+    appeal = Lodged(club, by: club.rex)
+    var post = Post()
+    for member in [club.cy, club.di, club.ed] { unseat(club.admin, member) }
+    expect post.read(appeal) == []
+    club.ann.say_ready(appeal.id)
+    expect post.read(appeal).map(mail => Text(mail.cut(':').0)) == ["admin", "bo", "rex"]
+  })
+}
+
+test "a late mail about a short panel is dropped if that has been made up, even to one on it" {
+  play(() => {
+    club = set_up_two_boats(timed)
+    seat(club.admin, club.admin)
+    appeal = Lodged(club, by: club.ann)
+    var post = Post()
+    set_peer("smtp", :down)
+    for member in [club.cy, club.di, club.ed] { unseat(club.admin, member) }
+    seat(club.admin, club.flo)
+    set_peer("smtp", :ok)
+    wait(5m)
+    expect post.read(appeal) == to(["flo"], on_panel(closes: 15))
   })
 }
 

@@ -12,7 +12,7 @@ pub data Move { person: Text, has_joined: Bool, made_by: Text, made_at: Moment }
 pub fn review(before: State, edit db: State, edit tx: Tx) {
   db.record_panel_changes(before, tx.user_id, tx.now)
   access.check_panels_kept(before, db, tx.user_id)
-  notices.tell_newcomers(before, db, edit tx)
+  notices.tell_of_panel_changes(before, db, edit tx)
 }
 
 // Earliest first. Those who left come before those who took their places.

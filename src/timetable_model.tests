@@ -70,6 +70,7 @@ fn Model.apply(edit self, step: Step) -> Bool {
       earlier = @panel()
       @seats.retain(it => it != person)
       if is_voting { @mailed += @panel().filter(it => not earlier.has(it)) }
+      if is_voting and earlier.size >= 3 and @panel().size < 3 { @mailed += [Person.admin, :rex] }
     }
     :swap_race => @has_race = not @has_race
   }
