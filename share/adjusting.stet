@@ -1,6 +1,9 @@
 // How far a handicap may move, what the races suggest, and what a panel's votes come to.
 import ./scoring { Median }
 
+// How long after its appeal's lodging an adjustment can be made to wait.
+pub const most_days_deferred = 90
+
 // The adjustments that a boat may still have this season.
 pub data Room { least: Int, most: Int } where least <= 0 <= most
 

@@ -92,7 +92,8 @@ pub spec fn may_appeal(db: State, user_id: Str, boat_id: Str) -> Bool {
     }
 }
 
-pub type AppealAction = reply | say_ready | withdraw | vote
+// `set_date` is also only for admins.
+pub type AppealAction = reply | say_ready | withdraw | vote | set_date
 
 pub fn refusal(
   db: State,
@@ -127,6 +128,8 @@ pub fn refusal(
     :vote if stage is :reply(_) =>
       "Voting hasn't opened, since the owners still have time to reply."
     :vote => pause(db, saved)
+    :set_date if db.stake(saved, user_id) is not none =>
+      "You have a stake in this appeal, so an admin who has none must set or clear its date."
     else => none
   }
 }

@@ -5,12 +5,14 @@ import server/scenarios { TestClient }
 import ../share/measures { TypedFinish }
 import ./account { joined, signed_in }
 import ./boats { Details }
+import ./calendar { server_time }
 import ./club { Sailor, details, february, sailor, summer }
 import ./main { play }
 import ./people { invited }
 import ./race_sheets { Line, Sheet }
 import ./seasons { Settings }
 import ./committee
+import ./deferring
 import ./divisions
 import ./appealing
 
@@ -42,9 +44,9 @@ const only_for_officers = """
   """
 
 const only_for_admins = """
-  /_calls/committee/* /_calls/people/* /_calls/seasons/* except /_calls/committee/list
-  /_calls/people/list /_calls/people/invite /_calls/people/withdraw /_calls/people/set_disabled
-  /_calls/seasons/current
+  /_calls/committee/* /_calls/deferring/* /_calls/people/* /_calls/seasons/* except
+  /_calls/committee/list /_calls/people/list /_calls/people/invite /_calls/people/withdraw
+  /_calls/people/set_disabled /_calls/seasons/current
   """
 
 // This is called twice on one server, with different names.
@@ -109,6 +111,7 @@ fn hold_appeals(admin: TestClient, name: Str, owner: Sailor, mate: Sailor) -> Te
   owner.say_ready(open)
   _ = owner.client.send(Server.appealing.reply(open, Edit.of("", "From {name}.")))
   first.vote(open, 3)
+  _ = admin.send(Server.deferring.set_date(open, Edit.of(none, some(server_time() + 240h))))
   second.client
 }
 

@@ -37,6 +37,9 @@ pub data Sitter { key id: Text, name: Text, conflict: Conflict? }
 // `reason` can follow "since".
 pub data Expiry { at: Moment, reason: Text }
 
+// An appeal's "Applies from" date.
+pub data Deferral { until: Moment, set_by: Text }
+
 // An appeal that ended with no decision has no evidence and no committee.
 pub data Hearing {
   summary: Summary,
@@ -49,6 +52,7 @@ pub data Hearing {
   votes_cast: Int?,  // while it's open
   pause: Text?,
   expiry: Expiry?,
+  deferral: Deferral?,
   has_close: Bool,
   awaited: List<Text>,  // the names of the owners who haven't said that they're ready
   may_reply: Bool,
@@ -114,6 +118,10 @@ export query hearing(user: User, db: State, now: Now, id: Text) -> Hearing {
     },
     pause: if db.is_open(appeal) { access.pause(db, appeal) } else { none },
     expiry: expiry_of(db, appeal),
+    deferral: appeal.deferral.map(it => Deferral {
+      until: it.until,
+      set_by: account.name_on_record(db, it.set_by),
+    }),
     has_close: db.voting_closes(appeal) is not none,
     awaited: account.names_of(db, appeal.awaited()),
     may_reply: access.refusal(db, user.id, id, appeal, :reply, now) is none,

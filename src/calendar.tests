@@ -1,9 +1,11 @@
 // For scenes that count their days from an appeal's lodging.
+import calls { Edit }
 import server/scenarios { checkpoint, wait }
 import ./appeals { Hearing, Status }
 import ./club { Sailor }
 import ./two_boats { TwoBoats, set_up_two_boats, timed }
 import ./boats
+import ./deferring
 
 // An appeal of Tern's handicap.
 pub data Lodged { club: TwoBoats, id: Text, at: Moment }
@@ -26,6 +28,13 @@ pub fn Lodged.day(self, number: Int) -> Moment { @at + 24h * number }
 pub fn Lodged.hearing(self) -> Hearing { @club.ann.client.send(Server.appeals.hearing(@id)) }
 pub fn Lodged.status(self) -> Status { @hearing().summary.status }
 pub fn Lodged.handicap(self) -> Int { @club.ann.client.send(Server.boats.one(@club.tern)).handicap }
+
+pub fn Lodged.set_date(self, date: Moment?, by: Sailor) {
+  _ = by.client.send(Server.deferring.set_date(@id, Edit.of(@hearing().deferral?.until, date)))
+}
+
+// Has Admin set the "Applies from" date.
+pub fn Lodged.defer(self, until: Moment) { @set_date(until, by: @club.admin) }
 
 pub fn server_time() -> Moment { Moment.from_ms(checkpoint().at) }
 pub fn wait_until(time: Moment) { wait(time - server_time(), jumps: 2) }

@@ -9,7 +9,7 @@ pub fn Named.shown(self, today: Text?) -> Text {
   if today is some(renamed) and renamed != @name { "{@name} (now {renamed})" } else { @name }
 }
 
-fn State.named_person(self, id: Str) -> Named { Named { id, name: @names.get(id) else "" } }
+pub fn State.named_person(self, id: Str) -> Named { Named { id, name: @names.get(id) else "" } }
 
 // ## Panels
 

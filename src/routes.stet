@@ -8,6 +8,7 @@ import ./appealing
 import ./appeals
 import ./boats
 import ./committee
+import ./deferring
 import ./desk
 import ./account_mail
 import ./divisions
@@ -34,6 +35,7 @@ pub fn add(edit router: backend.Router) {
   appeals.add_routes(edit router)
   boats.add_routes(edit router)
   committee.add_routes(edit router)
+  deferring.add_routes(edit router)
   desk.add_routes(edit router)
   divisions.add_routes(edit router)
   evidence.add_routes(edit router)

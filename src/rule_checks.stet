@@ -142,6 +142,7 @@ fn appeals_come_from_owners(before: State, after: State, user_id: Str, now: Mome
       and appeal.lodged_at == now
       and appeal.reply == ""
       and appeal.ready.is_empty()
+      and appeal.deferral is none
       and appeal.seats_given == before.seats_given
       and before.boats.get(appeal.boat_id) is some(boat)
       and appeal.rivals_when_lodged == before.sailors_in(boat.division_id)
@@ -155,8 +156,13 @@ fn appeals_are_fairly_amended(before: State, after: State, user_id: Str) -> Bool
     later = new_appeal else return false
     may_withdraw = earlier.appellant_id == user_id and before.votes.count_under(id) == 0
     before.is_open(earlier)
-      and later
-        == Appeal { ..earlier, reply: later.reply, ready: later.ready, outcome: later.outcome }
+      and later == Appeal {
+        ..earlier,
+        reply: later.reply,
+        ready: later.ready,
+        deferral: later.deferral,
+        outcome: later.outcome,
+      }
       and (later.reply == earlier.reply or before.boat(earlier.boat_id).owner_ids.has(user_id))
       and (later.outcome is not :withdrawn or may_withdraw)
   })
@@ -169,6 +175,18 @@ fn owners_say_when_ready(before: State, after: State, user_id: Text, now: Moment
       or (later.ready == earlier.ready + [Ready { person_id: user_id, at: now }]
         and earlier.awaited().has(user_id)
         and before.stage(earlier, now) is :reply(_))
+  })
+}
+
+fn dates_come_from_admins(before: State, after: State, user_id: Str, rank: Int) -> Bool {
+  after.appeals.all_changes(before.appeals, (_, old_appeal, new_appeal) => {
+    (some(earlier), some(later)) = (old_appeal, new_appeal) else return true
+    if later.deferral == earlier.deferral { return true }
+    rank >= Role.admin.rank()
+      and before.stake(earlier, user_id) is none
+      and later.outcome is :pending
+      and (later.deferral is not some(date)
+        or (earlier.may_wait_until(date.until) and date.set_by == before.named_person(user_id)))
   })
 }
 

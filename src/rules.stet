@@ -112,6 +112,12 @@ pub State is saved_state.Stored {
     )
     proved require kept_readiness
 
+    kept_date = tx.keeps_rule(
+      "only an admin with no stake sets an appeal's date, within its limits",
+      dates_come_from_admins(before, after, tx.user_id, tx.role),
+    )
+    proved require kept_date
+
     kept_few =
       tx.keeps_rule("nobody piles up withdrawn appeals", withdrawals_are_few(before, after))
     proved require kept_few

@@ -1,5 +1,6 @@
 // What the server saves. Rows are held in memory, and each change is synced to a log on disk before
 // the reply is sent. rules.stet has the rules that every change has to follow.
+part deferrals
 part findings
 part harms
 part panels
@@ -255,6 +256,7 @@ pub data Appeal {
   outcome: Outcome = :pending,
   owners_when_lodged: List<Text> = [],
   ready: List<Ready> = [],  // in the order that they said it
+  deferral: Deferral? = none,
 }
 
 // Appeals are kept for good, and withdrawing one is the only way to make room for another without

@@ -301,6 +301,7 @@ test "an appeal is lodged by an owner, in their own name" {
     ("ann", Appeal { ..anns, lodged_at: Moment.epoch() - 1ms }),
     ("ann", Appeal { ..anns, owners_when_lodged: ["ann"] }),
     ("ann", Appeal { ..anns, ready: [ready_now("bo")] }),
+    ("ann", Appeal { ..anns, deferral: date_by("ann", start) }),
   ]
 
   for (user_id, appeal) in forgeries {
@@ -360,6 +361,36 @@ test "an owner says for themselves that they're ready, and can't take it back" {
   var said = timed_state(1h)
   force_ready(edit said, [ready_now("di")])
   expect as_admin(said, db => force_ready(edit db, [])) == rule
+}
+
+fn date_by(id: Str, until: Moment) -> Deferral {
+  Deferral { until, set_by: Named { id, name: "" } }
+}
+
+fn force_date(edit db: State, deferral: Deferral?) {
+  _ = db.appeals.update("appeal", appeal => appeal.deferral = deferral)
+}
+
+test "only an admin with no stake sets an appeal's date, within its limits" {
+  rule = "only an admin with no stake sets an appeal's date, within its limits"
+  latest = start + 24h * 90
+  expect as_admin(sample_state(), db => force_date(edit db, date_by("di", latest))) is none
+  for forged in [date_by("di", start), date_by("di", latest + 1ms), date_by("cy", latest)] {
+    expect as_admin(sample_state(), db => force_date(edit db, forged)) == rule
+  }
+
+  var dated = sample_state()
+  force_date(edit dated, date_by("di", start + 1h))
+  expect as_admin(dated, db => force_date(edit db, none)) is none
+  for (user_id, role) in [("ann", Role.admin), ("bo", :admin), ("di", :officer)] {
+    for deferral in [some(date_by(user_id, latest)), none] {
+      expect broken_from(dated, user_id, role, db => force_date(edit db, deferral)) == rule
+    }
+  }
+
+  force_decision(edit dated, 3, _ => {})
+  expect as_admin(dated, db => force_date(edit db, none))
+    == "an appeal is only changed while it's open, by those it concerns"
 }
 
 test "nobody piles up withdrawn appeals" {

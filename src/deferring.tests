@@ -1,0 +1,124 @@
+// Who can give an appeal an "Applies from" date, and which dates.
+import tasks
+import server/scenarios { move_clock, wait }
+import ./calendar { Lodged, server_time, voted, wait_until }
+import ./club { Sailor }
+import ./main { play }
+import ./two_boats { change_boat, set_up_two_boats, timed }
+import ./account
+import ./appealing
+import ./appeals
+import ./people
+import ./seasons
+
+with scenarios
+
+const has_stake =
+  "You have a stake in this appeal, so an admin who has none must set or clear its date."
+
+const out_of_range = "Choose a time after the appeal was lodged, by 90 days at most."
+
+fn seen_by(member: Sailor, appeal: Lodged) -> (Moment, Text)? {
+  shown = try member.client.send(Server.appeals.hearing(appeal.id)).deferral
+  (shown.until, shown.set_by)
+}
+
+test "only an admin with no stake sets or clears the date, and every member sees it" {
+  play(() => {
+    appeal = voted([])
+    club = appeal.club
+    expect appeal.set_date(appeal.day(10), by: club.rex) fails e and e.message == has_stake
+    for member in [club.oz, club.bo, club.ann] {
+      expect appeal.set_date(appeal.day(10), by: member) fails e
+        and e.message == "Only an admin can do that."
+    }
+
+    expect appeal.defer(appeal.day(90) + 1m) fails e and e.message == out_of_range
+    appeal.defer(appeal.day(90))
+    expect seen_by(club.flo, appeal) == some((appeal.day(90), "Admin"))
+    expect appeal.set_date(none, by: club.rex) fails e and e.message == has_stake
+    appeal.set_date(none, by: club.admin)
+    expect seen_by(club.flo, appeal) is none
+
+    for voter in [club.bo, club.cy, club.di] { voter.vote(appeal.id, 6) }
+    expect appeal.handicap() == 106
+    expect appeal.defer(appeal.day(10)) fails e
+      and e.message == "That appeal has already been decided."
+  })
+}
+
+test "the date is after the lodging, by 90 days at most, whenever it's set" {
+  play(() => {
+    club = set_up_two_boats(timed)
+    appeal = Lodged(club, by: club.rex)
+    wait_until(appeal.day(2))
+    for date in [appeal.at, appeal.day(-1), appeal.day(90) + 1ms, appeal.day(2_000_000)] {
+      expect appeal.defer(date) fails e and e.message == out_of_range
+    }
+
+    appeal.defer(appeal.at + 1ms)
+    expect appeal.hearing().summary.stage == some(:reply(appeal.day(7)))
+  })
+}
+
+test "a date stays as it was set once voting has closed, or the appeal has ended" {
+  (ending, refusal) = each(
+    ("withdrawal", "That appeal has been withdrawn."),
+    ("season", "That appeal lapsed when its season ended."),
+    ("close", "Voting on that appeal has closed."),
+    ("expiry", "That appeal expired when voting closed."),
+  )
+  play(() => {
+    appeal = voted([])
+    club = appeal.club
+    appeal.defer(appeal.day(30))
+    clearing = Server.deferring.set_date(appeal.id, Edit.of(some(appeal.day(30)), none))
+    wait(1s)
+    match ending {
+      "withdrawal" => club.ann.client.send(Server.appealing.withdraw(appeal.id))
+      "season" => club.admin.client.send(Server.seasons.start(calls.Seen.of(1), timed))
+      "close" => move_clock(appeal.day(14) - server_time())  // The alarm hasn't noticed yet.
+      else => wait_until(appeal.day(14) + 1s)
+    }
+
+    expect club.admin.client.send(clearing) fails e and e.message == refusal
+    expect seen_by(club.flo, appeal) == some((appeal.day(30), "Admin"))
+  })
+}
+
+test "a date outlasts its setter's name and neutrality, and saving it again changes nothing" {
+  play(() => {
+    appeal = voted([])
+    club = appeal.club
+    appeal.defer(appeal.day(10))
+    _ = club.admin.client.send(Server.account.rename(Edit.of("Admin", "Al")))
+
+    // Whoever has been crew this season stays a rival.
+    change_boat(club.oz, club.gull, boat => boat.crew_ids.push(club.admin.id))
+    change_boat(club.oz, club.gull, boat => boat.crew_ids = [club.oz.id])
+    expect appeal.defer(appeal.day(11)) fails e and e.message == has_stake
+
+    club.admin.client.send(Server.people.set_role(club.flo.id, :admin))
+    flo = Sailor { ..club.flo, client: account.signed_in("flo") }
+    appeal.set_date(appeal.day(10), by: flo)
+    expect seen_by(club.ann, appeal) == some((appeal.day(10), "Admin (now Al)"))
+    appeal.set_date(appeal.day(11), by: flo)
+    expect seen_by(club.ann, appeal) == some((appeal.day(11), "flo"))
+  })
+}
+
+test "of two dates that are set at once, one is saved and the other is refused" {
+  play(() => {
+    appeal = voted([])
+    dates = [appeal.day(10), appeal.day(20)]
+    simulate(only: [], () => {
+      replies = tasks.map_index(2, i => {
+        setting = Server.deferring.set_date(appeal.id, Edit.of(none, some(dates[i])))
+        appeal.club.admin.client.post_call(setting).status()
+      })
+
+      expect replies.sorted() == [200, 400]
+      expect appeal.hearing().deferral?.until == dates[if replies[0] == 200 { 0 } else { 1 }]
+    })
+  })
+}
