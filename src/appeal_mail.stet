@@ -96,7 +96,7 @@ fn result_letter(db: State, appeal: Appeal, boat: Str) -> Letter {
     text: if made.change == 0 {
       "No change: {boat}'s handicap stays at {figure(made.handicap)}."
     } else {
-      "{boat}'s handicap is adjusted by {signed(made.change)}, from {figure(made.handicap)} to {figure(made.handicap + made.change)}, for races that start after {in_utc(made.at)}."
+      "{boat}'s handicap is adjusted by {signed(made.change)}, from {figure(made.handicap)} to {figure(made.handicap + made.change)}, for races that start after {in_utc(appeal.applies_after(made.change, made.at))}."
     },
   }
 }

@@ -12,7 +12,8 @@ pub type Conflict = state.Conflict
 pub type Stage = state.Stage
 pub type Status = open | adjusted | unchanged | withdrawn | lapsed | expired
 
-pub data Ruling { at: Moment, from: Int, change: Int, is_at_close: Bool }
+// The change is for races that start after `applies_after`.
+pub data Ruling { at: Moment, applies_after: Moment, from: Int, change: Int, is_at_close: Bool }
 
 pub Ruling is fields.Fields
 
@@ -80,6 +81,7 @@ pub fn summary(db: State, id: Str, appeal: Appeal, now: Moment) -> Summary {
     ruling: if appeal.outcome is :decided(decision) {
       Ruling {
         at: decision.at,
+        applies_after: appeal.applies_after(decision.change, decision.at),
         from: decision.handicap,
         change: decision.change,
         is_at_close: decision.is_at_close,

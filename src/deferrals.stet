@@ -6,3 +6,17 @@ pub data Deferral { until: Moment, set_by: Named }
 pub fn Appeal.may_wait_until(self, date: Moment) -> Bool {
   @lodged_at < date <= @lodged_at + 24h * adjusting.most_days_deferred
 }
+
+// A decision's adjustment is for races that start after this. That's never before the decision,
+// since a finished race keeps the handicaps that it was sailed under.
+pub fn Appeal.applies_after(self, change: Int, decided_at: Moment) -> Moment {
+  // The rules and the mutations both call this, so only its claim would notice a slip.
+  claim if change != 0 and @deferral is some(date) and date.until > decided_at {
+    result == date.until
+  } else {
+    result == decided_at
+  }
+
+  if change == 0 { return decided_at }
+  max(@deferral?.until else decided_at, decided_at)
+}

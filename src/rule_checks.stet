@@ -297,11 +297,13 @@ fn adjustments_match_decisions(before: State, after: State, now: Moment) -> Bool
   is_applied = after.appeals.all_changes(before.appeals, (id, _, new_appeal) => {
     appeal = new_appeal else return true
     :decided(decision) = appeal.outcome else return true
+    at = appeal.applies_after(decision.change, now)
     adjustment = Adjustment {
       appeal_id: id,
       season: appeal.season,
-      at: now,
+      at,
       change: decision.change,
+      is_deferred: at > now,
     }
 
     after.boat(appeal.boat_id).adjustments == before.boat(appeal.boat_id).adjustments + [adjustment]

@@ -84,8 +84,16 @@ pub type SailNumber = Text
 
 pub type Design = Text where it.char_count() <= 60, "Keep the design to 60 characters."
 
-// A change to a boat's handicap, in seconds per mile, for races that start after `at`.
-pub data Adjustment { appeal_id: Text, season: Int, at: Moment, change: Int }
+// A change to a boat's handicap, in seconds per mile, for races that start after `at`. That's the
+// time of its decision, unless it was deferred to a later date. `season` is the one that decided
+// it.
+pub data Adjustment {
+  appeal_id: Text,
+  season: Int,
+  at: Moment,
+  change: Int,
+  is_deferred: Bool = false,
+}
 
 pub data Boat {
   name: Name,

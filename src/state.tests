@@ -608,6 +608,23 @@ test "a handicap is adjusted by its appeal's decision, and nothing else" {
   }) == rule
 }
 
+test "an adjustment is dated by its appeal's date, unless that has passed or nothing changes" {
+  rule = "a handicap is adjusted by its appeal's decision, and nothing else"
+  now = Moment.epoch()
+  (until, change, due) = each((now + 1h, 3, now + 1h), (now - 1h, 3, now), (now + 1h, 0, now))
+  var dated = timed_state(25h)
+  force_date(edit dated, date_by("di", until))
+  for at in [now - 1h, now, now + 1h] {
+    broken = broken_from(dated, "cy", :member, db => {
+      force_decision(edit db, change, _ => {})
+      made = Adjustment { appeal_id: "appeal", season: 1, at, change, is_deferred: at > now }
+      _ = db.boats.update("tern", boat => boat.adjustments = [made])
+    })
+
+    expect if at == due { broken is none } else { broken == rule }
+  }
+}
+
 test "a boat's adjustments stay within the season's cap" {
   var adjusted = sample_state()
   force_adjustment(edit adjusted, 9)

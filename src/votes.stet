@@ -160,11 +160,13 @@ fn decision(db: State, appeal: Appeal, change: Int, now: Moment) -> Decision {
 
 fn record(edit db: State, id: Str, appeal: Appeal, decided: Decision) {
   var boat = db.boat(appeal.boat_id)
+  at = appeal.applies_after(decided.change, decided.at)
   boat.adjustments.push(Adjustment {
     appeal_id: id,
     season: appeal.season,
-    at: decided.at,
+    at,
     change: decided.change,
+    is_deferred: at > decided.at,
   })
 
   db.boats.put(appeal.boat_id, boat)

@@ -90,8 +90,12 @@ view RulingBanner(ruling: Ruling) {
         <p>"Decided at the close of voting, on the votes that had been cast."</p>
       }
       <p>
-        if ruling.change == 0 { "Decided on " } else { "For races that start after " }
-        "{locale.date_time(ruling.at)}. The figures below are as they stood then."
+        if ruling.applies_after > ruling.at {
+          "Decided on {locale.date_time(ruling.at)}, for races that start after {locale.date_time(ruling.applies_after)}. The figures below are as they stood at the decision."
+        } else {
+          if ruling.change == 0 { "Decided on " } else { "For races that start after " }
+          "{locale.date_time(ruling.at)}. The figures below are as they stood then."
+        }
       </p>
     </div>
   </div>

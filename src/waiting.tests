@@ -1,0 +1,135 @@
+// An adjustment that waits for its appeal's "Applies from" date.
+import test_tabs { css }
+import server/scenarios { kill, start }
+import ./account { signed_in }
+import ./calendar { is_just_after, Lodged, voted, wait_until }
+import ./main { play }
+import ./notices { Post }
+import ./two_boats { change_race }
+import ./races
+
+with scenarios, test_tabs
+
+// Admin sets day 10, which is 11 March, and Bo, Cy and Di vote for `change` at day 3.
+fn decided_for(change: Int) -> Lodged {
+  appeal = voted([])
+  appeal.defer(appeal.day(10))
+  decide_at_day_3(appeal, change)
+  appeal
+}
+
+fn decide_at_day_3(appeal: Lodged, change: Int) {
+  wait_until(appeal.day(3))
+  for voter in [appeal.club.bo, appeal.club.cy, appeal.club.di] { voter.vote(appeal.id, change) }
+}
+
+// Enters a race two hours after its start, and returns the handicap that Tern has in it.
+fn race_at(appeal: Lodged, day: Int) -> Int {
+  wait_until(appeal.day(day) + 2h)
+  tern_in(appeal, appeal.club.enter_race(appeal.day(day)))
+}
+
+fn tern_in(appeal: Lodged, race_id: Str) -> Int {
+  placings = appeal.club.ann.client.send(Server.races.results(race_id)).placings
+  placings.first_where(it => it.boat == "Tern")?.handicap else panic("Tern is in every race")
+}
+
+fn ruling(appeal: Lodged) -> List<Text> {
+  tab = appeal.club.flo.client.open_tab("/appeals/{appeal.id}")
+  lines = tab.texts(css(".ruling :is(strong, p)"))
+  tab.close()
+  lines
+}
+
+test "an adjustment is for races that start after its date, as the appeal and the mail say" {
+  play(() => {
+    appeal = voted([])
+    var post = Post()
+    appeal.defer(appeal.day(10))
+    decide_at_day_3(appeal, 6)
+    expect is_just_after(appeal.hearing().summary.ruling?.at, appeal.day(3))
+    expect post.read(appeal) == [
+      "ann: Tern's handicap is adjusted by +6, from 100 to 106, for races that start after 11 March 2027 at 09:00 UTC.",
+    ]
+    expect ruling(appeal) == [
+      "Adjusted by +6, from 100 to 106",
+      "Decided on Mar 4, 2027, 9:00 AM, for races that start after Mar 11, 2027, 9:00 AM. The figures below are as they stood at the decision.",
+    ]
+
+    wait_until(appeal.day(4))
+    kill()
+    start([])
+    expect [5, 10, 11].map(day => race_at(appeal, day)) == [100, 100, 106]
+  })
+}
+
+test "changing the date leaves the votes and the timetable, and a decision at the close waits" {
+  play(() => {
+    appeal = voted([])
+    club = appeal.club
+    wait_until(appeal.day(1))
+    for (voter, change) in [(club.bo, 9), (club.cy, 6), (club.di, 4)] {
+      voter.vote(appeal.id, change)
+    }
+
+    wait_until(appeal.day(2))
+    for day in [20, 30] { appeal.defer(appeal.day(day)) }
+    expect appeal.hearing().votes_cast == 3
+
+    wait_until(appeal.day(14) + 1s)
+    made = appeal.hearing().summary.ruling else panic("it's decided at the close")
+    expect made.is_at_close and made.change == 4 and is_just_after(made.at, appeal.day(14))
+    expect race_at(appeal, 25) == 100
+
+    // A session doesn't last 31 days.
+    wait_until(appeal.day(31))
+    var later = copy appeal
+    (later.club.oz.client, later.club.ann.client) = (signed_in("oz"), signed_in("ann"))
+    expect race_at(later, 31) == 104
+  })
+}
+
+test "a date that has passed by the decision doesn't reach back to races that were sailed" {
+  play(() => {
+    appeal = voted([])
+    appeal.defer(appeal.day(1))
+    wait_until(appeal.day(2) + 2h)
+    entered = appeal.club.enter_race(appeal.day(2))
+    var post = Post()
+    decide_at_day_3(appeal, 6)
+    expect post.read(appeal) == [
+      "ann: Tern's handicap is adjusted by +6, from 100 to 106, for races that start after 4 March 2027 at 09:00 UTC.",
+    ]
+    expect ruling(appeal)[1]
+      == "For races that start after Mar 4, 2027, 9:00 AM. The figures below are as they stood then."
+
+    change_race(appeal.club.oz, entered, sheet => sheet.name = "Corrected")
+    late = appeal.club.enter_race(appeal.day(2) + 3h)
+    expect [tern_in(appeal, entered), tern_in(appeal, late), race_at(appeal, 4)] == [100, 100, 106]
+  })
+}
+
+test "a race's start can be moved across the decision, but not across the date" {
+  play(() => {
+    appeal = decided_for(6)
+    wait_until(appeal.day(11))
+    race = appeal.club.enter_race(appeal.day(2))
+    change_race(appeal.club.oz, race, sheet => sheet.start = appeal.day(10))
+    expect change_race(appeal.club.oz, race, sheet => sheet.start = appeal.day(10) + 1ms) fails e
+      and e.message.starts_with("A handicap was different at that time")
+    expect tern_in(appeal, appeal.club.enter_race(appeal.day(10) + 1ms)) == 106
+  })
+}
+
+test "a decision for no change ignores the date, and the next appeal has none" {
+  play(() => {
+    appeal = decided_for(0)
+    expect ruling(appeal) == [
+      "No change: the handicap stays at 100",
+      "Decided on Mar 4, 2027, 9:00 AM. The figures below are as they stood then.",
+    ]
+    expect [4, 5].map(day => race_at(appeal, day)) == [100, 100]
+    wait_until(appeal.day(6))
+    expect Lodged(appeal.club, by: appeal.club.ann).hearing().deferral is none
+  })
+}
