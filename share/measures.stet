@@ -1,4 +1,5 @@
 // The units that a race is measured in, and how they're written.
+import time
 
 // Seconds per mile. A slower boat has a higher one.
 pub type Handicap = Int where -999 <= it <= 999, "Enter whole seconds per mile, from -999 to 999."
@@ -59,6 +60,12 @@ fn sixtieths(digits: Str) -> Int? {
 // Writes 5025 as 1:23:45.
 pub fn clock_text(seconds: Int) -> Text {
   "{seconds / 3600}:{(seconds / 60 % 60).zero_pad(2)}:{(seconds % 60).zero_pad(2)}"
+}
+
+// For the server, which doesn't know the reader's time zone.
+pub fn in_utc(at: Moment) -> Text {
+  (date, clock) = (time.date(at), time.time_of_day(at))
+  "{date.day} {time.month_names[date.month - 1]} {date.year} at {clock.hour.zero_pad(2)}:{clock.minute.zero_pad(2)} UTC"
 }
 
 // Writes a change with its sign, as +3 or −6.

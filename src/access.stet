@@ -2,6 +2,7 @@
 // member may read the club's boats, races and appeals, so finding those takes no user.
 import calls
 import server/private_rows { Reader }
+import ../share/measures { in_utc }
 import ./roles { Role }
 import ./state { Appeal, Boat, Division, most_withdrawals, Race, Season, State }
 
@@ -53,9 +54,9 @@ pub fn appeal(db: State, id: Str) -> Appeal {
 // Each refusal is none if the user may go ahead. The screens ask these too, so they offer only what
 // the server would allow.
 
-pub fn appeal_refusal(db: State, user_id: Str, boat_id: Str, appealed: Boat) -> Text? {
+pub fn appeal_refusal(db: State, user_id: Str, boat_id: Str, appealed: Boat, now: Moment) -> Text? {
   proved require db.boats.row(boat_id) == appealed
-  claim (result is none) == may_appeal(db, user_id, boat_id)
+  claim (result is none) == may_appeal(db, user_id, boat_id, now)
 
   if not db.is_owner(user_id) { return "Only a boat owner can appeal a handicap." }
   season = db.seasons.get(db.current_season) else return "No season has been started yet."
@@ -67,6 +68,10 @@ pub fn appeal_refusal(db: State, user_id: Str, boat_id: Str, appealed: Boat) -> 
     return "{appealed.name} already has an open appeal."
   }
 
+  if appealed.waits_until(now) is some(date) {
+    return "{appealed.name}'s adjustment waits until {in_utc(date)}, and it can't be appealed before then."
+  }
+
   (needed, findings) = (season.rules.min_races, db.findings(boat_id))
   if findings.size < needed {
     return "An appeal needs {needed.with_noun("race", "races")} this season, and {appealed.name} has {findings.size}."
@@ -76,10 +81,11 @@ pub fn appeal_refusal(db: State, user_id: Str, boat_id: Str, appealed: Boat) -> 
   latest = try appealed.adjustments.last_where(it => it.season == db.current_season)
   missing = season.rules.new_races - findings.count(finding => finding.start > latest.at)
   if missing <= 0 { return none }
-  "{appealed.name} still needs {missing.with_noun("new race", "new races")} since its last decision, before it can be appealed again."
+  since = if latest.is_deferred { "its adjustment took effect" } else { "its last decision" }
+  "{appealed.name} still needs {missing.with_noun("new race", "new races")} since {since}, before it can be appealed again."
 }
 
-pub spec fn may_appeal(db: State, user_id: Str, boat_id: Str) -> Bool {
+pub spec fn may_appeal(db: State, user_id: Str, boat_id: Str, now: Moment) -> Bool {
   db.is_owner(user_id)
     and db.seasons.row(db.current_season) is some(season)
     and db.findings(boat_id).size >= season.rules.min_races
@@ -87,6 +93,7 @@ pub spec fn may_appeal(db: State, user_id: Str, boat_id: Str) -> Bool {
       if db.appeals.row(id) is some(other) and other.boat_id == boat_id { not db.is_open(other) }
     }
     and db.boats.row(boat_id) is some(appealed)
+    and appealed.adjustments.all(made => not made.is_deferred or made.at <= now)
     and if appealed.adjustments.last_where(it => it.season == db.current_season) is some(latest) {
       db.findings(boat_id).count(finding => finding.start > latest.at) >= season.rules.new_races
     }

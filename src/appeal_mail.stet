@@ -2,11 +2,10 @@
 // worded from the appeal as it then stands. Nothing here has the right to read a vote.
 import error
 import smtp
-import time
 import server/jobs { Queue }
 import server/mail
 import server/members { Member }
-import ../share/measures { figure, signed }
+import ../share/measures { figure, in_utc, signed }
 import ./access
 import ./appeals
 import ./mail_settings
@@ -109,11 +108,6 @@ fn deadline_text(stage: Stage) -> Text? {
     :voting(none) => "Voting stays open until the panel decides."
     :closed => none
   }
-}
-
-fn in_utc(at: Moment) -> Text {
-  (date, clock) = (time.date(at), time.time_of_day(at))
-  "{date.day} {time.month_names[date.month - 1]} {date.year} at {clock.hour.zero_pad(2)}:{clock.minute.zero_pad(2)} UTC"
 }
 
 // A name can have control characters, and a mail with one in its subject can't be sent.

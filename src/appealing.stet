@@ -1,6 +1,6 @@
 // How an owner lodges an appeal, replies to one, says that they're ready or withdraws their own.
 import calls { Edit }
-import server/backend { Tx, User }
+import server/backend { Now, Tx, User }
 import ./access
 import ./alarms
 import ./notices
@@ -10,8 +10,8 @@ pub type Grounds = state.Grounds
 pub type Reply = state.Reply
 
 // Why the user can't appeal this boat's handicap now, or none if they can.
-export query obstacle(user: User, db: State, boat_id: Text) -> Text? {
-  access.appeal_refusal(db, user.id, boat_id, access.boat(db, boat_id))
+export query obstacle(user: User, db: State, now: Now, boat_id: Text) -> Text? {
+  access.appeal_refusal(db, user.id, boat_id, access.boat(db, boat_id), now)
 }
 
 export mutation lodge(
@@ -22,7 +22,8 @@ export mutation lodge(
   grounds: Grounds,
 ) -> Text {
   // The rules would let it refuse everyone, or appeal the wrong boat.
-  claim succeeds == ((old db).boats.has(boat_id) and access.may_appeal(old db, tx.user_id, boat_id))
+  claim succeeds
+    == ((old db).boats.has(boat_id) and access.may_appeal(old db, tx.user_id, boat_id, tx.now))
   claim if succeeds {
     db.appeals.row(result) is some(saved)
       and saved.boat_id == boat_id
@@ -31,7 +32,7 @@ export mutation lodge(
   }
 
   boat = access.boat(db, boat_id)
-  if access.appeal_refusal(db, tx.user_id, boat_id, boat) is some(reason) {
+  if access.appeal_refusal(db, tx.user_id, boat_id, boat, tx.now) is some(reason) {
     fail calls.forbidden(reason)
   }
 

@@ -20,3 +20,11 @@ pub fn Appeal.applies_after(self, change: Int, decided_at: Moment) -> Moment {
   if change == 0 { return decided_at }
   max(@deferral?.until else decided_at, decided_at)
 }
+
+// One that wasn't deferred never waits, even if the clock is set back to before its decision.
+fn Adjustment.waits_at(self, now: Moment) -> Bool { @is_deferred and now < @at }
+
+// The date that a decided adjustment is still waiting for, if there is one.
+pub fn Boat.waits_until(self, now: Moment) -> Moment? {
+  @adjustments.last_where(it => it.waits_at(now))?.at
+}

@@ -1,11 +1,13 @@
 // An adjustment that waits for its appeal's "Applies from" date.
+import calls { Seen }
 import test_tabs { css }
-import server/scenarios { kill, start }
+import server/scenarios { kill, move_clock, start }
 import ./account { signed_in }
 import ./calendar { is_just_after, Lodged, voted, wait_until }
 import ./main { play }
 import ./notices { Post }
-import ./two_boats { change_race }
+import ./seasons { Settings }
+import ./two_boats { change_race, set_up_two_boats, spring, timed }
 import ./races
 
 with scenarios, test_tabs
@@ -131,5 +133,74 @@ test "a decision for no change ignores the date, and the next appeal has none" {
     expect [4, 5].map(day => race_at(appeal, day)) == [100, 100]
     wait_until(appeal.day(6))
     expect Lodged(appeal.club, by: appeal.club.ann).hearing().deferral is none
+  })
+}
+
+const still_waits =
+  "Tern's adjustment waits until 11 March 2027 at 09:00 UTC, and it can't be appealed before then."
+
+test "nobody appeals a boat while its adjustment waits, and its new races count from the date" {
+  play(() => {
+    appeal = decided_for(6)
+    club = appeal.club
+    for day in [4, 5] { _ = race_at(appeal, day) }
+    wait_until(appeal.day(6))
+    for owner in [club.ann, club.rex] {
+      expect owner.lodge(club.tern) fails e and e.message == still_waits
+    }
+
+    _ = club.ann.lodge(club.gull)
+    wait_until(appeal.day(10) + 1m)
+    expect club.ann.lodge(club.tern) fails e
+      and e.message
+        == "Tern still needs 2 new races since its adjustment took effect, before it can be appealed again."
+
+    for day in [11, 12] { _ = race_at(appeal, day) }
+    expect club.bo.vote(club.ann.lodge(club.tern), 7) fails e
+      and e.message == "This season's cap leaves room for −18 to +6."
+  })
+}
+
+test "a boat that needs no new races can be appealed as soon as its adjustment applies" {
+  play(() => {
+    club = set_up_two_boats(spring)
+    appeal = Lodged(club, by: club.ann)
+    appeal.defer(appeal.day(10))
+    decide_at_day_3(appeal, -6)
+    wait_until(appeal.day(10) - 1s)
+    expect club.ann.lodge(club.tern) fails e and e.message == still_waits
+    wait_until(appeal.day(10))
+    _ = club.ann.lodge(club.tern)
+  })
+}
+
+test "a new season leaves an adjustment waiting, and under the cap of the one that decided it" {
+  play(() => {
+    appeal = decided_for(12)
+    club = appeal.club
+    wait_until(appeal.day(5))
+    autumn = Settings { ..timed, opening: appeal.day(5) }
+    club.admin.client.send(Server.seasons.start(Seen.of(1), autumn))
+    expect club.ann.lodge(club.tern) fails e and e.message == still_waits
+    expect race_at(appeal, 6) == 100
+    wait_until(appeal.day(7))
+    expect club.ann.lodge(club.tern) fails e and e.message == still_waits
+    expect race_at(appeal, 11) == 112
+
+    wait_until(appeal.day(12))
+    again = Lodged(club, by: club.ann)
+    expect again.hearing().evidence?.moved == 0
+    club.bo.vote(again.id, 12)
+  })
+}
+
+test "an adjustment with no date doesn't wait, even if the clock is set back" {
+  play(() => {
+    club = set_up_two_boats(spring)
+    appeal = Lodged(club, by: club.ann)
+    decide_at_day_3(appeal, 6)
+    move_clock(-1h)
+    expect appeal.handicap() == 106
+    _ = club.ann.lodge(club.tern)
   })
 }
