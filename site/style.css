@@ -30,6 +30,7 @@ section:not(.card) { border-top-color: var(--border) }
 .titled a { font-weight: 600 }
 .titled small { color: var(--muted-foreground); font-weight: 400 }
 .titled .badge { margin-inline-start: .5rem }
+.coming { display: block; color: var(--primary-text); font-weight: 600 }
 
 /* The desk */
 .masthead { display: flex; align-items: center; justify-content: space-between; gap: 2rem; padding: clamp(1.25rem, 3vw, 2.25rem); border-radius: var(--radius); background: linear-gradient(110deg, var(--navy), #14508c); color: white }
@@ -41,6 +42,7 @@ section:not(.card) { border-top-color: var(--border) }
 .boat-card:hover { border-color: var(--ring) }
 .boat-card strong { font: 600 1.25rem var(--font-heading) }
 .boat-card b { color: var(--primary-text); font-size: 2rem; font-weight: 600 }
+.boat-card .coming { grid-column: 1 / -1; text-align: end }
 .boat-card p { grid-column: 1 / -1 }
 
 /* A boat or an appeal */

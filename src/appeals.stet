@@ -107,7 +107,7 @@ export query hearing(user: User, db: State, now: Now, id: Text) -> Hearing {
   boat = db.boat(appeal.boat_id)
   Hearing {
     summary: summary(db, id, appeal, now),
-    boat: boats.shown(db, appeal.boat_id, boat),
+    boat: boats.shown(db, appeal.boat_id, boat, now),
     grounds: appeal.grounds,
     reply: appeal.reply,
     evidence: evidence_for(db, appeal),

@@ -1,7 +1,7 @@
 // The fleet: each boat, who sails it, and its handicap.
 import calls { Edit, Seen }
 import fields
-import server/backend { Tx, User }
+import server/backend { Now, Tx, User }
 import ../share/measures { Handicap }
 import ./access
 import ./account
@@ -21,7 +21,12 @@ pub data Details {
   is_retired: Bool = false,
 }
 
-// A boat as every screen shows it.
+// The handicap that a decided adjustment will give a boat, for races that start after `from`.
+pub data Coming { handicap: Int, from: Moment }
+
+pub Coming is fields.Fields
+
+// A boat as every screen shows it. `handicap` is the one that's in force.
 pub data Boat {
   key id: Text,
   name: Text,
@@ -31,6 +36,7 @@ pub data Boat {
   owners: Text,
   crew: Text,
   handicap: Int,
+  coming: Coming?,
   is_retired: Bool,
 }
 
@@ -83,7 +89,7 @@ pub fn division_name(db: State, boat: state.Boat) -> Text {
   db.divisions.get(boat.division_id)?.name else panic("a boat's division exists")
 }
 
-pub fn shown(db: State, id: Str, boat: state.Boat) -> Boat {
+pub fn shown(db: State, id: Str, boat: state.Boat, now: Moment) -> Boat {
   Boat {
     id,
     name: boat.name,
@@ -92,29 +98,32 @@ pub fn shown(db: State, id: Str, boat: state.Boat) -> Boat {
     division: division_name(db, boat),
     owners: account.names_of(db, boat.owner_ids).join(", "),
     crew: account.names_of(db, boat.crew_ids).join(", "),
-    handicap: boat.handicap(),
+    handicap: boat.handicap_in_force(now),
+    coming: boat.waits_until(now).map(from => Coming { handicap: boat.handicap(), from }),
     is_retired: boat.is_retired,
   }
 }
 
-export query list(_user: User, db: State) -> List<Boat> {
-  db.boats.all().map(row => shown(db, row.key(), row.value()))
+export query list(_user: User, db: State, now: Now) -> List<Boat> {
+  db.boats.all().map(row => shown(db, row.key(), row.value(), now))
 }
 
-export query standings(_user: User, db: State) -> List<Standing> {
-  db.boats.all().map(row => standing(db, row.key(), row.value()))
+export query standings(_user: User, db: State, now: Now) -> List<Standing> {
+  db.boats.all().map(row => standing(db, row.key(), row.value(), now))
 }
 
-pub fn standing(db: State, id: Str, boat: state.Boat) -> Standing {
+pub fn standing(db: State, id: Str, boat: state.Boat, now: Moment) -> Standing {
   found = evidence.current(db, id, boat)
   Standing {
-    boat: shown(db, id, boat),
+    boat: shown(db, id, boat, now),
     races: found?.findings.size else 0,
     suggestion: found?.suggestion,
   }
 }
 
-export query one(_user: User, db: State, id: Text) -> Boat { shown(db, id, access.boat(db, id)) }
+export query one(_user: User, db: State, now: Now, id: Text) -> Boat {
+  shown(db, id, access.boat(db, id), now)
+}
 
 export query to_edit(user: User, db: State, id: Text) -> EditedBoat {
   access.check_officer(user.role)

@@ -28,3 +28,7 @@ fn Adjustment.waits_at(self, now: Moment) -> Bool { @is_deferred and now < @at }
 pub fn Boat.waits_until(self, now: Moment) -> Moment? {
   @adjustments.last_where(it => it.waits_at(now))?.at
 }
+
+pub fn Boat.handicap_in_force(self, now: Moment) -> Int {
+  @first_handicap + @adjustments.sum(it => if it.waits_at(now) { 0 } else { it.change })
+}

@@ -44,7 +44,7 @@ export query overview(user: User, db: State, now: Now) -> Desk {
   for row in db.boats.all() {
     boat = row.value()
     if boat.has_aboard(user.id) and not boat.is_retired {
-      desk.my_boats.push(boats.standing(db, row.key(), boat))
+      desk.my_boats.push(boats.standing(db, row.key(), boat, now))
     }
   }
 

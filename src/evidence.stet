@@ -66,7 +66,8 @@ spec fn Evidence.is_drawn_from(
     }
 }
 
-// The evidence as it stands, or none if no season has begun.
+// The evidence as it stands, or none if no season has begun. While an adjustment waits, it's
+// weighed against the coming handicap.
 pub fn current(db: State, boat_id: Str, boat: state.Boat) -> Evidence? {
   claim (result is none) == (db.seasons.row(db.current_season) is none)
   claim if result is some(shown) and db.seasons.row(db.current_season) is some(saved) {

@@ -121,6 +121,7 @@ pub fn Boat.has_aboard(self, person_id: Str) -> Bool {
 }
 
 // The rules and the mutations both call the next three, so only their claims would notice a slip.
+// This one includes an adjustment that's still waiting for its date.
 pub fn Boat.handicap(self) -> Int {
   claim result == @first_handicap + total(@adjustments)
 

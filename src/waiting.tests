@@ -1,9 +1,10 @@
 // An adjustment that waits for its appeal's "Applies from" date.
 import calls { Seen }
-import test_tabs { css }
-import server/scenarios { kill, move_clock, start }
+import test_tabs { BrowserTab, css }
+import server/scenarios { becomes_true, kill, move_clock, start }
 import ./account { signed_in }
 import ./calendar { is_just_after, Lodged, voted, wait_until }
+import ./club { rows }
 import ./main { play }
 import ./notices { Post }
 import ./seasons { Settings }
@@ -43,6 +44,29 @@ fn ruling(appeal: Lodged) -> List<Text> {
   lines
 }
 
+// Tern's screen, the list of boats and Ann's desk.
+fn open_screens(appeal: Lodged) -> List<BrowserTab> {
+  ann = appeal.club.ann.client
+  [ann.open_tab("/boats/{appeal.club.tern}"), ann.open_tab("/boats"), ann.open_tab("/")]
+}
+
+fn handicaps_on(tabs: [BrowserTab]) -> List<Text> {
+  [
+    tabs[0].texts(css(".stats > :first-child :is(dd:first-of-type, .coming)")).join(" "),
+    rows(tabs[1], "Boats")[1].split('|').list()[4].trim(),
+    tabs[2].texts(css(".boat-card :is(b, .coming)")).join(" "),
+  ]
+}
+
+fn handicaps_shown(appeal: Lodged) -> List<Text> {
+  tabs = open_screens(appeal)
+  shown = handicaps_on(tabs)
+  for tab in tabs { tab.close() }
+  shown
+}
+
+fn on_each_screen(text: Text) -> List<Text> { List.filled(3, text) }
+
 test "an adjustment is for races that start after its date, as the appeal and the mail say" {
   play(() => {
     appeal = voted([])
@@ -58,10 +82,13 @@ test "an adjustment is for races that start after its date, as the appeal and th
       "Decided on Mar 4, 2027, 9:00 AM, for races that start after Mar 11, 2027, 9:00 AM. The figures below are as they stood at the decision.",
     ]
 
+    expect handicaps_shown(appeal) == on_each_screen("100 106 from Mar 11, 2027, 9:00 AM")
+
     wait_until(appeal.day(4))
     kill()
     start([])
     expect [5, 10, 11].map(day => race_at(appeal, day)) == [100, 100, 106]
+    expect handicaps_shown(appeal) == on_each_screen("106")
   })
 }
 
@@ -81,6 +108,22 @@ test "changing the date leaves the votes and the timetable, and a decision at th
     wait_until(appeal.day(14) + 1s)
     made = appeal.hearing().summary.ruling else panic("it's decided at the close")
     expect made.is_at_close and made.change == 4 and is_just_after(made.at, appeal.day(14))
+    tab = club.ann.client.open_tab("/boats/{club.tern}")
+    expect tab.texts(css(".stats dd")) == [
+      "100",
+      "seconds per mile",
+      "104 from Mar 31, 2027, 9:00 AM",
+      "112",
+      "from 1 race",
+      "+8",
+      "to 112",
+      "+4",
+      "of a cap of ±12",
+    ]
+    expect tab.texts(css(".key-handicap, .key-room"))
+      == ["Coming handicap 104", "Within the cap, 88 to 112"]
+    expect tab.is_visible("Set at 104 on Mar 15, 2027, to apply from Mar 31, 2027")
+    tab.close()
     expect race_at(appeal, 25) == 100
 
     // A session doesn't last 31 days.
@@ -130,6 +173,7 @@ test "a decision for no change ignores the date, and the next appeal has none" {
       "No change: the handicap stays at 100",
       "Decided on Mar 4, 2027, 9:00 AM. The figures below are as they stood then.",
     ]
+    expect handicaps_shown(appeal) == on_each_screen("100")
     expect [4, 5].map(day => race_at(appeal, day)) == [100, 100]
     wait_until(appeal.day(6))
     expect Lodged(appeal.club, by: appeal.club.ann).hearing().deferral is none
@@ -182,6 +226,7 @@ test "a new season leaves an adjustment waiting, and under the cap of the one th
     autumn = Settings { ..timed, opening: appeal.day(5) }
     club.admin.client.send(Server.seasons.start(Seen.of(1), autumn))
     expect club.ann.lodge(club.tern) fails e and e.message == still_waits
+    expect handicaps_shown(appeal) == on_each_screen("100 112 from Mar 11, 2027, 9:00 AM")
     expect race_at(appeal, 6) == 100
     wait_until(appeal.day(7))
     expect club.ann.lodge(club.tern) fails e and e.message == still_waits
@@ -202,5 +247,19 @@ test "an adjustment with no date doesn't wait, even if the clock is set back" {
     move_clock(-1h)
     expect appeal.handicap() == 106
     _ = club.ann.lodge(club.tern)
+  })
+}
+
+test "screens that are left open change when the date comes, however it was decided" {
+  figures = each([6, 6, 6], [9, 6, 6])
+  play(() => {
+    appeal = voted([])
+    club = appeal.club
+    appeal.defer(appeal.day(20))
+    for i, voter in [club.bo, club.cy, club.di] { voter.vote(appeal.id, figures[i]) }
+    wait_until(appeal.day(20) - 10s)
+    tabs = open_screens(appeal)
+    expect handicaps_on(tabs) == on_each_screen("100 106 from Mar 21, 2027, 9:00 AM")
+    expect becomes_true(20s, () => handicaps_on(tabs) == on_each_screen("106"))
   })
 }

@@ -71,7 +71,9 @@ pub view AppealList(shown: List<Summary>, empty: Str = "", asks_for: Ask? = none
 fn byline(appeal: Summary) -> Text {
   ruling = appeal.ruling
     else return "Lodged by {appeal.appellant} on {locale.moment_date(appeal.lodged_at)}"
-  "Set at {figure(ruling.from + ruling.change)} on {locale.moment_date(ruling.at)}"
+  decided = "Set at {figure(ruling.from + ruling.change)} on {locale.moment_date(ruling.at)}"
+  if ruling.applies_after == ruling.at { return decided }
+  "{decided}, to apply from {locale.moment_date(ruling.applies_after)}"
 }
 
 pub view StatusBadge(appeal: Summary) {

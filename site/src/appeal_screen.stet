@@ -27,7 +27,7 @@ view AppealScreen(id: Text) at "/appeals/{id}" in Shell {
   }
   if @hearing.pause is some(reason) { <p class="alert warning">{reason}</p> }
   if @hearing.evidence is some(evidence) {
-    <KeyFigures evidence={evidence}/>
+    <KeyFigures evidence={evidence} handicap={evidence.handicap}/>
     <div class="with-side">
       <div class="stack">
         <Statements hearing={@hearing}/>

@@ -38,7 +38,7 @@ view BoatScreen(id: Text) at "/boats/{id}" in Shell {
     }
   </header>
   if @found is some(shown) {
-    <KeyFigures evidence={shown}/>
+    <KeyFigures evidence={shown} handicap={@boat.handicap} coming={@boat.coming}/>
   } else {
     <dl class="stats">
       <div><dt>"Handicap"</dt><dd>{figure(@boat.handicap)}</dd><dd>"seconds per mile"</dd></div>
@@ -46,7 +46,9 @@ view BoatScreen(id: Text) at "/boats/{id}" in Shell {
   }
   <div class="with-side">
     <div>
-      if @found is some(shown) { <ImpliedHandicaps evidence={shown}/> }
+      if @found is some(shown) {
+        <ImpliedHandicaps evidence={shown} is_coming={@boat.coming is not none}/>
+      }
     </div>
     <div class="stack">
       <section class="card stack" aria-label="Appeals">

@@ -1,9 +1,10 @@
 // The fleet, as a table.
 import icons { Icon }
+import locale
 import extra/data_table { DataTable }
 import ../../share/measures { figure, signed }
 import ../../src/account
-import ../../src/boats { Boat }
+import ../../src/boats { Boat, Coming }
 import ./layout { Shell }
 
 view BoatsScreen() at "/boats" in Shell {
@@ -34,7 +35,7 @@ view BoatsScreen() at "/boats" in Shell {
     view cell(standing, field) {
       match field {
         "boat.name" => <BoatName boat={standing.boat}/>
-        "boat.handicap" => <strong>{figure(standing.boat.handicap)}</strong>
+        "boat.handicap" => <BoatHandicap boat={standing.boat}/>
         "suggestion" => "{standing.suggestion.map(signed) else "–"}"
         else => "{@table.cell_text(standing, field)}"
       }
@@ -51,6 +52,15 @@ view BoatName(boat: Boat) {
     " "
     <small>{boat_line(boat)}</small>
   </div>
+}
+
+view BoatHandicap(boat: Boat) {
+  <strong>{figure(boat.handicap)}</strong>
+  if boat.coming is some(coming) { " " <small class="coming">{coming_text(coming)}</small> }
+}
+
+pub fn coming_text(coming: Coming) -> Text {
+  "{figure(coming.handicap)} from {locale.date_time(coming.from)}"
 }
 
 pub fn boat_line(boat: Boat) -> Text {

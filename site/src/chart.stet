@@ -15,7 +15,7 @@ const cap_in_view = 15
 
 const most_dates = 6
 
-pub view Chart(evidence: Evidence, median: Median) {
+pub view Chart(evidence: Evidence, median: Median, is_coming: Bool) {
   live scale = scale_for(evidence, median)
   live lowest = evidence.handicap + evidence.room.least
   live highest = evidence.handicap + evidence.room.most
@@ -47,7 +47,9 @@ pub view Chart(evidence: Evidence, median: Median) {
     <figcaption>
       <span class="key-race">"Implied by a race"</span>
       <span class="key-median">"Median {median_text(median)}"</span>
-      <span class="key-handicap">"Handicap {figure(evidence.handicap)}"</span>
+      <span class="key-handicap">
+        "{if is_coming { "Coming handicap" } else { "Handicap" }} {figure(evidence.handicap)}"
+      </span>
       <span class="key-room">"Within the cap, {figure(@lowest)} to {figure(@highest)}"</span>
     </figcaption>
   </figure>

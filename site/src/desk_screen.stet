@@ -6,7 +6,7 @@ import ../../src/boats { Standing }
 import ../../src/desk { SetUpStep }
 import ../../src/seasons { Settings }
 import ./appeal_lists { AppealList }
-import ./boats_screen { boat_line }
+import ./boats_screen { boat_line, coming_text }
 import ./layout { Shell }
 
 view DeskScreen() at "/" in Shell {
@@ -81,6 +81,7 @@ view BoatCard(standing: Standing) {
       <small>"{boat_line(@boat)} · {@boat.division}"</small>
     </div>
     <b>{figure(@boat.handicap)}</b>
+    if @boat.coming is some(coming) { <small class="coming">{coming_text(coming)}</small> }
     <p>
       match standing.suggestion {
         none => "{standing.races.with_noun("race", "races")} so far, too few for an appeal"

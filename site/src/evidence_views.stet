@@ -3,14 +3,22 @@ import locale
 import extra/data_table
 import ../../share/measures { clock_text, figure, signed }
 import ../../share/scoring { Median }
+import ../../src/boats { Coming }
 import ../../src/evidence { Evidence, Finding }
+import ./boats_screen { coming_text }
 import ./chart { Chart, median_text }
 
-pub view KeyFigures(evidence: Evidence) {
+// While an adjustment waits, the evidence has the coming handicap, and not the one to show first.
+pub view KeyFigures(evidence: Evidence, handicap: Int, coming: Coming? = none) {
   live races = evidence.findings.size
 
   <dl class="stats">
-    <div><dt>"Handicap"</dt><dd>{figure(evidence.handicap)}</dd><dd>"seconds per mile"</dd></div>
+    <div>
+      <dt>"Handicap"</dt>
+      <dd>{figure(handicap)}</dd>
+      <dd>"seconds per mile"</dd>
+      if coming is some(next) { <dd class="coming">{coming_text(next)}</dd> }
+    </div>
     <div>
       <dt>"Median implied"</dt>
       <dd>{evidence.median.map(median_text) else "–"}</dd>
@@ -19,7 +27,7 @@ pub view KeyFigures(evidence: Evidence) {
     <div class="suggestion">
       <dt>"Suggested adjustment"</dt>
       <dd>{evidence.suggestion.map(signed) else "–"}</dd>
-      <dd>{suggestion_note(evidence)}</dd>
+      <dd>{suggestion_note(evidence, is_coming: coming is not none)}</dd>
     </div>
     <div>
       <dt>"Moved this season"</dt>
@@ -29,20 +37,20 @@ pub view KeyFigures(evidence: Evidence) {
   </dl>
 }
 
-fn suggestion_note(evidence: Evidence) -> Text {
+fn suggestion_note(evidence: Evidence, is_coming: Bool) -> Text {
   change = evidence.suggestion
     else return "needs {(evidence.min_races - evidence.findings.size).with_noun("more race", "more races")}"
   target = evidence.handicap + change
   if evidence.median?.rounded_toward(evidence.handicap) != target {
     "to {figure(target)}, as far as the cap allows"
   } else if change == 0 {
-    "the handicap fits the races"
+    "the {if is_coming { "coming handicap" } else { "handicap" }} fits the races"
   } else {
     "to {figure(target)}"
   }
 }
 
-pub view ImpliedHandicaps(evidence: Evidence) {
+pub view ImpliedHandicaps(evidence: Evidence, is_coming: Bool = false) {
   <section aria-label="What the races imply">
     <hgroup>
       <h2>"What the races imply"</h2>
@@ -51,7 +59,7 @@ pub view ImpliedHandicaps(evidence: Evidence) {
       </p>
     </hgroup>
     if evidence.median is some(median) {
-      <Chart evidence={evidence} median={median}/>
+      <Chart evidence={evidence} median={median} is_coming={is_coming}/>
       <FindingsTable findings={evidence.findings}/>
       <p class="footnote">
         "The fleet's middle is the median corrected time of the other finishers. The gap to it, divided by the miles, is how far that race would move the handicap."
