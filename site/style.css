@@ -65,9 +65,9 @@ h1 .badge { font-family: var(--font-sans); vertical-align: middle }
 .ruling svg { flex: none; width: 2.25rem; height: 2.25rem; color: var(--brass) }
 .ruling strong { font: 600 1.4rem/1.3 var(--font-heading) }
 .ruling p { opacity: .85 }
-.stage { display: flex; flex-wrap: wrap; align-items: center; gap: .75rem 1rem }
-.stage > svg { flex: none; width: 1.75rem; height: 1.75rem; color: var(--primary-text) }
-.stage .titled { flex: 1 1 14rem }
+.stage, .deferral { display: flex; flex-wrap: wrap; align-items: center; gap: .75rem 1rem }
+:is(.stage, .deferral) > svg { flex: none; width: 1.75rem; height: 1.75rem; color: var(--primary-text) }
+:is(.stage, .deferral) .titled { flex: 1 1 14rem }
 .ballot { border-color: var(--ring); scroll-margin-top: 5rem }
 .ballot .segmented { display: flex }
 .ballot .segmented button { flex: 1 }

@@ -59,6 +59,7 @@ pub data Hearing {
   may_reply: Bool,
   may_say_ready: Bool,
   may_withdraw: Bool,
+  may_set_date: Bool,
 }
 
 pub fn summary(db: State, id: Str, appeal: Appeal, now: Moment) -> Summary {
@@ -129,6 +130,7 @@ export query hearing(user: User, db: State, now: Now, id: Text) -> Hearing {
     may_reply: access.refusal(db, user.id, id, appeal, :reply, now) is none,
     may_say_ready: access.refusal(db, user.id, id, appeal, :say_ready, now) is none,
     may_withdraw: access.refusal(db, user.id, id, appeal, :withdraw, now) is none,
+    may_set_date: access.is_admin(user.role) and access.refusal(db, user.id, id, appeal, :set_date, now) is none,
   }
 }
 

@@ -1,6 +1,7 @@
 // Who can give an appeal an "Applies from" date, and which dates.
 import tasks
-import server/scenarios { move_clock, wait }
+import test_tabs { BrowserTab, css }
+import server/scenarios { becomes_true, move_clock, wait }
 import ./calendar { Lodged, server_time, voted, wait_until }
 import ./club { Sailor }
 import ./main { play }
@@ -120,5 +121,62 @@ test "of two dates that are set at once, one is saved and the other is refused" 
       expect replies.sorted() == [200, 400]
       expect appeal.hearing().deferral?.until == dates[if replies[0] == 200 { 0 } else { 1 }]
     })
+  })
+}
+
+fn banner(tab: BrowserTab) -> List<Text> { tab.texts(css(".deferral :is(strong, small, button)")) }
+
+test "an admin sets, changes and clears the date on the appeal's screen" with test_tabs {
+  play(() => {
+    appeal = voted([6])
+    club = appeal.club
+    address = "/appeals/{appeal.id}"
+    (admin, rex, flo) = (
+      club.admin.client.open_tab(address),
+      club.rex.client.open_tab(address),
+      club.flo.client.open_tab(address),
+    )
+    expect banner(rex) == [] and banner(flo) == []
+
+    admin.click("Set a date")
+    admin.type("Applies from", "2027-05-30T09:01")
+    admin.click("Save")
+    expect admin.is_visible(out_of_range)
+    admin.type("Applies from", "2027-03-11T18:30")
+    admin.click("Save")
+    shown: List<Text> = [
+      "Applies from Mar 11, 2027, 6:30 PM",
+      "Set by Admin. Any adjustment is for races that start after that, or after the decision if it's later.",
+    ]
+    expect banner(admin) == shown + ["Change the date"]
+    expect becomes_true(5s, () => banner(rex) == shown and banner(flo) == shown)
+    expect flo.is_visible("1 of 4 have voted")
+
+    admin.click("Change the date")
+    admin.type("Applies from", "2027-05-30T09:00")
+    admin.click("Save")
+    expect banner(admin)[0] == "Applies from May 30, 2027, 9:00 AM"
+
+    admin.click("Change the date")
+    admin.click("Clear")
+    admin.click("Save")
+    expect banner(admin)[0] == "Applies from the decision"
+    expect becomes_true(5s, () => banner(flo) == [])
+  })
+}
+
+test "an appeal that has ended still shows its date, and what came of it" with test_tabs {
+  (day, change, effect) = each(
+    (10, 6, "Races up to then keep the old handicap."),
+    (1, 6, "That had passed by the decision, and finished races keep their handicaps."),
+    (10, 0, "It had no effect, since nothing was adjusted."),
+  )
+  play(() => {
+    appeal = voted([change, change])
+    appeal.defer(appeal.day(day))
+    wait_until(appeal.day(3))
+    appeal.club.di.vote(appeal.id, change)
+    expect banner(appeal.club.admin.client.open_tab("/appeals/{appeal.id}"))
+      == ["Applies from Mar {day + 1}, 2027, 9:00 AM", "Set by Admin. {effect}"]
   })
 }

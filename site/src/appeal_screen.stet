@@ -9,6 +9,7 @@ import ../../src/votes
 import ./appeal_lists { StatusBadge }
 import ./ballot_card { BallotCard }
 import ./boats_screen { boat_line }
+import ./deferral_banner { DeferralBanner }
 import ./evidence_views { ImpliedHandicaps, KeyFigures }
 import ./layout { Shell }
 import ./panel_card { PanelCard, PanelChanges }
@@ -25,6 +26,7 @@ view AppealScreen(id: Text) at "/appeals/{id}" in Shell {
   if @hearing.summary.stage is some(stage) {
     <StageBanner hearing={@hearing} stage={stage} may_vote={@ballot?.may_vote == true}/>
   }
+  <DeferralBanner hearing={@hearing}/>
   if @hearing.pause is some(reason) { <p class="alert warning">{reason}</p> }
   if @hearing.evidence is some(evidence) {
     <KeyFigures evidence={evidence} handicap={evidence.handicap}/>
