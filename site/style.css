@@ -30,6 +30,7 @@ section:not(.card) { border-top-color: var(--border) }
 .titled a { font-weight: 600 }
 .titled small { color: var(--muted-foreground); font-weight: 400 }
 .titled .badge { margin-inline-start: .5rem }
+.boat-handicap { text-align: end }
 .coming { display: block; color: var(--primary-text); font-weight: 600 }
 
 /* The desk */

@@ -55,8 +55,10 @@ view BoatName(boat: Boat) {
 }
 
 view BoatHandicap(boat: Boat) {
-  <strong>{figure(boat.handicap)}</strong>
-  if boat.coming is some(coming) { " " <small class="coming">{coming_text(coming)}</small> }
+  <div class="boat-handicap">
+    <strong>{figure(boat.handicap)}</strong>
+    if boat.coming is some(coming) { " " <small class="coming">{coming_text(coming)}</small> }
+  </div>
 }
 
 pub fn coming_text(coming: Coming) -> Text {
