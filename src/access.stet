@@ -112,6 +112,7 @@ pub fn refusal(
 ) -> Text? {
   claim if action is :vote { (result is none) == may_vote(db, user_id, saved, now) }
   claim if action is :say_ready { (result is none) == may_say_ready(db, user_id, saved, now) }
+  claim if action is :set_date { (result is none) == may_set_date(db, user_id, saved, now) }
 
   if saved.outcome is :withdrawn { return "That appeal has been withdrawn." }
   if saved.outcome is :decided(_) { return "That appeal has already been decided." }
@@ -147,6 +148,10 @@ pub spec fn may_say_ready(db: State, user_id: Str, saved: Appeal, now: Moment) -
     and saved.owners_when_lodged.has(user_id)
     and user_id != saved.appellant_id
     and every said in saved.ready { said.person_id != user_id }
+}
+
+pub spec fn may_set_date(db: State, user_id: Str, saved: Appeal, now: Moment) -> Bool {
+  db.is_open(saved) and db.stage(saved, now) is not :closed and not db.has_stake(saved, user_id)
 }
 
 pub spec fn may_vote(db: State, user_id: Str, saved: Appeal, now: Moment) -> Bool {

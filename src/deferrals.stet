@@ -3,14 +3,16 @@ part of state
 
 pub data Deferral { until: Moment, set_by: Named }
 
+// The rules and the mutations both call the next two, so only their claims would notice a slip.
 pub fn Appeal.may_wait_until(self, date: Moment) -> Bool {
+  claim result == (0 < date.micros() - @lodged_at.micros() <= 90 * 86_400_000_000)
+
   @lodged_at < date <= @lodged_at + 24h * adjusting.most_days_deferred
 }
 
 // A decision's adjustment is for races that start after this. That's never before the decision,
 // since a finished race keeps the handicaps that it was sailed under.
 pub fn Appeal.applies_after(self, change: Int, decided_at: Moment) -> Moment {
-  // The rules and the mutations both call this, so only its claim would notice a slip.
   claim if change != 0 and @deferral is some(date) and date.until > decided_at {
     result == date.until
   } else {

@@ -9,6 +9,7 @@ pub proof fn new_club_is_sound() {
   claim State {}.shows_handicaps_as_sailed()
   claim State {}.has_no_race_out_of_season()
   claim State {}.misses_no_close()
+  claim State {}.holds_adjustments_to_dates()
 }
 
 spec fn State.has_no_double_appeal(self) -> Bool {
@@ -56,6 +57,57 @@ pub spec fn State.is_as_sailed(self, race: Race) -> Bool {
     @boats.row(entry.boat_id) is some(boat)
       and entry.handicap
         == boat.first_handicap + total(boat.adjustments.filter(it => it.at < race.start))
+  }
+}
+
+// No adjustment that changes a handicap is for a start at or before its appeal's date. That appeal
+// has been decided, so its date is final.
+spec fn State.holds_adjustments_to_dates(self) -> Bool {
+  every id: Text {
+    if @boats.row(id) is some(boat) {
+      every made in boat.adjustments {
+        @appeals.row(made.appeal_id) is some(appeal)
+          and appeal.outcome is :decided(_)
+          and if appeal.deferral is some(date) { made.change == 0 or made.at >= date.until }
+      }
+    }
+  }
+}
+
+// A race is only saved as it was sailed. This says that its handicaps then have nothing from any
+// appeal whose date is at or after its start.
+pub proof fn no_race_is_adjusted_early(db: State, race: Race, entry: Entry, boat: Boat) {
+  require db.holds_adjustments_to_dates() and db.is_as_sailed(race)
+  require race.entries.has(entry) and db.boats.row(entry.boat_id) == boat
+  claim entry.handicap
+    == boat.first_handicap + total(boat.adjustments.filter(made => {
+      made.at < race.start and not db.is_dated_from(made.appeal_id, race.start)
+    }))
+}
+
+spec fn State.is_dated_from(self, appeal_id: Str, start: Moment) -> Bool {
+  @appeals.row(appeal_id)?.deferral is some(date) and start <= date.until
+}
+
+// Whether any date that this change set, moved or cleared was on an appeal that hadn't ended, and
+// the user was an admin with no stake in it.
+spec fn leaves_dates_to_neutral_admins(
+  before: State,
+  after: State,
+  user_id: Str,
+  rank: Int,
+  now: Moment,
+) -> Bool {
+  every id: Text {
+    if after.appeals.row(id)?.deferral != before.appeals.row(id)?.deferral {
+      rank >= Role.admin.rank()
+        and before.appeals.row(id) is some(appeal)
+        and not before.has_stake(appeal, user_id)
+        and appeal.outcome is :pending
+        and appeal.season == before.current_season
+        and before.seasons.row(appeal.season) is some(season)
+        and not appeal.is_past_close(season.rules, now)
+    }
   }
 }
 

@@ -186,6 +186,7 @@ pub State is saved_state.Stored {
       proved require has_no_vote_from_rival(before, after)
       proved require has_no_untimely_vote(before, after, tx.now)
       proved require moves_nothing_by_silence(before, after)
+      proved require leaves_dates_to_neutral_admins(before, after, tx.user_id, tx.role, tx.now)
       proof panels_stay(before, after)
       proved require takes_nobody_off_for_gain(before, after, tx.user_id)
       proved require changes_no_panel_unseen(before, after, tx.user_id, tx.now)
@@ -198,6 +199,7 @@ pub State is saved_state.Stored {
       proved require if before.has_no_race_out_of_season() { after.has_no_race_out_of_season() }
       proved require if before.is_within_caps() { after.is_within_caps() }
       proved require if before.misses_no_close() { after.misses_no_close() }
+      proved require if before.holds_adjustments_to_dates() { after.holds_adjustments_to_dates() }
       proved require if before.shows_handicaps_as_sailed() and before.has_no_race_after(tx.now) {
         after.shows_handicaps_as_sailed() and after.has_no_race_after(tx.now)
       }

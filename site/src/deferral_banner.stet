@@ -37,7 +37,8 @@ pub view DeferralBanner(hearing: Hearing) {
 
 fn effect_text(appeal: Summary, date: Moment) -> Str {
   match appeal.status {
-    :open => "Any adjustment is for races that start after that, or after the decision if it's later."
+    :open =>
+      "Any adjustment is for races that start after that, or after the decision if it's later."
     :adjusted if appeal.ruling?.applies_after == date => "Races up to then keep the old handicap."
     :adjusted => "That had passed by the decision, and finished races keep their handicaps."
     else => "It had no effect, since nothing was adjusted."
