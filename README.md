@@ -1,6 +1,6 @@
 # Handicap Appeals
 
-A yacht club's appeal desk. The race officer enters boats and finishing times. For each boat, the app charts the handicap that would have put it level with the middle of the fleet in each race, and suggests the median. Any owner can appeal a handicap, and the committee members who haven't been in its division this season vote on the adjustment. The boat's owners first get time to reply, voting then runs to a close, and those concerned are told by mail. NOTES.md has the rules, and the questions that are still open.
+A yacht club's appeal desk. The race officer enters boats and finishing times. For each boat, the app charts the handicap that would have put it level with the middle of the fleet in each race, and suggests the median. Any owner can appeal a handicap, and the committee members who haven't been in its division this season vote on the adjustment. The boat's owners first get time to reply, voting then runs to a close, and those concerned are told by mail. An admin can have the adjustment wait for a date, such as the start of the next series. NOTES.md has the rules, and the questions that are still open.
 
 ## Starting it
 It's written in Stet, and its tests and `stet run --watch` need Node 22.15 or later.
@@ -25,7 +25,8 @@ These are proved, of the server's own change at a close too, and are also checke
 - A decision rests on at least the season's minimum number of races. Those are just this season's races that the boat and another finished, each counted once.
 - A decision records its time, those races, the boat's handicap and season's total from before it, and who stood aside, with a true reason for each.
 - An adjustment is a whole number, comes only from a decision, and leaves the sum of the boat's adjustments that season within the cap. That holds because the cap is checked on every vote, and again at the close.
-- A race is saved with each boat's first handicap plus the adjustments that were decided before its start. No correction or series of corrections changes a boat's handicap in it, even if the boat is taken off and put back.
+- An appeal's "Applies from" date is after its lodging, by 90 days at most, and is saved with who set it. An adjustment applies from that date or its decision, whichever is later, and counts toward the season that decided it. A decision for no change ignores the date.
+- A race is saved with each boat's first handicap plus the adjustments that applied before its start. No correction or series of corrections changes a boat's handicap in it, even if the boat is taken off and put back.
 - The season only goes forward, one at a time. An earlier season can't be changed, and no race can be added to it, corrected or deleted.
 - A boat that's in a race or has been appealed keeps its first handicap, and a season that has had an appeal keeps its rules and its opening.
 - A race is only deleted with a record of its name, start, boats and handicaps, and of who did it and when. That record is never changed or removed.
@@ -36,6 +37,7 @@ These are proved, of the server's own change at a close too, and are also checke
 These are proved too (src/harms.stet):
 - No vote is saved before the owners have had their days or are ready, or once voting has closed.
 - No adjustment goes further than more than half of the whole panel voted to go.
+- Only an admin with no stake in an appeal sets, changes or clears its date, and never once it has ended or its voting has closed.
 - Nobody with a stake in an open appeal takes anyone off its panel, except by starting a season.
 - Nobody votes on a boat if they've been in a division that it has been in, at any time since the season's first race was entered.
 - Everyone who leaves or joins an open appeal's panel goes on its record, with the time and whose change it was. Nothing on that record is changed or removed.
@@ -44,6 +46,7 @@ These are proved too (src/harms.stet):
 These are true of a new club, and it's proved that no mutation makes them false (src/harms.stet):
 - A boat has at most one open appeal. The store also checks that on every change, by a unique index.
 - From the moment that an open appeal's voting closes, it has an alarm that's due.
+- No adjustment, unless it's for no change, applies to a start at or before its appeal's date. So no race with such a start is saved with it.
 - Every boat stays within the cap of every season that it was adjusted in.
 - No season has a race that started before its opening.
 - No boat is listed twice in a race, or is in two races with the same start.
@@ -54,20 +57,22 @@ These are true of a new club, and it's proved that no mutation makes them false 
 The proofs also say nothing of rows that an earlier release saved, or of who was in a division before it was upgraded, and they take the store's word for how its tables work. Four rules are only checked at run time: that a boat's division exists, that only a race officer can set someone else's name, that a panel's record gains nothing that didn't happen, and that the season, committee, fleet and races don't change between an appeal's close and its ending. Unique sail numbers and division names are checked by the store.
 
 ### That the app does what it's asked
-It's proved that an appeal is accepted just when an owner lodges it against a boat that has enough races, enough new ones since its latest decision this season, and no open appeal. "Ready" is accepted just when it's from an owner who is still awaited, before voting opens. A panel member's vote is accepted if voting is open and isn't paused, their screen is up to date, and the cap has room for it and for the votes so far. It's saved as it was cast, and decides the appeal if it settles it. The race that's made from a sheet has just the times that were typed.
+It's proved that an appeal is accepted just when an owner lodges it against a boat that has enough races, enough new ones since this season's latest decision applied, no open appeal, and no adjustment that's waiting. "Ready" is accepted just when it's from an owner who is still awaited, before voting opens. A panel member's vote is accepted if voting is open and isn't paused, their screen is up to date, and the cap has room for it and for the votes so far. It's saved as it was cast, and decides the appeal if it settles it. The race that's made from a sheet has just the times that were typed.
+
+A date within the limits, or its clearing, is proved to be accepted from an admin with no stake whose screen is up to date, until the appeal ends or its voting closes. It's saved as it was sent, and leaves the votes and the rest of the appeal as they were.
 
 It's proved that an alarm which rings after an open appeal's close decides it or lets it expire, unless it panics. It would if the result broke the cap, and that checking each vote rules this out isn't proved. It's only tested that alarms do ring, on time and after a restart or a crash. The deadline that's worked out for a stage is proved to be the moment at which that stage ends.
 
-Who is mailed, when, and what it says are only tested, and so is that mail which is down or not set up holds nothing up. One test draws what happens during an appeal, and compares the refusals, the ending and who is mailed with a slow model.
+Who is mailed, when, and what it says are only tested, and so is that mail which is down or not set up holds nothing up. One test draws what happens during an appeal, and compares the refusals, the ending, who is mailed and when the adjustment applies with a slow model.
 
 It's proved that a boat is saved as it was sent, with its division, owners and crew. A vote is proved to be refused unless the voter's screen had the number of races, their median and the voter's own vote as they stand.
 
 It's only tested that a valid race, boat, reply or change of season or committee is accepted, and that a reply or a season is saved as sent. So is who may invite people, give roles and see addresses, and that the records have the right names and reach the screen. One test draws changes to the committee and the fleet, and compares the panel, the refusals and the record with a slow model.
 
 ### The figures
-For each race that counts, it's proved that the corrected time is right to the nearest second, that the middle of the fleet is the median of the other finishers' corrected times, and that the implied handicap is the nearest whole one to level with it. The suggestion is proved to go as near to the median of those as the cap allows, and to appear just when there are enough races.
+For each race that counts, it's proved that the corrected time is right to the nearest second, that the middle of the fleet is the median of the other finishers' corrected times, and that the implied handicap is the nearest whole one to level with it. The suggestion is proved to go as near to the median of those as the cap allows, and to appear just when there are enough races. While an adjustment waits, it starts from the coming handicap.
 
-It's only tested that each screen's query passes these on for the right boat, that a decided appeal shows its recorded figures, how a race's results are placed, and how a typed time is read.
+It's only tested that each screen's query passes these on for the right boat, that a decided appeal shows its recorded figures, which handicaps the screens show as in force and as coming, the dates that a screen or a refusal gives, how a race's results are placed, and how a typed time is read.
 
 ### Secrets
 It's proved that a saved vote can be opened only by the rules, by the alarm that ends an appeal and by three routes (the ballot, the desk and voting), that those routes ask only on behalf of their caller, and that they're admitted only if that's someone on the appeal's panel. So the code that writes a mail can't open one.
@@ -83,7 +88,7 @@ Nothing about the page is proved. Its tests read back the figures, lists and cha
 - **Admins choose the committee fairly,** before an appeal is lodged and when its panel is short, even if they sail themselves.
 - **Each person has one account.** Admins can also make other admins, and demote or disable each other.
 
-**A club whose admin races needs a second admin.** While an appeal in their division is open, they can't unseat or disable anyone on its panel, so someone with no stake has to.
+**A club whose admin races needs a second admin.** While an appeal in their division is open, they can't unseat or disable anyone on its panel, or set its date, so someone with no stake has to.
 
 ## Stet's page parts
 The page uses Stet's look, data tables, dialogs, menus, toasts, tooltips and MultiSelect. The chart is drawn by hand, since there's no part for one. The race sheet is a form and not the data table's editable grid, because a race is saved whole, and a form keeps a draft and merges two officers' corrections.
