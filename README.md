@@ -16,22 +16,26 @@ Sign in at http://127.0.0.1:8081, and the first screen lists what to set up. Eve
 Start reading at src/state.stet, which has the data, src/rules.stet, which every change has to pass, and src/access.stet, which says who may do what. The arithmetic is in share/, and the page is in site/.
 
 ## What's proved, and what's only tested
-### For every mutation
-These are proved, of the server's own change at a close too, and are also checked before each change is saved (src/rules.stet):
-- A vote is cast only by someone on the appeal's panel, for themselves. That's the committee members who were seated before the lodging, and have no stake in it. A later seat only brings the panel up to the season's smallest, in the order that seats were given, and never if it was self-given.
-- A decision counts the votes of just that panel, once each, and the panel is no smaller than the season allows. Its figure is the one that most of them named or, once all have voted or voting has closed, the largest change that most of the whole panel went as far as.
+A boat's *rivals* are the owners and crew who have been in any division that it has been in, since the season's first race was entered. They have a *stake* in its appeal, and so does whoever lodged it. An appeal's *close* is its deadline for voting.
+
+### For every change
+These are proved of every change, whether a member makes it or the server does at a close. They're also checked before each is saved (src/rules.stet):
+- Only an appeal's panel votes on it, each for themselves. The panel is the committee members who were seated before the lodging and have no stake. If that's too few, those seated later make up the number, earliest first, unless they seated themselves.
+- A decision counts just the panel's votes, once each, and the panel is no smaller than the season allows.
+- A decision is for the figure that more than half of the panel named. Failing that, once all have voted or voting has closed, it's for the largest change that more than half of the whole panel went at least as far as, or else for no change.
 - Only someone who owned the boat at the lodging says that they're ready, for themselves and before voting opens, and it's never taken back.
-- Until its close, an appeal doesn't expire, and is only decided by a majority for one figure or a full panel. After that, it can only expire, for a true reason, or be decided with more than half of the panel having voted and no pause.
+- An appeal never expires before its close. At the close, it's only decided if more than half of the panel have voted, and it still has enough races and a large enough panel. Otherwise it can only expire, with the true reason.
 - A decision rests on at least the season's minimum number of races. Those are just this season's races that the boat and another finished, each counted once.
-- A decision records its time, those races, the boat's handicap and season's total from before it, and who stood aside, with a true reason for each.
+- A decision records its time, those races, the boat's handicap before it and how far that had moved in the season, and who stood aside, with a true reason for each.
 - An adjustment is a whole number, comes only from a decision, and leaves the sum of the boat's adjustments that season within the cap. That holds because the cap is checked on every vote, and again at the close.
-- An appeal's "Applies from" date is after its lodging, by 90 days at most, and is saved with who set it. An adjustment applies from that date or its decision, whichever is later, and counts toward the season that decided it. A decision for no change ignores the date.
+- An appeal's "Applies from" date is after its lodging, by 90 days at most, and is saved with who set it. An adjustment applies from that date or its decision, whichever is later, and counts toward the cap of the season that decided it. A decision for no change ignores the date.
 - A race is saved with each boat's first handicap plus the adjustments that applied before its start. No correction or series of corrections changes a boat's handicap in it, even if the boat is taken off and put back.
 - The season only goes forward, one at a time. An earlier season can't be changed, and no race can be added to it, corrected or deleted.
 - A boat that's in a race or has been appealed keeps its first handicap, and a season that has had an appeal keeps its rules and its opening.
 - A race is only deleted with a record of its name, start, boats and handicaps, and of who did it and when. That record is never changed or removed.
-- A person or a boat is only noted as having been in a division if they were in it after the season's first race was entered.
-- An appeal is lodged by an owner in their own name, and never changes once it has ended. Only the boat's owners reply, and only whoever lodged it withdraws it, before any vote. A withdrawal is refused if it would take their count for that boat and season past three. The counting itself is only tested.
+- A person or a boat is only remembered as having been in a division if they were listed in it after the season's first race was entered.
+- An appeal is lodged by a boat owner in their own name, and never changes once it has ended. Only the appealed boat's owners reply.
+- Only whoever lodged an appeal withdraws it, and only before any vote. They can withdraw three about one boat in a season, though counting those is only tested.
 - Only a race officer or an admin enters divisions, boats and races, and only an admin changes seasons or the committee.
 
 These are proved too (src/harms.stet):
@@ -39,33 +43,40 @@ These are proved too (src/harms.stet):
 - No adjustment goes further than more than half of the whole panel voted to go.
 - Only an admin with no stake in an appeal sets, changes or clears its date, and never once it has ended or its voting has closed.
 - Nobody with a stake in an open appeal takes anyone off its panel, except by starting a season.
-- Nobody votes on a boat if they've been in a division that it has been in, at any time since the season's first race was entered.
+- None of a boat's rivals votes on it.
 - Everyone who leaves or joins an open appeal's panel goes on its record, with the time and whose change it was. Nothing on that record is changed or removed.
-- No mutation saves a finish that's still in the future.
+- No race is saved with a finish that's still in the future.
 
-These are true of a new club, and it's proved that no mutation makes them false (src/harms.stet):
+These are true of a new club, and it's proved that no change makes them false (src/harms.stet):
 - A boat has at most one open appeal. The store also checks that on every change, by a unique index.
-- From the moment that an open appeal's voting closes, it has an alarm that's due.
-- No adjustment, unless it's for no change, applies to a start at or before its appeal's date. So no race with such a start is saved with it.
+- Every open appeal that has a close has an alarm, a timer in the server, that's due by then.
+- No race that starts at or before an appeal's "Applies from" date is saved with that appeal's adjustment.
 - Every boat stays within the cap of every season that it was adjusted in.
 - No season has a race that started before its opening.
 - No boat is listed twice in a race, or is in two races with the same start.
 - Every race has the handicaps that were in force at its start, unless the server's clock has been set back to before a saved race. If one of its boats is then adjusted, that race keeps its handicaps, but can't be corrected.
 
-**Where these stop.** A race officer can delete a race and enter it again, so that mistakes can be mended. With a start on the other side of an adjustment, it then has other handicaps. And a boat that has never been appealed can be given a new first handicap once it's in no race. Members can see the deleted race, or that the boat was taken off it, with the handicaps that it had. A decision's own record of the race isn't affected.
+**Where these stop.** The rules go by the owners, crew and races that are listed, and any race officer can change those, even one with a stake. That goes on no record unless it changes an open appeal's panel, deletes a race or leaves a boat off one. So a rival who is a race officer can list themselves as the boat's owner, and then replace its reply or lodge an appeal that skips its days to reply. They can also change the races behind an open appeal, even so that it expires.
+
+The rules also go by accounts, and not by people. Someone whose invitation is withdrawn and sent again has a new account, which isn't a rival where the old one was, and so can vote there. REVIEWS.md has these cases.
+
+A race officer can delete a race and enter it again, so that mistakes can be mended. With a start on the other side of an adjustment, it then has other handicaps. And a boat that has never been appealed can be given a new first handicap once it's in no race. Members can see the deleted race, or that the boat was taken off it, with the handicaps that it had. A decision's own record of the race isn't affected.
 
 The proofs also say nothing of rows that an earlier release saved, or of who was in a division before it was upgraded, and they take the store's word for how its tables work. Four rules are only checked at run time: that a boat's division exists, that only a race officer can set someone else's name, that a panel's record gains nothing that didn't happen, and that the season, committee, fleet and races don't change between an appeal's close and its ending. Unique sail numbers and division names are checked by the store.
 
 ### That the app does what it's asked
-It's proved that an appeal is accepted just when an owner lodges it against a boat that has enough races, enough new ones since this season's latest decision applied, no open appeal, and no adjustment that's waiting. "Ready" is accepted just when it's from an owner who is still awaited, before voting opens. A panel member's vote is accepted if voting is open and isn't paused, their screen is up to date, and the cap has room for it and for the votes so far. It's saved as it was cast, and decides the appeal if it settles it. The race that's made from a sheet has just the times that were typed.
-
-A date within the limits, or its clearing, is proved to be accepted from an admin with no stake whose screen is up to date, until the appeal ends or its voting closes. It's saved as it was sent, and leaves the votes and the rest of the appeal as they were.
-
-It's proved that an alarm which rings after an open appeal's close decides it or lets it expire, unless it panics. It would if the result broke the cap, and that checking each vote rules this out isn't proved. It's only tested that alarms do ring, on time and after a restart or a crash. The deadline that's worked out for a stage is proved to be the moment at which that stage ends.
+These are proved:
+- An appeal is accepted just when it's from an owner, and the boat has enough races, no open appeal and no adjustment that's waiting. If the boat has had a decision this season, it also needs enough new races since that applied.
+- "Ready" is accepted just when it's from an owner who is still awaited, before voting opens.
+- A panel member's vote is accepted if voting is open and isn't paused, their screen is up to date, and the cap has room for it and for the votes so far. It's saved as it was cast, and decides the appeal if it settles it.
+- A vote is refused if the number of races, their median or the voter's own vote isn't as their screen had it.
+- An admin with no stake and an up-to-date screen can set a date within the limits, or clear it, until the appeal ends or its voting closes. It's saved as it was sent, and leaves the votes and the rest of the appeal as they were.
+- A boat is saved as it was sent, with its division, owners and crew.
+- The race that's made from a sheet has just the sheet's times. That this is the race which is then saved is only tested.
+- The times that are worked out for voting to open and close are the moments at which it does.
+- An alarm that rings after an open appeal's close decides it or lets it expire, unless the code stops with an error. It would stop if the result broke the cap. Checking each vote should rule that out, but that isn't proved. It's only tested that alarms do ring, on time and after a restart or a crash.
 
 Who is mailed, when, and what it says are only tested, and so is that mail which is down or not set up holds nothing up. One test draws what happens during an appeal, and compares the refusals, the ending, who is mailed and when the adjustment applies with a slow model.
-
-It's proved that a boat is saved as it was sent, with its division, owners and crew. A vote is proved to be refused unless the voter's screen had the number of races, their median and the voter's own vote as they stand.
 
 It's only tested that a valid race, boat, reply or change of season or committee is accepted, and that a reply or a season is saved as sent. So is who may invite people, give roles and see addresses, and that the records have the right names and reach the screen. One test draws changes to the committee and the fleet, and compares the panel, the refusals and the record with a slow model.
 
@@ -75,7 +86,7 @@ For each race that counts, it's proved that the corrected time is right to the n
 It's only tested that each screen's query passes these on for the right boat, that a decided appeal shows its recorded figures, which handicaps the screens show as in force and as coming, the dates that a screen or a refusal gives, how a race's results are placed, and how a typed time is read.
 
 ### Secrets
-It's proved that a saved vote can be opened only by the rules, by the alarm that ends an appeal and by three routes (the ballot, the desk and voting), that those routes ask only on behalf of their caller, and that they're admitted only if that's someone on the appeal's panel. So the code that writes a mail can't open one.
+It's proved that a member's request can open a saved vote only if they're on that appeal's panel, or were when it decided, and only for the ballot, the desk or voting. Otherwise, just the rules and the appeals' alarms can open one. So the code that words a mail can't.
 
 That no reply gives away a vote or an email address in some other way, as by a count or a refusal, is only tested. Those tests play a scene twice with only the secret changed, for an open appeal, a decided one and an invitation. The result itself says something, especially of a small panel. So does the count of votes, which shows whether someone who leaves the panel had voted.
 
@@ -83,7 +94,7 @@ That no reply gives away a vote or an email address in some other way, as by a c
 Nothing about the page is proved. Its tests read back the figures, lists and chart against answers worked out by hand. Others try stale screens, several people at once, lost replies, crashes, and generated requests from each role.
 
 ## What's still trusted
-- **Race officers enter true crew lists and times.** The app only knows who sails where from those lists. Once the season's first race has been entered, a mistaken crew listing counts for the rest of the season, even if it's taken back at once. The owners who are listed at the lodging are the ones who are told and waited for.
+- **Race officers list the true owners, crew and times.** The app only knows who sails where from those lists. Once the season's first race has been entered, a mistaken crew listing counts for the rest of the season, even if it's taken back at once. The owners who are listed at the lodging are the ones who are told and waited for.
 - **The server's clock is right.** One that jumps forward past a close ends that appeal for good.
 - **Admins choose the committee fairly,** before an appeal is lodged and when its panel is short, even if they sail themselves.
 - **Each person has one account.** Admins can also make other admins, and demote or disable each other.
