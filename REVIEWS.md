@@ -33,3 +33,49 @@ The documents allow each of these, and each was seen. In the first five, a race 
 8. **Should a decision at the close be dated at the close, if the server was down?** Voting closed at day 14, the appeal's date was day 15, and the server came back at day 17. The adjustment applied from day 17, so a race at day 16 had the old handicap. If that race began a series, the boat sails it under two handicaps.
 
 Three more did as the documents say. Oz deleted the only race, took Gull's first handicap from 100 to 160 and entered the race again, with the deletion on record. Rex lapsed Tern's appeal by starting a season. A clock that jumped past a close ended the appeal for good.
+
+## 2027-01-09, of 1e9f067
+A second look, where the first didn't go. Four bugs, none of which loses data or changes a handicap. The code hasn't changed since the first review, so its two bugs still stand.
+
+### What was tried
+- **The page:** each member's screen in Chromium at 1,200 and 360 pixels, random steps, searching and sorting, odd votes, years and names, and forms left open while a season starts or an appeal ends.
+- **Mail, through an SMTP relay:** odd addresses, and boat names with line breaks or other scripts. Full and missing mailboxes held up nobody else's mail, and the full ones got theirs after a restart.
+- **Upgrades** from the data of 8c1ed15, 794fab6 and e658b3f. Decisions, panels and votes were kept, and an open appeal could then be given a date and decided.
+- **The store and accounts.** The server refused a log that was cut short or damaged, and a folder that was in use. When two admins removed each other at once, one was always left.
+- **Changes in a large club,** of 1,200 people, 600 boats and 100 open appeals. The slowest, unseating someone, took 1 s.
+- **README.md's way of starting it,** and the named gaps that the first review left. Its steps for a hosting service and for backups weren't tried.
+
+The cases start from the same club as above.
+
+### Bugs
+**1. The "Desk" tab does nothing.**
+- Input: sign in to the built server, go to Boats, and click "Desk" in the navigation bar.
+- Right answer: the desk opens. It's where members see what's waiting for their vote or reply, and where a new admin finds the steps to set up.
+- What it did: the page stayed on Boats, and threw "this link has data that doesn't fit in its address, such as an empty part of its path". The tab has no address on any screen, at either width. In a scene, `tab.click("Desk")` panics. Clicking the app's name does open the desk.
+
+**2. Started as README.md says, an invitation's link opens a blank page.**
+- Input: start it with `stet run --watch` and README.md's two settings. Sign in at port 8081, invite someone, and open the link that's printed in the terminal.
+- Right answer: "Choose a password". README.md gives that link as the way to join until mail is set up.
+- What it did: the link was to port 8080, where Chromium showed an empty page with no message. It works if the port is changed to 8081 by hand, and so does the link from a plain `stet run`.
+
+**3. Moving a boat to another division rewrites last season's results and appeals.**
+- Input: Bo owns Puffin, in Cruiser, and Oz is seated too. Ann appeals Tern, and Bo, Cy and Di vote +6. Admin starts a new season, and Oz moves Tern to Cruiser.
+- Right answer: last season's race and appeal still have Tern in Sport. NOTES.md says that an earlier season and its races never change.
+- What it did: the race's results, the list of appeals and the decided appeal all said Cruiser. So the appeal showed Bo, a Cruiser owner, on the panel for a Cruiser boat, and Oz, who is in Sport, standing aside as "Sails in the same division". Nothing said that Tern had moved.
+
+**4. The club's screen says "Votes on every division" of someone who has to stand aside.**
+- Input: Oz lists Bo as Gull's crew, and takes him off again. Oz then merges the divisions, by moving both boats to Cruiser and deleting Sport. Ann appeals Tern.
+- Right answer: the committee's list shows that Bo can't vote on those boats, since admins choose the committee by it.
+- What it did: it said that Bo "Votes on every division", and he stood aside on the appeal.
+
+### For the owner
+Each was seen, and the documents allow it or say nothing. They're numbered on from the first review's.
+
+9. **Should an admin with a stake be able to disable admins and make new ones while the appeal is open?** Rex disabled Admin, and invited his own second address as an admin named "Admin". With that he set Tern's date to day 90, and unseated Bo, who had voted +12. The appeal said "Set by Admin" and "by Admin's change", and nothing named Rex. An admin's invitation also still works after its sender has been disabled.
+10. **Should a rival choose who fills a short panel?** Admin seated Flo as a reserve. Rex unseated her and seated Gus, which went on no record. When Admin then unseated two others, the record said that Gus joined "by Admin's change". Someone whom Rex seats on a short panel can read the votes and notes at once.
+11. **Should inviting an address again replace the person?** Oz invited Pat Smith at a household's address, listed Pat as Tern's owner, and then invited Sam Smith at the same address. With no warning, Pat was gone from People, and Sam owned Tern. Sending a race officer's invitation again also makes them a member, unless the role is chosen again.
+12. **Should anyone be mailed about a pause for too few races?** With the only race deleted, the panel was told that voting had opened, and later "You haven't voted", though nobody could vote. Nobody was told when the race was entered again, and the appeal expired for want of votes.
+13. **Should owners be able to hold off a rival's appeal with their own?** Tern's two owners each lodged and withdrew three appeals in turn. For 24 days, Rex was told that Tern already had an open appeal. Any vote would have stopped a withdrawal.
+14. **Should a boat's new owner get time to reply?** After Rex appealed, Tern passed from Ann to Flo. Ann said "Ready for the vote", which opened it at once, and Flo got no mail.
+
+Four more did as the documents say. Oz enabled a member whom Admin had disabled. Admin cleared a date after two votes, with no record or mail. A race that was being typed when a season started was saved in the new one. After the clock was set back across a race and its boat was adjusted, that race couldn't be corrected.
