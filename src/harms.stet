@@ -310,6 +310,16 @@ spec fn forgets_no_rival(before: State, after: State) -> Bool {
   }
 }
 
+// Rivals are known by their accounts, and a name lasts just as long as its account. So this says that
+// nobody who has been in a division since the first race can come back as someone new.
+spec fn removes_no_rival(before: State, after: State) -> Bool {
+  every id: Text {
+    if before.has_had_race() and any division_id: Text { before.sailor_has_been_in(id, division_id) } {
+      before.names.row(id) is none or after.names.row(id) is not none
+    }
+  }
+}
+
 // An appeal needs a race, so it shows that there was one even if that went unrecorded.
 spec fn State.has_had_race(self) -> Bool {
   any id: Text {

@@ -1,11 +1,12 @@
 // What can be done with the invitation of someone who has been listed aboard a boat.
 import calls { Seen }
+import random
 import test_tabs { css }
 import server/scenarios { anonymous, checkpoint }
 import ./account { mailed_code, signed_in }
-import ./club { Sailor }
+import ./club { Sailor, february }
 import ./main { play }
-import ./two_boats { change_boat, seat, set_up_two_boats, timed }
+import ./two_boats { TwoBoats, change_boat, seat, set_up_two_boats, timed }
 import ./appeals
 import ./people
 import ./reset
@@ -83,5 +84,79 @@ test "an invited owner whom an appeal waits for keeps their name until the seaso
     club.admin.client.send(Server.seasons.start(Seen.of(1), timed))
     pat.withdraw(by: club.oz)
     expect not club.oz.client.send(Server.people.list()).any(it => it.is_invited)
+  })
+}
+
+// ## Drawn steps
+// The app goes by accounts, and this model by Pat's address, however many accounts that has had.
+
+type Step =
+  | invite
+  | withdraw
+  | disable
+  | list_as_crew
+  | list_as_owner
+  | take_off
+  | race
+  | new_season
+
+data Model {
+  pat: Invitee? = none,
+  is_aboard: Bool = false,
+  is_racing: Bool = true,
+  is_rival: Bool = false,
+}
+
+fn Model.take_step(edit self, club: TwoBoats, step: Step, number: Int) {
+  match (step, copy @pat) {
+    (:race, _) => {
+      _ = club.enter_race(february(7) + 1h * number)
+      @is_racing = true
+    }
+    (:new_season, _) => {
+      ending = club.admin.client.send(Server.seasons.current())?.number else 0
+      club.admin.client.send(Server.seasons.start(Seen.of(ending), timed))
+      (@is_racing, @is_rival) = (false, false)
+    }
+    (:invite, _) | (_, none) => @pat = invite(club.oz, "Pat")
+    (:withdraw, some(pat)) => if @is_rival {
+      expect pat.withdraw(by: club.oz) fails e and e.message == has_sailed
+    } else if @is_aboard {
+      expect pat.withdraw(by: club.oz) fails e and e.message.ends_with("Take them off it first.")
+    } else {
+      pat.withdraw(by: club.oz)
+      @pat = none
+    }
+    (:disable, some(pat)) => for is_disabled in [true, false] {
+      pat.set_disabled(is_disabled, by: club.oz)
+    }
+    (:list_as_crew | :list_as_owner | :take_off, some(pat)) => {
+      change_boat(club.admin, club.gull, (edit boat) => {
+        boat.crew_ids = if step is :list_as_crew { [copy pat.id] } else { [] }
+        boat.owner_ids = if step is :list_as_owner { [copy pat.id] } else { [] }
+      })
+
+      @is_aboard = step is not :take_off
+    }
+  }
+
+  if @is_racing and @is_aboard { @is_rival = true }
+}
+
+test "Pat votes just if they've been no rival, whatever is done with their invitation" (seed: u32) {
+  set_time_limit(5m)
+  play(() => {
+    club = set_up_two_boats(timed)
+    var model = Model {}, rng = random.new(seed)
+
+    // Taking off and withdrawing are drawn twice as often, since it takes both to lose an account.
+    steps = Step.all[..] + [Step.take_off, :withdraw]
+    for number in 0..24 { model.take_step(club, steps[rng.below(steps.size)], number) }
+    model.take_step(club, :race, 24)
+
+    pat = invite(club.oz, "Pat").accept()
+    seat(club.admin, pat)
+    id = club.ann.lodge(club.tern)
+    expect club.panel(id).has("Pat") == not model.is_rival
   })
 }

@@ -10,6 +10,7 @@ import server/compression
 import server/config
 import server/earlier_pages
 import server/http
+import server/members
 import server/private_rows
 import server/saved_state
 import ./access
@@ -30,6 +31,12 @@ claim never uses private_rows.read_as except [
 
 // Only these routes ask for that right, and each claims to ask only on behalf of its caller.
 claim never uses access.vote_reader except [desk.overview, votes.ballot, votes.cast]
+
+// Rivals are known by their accounts. None gets another address, and only this route removes one.
+claim never uses members.set_name
+claim never uses members.change_name
+claim never uses members.remove_account except [people.withdraw]
+claim never uses members.withdraw_invitation except [people.withdraw]
 
 fn main() {
   system.private_file_modes()  // so that this machine's other users can't read what it saves

@@ -192,6 +192,7 @@ pub State is saved_state.Stored {
       proved require changes_no_panel_unseen(before, after, tx.user_id, tx.now)
       proved require keeps_all(before.panel_changes, after.panel_changes)
       proved require forgets_no_rival(before, after)
+      proved require removes_no_rival(before, after)
       proved require loses_no_race_unseen(before, after, tx.user_id, tx.now)
       proved require saves_only_past_finishes(before, after, tx.now)
       proved require if before.has_no_double_appeal() { after.has_no_double_appeal() }
