@@ -19,6 +19,7 @@ Who may do what:
 
 Handicaps:
 - Nobody votes on a boat in their own division, or on one that they've shared a division with since the season's first race was entered.
+- Whoever has been a boat's rival this season never votes on it, whatever has been done with their invitation.
 - Someone seated or reseated after an appeal was lodged joins its panel only to bring it up to the season's smallest, earliest seated first, and never if they seated themselves.
 - Every change to an open appeal's panel is on a record that all members see and nobody can alter: who left or joined, when, and by whose change. It says nothing of votes.
 - An appeal is decided only as its panel voted, and a decision is never changed.
@@ -106,6 +107,7 @@ Mail:
 
 Boats and people:
 - Anyone can change their own name. A race officer can invite members, disable them, and enable them again, even if an admin disabled them.
+- An invitation can't be withdrawn while its person is listed aboard a boat, or if they have been at any time since this season's first race was entered. Disabling them ends their link, and inviting their address again keeps their account.
 - An account can save 5,000 changes in a day.
 - Sail numbers and division names are unique, ignoring case, spaces and characters that don't show.
 - A boat that's in a race or has been appealed can't be deleted, but can be retired, which leaves it off new race sheets. A division can only be deleted while it's empty.

@@ -43,7 +43,7 @@ These are proved too (src/harms.stet):
 - No adjustment goes further than more than half of the whole panel voted to go.
 - Only an admin with no stake in an appeal sets, changes or clears its date, and never once it has ended or its voting has closed.
 - Nobody with a stake in an open appeal takes anyone off its panel, except by starting a season.
-- None of a boat's rivals votes on it.
+- None of a boat's rivals votes on it. Nor is the account of anyone who has been aboard since the season's first race removed that season, so they can't come back as someone new at the same address.
 - Everyone who leaves or joins an open appeal's panel goes on its record, with the time and whose change it was. Nothing on that record is changed or removed.
 - No race is saved with a finish that's still in the future.
 
@@ -58,7 +58,7 @@ These are true of a new club, and it's proved that no change makes them false (s
 
 **Where these stop.** The rules go by the owners, crew and races that are listed, and any race officer can change those, even one with a stake. That goes on no record unless it changes an open appeal's panel, deletes a race or leaves a boat off one. So a rival who is a race officer can list themselves as the boat's owner, and then replace its reply or lodge an appeal that skips its days to reply. They can also change the races behind an open appeal, even so that it expires.
 
-The rules also go by accounts, and not by people. Someone whose invitation is withdrawn and sent again has a new account, which isn't a rival where the old one was, and so can vote there. REVIEWS.md has these cases.
+The rules also go by accounts, and not by people. Another address is another person, so a rival who is invited at a second one can vote with it. So can someone whose invitation an earlier release let be withdrawn.
 
 A race officer can delete a race and enter it again, so that mistakes can be mended. With a start on the other side of an adjustment, it then has other handicaps. And a boat that has never been appealed can be given a new first handicap once it's in no race. Members can see the deleted race, or that the boat was taken off it, with the handicaps that it had. A decision's own record of the race isn't affected.
 

@@ -310,11 +310,12 @@ spec fn forgets_no_rival(before: State, after: State) -> Bool {
   }
 }
 
-// Rivals are known by their accounts, and a name lasts just as long as its account. So this says that
-// nobody who has been in a division since the first race can come back as someone new.
+// Rivals are known by their accounts, and a name lasts just as long as its account. So this says
+// that nobody who has been in a division since the first race can come back as someone new.
 spec fn removes_no_rival(before: State, after: State) -> Bool {
   every id: Text {
-    if before.has_had_race() and any division_id: Text { before.sailor_has_been_in(id, division_id) } {
+    if before.has_had_race()
+        and any division_id: Text { before.sailor_has_been_in(id, division_id) } {
       before.names.row(id) is none or after.names.row(id) is not none
     }
   }

@@ -83,9 +83,16 @@ Invitation is backend.Change {
   }
 }
 
-// Removes someone who hasn't accepted, which ends their link and frees their address.
+// Removes someone who hasn't accepted, which ends their link and frees their address. Inviting that
+// again makes a new account, which would be nobody's rival.
 export mutation withdraw(staff: Staff, edit db: State, edit tx: Tx, id: Text) {
   members.withdraw_invitation(edit tx, id, members.as_staff(staff), database)
+  if db.has_sailed(id) {
+    fail calls.invalid(
+      "They've been listed aboard a boat since this season's first race was entered, so their account has to stay, to keep them from voting on their rivals. Disabling them ends their link."
+    )
+  }
+
   if db.boats.all().values().first_where(boat => boat.has_aboard(id)) is some(boat) {
     fail calls.invalid("They're listed aboard {boat.name}. Take them off it first.")
   }

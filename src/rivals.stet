@@ -41,6 +41,15 @@ pub fn noted_divisions(past: PastDivisions, season: Int, id: Str) -> List<Text> 
   past.all().under((season, id)).keys().map(key => key.2)
 }
 
+// Whether someone has been listed aboard a boat since the season's first race was entered. An open
+// appeal can know of a listing from before those were noted.
+pub fn State.has_sailed(self, person_id: Str) -> Bool {
+  @is_racing()
+    and (not noted_divisions(@past_sailors, @current_season, person_id).is_empty()
+      or @boats.all().values().any(boat => boat.has_aboard(person_id))
+      or @open_appeals().any(((_, appeal)) => appeal.rivals_when_lodged.has(person_id)))
+}
+
 // They needn't have been in the division at the same time.
 fn State.is_rival(self, person_id: Str, boat_id: Str) -> Bool {
   claim result == @have_shared_division(person_id, boat_id)

@@ -448,6 +448,12 @@ test "an appeal from before seats were numbered keeps its panel, and its rivals 
   expect db.panel(appeal) == ["cy", "di"]
 }
 
+test "someone whom only an older appeal remembers in its division has sailed this season" {
+  var db = sample_state()
+  db.boats.put("skua", Boat { ..db.boat("skua"), owner_ids: [] })
+  expect db.has_sailed("bo") and not db.has_sailed("cy")
+}
+
 test "a season and an appeal from before there were timetables have no wait and no close" {
   db = sample_state()
   rules = db.season(1).rules
