@@ -1,0 +1,88 @@
+// Who may change a boat's owners.
+import calls { Edit, Seen }
+import test_tabs { css }
+import server/scenarios
+import ./boats { Details }
+import ./club { Sailor, details }
+import ./main { play }
+import ./two_boats { TwoBoats, change_boat, set_up_two_boats, timed }
+import ./appealing
+import ./appeals
+import ./people
+import ./seasons
+
+with scenarios, test_tabs
+
+const needs_no_stake = "A race officer or an admin with no stake must do it."
+
+fn set_owners(by: Sailor, boat_id: Str, owners: [Sailor]) {
+  change_boat(by, boat_id, boat => boat.owner_ids = owners.map(it => it.id))
+}
+
+fn owners_of(club: TwoBoats, boat_id: Str) -> Text {
+  club.ann.client.send(Server.boats.one(boat_id)).owners
+}
+
+// Flo becomes a race officer, and the owner of Puffin, in Cruiser. Returns Puffin's id.
+fn add_puffin(club: TwoBoats) -> Text {
+  club.admin.client.send(Server.people.set_role(club.flo.id, :officer))
+  puffin = Details { ..details("Puffin", club.cruiser, 100), owner_ids: [club.flo.id] }
+  club.admin.client.send(Server.boats.add(puffin))
+}
+
+test "a rival can't change who owns a boat, but can change the rest of it" {
+  play(() => {
+    club = set_up_two_boats(timed)
+    TwoBoats { admin, ann, rex, oz, flo, gus, tern, gull, .. } = club
+    for rival in [oz, rex] {
+      lists: List<List<Sailor>> = [[rival], [ann, rival], [ann, gus], []]
+      for owners in lists {
+        expect set_owners(rival, tern, owners) fails e and e.message.ends_with(needs_no_stake)
+      }
+    }
+
+    expect owners_of(club, tern) == "ann"
+    change_boat(oz, tern, boat => (boat.name, boat.crew_ids) = ("Arctic Tern", [gus.id]))
+    skua = Details { ..details("Skua", club.sport, 100), owner_ids: [flo.id] }
+    expect owners_of(club, oz.client.send(Server.boats.add(skua))) == "flo"
+
+    set_owners(rex, gull, [rex, flo])
+    expect set_owners(oz, gull, [rex]) fails e and e.message.ends_with(needs_no_stake)
+    set_owners(admin, tern, [ann, flo])
+    expect [tern, gull].map(id => owners_of(club, id)) == ["ann, flo", "rex, flo"]
+
+    admin.client.send(Server.seasons.start(Seen.of(1), timed))
+    set_owners(oz, tern, [ann])
+    expect owners_of(club, tern) == "ann"
+  })
+}
+
+test "whoever lodged a boat's open appeal can't change who owns it" {
+  play(() => {
+    club = set_up_two_boats(timed)
+    TwoBoats { ann, flo, gus, tern, .. } = club
+    _ = add_puffin(club)
+    id = flo.lodge(tern)
+    _ = ann.client.send(Server.appealing.reply(id, Edit.of("", "We tore a sail.")))
+    expect set_owners(flo, tern, [flo]) fails e and e.message.ends_with(needs_no_stake)
+    expect ann.client.send(Server.appeals.hearing(id)).reply == "We tore a sail."
+
+    flo.client.send(Server.appealing.withdraw(id))
+    set_owners(flo, tern, [ann, gus])
+    expect owners_of(club, tern) == "ann, gus"
+  })
+}
+
+test "the boat's form tells a rival who has to change its owners" {
+  play(() => {
+    club = set_up_two_boats(timed)
+    tab = club.oz.client.open_tab("/boats/{club.tern}/edit")
+    tab.type("Owners", "gus")
+    tab.click(css("[role=option]", text: "gus (gus@example.com)"))
+    tab.click("Save")
+    expect tab.is_visible(
+      "You're a rival of Tern, or lodged its open appeal, so you can't change its owners. {needs_no_stake}"
+    )
+    expect owners_of(club, club.tern) == "ann"
+  })
+}
