@@ -256,6 +256,25 @@ pub spec fn takes_nobody_off_for_gain(before: State, after: State, user_id: Text
   }
 }
 
+// Whether each boat still has the same owners, unless this user was free to change them.
+spec fn lets_no_rival_pick_owners(before: State, after: State, user_id: Str) -> Bool {
+  every id: Text {
+    if before.boats.row(id) is some(was) and after.boats.row(id) is some(now) {
+      has_same_people(was.owner_ids, now.owner_ids) or before.may_pick_owners(user_id, id)
+    }
+  }
+}
+
+pub spec fn State.may_pick_owners(self, user_id: Str, boat_id: Str) -> Bool {
+  not @has_had_race()
+    or (@boats.row(boat_id) is some(boat) and boat.owner_ids.has(user_id))
+    or (not @have_shared_division(user_id, boat_id) and every id: Text {
+      if @appeals.row(id) is some(appeal) and appeal.boat_id == boat_id and @is_open(appeal) {
+        not @has_stake(appeal, user_id)
+      }
+    })
+}
+
 // Whether all that this change did to an open appeal's panel is in a new row of its record.
 spec fn changes_no_panel_unseen(before: State, after: State, user_id: Text, now: Moment) -> Bool {
   every id: Text {

@@ -189,6 +189,7 @@ pub State is saved_state.Stored {
       proved require leaves_dates_to_neutral_admins(before, after, tx.user_id, tx.role, tx.now)
       proof panels_stay(before, after)
       proved require takes_nobody_off_for_gain(before, after, tx.user_id)
+      proved require lets_no_rival_pick_owners(before, after, tx.user_id)
       proved require changes_no_panel_unseen(before, after, tx.user_id, tx.now)
       proved require keeps_all(before.panel_changes, after.panel_changes)
       proved require forgets_no_rival(before, after)
