@@ -11,6 +11,7 @@ Who may do what:
 - Only a race officer or an admin enters divisions, boats and races, or sees email addresses.
 - Only an admin starts a season, sets its rules, gives roles, or chooses the committee.
 - Whoever lodged an appeal, or is a rival of its boat, has a stake in it. While it's open, no change of theirs takes anyone off its panel, except starting a season.
+- Once the season's first race has been entered, a boat's owners can't be changed by its rival, or by whoever lodged its open appeal, unless they already own it.
 - Only a boat owner can appeal, and only in their own name. They may appeal any boat's handicap. Only the boat's owners can reply.
 - Only those who owned the boat at the lodging can say "Ready for the vote", each for themselves, and nobody can take it back.
 - Only an admin with no stake in an appeal sets or clears its "Applies from" date, and never once it has ended.
@@ -110,6 +111,7 @@ Boats and people:
 - An invitation can't be withdrawn while its person is listed aboard a boat, or if they have been at any time since this season's first race was entered. Disabling them ends their link, and inviting their address again keeps their account.
 - An account can save 5,000 changes in a day.
 - Sail numbers and division names are unique, ignoring case, spaces and characters that don't show.
+- A change to a boat's owners is judged as things stood before it. A boat's own crew are among its rivals, and the same owners in another order are no change. A rival may still add a boat with any owners, change a boat's other details, or delete one that hasn't raced.
 - A boat that's in a race or has been appealed can't be deleted, but can be retired, which leaves it off new race sheets. A division can only be deleted while it's empty.
 - Someone joins the committee only after accepting their invitation. Only an admin can disable a committee member, and that ends their seat.
 

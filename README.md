@@ -43,6 +43,7 @@ These are proved too (src/harms.stet):
 - No adjustment goes further than more than half of the whole panel voted to go.
 - Only an admin with no stake in an appeal sets, changes or clears its date, and never once it has ended or its voting has closed.
 - Nobody with a stake in an open appeal takes anyone off its panel, except by starting a season.
+- Once the season's first race has been entered, no rival changes the owners of a boat that they don't own, and nor does whoever lodged its open appeal.
 - None of a boat's rivals votes on it. Nor is the account of anyone who has been aboard since the season's first race removed that season, so they can't come back as someone new at the same address.
 - Everyone who leaves or joins an open appeal's panel goes on its record, with the time and whose change it was. Nothing on that record is changed or removed.
 - No race is saved with a finish that's still in the future.
@@ -56,7 +57,7 @@ These are true of a new club, and it's proved that no change makes them false (s
 - No boat is listed twice in a race, or is in two races with the same start.
 - Every race has the handicaps that were in force at its start, unless the server's clock has been set back to before a saved race. If one of its boats is then adjusted, that race keeps its handicaps, but can't be corrected.
 
-**Where these stop.** The rules go by the owners, crew and races that are listed, and any race officer can change those, even one with a stake. That goes on no record unless it changes an open appeal's panel, deletes a race or leaves a boat off one. So a rival who is a race officer can list themselves as the boat's owner, and then replace its reply or lodge an appeal that skips its days to reply. They can also change the races behind an open appeal, even so that it expires.
+**Where these stop.** The rules go by the owners, crew and races that are listed. A race officer with no stake can list anyone as a boat's owner, even themselves, and so can a rival before the season's first race, or on a boat that they add. Any race officer can change the crew and the races, even one with a stake, and even so that an open appeal expires. That goes on no record unless it changes an open appeal's panel, deletes a race or leaves a boat off one.
 
 The rules also go by accounts, and not by people. Another address is another person, so a rival who is invited at a second one can vote with it. So can someone whose invitation an earlier release let be withdrawn.
 
@@ -94,7 +95,7 @@ That no reply gives away a vote or an email address in some other way, as by a c
 Nothing about the page is proved. Its tests read back the figures, lists and chart against answers worked out by hand. Others try stale screens, several people at once, lost replies, crashes, and generated requests from each role.
 
 ## What's still trusted
-- **Race officers list the true owners, crew and times.** The app only knows who sails where from those lists. Once the season's first race has been entered, a mistaken crew listing counts for the rest of the season, even if it's taken back at once. The owners who are listed at the lodging are the ones who are told and waited for.
+- **Race officers list the true owners, crew and times.** The app only knows who sails where from those lists. It keeps a boat's rivals from changing its owners, and trusts every other race officer to list the true ones. Once the season's first race has been entered, a mistaken crew listing counts for the rest of the season, even if it's taken back at once. The owners who are listed at the lodging are the ones who are told and waited for.
 - **The server's clock is right.** One that jumps forward past a close ends that appeal for good.
 - **Admins choose the committee fairly,** before an appeal is lodged and when its panel is short, even if they sail themselves.
 - **Each person has one account.** Admins can also make other admins, and demote or disable each other.

@@ -50,6 +50,26 @@ pub fn appeal(db: State, id: Str) -> Appeal {
   db.appeals.get(id) else fail calls.not_found("There's no such appeal.")
 }
 
+// ## Boats
+
+// Owners speak for a boat in its appeals, so those on the other side don't get to choose them.
+pub fn check_owners_change(db: State, user_id: Str, id: Str, saved: Boat, owner_ids: [Text]) {
+  proved require db.boats.row(id) == saved
+  claim succeeds
+    == (state.has_same_people(saved.owner_ids, owner_ids) or db.may_pick_owners(user_id, id))
+
+  is_same =
+    owner_ids.all(it => saved.owner_ids.has(it)) and saved.owner_ids.all(it => owner_ids.has(it))
+  if is_same or saved.owner_ids.has(user_id) or not db.is_racing() { return }
+  has_stake =
+    db.open_appeals().any(((_, open)) => open.boat_id == id and db.stake(open, user_id) is not none)
+  if has_stake or db.is_rival(user_id, id) {
+    fail calls.forbidden(
+      "You're a rival of {saved.name}, or lodged its open appeal, so you can't change its owners. A race officer or an admin with no stake must do it."
+    )
+  }
+}
+
 // ## Appeals
 // Each refusal is none if the user may go ahead. The screens ask these too, so they offer only what
 // the server would allow.

@@ -160,6 +160,7 @@ export mutation update(
   access.check_officer(tx.role)
   boat = access.boat(db, id)
   details = change.over(Details(boat))
+  access.check_owners_change(db, tx.user_id, id, boat, details.owner_ids)
   check_details(db, id, details)
   if details.first_handicap != boat.first_handicap and db.has_raced(id) {
     fail calls.invalid(

@@ -289,7 +289,7 @@ spec fn changes_no_panel_unseen(before: State, after: State, user_id: Text, now:
   }
 }
 
-spec fn has_same_people(earlier: [Text], later: [Text]) -> Bool {
+pub spec fn has_same_people(earlier: [Text], later: [Text]) -> Bool {
   every id: Text { earlier.has(id) == later.has(id) }
 }
 

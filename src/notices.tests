@@ -82,12 +82,12 @@ test "the owner hears of an appeal at once, and the panel when voting opens" {
 test "the result goes to whoever owns the boat then, and whoever lodged the appeal" {
   play(() => {
     club = set_up_two_boats(timed)
-    change_boat(club.oz, club.tern, boat => boat.owner_ids.push(club.flo.id))
+    change_boat(club.admin, club.tern, boat => boat.owner_ids.push(club.flo.id))
     var post = Post()
     appeal = Lodged(club, by: club.rex)
     wait_until(appeal.day(1))
     club.ann.say_ready(appeal.id)
-    change_boat(club.oz, club.tern, boat => boat.owner_ids = [club.ann.id])
+    change_boat(club.admin, club.tern, boat => boat.owner_ids = [club.ann.id])
     expect post.read(appeal) == to(["ann", "flo"], appealed(opens: 8))
 
     wait_until(appeal.day(2))
@@ -247,7 +247,7 @@ test "a late mail about a short panel is dropped if that has been made up, even 
 test "nobody who is disabled is mailed, even if the mail was already waiting" {
   play(() => {
     club = set_up_two_boats(timed)
-    change_boat(club.oz, club.tern, boat => boat.owner_ids += [club.flo.id, club.gus.id])
+    change_boat(club.admin, club.tern, boat => boat.owner_ids += [club.flo.id, club.gus.id])
     club.admin.client.send(Server.people.set_disabled(club.flo.id, true))
     var post = Post()
     set_peer("smtp", :down)

@@ -1,11 +1,12 @@
 // Who may change a boat's owners.
 import calls { Edit, Seen }
+import tasks
 import test_tabs { css }
 import server/scenarios
 import ./boats { Details }
-import ./club { Sailor, details }
+import ./club { Sailor, details, february }
 import ./main { play }
-import ./two_boats { TwoBoats, change_boat, set_up_two_boats, timed }
+import ./two_boats { TwoBoats, change_boat, delete_race, set_up_two_boats, timed }
 import ./appealing
 import ./appeals
 import ./people
@@ -70,6 +71,53 @@ test "whoever lodged a boat's open appeal can't change who owns it" {
     flo.client.send(Server.appealing.withdraw(id))
     set_owners(flo, tern, [ann, gus])
     expect owners_of(club, tern) == "ann, gus"
+  })
+}
+
+test "a rival is judged as things stood, so leaving the division doesn't free him" {
+  play(() => {
+    club = set_up_two_boats(timed)
+    TwoBoats { ann, oz, flo, gus, tern, .. } = club
+    expect change_boat(
+      oz,
+      tern,
+      boat => (boat.division_id, boat.owner_ids) = (club.cruiser, []),
+    ) fails e and e.message.ends_with(needs_no_stake)
+    change_boat(oz, club.gull, boat => boat.crew_ids = [])
+    delete_race(oz, club.race)
+    expect set_owners(oz, tern, [oz]) fails e and e.message.ends_with(needs_no_stake)
+
+    // Flo only becomes a rival by this change, and her appeal is about another boat.
+    _ = add_puffin(club)
+    _ = club.enter_race(february(6))
+    _ = flo.lodge(club.gull)
+    change_boat(
+      flo,
+      tern,
+      boat => (boat.division_id, boat.owner_ids) = (club.cruiser, [ann.id, gus.id]),
+    )
+    expect set_owners(flo, tern, [ann]) fails e and e.message.ends_with(needs_no_stake)
+
+    // The same people in another order are the same owners.
+    set_owners(oz, tern, [gus, ann])
+  })
+}
+
+test "a rival's save can't undo a change of owners that's made at the same time" {
+  play(() => {
+    club = set_up_two_boats(timed)
+    was = club.oz.client.send(Server.boats.to_edit(club.tern)).details
+    renaming = Server.boats.update(club.tern, Edit.of(was, Details { ..was, name: "Arctic Tern" }))
+    with_flo = Details { ..was, owner_ids: [club.ann.id, club.flo.id] }
+    adding = Server.boats.update(club.tern, Edit.of(was, with_flo))
+    simulate(only: [], () => {
+      (renamed, added) = tasks.all(
+        () => club.oz.client.post_call(renaming),
+        () => club.admin.client.post_call(adding),
+      )
+      expect (renamed.status(), added.status(), owners_of(club, club.tern)) is (200, 400, "ann")
+        | (400, 200, "ann, flo")
+    })
   })
 }
 

@@ -51,7 +51,7 @@ pub fn State.has_sailed(self, person_id: Str) -> Bool {
 }
 
 // They needn't have been in the division at the same time.
-fn State.is_rival(self, person_id: Str, boat_id: Str) -> Bool {
+pub fn State.is_rival(self, person_id: Str, boat_id: Str) -> Bool {
   claim result == @have_shared_division(person_id, boat_id)
 
   divisions = noted_divisions(@past_boats, @current_season, boat_id) + [@boat(boat_id).division_id]

@@ -173,7 +173,7 @@ test "an appeal goes as the model's does, whatever happens and whenever" (seed: 
   set_time_limit(5m)
   play(() => {
     club = set_up_two_boats(Settings { ..timed, days_to_reply: 2, days_to_vote: 3 })
-    change_boat(club.oz, club.tern, boat => boat.owner_ids.push(club.flo.id))
+    change_boat(club.admin, club.tern, boat => boat.owner_ids.push(club.flo.id))
     var model = Model {}, rng = random.new(seed), post = Post()
     appeal = Lodged(club, by: club.rex)
     seat(club.admin, club.gus)
