@@ -33,3 +33,25 @@ test "each tab opens its screen from each of the others, on a phone too" {
     }
   })
 }
+
+// A link whose address can't be made is drawn without one, and only fails when it's clicked.
+test "every link on every screen leads to one that opens" {
+  play(() => {
+    club = set_up_two_boats(timed)
+    appeal = club.ann.lodge(club.tern)
+    screens: List<Text> = [
+      "/", "/account", "/appeals", "/appeals/{appeal}", "/boats", "/boats/new", "/club", "/people",
+      "/races", "/races/new", "/races/{club.race}", "/races/{club.race}/edit",
+      "/boats/{club.tern}", "/boats/{club.tern}/edit", "/boats/{club.gull}",
+      "/boats/{club.gull}/edit",
+    ]
+
+    stray_link = "a" + screens.map(address => `:not([href="` + address + `"])`).join("")
+    tab = club.rex.client.open_tab("/")
+    for address in screens {
+      tab.visit(address)
+      expect not tab.is_visible("Back to the appeal desk")
+      expect tab.texts(css(stray_link)) == []
+    }
+  })
+}
