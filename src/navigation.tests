@@ -21,13 +21,13 @@ test "each tab opens its screen from each of the others, on a phone too" {
   play(() => {
     tab = set_up_two_boats(timed).oz.client.open_tab("/boats")
     tab.resize(each(1200, 360), 800)
-    expect tab.texts(css("nav a")) == tabs.map(it => it.0)
+    expect tab.texts(css("header nav a")) == tabs.map(it => it.0)
     for from in tabs {
       for to in tabs.filter(it => it != from) {
         for (label, heading) in [from, to] {
-          tab.click(css("nav a", text: label))
+          tab.click(css("header nav a", text: label))
           expect tab.texts(css("h1")) == [heading]
-          expect tab.texts(css("nav [aria-current=page]")) == [label]
+          expect tab.texts(css("header nav [aria-current=page]")) == [label]
         }
       }
     }
