@@ -112,3 +112,8 @@ pub fn change_race(by: Sailor, id: Str, make_edit: fn(edit Sheet)) {
   make_edit(edit after)
   _ = by.client.send(Server.race_sheets.update(id, Edit.of(before, after)))
 }
+
+pub fn delete_division(by: Sailor, id: Str) {
+  listed = by.client.send(Server.divisions.list()).first_where(it => it.id == id)
+  by.client.send(Server.divisions.delete(Seen.of(listed else panic("it's listed"))))
+}

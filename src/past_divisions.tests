@@ -1,0 +1,75 @@
+// The divisions that races and appeals show, as boats move and divisions are renamed or deleted.
+import calls { Seen }
+import test_tabs { css }
+import server/scenarios { kill, start }
+import ../share/measures { TypedFinish }
+import ./boats { Details }
+import ./club { details, february }
+import ./main { play }
+import ./two_boats { change_boat, change_race, delete_division, set_up_two_boats, timed }
+import ./appealing
+import ./seasons
+
+with scenarios, test_tabs
+
+// One column of a table, counting from 1.
+fn column(tab: test_tabs.BrowserTab, label: Str, number: Int) -> List<Text> {
+  tab.texts(css(`table[aria-label="` + label + `"] tbody tr > :nth-child(` + "{number})"))
+}
+
+test "moving a boat and deleting its division leave its races and appeals as they were" {
+  play(() => {
+    club = set_up_two_boats(timed)
+    puffin = Details { ..details("Puffin", club.cruiser, 100), owner_ids: [club.bo.id] }
+    _ = club.admin.client.send(Server.boats.add(puffin))
+    withdrawn = club.rex.lodge(club.tern)
+    club.rex.client.send(Server.appealing.withdraw(withdrawn))
+    decided = club.ann.lodge(club.tern)
+    for voter in [club.bo, club.cy, club.di] { voter.vote(decided, 6) }
+
+    change_boat(club.oz, club.tern, boat => boat.division_id = club.cruiser)
+    change_race(club.oz, club.race, (edit sheet) => {
+      for edit line in sheet.lines {
+        if line.boat_id == club.gull { line.finish = TypedFinish.read("1:00:10") }
+      }
+    })
+
+    second = club.enter_race(february(13))
+    club.admin.client.send(Server.seasons.start(Seen.of(1), timed))
+    change_boat(club.oz, club.gull, boat => boat.division_id = club.cruiser)
+    delete_division(club.oz, club.sport)
+    if each(false, true) {
+      kill()
+      start([])
+    }
+
+    tab = club.ann.client.open_tab("/appeals")
+    expect column(tab, "Appeals", 2) == ["Sport", "Sport"]
+    for id in [withdrawn, decided] {
+      tab.visit("/appeals/{id}")
+      expect tab.texts(css("hgroup p"))[0] == "GBR Tern · Sport · Lodged on Mar 1, 2027"
+    }
+
+    for (id, terns) in [(club.race, "Sport"), (second, "Cruiser")] {
+      tab.visit("/races/{id}")
+      expect column(tab, "Results", 1) == ["1 Gull", "2 Tern"]
+      expect column(tab, "Results", 2) == ["Sport", terns]
+    }
+
+    tab.visit("/boats")
+    expect column(tab, "Boats", 2) == ["Cruiser", "Cruiser", "Cruiser"]
+  })
+}
+
+test "the form for correcting a race has its boats under the divisions that they raced in" {
+  play(() => {
+    club = set_up_two_boats(timed)
+    _ = club.admin.client.send(Server.boats.add(details("Puffin", club.cruiser, 100)))
+    change_boat(club.oz, club.tern, boat => boat.division_id = club.cruiser)
+    tab = club.oz.client.open_tab("/races/{club.race}/edit")
+    shown = css(".finishes :is(legend, small)")
+    expect tab.texts(shown) == ["Cruiser", "GBR Puffin", "Sport", "GBR Gull", "GBR Tern"]
+    tab.visit("/races/new")
+    expect tab.texts(shown) == ["Cruiser", "GBR Puffin", "GBR Tern", "Sport", "GBR Gull"]
+  })
+}
