@@ -34,6 +34,7 @@ Handicaps:
 - A finished race keeps the handicaps that it was sailed under, which are those in force at the start that's entered for it. A boat that's taken off it can only be put back under the same one.
 - No race that starts at or before an appeal's date has that appeal's adjustment.
 - Every deleted race is on a record that all members see and nobody can alter: its name, start, boats and their handicaps, and who deleted it and when.
+- Moving a boat never changes the division that a saved race or an ended appeal has recorded, and nor does renaming or deleting that division.
 - The season only goes forward, and an earlier season and its races never change.
 - A boat has at most one open appeal.
 
@@ -53,6 +54,7 @@ Races:
 - This season's races can be corrected or deleted, but a start can't be moved across an adjustment to a boat that stays on its sheet.
 - A correction to a race's name, start, distance or times goes on no record.
 - A deleted race counts for nothing and blocks nothing, so it can be entered again, even under other handicaps.
+- A race shows the division that each boat was in when it was first put on its sheet, under the name that it had then. So does the form for correcting it.
 - A race shows the boats that corrections have taken off it, with their handicaps, and so does its record if it's deleted.
 - A record shows each person and boat under the name that they had at the time, and adds today's if that's different.
 
@@ -66,6 +68,7 @@ The suggestion:
 Appeals:
 - An appeal can't be lodged until the boat has the minimum number of races. If corrections take it below that, voting pauses.
 - After a decision, even for no change, nobody can appeal that boat again that season until it has the season's number of new races. Those count for it, and started after its latest decision, or after that decision's date if its adjustment waited. That's only checked at the lodging, and the evidence is still the whole season's.
+- An open appeal shows its boat's division. A decided one shows the division at its decision, and one that ended any other way shows it at the lodging, each under the name that it had then.
 - The people in a division are the owners and the listed crew of every boat in it.
 - Once a season's first race has been entered, whoever is in a division at any time is a rival, for the rest of that season, of every boat that's in it at any time. Changes before that race leave no mark, and deleting it doesn't stop later ones from counting.
 - The panel is the committee as it was at the lodging, without whoever appealed, the boat's rivals, and anyone who has since been unseated. A vote only counts while its voter is on the panel, and counts again if they come back to make it up.
@@ -117,4 +120,5 @@ Boats and people:
 
 Older data:
 - The records of panels, deleted races and past divisions begin with the release that added them. An appeal that was open then keeps its panel, and if the season had a race, whoever was in a division then stays a rival.
+- A race entry, a lodging or a decision from before divisions were recorded shows the boat's division as it is today, even once that race has been corrected.
 - A season from before there were timetables has 0 days to reply, no close and 0 new races between appeals. No mail is sent for what happened before that upgrade, but it is for what happens to an open appeal afterwards.

@@ -46,6 +46,7 @@ export mutation lodge(
     rivals_when_lodged: db.sailors_in(boat.division_id),
     seats_given: db.seats_given,
     owners_when_lodged: boat.owner_ids,
+    division_when_lodged: db.division_name(boat),
   }
 
   db.appeals.insert(id, appeal)

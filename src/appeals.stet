@@ -68,7 +68,7 @@ pub fn summary(db: State, id: Str, appeal: Appeal, now: Moment) -> Summary {
     id,
     boat_id: appeal.boat_id,
     boat: boat.name,
-    division: boats.division_name(db, boat),
+    division: recorded_division(db, appeal) else db.division_name(boat),
     season: db.season(appeal.season).name,
     appellant: account.name_of(db, appeal.appellant_id),
     lodged_at: appeal.lodged_at,
@@ -91,6 +91,12 @@ pub fn summary(db: State, id: Str, appeal: Appeal, now: Moment) -> Summary {
       none
     },
   }
+}
+
+// This is none for an open appeal, which follows its boat.
+fn recorded_division(db: State, appeal: Appeal) -> Text? {
+  if appeal.outcome is :decided(decision) { return decision.division }
+  if db.is_open(appeal) { none } else { appeal.division_when_lodged }
 }
 
 // Both lists have the newest first.

@@ -85,17 +85,13 @@ fn Details.to_save(self, adjustments: List<state.Adjustment>) -> state.Boat {
   }
 }
 
-pub fn division_name(db: State, boat: state.Boat) -> Text {
-  db.divisions.get(boat.division_id)?.name else panic("a boat's division exists")
-}
-
 pub fn shown(db: State, id: Str, boat: state.Boat, now: Moment) -> Boat {
   Boat {
     id,
     name: boat.name,
     sail_number: boat.sail_number,
     design: boat.design,
-    division: division_name(db, boat),
+    division: db.division_name(boat),
     owners: account.names_of(db, boat.owner_ids).join(", "),
     crew: account.names_of(db, boat.crew_ids).join(", "),
     handicap: boat.handicap_in_force(now),

@@ -55,7 +55,7 @@ export mutation update(
   access.check_officer(tx.role)
   saved = access.race_to_change(db, id)
   var race = race_from(db, id, change.over(Sheet(db, saved)), tx.now)
-  race.taken_off = (saved.entries + saved.taken_off).filter(it => race.entry_of(it.boat_id) is none)
+  race.taken_off = saved.ever_entered().filter(it => race.entry_of(it.boat_id) is none)
   check_handicaps_are_kept(race, saved)
   db.races.put(id, race)
   Sheet(db, race)
@@ -111,14 +111,17 @@ fn race_from(db: State, id: Str, sheet: Sheet, now: Moment) -> Race {
     fail calls.invalid("That's before this season opened.", field: "start")
   }
 
+  earlier = db.races.get(id)?.ever_entered() else []
   var entries = List<Entry>()
   for position, line in sheet.lines {
     typed = line.finish else continue
     boat = access.boat(db, line.boat_id)
+    saved = earlier.first_where(it => it.boat_id == line.boat_id)
     entry = Entry {
       boat_id: line.boat_id,
       handicap: boat.handicap_at(sheet.start),
       finish: typed.finish,
+      division: if saved is some(was) { was.division } else { db.division_name(boat) },
     }
 
     if problem_with(db, id, sheet, entry, now) is some(problem) {

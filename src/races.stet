@@ -5,7 +5,6 @@ import ../share/measures { figure, Finish, Miles }
 import ../share/scoring
 import ./access
 import ./account
-import ./boats
 import ./state { Race, Starter, State }
 
 pub data Summary {
@@ -109,7 +108,7 @@ fn placings(db: State, race: Race) -> List<Placing> {
     Placing {
       boat_id: entry.boat_id,
       boat: boat.name,
-      division: boats.division_name(db, boat),
+      division: entry.division else db.division_name(boat),
       handicap: entry.handicap,
       finish: entry.finish,
       corrected,

@@ -69,6 +69,10 @@ pub fn Season.opens_after(self, start: Moment) -> Bool {
 // ## Divisions
 
 pub data Division { name: Name }
+
+// A division's name as a race or an appeal recorded it. It's none in a row from before they did.
+pub type PastName = Text?
+
 pub data DivisionIndexes { name: store.Index<Text> }
 
 pub DivisionIndexes is store.Indexes<Text, Division> {
@@ -151,11 +155,12 @@ spec fn total(adjustments: [Adjustment]) -> Int { adjustments.sum(it => it.chang
 
 // ## Races
 
-// `handicap` is the one that the boat sailed under.
-pub data Entry { boat_id: Text, handicap: Int, finish: Finish }
+// `handicap` is the one that the boat sailed under, and `division` is from when it was first put on
+// the sheet.
+pub data Entry { boat_id: Text, handicap: Int, finish: Finish, division: PastName = none }
 
 // `taken_off` has the entries that corrections have removed. They count for nothing, except that a
-// boat that's put back has to have the same handicap.
+// boat that's put back has to have the same handicap, and keeps its division.
 pub data Race {
   season: Int,
   name: Name,
@@ -189,6 +194,8 @@ pub spec fn Race.has_entered(self, boat_id: Str) -> Bool {
 pub fn Race.entry_of(self, boat_id: Str) -> Entry? {
   @entries.first_where(entry => entry.boat_id == boat_id)
 }
+
+pub fn Race.ever_entered(self) -> List<Entry> { @entries + @taken_off }
 
 pub fn Race.corrected_time(self, entry: Entry) -> Int? {
   claim result == @time_of(entry)
@@ -235,8 +242,8 @@ pub data Vote { change: Int, note: Note }
 // By appeal and voter. A vote's owner is its appeal, so that the whole panel can read it.
 pub type Votes = store.Table<(Text, Text), Private<Vote>>
 
-// A decision keeps what it rested on, since races get corrected and people move. `handicap` and
-// `moved` are the boat's from just before it.
+// A decision keeps what it rested on, since races get corrected and people move. `handicap`,
+// `moved` and `division` are the boat's from just before it.
 pub data Decision {
   at: Moment,
   change: Int,
@@ -246,6 +253,7 @@ pub data Decision {
   panel: List<Text>,
   stood_aside: List<Recusal>,
   is_at_close: Bool = false,
+  division: PastName = none,
 }
 
 // An appeal that's still pending when its season ends has lapsed.
@@ -266,6 +274,7 @@ pub data Appeal {
   owners_when_lodged: List<Text> = [],
   ready: List<Ready> = [],  // in the order that they said it
   deferral: Deferral? = none,
+  division_when_lodged: PastName = none,
 }
 
 // Appeals are kept for good, and withdrawing one is the only way to make room for another without
@@ -325,6 +334,12 @@ pub fn State.boat(self, id: Str) -> Boat {
   claim @boats.row(id) == result
 
   @boats.get(id) else panic("a boat that has raced is never deleted")
+}
+
+pub fn State.division_name(self, boat: Boat) -> Text {
+  claim @divisions.row(boat.division_id)?.name == result
+
+  @divisions.get(boat.division_id)?.name else panic("a boat's division exists")
 }
 
 // A boat that has been appealed has raced, even if those races have since been deleted.

@@ -155,6 +155,7 @@ fn decision(db: State, appeal: Appeal, change: Int, now: Moment) -> Decision {
     findings: db.findings(appeal.boat_id),
     panel: db.panel(appeal),
     stood_aside: db.standing_aside(appeal),
+    division: db.division_name(boat),
   }
 }
 

@@ -7,6 +7,7 @@ import router
 import widgets/dialog
 import ../../src/boats { Boat }
 import ../../src/race_sheets { Line, Sheet }
+import ../../src/races
 import ./layout { Field, Shell }
 
 view NewRace() at "/races/new" in Shell {
@@ -45,7 +46,12 @@ view NewRace() at "/races/new" in Shell {
 
 view EditRace(id: Text) at "/races/{id}/edit" in Shell {
   live race = await Server.race_sheets.to_edit(id)
-  live fleet = await Server.boats.list()
+  live results = await Server.races.results(id)
+  live todays_fleet = await Server.boats.list()
+  live fleet = @todays_fleet.map(boat => Boat {
+    ..boat,
+    division: @results.placings.first_where(it => it.boat_id == boat.id)?.division else boat.division,
+  })
   live decision = calls.deciding_on(@race)
   var draft = Draft.of(@race.sheet)
 
