@@ -30,6 +30,7 @@ These are proved of every change, whether a member makes it or the server does a
 - An adjustment is a whole number, comes only from a decision, and leaves the sum of the boat's adjustments that season within the cap. That holds because the cap is checked on every vote, and again at the close.
 - An appeal's "Applies from" date is after its lodging, by 90 days at most, and is saved with who set it. An adjustment applies from that date or its decision, whichever is later, and counts toward the cap of the season that decided it. A decision for no change ignores the date.
 - A race is saved with each boat's first handicap plus the adjustments that applied before its start. No correction or series of corrections changes a boat's handicap in it, even if the boat is taken off and put back.
+- A race records the name of the division that each boat was in when it was first put on the sheet, and no correction changes that. An appeal records its boat's division at the lodging and at the decision, and those never change. Which of these a screen shows is only tested.
 - The season only goes forward, one at a time. An earlier season can't be changed, and no race can be added to it, corrected or deleted.
 - A boat that's in a race or has been appealed keeps its first handicap, and a season that has had an appeal keeps its rules and its opening.
 - A race is only deleted with a record of its name, start, boats and handicaps, and of who did it and when. That record is never changed or removed.
@@ -63,6 +64,8 @@ The rules also go by accounts, and not by people. Another address is another per
 
 A race officer can delete a race and enter it again, so that mistakes can be mended. With a start on the other side of an adjustment, it then has other handicaps. And a boat that has never been appealed can be given a new first handicap once it's in no race. Members can see the deleted race, or that the boat was taken off it, with the handicaps that it had. A decision's own record of the race isn't affected.
 
+Races, lodgings and decisions from before this app recorded divisions don't say which one the boat was in. So they go on showing the one that it's in today.
+
 The proofs also say nothing of rows that an earlier release saved, or of who was in a division before it was upgraded, and they take the store's word for how its tables work. Four rules are only checked at run time: that a boat's division exists, that only a race officer can set someone else's name, that a panel's record gains nothing that didn't happen, and that the season, committee, fleet and races don't change between an appeal's close and its ending. Unique sail numbers and division names are checked by the store.
 
 ### That the app does what it's asked
@@ -79,7 +82,7 @@ These are proved:
 
 Who is mailed, when, and what it says are only tested, and so is that mail which is down or not set up holds nothing up. One test draws what happens during an appeal, and compares the refusals, the ending, who is mailed and when the adjustment applies with a slow model.
 
-It's only tested that a valid race, boat, reply or change of season or committee is accepted, and that a reply or a season is saved as sent. So is who may invite people, give roles and see addresses, and that the records have the right names and reach the screen. One test draws changes to the committee and the fleet, and compares the panel, the refusals and the record with a slow model.
+It's only tested that a valid race, boat, reply or change of season or committee is accepted, and that a reply or a season is saved as sent. So is who may invite people, give roles and see addresses, and that the records have the right names and reach the screen. One test draws changes to the committee and the fleet, and compares the panel, the refusals and the record with a slow model. Another does so for the divisions that races and appeals show, and a third for which invitations can be withdrawn.
 
 ### The figures
 For each race that counts, it's proved that the corrected time is right to the nearest second, that the middle of the fleet is the median of the other finishers' corrected times, and that the implied handicap is the nearest whole one to level with it. The suggestion is proved to go as near to the median of those as the cap allows, and to appear just when there are enough races. While an adjustment waits, it starts from the coming handicap.

@@ -98,6 +98,10 @@ fn race_from(db: State, id: Str, sheet: Sheet, now: Moment) -> Race {
     every entry in result.entries { entry.is_over_by(now, result.start) }
   }
 
+  claim if succeeds {
+    every entry in result.entries { db.has_true_division(entry, db.races.row(id)) }
+  }
+
   current = access.current_season(db)
   if sheet.start > now {
     fail calls.invalid(

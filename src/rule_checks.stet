@@ -104,6 +104,24 @@ fn races_keep_their_handicaps(before: State, after: State) -> Bool {
   })
 }
 
+fn races_keep_their_divisions(before: State, after: State) -> Bool {
+  after.races.all_changes(before.races, (_, old_race, new_race) => {
+    race = new_race else return true
+    race.ever_entered().all(entry => before.has_true_division(entry, old_race))
+  })
+}
+
+// `saved` is the entry's race as it was, or none if that's new.
+pub fn State.has_true_division(self, entry: Entry, saved: Race?) -> Bool {
+  if saved is some(race) and race.ever_entered().any(was => was.boat_id == entry.boat_id) {
+    return race.ever_entered()
+      .any(was => was.boat_id == entry.boat_id and was.division == entry.division)
+  }
+
+  @boats.get(entry.boat_id) is some(boat)
+    and entry.division == @divisions.get(boat.division_id)?.name
+}
+
 fn boats_keep_their_first_handicaps(before: State, after: State) -> Bool {
   after.boats.all_changes(before.boats, (id, old_boat, new_boat) => {
     old_boat is none
@@ -147,6 +165,7 @@ fn appeals_come_from_owners(before: State, after: State, user_id: Str, now: Mome
       and before.boats.get(appeal.boat_id) is some(boat)
       and appeal.rivals_when_lodged == before.sailors_in(boat.division_id)
       and appeal.owners_when_lodged == boat.owner_ids
+      and appeal.division_when_lodged == before.division_name(boat)
   })
 }
 
@@ -288,6 +307,7 @@ fn decisions_keep_true_records(before: State, after: State, now: Moment) -> Bool
     decision.at == now
       and decision.handicap == boat.handicap()
       and decision.moved == boat.moved_in(appeal.season)
+      and decision.division == before.division_name(boat)
       and decision.stood_aside == before.standing_aside(appeal)
   })
 }

@@ -76,6 +76,12 @@ pub State is saved_state.Stored {
     )
     proved require kept_handicaps
 
+    kept_divisions = tx.keeps_rule(
+      "a race keeps the division that each boat was in when it was put on its sheet",
+      races_keep_their_divisions(before, after),
+    )
+    proved require kept_divisions
+
     kept_first_handicap = tx.keeps_rule(
       "a boat that has raced keeps its first handicap",
       boats_keep_their_first_handicaps(before, after),

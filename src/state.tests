@@ -43,8 +43,8 @@ fn appeal_by(appellant_id: Str, boat_id: Str) -> Appeal {
 }
 
 fn race_under(handicap: Int) -> Race {
-  entry = Entry { boat_id: "tern", handicap, finish: :finished(3600) }
-  rival = Entry { boat_id: "skua", handicap: 120, finish: :finished(3555) }
+  entry = Entry { boat_id: "tern", handicap, finish: :finished(3600), division: "Sport" }
+  rival = Entry { boat_id: "skua", handicap: 120, finish: :finished(3555), division: "Sport" }
   Race { season: 1, name: "Opener", start, distance: 5, entries: [entry, rival] }
 }
 
@@ -224,6 +224,27 @@ test "a race remembers the handicap of a boat that's taken off it" {
   expect as_admin(faster, db => db.races.put("opener", race_under(90))) == rule
 }
 
+test "a race keeps the division that each boat was in when it was put on its sheet" {
+  rule = "a race keeps the division that each boat was in when it was put on its sheet"
+  var renamed = sample_state()
+  renamed.divisions.put("sport", Division { name: "Sportboats" })
+  var today = race_under(120)
+  for edit entry in today.entries { entry.division = "Sportboats" }
+  expect as_admin(renamed, db => db.races.put("second", today)) is none
+  expect as_admin(renamed, db => db.races.put("second", race_under(120))) == rule
+  expect as_admin(renamed, db => _ = db.races.update("opener", it => it.name = "First")) is none
+  expect as_admin(renamed, db => db.races.put("opener", today)) == rule
+
+  // Nor can it be changed on the way off the sheet, or on the way back.
+  [tern_entry, skua_entry] = race_under(120).entries else panic("it has two boats")
+  without_tern = Race { ..today, entries: [skua_entry], taken_off: [today.entries[0]] }
+  expect as_admin(renamed, db => db.races.put("opener", without_tern)) == rule
+  renamed.races.put("opener", Race { ..without_tern, taken_off: [tern_entry] })
+  expect as_admin(renamed, db => db.races.put("opener", race_under(120))) is none
+  put_back = Race { ..today, entries: [today.entries[0], skua_entry] }
+  expect as_admin(renamed, db => db.races.put("opener", put_back)) == rule
+}
+
 test "a boat that has raced keeps its first handicap" {
   rule = "a boat that has raced keeps its first handicap"
   expect broken_rule("bo", :officer, db => db.boats.put("tern", Boat {
@@ -288,6 +309,7 @@ test "an appeal is lodged by an owner, in their own name" {
     ..appeal_by("ann", "skua"),
     lodged_at: Moment.epoch(),
     owners_when_lodged: ["bo"],
+    division_when_lodged: "Sport",
   }
 
   expect broken_rule("ann", db => db.appeals.put("new", anns)) is none
@@ -300,6 +322,8 @@ test "an appeal is lodged by an owner, in their own name" {
     ("ann", Appeal { ..anns, seats_given: 1 }),
     ("ann", Appeal { ..anns, lodged_at: Moment.epoch() - 1ms }),
     ("ann", Appeal { ..anns, owners_when_lodged: ["ann"] }),
+    ("ann", Appeal { ..anns, division_when_lodged: "Cruiser" }),
+    ("ann", Appeal { ..anns, division_when_lodged: none }),
     ("ann", Appeal { ..anns, ready: [ready_now("bo")] }),
     ("ann", Appeal { ..anns, deferral: date_by("ann", start) }),
   ]
@@ -321,6 +345,7 @@ test "an appeal is only changed while it's open, by those it concerns" {
   expect amending("bo", appeal => appeal.outcome = :withdrawn) is none
   expect amending("ann", appeal => appeal.outcome = :withdrawn) == rule
   expect amending("bo", appeal => appeal.rivals_when_lodged = []) == rule
+  expect amending("bo", appeal => appeal.division_when_lodged = "Cruiser") == rule
   expect broken_rule("bo", :admin, db => db.appeals.remove("appeal")) == rule
 }
 
@@ -480,6 +505,7 @@ fn force_ruling(edit db: State, change: Int, tamper: fn(edit Decision)) {
     findings: db.findings("tern"),
     panel: ["cy"],
     stood_aside: [Recusal { person_id: "ann", conflict: :aboard }],
+    division: "Sport",
   }
 
   tamper(edit decision)
@@ -648,6 +674,7 @@ test "a decision records its time, and the boat and the committee as they were" 
   expect deciding(adjusted, it => it.at = it.at - 1ms) == rule
   expect deciding(adjusted, it => it.handicap = each(120, 129)) == rule
   expect deciding(adjusted, it => it.moved = 9) == rule
+  expect deciding(adjusted, it => it.division = "Cruiser") == rule
   expect deciding(adjusted, it => it.stood_aside = []) == rule
   expect deciding(adjusted, it => it.stood_aside[0].conflict = :appellant) == rule
 }

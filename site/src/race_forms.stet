@@ -50,8 +50,10 @@ view EditRace(id: Text) at "/races/{id}/edit" in Shell {
   live todays_fleet = await Server.boats.list()
   live fleet = @todays_fleet.map(boat => Boat {
     ..boat,
-    division: @results.placings.first_where(it => it.boat_id == boat.id)?.division else boat.division,
+    division: @results.placings.first_where(it => it.boat_id == boat.id)?.division
+      else boat.division,
   })
+
   live decision = calls.deciding_on(@race)
   var draft = Draft.of(@race.sheet)
 
