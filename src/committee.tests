@@ -1,8 +1,11 @@
+import calls { Seen }
 import test_tabs { css }
 import server/scenarios
 import ./club { sailor, set_up_club }
 import ./main { play }
+import ./two_boats { change_boat, delete_division, set_up_two_boats, timed }
 import ./people
+import ./seasons
 
 with scenarios
 
@@ -20,6 +23,36 @@ test "an admin chooses the committee, and everyone sees where each of them sails
     expect tab.texts(css(".committee li strong")) == ["ann", "cy"]
     expect tab.texts(css(".committee li small"))
       == ["Stands aside for Cruiser and Sport", "Votes on every division"]
+  })
+}
+
+// What the club's screen says of a committee member.
+pub fn said_of(tab: test_tabs.BrowserTab, name: Str) -> Text {
+  tab.visit("/club")
+  position = tab.texts(css(".committee li strong")).find(name) else panic("they're seated")
+  tab.texts(css(".committee li small"))[position]
+}
+
+test "the list names a member's rivals that have left their divisions" with test_tabs {
+  play(() => {
+    club = set_up_two_boats(timed)
+    tab = club.admin.client.open_tab("/")
+    change_boat(club.oz, club.gull, boat => boat.crew_ids.push(club.bo.id))
+    change_boat(club.oz, club.gull, boat => boat.crew_ids = [club.oz.id])
+    expect said_of(tab, "bo") == "Stands aside for Sport"
+    expect said_of(tab, "cy") == "Votes on every division"
+
+    change_boat(club.oz, club.tern, boat => boat.division_id = club.cruiser)
+    expect said_of(tab, "bo") == "Stands aside for Sport and Tern"
+    expect said_of(tab, "cy") == "Votes on every division"
+
+    change_boat(club.oz, club.gull, boat => boat.division_id = club.cruiser)
+    delete_division(club.oz, club.sport)
+    expect said_of(tab, "bo") == "Stands aside for Gull and Tern"
+    expect said_of(tab, "cy") == "Votes on every division"
+
+    club.admin.client.send(Server.seasons.start(Seen.of(1), timed))
+    for name in ["bo", "cy"] { expect said_of(tab, name) == "Votes on every division" }
   })
 }
 
