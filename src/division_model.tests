@@ -1,27 +1,33 @@
 // Draws changes to the divisions, the races and Tern's appeals, and compares the division that each
-// race and appeal shows with a slow model. The model is written from the rules in NOTES.md.
+// race and appeal shows with a slow model, and what the committee's list says of Flo. The model is
+// written from the rules in NOTES.md.
 import calls { Edit, Seen }
 import random
+import test_tabs
 import server/scenarios
 import ../share/measures { TypedFinish }
 import ./calendar { server_time, wait_until }
 import ./club { details, february }
+import ./committee { said_of }
 import ./main { play }
 import ./seasons { Settings }
-import ./two_boats { TwoBoats, change_boat, change_race, delete_division, set_up_two_boats, spring }
+import ./two_boats {
+  TwoBoats, change_boat, change_race, delete_division, seat, set_up_two_boats, spring,
+}
 import ./appealing
 import ./appeals
 import ./boats
 import ./divisions
 import ./races
 
-with scenarios
+with scenarios, test_tabs
 
 const season = Settings { ..spring, days_to_vote: 1 }
 
 // `replace` merges a division into a new one. `correct` takes Puffin off the season's latest race,
-// or puts it on. `appeal` lodges one, or ends the one that's open.
-type Step = move | rename | replace | enter | correct | appeal | new_season
+// or puts it on. `appeal` lodges one, or ends the one that's open. `crew` lists Flo aboard a boat,
+// or takes her off the one that she's on.
+type Step = move | rename | replace | enter | correct | appeal | new_season | crew
 type Ending = withdrawal | vote | votes_at_close | expiry
 
 data ModelDivision { id: Text, name: Text }
@@ -38,10 +44,13 @@ data Model {
   open: ModelAppeal? = none,  // with its division at the lodging
   season: Int = 1,
   withdrawals: Int = 0,
+  flos_boat: Int? = none,
+  been_in: List<(Text, Text)> = [],  // this season, by Flo's or a boat's name, and division id
 }
 
 fn Model.new() -> Model {
   club = set_up_two_boats(season)
+  seat(club.admin, club.flo)
   puffin = club.admin.client.send(Server.boats.add(details("Puffin", club.cruiser, 100)))
   Model {
     divisions: [
@@ -61,6 +70,7 @@ fn Model.new() -> Model {
 fn Model.division_of(self, boat: Int) -> Text { @divisions[@boats[boat].division].name }
 
 fn Model.take_step(edit self, edit rng: random.Rng, number: Int) {
+  @mark_divisions()
   (office, boat, division) = (copy @club.admin, rng.below(3), rng.below(2))
   steps = Step.all[..] + [Step.move, :correct, :appeal, :appeal]
   match steps[rng.below(steps.size)] {
@@ -93,10 +103,37 @@ fn Model.take_step(edit self, edit rng: random.Rng, number: Int) {
     :new_season => {
       office.client.send(Server.seasons.start(Seen.of(@season), season))
       if @open.take() is some(lapsed) { @ended.push(lapsed) }
-      (@season, @withdrawals) = (@season + 1, 0)
+      (@season, @withdrawals, @been_in) = (@season + 1, 0, [])
       @enter_race(number)
     }
+    :crew => if @flos_boat.take() is some(aboard) {
+      change_boat(office, @boats[aboard].id, it => it.crew_ids = [])
+    } else {
+      change_boat(office, @boats[boat].id, it => it.crew_ids = [@club.flo.id])
+      @flos_boat = boat
+    }
   }
+
+  @mark_divisions()
+}
+
+fn Model.mark_divisions(edit self) {
+  for i, boat in @boats {
+    division_id = @divisions[boat.division].id
+    @been_in.push((boat.name, division_id))
+    if @flos_boat == i { @been_in.push(("Flo", division_id)) }
+  }
+}
+
+fn Model.said_of_flo(self) -> Text {
+  hers = @divisions.filter(it => @been_in.has(("Flo", it.id))).map(it => it.name)
+  rivals = @boats.filter(boat => {
+    not hers.has(@divisions[boat.division].name)
+      and @been_in.any(((name, id)) => name == "Flo" and @been_in.has((boat.name, id)))
+  })
+
+  names = hers.sorted() + rivals.map(it => it.name).sorted()
+  if names.is_empty() { "Votes on every division" } else { "Stands aside for {names.join(", ")}" }
 }
 
 fn Model.save_division(self, boat: ModelBoat) {
@@ -165,13 +202,16 @@ fn Model.compare(self) {
   }
 }
 
-test "races and appeals show the model's divisions, whatever is changed and whenever" (seed: u32) {
+test "the divisions that are shown are the model's, whatever is changed and whenever" (seed: u32) {
   set_time_limit(5m)
   play(() => {
     var model = Model(), rng = random.new(seed)
+    tab = model.club.ann.client.open_tab("/")
     for number in 0..30 {
       model.take_step(edit rng, number)
       model.compare()
+      expect said_of(tab, "flo").replace(", and ", ", ").replace(" and ", ", ")
+        == model.said_of_flo()
     }
   })
 }
