@@ -71,6 +71,7 @@ Appeals:
 - An open appeal shows its boat's division. A decided one shows the division at its decision, and one that ended any other way shows it at the lodging, each under the name that it had then.
 - The people in a division are the owners and the listed crew of every boat in it.
 - Once a season's first race has been entered, whoever is in a division at any time is a rival, for the rest of that season, of every boat that's in it at any time. Changes before that race leave no mark, and deleting it doesn't stop later ones from counting.
+- The committee's list names each member's divisions this season, and then any other boats that they're a rival of, even retired ones. It says "Votes on every division" only if there's neither.
 - The panel is the committee as it was at the lodging, without whoever appealed, the boat's rivals, and anyone who has since been unseated. A vote only counts while its voter is on the panel, and counts again if they come back to make it up.
 - A change is judged by the stake that its maker had before it. So a race officer on a panel can list themselves as crew in that division, and leave it.
 - Someone with a stake may unseat, or list as crew, a person who is only waiting to fill a short panel. That goes on no record.

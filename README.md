@@ -75,14 +75,15 @@ These are proved:
 - A panel member's vote is accepted if voting is open and isn't paused, their screen is up to date, and the cap has room for it and for the votes so far. It's saved as it was cast, and decides the appeal if it settles it.
 - A vote is refused if the number of races, their median or the voter's own vote isn't as their screen had it.
 - An admin with no stake and an up-to-date screen can set a date within the limits, or clear it, until the appeal ends or its voting closes. It's saved as it was sent, and leaves the votes and the rest of the appeal as they were.
-- A boat is saved as it was sent, with its division, owners and crew.
+- A boat is saved as it was sent, with its division, owners and crew. The check on a change to its owners refuses nobody but its rivals and whoever lodged its open appeal, and nobody who owns it.
+- The divisions that are found for a committee member are just those that they've been in this season, and the other boats are just their rivals outside those. That the committee's list names them is only tested.
 - The race that's made from a sheet has just the sheet's times. That this is the race which is then saved is only tested.
 - The times that are worked out for voting to open and close are the moments at which it does.
 - An alarm that rings after an open appeal's close decides it or lets it expire, unless the code stops with an error. It would stop if the result broke the cap. Checking each vote should rule that out, but that isn't proved. It's only tested that alarms do ring, on time and after a restart or a crash.
 
 Who is mailed, when, and what it says are only tested, and so is that mail which is down or not set up holds nothing up. One test draws what happens during an appeal, and compares the refusals, the ending, who is mailed and when the adjustment applies with a slow model.
 
-It's only tested that a valid race, boat, reply or change of season or committee is accepted, and that a reply or a season is saved as sent. So is who may invite people, give roles and see addresses, and that the records have the right names and reach the screen. One test draws changes to the committee and the fleet, and compares the panel, the refusals and the record with a slow model. Another does so for the divisions that races and appeals show, and a third for which invitations can be withdrawn.
+It's only tested that a valid race, boat, reply or change of season or committee is accepted, and that a reply or a season is saved as sent. So is who may invite people, give roles and see addresses, and that the records have the right names and reach the screen. One test draws changes to the committee and the fleet, and compares the panel, the refusals and the record with a slow model. Another does so for the divisions that races, appeals and the committee's list show, and a third for which invitations can be withdrawn.
 
 ### The figures
 For each race that counts, it's proved that the corrected time is right to the nearest second, that the middle of the fleet is the median of the other finishers' corrected times, and that the implied handicap is the nearest whole one to level with it. The suggestion is proved to go as near to the median of those as the cap allows, and to appear just when there are enough races. While an adjustment waits, it starts from the coming handicap.

@@ -6,19 +6,20 @@ import ./account
 import ./panel_changes
 import ./state { Seat, State }
 
-// `divisions` are those that they've been in this season, and so can't vote on.
-pub data CommitteeMember { key id: Text, name: Text, divisions: List<Text> }
+// `divisions` are those that they've been in this season, and so can't vote on. `boats` are their
+// rivals that are now in some other division.
+pub data CommitteeMember { key id: Text, name: Text, divisions: List<Text>, boats: List<Text> }
 
 export query list(_user: User, db: State) -> List<CommitteeMember> {
-  fleet = db.boats.all().values()
+  fleet = db.boats.all().to_list()
   db.committee.all().keys().map(id => {
-    division_ids = fleet.filter(boat => boat.has_aboard(id)).map(boat => boat.division_id)
-      + state.noted_divisions(db.past_sailors, db.current_season, id)
+    (division_ids, elsewhere) = db.rivals_of(id, fleet)
     divisions = division_ids.filter_map(division_id => db.divisions.get(division_id)?.name)
     CommitteeMember {
       id,
       name: account.name_of(db, id),
       divisions: Set.of(divisions.sorted()).keys(),
+      boats: elsewhere.map(boat_id => db.boat(boat_id).name).sorted(),
     }
   })
 }

@@ -27,7 +27,7 @@ test "an admin chooses the committee, and everyone sees where each of them sails
 }
 
 // What the club's screen says of a committee member.
-pub fn said_of(tab: test_tabs.BrowserTab, name: Str) -> Text {
+fn said_of(tab: test_tabs.BrowserTab, name: Str) -> Text {
   tab.visit("/club")
   position = tab.texts(css(".committee li strong")).find(name) else panic("they're seated")
   tab.texts(css(".committee li small"))[position]

@@ -3,12 +3,10 @@
 // written from the rules in NOTES.md.
 import calls { Edit, Seen }
 import random
-import test_tabs
 import server/scenarios
 import ../share/measures { TypedFinish }
 import ./calendar { server_time, wait_until }
 import ./club { details, february }
-import ./committee { said_of }
 import ./main { play }
 import ./seasons { Settings }
 import ./two_boats {
@@ -17,10 +15,11 @@ import ./two_boats {
 import ./appealing
 import ./appeals
 import ./boats
+import ./committee
 import ./divisions
 import ./races
 
-with scenarios, test_tabs
+with scenarios
 
 const season = Settings { ..spring, days_to_vote: 1 }
 
@@ -125,15 +124,15 @@ fn Model.mark_divisions(edit self) {
   }
 }
 
-fn Model.said_of_flo(self) -> Text {
+// Her divisions, and her rivals that are in none of them.
+fn Model.barred_for_flo(self) -> (List<Text>, List<Text>) {
   hers = @divisions.filter(it => @been_in.has(("Flo", it.id))).map(it => it.name)
   rivals = @boats.filter(boat => {
     not hers.has(@divisions[boat.division].name)
       and @been_in.any(((name, id)) => name == "Flo" and @been_in.has((boat.name, id)))
   })
 
-  names = hers.sorted() + rivals.map(it => it.name).sorted()
-  if names.is_empty() { "Votes on every division" } else { "Stands aside for {names.join(", ")}" }
+  (hers.sorted(), rivals.map(it => it.name).sorted())
 }
 
 fn Model.save_division(self, boat: ModelBoat) {
@@ -200,18 +199,19 @@ fn Model.compare(self) {
   for appeal in expected {
     expect ann.send(Server.appeals.hearing(appeal.id)).summary.division == appeal.division
   }
+
+  flo = ann.send(Server.committee.list()).first_where(it => it.name == "flo")
+    else panic("she's seated")
+  expect (flo.divisions, flo.boats) == @barred_for_flo()
 }
 
 test "the divisions that are shown are the model's, whatever is changed and whenever" (seed: u32) {
   set_time_limit(5m)
   play(() => {
     var model = Model(), rng = random.new(seed)
-    tab = model.club.ann.client.open_tab("/")
     for number in 0..30 {
       model.take_step(edit rng, number)
       model.compare()
-      expect said_of(tab, "flo").replace(", and ", ", ").replace(" and ", ", ")
-        == model.said_of_flo()
     }
   })
 }

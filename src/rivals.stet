@@ -33,7 +33,7 @@ fn note(edit past: PastDivisions, season: Int, ids: [Text], division_id: Str, no
 }
 
 // The divisions that are noted for a person or a boat in a season.
-pub fn noted_divisions(past: PastDivisions, season: Int, id: Str) -> List<Text> {
+fn noted_divisions(past: PastDivisions, season: Int, id: Str) -> List<Text> {
   claim every division_id: Text {
     result.has(division_id) == past.has((season, id, division_id))
   }
@@ -59,4 +59,26 @@ pub fn State.is_rival(self, person_id: Str, boat_id: Str) -> Bool {
     @past_sailors.has((@current_season, person_id, division_id))
       or @sails_in(person_id, division_id)
   })
+}
+
+// The divisions that someone has been in, and the boats outside those that they're a rival of.
+// `fleet` is every boat, so that a caller who asks about many people reads them once.
+pub fn State.rivals_of(self, person_id: Str, fleet: [(Text, Boat)]) -> (List<Text>, List<Text>) {
+  proved require identical(fleet, @boats.entries())
+  claim every id: Text { result.0.has(id) == @sailor_has_been_in(person_id, id) }
+  claim every id: Text {
+    result.1.has(id)
+      == (@boats.row(id) is some(boat)
+        and @have_shared_division(person_id, id)
+        and not @sailor_has_been_in(person_id, boat.division_id))
+  }
+
+  divisions = fleet.filter(it => it.1.has_aboard(person_id)).map(it => it.1.division_id)
+    + noted_divisions(@past_sailors, @current_season, person_id)
+  elsewhere = fleet.filter(((id, boat)) => {
+    not divisions.has(boat.division_id)
+      and divisions.any(division_id => @past_boats.has((@current_season, id, division_id)))
+  })
+
+  (divisions, elsewhere.map(it => it.0))
 }

@@ -17,7 +17,8 @@ test "a race officer can't free himself to vote by leaving his boat, or by movin
   play(() => {
     club = set_up_two_boats()
     seat(club.admin, club.oz)
-    if each(true, false) {
+    has_left = each(true, false)
+    if has_left {
       change_boat(club.oz, club.gull, boat => boat.crew_ids = [])
     } else {
       change_boat(club.oz, club.tern, boat => boat.division_id = club.cruiser)
@@ -31,7 +32,8 @@ test "a race officer can't free himself to vote by leaving his boat, or by movin
     expect tab.texts(css(".aside :is(strong, small)"))
       == ["oz", "Has been in a division that this boat has been in this season"]
     tab.visit("/club")
-    expect tab.texts(css(".committee li small"))[0] == "Stands aside for Sport"
+    expect tab.texts(css(".committee li small"))[0]
+      == if has_left { "Stands aside for Sport" } else { "Stands aside for Sport and Tern" }
   })
 }
 

@@ -329,7 +329,7 @@ pub fn State.season(self, number: Int) -> Season {
   @seasons.get(number) else panic("a row's season exists")
 }
 
-// For a boat that a race or an appeal names.
+// For a boat that is known to exist, such as one that a race or an appeal names.
 pub fn State.boat(self, id: Str) -> Boat {
   claim @boats.row(id) == result
 

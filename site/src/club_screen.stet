@@ -33,15 +33,16 @@ view Committee(seated: List<CommitteeMember>, may_edit: Bool) {
     if seated.is_empty() { <p class="empty">"Nobody is on the committee yet."</p> }
     <ul class="list committee">
       for member in seated {
+        barred = member.divisions + member.boats
         <li>
           <Avatar name={member.name}/>
           <div>
             <strong>{member.name}</strong>
             <small>
-              if member.divisions.is_empty() {
+              if barred.is_empty() {
                 "Votes on every division"
               } else {
-                "Stands aside for {locale.list(member.divisions)}"
+                "Stands aside for {locale.list(barred)}"
               }
             </small>
           </div>
