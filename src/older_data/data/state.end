@@ -1,0 +1,2 @@
+
+2910245220 37723 68 2 7699

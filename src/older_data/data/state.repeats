@@ -1,0 +1,1 @@
+¦cSpΔι…	χ›άntgχO³]kΑ[/F―j½ 
