@@ -99,7 +99,9 @@ fn race_from(db: State, id: Str, sheet: Sheet, now: Moment) -> Race {
   }
 
   claim if succeeds {
-    every entry in result.entries { db.has_true_division(entry, db.races.row(id)) }
+    every entry in result.entries {
+      db.has_true_division(entry, db.races.row(id)?.ever_entered() else [])
+    }
   }
 
   current = access.current_season(db)

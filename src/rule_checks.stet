@@ -107,15 +107,15 @@ fn races_keep_their_handicaps(before: State, after: State) -> Bool {
 fn races_keep_their_divisions(before: State, after: State) -> Bool {
   after.races.all_changes(before.races, (_, old_race, new_race) => {
     race = new_race else return true
-    race.ever_entered().all(entry => before.has_true_division(entry, old_race))
+    earlier = old_race?.ever_entered() else []
+    race.ever_entered().all(entry => before.has_true_division(entry, earlier))
   })
 }
 
-// `saved` is the entry's race as it was, or none if that's new.
-pub fn State.has_true_division(self, entry: Entry, saved: Race?) -> Bool {
-  if saved is some(race) and race.ever_entered().any(was => was.boat_id == entry.boat_id) {
-    return race.ever_entered()
-      .any(was => was.boat_id == entry.boat_id and was.division == entry.division)
+// `earlier` has the entries that were in its race before, or had been taken off it.
+pub fn State.has_true_division(self, entry: Entry, earlier: [Entry]) -> Bool {
+  if earlier.any(was => was.boat_id == entry.boat_id) {
+    return earlier.any(was => was.boat_id == entry.boat_id and was.division == entry.division)
   }
 
   @boats.get(entry.boat_id) is some(boat)
