@@ -31,6 +31,7 @@ section:not(.card) { border-top-color: var(--border) }
 .titled small { color: var(--muted-foreground); font-weight: 400 }
 .titled .badge { margin-inline-start: .5rem }
 .boat-handicap { text-align: end }
+.committee small { white-space: normal; overflow-wrap: anywhere }
 .coming { display: block; color: var(--primary-text); font-weight: 600 }
 
 /* The desk */

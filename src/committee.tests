@@ -1,11 +1,12 @@
 import calls { Seen }
 import test_tabs { css }
 import server/scenarios
-import ./club { sailor, set_up_club }
+import ./club { details, sailor, set_up_club }
 import ./main { play }
 import ./two_boats { change_boat, delete_division, set_up_two_boats, timed }
 import ./people
 import ./seasons
+import ./boats
 
 with scenarios
 
@@ -53,6 +54,21 @@ test "the list names a member's rivals that have left their divisions" with test
 
     club.admin.client.send(Server.seasons.start(Seen.of(1), timed))
     for name in ["bo", "cy"] { expect said_of(tab, name) == "Votes on every division" }
+  })
+}
+
+test "a long list of rivals isn't cut off on a phone" with test_tabs {
+  play(() => {
+    club = set_up_two_boats(timed)
+    change_boat(club.oz, club.gull, boat => boat.crew_ids.push(club.bo.id))
+    for name in ["Guillemot", "Kittiwake", "Razorbill", "Shearwater", "Storm Petrel"] {
+      id = club.oz.client.send(Server.boats.add(details(name, club.sport, 100)))
+      change_boat(club.oz, id, boat => boat.division_id = club.cruiser)
+    }
+
+    tab = club.admin.client.open_tab("/club")
+    tab.resize(360, 800)
+    expect not tab.overflows_horizontally(css(".committee small", showing: "Storm Petrel"))
   })
 }
 
