@@ -45,7 +45,8 @@ These are proved too (src/harms.stet):
 - Only an admin with no stake in an appeal sets, changes or clears its date, and never once it has ended or its voting has closed.
 - Nobody with a stake in an open appeal takes anyone off its panel, except by starting a season.
 - Once the season's first race has been entered, no rival changes the owners of a boat that they don't own, and nor does whoever lodged its open appeal.
-- None of a boat's rivals votes on it. Nor is the account of anyone who has been aboard since the season's first race removed that season, so they can't come back as someone new at the same address.
+- None of a boat's rivals votes on it.
+- Nobody who has been listed aboard since the season's first race was entered has their invitation withdrawn that season, and nothing else removes an account. That inviting their address again finds the same account, and that disabling them ends their link, are only tested.
 - Everyone who leaves or joins an open appeal's panel goes on its record, with the time and whose change it was. Nothing on that record is changed or removed.
 - No race is saved with a finish that's still in the future.
 
@@ -104,7 +105,7 @@ Nothing about the page is proved. Its tests read back the figures, lists and cha
 - **Admins choose the committee fairly,** before an appeal is lodged and when its panel is short, even if they sail themselves.
 - **Each person has one account.** Admins can also make other admins, and demote or disable each other.
 
-**A club whose admin races needs a second admin.** While an appeal in their division is open, they can't unseat or disable anyone on its panel, or set its date, so someone with no stake has to.
+**A club whose admin races needs a second admin.** While an appeal in their division is open, they can't unseat or disable anyone on its panel, or set its date, so someone with no stake has to. And once the season's first race has been entered, it takes a race officer or an admin from outside a boat's division to change its owners, unless they own it.
 
 ## Stet's page parts
 The page uses Stet's look, data tables, dialogs, menus, toasts, tooltips and MultiSelect. The chart is drawn by hand, since there's no part for one. The race sheet is a form and not the data table's editable grid, because a race is saved whole, and a form keeps a draft and merges two officers' corrections.

@@ -86,6 +86,9 @@ Invitation is backend.Change {
 // Removes someone who hasn't accepted, which ends their link and frees their address. Inviting that
 // again makes a new account, which would be nobody's rival.
 export mutation withdraw(staff: Staff, edit db: State, edit tx: Tx, id: Text) {
+  // The rules only see the name go.
+  claim if succeeds { db.names.row(id) is none }
+
   members.withdraw_invitation(edit tx, id, members.as_staff(staff), database)
   if db.has_sailed(id) {
     fail calls.invalid(
