@@ -5,9 +5,10 @@ A yacht club's appeal desk. The race officer enters boats and finishing times. F
 ## Starting it
 It's written in Stet, and its tests and `stet run --watch` need Node 22.15 or later.
 
-    ADMIN_EMAIL=you@example.com ADMIN_PASSWORD=a-long-password stet run --watch
+    ADMIN_EMAIL=you@example.com ADMIN_PASSWORD=a-long-password \
+      SMTP=log SITE_URL=http://127.0.0.1:8081 stet run --watch
 
-Sign in at http://127.0.0.1:8081, and the first screen lists what to set up. Everyone else joins by invitation, and until mail is set up, each invitation's link and each notice about an appeal is printed in the terminal. The server also starts with no settings, but then has no admin.
+Sign in at http://127.0.0.1:8081, and the first screen lists what to set up. Everyone else joins by invitation, and with those settings, each invitation's link and each notice about an appeal is printed in the terminal. The server also starts with no settings, but then has no admin.
 
     stet prove --thorough             # proves the claims
     stet test --thorough --scripts    # runs every test, and opens the built page in Chromium
