@@ -2,7 +2,8 @@
 
 ## Open questions
 Each says what the app does today.
-- **What if an appeal's "Applies from" date has passed by the time it's decided?** The adjustment is then for races that start after the decision, and the appeal's screen and the mail say so. Going back to the date would change the handicaps of races that have been sailed, and a finished race keeps those.
+- **Which division does a boat have in a race that it was taken off and put back on, if it moved in between?** The one from when it was first put on, as with its handicap, so that a move never changes what a race has recorded. A wrong division can only be mended by deleting the race and entering it again.
+- **May a rival delete a boat that hasn't raced, and add it again with other owners?** Yes, since the rule about owners covers neither adding nor deleting. It's then a new boat, with no races or appeals.
 
 ## Rules that always hold
 Who may do what:
@@ -52,11 +53,11 @@ Races:
 - A race is refused if its start or one of its finishes is in the future, if a corrected time would be zero or less, or if one of its boats is in another race with the same start.
 - A race belongs to the season in which it's entered. A new season's form offers the start of today, by the admin's clock, as its opening. If that's left blank, or the season is from before there were openings, it takes races from any time.
 - This season's races can be corrected or deleted, but a start can't be moved across an adjustment to a boat that stays on its sheet.
-- A correction to a race's name, start, distance or times goes on no record.
+- A correction to a race's name, start, distance or times goes on no record, even if a rival makes it during an appeal. Votes that have been cast stand, and a race whose start is moved to after a decision counts as new.
 - A deleted race counts for nothing and blocks nothing, so it can be entered again, even under other handicaps.
 - A race shows the division that each boat was in when it was first put on its sheet, under the name that it had then. So does the form for correcting it.
 - A race shows the boats that corrections have taken off it, with their handicaps, and so does its record if it's deleted.
-- A record shows each person and boat under the name that they had at the time, and adds today's if that's different.
+- A record shows each person and boat under the name that they had at the time, and adds today's if that's different. A decided appeal's panel is shown under today's names.
 
 The suggestion:
 - A race counts for a boat if it's in this season, and that boat and at least one other finished it.
@@ -74,9 +75,10 @@ Appeals:
 - The committee's list names each member's divisions this season, and then any other boats that they're a rival of, even retired ones. It says "Votes on every division" only if there's neither.
 - The panel is the committee as it was at the lodging, without whoever appealed, the boat's rivals, and anyone who has since been unseated. A vote only counts while its voter is on the panel, and counts again if they come back to make it up.
 - A change is judged by the stake that its maker had before it. So a race officer on a panel can list themselves as crew in that division, and leave it.
-- Someone with a stake may unseat, or list as crew, a person who is only waiting to fill a short panel. That goes on no record.
+- Someone with a stake may unseat, or list as crew, a person who is only waiting to fill a short panel, and may seat another. That goes on no record.
 - Each voter names a figure, which may be the suggested one, another, or no change.
 - Until the close, an appeal is decided by the vote that gives one figure more than half of the panel. If everyone votes and none has that, the result is the largest change that more than half went at least as far as, or else no change.
+- A panel that shrinks to those who have voted doesn't decide by itself. It waits for the close, or for one of them to vote again.
 - A panel that's smaller than the season's smallest panel can't vote until an admin seats someone else.
 - A vote can be changed until the decision. An appeal can be withdrawn until the first vote.
 - An owner can withdraw three appeals about one boat in a season. They can still lodge another, but it then has to be decided or expire.
@@ -85,11 +87,11 @@ Appeals:
 The timetable:
 - A season has 0 to 30 days to reply, 1 to 60 days to vote or no close, and 0 to 99 new races between appeals. Its form offers 7, 14 and 2. A day is 24 hours.
 - Voting opens when the days to reply have passed since the lodging, or sooner once everyone who owned the boat at the lodging is ready. Whoever lodged it counts as ready, and a boat with no owner waits the full time.
-- "Ready" is refused once voting has opened. An owner who has since left the boat, or been disabled, is still waited for.
+- "Ready" is refused once voting has opened. An owner who has since left the boat, or been disabled, is still waited for. Someone who has become an owner since isn't, and gets no mail about the lodging.
 - Voting closes the days to vote after it opened, and a pause doesn't stop the clock.
 - At the close, an appeal expires if voting is paused, whoever caused that, or if no more than half of the panel have voted. That's no decision, so the boat can be appealed again at once, and nobody can see its votes any more.
 - Otherwise it's decided, for the largest change that more than half of the whole panel went at least as far as, or else no change.
-- If the server is down at the close, the appeal ends on restart and is dated then.
+- If the server is down at the close, the appeal ends on restart and is dated then, and so is its adjustment.
 - In the moment between a close and the appeal's ending, it takes no reply, withdrawal or date, and a change to the season, committee, fleet or races is refused with a request to try again.
 
 "Applies from":
@@ -105,6 +107,7 @@ Mail:
 - At the lodging, the boat's owners are told, apart from whoever lodged it.
 - When voting opens, the panel is told, and the admins if it's short. Anyone who joins the panel afterwards is told then.
 - When a change makes a panel short while voting is open, the admins are told. They're told again only if it has been made up in between.
+- Nobody is told when voting pauses for too few races or goes on again, and the other mails are sent as usual.
 - Halfway to the close, each panel member who hasn't voted is reminded.
 - At a decision or an expiry, whoever owns the boat then is told, and whoever lodged it. Nobody is told of a withdrawal or a lapse.
 - Someone who has been invited gets these even before they accept.
@@ -113,9 +116,11 @@ Mail:
 Boats and people:
 - Anyone can change their own name. A race officer can invite members, disable them, and enable them again, even if an admin disabled them.
 - An invitation can't be withdrawn while its person is listed aboard a boat, or if they have been at any time since this season's first race was entered. Disabling them ends their link, and inviting their address again keeps their account.
+- Inviting an address again before it's accepted gives that account the new name and role, and it stays aboard its boats. An invitation still works once its sender has been disabled.
+- An admin with a stake in an open appeal can still disable other admins and invite new ones.
 - An account can save 5,000 changes in a day.
 - Sail numbers and division names are unique, ignoring case, spaces and characters that don't show.
-- A change to a boat's owners is judged as things stood before it. A boat's own crew are among its rivals, and the same owners in another order are no change. A rival may still add a boat with any owners, change a boat's other details, or delete one that hasn't raced.
+- A change to a boat's owners is judged as things stood before it. A boat's own crew are among its rivals, and the same owners in another order are no change. A rival may still add a boat with any owners, and change a boat's other details.
 - A boat that's in a race or has been appealed can't be deleted, but can be retired, which leaves it off new race sheets. A division can only be deleted while it's empty.
 - Someone joins the committee only after accepting their invitation. Only an admin can disable a committee member, and that ends their seat.
 

@@ -1,4 +1,5 @@
 # Reviews
+Each review describes the code as it was then. Since the two below, their bugs have been fixed, apart from the link under `stet run --watch`, which README.md's settings now avoid. The owner has answered question 2 with a rule about who changes a boat's owners, and settled the others as the app did.
 
 ## 2027-01-09, of 2b05bd9
 Two bugs, both after an invitation is withdrawn. Neither loses data.
