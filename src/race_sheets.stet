@@ -120,6 +120,11 @@ fn race_from(db: State, id: Str, sheet: Sheet, now: Moment) -> Race {
   earlier = db.races.get(id)?.ever_entered() else []
   var entries = List<Entry>()
   for position, line in sheet.lines {
+    invariant entries.map(it => (it.boat_id, it.finish)) == typed_on(sheet.lines[..position])
+    invariant every it in entries {
+      db.boats.row(it.boat_id) is some(boat) and it.handicap == boat.handicap_at(sheet.start)
+    }
+
     typed = line.finish else continue
     boat = access.boat(db, line.boat_id)
     saved = earlier.first_where(it => it.boat_id == line.boat_id)
