@@ -1,20 +1,20 @@
 import calls { Edit, Seen }
 import server/access_test { Customer }
 import server/request_search
-import server/scenarios { TestClient }
+import server/scenarios
 import ../share/measures { TypedFinish }
-import ./account { joined, signed_in }
 import ./boats { Details }
 import ./calendar { server_time }
-import ./club { Sailor, details, february, sailor, summer }
+import ./club { details, february, summer }
 import ./main { play }
-import ./people { invited }
 import ./race_sheets { Line, Sheet }
+import ./sailors { Sailor, first_admin, sailor }
 import ./seasons { Settings }
 import ./committee
 import ./deferring
 import ./divisions
 import ./appealing
+import ./people
 
 // The whole club shares its boats, races and appeals, so this tests the roles. It finds each export
 // by itself, and fails if one lets in a visitor, or someone whose role is too low.
@@ -51,22 +51,21 @@ const only_for_admins = """
 
 // This is called twice on one server, with different names.
 fn set_up_users(name: Str) -> Customer {
-  (user, signed_out, admin) = (sailor(name), joined("old-{name}"), signed_in("admin"))
-  expect signed_out.post("/_calls/sign_out", "").status() == 204
-  ((clerk, _), (leaver, leaver_id)) =
-    (invited("clerk-{name}", :officer), invited("left-{name}", :officer))
-  admin.send(Server.people.set_disabled(leaver_id, true))
+  (user, signed_out, admin) = (sailor(name), sailor("old-{name}"), first_admin())
+  expect signed_out.client.post("/_calls/sign_out", "").status() == 204
+  (clerk, leaver) = (sailor("clerk-{name}", :officer), sailor("left-{name}", :officer))
+  admin.send(Server.people.set_disabled(leaver.id, true))
   mate = sailor("mate-{name}")
   voter = hold_appeals(admin, name, user, mate)
   take_back_mistakes(admin, name)
   Customer {
-    people: [admin, copy clerk, copy user.client, copy voter, copy mate.client],
+    people: [admin, clerk, user, voter, mate].map(it => it.client),
     refused: [
-      (signed_out, only_for_members),
-      (leaver, only_for_members),
+      (signed_out.client, only_for_members),
+      (leaver.client, only_for_members),
       (user.client, only_for_officers),
-      (voter, only_for_officers),
-      (clerk, only_for_admins),
+      (voter.client, only_for_officers),
+      (clerk.client, only_for_admins),
     ],
   }
 }
@@ -81,7 +80,7 @@ const one_race = Settings {
 
 fn play_in_season(scene: fn()) {
   play(() => {
-    admin = signed_in("admin")
+    admin = first_admin()
     admin.send(Server.seasons.start(Seen.of(0), one_race))
     for i in 0..5 {
       admin.send(Server.people.invite("Guest", "guest{i}@example.com", :member))
@@ -93,7 +92,7 @@ fn play_in_season(scene: fn()) {
 
 // Takes two boats through a race and three appeals, so that the tests above see each kind of call
 // work. The last is left open, with one vote. Returns the voter who could decide it.
-fn hold_appeals(admin: TestClient, name: Str, owner: Sailor, mate: Sailor) -> TestClient {
+fn hold_appeals(admin: Sailor, name: Str, owner: Sailor, mate: Sailor) -> Sailor {
   _ = admin.send(Server.seasons.update(1, Edit.of(one_race, one_race)))
 
   // The committee is the whole club's, and is mailed about every boat. So its members don't have
@@ -102,20 +101,20 @@ fn hold_appeals(admin: TestClient, name: Str, owner: Sailor, mate: Sailor) -> Te
   for voter in [first, second] { admin.send(Server.committee.set_seat(voter.id, true)) }
   (own, rival) = race_two_boats(admin, name, owner, mate)
 
-  owner.client.send(Server.appealing.withdraw(owner.lodge(rival)))
+  owner.send(Server.appealing.withdraw(owner.lodge(rival)))
   again = owner.lodge(rival)
   mate.say_ready(again)
   for voter in [first, second] { voter.vote(again, 0) }
 
   open = mate.lodge(own)
   owner.say_ready(open)
-  _ = owner.client.send(Server.appealing.reply(open, Edit.of("", "From {name}.")))
+  _ = owner.send(Server.appealing.reply(open, Edit.of("", "From {name}.")))
   first.vote(open, 3)
   _ = admin.send(Server.deferring.set_date(open, Edit.of(none, some(server_time() + 240h))))
-  second.client
+  second
 }
 
-fn race_two_boats(admin: TestClient, name: Str, owner: Sailor, mate: Sailor) -> (Text, Text) {
+fn race_two_boats(admin: Sailor, name: Str, owner: Sailor, mate: Sailor) -> (Text, Text) {
   division = admin.send(Server.divisions.add(name))
   own = admin.send(Server.boats.add(Details {
     ..details(name, division, 120),
@@ -155,7 +154,7 @@ fn race_two_boats(admin: TestClient, name: Str, owner: Sailor, mate: Sailor) -> 
 }
 
 // Only an empty division can be deleted, and only an invitation that's still open withdrawn.
-fn take_back_mistakes(admin: TestClient, name: Str) {
+fn take_back_mistakes(admin: Sailor, name: Str) {
   spare = "spare-{name}"
   id = admin.send(Server.divisions.add(spare))
   admin.send(Server.divisions.delete(Seen.of(divisions.Division { id, name: spare })))

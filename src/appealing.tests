@@ -1,8 +1,9 @@
 import calls { Seen }
 import tasks
 import server/scenarios { wait }
-import ./club { february, sailor, set_up_club, summer }
+import ./club { february, set_up_club, summer }
 import ./main { play }
+import ./sailors { sailor }
 import ./seasons { Settings }
 import ./two_boats { delete_race, set_up_two_boats, spring }
 import ./appeals
@@ -31,7 +32,7 @@ test "of three owners who appeal the same handicap at once, one succeeds" {
       club.change_boat(club.skua, boat => boat.owner_ids = [owners[1].id, owners[2].id])
       _ = club.sail_three_races()
       lodging = Server.appealing.lodge(club.tern, "Too harsh.")
-      replies = tasks.map_index(owners.size, i => owners[i].client.post_call(lodging))
+      replies = tasks.map_index(owners.size, i => owners[i].post_call(lodging))
       expect replies.map(reply => reply.status()).sorted() == [200, 403, 403]
     })
   })
@@ -44,18 +45,16 @@ test "only the boat's owners can reply, and only whoever appealed can withdraw" 
     _ = club.sail_three_races()
     id = club.ann.lodge(club.skua)
     replying = Server.appealing.reply(id, Edit.of("", "We were lucky."))
-    expect club.ann.client.send(replying) fails e
-      and e.message == "Only the boat's owners can reply."
-    expect club.rory.client.send(replying) == "We were lucky."
+    expect club.ann.send(replying) fails e and e.message == "Only the boat's owners can reply."
+    expect club.rory.send(replying) == "We were lucky."
 
-    for other in [club.rory.client, club.admin] {
+    for other in [club.rory, club.admin] {
       expect other.send(Server.appealing.withdraw(id)) fails e
         and e.message == "Only whoever lodged an appeal can withdraw it."
     }
 
-    club.ann.client.send(Server.appealing.withdraw(id))
-    expect club.rory.client.send(replying) fails e
-      and e.message == "That appeal has been withdrawn."
+    club.ann.send(Server.appealing.withdraw(id))
+    expect club.rory.send(replying) fails e and e.message == "That appeal has been withdrawn."
     _ = club.ann.lodge(club.skua)
   })
 }
@@ -66,20 +65,18 @@ test "an owner can't pile up appeals by lodging and withdrawing them" {
     club.change_boat(club.skua, boat => boat.owner_ids = [club.rory.id])
     _ = club.sail_three_races()
     for (owner, boat_id) in [(club.ann, club.tern), (club.ann, club.skua), (club.rory, club.tern)] {
-      for _ in 0..3 {
-        owner.client.send(Server.appealing.withdraw(owner.lodge(boat_id)))
-      }
+      for _ in 0..3 { owner.send(Server.appealing.withdraw(owner.lodge(boat_id))) }
     }
 
     // She may still appeal, but the committee now has to decide it.
     id = club.ann.lodge(club.tern)
-    expect club.ann.client.send(Server.appealing.withdraw(id)) fails e
+    expect club.ann.send(Server.appealing.withdraw(id)) fails e
       and e.message == "You've withdrawn 3 appeals about this boat this season, so this one stands."
-    expect not club.ann.client.send(Server.appeals.hearing(id)).may_withdraw
+    expect not club.ann.send(Server.appeals.hearing(id)).may_withdraw
 
     club.admin.send(Server.seasons.start(Seen.of(1), Settings { ..summer, min_races: 1 }))
     _ = club.enter(club.sheet("Next", february(27), 5, ["1:00:00", "1:00:00", "", ""]))
-    club.ann.client.send(Server.appealing.withdraw(club.ann.lodge(club.tern)))
+    club.ann.send(Server.appealing.withdraw(club.ann.lodge(club.tern)))
   })
 }
 
@@ -93,13 +90,13 @@ test "one account can't fill the server by saving a reply over and over" {
     replying = Server.appealing.reply(id, Edit.of("", ""))
 
     // Entering a large club's people, boats and races in one day takes about 1,000 saves.
-    for _ in 0..4_900 { _ = club.ann.client.send(replying) }
-    for _ in 0..100 { _ = club.ann.client.post_call(replying) }
-    expect club.ann.client.post_call(replying).status() == 429
+    for _ in 0..4_900 { _ = club.ann.send(replying) }
+    for _ in 0..100 { _ = club.ann.post_call(replying) }
+    expect club.ann.post_call(replying).status() == 429
 
     _ = club.enter(club.sheet("Next", february(27), 5, ["1:00:00", "1:00:00", "", ""]))
     wait(25h)
-    expect club.ann.client.send(replying) == ""
+    expect club.ann.send(replying) == ""
   })
 }
 
@@ -117,7 +114,7 @@ test "an appeal fixes the season's rules, and lapses when the season ends" {
     })))
 
     club.admin.send(Server.seasons.start(Seen.of(1), summer))
-    expect club.ann.client.send(Server.appealing.withdraw(id)) fails e
+    expect club.ann.send(Server.appealing.withdraw(id)) fails e
       and e.message == "That appeal lapsed when its season ended."
   })
 }
@@ -142,7 +139,7 @@ test "even after no change, a boat needs new races since its latest decision thi
     var id = club.ann.lodge(club.tern)
     for _ in 0..2 {
       for voter in [club.bo, club.cy, club.di] { voter.vote(id, 0) }
-      ruling = club.ann.client.send(Server.appeals.hearing(id)).summary.ruling else panic("decided")
+      ruling = club.ann.send(Server.appeals.hearing(id)).summary.ruling else panic("decided")
       wait(2h)
 
       // A race that started at the very moment of the decision isn't new.
@@ -153,11 +150,11 @@ test "even after no change, a boat needs new races since its latest decision thi
     }
 
     // It's only checked at the lodging.
-    delete_race(club.admin, club.admin.client.send(Server.races.list())[4].id)
+    delete_race(club.admin, club.admin.send(Server.races.list())[4].id)
     for voter in [club.bo, club.cy, club.di] { voter.vote(id, 0) }
-    expect club.ann.client.send(Server.appealing.obstacle(club.tern)) == refusal
+    expect club.ann.send(Server.appealing.obstacle(club.tern)) == refusal
 
-    club.admin.client.send(Server.seasons.start(Seen.of(1), season))
+    club.admin.send(Server.seasons.start(Seen.of(1), season))
     _ = club.enter_race(february(27))
     _ = club.ann.lodge(club.tern)
   })

@@ -10,7 +10,7 @@ test "an owner appeals a rival's handicap, hears their reply, and withdraws" {
     club = set_up_club()
     club.change_boat(club.skua, boat => boat.owner_ids = [club.rory.id])
     _ = club.sail_three_races()
-    ann = club.ann.client.open_tab("/boats/{club.skua}")
+    ann = club.ann.open_tab("/boats/{club.skua}")
     ann.click("Appeal this handicap")
     ann.type("Your grounds", "They win everything.")
     ann.click("Lodge appeal")
@@ -18,7 +18,7 @@ test "an owner appeals a rival's handicap, hears their reply, and withdraws" {
     expect ann.texts(css(".stats dt + dd")) == ["90", "75", "−12", "0"]
     expect not ann.is_visible("Reply as the owner")
 
-    rory = club.rory.client.open_tab(ann.address())
+    rory = club.rory.open_tab(ann.address())
     expect not rory.is_visible("Withdraw appeal")
     rory.click("Reply as the owner")
     rory.type("Your reply", "We practice.")
@@ -41,7 +41,7 @@ test "a boat's screen lists its own appeals, and says why another can't be lodge
     club = set_up_club()
     _ = club.sail_three_races()
     _ = (club.ann.lodge(club.skua), club.ann.lodge(club.tern))
-    tab = club.ann.client.open_tab("/boats/{club.tern}")
+    tab = club.ann.open_tab("/boats/{club.tern}")
     expect tab.texts(css(".appeals a")) == ["Tern"]
     expect tab.is_visible("Tern already has an open appeal.")
     expect not tab.is_visible("Appeal this handicap")
@@ -60,7 +60,7 @@ test "an appeal shows who stands aside, and why" {
     id = ed.lodge(club.tern)
     club.change_boat(club.skua, boat => boat.crew_ids = [cy.id])
 
-    tab = club.ann.client.open_tab("/appeals/{id}")
+    tab = club.ann.open_tab("/appeals/{id}")
     expect tab.texts(css(".panel strong")) == ["flo"]
     expect tab.texts(css(".aside strong")) == ["bo", "cy", "di", "ed"]
     expect tab.texts(css(".aside small")) == [

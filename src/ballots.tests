@@ -12,7 +12,7 @@ with scenarios, test_tabs
 test "a panel votes, while the owner sees only how many have, and then the result" {
   play(() => {
     Case { club, id, bo, cy, di, .. } = set_up_case()
-    (ann, first) = (club.ann.client.open_tab("/appeals/{id}"), bo.client.open_tab("/appeals/{id}"))
+    (ann, first) = (club.ann.open_tab("/appeals/{id}"), bo.open_tab("/appeals/{id}"))
     expect first.value("Seconds per mile") == "9" and first.is_visible("120 → 129")
     first.type("Note for the panel", "The median is clear.")
     first.click("Cast vote")
@@ -21,7 +21,7 @@ test "a panel votes, while the owner sees only how many have, and then the resul
     expect not ann.screen().contains("The median is clear.") and ann.count(css(".ballot")) == 0
     expect not ann.is_visible("Withdraw appeal")
 
-    last = di.client.open_tab("/appeals/{id}")
+    last = di.open_tab("/appeals/{id}")
     expect last.texts(css(".votes strong")) == ["+9", "No change"]
     expect last.is_visible("The median is clear.")
     last.type("Seconds per mile", "2.5")
@@ -50,7 +50,7 @@ test "a decided appeal keeps its figures and its panel, whatever changes later" 
     for voter in [bo, cy] { voter.vote(id, 0) }
     club.delete_race(last_race)
     club.admin.send(Server.committee.set_seat(di.id, false))
-    newcomer = club.seat("ed").client.open_tab("/appeals/{id}")
+    newcomer = club.seat("ed").open_tab("/appeals/{id}")
     expect newcomer.is_visible("No change: the handicap stays at 120")
     expect newcomer.texts(css(".stats dt + dd")) == ["120", "129", "+9", "0"]
     expect newcomer.texts(css(".panel strong")) == ["bo", "cy", "di"]
@@ -61,7 +61,7 @@ test "a decided appeal keeps its figures and its panel, whatever changes later" 
 test "a voter is asked to look again if a race has come in since they opened the appeal" {
   play(() => {
     Case { club, id, bo, .. } = set_up_case()
-    tab = bo.client.open_tab("/appeals/{id}")
+    tab = bo.open_tab("/appeals/{id}")
     _ = club.enter(club.sheet("Fourth", february(27), 5, ["1:00:00", "0:57:30", "", ""]))
     expect becomes_true(15s, () => tab.is_visible("Suggested, +4"))
     tab.click("Cast vote")
@@ -76,7 +76,7 @@ test "a vote counts once, whatever the network does" {
   play(() => {
     Case { club, id, bo, cy, .. } = set_up_case()
     bo.vote(id, 9)
-    tab = cy.client.open_tab("/appeals/{id}")
+    tab = cy.open_tab("/appeals/{id}")
     tab.set_network(each(:lost_request(1), :lost_reply(1), :repeat(5s)))
     tab.click("Cast vote")
     wait(45s)
@@ -90,7 +90,7 @@ test "if the last to vote leaves the panel, the others can close the appeal" {
     bo.vote(id, 9)
     cy.vote(id, 3)
     club.admin.send(Server.committee.set_seat(di.id, false))
-    tab = bo.client.open_tab("/")
+    tab = bo.open_tab("/")
     tab.click("Vote on Tern")
     expect tab.has_text(css(".ballot"), "the votes so far now settle this")
     tab.click("Save vote")
@@ -102,7 +102,7 @@ test "the panel is told that votes which point opposite ways change nothing" {
   play(() => {
     Case { club, id, bo, cy, di, .. } = set_up_case()
     club.admin.send(Server.committee.set_seat(di.id, false))
-    tab = bo.client.open_tab("/appeals/{id}")
+    tab = bo.open_tab("/appeals/{id}")
     expect tab.screen().contains("If those two point opposite ways, nothing changes.")
     bo.vote(id, -3)
     cy.vote(id, 9)
@@ -114,7 +114,7 @@ test "a paused appeal says why, and offers no vote" {
   play(() => {
     Case { club, id, last_race, bo, .. } = set_up_case()
     club.delete_race(last_race)
-    tab = bo.client.open_tab("/appeals/{id}")
+    tab = bo.open_tab("/appeals/{id}")
     expect tab.is_visible(
       "Voting is paused, since the boat now has 2 of the 3 races that it needs."
     )
@@ -130,7 +130,7 @@ test "a vote that no longer counts leaves the turnout and the panel's list" {
     id = club.ann.lodge(club.tern)
     for (voter, change) in [(bo, -12), (cy, 3), (di, 6)] { voter.vote(id, change) }
     club.change_boat(club.skua, boat => boat.crew_ids = [bo.id])
-    tab = cy.client.open_tab("/appeals/{id}")
+    tab = cy.open_tab("/appeals/{id}")
     expect tab.is_visible("2 of 3 have voted") and tab.value("Seconds per mile") == "3"
     expect tab.texts(css(".votes li > *")) == ["You", "+3", "di", "+6"]
   })
@@ -146,7 +146,7 @@ test "a boat's history outlasts an edit to the boat, and the end of the season" 
     club.change_boat(club.tern, boat => boat.crew_ids = [club.rory.id])
     club.admin.send(Server.seasons.start(Seen.of(1), Settings { name: "Winter", cap: 3 }))
 
-    tab = club.ann.client.open_tab("/boats/{club.tern}")
+    tab = club.ann.open_tab("/boats/{club.tern}")
     expect tab.texts(css(".stats dt + dd")) == ["124", "–", "–", "0"]
     expect tab.texts(css(".appeals .badge")) == ["Lapsed", "Adjusted −2", "Adjusted +6"]
     expect tab.texts(css(".aboard span")) == ["ann", "rory"]

@@ -1,16 +1,17 @@
 import test_tabs { css, role }
 import server/scenarios { wait }
 import ./main { play }
-import ./people { invited }
 import ./club { details, rows, set_up_club }
+import ./sailors { sailor }
 import ./two_boats { change_boat, set_up_two_boats }
 import ./divisions
+import ./people
 
 with scenarios
 
 test "a race officer adds a boat with its owner, and then edits and deletes it" with test_tabs {
   play(() => {
-    ((rory, _), _) = (invited("rory", :officer), invited("ann"))
+    (rory, _) = (sailor("rory", :officer), sailor("ann"))
     _ = rory.send(Server.divisions.add("Sport"))
     tab = rory.open_tab("/boats")
     expect tab.is_visible("No boats have been entered yet.")
@@ -43,7 +44,7 @@ test "a boat keeps its whole crew, and the last of them stands aside" {
     club = set_up_two_boats()
     crew_ids = [club.oz, club.flo, club.gus, club.bo].map(member => member.id)
     change_boat(club.admin, club.gull, boat => boat.crew_ids = crew_ids)
-    expect club.ann.client.send(Server.boats.one(club.gull)).crew == "oz, flo, gus, bo"
+    expect club.ann.send(Server.boats.one(club.gull)).crew == "oz, flo, gus, bo"
 
     id = club.ann.lodge(club.tern)
     expect club.panel(id) == ["cy", "di", "ed"]
@@ -53,7 +54,7 @@ test "a boat keeps its whole crew, and the last of them stands aside" {
 
 test "a boat's mistakes are explained" {
   play(() => {
-    (rory, rory_id) = invited("rory", :officer)
+    rory = sailor("rory", :officer)
     sport = rory.send(Server.divisions.add("Sport"))
     _ = rory.send(Server.boats.add(details("Tern", sport, 90)))
     skua = details("Skua", sport, 90)
@@ -62,7 +63,7 @@ test "a boat's mistakes are explained" {
       (Details { ..skua, division_id: "gone" }, "Choose one of the club's divisions."),
       (Details { ..skua, crew_ids: ["gone"] }, "One of those people is no longer a member."),
       (
-        Details { ..skua, owner_ids: [rory_id], crew_ids: [rory_id] },
+        Details { ..skua, owner_ids: [rory.id], crew_ids: [rory.id] },
         "List each person once, as an owner or as crew.",
       ),
     ]
@@ -75,13 +76,12 @@ test "a boat's mistakes are explained" {
 
 test "a boat's division and its people can't be deleted from under it" {
   play(() => {
-    (rory, _) = invited("rory", :officer)
+    rory = sailor("rory", :officer)
     sport = rory.send(Server.divisions.add("Sport"))
-    rory.send(Server.people.invite("Ann", "ann@example.com", :member))
-    ann_id = copy rory.send(Server.people.list()).filter(person => person.is_invited)[0].id
-    _ = rory.send(Server.boats.add(Details { ..details("Tern", sport, 90), crew_ids: [ann_id] }))
+    ann = rory.invite("Ann")
+    _ = rory.send(Server.boats.add(Details { ..details("Tern", sport, 90), crew_ids: [ann.id] }))
 
-    expect rory.send(Server.people.withdraw(ann_id)) fails e
+    expect rory.send(Server.people.withdraw(ann.id)) fails e
       and e.message == "They're listed aboard Tern. Take them off it first."
     expect rory.send(
       Server.divisions.delete(Seen.of(rory.send(Server.divisions.list())[0]))
@@ -92,12 +92,11 @@ test "a boat's division and its people can't be deleted from under it" {
 test "someone whose invitation is withdrawn after they're picked can be removed" with test_tabs {
   play(() => {
     club = set_up_club()
-    club.admin.send(Server.people.invite("Jo", "jo@example.com", :member))
-    tab = club.rory.client.open_tab("/boats/{club.skua}/edit")
+    jo = club.admin.invite("Jo")
+    tab = club.rory.open_tab("/boats/{club.skua}/edit")
     tab.type("Crew", "jo")
     tab.click(role(:option, "Jo (jo@example.com)"))
-    guest = club.admin.send(Server.people.list()).filter(person => person.is_invited)
-    club.admin.send(Server.people.withdraw(guest[0].id))
+    club.admin.send(Server.people.withdraw(jo.id))
     wait(20s)
 
     tab.click("Save")
@@ -111,7 +110,7 @@ test "someone whose invitation is withdrawn after they're picked can be removed"
 
 test "namesakes are told apart when a boat's people are picked" with test_tabs {
   play(() => {
-    (rory, _) = invited("rory", :officer)
+    rory = sailor("rory", :officer)
     _ = rory.send(Server.divisions.add("Sport"))
     for address in ["jo@example.com", "jo2@example.com"] {
       rory.send(Server.people.invite("Jo Lee", address, :member))
@@ -126,7 +125,7 @@ test "namesakes are told apart when a boat's people are picked" with test_tabs {
 
 test "namesakes are told apart even if one has a space that doesn't show" with test_tabs {
   play(() => {
-    (rory, _) = invited("rory", :officer)
+    rory = sailor("rory", :officer)
     _ = rory.send(Server.divisions.add("Sport"))
     rory.send(Server.people.invite("Jo Lee", "jo@example.com", :member))
     rory.send(Server.people.invite(each("Jo Lee ", "Jo  Lee"), "jo2@example.com", :member))
@@ -140,7 +139,7 @@ test "namesakes are told apart even if one has a space that doesn't show" with t
 
 test "a pasted sail number or division name isn't taken for a new one" {
   play(() => {
-    (rory, _) = invited("rory", :officer)
+    rory = sailor("rory", :officer)
     sport = rory.send(Server.divisions.add("Sport Boats"))
     _ = rory.send(Server.boats.add(details("Tern", sport, 90)))
     pasted = Details { ..details("Skua", sport, 90), sail_number: "GBR\u{a0}Tern" }

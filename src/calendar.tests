@@ -2,7 +2,7 @@
 import calls { Edit }
 import server/scenarios { checkpoint, wait }
 import ./appeals { Hearing, Status }
-import ./club { Sailor }
+import ./sailors { Sailor }
 import ./two_boats { TwoBoats, set_up_two_boats, timed }
 import ./boats
 import ./deferring
@@ -12,7 +12,7 @@ pub data Lodged { club: TwoBoats, id: Text, at: Moment }
 
 pub fn Lodged.new(club: TwoBoats, by: Sailor) -> Lodged {
   id = by.lodge(club.tern)
-  Lodged { club, at: by.client.send(Server.appeals.hearing(id)).summary.lodged_at, id }
+  Lodged { club, at: by.send(Server.appeals.hearing(id)).summary.lodged_at, id }
 }
 
 // Ann appeals Tern, so voting opens at once. Bo, Cy and Di, or the first of them, name these
@@ -25,12 +25,12 @@ pub fn voted(figures: [Int] = [9, 6, 4]) -> Lodged {
 }
 
 pub fn Lodged.day(self, number: Int) -> Moment { @at + 24h * number }
-pub fn Lodged.hearing(self) -> Hearing { @club.ann.client.send(Server.appeals.hearing(@id)) }
+pub fn Lodged.hearing(self) -> Hearing { @club.ann.send(Server.appeals.hearing(@id)) }
 pub fn Lodged.status(self) -> Status { @hearing().summary.status }
-pub fn Lodged.handicap(self) -> Int { @club.ann.client.send(Server.boats.one(@club.tern)).handicap }
+pub fn Lodged.handicap(self) -> Int { @club.ann.send(Server.boats.one(@club.tern)).handicap }
 
 pub fn Lodged.set_date(self, date: Moment?, by: Sailor) {
-  _ = by.client.send(Server.deferring.set_date(@id, Edit.of(@hearing().deferral?.until, date)))
+  _ = by.send(Server.deferring.set_date(@id, Edit.of(@hearing().deferral?.until, date)))
 }
 
 // Has Admin set the "Applies from" date.

@@ -25,7 +25,7 @@ test "at the close, the largest change that most of the whole panel backed is ma
     expect is_just_after(appeal.hearing().summary.ruling?.at, appeal.day(14))
     expect appeal.club.ed.vote(appeal.id, 9) fails e
       and e.message == "That appeal has already been decided."
-    expect appeal.club.ann.client.send(Server.votes.ballot(appeal.id)) is none
+    expect appeal.club.ann.send(Server.votes.ballot(appeal.id)) is none
   })
 }
 
@@ -36,7 +36,7 @@ test "an appeal expires if only half of the panel vote, and can be lodged again 
     expect appeal.status() is :expired and appeal.handicap() == 100
     expect appeal.club.di.vote(appeal.id, 6) fails e
       and e.message == "That appeal expired when voting closed."
-    expect appeal.club.bo.client.send(Server.votes.ballot(appeal.id)) is none
+    expect appeal.club.bo.send(Server.votes.ballot(appeal.id)) is none
     _ = appeal.club.ann.lodge(appeal.club.tern)
   })
 }
@@ -50,7 +50,7 @@ test "an appeal expires if voting is paused at the close, and lapses if the seas
     if status is :expired {
       delete_race(club.oz, club.race)
     } else {
-      club.admin.client.send(Server.seasons.start(Seen.of(1), timed))
+      club.admin.send(Server.seasons.start(Seen.of(1), timed))
     }
 
     wait_until(appeal.day(14) + 1s)
@@ -93,7 +93,7 @@ test "if the server is down at the close, the appeal ends once, on restart" {
     }
 
     wait_until(appeal.day(17))
-    placings = club.ann.client.send(Server.races.results(club.enter_race(appeal.day(15)))).placings
+    placings = club.ann.send(Server.races.results(club.enter_race(appeal.day(15)))).placings
     expect placings.map(it => it.handicap) == [100, 100]
     expect club.ann.lodge(club.tern) fails e and e.message == still_needs("2 new races")
   })
@@ -116,7 +116,7 @@ test "after a decision at the close, a boat needs two new races that count" {
     wait_until(appeal.day(17) + 2h)
     _ = club.enter_race(appeal.day(17))
     again = club.ann.lodge(club.tern)
-    evidence = club.ann.client.send(Server.appeals.hearing(again)).evidence else panic("it's open")
+    evidence = club.ann.send(Server.appeals.hearing(again)).evidence else panic("it's open")
     expect evidence.findings.map(it => it.sailed_under) == [100, 104, 104]
     expect club.bo.vote(again, 9) fails e
       and e.message == "This season's cap leaves room for −16 to +8."
@@ -131,11 +131,11 @@ test "nothing that comes after the close, and before the alarm, changes the resu
     casting = Server.votes.cast(club.ed.question(appeal.id), 9, "")
     wait(1s)
     move_clock(appeal.day(14) - server_time())
-    expect club.ed.client.send(casting) fails e and e.message == "Voting on that appeal has closed."
-    expect club.rex.client.send(Server.seasons.start(Seen.of(1), timed)) fails e
+    expect club.ed.send(casting) fails e and e.message == "Voting on that appeal has closed."
+    expect club.rex.send(Server.seasons.start(Seen.of(1), timed)) fails e
       and e.message == "Voting has just closed on an appeal. Try again in a moment."
     wait(3s)
-    club.rex.client.send(Server.seasons.start(Seen.of(1), timed))
+    club.rex.send(Server.seasons.start(Seen.of(1), timed))
     expect appeal.handicap() == 104
   })
 }
@@ -146,7 +146,7 @@ test "a vote that meets the close counts wholly, or not at all" {
     casting = Server.votes.cast(appeal.club.ed.question(appeal.id), 9, "")
     wait_until(appeal.day(14) - each(0ms, 1ms, 50ms))
     simulate(only: [], () => {
-      (cast, _) = tasks.all(() => appeal.club.ed.client.post_call(casting), () => wait(1s))
+      (cast, _) = tasks.all(() => appeal.club.ed.post_call(casting), () => wait(1s))
       expect (cast.status(), appeal.handicap()) is (200, 106) | (403, 104)
     })
   })
@@ -166,8 +166,7 @@ test "the appeal and the desk show the close, and then that it was decided there
   play(() => {
     appeal = voted()
     wait_until(appeal.day(14) - 10s)
-    (ann, ed) =
-      (appeal.club.ann.client.open_tab("/appeals/{appeal.id}"), appeal.club.ed.client.open_tab("/"))
+    (ann, ed) = (appeal.club.ann.open_tab("/appeals/{appeal.id}"), appeal.club.ed.open_tab("/"))
     deadline = "Panel's vote: voting closes on Mar 15, 2027, 9:00 AM"
     expect ann.texts(css(".stage strong")) == [deadline]
     expect ann.screen().contains("At the close, anyone who hasn't voted counts as no change.")
@@ -183,7 +182,7 @@ test "an appeal that a vote settles isn't said to be decided at the close" with 
   play(() => {
     appeal = voted([6, 6, 6])
     wait_until(appeal.day(15))
-    tab = appeal.club.ann.client.open_tab("/appeals/{appeal.id}")
+    tab = appeal.club.ann.open_tab("/appeals/{appeal.id}")
     expect tab.is_visible("Adjusted by +6, from 100 to 106") and not tab.screen().contains("close")
   })
 }
@@ -206,7 +205,7 @@ test "an expired appeal says why, as things stood at the close" with test_tabs {
     _ = club.enter_race(appeal.day(1))
     seat(club.admin, club.flo)
 
-    tab = club.ann.client.open_tab("/appeals/{appeal.id}")
+    tab = club.ann.open_tab("/appeals/{appeal.id}")
     expect tab.texts(css("main .alert")) == [
       "This appeal expired on Mar 15, 2027, 9:00 AM, since {reason}. That's no decision, so it changed nothing.",
     ]

@@ -2,25 +2,18 @@
 import calls { Edit, Seen }
 import test_tabs { BrowserTab, css }
 import time
-import server/scenarios { TestClient }
 import ../share/measures { Distance, TypedFinish }
-import ./account { signed_in }
 import ./boats { Details }
-import ./people { invited }
 import ./race_sheets { Line, Sheet }
+import ./sailors { Sailor, first_admin, sailor }
 import ./seasons { Settings }
-import ./votes { Question }
-import ./roles
 import ./divisions
-import ./appealing
 import ./committee
-
-pub data Sailor { client: TestClient, id: Text }
 
 // Tern (120), Skua (90) and Gannet (150) are in Sport, and Puffin (180) is in Cruiser. Ann owns
 // Tern, and Rory is the race officer. The cap is 12, and an appeal needs 3 races and a panel of 2.
 pub data Club {
-  admin: TestClient,
+  admin: Sailor,
   rory: Sailor,
   ann: Sailor,
   sport: Text,
@@ -42,31 +35,8 @@ pub const summer = Settings {
   new_races: 0,
 }
 
-pub fn sailor(name: Str, role: roles.Role = :member) -> Sailor {
-  (client, id) = invited(name, role)
-  Sailor { client, id }
-}
-
-pub fn Sailor.lodge(self, boat_id: Str) -> Text {
-  @client.send(Server.appealing.lodge(boat_id, "The results speak for themselves."))
-}
-
-pub fn Sailor.say_ready(self, appeal_id: Str) {
-  @client.send(Server.appealing.say_ready(appeal_id))
-}
-
-pub fn Sailor.vote(self, appeal_id: Str, change: Int, note: Str = "") {
-  @client.send(Server.votes.cast(@question(appeal_id), change, note))
-}
-
-// Someone who isn't shown the ballot makes the question up, as anyone could.
-pub fn Sailor.question(self, appeal_id: Str) -> Seen<Question> {
-  Seen.of(@client.send(Server.votes.ballot(appeal_id))?.question
-    else Question { appeal_id, races: 3, median: none, my_vote: none })
-}
-
 pub fn set_up_club() -> Club {
-  (admin, rory, ann) = (signed_in("admin"), sailor("rory", :officer), sailor("ann"))
+  (admin, rory, ann) = (first_admin(), sailor("rory", :officer), sailor("ann"))
   admin.send(Server.seasons.start(Seen.of(0), summer))
   (sport, cruiser) =
     (admin.send(Server.divisions.add("Sport")), admin.send(Server.divisions.add("Cruiser")))
@@ -104,7 +74,7 @@ pub fn Club.seat(self, name: Str) -> Sailor {
   member
 }
 
-pub fn Club.enter(self, sheet: Sheet) -> Text { @rory.client.send(Server.race_sheets.add(sheet)) }
+pub fn Club.enter(self, sheet: Sheet) -> Text { @rory.send(Server.race_sheets.add(sheet)) }
 
 // Enters three races out of order, and returns the id of the last. Their corrected times are:
 //

@@ -1,8 +1,9 @@
 import calls { Seen }
 import test_tabs { css }
 import server/scenarios
-import ./club { details, sailor, set_up_club }
+import ./club { details, set_up_club }
 import ./main { play }
+import ./sailors { sailor }
 import ./two_boats { change_boat, delete_division, set_up_two_boats, timed }
 import ./people
 import ./seasons
@@ -20,7 +21,7 @@ test "an admin chooses the committee, and everyone sees where each of them sails
       office.click("{name}@example.com is on the committee")
     }
 
-    tab = club.ann.client.open_tab("/club")
+    tab = club.ann.open_tab("/club")
     expect tab.texts(css(".committee li strong")) == ["ann", "cy"]
     expect tab.texts(css(".committee li small"))
       == ["Stands aside for Cruiser and Sport", "Votes on every division"]
@@ -37,7 +38,7 @@ fn said_of(tab: test_tabs.BrowserTab, name: Str) -> Text {
 test "the list names a member's rivals that have left their divisions" with test_tabs {
   play(() => {
     club = set_up_two_boats(timed)
-    tab = club.admin.client.open_tab("/")
+    tab = club.admin.open_tab("/")
     change_boat(club.oz, club.gull, boat => boat.crew_ids.push(club.bo.id))
     change_boat(club.oz, club.gull, boat => boat.crew_ids = [club.oz.id])
     expect said_of(tab, "bo") == "Stands aside for Sport"
@@ -52,7 +53,7 @@ test "the list names a member's rivals that have left their divisions" with test
     expect said_of(tab, "bo") == "Stands aside for Gull and Tern"
     expect said_of(tab, "cy") == "Votes on every division"
 
-    club.admin.client.send(Server.seasons.start(Seen.of(1), timed))
+    club.admin.send(Server.seasons.start(Seen.of(1), timed))
     for name in ["bo", "cy"] { expect said_of(tab, name) == "Votes on every division" }
   })
 }
@@ -62,11 +63,11 @@ test "a long list of rivals isn't cut off on a phone" with test_tabs {
     club = set_up_two_boats(timed)
     change_boat(club.oz, club.gull, boat => boat.crew_ids.push(club.bo.id))
     for name in ["Guillemot", "Kittiwake", "Razorbill", "Shearwater", "Storm Petrel"] {
-      id = club.oz.client.send(Server.boats.add(details(name, club.sport, 100)))
+      id = club.oz.send(Server.boats.add(details(name, club.sport, 100)))
       change_boat(club.oz, id, boat => boat.division_id = club.cruiser)
     }
 
-    tab = club.admin.client.open_tab("/club")
+    tab = club.admin.open_tab("/club")
     tab.resize(360, 800)
     expect not tab.overflows_horizontally(css(".committee small", showing: "Storm Petrel"))
   })
@@ -76,9 +77,9 @@ test "a race officer can't change the committee, even by disabling someone" {
   play(() => {
     club = set_up_club()
     club.admin.send(Server.committee.set_seat(club.ann.id, true))
-    expect club.rory.client.send(Server.committee.set_seat(club.ann.id, false)) fails e
+    expect club.rory.send(Server.committee.set_seat(club.ann.id, false)) fails e
       and e.message == "Only an admin can do that."
-    expect club.rory.client.send(Server.people.set_disabled(club.ann.id, true)) fails e
+    expect club.rory.send(Server.people.set_disabled(club.ann.id, true)) fails e
       and e.message == "Only an admin can disable a committee member."
     expect club.admin.send(Server.committee.list()).size == 1
   })
@@ -91,9 +92,8 @@ test "only people who can sign in are on the committee" {
     club.admin.send(Server.people.set_disabled(club.ann.id, true))
     expect club.admin.send(Server.committee.list()).is_empty()
 
-    club.admin.send(Server.people.invite("Cy", "cy@example.com", :member))
-    cy_id = copy club.admin.send(Server.people.list()).filter(person => person.is_invited)[0].id
-    for id in [club.ann.id, cy_id] {
+    cy = club.admin.invite("Cy")
+    for id in [club.ann.id, cy.id] {
       expect club.admin.send(Server.committee.set_seat(id, true)) fails e
         and e.message == "Only someone who can sign in can join the committee."
     }

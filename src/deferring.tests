@@ -3,8 +3,8 @@ import tasks
 import test_tabs { BrowserTab, css }
 import server/scenarios { becomes_true, move_clock, wait }
 import ./calendar { Lodged, server_time, voted, wait_until }
-import ./club { Sailor }
 import ./main { play }
+import ./sailors { Sailor }
 import ./two_boats { change_boat, set_up_two_boats, timed }
 import ./account
 import ./appealing
@@ -20,7 +20,7 @@ const has_stake =
 const out_of_range = "Choose a time after the appeal was lodged, by 90 days at most."
 
 fn seen_by(member: Sailor, appeal: Lodged) -> (Moment, Text)? {
-  shown = try member.client.send(Server.appeals.hearing(appeal.id)).deferral
+  shown = try member.send(Server.appeals.hearing(appeal.id)).deferral
   (shown.until, shown.set_by)
 }
 
@@ -76,13 +76,13 @@ test "a date stays as it was set once voting has closed, or the appeal has ended
     clearing = Server.deferring.set_date(appeal.id, Edit.of(some(appeal.day(30)), none))
     wait(1s)
     match ending {
-      "withdrawal" => club.ann.client.send(Server.appealing.withdraw(appeal.id))
-      "season" => club.admin.client.send(Server.seasons.start(calls.Seen.of(1), timed))
+      "withdrawal" => club.ann.send(Server.appealing.withdraw(appeal.id))
+      "season" => club.admin.send(Server.seasons.start(calls.Seen.of(1), timed))
       "close" => move_clock(appeal.day(14) - server_time())  // The alarm hasn't noticed yet.
       else => wait_until(appeal.day(14) + 1s)
     }
 
-    expect club.admin.client.send(clearing) fails e and e.message == refusal
+    expect club.admin.send(clearing) fails e and e.message == refusal
     expect seen_by(club.flo, appeal) == some((appeal.day(30), "Admin"))
   })
 }
@@ -92,15 +92,15 @@ test "a date outlasts its setter's name and neutrality, and saving it again chan
     appeal = voted([])
     club = appeal.club
     appeal.defer(appeal.day(10))
-    _ = club.admin.client.send(Server.account.rename(Edit.of("Admin", "Al")))
+    _ = club.admin.send(Server.account.rename(Edit.of("Admin", "Al")))
 
     // Whoever has been crew this season stays a rival.
     change_boat(club.oz, club.gull, boat => boat.crew_ids.push(club.admin.id))
     change_boat(club.oz, club.gull, boat => boat.crew_ids = [club.oz.id])
     expect appeal.defer(appeal.day(11)) fails e and e.message == has_stake
 
-    club.admin.client.send(Server.people.set_role(club.flo.id, :admin))
-    flo = Sailor { ..club.flo, client: account.signed_in("flo") }
+    club.admin.send(Server.people.set_role(club.flo.id, :admin))
+    flo = club.flo.signed_in_again()
     appeal.set_date(appeal.day(10), by: flo)
     expect seen_by(club.ann, appeal) == some((appeal.day(10), "Admin (now Al)"))
     appeal.set_date(appeal.day(11), by: flo)
@@ -115,7 +115,7 @@ test "of two dates that are set at once, one is saved and the other is refused" 
     simulate(only: [], () => {
       replies = tasks.map_index(2, i => {
         setting = Server.deferring.set_date(appeal.id, Edit.of(none, some(dates[i])))
-        appeal.club.admin.client.post_call(setting).status()
+        appeal.club.admin.post_call(setting).status()
       })
 
       expect replies.sorted() == [200, 400]
@@ -131,11 +131,8 @@ test "an admin sets, changes and clears the date on the appeal's screen" with te
     appeal = voted([6])
     club = appeal.club
     address = "/appeals/{appeal.id}"
-    (admin, rex, flo) = (
-      club.admin.client.open_tab(address),
-      club.rex.client.open_tab(address),
-      club.flo.client.open_tab(address),
-    )
+    (admin, rex, flo) =
+      (club.admin.open_tab(address), club.rex.open_tab(address), club.flo.open_tab(address))
     expect banner(rex) == [] and banner(flo) == []
 
     admin.click("Set a date")
@@ -176,7 +173,7 @@ test "an appeal that has ended still shows its date, and what came of it" with t
     appeal.defer(appeal.day(day))
     wait_until(appeal.day(3))
     appeal.club.di.vote(appeal.id, change)
-    expect banner(appeal.club.admin.client.open_tab("/appeals/{appeal.id}"))
+    expect banner(appeal.club.admin.open_tab("/appeals/{appeal.id}"))
       == ["Applies from Mar {day + 1}, 2027, 9:00 AM", "Set by Admin. {effect}"]
   })
 }

@@ -24,12 +24,12 @@ test "a race can be entered again under other handicaps, and every member sees w
     wait(10m)
     change_boat(club.oz, club.gull, boat => boat.first_handicap = 160)
     _ = club.enter_race(february(6))
-    found = club.ann.client.send(Server.evidence.for_boat(club.tern)) else panic("there's a season")
+    found = club.ann.send(Server.evidence.for_boat(club.tern)) else panic("there's a season")
     expect found.findings.map(finding => finding.implied) == [172]
 
     kill()
     start([])
-    tab = club.ann.client.open_tab("/races")
+    tab = club.ann.open_tab("/races")
     expect tab.is_visible("Deleted races")
     expect rows(tab, "Deleted races")
       == ["Opener | Feb 6, 2027, 11:00 AM | Tern 100, Gull 100 | oz | Mar 1, 2027, 9:10 AM"]
@@ -43,10 +43,10 @@ test "the record has a boat that was taken off first, and outlasts new names and
     change_boat(club.oz, club.gull, boat => boat.first_handicap = 160)
     delete_race(club.oz, club.race)
 
-    _ = club.oz.client.send(Server.account.rename(Edit.of("oz", "bo")))
+    _ = club.oz.send(Server.account.rename(Edit.of("oz", "bo")))
     change_boat(club.oz, club.tern, boat => boat.name = "Skua")
-    club.admin.client.send(Server.seasons.start(Seen.of(1), spring))
-    expect club.ann.client.send(Server.races.deleted()).map(it => "{it.boats}, by {it.deleted_by}")
+    club.admin.send(Server.seasons.start(Seen.of(1), spring))
+    expect club.ann.send(Server.races.deleted()).map(it => "{it.boats}, by {it.deleted_by}")
       == ["Tern (now Skua) 100, Gull 100 (taken off earlier), by oz (now bo)"]
   })
 }
@@ -55,22 +55,21 @@ test "a deleted race doesn't stop its boats from being deleted, or the opening f
   play(() => {
     club = set_up_two_boats()
     delete_race(club.oz, club.race)
-    office = club.admin.client
+    office = club.admin
     office.send(Server.boats.delete(Seen.of(office.send(Server.boats.to_edit(club.gull)))))
     _ = office.send(Server.seasons.update(1, Edit.of(spring, Settings {
       ..spring,
       opening: february(7),
     })))
 
-    expect club.ann.client.send(Server.races.deleted()).map(it => it.boats)
-      == ["Tern 100, Gull 100"]
+    expect club.ann.send(Server.races.deleted()).map(it => it.boats) == ["Tern 100, Gull 100"]
   })
 }
 
 test "a boat that's taken off a race, in place of deleting it, still shows there with its handicap" {
   play(() => {
     club = set_up_two_boats()
-    tab = club.ann.client.open_tab("/races/{club.race}")
+    tab = club.ann.open_tab("/races/{club.race}")
     expect not tab.screen().contains("Taken off")
     change_race(club.oz, club.race, sheet => sheet.lines[1].finish = none)
     change_boat(club.oz, club.gull, boat => boat.first_handicap = 160)

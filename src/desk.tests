@@ -1,8 +1,8 @@
 import test_tabs { BrowserTab, css }
 import server/scenarios { becomes_true, wait }
-import ./account { signed_in }
 import ./club { Case, february, set_up_case }
 import ./main { play }
+import ./sailors { first_admin }
 import ./divisions
 
 with scenarios, test_tabs
@@ -20,7 +20,7 @@ test "a committee member's desk has just the appeals that are waiting for their 
     )
     _ = club.enter(club.sheet("Fourth", february(27), 5, ["", "1:00:00", "1:05:00", ""]))
     _ = (club.ann.lodge(club.gannet), club.ann.lodge(club.skua))
-    tab = bo.client.open_tab("/")
+    tab = bo.open_tab("/")
     expect boats_under(tab, "Waiting for your vote") == ["Tern", "Skua"]
     expect boats_under(tab, "Open appeals") == ["Gannet"]
 
@@ -41,7 +41,7 @@ test "an owner's desk has the boats that they sail, and the decisions with the l
       wait(1m)
     }
 
-    tab = club.ann.client.open_tab("/")
+    tab = club.ann.open_tab("/")
     expect tab.has_text(css(".masthead"), "after 3 races, and can move by up to 12 seconds a mile")
     expect tab.texts(css(".boat-card :is(strong, b, p)")) == [
       "Tern",
@@ -60,7 +60,7 @@ test "an owner's desk has the boats that they sail, and the decisions with the l
 
 test "a new club's admin is shown what's left to set up, and every screen works while it's empty" {
   play(() => {
-    admin = signed_in("admin")
+    admin = first_admin()
     _ = admin.send(Server.divisions.add("Sport"))
     tab = admin.open_tab("/")
     expect tab.texts(css(".steps s")) == ["Add the divisions"] and tab.count(css(".steps a")) == 4

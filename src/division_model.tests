@@ -50,7 +50,7 @@ data Model {
 fn Model.new() -> Model {
   club = set_up_two_boats(season)
   seat(club.admin, club.flo)
-  puffin = club.admin.client.send(Server.boats.add(details("Puffin", club.cruiser, 100)))
+  puffin = club.admin.send(Server.boats.add(details("Puffin", club.cruiser, 100)))
   Model {
     divisions: [
       ModelDivision { id: club.sport, name: "Sport" },
@@ -80,14 +80,11 @@ fn Model.take_step(edit self, edit rng: random.Rng, number: Int) {
     :rename => {
       ModelDivision { id, name } = @divisions[division]
       @divisions[division].name =
-        office.client.send(Server.divisions.rename(id, Edit.of(name, "Renamed {number}")))
+        office.send(Server.divisions.rename(id, Edit.of(name, "Renamed {number}")))
     }
     :replace => {
       (emptied, name) = (copy @divisions[division].id, "New {number}")
-      @divisions[division] = ModelDivision {
-        id: office.client.send(Server.divisions.add(name)),
-        name,
-      }
+      @divisions[division] = ModelDivision { id: office.send(Server.divisions.add(name)), name }
 
       for moved in @boats { @save_division(moved) }
       delete_division(office, emptied)
@@ -100,7 +97,7 @@ fn Model.take_step(edit self, edit rng: random.Rng, number: Int) {
       @open = ModelAppeal { id: @club.ann.lodge(@club.tern), division: @division_of(0) }
     }
     :new_season => {
-      office.client.send(Server.seasons.start(Seen.of(@season), season))
+      office.send(Server.seasons.start(Seen.of(@season), season))
       if @open.take() is some(lapsed) { @ended.push(lapsed) }
       (@season, @withdrawals, @been_in) = (@season + 1, 0, [])
       @enter_race(number)
@@ -162,7 +159,7 @@ fn Model.correct_race(edit self) {
 fn Model.end(edit self, appeal: ModelAppeal, drawn: Ending) {
   ending = if drawn is :withdrawal and @withdrawals == 3 { Ending.expiry } else { drawn }
   if ending is :withdrawal {
-    @club.ann.client.send(Server.appealing.withdraw(appeal.id))
+    @club.ann.send(Server.appealing.withdraw(appeal.id))
     @withdrawals += 1
   }
 
@@ -178,7 +175,7 @@ fn Model.end(edit self, appeal: ModelAppeal, drawn: Ending) {
 }
 
 fn Model.compare(self) {
-  ann = @club.ann.client
+  ann = @club.ann
   for race in @races {
     placings = ann.send(Server.races.results(race.id)).placings
     for i, boat in @boats {

@@ -1,13 +1,13 @@
 import test_tabs { css }
 import server/scenarios
 import ./main { play }
-import ./people { invited }
+import ./sailors { sailor }
 
 with scenarios
 
 test "a race officer adds, renames and deletes divisions" with test_tabs {
   play(() => {
-    tab = invited("rory", :officer).0.open_tab("/club")
+    tab = sailor("rory", :officer).open_tab("/club")
     expect tab.is_visible("There are no divisions yet.")
     for name in ["Racers", "White Sails", "whitesails"] {
       tab.type("New division", name)
@@ -25,7 +25,7 @@ test "a race officer adds, renames and deletes divisions" with test_tabs {
 
 test "a member sees the divisions, but can't change them" with test_tabs {
   play(() => {
-    ((rory, _), (ann, _)) = (invited("rory", :officer), invited("ann"))
+    (rory, ann) = (sailor("rory", :officer), sailor("ann"))
     _ = rory.send(Server.divisions.add("Sport"))
     tab = ann.open_tab("/club")
     expect tab.is_visible("Sport") and not tab.is_visible("Add division")

@@ -16,7 +16,7 @@ test "a boat's screen shows what each race implies, and suggests the median" {
     _ = club.enter(club.sheet("Gale", february(21), 5, ["DNF", "0:57:30", "1:03:30", ""]))
     _ = club.enter(club.sheet("Calm", february(22), 5, ["2:00:00", "DNF", "DSQ", ""]))
 
-    tab = club.ann.client.open_tab("/boats/{club.tern}")
+    tab = club.ann.open_tab("/boats/{club.tern}")
     expect rows(tab, "Race by race") == [
       "Opener Feb 6, 2027 | 3 of 3 | 5.00 | 120 | 0:51:00 | 0:50:15.5 | 129",
       "Harbour Cup Feb 13, 2027 | 2 of 4 | 10.00 | 120 | 1:40:00 | 1:40:50 | 115",
@@ -39,7 +39,7 @@ test "the chart draws each race, the median, the handicap and the cap where its 
   play(() => {
     club = set_up_club()
     _ = club.sail_three_races()
-    tab = club.ann.client.open_tab("/boats/{club.tern}")
+    tab = club.ann.open_tab("/boats/{club.tern}")
 
     // Each second per mile is a sixtieth of the height.
     expect tab.texts(css(".axis")) == ["100", "110", "120", "130", "140", "150", "160"]
@@ -71,7 +71,7 @@ test "a disastrous race is drawn off the scale, and the suggestion stops at the 
     club = set_up_club()
     _ = club.sail_three_races()
     _ = club.enter(club.sheet("Aground", february(21), 5, ["2:00:00", "0:57:30", "", ""]))
-    tab = club.ann.client.open_tab("/boats/{club.tern}")
+    tab = club.ann.open_tab("/boats/{club.tern}")
     expect tab.texts(css(".off-scale text")) == ["840 ↑"]
     expect tab.texts(css(".stats dd"))[2..6]
       == ["139.5", "from 4 races", "+12", "to 132, as far as the cap allows"]
@@ -82,7 +82,7 @@ test "there's no suggestion without enough of this season's races" {
   play(() => {
     club = set_up_club()
     _ = club.sail_three_races()
-    tab = club.ann.client.open_tab("/boats/{club.puffin}")
+    tab = club.ann.open_tab("/boats/{club.puffin}")
     expect tab.texts(css(".suggestion dd")) == ["–", "needs 2 more races"]
 
     club.admin.send(Server.seasons.start(Seen.of(1), summer))

@@ -2,45 +2,29 @@
 import calls { Seen }
 import random
 import test_tabs { css }
-import server/scenarios { anonymous, checkpoint }
-import ./account { mailed_code, signed_in }
-import ./club { Sailor, february }
+import server/scenarios
+import ./club { february }
 import ./main { play }
+import ./sailors { Invitee, Sailor }
 import ./two_boats { TwoBoats, change_boat, seat, set_up_two_boats, timed }
 import ./appeals
 import ./people
-import ./reset
 import ./seasons
 
 with scenarios, test_tabs
 
 const has_sailed = "They've been listed aboard a boat since this season's first race was entered, so their account has to stay, to keep them from voting on their rivals. Disabling them ends their link."
 
-// `code` is the one in their link.
-data Invitee { name: Text, id: Text, code: Text }
-
-fn invite(by: Sailor, name: Str) -> Invitee {
-  since = checkpoint()
-  by.client.send(Server.people.invite(name, "{name.lower_ascii()}@example.com", :member))
-  listed = by.client.send(Server.people.list()).first_where(it => it.name == name)
-  Invitee { name, id: listed?.id else panic("they're listed"), code: mailed_code(name, since) }
-}
-
-fn Invitee.accept(self) -> Sailor {
-  anonymous().send(Server.reset.set_password(@code, "a-password"))
-  Sailor { client: signed_in(@name.lower_ascii()), id: @id }
-}
-
-fn Invitee.withdraw(self, by: Sailor) { by.client.send(Server.people.withdraw(@id)) }
+fn Invitee.withdraw(self, by: Sailor) { by.send(Server.people.withdraw(@id)) }
 
 fn Invitee.set_disabled(self, is_disabled: Bool, by: Sailor) {
-  by.client.send(Server.people.set_disabled(@id, is_disabled))
+  by.send(Server.people.set_disabled(@id, is_disabled))
 }
 
 test "someone who was crew before they accepted stays a rival, whoever invites them again" {
   play(() => {
     club = set_up_two_boats(timed)
-    first = invite(club.oz, "Pat")
+    first = club.oz.invite("Pat")
     change_boat(club.oz, club.gull, boat => boat.crew_ids.push(first.id))
     change_boat(club.oz, club.gull, boat => boat.crew_ids = [club.oz.id])
     for staff in [club.oz, club.admin] {
@@ -52,12 +36,12 @@ test "someone who was crew before they accepted stays a rival, whoever invites t
       expect first.accept() fails e and e.code == "bad-link"
     }
 
-    pat = invite(club.oz, "Pat").accept()
+    pat = club.oz.invite("Pat").accept()
     seat(club.admin, pat)
     id = club.ann.lodge(club.tern)
     expect pat.vote(id, -12) fails e and e.message.starts_with("You've been in a division")
     for voter in [club.bo, club.cy] { voter.vote(id, -12) }
-    hearing = club.ann.client.send(Server.appeals.hearing(id))
+    hearing = club.ann.send(Server.appeals.hearing(id))
     expect hearing.summary.status is :open and hearing.votes_cast == 2
     expect club.panel(id) == ["bo", "cy", "di", "ed"]
   })
@@ -66,24 +50,24 @@ test "someone who was crew before they accepted stays a rival, whoever invites t
 test "an invited owner whom an appeal waits for keeps their name until the season ends" {
   play(() => {
     club = set_up_two_boats(timed)
-    invite(club.oz, "Kim").withdraw(by: club.oz)
-    pat = invite(club.oz, "Pat")
+    club.oz.invite("Kim").withdraw(by: club.oz)
+    pat = club.oz.invite("Pat")
     change_boat(club.admin, club.tern, boat => boat.owner_ids.push(pat.id))
     id = club.rex.lodge(club.tern)
     change_boat(club.admin, club.tern, boat => boat.owner_ids = [club.ann.id])
-    office = club.admin.client.open_tab("/people")
+    office = club.admin.open_tab("/people")
     office.click("Change pat@example.com")
     office.click("Withdraw invitation")
     expect office.is_visible(has_sailed)
 
-    ann = club.ann.client.open_tab("/appeals/{id}")
+    ann = club.ann.open_tab("/appeals/{id}")
     ann.click("Ready for the vote")
     ann.click("I'm ready")
     expect ann.texts(css(".stage small")) == ["It opens sooner once Pat is ready."]
 
-    club.admin.client.send(Server.seasons.start(Seen.of(1), timed))
+    club.admin.send(Server.seasons.start(Seen.of(1), timed))
     pat.withdraw(by: club.oz)
-    expect not club.oz.client.send(Server.people.list()).any(it => it.is_invited)
+    expect not club.oz.send(Server.people.list()).any(it => it.is_invited)
   })
 }
 
@@ -114,11 +98,11 @@ fn Model.take_step(edit self, club: TwoBoats, step: Step, number: Int) {
       @is_racing = true
     }
     (:new_season, _) => {
-      ending = club.admin.client.send(Server.seasons.current())?.number else 0
-      club.admin.client.send(Server.seasons.start(Seen.of(ending), timed))
+      ending = club.admin.send(Server.seasons.current())?.number else 0
+      club.admin.send(Server.seasons.start(Seen.of(ending), timed))
       (@is_racing, @is_rival) = (false, false)
     }
-    (:invite, _) | (_, none) => @pat = invite(club.oz, "Pat")
+    (:invite, _) | (_, none) => @pat = club.oz.invite("Pat")
     (:withdraw, some(pat)) => if @is_rival {
       expect pat.withdraw(by: club.oz) fails e and e.message == has_sailed
     } else if @is_aboard {
@@ -154,7 +138,7 @@ test "Pat votes just if they've been no rival, whatever is done with their invit
     for number in 0..24 { model.take_step(club, steps[rng.below(steps.size)], number) }
     model.take_step(club, :race, 24)
 
-    pat = invite(club.oz, "Pat").accept()
+    pat = club.oz.invite("Pat").accept()
     seat(club.admin, pat)
     id = club.ann.lodge(club.tern)
     expect club.panel(id).has("Pat") == not model.is_rival

@@ -19,7 +19,7 @@ const tabs: List<(Text, Text)> = [
 test "each tab opens its screen from each of the others, on a phone too" {
   set_time_limit(2m)
   play(() => {
-    tab = set_up_two_boats(timed).oz.client.open_tab("/boats")
+    tab = set_up_two_boats(timed).oz.open_tab("/boats")
     tab.resize(each(1200, 360), 800)
     expect tab.texts(css("header nav a")) == tabs.map(it => it.0)
     for from in tabs {
@@ -47,7 +47,7 @@ test "every link on every screen leads to one that opens" {
     ]
 
     stray_link = "a" + screens.map(address => `:not([href="` + address + `"])`).join("")
-    tab = club.rex.client.open_tab("/")
+    tab = club.rex.open_tab("/")
     for address in screens {
       tab.visit(address)
       expect not tab.is_visible("Back to the appeal desk")

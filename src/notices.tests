@@ -2,9 +2,9 @@
 import calls { Seen }
 import test_tabs { css, open_tab }
 import server/scenarios { Checkpoint, checkpoint, kill, set_peer, start, wait }
-import ./account { sign_in_by_form }
 import ./calendar { is_just_after, Lodged, voted, wait_until }
 import ./main { play }
+import ./sailors { sign_in_by_form }
 import ./two_boats { change_boat, seat, set_up_two_boats, spring, timed, unseat }
 import ./people
 import ./seasons
@@ -139,7 +139,7 @@ test "an appeal that has lapsed sends no reminder or result" {
     appeal = voted()
     var post = Post()
     wait_until(appeal.day(5))
-    appeal.club.admin.client.send(Server.seasons.start(Seen.of(1), timed))
+    appeal.club.admin.send(Server.seasons.start(Seen.of(1), timed))
     for day in [7, 14, 20] {
       wait_until(appeal.day(day))
       expect post.read(appeal) == []
@@ -248,11 +248,11 @@ test "nobody who is disabled is mailed, even if the mail was already waiting" {
   play(() => {
     club = set_up_two_boats(timed)
     change_boat(club.admin, club.tern, boat => boat.owner_ids += [club.flo.id, club.gus.id])
-    club.admin.client.send(Server.people.set_disabled(club.flo.id, true))
+    club.admin.send(Server.people.set_disabled(club.flo.id, true))
     var post = Post()
     set_peer("smtp", :down)
     appeal = Lodged(club, by: club.rex)
-    club.admin.client.send(Server.people.set_disabled(club.gus.id, true))
+    club.admin.send(Server.people.set_disabled(club.gus.id, true))
     set_peer("smtp", :ok)
     wait(5m)
     expect post.read(appeal) == to(["ann"], appealed(opens: 8))

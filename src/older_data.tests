@@ -1,9 +1,8 @@
 // Opens a data folder from the release before races and appeals recorded divisions. That release
 // saved the club in two_boats.tests, with Ann's appeal of Tern, which Bo, Cy and Di decided for +6.
 import server/scenarios { anonymous, checkpoint }
-import ./account { mailed_code, signed_in }
-import ./club { Sailor }
 import ./main { play_from }
+import ./sailors { Sailor, first_admin, mailed_code }
 import ./two_boats { change_boat, change_race }
 import ./appeals
 import ./boats
@@ -20,31 +19,30 @@ fn sign_in_as_admin() -> Sailor {
   since = checkpoint()
   anonymous().send(Server.reset.send_link("admin@example.com"))
   anonymous().send(Server.reset.set_password(mailed_code("admin", since), "a-password"))
-  Sailor { client: signed_in("admin"), id: "" }
+  first_admin()
 }
 
 test "older data opens as it was saved, and its divisions follow the boat" {
   play_from(saved_files, () => {
     admin = sign_in_as_admin()
-    office = admin.client
     (race, appeal) =
-      (office.send(Server.races.list())[0].id, office.send(Server.appeals.list())[0].id)
-    placings = office.send(Server.races.results(race)).placings
+      (admin.send(Server.races.list())[0].id, admin.send(Server.appeals.list())[0].id)
+    placings = admin.send(Server.races.results(race)).placings
     expect placings.map(it => "{it.boat} {it.division} {it.handicap} {it.corrected else 0}")
       == ["Gull Sport 100 3100", "Tern Sport 100 3160"]
-    hearing = office.send(Server.appeals.hearing(appeal))
+    hearing = admin.send(Server.appeals.hearing(appeal))
     expect hearing.summary.division == "Sport" and hearing.summary.ruling?.change == 6
     expect hearing.committee.map(it => it.name) == ["bo", "cy", "di", "ed"]
-    expect office.send(Server.boats.list()).map(it => "{it.name} {it.handicap}")
+    expect admin.send(Server.boats.list()).map(it => "{it.name} {it.handicap}")
       == ["Tern 106", "Gull 100"]
 
     // A correction doesn't take the division of its own day for the one that the boat raced in.
-    [sport, cruiser] = office.send(Server.divisions.list()) else panic("it has two divisions")
+    [sport, cruiser] = admin.send(Server.divisions.list()) else panic("it has two divisions")
     for division in [cruiser, sport] {
       change_boat(admin, hearing.boat.id, boat => boat.division_id = division.id)
       change_race(admin, race, sheet => sheet.name = "With Tern in {division.name}")
-      expect office.send(Server.races.results(race)).placings[1].division == division.name
-      expect office.send(Server.appeals.list())[0].division == division.name
+      expect admin.send(Server.races.results(race)).placings[1].division == division.name
+      expect admin.send(Server.appeals.list())[0].division == division.name
     }
   })
 }

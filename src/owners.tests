@@ -4,8 +4,9 @@ import tasks
 import test_tabs { css }
 import server/scenarios
 import ./boats { Details }
-import ./club { Sailor, details, february }
+import ./club { details, february }
 import ./main { play }
+import ./sailors { Sailor }
 import ./two_boats { TwoBoats, change_boat, delete_race, set_up_two_boats, timed }
 import ./appealing
 import ./appeals
@@ -21,14 +22,14 @@ fn set_owners(by: Sailor, boat_id: Str, owners: [Sailor]) {
 }
 
 fn owners_of(club: TwoBoats, boat_id: Str) -> Text {
-  club.ann.client.send(Server.boats.one(boat_id)).owners
+  club.ann.send(Server.boats.one(boat_id)).owners
 }
 
 // Flo becomes a race officer, and the owner of Puffin, in Cruiser. Returns Puffin's id.
 fn add_puffin(club: TwoBoats) -> Text {
-  club.admin.client.send(Server.people.set_role(club.flo.id, :officer))
+  club.admin.send(Server.people.set_role(club.flo.id, :officer))
   puffin = Details { ..details("Puffin", club.cruiser, 100), owner_ids: [club.flo.id] }
-  club.admin.client.send(Server.boats.add(puffin))
+  club.admin.send(Server.boats.add(puffin))
 }
 
 test "a rival can't change who owns a boat, but can change the rest of it" {
@@ -45,14 +46,14 @@ test "a rival can't change who owns a boat, but can change the rest of it" {
     expect owners_of(club, tern) == "ann"
     change_boat(oz, tern, boat => (boat.name, boat.crew_ids) = ("Arctic Tern", [gus.id]))
     skua = Details { ..details("Skua", club.sport, 100), owner_ids: [flo.id] }
-    expect owners_of(club, oz.client.send(Server.boats.add(skua))) == "flo"
+    expect owners_of(club, oz.send(Server.boats.add(skua))) == "flo"
 
     set_owners(rex, gull, [rex, flo])
     expect set_owners(oz, gull, [rex]) fails e and e.message.ends_with(needs_no_stake)
     set_owners(admin, tern, [ann, flo])
     expect [tern, gull].map(id => owners_of(club, id)) == ["ann, flo", "rex, flo"]
 
-    admin.client.send(Server.seasons.start(Seen.of(1), timed))
+    admin.send(Server.seasons.start(Seen.of(1), timed))
     set_owners(oz, tern, [ann])
     expect owners_of(club, tern) == "ann"
   })
@@ -64,11 +65,11 @@ test "whoever lodged a boat's open appeal can't change who owns it" {
     TwoBoats { ann, flo, gus, tern, .. } = club
     _ = add_puffin(club)
     id = flo.lodge(tern)
-    _ = ann.client.send(Server.appealing.reply(id, Edit.of("", "We tore a sail.")))
+    _ = ann.send(Server.appealing.reply(id, Edit.of("", "We tore a sail.")))
     expect set_owners(flo, tern, [flo]) fails e and e.message.ends_with(needs_no_stake)
-    expect ann.client.send(Server.appeals.hearing(id)).reply == "We tore a sail."
+    expect ann.send(Server.appeals.hearing(id)).reply == "We tore a sail."
 
-    flo.client.send(Server.appealing.withdraw(id))
+    flo.send(Server.appealing.withdraw(id))
     set_owners(flo, tern, [ann, gus])
     expect owners_of(club, tern) == "ann, gus"
   })
@@ -106,15 +107,13 @@ test "a rival is judged as things stood, so leaving the division doesn't free hi
 test "a rival's save can't undo a change of owners that's made at the same time" {
   play(() => {
     club = set_up_two_boats(timed)
-    was = club.oz.client.send(Server.boats.to_edit(club.tern)).details
+    was = club.oz.send(Server.boats.to_edit(club.tern)).details
     renaming = Server.boats.update(club.tern, Edit.of(was, Details { ..was, name: "Arctic Tern" }))
     with_flo = Details { ..was, owner_ids: [club.ann.id, club.flo.id] }
     adding = Server.boats.update(club.tern, Edit.of(was, with_flo))
     simulate(only: [], () => {
-      (renamed, added) = tasks.all(
-        () => club.oz.client.post_call(renaming),
-        () => club.admin.client.post_call(adding),
-      )
+      (renamed, added) =
+        tasks.all(() => club.oz.post_call(renaming), () => club.admin.post_call(adding))
       expect (renamed.status(), added.status(), owners_of(club, club.tern)) is (200, 400, "ann")
         | (400, 200, "ann, flo")
     })
@@ -124,7 +123,7 @@ test "a rival's save can't undo a change of owners that's made at the same time"
 test "the boat's form tells a rival who has to change its owners" {
   play(() => {
     club = set_up_two_boats(timed)
-    tab = club.oz.client.open_tab("/boats/{club.tern}/edit")
+    tab = club.oz.open_tab("/boats/{club.tern}/edit")
     tab.type("Owners", "gus")
     tab.click(css("[role=option]", text: "gus (gus@example.com)"))
     tab.click("Save")

@@ -27,19 +27,19 @@ test "a rival can't take anyone off a panel, or put anyone on a full one" {
       expect unseat(club.rex, member) fails e and e.message == has_a_stake
     }
 
-    expect club.rex.client.send(Server.people.set_disabled(club.cy.id, true)) fails e
+    expect club.rex.send(Server.people.set_disabled(club.cy.id, true)) fails e
       and e.message == has_a_stake
     expect change_boat(club.oz, club.gull, boat => boat.crew_ids.push(club.bo.id)) fails e
       and e.message == has_a_stake
 
     for member in [club.flo, club.gus] {
       seat(club.rex, member)
-      expect member.client.send(Server.votes.ballot(id)) is none
+      expect member.send(Server.votes.ballot(id)) is none
     }
 
     expect club.panel(id) == ["bo", "cy", "di", "ed"] and club.cy.question(id).value.my_vote == 6
     club.di.vote(id, 6)
-    expect club.ann.client.send(Server.boats.one(club.tern)).handicap == 106
+    expect club.ann.send(Server.boats.one(club.tern)).handicap == 106
     expect club.panel(club.ann.lodge(club.tern)) == ["bo", "cy", "di", "ed", "flo", "gus"]
   })
 }
@@ -48,12 +48,12 @@ test "a rival can't take anyone off a panel by adding a boat or moving one, even
   play(() => {
     club = set_up_two_boats()
     puffin = Details { ..details("Puffin", club.cruiser, 100), owner_ids: [club.bo.id] }
-    puffin_id = club.oz.client.send(Server.boats.add(puffin))
+    puffin_id = club.oz.send(Server.boats.add(puffin))
     change_boat(club.oz, club.gull, boat => boat.crew_ids = [])
     _ = club.ann.lodge(club.tern)
 
     skua = Details { ..details("Skua", club.sport, 100), owner_ids: [club.bo.id] }
-    expect club.oz.client.send(Server.boats.add(skua)) fails e and e.message == has_a_stake
+    expect club.oz.send(Server.boats.add(skua)) fails e and e.message == has_a_stake
     for (boat_id, division_id) in [(puffin_id, club.sport), (club.tern, club.cruiser)] {
       expect change_boat(club.oz, boat_id, boat => boat.division_id = division_id) fails e
         and e.message == has_a_stake
@@ -65,11 +65,11 @@ test "whoever lodged an appeal has a stake in it, until the season that they may
   play(() => {
     club = set_up_two_boats()
     puffin = Details { ..details("Puffin", club.cruiser, 100), owner_ids: [club.admin.id] }
-    _ = club.oz.client.send(Server.boats.add(puffin))
+    _ = club.oz.send(Server.boats.add(puffin))
     _ = club.admin.lodge(club.tern)
     expect unseat(club.admin, club.bo) fails e and e.message == has_a_stake
 
-    club.admin.client.send(Server.seasons.start(Seen.of(1), spring))
+    club.admin.send(Server.seasons.start(Seen.of(1), spring))
     unseat(club.admin, club.bo)
   })
 }
@@ -80,12 +80,12 @@ test "someone who is seated late only fills a short panel, and never if they sea
     id = club.ann.lodge(club.tern)
     club.bo.vote(id, 6)
     for member in [club.admin, club.flo, club.gus] { seat(club.admin, member) }
-    expect club.admin.client.send(Server.votes.ballot(id)) is none
+    expect club.admin.send(Server.votes.ballot(id)) is none
     expect club.panel(id) == ["bo", "cy", "di", "ed"]
 
     change_boat(club.admin, club.gull, boat => boat.crew_ids.push(club.bo.id))
     expect club.panel(id) == ["cy", "di", "ed"]
-    expect club.ann.client.send(Server.appeals.hearing(id)).votes_cast == 0
+    expect club.ann.send(Server.appeals.hearing(id)).votes_cast == 0
     unseat(club.admin, club.cy)
     expect club.panel(id) == ["di", "ed", "flo"]
 
@@ -93,7 +93,7 @@ test "someone who is seated late only fills a short panel, and never if they sea
       and e.message == "You were seated after this appeal was lodged, and its panel isn't short."
     expect club.admin.vote(id, 6) fails e
       and e.message == "You seated yourself after this appeal was lodged, so you can't vote on it."
-    expect club.ann.client.open_tab("/appeals/{id}").texts(css(".aside :is(strong, small)")) == [
+    expect club.ann.open_tab("/appeals/{id}").texts(css(".aside :is(strong, small)")) == [
       "Admin",
       "Seated themselves after this was lodged",
       "bo",
@@ -138,14 +138,14 @@ test "every member sees who left and joined a panel, when and by whose change, f
       "Mar 1, 2027, 9:20 AM, by Admin's change",
     ]
 
-    tab = club.ann.client.open_tab("/appeals/{id}")
+    tab = club.ann.open_tab("/appeals/{id}")
     expect tab.texts(css(".panel-changes :is(strong, small)")) == record
 
     if each(true, false) {
       for voter in [club.di, club.flo] { voter.vote(id, 6) }
-      expect club.ann.client.send(Server.boats.one(club.tern)).handicap == 106
+      expect club.ann.send(Server.boats.one(club.tern)).handicap == 106
     } else {
-      club.rex.client.send(Server.seasons.start(Seen.of(1), spring))
+      club.rex.send(Server.seasons.start(Seen.of(1), spring))
     }
 
     unseat(club.admin, club.di)
@@ -162,7 +162,7 @@ test "the record is the same for someone who had voted as for someone who hadn't
     id = club.ann.lodge(club.tern)
     club.bo.vote(id, 6, "Clear enough.")
     change_boat(club.admin, club.gull, boat => boat.crew_ids = [club.bo.id, club.cy.id])
-    [voter, other] = club.ann.client.send(Server.appeals.hearing(id)).moves else panic("two left")
+    [voter, other] = club.ann.send(Server.appeals.hearing(id)).moves else panic("two left")
     expect voter.person == "bo" and other == Move { ..voter, person: "cy" }
   })
 }
@@ -175,10 +175,9 @@ test "a rival's unseating that meets the lodging comes wholly before it, or is r
       Server.committee.set_seat(club.bo.id, false),
     )
     simulate(only: [], () => {
-      (id, unseated) =
-        tasks.all(() => club.ann.client.send(lodging), () => club.rex.client.post_call(unseating))
+      (id, unseated) = tasks.all(() => club.ann.send(lodging), () => club.rex.post_call(unseating))
       expect (unseated.status(), club.panel(id).size) is (200, 3) | (403, 4)
-      expect club.ann.client.send(Server.appeals.hearing(id)).moves.is_empty()
+      expect club.ann.send(Server.appeals.hearing(id)).moves.is_empty()
     })
   })
 }
@@ -190,8 +189,7 @@ test "of two people who are seated at once, just one fills a panel that's one sh
     for member in [club.bo, club.cy] { unseat(club.admin, member) }
     simulate(only: [], () => {
       _ = tasks.all(() => seat(club.admin, club.flo), () => seat(club.rex, club.gus))
-      [_, _, joined] =
-        club.ann.client.send(Server.appeals.hearing(id)).moves else panic("one joined")
+      [_, _, joined] = club.ann.send(Server.appeals.hearing(id)).moves else panic("one joined")
       expect (joined.person, joined.made_by) is ("flo", "Admin") | ("gus", "rex")
       expect club.panel(id) == ["di", "ed", joined.person]
     })

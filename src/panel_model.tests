@@ -4,8 +4,9 @@
 import calls { Seen }
 import random
 import server/scenarios
-import ./club { Sailor, details, february }
+import ./club { details, february }
 import ./main { play }
+import ./sailors { Sailor }
 import ./two_boats { TwoBoats, change_boat, seat, set_up_two_boats, spring, unseat }
 import ./divisions
 import ./people
@@ -113,7 +114,7 @@ data Played { club: TwoBoats, boat_ids: List<Text>, division_ids: List<Text> }
 
 fn Played.new() -> Played {
   club = set_up_two_boats()
-  office = club.admin.client
+  office = club.admin
   office.send(Server.seasons.start(Seen.of(1), spring))
   puffin = office.send(Server.boats.add(details("Puffin", club.cruiser, 100)))
   dinghy = office.send(Server.divisions.add("Dinghy"))
@@ -135,7 +136,7 @@ fn Played.apply(self, step: Step) {
     :seat(person) => seat(by, @sailor(person))
     :unseat(person) => unseat(by, @sailor(person))
     :disable(person) => for is_disabled in [true, false] {
-      by.client.send(Server.people.set_disabled(@sailor(person).id, is_disabled))
+      by.send(Server.people.set_disabled(@sailor(person).id, is_disabled))
     }
     :set_crew(boat, crew) => change_boat(by, @boat_ids[boat], (edit it) => {
       it.crew_ids = []
@@ -149,7 +150,7 @@ fn Played.apply(self, step: Step) {
 }
 
 fn Played.record(self, appeal_id: Str) -> List<Text> {
-  moves = @club.ann.client.send(Server.appeals.hearing(appeal_id)).moves
+  moves = @club.ann.send(Server.appeals.hearing(appeal_id)).moves
   moves.map(it => "{it.person} {if it.has_joined { "joined" } else { "left" }}, by {it.made_by}")
 }
 

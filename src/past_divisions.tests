@@ -21,9 +21,9 @@ test "moving a boat and deleting its division leave its races and appeals as the
   play(() => {
     club = set_up_two_boats(timed)
     puffin = Details { ..details("Puffin", club.cruiser, 100), owner_ids: [club.bo.id] }
-    _ = club.admin.client.send(Server.boats.add(puffin))
+    _ = club.admin.send(Server.boats.add(puffin))
     withdrawn = club.rex.lodge(club.tern)
-    club.rex.client.send(Server.appealing.withdraw(withdrawn))
+    club.rex.send(Server.appealing.withdraw(withdrawn))
     decided = club.ann.lodge(club.tern)
     for voter in [club.bo, club.cy, club.di] { voter.vote(decided, 6) }
 
@@ -35,7 +35,7 @@ test "moving a boat and deleting its division leave its races and appeals as the
     })
 
     second = club.enter_race(february(13))
-    club.admin.client.send(Server.seasons.start(Seen.of(1), timed))
+    club.admin.send(Server.seasons.start(Seen.of(1), timed))
     change_boat(club.oz, club.gull, boat => boat.division_id = club.cruiser)
     delete_division(club.oz, club.sport)
     if each(false, true) {
@@ -43,7 +43,7 @@ test "moving a boat and deleting its division leave its races and appeals as the
       start([])
     }
 
-    tab = club.ann.client.open_tab("/appeals")
+    tab = club.ann.open_tab("/appeals")
     expect column(tab, "Appeals", 2) == ["Sport", "Sport"]
     for id in [withdrawn, decided] {
       tab.visit("/appeals/{id}")
@@ -64,9 +64,9 @@ test "moving a boat and deleting its division leave its races and appeals as the
 test "the form for correcting a race has its boats under the divisions that they raced in" {
   play(() => {
     club = set_up_two_boats(timed)
-    _ = club.admin.client.send(Server.boats.add(details("Puffin", club.cruiser, 100)))
+    _ = club.admin.send(Server.boats.add(details("Puffin", club.cruiser, 100)))
     change_boat(club.oz, club.tern, boat => boat.division_id = club.cruiser)
-    tab = club.oz.client.open_tab("/races/{club.race}/edit")
+    tab = club.oz.open_tab("/races/{club.race}/edit")
     shown = css(".finishes :is(legend, small)")
     expect tab.texts(shown) == ["Cruiser", "GBR Puffin", "Sport", "GBR Gull", "GBR Tern"]
     tab.visit("/races/new")

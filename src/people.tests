@@ -1,37 +1,21 @@
 import test_tabs { open_tab }
-import server/scenarios { TestClient, anonymous, checkpoint }
-import ./account { mailed_code, signed_in }
+import server/scenarios { checkpoint }
 import ./club { set_up_club }
 import ./main { play }
-import ./people
-import ./reset
-import ./roles { Role }
-
-// Returns someone whom the admin has invited, and their account's id.
-pub fn invited(name: Str, role: Role = :member) -> (TestClient, Text) {
-  (admin, since) = (signed_in("admin"), checkpoint())
-  admin.send(Server.people.invite(name, "{name}@example.com", role))
-  anonymous().send(Server.reset.set_password(mailed_code(name, since), "a-password"))
-  (signed_in(name), id_of(admin, name))
-}
-
-fn id_of(staff: TestClient, name: Str) -> Text {
-  everyone = staff.send(Server.people.list())
-  copy (everyone.first_where(it => it.email == "{name}@example.com") else panic("not listed")).id
-}
+import ./sailors { Invitee, first_admin, mailed_code, sailor }
 
 test "an admin invites a race officer, demotes them, and disables them" with scenarios, test_tabs {
   play(() => {
-    (office, since) = (signed_in("admin").open_tab("/"), checkpoint())
+    (office, since) = (first_admin().open_tab("/"), checkpoint())
     office.click("People")
     office.click("Invite someone")
     office.type("Their name", "ann")
     office.type("Their email", "ann@example.com")
     office.type("Their role", "Race officer")
     office.click("Invite")
-    anonymous().send(Server.reset.set_password(mailed_code("ann", since), "a-password"))
+    invited = first_admin().send(Server.people.list())[1]
+    ann = Invitee { id: invited.id, login: "ann", code: mailed_code("ann", since) }.accept()
 
-    ann = signed_in("ann")
     expect ann.send(Server.people.list()).size == 2
     office.click("Change ann@example.com")
     office.click("Make member")
@@ -44,9 +28,8 @@ test "an admin invites a race officer, demotes them, and disables them" with sce
 
 test "a race officer can't give a role, or change their equals or an admin" with scenarios {
   play(() => {
-    ((ann, _), _) = (invited("ann", :officer), invited("bo", :officer))
-    inviting = Server.people.invite("cy", "cy@example.com", :officer)
-    expect ann.send(inviting) fails e and e.kind is :forbidden
+    (ann, _) = (sailor("ann", :officer), sailor("bo", :officer))
+    expect ann.invite("cy", :officer) fails e and e.kind is :forbidden
     for person in ann.send(Server.people.list()) {
       expect ann.send(Server.people.set_disabled(person.id, true)) fails e and e.kind is :forbidden
     }
@@ -55,27 +38,25 @@ test "a race officer can't give a role, or change their equals or an admin" with
 
 test "an admin can disable another, even the first, but not themselves" with scenarios {
   play(() => {
-    ((ann, ann_id), first) = (invited("ann", :admin), signed_in("admin"))
-    ann.send(Server.people.set_disabled(id_of(ann, "admin"), true))
+    (ann, first) = (sailor("ann", :admin), first_admin())
+    ann.send(Server.people.set_disabled(first.id, true))
     expect first.send(Server.people.list()) fails e and e.kind is :signed_out
-    expect ann.send(Server.people.set_disabled(ann_id, true)) fails e and e.kind is :forbidden
+    expect ann.send(Server.people.set_disabled(ann.id, true)) fails e and e.kind is :forbidden
   })
 }
 
 test "withdrawing an invitation ends its link, and frees the address" with scenarios, test_tabs {
   play(() => {
-    ((rory, _), since) = (invited("rory", :officer), checkpoint())
-    rory.send(Server.people.invite("Ann", "ann@example.com", :member))
-    code = mailed_code("ann", since)
+    rory = sailor("rory", :officer)
+    ann = rory.invite("Ann")
 
     office = rory.open_tab("/people")
     office.click("Change ann@example.com")
     office.click("Withdraw invitation")
     expect not office.screen().contains("ann@example.com")
     expect rory.send(Server.people.list()).map(it => it.name) == ["Admin", "rory"]
-    expect anonymous().send(Server.reset.set_password(code, "a-password")) fails e
-      and e.code == "bad-link"
-    expect invited("ann").0.send(Server.account.me()).name == "ann"
+    expect ann.accept() fails e and e.code == "bad-link"
+    expect sailor("ann").send(Server.account.me()).name == "ann"
   })
 }
 
@@ -84,12 +65,12 @@ test "an invitation can't be withdrawn once it's accepted, or while they're aboa
     club = set_up_club()
     expect club.admin.send(Server.people.withdraw(club.rory.id)) fails e and e.code == "in_use"
 
-    club.admin.send(Server.people.invite("Bo", "bo@example.com", :member))
-    bo_id = id_of(club.admin, "bo")
+    bo_id = club.admin.invite("Bo").id
     club.change_boat(club.skua, boat => boat.crew_ids = [bo_id])
     expect club.admin.send(Server.people.withdraw(bo_id)) fails e
       and e.message == "They're listed aboard Skua. Take them off it first."
-    expect id_of(club.admin, "bo") == bo_id
+    expect club.admin.send(Server.people.list())
+      .any(it => (it.id, it.email) == (bo_id, "bo@example.com"))
 
     club.change_boat(club.skua, boat => boat.crew_ids = [])
     club.admin.send(Server.people.withdraw(bo_id))
@@ -100,10 +81,8 @@ test "an invitation can't be withdrawn once it's accepted, or while they're aboa
 
 test "a race officer can't withdraw an admin's invitation, or send it again" with scenarios {
   play(() => {
-    (admin, (rory, _)) = (signed_in("admin"), invited("rory", :officer))
-    admin.send(Server.people.invite("Ann", "ann@example.com", :admin))
-    expect rory.send(Server.people.withdraw(id_of(admin, "ann"))) fails e and e.kind is :forbidden
-    expect rory.send(Server.people.invite("Ann", "ann@example.com", :member)) fails e
-      and e.kind is :forbidden
+    (rory, ann) = (sailor("rory", :officer), first_admin().invite("Ann", :admin))
+    expect rory.send(Server.people.withdraw(ann.id)) fails e and e.kind is :forbidden
+    expect rory.invite("Ann") fails e and e.kind is :forbidden
   })
 }

@@ -93,11 +93,11 @@ test "a race that someone has corrected isn't overwritten or deleted from an old
   play(() => {
     club = set_up_club()
     race_id = club.enter(club.sheet("Opener", february(6), 5, finishes))
-    seen = club.rory.client.send(Server.race_sheets.to_edit(race_id))
+    seen = club.rory.send(Server.race_sheets.to_edit(race_id))
     club.change_race(race_id, sheet => sheet.distance = 5.5)
     renaming = Edit.of(seen.sheet, Sheet { ..seen.sheet, name: "First" })
-    expect club.rory.client.send(Server.race_sheets.update(race_id, renaming)) fails _
-    expect club.rory.client.send(Server.race_sheets.delete(Seen.of(seen))) fails e
+    expect club.rory.send(Server.race_sheets.update(race_id, renaming)) fails _
+    expect club.rory.send(Server.race_sheets.delete(Seen.of(seen))) fails e
       and e.code == "changed_elsewhere"
     expect club.admin.send(Server.races.list())[0].distance == 5.5
   })

@@ -18,7 +18,7 @@ fn fill_sheet(tab: BrowserTab) {
 
 test "a race officer enters a race, and it's scored on corrected time" {
   play(() => {
-    tab = set_up_club().rory.client.open_tab("/races")
+    tab = set_up_club().rory.open_tab("/races")
     expect tab.is_visible("No races have been entered yet.")
     tab.click("Enter a race")
     fill_sheet(tab)
@@ -40,7 +40,7 @@ test "a race officer enters a race, and it's scored on corrected time" {
 
 test "a wrong time is pointed out beside its boat, and the rest of the sheet stays" {
   play(() => {
-    tab = set_up_club().rory.client.open_tab("/races/new")
+    tab = set_up_club().rory.open_tab("/races/new")
     fill_sheet(tab)
     tab.type("Skua's time", "58:30")
     tab.click("Save results")
@@ -58,7 +58,7 @@ test "a wrong time is pointed out beside its boat, and the rest of the sheet sta
 test "a sheet can still be saved if a boat with a time on it is deleted" {
   play(() => {
     club = set_up_club()
-    tab = club.rory.client.open_tab("/races/new")
+    tab = club.rory.open_tab("/races/new")
     fill_sheet(tab)
     club.delete_boat(club.puffin)
     wait(20s)
@@ -71,7 +71,7 @@ test "a sheet can still be saved if a boat with a time on it is deleted" {
 test "a boat that's added while a sheet is being typed can be given a time" {
   play(() => {
     club = set_up_club()
-    tab = club.rory.client.open_tab("/races/new")
+    tab = club.rory.open_tab("/races/new")
     fill_sheet(tab)
     _ = club.admin.send(Server.boats.add(details("Petrel", club.sport, 100)))
     tab.reload()
@@ -93,7 +93,7 @@ test "whatever happens to the fleet meanwhile, a sheet saves a time for each boa
   set_time_limit(2m)
   play(() => {
     club = set_up_club()
-    tab = club.rory.client.open_tab("/races/new")
+    tab = club.rory.open_tab("/races/new")
     fill_sheet(tab)
     for i, change in changes {
       id = [club.puffin, club.gannet, club.skua][i]
@@ -122,7 +122,7 @@ test "whatever happens to the fleet meanwhile, a sheet saves a time for each boa
 test "a race is entered once, whatever the network does" {
   play(() => {
     club = set_up_club()
-    tab = club.rory.client.open_tab("/races/new")
+    tab = club.rory.open_tab("/races/new")
     fill_sheet(tab)
     tab.set_network(each(:lost_request(1), :lost_reply(1), :repeat(5s)))
     tab.click("Save results")
@@ -136,7 +136,7 @@ test "two race officers correct different times, and both corrections stand" {
     club = set_up_club()
     id = club.enter(club.sheet("Opener", february(6), 5, ["1:01:00", "0:57:30", "1:03:30", ""]))
     (rory, admin) =
-      (club.rory.client.open_tab("/races/{id}/edit"), club.admin.open_tab("/races/{id}/edit"))
+      (club.rory.open_tab("/races/{id}/edit"), club.admin.open_tab("/races/{id}/edit"))
     rory.type("Tern's time", "DSQ")
     admin.type("Puffin's time", "1:04:00")
     admin.click("Save results")
@@ -151,12 +151,12 @@ test "a race officer deletes a race, which a member can only read" {
   play(() => {
     club = set_up_club()
     id = club.enter(club.sheet("Opener", february(6), 5, ["1:01:00", "", "", ""]))
-    ann = club.ann.client.open_tab("/races/{id}")
+    ann = club.ann.open_tab("/races/{id}")
     expect ann.is_visible("Tern") and not ann.is_visible("Edit results")
     ann.visit("/races/{id}/edit")
     expect ann.is_visible("Only a race officer can do that.")
 
-    rory = club.rory.client.open_tab("/races/{id}/edit")
+    rory = club.rory.open_tab("/races/{id}/edit")
     rory.click("Delete race")
     rory.click("Delete")
     expect rory.is_visible("No races have been entered yet.")

@@ -4,8 +4,8 @@ import tasks
 import test_tabs { css }
 import server/scenarios { becomes_true, move_clock }
 import ./calendar { is_just_after, Lodged, wait_until }
-import ./club { Sailor }
 import ./main { play }
+import ./sailors { Sailor }
 import ./two_boats { change_boat, set_up_two_boats, timed }
 import ./appealing
 import ./desk
@@ -19,7 +19,7 @@ const not_an_owner =
 
 // How many appeals on their desk are waiting for their "Ready", and how many for their vote.
 fn waiting_for(member: Sailor) -> (Int, Int) {
-  overview = member.client.send(Server.desk.overview())
+  overview = member.send(Server.desk.overview())
   (overview.to_answer.size, overview.to_vote.size)
 }
 
@@ -28,7 +28,7 @@ test "an owner who replies, but doesn't say that she's ready, has her full days"
     club = set_up_two_boats(timed)
     appeal = Lodged(club, by: club.rex)
     expect [club.ann, club.rex, club.bo].map(waiting_for) == [(1, 0), (0, 0), (0, 0)]
-    _ = club.ann.client.send(Server.appealing.reply(appeal.id, Edit.of("", "We were lucky.")))
+    _ = club.ann.send(Server.appealing.reply(appeal.id, Edit.of("", "We were lucky.")))
 
     wait_until(appeal.day(7) - 1m)
     expect club.bo.vote(appeal.id, 6) fails e and e.message == too_early
@@ -40,7 +40,7 @@ test "an owner who replies, but doesn't say that she's ready, has her full days"
     club.bo.vote(appeal.id, 6)
     expect appeal.hearing().summary.stage == some(:voting(appeal.day(21)))
     expect club.ann.say_ready(appeal.id) fails e and e.message == "Voting has already opened."
-    _ = club.ann.client.send(Server.appealing.reply(appeal.id, Edit.of("We were lucky.", "Very.")))
+    _ = club.ann.send(Server.appealing.reply(appeal.id, Edit.of("We were lucky.", "Very.")))
   })
 }
 
@@ -90,7 +90,7 @@ test "an appeal can be withdrawn while the owners have time to reply" {
   play(() => {
     club = set_up_two_boats(timed)
     id = club.rex.lodge(club.tern)
-    club.rex.client.send(Server.appealing.withdraw(id))
+    club.rex.send(Server.appealing.withdraw(id))
     expect waiting_for(club.ann) == (0, 0)
     expect club.ann.say_ready(id) fails e and e.message == "That appeal has been withdrawn."
   })
@@ -116,7 +116,7 @@ test "an owner finds an appeal on her desk, and says that she's ready" with test
     club = set_up_two_boats(timed)
     change_boat(club.admin, club.tern, boat => boat.owner_ids.push(club.flo.id))
     id = club.rex.lodge(club.tern)
-    (ann, bo) = (club.ann.client.open_tab("/"), club.bo.client.open_tab("/appeals/{id}"))
+    (ann, bo) = (club.ann.open_tab("/"), club.bo.open_tab("/appeals/{id}"))
     deadline = "Owners' reply: voting opens on Mar 8, 2027, 9:00 AM"
     expect ann.texts(css(`[aria-label="Waiting for you to be ready"] .deadline`)) == [deadline]
     expect bo.texts(css(".stage .titled > *"))

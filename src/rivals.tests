@@ -28,7 +28,7 @@ test "a race officer can't free himself to vote by leaving his boat, or by movin
     expect club.panel(id) == ["bo", "cy", "di", "ed"]
     expect club.oz.vote(id, -12) fails e and e.message == was_a_rival
 
-    tab = club.ann.client.open_tab("/appeals/{id}")
+    tab = club.ann.open_tab("/appeals/{id}")
     expect tab.texts(css(".aside :is(strong, small)"))
       == ["oz", "Has been in a division that this boat has been in this season"]
     tab.visit("/club")
@@ -41,7 +41,7 @@ test "someone who leaves a division before the season's first race can vote on i
   play(() => {
     club = set_up_two_boats()
     seat(club.admin, club.oz)
-    club.admin.client.send(Server.seasons.start(Seen.of(1), spring))
+    club.admin.send(Server.seasons.start(Seen.of(1), spring))
     change_boat(club.oz, club.gull, boat => boat.crew_ids = [])
     _ = club.enter_race(february(13))
 
@@ -55,7 +55,7 @@ test "deleting the season's only race, and then a boat, frees none of its crew" 
   play(() => {
     club = set_up_two_boats()
     delete_race(club.oz, club.race)
-    office = club.oz.client
+    office = club.oz
     spare = office.send(Server.boats.add(Details {
       ..details("Spare", club.sport, 100),
       crew_ids: [club.bo.id],

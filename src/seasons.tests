@@ -1,16 +1,15 @@
 import test_tabs { css }
 import server/scenarios
-import ./account { signed_in }
-import ./club { Sailor, february }
+import ./club { february }
 import ./main { play }
-import ./people { invited }
+import ./sailors { Sailor, first_admin, sailor }
 import ./two_boats { change_race, set_up_two_boats, spring, timed }
 
 with scenarios
 
 test "an admin starts a season, and corrects its rules" with test_tabs {
   play(() => {
-    tab = signed_in("admin").open_tab("/club")
+    tab = first_admin().open_tab("/club")
     tab.click("Start a season")
     tab.type("Season's name", "Summer 2027")
     tab.type("Cap, in seconds per mile", "0")
@@ -29,7 +28,7 @@ test "an admin starts a season, and corrects its rules" with test_tabs {
 
 test "two admins who both start the next season start only one" {
   play(() => {
-    (first, (second, _)) = (signed_in("admin"), invited("ada", :admin))
+    (first, second) = (first_admin(), sailor("ada", :admin))
     first.send(Server.seasons.start(Seen.of(0), Settings { name: "Spring" }))
     expect second.send(Server.seasons.start(Seen.of(0), Settings { name: "Also spring" })) fails e
       and e.message == "Someone has just started a new season."
@@ -39,7 +38,7 @@ test "two admins who both start the next season start only one" {
 
 test "a form for a season that has ended doesn't change the next one" {
   play(() => {
-    (admin, settings) = (signed_in("admin"), Settings { name: "2027" })
+    (admin, settings) = (first_admin(), Settings { name: "2027" })
     for ending in 0..2 { admin.send(Server.seasons.start(Seen.of(ending), settings)) }
     change = Edit.of(settings, Settings { ..settings, cap: 30 })
     expect admin.send(Server.seasons.update(1, change)) fails e
@@ -50,7 +49,7 @@ test "a form for a season that has ended doesn't change the next one" {
 test "last season's races don't count toward a season that's started today" with test_tabs {
   play(() => {
     club = set_up_two_boats()
-    tab = club.admin.client.open_tab("/club")
+    tab = club.admin.open_tab("/club")
     tab.click("Start a season")
     tab.type("Season's name", "Summer")
     tab.click("Start")
@@ -66,15 +65,15 @@ test "last season's races don't count toward a season that's started today" with
 }
 
 fn move_opening(admin: Sailor, opening: Moment?) {
-  season = admin.client.send(Server.seasons.current()) else panic("there's a season")
+  season = admin.send(Server.seasons.current()) else panic("there's a season")
   change = Edit.of(season.settings, Settings { ..season.settings, opening })
-  _ = admin.client.send(Server.seasons.update(season.number, change))
+  _ = admin.send(Server.seasons.update(season.number, change))
 }
 
 test "a season's races and its opening can't be moved past each other" {
   play(() => {
     (club, noon) = (set_up_two_boats(), february(19) + 1h)
-    club.admin.client.send(Server.seasons.start(Seen.of(1), Settings { ..spring, opening: noon }))
+    club.admin.send(Server.seasons.start(Seen.of(1), Settings { ..spring, opening: noon }))
     expect club.enter_race(noon - 1m) fails e and e.message == "That's before this season opened."
     race = club.enter_race(noon)
     expect change_race(club.oz, race, sheet => sheet.start = noon - 1m) fails e
@@ -93,7 +92,7 @@ test "a season's races and its opening can't be moved past each other" {
 test "a season with no opening takes any race, and its form doesn't make one up" with test_tabs {
   play(() => {
     club = set_up_two_boats()
-    tab = club.admin.client.open_tab("/club")
+    tab = club.admin.open_tab("/club")
     tab.click("Edit the rules")
     expect tab.value("Opening") == ""
     tab.click("Save")
@@ -109,7 +108,7 @@ test "a season with no opening takes any race, and its form doesn't make one up"
 
 test "a season's timetable has limits, and its days to vote can be left blank" with test_tabs {
   play(() => {
-    tab = signed_in("admin").open_tab("/club")
+    tab = first_admin().open_tab("/club")
     tab.click("Start a season")
     tab.type("Season's name", "Summer")
     labels = ["Days to reply", "Days to vote", "New races between appeals"]
@@ -148,11 +147,11 @@ test "a season's first appeal fixes its timetable" with test_tabs {
     ]
 
     for changed in changes {
-      expect club.admin.client.send(Server.seasons.update(1, Edit.of(timed, changed))) fails e
+      expect club.admin.send(Server.seasons.update(1, Edit.of(timed, changed))) fails e
         and e.message == "This season has had an appeal, so only its name can change."
     }
 
-    tab = club.admin.client.open_tab("/club")
+    tab = club.admin.open_tab("/club")
     tab.click("Edit the rules")
     expect tab.is_disabled(each("Days to reply", "Days to vote", "New races between appeals"))
   })

@@ -3,8 +3,9 @@
 import calls { Edit, Seen }
 import server/scenarios { TestClient, anonymous }
 import server/two_worlds
-import ./club { Case, Club, details, february, sailor, set_up_case, set_up_club, summer }
+import ./club { Case, Club, details, february, set_up_case, set_up_club, summer }
 import ./main { play }
+import ./sailors { sailor }
 import ./boats
 import ./people
 import ./race_sheets
@@ -20,12 +21,12 @@ test "only a race officer can tell what a member's email address is" {
     club = set_up_club()
     outsiders = [club.ann.client, anonymous()]
     _ = worlds.secretly_either(
-      owner: club.admin,
+      owner: club.admin.client,
       outsiders,
       () => club.admin.post_call(Server.people.invite("Bo", "bo@example.com", :member)),
       () => club.admin.post_call(Server.people.invite("Bo", "bob@example.com", :member)),
     )
-    try_office_routes(club, outsiders + [club.admin])
+    try_office_routes(club, outsiders + [club.admin.client])
   })
 }
 
@@ -43,11 +44,11 @@ test "nobody outside the panel can tell how a vote went, or who cast it" {
     _ = worlds.secretly_either(
       owner: di.client,
       outsiders,
-      () => bo.client.post_call(Server.votes.cast(question, 9, "Clear enough.")),
-      () => cy.client.post_call(Server.votes.cast(question, -3, "Sandbagging.")),
+      () => bo.post_call(Server.votes.cast(question, 9, "Clear enough.")),
+      () => cy.post_call(Server.votes.cast(question, -3, "Sandbagging.")),
     )
-    expect rival.client.send(Server.votes.cast(question, 9, "")) fails e and e.kind is :forbidden
-    try_office_routes(club, outsiders + [club.admin])
+    expect rival.send(Server.votes.cast(question, 9, "")) fails e and e.kind is :forbidden
+    try_office_routes(club, outsiders + [club.admin.client])
   })
 }
 
@@ -56,12 +57,12 @@ test "a decision doesn't tell how its dissenter voted, even to an admin or a lat
   two_worlds.run(play, worlds => {
     Case { club, id, bo, cy, di, .. } = set_up_case()
     (question, newcomer) = (bo.question(id), sailor("ed"))
-    outsiders = [club.ann.client, newcomer.client, club.admin]
+    outsiders = [club.ann.client, newcomer.client, club.admin.client]
     _ = worlds.secretly_either(
       owner: di.client,
       outsiders,
-      () => bo.client.post_call(Server.votes.cast(question, 12, "Not enough.")),
-      () => bo.client.post_call(Server.votes.cast(question, -3, "Sandbagging.")),
+      () => bo.post_call(Server.votes.cast(question, 12, "Not enough.")),
+      () => bo.post_call(Server.votes.cast(question, -3, "Sandbagging.")),
     )
     for voter in [cy, di] { voter.vote(id, 6) }
     expect club.handicap(club.tern) == 126

@@ -5,9 +5,10 @@ import random
 import server/scenarios { kill, start }
 import ./appeals { Status }
 import ./calendar { Lodged, wait_until }
-import ./club { Sailor, february }
+import ./club { february }
 import ./main { play }
 import ./notices { Post }
+import ./sailors { Sailor }
 import ./seasons { Settings }
 import ./two_boats { change_boat, delete_race, seat, set_up_two_boats, timed, TwoBoats, unseat }
 import ./races
@@ -161,7 +162,7 @@ fn take_step(appeal: Lodged, step: Step) {
       date.map(half_days => appeal.at + 12h * half_days + 1h),
       by: member(club, person),
     )
-    :swap_race => if club.oz.client.send(Server.races.list()).first() is some(race) {
+    :swap_race => if club.oz.send(Server.races.list()).first() is some(race) {
       delete_race(club.oz, race.id)
     } else {
       _ = club.enter_race(february(6))

@@ -1,15 +1,14 @@
 // A club of two boats, in which an admin and a race officer are rivals of the boat that's appealed.
 import calls { Edit, Seen }
 import ../share/measures { TypedFinish }
-import ./account { signed_in }
 import ./boats { Details }
-import ./club { Sailor, details, february, sailor, summer }
+import ./club { details, february, summer }
 import ./race_sheets { Line, Sheet }
+import ./sailors { Sailor, first_admin, sailor }
 import ./seasons { Settings }
 import ./appeals
 import ./committee
 import ./divisions
-import ./people
 
 // Tern and Gull are in Sport, both at 100, and Cruiser is empty. Ann owns Tern. Rex, an admin, owns
 // Gull, and Oz, a race officer, is its crew. Admin doesn't sail. The committee is Bo, Cy, Di and
@@ -36,12 +35,11 @@ pub const spring = Settings { ..summer, name: "Spring", min_races: 1, smallest_p
 pub const timed = Settings { ..spring, days_to_reply: 7, days_to_vote: 14, new_races: 2 }
 
 pub fn set_up_two_boats(season: Settings = spring) -> TwoBoats {
-  office = signed_in("admin")
-  admin = Sailor { client: office, id: office.send(Server.people.list())[0].id }
+  admin = first_admin()
   (ann, rex, oz) = (sailor("ann"), sailor("rex", :admin), sailor("oz", :officer))
-  office.send(Server.seasons.start(Seen.of(0), season))
+  admin.send(Server.seasons.start(Seen.of(0), season))
   (sport, cruiser) =
-    (office.send(Server.divisions.add("Sport")), office.send(Server.divisions.add("Cruiser")))
+    (admin.send(Server.divisions.add("Sport")), admin.send(Server.divisions.add("Cruiser")))
   tern = Details { ..details("Tern", sport, 100), owner_ids: [ann.id] }
   gull = Details { ..details("Gull", sport, 100), owner_ids: [rex.id], crew_ids: [oz.id] }
   var club = TwoBoats {
@@ -57,8 +55,8 @@ pub fn set_up_two_boats(season: Settings = spring) -> TwoBoats {
     gus: sailor("gus"),
     sport,
     cruiser,
-    tern: office.send(Server.boats.add(tern)),
-    gull: office.send(Server.boats.add(gull)),
+    tern: admin.send(Server.boats.add(tern)),
+    gull: admin.send(Server.boats.add(gull)),
   }
 
   for member in [club.bo, club.cy, club.di, club.ed] { seat(club.admin, member) }
@@ -73,47 +71,43 @@ pub fn TwoBoats.enter_race(self, start: Moment, tern: Str = "1:01:00") -> Text {
     Line { boat_id: @gull, finish: TypedFinish.read("1:00:00") },
   ]
 
-  @oz.client.send(Server.race_sheets.add(Sheet { name: "Opener", start, distance: 5, lines }))
+  @oz.send(Server.race_sheets.add(Sheet { name: "Opener", start, distance: 5, lines }))
 }
 
 // The names of an appeal's panel, in alphabetical order.
 pub fn TwoBoats.panel(self, appeal_id: Str) -> List<Text> {
-  sitters = @ann.client.send(Server.appeals.hearing(appeal_id)).committee
+  sitters = @ann.send(Server.appeals.hearing(appeal_id)).committee
   sitters.filter(it => it.conflict is none).map(it => it.name).sorted()
 }
 
 pub fn TwoBoats.why_aside(self, appeal_id: Str, member: Sailor) -> appeals.Conflict? {
-  sitters = @ann.client.send(Server.appeals.hearing(appeal_id)).committee
+  sitters = @ann.send(Server.appeals.hearing(appeal_id)).committee
   sitters.first_where(it => it.id == member.id)?.conflict
 }
 
-pub fn seat(by: Sailor, member: Sailor) {
-  by.client.send(Server.committee.set_seat(member.id, true))
-}
+pub fn seat(by: Sailor, member: Sailor) { by.send(Server.committee.set_seat(member.id, true)) }
 
-pub fn unseat(by: Sailor, member: Sailor) {
-  by.client.send(Server.committee.set_seat(member.id, false))
-}
+pub fn unseat(by: Sailor, member: Sailor) { by.send(Server.committee.set_seat(member.id, false)) }
 
 pub fn change_boat(by: Sailor, id: Str, make_edit: fn(edit Details)) {
-  before = by.client.send(Server.boats.to_edit(id)).details
+  before = by.send(Server.boats.to_edit(id)).details
   var after = copy before
   make_edit(edit after)
-  _ = by.client.send(Server.boats.update(id, Edit.of(before, after)))
+  _ = by.send(Server.boats.update(id, Edit.of(before, after)))
 }
 
 pub fn delete_race(by: Sailor, id: Str) {
-  by.client.send(Server.race_sheets.delete(Seen.of(by.client.send(Server.race_sheets.to_edit(id)))))
+  by.send(Server.race_sheets.delete(Seen.of(by.send(Server.race_sheets.to_edit(id)))))
 }
 
 pub fn change_race(by: Sailor, id: Str, make_edit: fn(edit Sheet)) {
-  before = by.client.send(Server.race_sheets.to_edit(id)).sheet
+  before = by.send(Server.race_sheets.to_edit(id)).sheet
   var after = copy before
   make_edit(edit after)
-  _ = by.client.send(Server.race_sheets.update(id, Edit.of(before, after)))
+  _ = by.send(Server.race_sheets.update(id, Edit.of(before, after)))
 }
 
 pub fn delete_division(by: Sailor, id: Str) {
-  listed = by.client.send(Server.divisions.list()).first_where(it => it.id == id)
-  by.client.send(Server.divisions.delete(Seen.of(listed else panic("it's listed"))))
+  listed = by.send(Server.divisions.list()).first_where(it => it.id == id)
+  by.send(Server.divisions.delete(Seen.of(listed else panic("it's listed"))))
 }

@@ -2,9 +2,7 @@
 // state.tests shows, and its open appeal has no alarm.
 import test_tabs { css }
 import server/scenarios { start_build, stored_rows }
-import ./account { signed_in }
 import ./calendar { Lodged, wait_until }
-import ./club { Sailor }
 import ./main { play }
 import ./notices { Post }
 import ./two_boats { set_up_two_boats, spring }
@@ -13,9 +11,6 @@ import ./boats
 
 with scenarios, test_tabs
 
-// A session doesn't last 100 days.
-fn back_again(name: Str, member: Sailor) -> Sailor { Sailor { ..member, client: signed_in(name) } }
-
 test "an appeal with no timetable stays open until it's voted on, and can follow at once" {
   play(() => {
     club = set_up_two_boats(spring)
@@ -23,18 +18,19 @@ test "an appeal with no timetable stays open until it's voted on, and can follow
     var post = Post()
     expect stored_rows("alarms").is_empty()
     start_build(1, [])
-    tab = club.ann.client.open_tab("/appeals/{appeal.id}")
+    tab = club.ann.open_tab("/appeals/{appeal.id}")
     expect tab.texts(css(".stage .titled > *")) == ["Panel's vote: no deadline"]
     expect not tab.screen().contains("close") and not tab.is_visible("Ready for the vote")
     tab.close()
     club.bo.vote(appeal.id, 6)
 
+    // A session doesn't last 100 days.
     wait_until(appeal.day(100))
-    ann = back_again("ann", club.ann)
-    expect ann.client.send(Server.appeals.hearing(appeal.id)).summary.status is :open
+    ann = club.ann.signed_in_again()
+    expect ann.send(Server.appeals.hearing(appeal.id)).summary.status is :open
     expect post.read(appeal) == []
-    for voter in [back_again("cy", club.cy), back_again("di", club.di)] { voter.vote(appeal.id, 6) }
-    expect ann.client.send(Server.boats.one(club.tern)).handicap == 106
+    for voter in [club.cy.signed_in_again(), club.di.signed_in_again()] { voter.vote(appeal.id, 6) }
+    expect ann.send(Server.boats.one(club.tern)).handicap == 106
     result = "Tern's handicap is adjusted by +6, from 100 to 106, for races that start after 9 June 2027 at 09:00 UTC."
     expect post.read(appeal) == ["ann: {result}", "rex: {result}"]
     _ = ann.lodge(club.tern)

@@ -42,7 +42,7 @@ test "nobody votes on a boat in their own division, or on their own appeal" {
     for rival in [club.ann, owner, crew] {
       expect rival.vote(id, 9) fails e
         and e.message == "You can't vote on a boat in your own division."
-      expect rival.client.send(Server.votes.ballot(id)) is none
+      expect rival.send(Server.votes.ballot(id)) is none
     }
 
     expect appellant.vote(id, 9) fails e
@@ -60,7 +60,7 @@ test "a vote stops counting if its voter becomes a rival" {
     bo.vote(id, -12)
     club.change_boat(club.skua, boat => boat.crew_ids = [bo.id])
     cy.vote(id, -12)
-    expect club.handicap(club.tern) == 120 and bo.client.send(Server.votes.ballot(id)) is none
+    expect club.handicap(club.tern) == 120 and bo.send(Server.votes.ballot(id)) is none
     di.vote(id, -3)
     expect club.handicap(club.tern) == 117
   })
@@ -164,11 +164,10 @@ test "a vote from a screen that's behind is refused" {
     Case { club, id, bo, cy, .. } = set_up_case()
     (before_voting, before_race) = (bo.question(id), cy.question(id))
     bo.vote(id, 3)
-    expect bo.client.send(Server.votes.cast(before_voting, 9, "")) fails e
+    expect bo.send(Server.votes.cast(before_voting, 9, "")) fails e
       and e.code == "changed_elsewhere"
     _ = club.enter(club.sheet("Fourth", february(27), 5, ["1:00:00", "1:00:00", "", ""]))
-    expect cy.client.send(Server.votes.cast(before_race, 9, "")) fails e
-      and e.code == "changed_elsewhere"
+    expect cy.send(Server.votes.cast(before_race, 9, "")) fails e and e.code == "changed_elsewhere"
   })
 }
 
@@ -179,12 +178,11 @@ test "a vote is refused if a correction has moved the median since the voter loo
     first = club.bo.question(id)
     change_race(club.oz, club.race, sheet => sheet.lines[0].finish = TypedFinish.read("1:00:30"))
     again = club.bo.question(id)
-    expect club.bo.client.send(Server.votes.cast(first, 6, "")) fails e
-      and e.code == "changed_elsewhere"
+    expect club.bo.send(Server.votes.cast(first, 6, "")) fails e and e.code == "changed_elsewhere"
     expect [first, again].map(seen => (seen.value.races, seen.value.median?.doubled))
       == [(1, some(2 * 112)), (1, some(2 * 106))]
 
-    club.bo.client.send(Server.votes.cast(again, 6, ""))
+    club.bo.send(Server.votes.cast(again, 6, ""))
     expect club.bo.question(id).value.my_vote == 6
   })
 }
@@ -193,7 +191,7 @@ test "an appeal can't be withdrawn once voting has begun, or voted on once it ha
   play(() => {
     Case { club, id, bo, cy, .. } = set_up_case()
     bo.vote(id, -3)
-    expect club.ann.client.send(Server.appealing.withdraw(id)) fails e
+    expect club.ann.send(Server.appealing.withdraw(id)) fails e
       and e.message == "Voting has begun, so it can't be withdrawn."
     club.admin.send(Server.seasons.start(Seen.of(1), summer))
     expect cy.vote(id, -3) fails e and e.message == "That appeal lapsed when its season ended."
@@ -205,7 +203,7 @@ test "a whole panel votes at once, and the handicap moves once" {
     simulate(only: [], () => {
       Case { club, id, bo, cy, di, .. } = set_up_case()
       (panel, casting) = ([bo, cy, di], Server.votes.cast(bo.question(id), 6, ""))
-      replies = tasks.map_index(panel.size, i => panel[i].client.post_call(casting))
+      replies = tasks.map_index(panel.size, i => panel[i].post_call(casting))
       expect replies.map(reply => reply.status()).sorted() == [200, 200, 403]
       expect club.handicap(club.tern) == 126
     })
@@ -219,8 +217,7 @@ test "a deciding vote that meets the start of a new season counts wholly, or not
     (casting, starting) =
       (Server.votes.cast(cy.question(id), 6, ""), Server.seasons.start(Seen.of(1), summer))
     simulate(only: [], () => {
-      (cast, started) =
-        tasks.all(() => cy.client.post_call(casting), () => club.admin.post_call(starting))
+      (cast, started) = tasks.all(() => cy.post_call(casting), () => club.admin.post_call(starting))
       expect started.status() == 200
       next = club.admin.send(Server.evidence.for_boat(club.tern)) else panic("there's a season")
       ended_as = club.admin.send(Server.appeals.list())[0].status

@@ -2,7 +2,6 @@
 import calls { Seen }
 import test_tabs { BrowserTab, css }
 import server/scenarios { becomes_true, kill, move_clock, start }
-import ./account { signed_in }
 import ./calendar { is_just_after, Lodged, voted, wait_until }
 import ./club { rows }
 import ./main { play }
@@ -33,12 +32,12 @@ fn race_at(appeal: Lodged, day: Int) -> Int {
 }
 
 fn tern_in(appeal: Lodged, race_id: Str) -> Int {
-  placings = appeal.club.ann.client.send(Server.races.results(race_id)).placings
+  placings = appeal.club.ann.send(Server.races.results(race_id)).placings
   placings.first_where(it => it.boat == "Tern")?.handicap else panic("Tern is in every race")
 }
 
 fn ruling(appeal: Lodged) -> List<Text> {
-  tab = appeal.club.flo.client.open_tab("/appeals/{appeal.id}")
+  tab = appeal.club.flo.open_tab("/appeals/{appeal.id}")
   lines = tab.texts(css(".ruling :is(strong, p)"))
   tab.close()
   lines
@@ -46,7 +45,7 @@ fn ruling(appeal: Lodged) -> List<Text> {
 
 // Tern's screen, the list of boats and Ann's desk.
 fn open_screens(appeal: Lodged) -> List<BrowserTab> {
-  ann = appeal.club.ann.client
+  ann = appeal.club.ann
   [ann.open_tab("/boats/{appeal.club.tern}"), ann.open_tab("/boats"), ann.open_tab("/")]
 }
 
@@ -108,7 +107,7 @@ test "changing the date leaves the votes and the timetable, and a decision at th
     wait_until(appeal.day(14) + 1s)
     made = appeal.hearing().summary.ruling else panic("it's decided at the close")
     expect made.is_at_close and made.change == 4 and is_just_after(made.at, appeal.day(14))
-    tab = club.ann.client.open_tab("/boats/{club.tern}")
+    tab = club.ann.open_tab("/boats/{club.tern}")
     expect tab.texts(css(".stats dd")) == [
       "100",
       "seconds per mile",
@@ -129,7 +128,7 @@ test "changing the date leaves the votes and the timetable, and a decision at th
     // A session doesn't last 31 days.
     wait_until(appeal.day(31))
     var later = copy appeal
-    (later.club.oz.client, later.club.ann.client) = (signed_in("oz"), signed_in("ann"))
+    (later.club.oz, later.club.ann) = (club.oz.signed_in_again(), club.ann.signed_in_again())
     expect race_at(later, 31) == 104
   })
 }
@@ -224,7 +223,7 @@ test "a new season leaves an adjustment waiting, and under the cap of the one th
     club = appeal.club
     wait_until(appeal.day(5))
     autumn = Settings { ..timed, opening: appeal.day(5) }
-    club.admin.client.send(Server.seasons.start(Seen.of(1), autumn))
+    club.admin.send(Server.seasons.start(Seen.of(1), autumn))
     expect club.ann.lodge(club.tern) fails e and e.message == still_waits
     expect handicaps_shown(appeal) == on_each_screen("100 112 from Mar 11, 2027, 9:00 AM")
     expect race_at(appeal, 6) == 100
