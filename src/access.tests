@@ -10,7 +10,6 @@ import ./main { play }
 import ./race_sheets { Line, Sheet }
 import ./sailors { Sailor, first_admin, sailor }
 import ./seasons { Settings }
-import ./committee
 import ./deferring
 import ./divisions
 import ./appealing
@@ -98,7 +97,7 @@ fn hold_appeals(admin: Sailor, name: Str, owner: Sailor, mate: Sailor) -> Sailor
   // The committee is the whole club's, and is mailed about every boat. So its members don't have
   // the customer's name in theirs, which the test would take for a leak.
   (first, second) = (sailor("first-{name[..2]}"), sailor("second-{name[..2]}"))
-  for voter in [first, second] { admin.send(Server.committee.set_seat(voter.id, true)) }
+  for voter in [first, second] { admin.seat(voter) }
   (own, rival) = race_two_boats(admin, name, owner, mate)
 
   owner.send(Server.appealing.withdraw(owner.lodge(rival)))
@@ -132,23 +131,17 @@ fn race_two_boats(admin: Sailor, name: Str, owner: Sailor, mate: Sailor) -> (Tex
 
   // A boat that hasn't raced is the only kind that can be deleted.
   spare = admin.send(Server.boats.add(details("spare-{name}", division, 150)))
-  admin.send(Server.boats.delete(Seen.of(admin.send(Server.boats.to_edit(spare)))))
+  admin.delete_boat(spare)
 
   lines = [own, rival].map(boat_id => Line { boat_id, finish: TypedFinish(:finished(3600)) })
-  mistake =
-    admin.send(Server.race_sheets.add(Sheet { name, start: february(5), distance: 4, lines }))
-  admin.send(Server.race_sheets.delete(Seen.of(admin.send(Server.race_sheets.to_edit(mistake)))))
+  admin.delete_race(admin.enter_race(Sheet { name, start: february(5), distance: 4, lines }))
 
-  race = admin.send(Server.race_sheets.add(Sheet { name, start: february(6), distance: 4, lines }))
-  sheet = admin.send(Server.race_sheets.to_edit(race)).sheet
-  _ = admin.send(Server.race_sheets.update(race, Edit.of(sheet, Sheet { ..sheet, distance: 5 })))
+  race = admin.enter_race(Sheet { name, start: february(6), distance: 4, lines })
+  admin.change_race(race, sheet => sheet.distance = 5)
 
   // A sheet has a line for each boat that isn't retired, and the next correction has to be like
   // this.
-  for id in [own, rival] {
-    was = admin.send(Server.boats.to_edit(id)).details
-    _ = admin.send(Server.boats.update(id, Edit.of(was, Details { ..was, is_retired: true })))
-  }
+  for id in [own, rival] { admin.change_boat(id, boat => boat.is_retired = true) }
 
   (own, rival)
 }

@@ -5,7 +5,7 @@ import ./club { february, set_up_club, summer }
 import ./main { play }
 import ./sailors { sailor }
 import ./seasons { Settings }
-import ./two_boats { delete_race, set_up_two_boats, spring }
+import ./two_boats { set_up_two_boats, spring }
 import ./appeals
 import ./races
 
@@ -14,7 +14,7 @@ with scenarios
 test "an appeal needs an owner, enough races, and no other open appeal" {
   play(() => {
     (club, cy) = (set_up_club(), sailor("cy"))
-    club.change_boat(club.skua, boat => boat.crew_ids = [cy.id])
+    club.admin.change_boat(club.skua, boat => boat.crew_ids = [cy.id])
     _ = club.sail_three_races()
     expect club.ann.lodge(club.puffin) fails e
       and e.message == "An appeal needs 3 races this season, and Puffin has 1."
@@ -29,7 +29,7 @@ test "of three owners who appeal the same handicap at once, one succeeds" {
     simulate(only: [], () => {
       club = set_up_club()
       owners = [club.ann, club.rory, sailor("cy")]
-      club.change_boat(club.skua, boat => boat.owner_ids = [owners[1].id, owners[2].id])
+      club.admin.change_boat(club.skua, boat => boat.owner_ids = [owners[1].id, owners[2].id])
       _ = club.sail_three_races()
       lodging = Server.appealing.lodge(club.tern, "Too harsh.")
       replies = tasks.map_index(owners.size, i => owners[i].post_call(lodging))
@@ -41,7 +41,7 @@ test "of three owners who appeal the same handicap at once, one succeeds" {
 test "only the boat's owners can reply, and only whoever appealed can withdraw" {
   play(() => {
     club = set_up_club()
-    club.change_boat(club.skua, boat => boat.owner_ids = [club.rory.id])
+    club.admin.change_boat(club.skua, boat => boat.owner_ids = [club.rory.id])
     _ = club.sail_three_races()
     id = club.ann.lodge(club.skua)
     replying = Server.appealing.reply(id, Edit.of("", "We were lucky."))
@@ -62,7 +62,7 @@ test "only the boat's owners can reply, and only whoever appealed can withdraw" 
 test "an owner can't pile up appeals by lodging and withdrawing them" {
   play(() => {
     club = set_up_club()
-    club.change_boat(club.skua, boat => boat.owner_ids = [club.rory.id])
+    club.admin.change_boat(club.skua, boat => boat.owner_ids = [club.rory.id])
     _ = club.sail_three_races()
     for (owner, boat_id) in [(club.ann, club.tern), (club.ann, club.skua), (club.rory, club.tern)] {
       for _ in 0..3 { owner.send(Server.appealing.withdraw(owner.lodge(boat_id))) }
@@ -75,7 +75,7 @@ test "an owner can't pile up appeals by lodging and withdrawing them" {
     expect not club.ann.send(Server.appeals.hearing(id)).may_withdraw
 
     club.admin.send(Server.seasons.start(Seen.of(1), Settings { ..summer, min_races: 1 }))
-    _ = club.enter(club.sheet("Next", february(27), 5, ["1:00:00", "1:00:00", "", ""]))
+    _ = club.rory.enter_race(club.sheet("Next", february(27), 5, ["1:00:00", "1:00:00", "", ""]))
     club.ann.send(Server.appealing.withdraw(club.ann.lodge(club.tern)))
   })
 }
@@ -94,7 +94,7 @@ test "one account can't fill the server by saving a reply over and over" {
     for _ in 0..100 { _ = club.ann.post_call(replying) }
     expect club.ann.post_call(replying).status() == 429
 
-    _ = club.enter(club.sheet("Next", february(27), 5, ["1:00:00", "1:00:00", "", ""]))
+    _ = club.rory.enter_race(club.sheet("Next", february(27), 5, ["1:00:00", "1:00:00", "", ""]))
     wait(25h)
     expect club.ann.send(replying) == ""
   })
@@ -124,8 +124,8 @@ test "deleting an appealed boat's races doesn't free its handicap" {
     club = set_up_club()
     _ = club.sail_three_races()
     _ = club.ann.lodge(club.tern)
-    for race in club.admin.send(Server.races.list()) { club.delete_race(race.id) }
-    expect club.change_boat(club.tern, boat => boat.first_handicap = 150) fails e
+    for race in club.admin.send(Server.races.list()) { club.admin.delete_race(race.id) }
+    expect club.admin.change_boat(club.tern, boat => boat.first_handicap = 150) fails e
       and e.message == "Tern has raced, so only an appeal can change its handicap."
   })
 }
@@ -143,19 +143,19 @@ test "even after no change, a boat needs new races since its latest decision thi
       wait(2h)
 
       // A race that started at the very moment of the decision isn't new.
-      _ = club.enter_race(ruling.at)
+      _ = club.sail_race(ruling.at)
       expect club.rex.lodge(club.tern) fails e and e.message == refusal
-      _ = club.enter_race(ruling.at + 1ms)
+      _ = club.sail_race(ruling.at + 1ms)
       id = club.rex.lodge(club.tern)
     }
 
     // It's only checked at the lodging.
-    delete_race(club.admin, club.admin.send(Server.races.list())[4].id)
+    club.admin.delete_race(club.admin.send(Server.races.list())[4].id)
     for voter in [club.bo, club.cy, club.di] { voter.vote(id, 0) }
     expect club.ann.send(Server.appealing.obstacle(club.tern)) == refusal
 
     club.admin.send(Server.seasons.start(Seen.of(1), season))
-    _ = club.enter_race(february(27))
+    _ = club.sail_race(february(27))
     _ = club.ann.lodge(club.tern)
   })
 }

@@ -2,13 +2,14 @@ import test_tabs { css }
 import server/scenarios { becomes_true }
 import ./club { rows, set_up_club }
 import ./main { play }
+import ./sailors { sailor }
 
 with scenarios, test_tabs
 
 test "an owner appeals a rival's handicap, hears their reply, and withdraws" {
   play(() => {
     club = set_up_club()
-    club.change_boat(club.skua, boat => boat.owner_ids = [club.rory.id])
+    club.admin.change_boat(club.skua, boat => boat.owner_ids = [club.rory.id])
     _ = club.sail_three_races()
     ann = club.ann.open_tab("/boats/{club.skua}")
     ann.click("Appeal this handicap")
@@ -51,14 +52,14 @@ test "a boat's screen lists its own appeals, and says why another can't be lodge
 test "an appeal shows who stands aside, and why" {
   play(() => {
     club = set_up_club()
-    (bo, cy, di, ed, flo) =
-      (club.seat("bo"), club.seat("cy"), club.seat("di"), club.seat("ed"), club.seat("flo"))
-    club.change_boat(club.tern, boat => boat.crew_ids = [bo.id])
-    club.change_boat(club.skua, boat => boat.crew_ids = [cy.id, di.id])
-    club.change_boat(club.puffin, boat => boat.owner_ids = [ed.id, flo.id])
+    (bo, cy, di, ed, flo) = (sailor("bo"), sailor("cy"), sailor("di"), sailor("ed"), sailor("flo"))
+    for member in [bo, cy, di, ed, flo] { club.admin.seat(member) }
+    club.admin.change_boat(club.tern, boat => boat.crew_ids = [bo.id])
+    club.admin.change_boat(club.skua, boat => boat.crew_ids = [cy.id, di.id])
+    club.admin.change_boat(club.puffin, boat => boat.owner_ids = [ed.id, flo.id])
     _ = club.sail_three_races()
     id = ed.lodge(club.tern)
-    club.change_boat(club.skua, boat => boat.crew_ids = [cy.id])
+    club.admin.change_boat(club.skua, boat => boat.crew_ids = [cy.id])
 
     tab = club.ann.open_tab("/appeals/{id}")
     expect tab.texts(css(".panel strong")) == ["flo"]

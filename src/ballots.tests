@@ -4,8 +4,8 @@ import test_tabs { css }
 import server/scenarios { becomes_true, wait }
 import ./club { Case, february, rows, set_up_case, set_up_club }
 import ./main { play }
+import ./sailors { sailor }
 import ./seasons { Settings }
-import ./committee
 
 with scenarios, test_tabs
 
@@ -48,9 +48,11 @@ test "a decided appeal keeps its figures and its panel, whatever changes later" 
   play(() => {
     Case { club, id, last_race, bo, cy, di } = set_up_case()
     for voter in [bo, cy] { voter.vote(id, 0) }
-    club.delete_race(last_race)
-    club.admin.send(Server.committee.set_seat(di.id, false))
-    newcomer = club.seat("ed").open_tab("/appeals/{id}")
+    club.admin.delete_race(last_race)
+    club.admin.unseat(di)
+    ed = sailor("ed")
+    club.admin.seat(ed)
+    newcomer = ed.open_tab("/appeals/{id}")
     expect newcomer.is_visible("No change: the handicap stays at 120")
     expect newcomer.texts(css(".stats dt + dd")) == ["120", "129", "+9", "0"]
     expect newcomer.texts(css(".panel strong")) == ["bo", "cy", "di"]
@@ -62,7 +64,7 @@ test "a voter is asked to look again if a race has come in since they opened the
   play(() => {
     Case { club, id, bo, .. } = set_up_case()
     tab = bo.open_tab("/appeals/{id}")
-    _ = club.enter(club.sheet("Fourth", february(27), 5, ["1:00:00", "0:57:30", "", ""]))
+    _ = club.rory.enter_race(club.sheet("Fourth", february(27), 5, ["1:00:00", "0:57:30", "", ""]))
     expect becomes_true(15s, () => tab.is_visible("Suggested, +4"))
     tab.click("Cast vote")
     expect tab.has_text(css("body"), "has changed since") and tab.is_visible("0 of 3 have voted")
@@ -89,7 +91,7 @@ test "if the last to vote leaves the panel, the others can close the appeal" {
     Case { club, id, bo, cy, di, .. } = set_up_case()
     bo.vote(id, 9)
     cy.vote(id, 3)
-    club.admin.send(Server.committee.set_seat(di.id, false))
+    club.admin.unseat(di)
     tab = bo.open_tab("/")
     tab.click("Vote on Tern")
     expect tab.has_text(css(".ballot"), "the votes so far now settle this")
@@ -101,7 +103,7 @@ test "if the last to vote leaves the panel, the others can close the appeal" {
 test "the panel is told that votes which point opposite ways change nothing" {
   play(() => {
     Case { club, id, bo, cy, di, .. } = set_up_case()
-    club.admin.send(Server.committee.set_seat(di.id, false))
+    club.admin.unseat(di)
     tab = bo.open_tab("/appeals/{id}")
     expect tab.screen().contains("If those two point opposite ways, nothing changes.")
     bo.vote(id, -3)
@@ -113,7 +115,7 @@ test "the panel is told that votes which point opposite ways change nothing" {
 test "a paused appeal says why, and offers no vote" {
   play(() => {
     Case { club, id, last_race, bo, .. } = set_up_case()
-    club.delete_race(last_race)
+    club.admin.delete_race(last_race)
     tab = bo.open_tab("/appeals/{id}")
     expect tab.is_visible(
       "Voting is paused, since the boat now has 2 of the 3 races that it needs."
@@ -125,11 +127,12 @@ test "a paused appeal says why, and offers no vote" {
 test "a vote that no longer counts leaves the turnout and the panel's list" {
   play(() => {
     club = set_up_club()
-    (bo, cy, di, _) = (club.seat("bo"), club.seat("cy"), club.seat("di"), club.seat("ed"))
+    (bo, cy, di, ed) = (sailor("bo"), sailor("cy"), sailor("di"), sailor("ed"))
+    for member in [bo, cy, di, ed] { club.admin.seat(member) }
     _ = club.sail_three_races()
     id = club.ann.lodge(club.tern)
     for (voter, change) in [(bo, -12), (cy, 3), (di, 6)] { voter.vote(id, change) }
-    club.change_boat(club.skua, boat => boat.crew_ids = [bo.id])
+    club.admin.change_boat(club.skua, boat => boat.crew_ids = [bo.id])
     tab = cy.open_tab("/appeals/{id}")
     expect tab.is_visible("2 of 3 have voted") and tab.value("Seconds per mile") == "3"
     expect tab.texts(css(".votes li > *")) == ["You", "+3", "di", "+6"]
@@ -143,7 +146,7 @@ test "a boat's history outlasts an edit to the boat, and the end of the season" 
     second = club.ann.lodge(club.tern)
     for voter in [bo, cy] { voter.vote(second, -2) }
     _ = club.ann.lodge(club.tern)
-    club.change_boat(club.tern, boat => boat.crew_ids = [club.rory.id])
+    club.admin.change_boat(club.tern, boat => boat.crew_ids = [club.rory.id])
     club.admin.send(Server.seasons.start(Seen.of(1), Settings { name: "Winter", cap: 3 }))
 
     tab = club.ann.open_tab("/boats/{club.tern}")

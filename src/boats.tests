@@ -3,7 +3,7 @@ import server/scenarios { wait }
 import ./main { play }
 import ./club { details, rows, set_up_club }
 import ./sailors { sailor }
-import ./two_boats { change_boat, set_up_two_boats }
+import ./two_boats { set_up_two_boats }
 import ./divisions
 import ./people
 
@@ -43,7 +43,7 @@ test "a boat keeps its whole crew, and the last of them stands aside" {
   play(() => {
     club = set_up_two_boats()
     crew_ids = [club.oz, club.flo, club.gus, club.bo].map(member => member.id)
-    change_boat(club.admin, club.gull, boat => boat.crew_ids = crew_ids)
+    club.admin.change_boat(club.gull, boat => boat.crew_ids = crew_ids)
     expect club.ann.send(Server.boats.one(club.gull)).crew == "oz, flo, gus, bo"
 
     id = club.ann.lodge(club.tern)
@@ -83,9 +83,8 @@ test "a boat's division and its people can't be deleted from under it" {
 
     expect rory.send(Server.people.withdraw(ann.id)) fails e
       and e.message == "They're listed aboard Tern. Take them off it first."
-    expect rory.send(
-      Server.divisions.delete(Seen.of(rory.send(Server.divisions.list())[0]))
-    ) fails e and e.message == "Sport still has boats. Move them to another division first."
+    expect rory.delete_division(sport) fails e
+      and e.message == "Sport still has boats. Move them to another division first."
   })
 }
 

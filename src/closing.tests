@@ -6,7 +6,7 @@ import server/scenarios { becomes_true, kill, move_clock, start, wait }
 import ./calendar { is_just_after, server_time, voted, wait_until }
 import ./club { rows }
 import ./main { play }
-import ./two_boats { change_boat, delete_race, seat, timed, unseat }
+import ./two_boats { timed }
 import ./appeals
 import ./races
 import ./seasons
@@ -48,7 +48,7 @@ test "an appeal expires if voting is paused at the close, and lapses if the seas
     wait_until(appeal.day(10))
     status = each(appeals.Status.expired, :lapsed)
     if status is :expired {
-      delete_race(club.oz, club.race)
+      club.oz.delete_race(club.race)
     } else {
       club.admin.send(Server.seasons.start(Seen.of(1), timed))
     }
@@ -63,12 +63,12 @@ test "the close counts the panel as it then stands" {
     appeal = voted()
     club = appeal.club
     wait_until(appeal.day(8))
-    seat(club.admin, club.flo)
+    club.admin.seat(club.flo)
     wait_until(appeal.day(10))
-    change_boat(club.admin, club.gull, boat => boat.crew_ids.push(club.di.id))
+    club.admin.change_boat(club.gull, boat => boat.crew_ids.push(club.di.id))
     expect club.panel(appeal.id) == ["bo", "cy", "ed"]
     wait_until(appeal.day(11))
-    unseat(club.admin, club.ed)
+    club.admin.unseat(club.ed)
     wait_until(appeal.day(14) + 1s)
     expect club.panel(appeal.id) == ["bo", "cy", "flo"] and appeal.handicap() == 106
   })
@@ -93,7 +93,7 @@ test "if the server is down at the close, the appeal ends once, on restart" {
     }
 
     wait_until(appeal.day(17))
-    placings = club.ann.send(Server.races.results(club.enter_race(appeal.day(15)))).placings
+    placings = club.ann.send(Server.races.results(club.sail_race(appeal.day(15)))).placings
     expect placings.map(it => it.handicap) == [100, 100]
     expect club.ann.lodge(club.tern) fails e and e.message == still_needs("2 new races")
   })
@@ -110,11 +110,11 @@ test "after a decision at the close, a boat needs two new races that count" {
 
     _ = club.ann.lodge(club.gull)
     wait_until(appeal.day(16) + 2h)
-    _ = (club.enter_race(appeal.day(15)), club.enter_race(appeal.day(16), tern: "DNF"))
+    _ = (club.sail_race(appeal.day(15)), club.sail_race(appeal.day(16), tern: "DNF"))
     expect club.ann.lodge(club.tern) fails e and e.message == still_needs("1 new race")
 
     wait_until(appeal.day(17) + 2h)
-    _ = club.enter_race(appeal.day(17))
+    _ = club.sail_race(appeal.day(17))
     again = club.ann.lodge(club.tern)
     evidence = club.ann.send(Server.appeals.hearing(again)).evidence else panic("it's open")
     expect evidence.findings.map(it => it.sailed_under) == [100, 104, 104]
@@ -196,14 +196,14 @@ test "an expired appeal says why, as things stood at the close" with test_tabs {
   play(() => {
     appeal = voted([6, 6])
     club = appeal.club
-    if cause == "races" { delete_race(club.oz, club.race) }
+    if cause == "races" { club.oz.delete_race(club.race) }
     if cause == "people" {
-      for member in [club.di, club.ed] { unseat(club.admin, member) }
+      for member in [club.di, club.ed] { club.admin.unseat(member) }
     }
 
     wait_until(appeal.day(14) + 1s)
-    _ = club.enter_race(appeal.day(1))
-    seat(club.admin, club.flo)
+    _ = club.sail_race(appeal.day(1))
+    club.admin.seat(club.flo)
 
     tab = club.ann.open_tab("/appeals/{appeal.id}")
     expect tab.texts(css("main .alert")) == [

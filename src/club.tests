@@ -1,5 +1,5 @@
 // A small club for the scenes, with figures that can be checked by hand.
-import calls { Edit, Seen }
+import calls { Seen }
 import test_tabs { BrowserTab, css }
 import time
 import ../share/measures { Distance, TypedFinish }
@@ -8,7 +8,6 @@ import ./race_sheets { Line, Sheet }
 import ./sailors { Sailor, first_admin, sailor }
 import ./seasons { Settings }
 import ./divisions
-import ./committee
 
 // Tern (120), Skua (90) and Gannet (150) are in Sport, and Puffin (180) is in Cruiser. Ann owns
 // Tern, and Rory is the race officer. The cap is 12, and an appeal needs 3 races and a panel of 2.
@@ -67,15 +66,6 @@ pub fn Club.sheet(self, name: Str, start: Moment, distance: Distance, finishes: 
   Sheet { name, start, distance, lines }
 }
 
-// Invites someone, and puts them on the committee.
-pub fn Club.seat(self, name: Str) -> Sailor {
-  member = sailor(name)
-  @admin.send(Server.committee.set_seat(member.id, true))
-  member
-}
-
-pub fn Club.enter(self, sheet: Sheet) -> Text { @rory.send(Server.race_sheets.add(sheet)) }
-
 // Enters three races out of order, and returns the id of the last. Their corrected times are:
 //
 //                  miles  Tern  Skua  Gannet  Puffin   Tern's implied handicap
@@ -83,31 +73,11 @@ pub fn Club.enter(self, sheet: Sheet) -> Text { @rory.send(Server.race_sheets.ad
 //     Harbour Cup     10  6000  5900    6050    6300   120 + (6000 − 6050) / 10 = 115
 //     Long Race        4  2520  2400     DNF           120 + (2520 − 2400) / 4 = 150
 pub fn Club.sail_three_races(self) -> Text {
-  _ = @enter(@sheet("Harbour Cup", february(13), 10, ["2:00:00", "1:53:20", "2:05:50", "2:15:00"]))
-  _ = @enter(@sheet("Opener", february(6), 5, ["1:01:00", "0:57:30", "1:03:01", ""]))
-  @enter(@sheet("Long Race", february(20), 4, ["0:50:00", "0:46:00", "DNF", ""]))
-}
-
-pub fn Club.change_boat(self, id: Str, make_edit: fn(edit Details)) {
-  before = @admin.send(Server.boats.to_edit(id)).details
-  var after = copy before
-  make_edit(edit after)
-  _ = @admin.send(Server.boats.update(id, Edit.of(before, after)))
-}
-
-pub fn Club.delete_boat(self, id: Str) {
-  @admin.send(Server.boats.delete(Seen.of(@admin.send(Server.boats.to_edit(id)))))
-}
-
-pub fn Club.change_race(self, id: Str, make_edit: fn(edit Sheet)) {
-  before = @admin.send(Server.race_sheets.to_edit(id)).sheet
-  var after = copy before
-  make_edit(edit after)
-  _ = @admin.send(Server.race_sheets.update(id, Edit.of(before, after)))
-}
-
-pub fn Club.delete_race(self, id: Str) {
-  @admin.send(Server.race_sheets.delete(Seen.of(@admin.send(Server.race_sheets.to_edit(id)))))
+  _ = @rory.enter_race(@sheet("Harbour Cup", february(13), 10, [
+    "2:00:00", "1:53:20", "2:05:50", "2:15:00",
+  ]))
+  _ = @rory.enter_race(@sheet("Opener", february(6), 5, ["1:01:00", "0:57:30", "1:03:01", ""]))
+  @rory.enter_race(@sheet("Long Race", february(20), 4, ["0:50:00", "0:46:00", "DNF", ""]))
 }
 
 // Each row of a table, with a bar between its cells.
@@ -124,7 +94,8 @@ pub data Case { club: Club, id: Text, last_race: Text, bo: Sailor, cy: Sailor, d
 
 pub fn set_up_case() -> Case {
   club = set_up_club()
-  (bo, cy, di) = (club.seat("bo"), club.seat("cy"), club.seat("di"))
+  (bo, cy, di) = (sailor("bo"), sailor("cy"), sailor("di"))
+  for member in [bo, cy, di] { club.admin.seat(member) }
   last_race = club.sail_three_races()
   Case { id: club.ann.lodge(club.tern), club, last_race, bo, cy, di }
 }

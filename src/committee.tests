@@ -4,7 +4,7 @@ import server/scenarios
 import ./club { details, set_up_club }
 import ./main { play }
 import ./sailors { sailor }
-import ./two_boats { change_boat, delete_division, set_up_two_boats, timed }
+import ./two_boats { set_up_two_boats, timed }
 import ./people
 import ./seasons
 import ./boats
@@ -14,8 +14,8 @@ with scenarios
 test "an admin chooses the committee, and everyone sees where each of them sails" with test_tabs {
   play(() => {
     (club, _) = (set_up_club(), sailor("cy"))
-    club.change_boat(club.skua, boat => boat.crew_ids = [club.ann.id])
-    club.change_boat(club.puffin, boat => boat.crew_ids = [club.ann.id])
+    club.admin.change_boat(club.skua, boat => boat.crew_ids = [club.ann.id])
+    club.admin.change_boat(club.puffin, boat => boat.crew_ids = [club.ann.id])
     office = club.admin.open_tab("/people")
     for name in ["ann", "rory", "cy", "rory"] {
       office.click("{name}@example.com is on the committee")
@@ -39,17 +39,17 @@ test "the list names a member's rivals that have left their divisions" with test
   play(() => {
     club = set_up_two_boats(timed)
     tab = club.admin.open_tab("/")
-    change_boat(club.oz, club.gull, boat => boat.crew_ids.push(club.bo.id))
-    change_boat(club.oz, club.gull, boat => boat.crew_ids = [club.oz.id])
+    club.oz.change_boat(club.gull, boat => boat.crew_ids.push(club.bo.id))
+    club.oz.change_boat(club.gull, boat => boat.crew_ids = [club.oz.id])
     expect said_of(tab, "bo") == "Stands aside for Sport"
     expect said_of(tab, "cy") == "Votes on every division"
 
-    change_boat(club.oz, club.tern, boat => boat.division_id = club.cruiser)
+    club.oz.change_boat(club.tern, boat => boat.division_id = club.cruiser)
     expect said_of(tab, "bo") == "Stands aside for Sport and Tern"
     expect said_of(tab, "cy") == "Votes on every division"
 
-    change_boat(club.oz, club.gull, boat => boat.division_id = club.cruiser)
-    delete_division(club.oz, club.sport)
+    club.oz.change_boat(club.gull, boat => boat.division_id = club.cruiser)
+    club.oz.delete_division(club.sport)
     expect said_of(tab, "bo") == "Stands aside for Gull and Tern"
     expect said_of(tab, "cy") == "Votes on every division"
 
@@ -61,10 +61,10 @@ test "the list names a member's rivals that have left their divisions" with test
 test "a long list of rivals isn't cut off on a phone" with test_tabs {
   play(() => {
     club = set_up_two_boats(timed)
-    change_boat(club.oz, club.gull, boat => boat.crew_ids.push(club.bo.id))
+    club.oz.change_boat(club.gull, boat => boat.crew_ids.push(club.bo.id))
     for name in ["Guillemot", "Kittiwake", "Razorbill", "Shearwater", "Storm Petrel"] {
       id = club.oz.send(Server.boats.add(details(name, club.sport, 100)))
-      change_boat(club.oz, id, boat => boat.division_id = club.cruiser)
+      club.oz.change_boat(id, boat => boat.division_id = club.cruiser)
     }
 
     tab = club.admin.open_tab("/club")
@@ -76,9 +76,8 @@ test "a long list of rivals isn't cut off on a phone" with test_tabs {
 test "a race officer can't change the committee, even by disabling someone" {
   play(() => {
     club = set_up_club()
-    club.admin.send(Server.committee.set_seat(club.ann.id, true))
-    expect club.rory.send(Server.committee.set_seat(club.ann.id, false)) fails e
-      and e.message == "Only an admin can do that."
+    club.admin.seat(club.ann)
+    expect club.rory.unseat(club.ann) fails e and e.message == "Only an admin can do that."
     expect club.rory.send(Server.people.set_disabled(club.ann.id, true)) fails e
       and e.message == "Only an admin can disable a committee member."
     expect club.admin.send(Server.committee.list()).size == 1
@@ -88,7 +87,7 @@ test "a race officer can't change the committee, even by disabling someone" {
 test "only people who can sign in are on the committee" {
   play(() => {
     club = set_up_club()
-    club.admin.send(Server.committee.set_seat(club.ann.id, true))
+    club.admin.seat(club.ann)
     club.admin.send(Server.people.set_disabled(club.ann.id, true))
     expect club.admin.send(Server.committee.list()).is_empty()
 

@@ -5,7 +5,7 @@ import server/scenarios { becomes_true, move_clock, wait }
 import ./calendar { Lodged, server_time, voted, wait_until }
 import ./main { play }
 import ./sailors { Sailor }
-import ./two_boats { change_boat, set_up_two_boats, timed }
+import ./two_boats { set_up_two_boats, timed }
 import ./account
 import ./appealing
 import ./appeals
@@ -95,8 +95,8 @@ test "a date outlasts its setter's name and neutrality, and saving it again chan
     _ = club.admin.send(Server.account.rename(Edit.of("Admin", "Al")))
 
     // Whoever has been crew this season stays a rival.
-    change_boat(club.oz, club.gull, boat => boat.crew_ids.push(club.admin.id))
-    change_boat(club.oz, club.gull, boat => boat.crew_ids = [club.oz.id])
+    club.oz.change_boat(club.gull, boat => boat.crew_ids.push(club.admin.id))
+    club.oz.change_boat(club.gull, boat => boat.crew_ids = [club.oz.id])
     expect appeal.defer(appeal.day(11)) fails e and e.message == has_stake
 
     club.admin.send(Server.people.set_role(club.flo.id, :admin))

@@ -4,10 +4,9 @@ import test_tabs
 import server/scenarios { kill, start, wait }
 import ./club { february, rows }
 import ./main { play }
-import ./two_boats { change_boat, change_race, delete_race, set_up_two_boats, spring }
+import ./two_boats { set_up_two_boats, spring }
 import ./seasons { Settings }
 import ./account
-import ./boats
 import ./evidence
 import ./races
 
@@ -17,13 +16,13 @@ test "a race can be entered again under other handicaps, and every member sees w
   play(() => {
     club = set_up_two_boats()
     wait(10m)
-    delete_race(club.oz, club.race)
+    club.oz.delete_race(club.race)
     expect club.ann.lodge(club.tern) fails e
       and e.message == "An appeal needs 1 race this season, and Tern has 0."
 
     wait(10m)
-    change_boat(club.oz, club.gull, boat => boat.first_handicap = 160)
-    _ = club.enter_race(february(6))
+    club.oz.change_boat(club.gull, boat => boat.first_handicap = 160)
+    _ = club.sail_race(february(6))
     found = club.ann.send(Server.evidence.for_boat(club.tern)) else panic("there's a season")
     expect found.findings.map(finding => finding.implied) == [172]
 
@@ -39,12 +38,12 @@ test "a race can be entered again under other handicaps, and every member sees w
 test "the record has a boat that was taken off first, and outlasts new names and the season" {
   play(() => {
     club = set_up_two_boats()
-    change_race(club.oz, club.race, sheet => sheet.lines[1].finish = none)
-    change_boat(club.oz, club.gull, boat => boat.first_handicap = 160)
-    delete_race(club.oz, club.race)
+    club.oz.change_race(club.race, sheet => sheet.lines[1].finish = none)
+    club.oz.change_boat(club.gull, boat => boat.first_handicap = 160)
+    club.oz.delete_race(club.race)
 
     _ = club.oz.send(Server.account.rename(Edit.of("oz", "bo")))
-    change_boat(club.oz, club.tern, boat => boat.name = "Skua")
+    club.oz.change_boat(club.tern, boat => boat.name = "Skua")
     club.admin.send(Server.seasons.start(Seen.of(1), spring))
     expect club.ann.send(Server.races.deleted()).map(it => "{it.boats}, by {it.deleted_by}")
       == ["Tern (now Skua) 100, Gull 100 (taken off earlier), by oz (now bo)"]
@@ -54,9 +53,9 @@ test "the record has a boat that was taken off first, and outlasts new names and
 test "a deleted race doesn't stop its boats from being deleted, or the opening from moving" {
   play(() => {
     club = set_up_two_boats()
-    delete_race(club.oz, club.race)
+    club.oz.delete_race(club.race)
     office = club.admin
-    office.send(Server.boats.delete(Seen.of(office.send(Server.boats.to_edit(club.gull)))))
+    office.delete_boat(club.gull)
     _ = office.send(Server.seasons.update(1, Edit.of(spring, Settings {
       ..spring,
       opening: february(7),
@@ -71,9 +70,9 @@ test "a boat that's taken off a race, in place of deleting it, still shows there
     club = set_up_two_boats()
     tab = club.ann.open_tab("/races/{club.race}")
     expect not tab.screen().contains("Taken off")
-    change_race(club.oz, club.race, sheet => sheet.lines[1].finish = none)
-    change_boat(club.oz, club.gull, boat => boat.first_handicap = 160)
-    _ = club.enter_race(february(6) + 1m)
+    club.oz.change_race(club.race, sheet => sheet.lines[1].finish = none)
+    club.oz.change_boat(club.gull, boat => boat.first_handicap = 160)
+    _ = club.sail_race(february(6) + 1m)
 
     tab.reload()
     expect tab.is_visible("Taken off by a correction, with their handicaps: Gull 100.")

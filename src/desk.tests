@@ -14,11 +14,11 @@ fn boats_under(tab: BrowserTab, heading: Str) -> List<Text> {
 test "a committee member's desk has just the appeals that are waiting for their vote" {
   play(() => {
     Case { club, id, bo, .. } = set_up_case()
-    club.change_boat(
+    club.admin.change_boat(
       club.gannet,
       boat => (boat.division_id, boat.crew_ids) = (club.cruiser, [bo.id]),
     )
-    _ = club.enter(club.sheet("Fourth", february(27), 5, ["", "1:00:00", "1:05:00", ""]))
+    _ = club.rory.enter_race(club.sheet("Fourth", february(27), 5, ["", "1:00:00", "1:05:00", ""]))
     _ = (club.ann.lodge(club.gannet), club.ann.lodge(club.skua))
     tab = bo.open_tab("/")
     expect boats_under(tab, "Waiting for your vote") == ["Tern", "Skua"]
@@ -33,8 +33,11 @@ test "a committee member's desk has just the appeals that are waiting for their 
 test "an owner's desk has the boats that they sail, and the decisions with the latest first" {
   play(() => {
     Case { club, id, bo, cy, .. } = set_up_case()
-    club.change_boat(club.puffin, boat => boat.crew_ids = [club.ann.id])
-    club.change_boat(club.gannet, boat => (boat.owner_ids, boat.is_retired) = ([club.ann.id], true))
+    club.admin.change_boat(club.puffin, boat => boat.crew_ids = [club.ann.id])
+    club.admin.change_boat(
+      club.gannet,
+      boat => (boat.owner_ids, boat.is_retired) = ([club.ann.id], true),
+    )
     skuas = club.ann.lodge(club.skua)
     for (appeal_id, change) in [(skuas, -6), (id, 4)] {
       for voter in [bo, cy] { voter.vote(appeal_id, change) }

@@ -9,9 +9,7 @@ import ./calendar { server_time, wait_until }
 import ./club { details, february }
 import ./main { play }
 import ./seasons { Settings }
-import ./two_boats {
-  TwoBoats, change_boat, change_race, delete_division, seat, set_up_two_boats, spring,
-}
+import ./two_boats { TwoBoats, set_up_two_boats, spring }
 import ./appealing
 import ./appeals
 import ./boats
@@ -49,7 +47,7 @@ data Model {
 
 fn Model.new() -> Model {
   club = set_up_two_boats(season)
-  seat(club.admin, club.flo)
+  club.admin.seat(club.flo)
   puffin = club.admin.send(Server.boats.add(details("Puffin", club.cruiser, 100)))
   Model {
     divisions: [
@@ -87,9 +85,9 @@ fn Model.take_step(edit self, edit rng: random.Rng, number: Int) {
       @divisions[division] = ModelDivision { id: office.send(Server.divisions.add(name)), name }
 
       for moved in @boats { @save_division(moved) }
-      delete_division(office, emptied)
+      office.delete_division(emptied)
     }
-    :enter => @enter_race(number)
+    :enter => @sail_race(number)
     :correct => @correct_race()
     :appeal => if @open.take() is some(appeal) {
       @end(appeal, Ending.all[rng.below(4)])
@@ -100,12 +98,12 @@ fn Model.take_step(edit self, edit rng: random.Rng, number: Int) {
       office.send(Server.seasons.start(Seen.of(@season), season))
       if @open.take() is some(lapsed) { @ended.push(lapsed) }
       (@season, @withdrawals, @been_in) = (@season + 1, 0, [])
-      @enter_race(number)
+      @sail_race(number)
     }
     :crew => if @flos_boat.take() is some(aboard) {
-      change_boat(office, @boats[aboard].id, it => it.crew_ids = [])
+      office.change_boat(@boats[aboard].id, it => it.crew_ids = [])
     } else {
-      change_boat(office, @boats[boat].id, it => it.crew_ids = [@club.flo.id])
+      office.change_boat(@boats[boat].id, it => it.crew_ids = [@club.flo.id])
       @flos_boat = boat
     }
   }
@@ -133,11 +131,11 @@ fn Model.barred_for_flo(self) -> (List<Text>, List<Text>) {
 }
 
 fn Model.save_division(self, boat: ModelBoat) {
-  change_boat(@club.admin, boat.id, it => it.division_id = @divisions[boat.division].id)
+  @club.admin.change_boat(boat.id, it => it.division_id = @divisions[boat.division].id)
 }
 
-fn Model.enter_race(edit self, number: Int) {
-  id = @club.enter_race(february(7) + 1h * number)
+fn Model.sail_race(edit self, number: Int) {
+  id = @club.sail_race(february(7) + 1h * number)
   @races.push(ModelRace { id, divisions: [@division_of(0), @division_of(1), none] })
 }
 
@@ -145,7 +143,7 @@ fn Model.correct_race(edit self) {
   var race = @races.pop() else panic("each season has a race")
   race.has_puffin = not race.has_puffin
   if race.divisions[2] is none { race.divisions[2] = @division_of(2) }
-  change_race(@club.oz, race.id, (edit sheet) => {
+  @club.oz.change_race(race.id, (edit sheet) => {
     for edit line in sheet.lines {
       if line.boat_id != @boats[2].id { continue }
       line.finish = TypedFinish.read(if race.has_puffin { "DNF" } else { "" })

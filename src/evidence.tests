@@ -13,8 +13,8 @@ test "a boat's screen shows what each race implies, and suggests the median" {
     _ = club.sail_three_races()
 
     // Tern doesn't finish one of these, and is the only finisher in the other, so neither counts.
-    _ = club.enter(club.sheet("Gale", february(21), 5, ["DNF", "0:57:30", "1:03:30", ""]))
-    _ = club.enter(club.sheet("Calm", february(22), 5, ["2:00:00", "DNF", "DSQ", ""]))
+    _ = club.rory.enter_race(club.sheet("Gale", february(21), 5, ["DNF", "0:57:30", "1:03:30", ""]))
+    _ = club.rory.enter_race(club.sheet("Calm", february(22), 5, ["2:00:00", "DNF", "DSQ", ""]))
 
     tab = club.ann.open_tab("/boats/{club.tern}")
     expect rows(tab, "Race by race") == [
@@ -70,7 +70,7 @@ test "a disastrous race is drawn off the scale, and the suggestion stops at the 
   play(() => {
     club = set_up_club()
     _ = club.sail_three_races()
-    _ = club.enter(club.sheet("Aground", february(21), 5, ["2:00:00", "0:57:30", "", ""]))
+    _ = club.rory.enter_race(club.sheet("Aground", february(21), 5, ["2:00:00", "0:57:30", "", ""]))
     tab = club.ann.open_tab("/boats/{club.tern}")
     expect tab.texts(css(".off-scale text")) == ["840 ↑"]
     expect tab.texts(css(".stats dd"))[2..6]

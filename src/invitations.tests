@@ -6,7 +6,7 @@ import server/scenarios
 import ./club { february }
 import ./main { play }
 import ./sailors { Invitee, Sailor }
-import ./two_boats { TwoBoats, change_boat, seat, set_up_two_boats, timed }
+import ./two_boats { TwoBoats, set_up_two_boats, timed }
 import ./appeals
 import ./people
 import ./seasons
@@ -25,8 +25,8 @@ test "someone who was crew before they accepted stays a rival, whoever invites t
   play(() => {
     club = set_up_two_boats(timed)
     first = club.oz.invite("Pat")
-    change_boat(club.oz, club.gull, boat => boat.crew_ids.push(first.id))
-    change_boat(club.oz, club.gull, boat => boat.crew_ids = [club.oz.id])
+    club.oz.change_boat(club.gull, boat => boat.crew_ids.push(first.id))
+    club.oz.change_boat(club.gull, boat => boat.crew_ids = [club.oz.id])
     for staff in [club.oz, club.admin] {
       expect first.withdraw(by: staff) fails e and e.message == has_sailed
     }
@@ -37,7 +37,7 @@ test "someone who was crew before they accepted stays a rival, whoever invites t
     }
 
     pat = club.oz.invite("Pat").accept()
-    seat(club.admin, pat)
+    club.admin.seat(pat)
     id = club.ann.lodge(club.tern)
     expect pat.vote(id, -12) fails e and e.message.starts_with("You've been in a division")
     for voter in [club.bo, club.cy] { voter.vote(id, -12) }
@@ -52,9 +52,9 @@ test "an invited owner whom an appeal waits for keeps their name until the seaso
     club = set_up_two_boats(timed)
     club.oz.invite("Kim").withdraw(by: club.oz)
     pat = club.oz.invite("Pat")
-    change_boat(club.admin, club.tern, boat => boat.owner_ids.push(pat.id))
+    club.admin.change_boat(club.tern, boat => boat.owner_ids.push(pat.id))
     id = club.rex.lodge(club.tern)
-    change_boat(club.admin, club.tern, boat => boat.owner_ids = [club.ann.id])
+    club.admin.change_boat(club.tern, boat => boat.owner_ids = [club.ann.id])
     office = club.admin.open_tab("/people")
     office.click("Change pat@example.com")
     office.click("Withdraw invitation")
@@ -94,7 +94,7 @@ data Model {
 fn Model.take_step(edit self, club: TwoBoats, step: Step, number: Int) {
   match (step, copy @pat) {
     (:race, _) => {
-      _ = club.enter_race(february(7) + 1h * number)
+      _ = club.sail_race(february(7) + 1h * number)
       @is_racing = true
     }
     (:new_season, _) => {
@@ -115,7 +115,7 @@ fn Model.take_step(edit self, club: TwoBoats, step: Step, number: Int) {
       pat.set_disabled(is_disabled, by: club.oz)
     }
     (:list_as_crew | :list_as_owner | :take_off, some(pat)) => {
-      change_boat(club.admin, club.gull, (edit boat) => {
+      club.admin.change_boat(club.gull, (edit boat) => {
         boat.crew_ids = if step is :list_as_crew { [copy pat.id] } else { [] }
         boat.owner_ids = if step is :list_as_owner { [copy pat.id] } else { [] }
       })
@@ -139,7 +139,7 @@ test "Pat votes just if they've been no rival, whatever is done with their invit
     model.take_step(club, :race, 24)
 
     pat = club.oz.invite("Pat").accept()
-    seat(club.admin, pat)
+    club.admin.seat(pat)
     id = club.ann.lodge(club.tern)
     expect club.panel(id).has("Pat") == not model.is_rival
   })

@@ -5,7 +5,7 @@ import server/scenarios { Checkpoint, checkpoint, kill, set_peer, start, wait }
 import ./calendar { is_just_after, Lodged, voted, wait_until }
 import ./main { play }
 import ./sailors { sign_in_by_form }
-import ./two_boats { change_boat, seat, set_up_two_boats, spring, timed, unseat }
+import ./two_boats { set_up_two_boats, spring, timed }
 import ./people
 import ./seasons
 
@@ -82,12 +82,12 @@ test "the owner hears of an appeal at once, and the panel when voting opens" {
 test "the result goes to whoever owns the boat then, and whoever lodged the appeal" {
   play(() => {
     club = set_up_two_boats(timed)
-    change_boat(club.admin, club.tern, boat => boat.owner_ids.push(club.flo.id))
+    club.admin.change_boat(club.tern, boat => boat.owner_ids.push(club.flo.id))
     var post = Post()
     appeal = Lodged(club, by: club.rex)
     wait_until(appeal.day(1))
     club.ann.say_ready(appeal.id)
-    change_boat(club.admin, club.tern, boat => boat.owner_ids = [club.ann.id])
+    club.admin.change_boat(club.tern, boat => boat.owner_ids = [club.ann.id])
     expect post.read(appeal) == to(["ann", "flo"], appealed(opens: 8))
 
     wait_until(appeal.day(2))
@@ -153,14 +153,14 @@ test "someone who joins the panel is told then, and not when they're seated" {
     club = appeal.club
     wait_until(appeal.day(8))
     var post = Post()
-    seat(club.admin, club.flo)
+    club.admin.seat(club.flo)
     wait_until(appeal.day(10))
-    change_boat(club.admin, club.gull, boat => boat.crew_ids.push(club.di.id))
+    club.admin.change_boat(club.gull, boat => boat.crew_ids.push(club.di.id))
     expect post.read(appeal) == []
     wait_until(appeal.day(11))
-    unseat(club.admin, club.ed)
+    club.admin.unseat(club.ed)
     expect post.read(appeal) == to(["flo"], on_panel(closes: 15))
-    seat(club.admin, club.gus)
+    club.admin.seat(club.gus)
     wait_until(appeal.day(14))
     expect post.read(appeal) == to(["ann"], adjusted(6, on: 15))
   })
@@ -169,10 +169,10 @@ test "someone who joins the panel is told then, and not when they're seated" {
 test "the admins are told of a short panel, and nobody is told twice or before the opening" {
   play(() => {
     club = set_up_two_boats(timed)
-    for member in [club.cy, club.di, club.ed] { unseat(club.admin, member) }
+    for member in [club.cy, club.di, club.ed] { club.admin.unseat(member) }
     appeal = Lodged(club, by: club.rex)
     var post = Post()
-    seat(club.rex, club.admin)
+    club.rex.seat(club.admin)
     expect post.read(appeal) == []
 
     club.ann.say_ready(appeal.id)
@@ -187,19 +187,19 @@ test "the admins are told when a change makes a panel short, and not while it st
     club = appeal.club
     var post = Post()
     wait_until(appeal.day(1))
-    unseat(club.admin, club.ed)
+    club.admin.unseat(club.ed)
     expect post.read(appeal) == []
     wait_until(appeal.day(2))
-    unseat(club.admin, club.di)
+    club.admin.unseat(club.di)
     expect post.read(appeal) == to(["admin", "rex"], short_panel(2))
     wait_until(appeal.day(3))
-    unseat(club.admin, club.cy)
+    club.admin.unseat(club.cy)
     expect post.read(appeal) == []
 
     // Once it has been made up, it can become short again.
-    for member in [club.flo, club.gus] { seat(club.admin, member) }
+    for member in [club.flo, club.gus] { club.admin.seat(member) }
     expect post.read(appeal).map(mail => Text(mail.cut(':').0)) == ["flo", "gus"]
-    change_boat(club.admin, club.gull, boat => boat.crew_ids += [club.flo.id, club.gus.id])
+    club.admin.change_boat(club.gull, boat => boat.crew_ids += [club.flo.id, club.gus.id])
     expect post.read(appeal) == to(["admin", "rex"], short_panel(1))
   })
 }
@@ -208,10 +208,10 @@ test "an admin who joins a panel as it becomes short gets one mail" {
   play(() => {
     appeal = voted([])
     club = appeal.club
-    seat(club.rex, club.admin)
+    club.rex.seat(club.admin)
     var post = Post()
     leaving = [club.cy.id, club.di.id, club.ed.id]
-    change_boat(club.admin, club.gull, boat => boat.crew_ids += leaving)
+    club.admin.change_boat(club.gull, boat => boat.crew_ids += leaving)
     expect post.read(appeal)
       == ["admin: {on_panel(closes: 15)} {panel_has(2)}", "rex: {short_panel(2)}"]
   })
@@ -222,7 +222,7 @@ test "a panel that becomes short before the opening is told of at the opening, o
     club = set_up_two_boats(timed)
     appeal = Lodged(club, by: club.rex)
     var post = Post()
-    for member in [club.cy, club.di, club.ed] { unseat(club.admin, member) }
+    for member in [club.cy, club.di, club.ed] { club.admin.unseat(member) }
     expect post.read(appeal) == []
     club.ann.say_ready(appeal.id)
     expect post.read(appeal).map(mail => Text(mail.cut(':').0)) == ["admin", "bo", "rex"]
@@ -232,12 +232,12 @@ test "a panel that becomes short before the opening is told of at the opening, o
 test "a late mail about a short panel is dropped if that has been made up, even to one on it" {
   play(() => {
     club = set_up_two_boats(timed)
-    seat(club.admin, club.admin)
+    club.admin.seat(club.admin)
     appeal = Lodged(club, by: club.ann)
     var post = Post()
     set_peer("smtp", :down)
-    for member in [club.cy, club.di, club.ed] { unseat(club.admin, member) }
-    seat(club.admin, club.flo)
+    for member in [club.cy, club.di, club.ed] { club.admin.unseat(member) }
+    club.admin.seat(club.flo)
     set_peer("smtp", :ok)
     wait(5m)
     expect post.read(appeal) == to(["flo"], on_panel(closes: 15))
@@ -247,7 +247,7 @@ test "a late mail about a short panel is dropped if that has been made up, even 
 test "nobody who is disabled is mailed, even if the mail was already waiting" {
   play(() => {
     club = set_up_two_boats(timed)
-    change_boat(club.admin, club.tern, boat => boat.owner_ids += [club.flo.id, club.gus.id])
+    club.admin.change_boat(club.tern, boat => boat.owner_ids += [club.flo.id, club.gus.id])
     club.admin.send(Server.people.set_disabled(club.flo.id, true))
     var post = Post()
     set_peer("smtp", :down)
@@ -315,7 +315,7 @@ test "with no close, the mail says so, and nobody is reminded" {
 test "a boat's name can't stop its owner from being told" {
   play(() => {
     club = set_up_two_boats(timed)
-    change_boat(club.oz, club.tern, boat => boat.name = "Térn\r\nBcc:\u{0}\t\u{7f}2")
+    club.oz.change_boat(club.tern, boat => boat.name = "Térn\r\nBcc:\u{0}\t\u{7f}2")
     since = checkpoint()
     _ = club.rex.lodge(club.tern)
     wait(2s)

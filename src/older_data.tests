@@ -3,7 +3,6 @@
 import server/scenarios { anonymous, checkpoint }
 import ./main { play_from }
 import ./sailors { Sailor, first_admin, mailed_code }
-import ./two_boats { change_boat, change_race }
 import ./appeals
 import ./boats
 import ./divisions
@@ -39,8 +38,8 @@ test "older data opens as it was saved, and its divisions follow the boat" {
     // A correction doesn't take the division of its own day for the one that the boat raced in.
     [sport, cruiser] = admin.send(Server.divisions.list()) else panic("it has two divisions")
     for division in [cruiser, sport] {
-      change_boat(admin, hearing.boat.id, boat => boat.division_id = division.id)
-      change_race(admin, race, sheet => sheet.name = "With Tern in {division.name}")
+      admin.change_boat(hearing.boat.id, boat => boat.division_id = division.id)
+      admin.change_race(race, sheet => sheet.name = "With Tern in {division.name}")
       expect admin.send(Server.races.results(race)).placings[1].division == division.name
       expect admin.send(Server.appeals.list())[0].division == division.name
     }

@@ -7,7 +7,7 @@ import ./boats { Details }
 import ./club { details, february }
 import ./main { play }
 import ./sailors { Sailor }
-import ./two_boats { TwoBoats, change_boat, delete_race, set_up_two_boats, timed }
+import ./two_boats { TwoBoats, set_up_two_boats, timed }
 import ./appealing
 import ./appeals
 import ./people
@@ -18,7 +18,7 @@ with scenarios, test_tabs
 const needs_no_stake = "A race officer or an admin with no stake must do it."
 
 fn set_owners(by: Sailor, boat_id: Str, owners: [Sailor]) {
-  change_boat(by, boat_id, boat => boat.owner_ids = owners.map(it => it.id))
+  by.change_boat(boat_id, boat => boat.owner_ids = owners.map(it => it.id))
 }
 
 fn owners_of(club: TwoBoats, boat_id: Str) -> Text {
@@ -44,7 +44,7 @@ test "a rival can't change who owns a boat, but can change the rest of it" {
     }
 
     expect owners_of(club, tern) == "ann"
-    change_boat(oz, tern, boat => (boat.name, boat.crew_ids) = ("Arctic Tern", [gus.id]))
+    oz.change_boat(tern, boat => (boat.name, boat.crew_ids) = ("Arctic Tern", [gus.id]))
     skua = Details { ..details("Skua", club.sport, 100), owner_ids: [flo.id] }
     expect owners_of(club, oz.send(Server.boats.add(skua))) == "flo"
 
@@ -79,21 +79,19 @@ test "a rival is judged as things stood, so leaving the division doesn't free hi
   play(() => {
     club = set_up_two_boats(timed)
     TwoBoats { ann, oz, flo, gus, tern, .. } = club
-    expect change_boat(
-      oz,
+    expect oz.change_boat(
       tern,
       boat => (boat.division_id, boat.owner_ids) = (club.cruiser, []),
     ) fails e and e.message.ends_with(needs_no_stake)
-    change_boat(oz, club.gull, boat => boat.crew_ids = [])
-    delete_race(oz, club.race)
+    oz.change_boat(club.gull, boat => boat.crew_ids = [])
+    oz.delete_race(club.race)
     expect set_owners(oz, tern, [oz]) fails e and e.message.ends_with(needs_no_stake)
 
     // Flo only becomes a rival by this change, and her appeal is about another boat.
     _ = add_puffin(club)
-    _ = club.enter_race(february(6))
+    _ = club.sail_race(february(6))
     _ = flo.lodge(club.gull)
-    change_boat(
-      flo,
+    flo.change_boat(
       tern,
       boat => (boat.division_id, boat.owner_ids) = (club.cruiser, [ann.id, gus.id]),
     )

@@ -6,7 +6,7 @@ import server/scenarios { kill, start, wait }
 import ./boats { Details }
 import ./club { details }
 import ./main { play }
-import ./two_boats { change_boat, seat, set_up_two_boats, spring, unseat }
+import ./two_boats { set_up_two_boats, spring }
 import ./appeals
 import ./appealing
 import ./committee
@@ -24,16 +24,16 @@ test "a rival can't take anyone off a panel, or put anyone on a full one" {
     id = club.ann.lodge(club.tern)
     for voter in [club.bo, club.cy] { voter.vote(id, 6) }
     for member in [club.bo, club.ed] {
-      expect unseat(club.rex, member) fails e and e.message == has_a_stake
+      expect club.rex.unseat(member) fails e and e.message == has_a_stake
     }
 
     expect club.rex.send(Server.people.set_disabled(club.cy.id, true)) fails e
       and e.message == has_a_stake
-    expect change_boat(club.oz, club.gull, boat => boat.crew_ids.push(club.bo.id)) fails e
+    expect club.oz.change_boat(club.gull, boat => boat.crew_ids.push(club.bo.id)) fails e
       and e.message == has_a_stake
 
     for member in [club.flo, club.gus] {
-      seat(club.rex, member)
+      club.rex.seat(member)
       expect member.send(Server.votes.ballot(id)) is none
     }
 
@@ -49,13 +49,13 @@ test "a rival can't take anyone off a panel by adding a boat or moving one, even
     club = set_up_two_boats()
     puffin = Details { ..details("Puffin", club.cruiser, 100), owner_ids: [club.bo.id] }
     puffin_id = club.oz.send(Server.boats.add(puffin))
-    change_boat(club.oz, club.gull, boat => boat.crew_ids = [])
+    club.oz.change_boat(club.gull, boat => boat.crew_ids = [])
     _ = club.ann.lodge(club.tern)
 
     skua = Details { ..details("Skua", club.sport, 100), owner_ids: [club.bo.id] }
     expect club.oz.send(Server.boats.add(skua)) fails e and e.message == has_a_stake
     for (boat_id, division_id) in [(puffin_id, club.sport), (club.tern, club.cruiser)] {
-      expect change_boat(club.oz, boat_id, boat => boat.division_id = division_id) fails e
+      expect club.oz.change_boat(boat_id, boat => boat.division_id = division_id) fails e
         and e.message == has_a_stake
     }
   })
@@ -67,10 +67,10 @@ test "whoever lodged an appeal has a stake in it, until the season that they may
     puffin = Details { ..details("Puffin", club.cruiser, 100), owner_ids: [club.admin.id] }
     _ = club.oz.send(Server.boats.add(puffin))
     _ = club.admin.lodge(club.tern)
-    expect unseat(club.admin, club.bo) fails e and e.message == has_a_stake
+    expect club.admin.unseat(club.bo) fails e and e.message == has_a_stake
 
     club.admin.send(Server.seasons.start(Seen.of(1), spring))
-    unseat(club.admin, club.bo)
+    club.admin.unseat(club.bo)
   })
 }
 
@@ -79,14 +79,14 @@ test "someone who is seated late only fills a short panel, and never if they sea
     club = set_up_two_boats()
     id = club.ann.lodge(club.tern)
     club.bo.vote(id, 6)
-    for member in [club.admin, club.flo, club.gus] { seat(club.admin, member) }
+    for member in [club.admin, club.flo, club.gus] { club.admin.seat(member) }
     expect club.admin.send(Server.votes.ballot(id)) is none
     expect club.panel(id) == ["bo", "cy", "di", "ed"]
 
-    change_boat(club.admin, club.gull, boat => boat.crew_ids.push(club.bo.id))
+    club.admin.change_boat(club.gull, boat => boat.crew_ids.push(club.bo.id))
     expect club.panel(id) == ["cy", "di", "ed"]
     expect club.ann.send(Server.appeals.hearing(id)).votes_cast == 0
-    unseat(club.admin, club.cy)
+    club.admin.unseat(club.cy)
     expect club.panel(id) == ["di", "ed", "flo"]
 
     expect club.gus.vote(id, 6) fails e
@@ -108,13 +108,13 @@ test "someone who is seated again waits behind those who were seated before" {
   play(() => {
     club = set_up_two_boats()
     id = club.ann.lodge(club.tern)
-    seat(club.admin, club.gus)
-    unseat(club.admin, club.bo)
-    seat(club.admin, club.bo)
+    club.admin.seat(club.gus)
+    club.admin.unseat(club.bo)
+    club.admin.seat(club.bo)
     expect club.panel(id) == ["cy", "di", "ed"]
-    unseat(club.admin, club.cy)
+    club.admin.unseat(club.cy)
     expect club.panel(id) == ["di", "ed", "gus"]
-    unseat(club.admin, club.di)
+    club.admin.unseat(club.di)
     expect club.panel(id) == ["bo", "ed", "gus"]
   })
 }
@@ -124,11 +124,11 @@ test "every member sees who left and joined a panel, when and by whose change, f
     club = set_up_two_boats()
     id = club.ann.lodge(club.tern)
     club.bo.vote(id, 6)
-    for member in [club.admin, club.flo, club.gus] { seat(club.admin, member) }
+    for member in [club.admin, club.flo, club.gus] { club.admin.seat(member) }
     wait(10m)
-    change_boat(club.admin, club.gull, boat => boat.crew_ids.push(club.bo.id))
+    club.admin.change_boat(club.gull, boat => boat.crew_ids.push(club.bo.id))
     wait(10m)
-    unseat(club.admin, club.cy)
+    club.admin.unseat(club.cy)
     record: List<Text> = [
       "bo left",
       "Mar 1, 2027, 9:10 AM, by Admin's change",
@@ -148,7 +148,7 @@ test "every member sees who left and joined a panel, when and by whose change, f
       club.rex.send(Server.seasons.start(Seen.of(1), spring))
     }
 
-    unseat(club.admin, club.di)
+    club.admin.unseat(club.di)
     kill()
     start([])
     tab.reload()
@@ -161,7 +161,7 @@ test "the record is the same for someone who had voted as for someone who hadn't
     club = set_up_two_boats()
     id = club.ann.lodge(club.tern)
     club.bo.vote(id, 6, "Clear enough.")
-    change_boat(club.admin, club.gull, boat => boat.crew_ids = [club.bo.id, club.cy.id])
+    club.admin.change_boat(club.gull, boat => boat.crew_ids = [club.bo.id, club.cy.id])
     [voter, other] = club.ann.send(Server.appeals.hearing(id)).moves else panic("two left")
     expect voter.person == "bo" and other == Move { ..voter, person: "cy" }
   })
@@ -186,9 +186,9 @@ test "of two people who are seated at once, just one fills a panel that's one sh
   play(() => {
     club = set_up_two_boats()
     id = club.ann.lodge(club.tern)
-    for member in [club.bo, club.cy] { unseat(club.admin, member) }
+    for member in [club.bo, club.cy] { club.admin.unseat(member) }
     simulate(only: [], () => {
-      _ = tasks.all(() => seat(club.admin, club.flo), () => seat(club.rex, club.gus))
+      _ = tasks.all(() => club.admin.seat(club.flo), () => club.rex.seat(club.gus))
       [_, _, joined] = club.ann.send(Server.appeals.hearing(id)).moves else panic("one joined")
       expect (joined.person, joined.made_by) is ("flo", "Admin") | ("gus", "rex")
       expect club.panel(id) == ["di", "ed", joined.person]

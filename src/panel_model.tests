@@ -7,7 +7,7 @@ import server/scenarios
 import ./club { details, february }
 import ./main { play }
 import ./sailors { Sailor }
-import ./two_boats { TwoBoats, change_boat, seat, set_up_two_boats, spring, unseat }
+import ./two_boats { TwoBoats, set_up_two_boats, spring }
 import ./divisions
 import ./people
 import ./seasons
@@ -133,19 +133,19 @@ fn Played.sailor(self, person: Person) -> Sailor {
 fn Played.apply(self, step: Step) {
   by = @sailor(step.by)
   match step.change {
-    :seat(person) => seat(by, @sailor(person))
-    :unseat(person) => unseat(by, @sailor(person))
+    :seat(person) => by.seat(@sailor(person))
+    :unseat(person) => by.unseat(@sailor(person))
     :disable(person) => for is_disabled in [true, false] {
       by.send(Server.people.set_disabled(@sailor(person).id, is_disabled))
     }
-    :set_crew(boat, crew) => change_boat(by, @boat_ids[boat], (edit it) => {
+    :set_crew(boat, crew) => by.change_boat(@boat_ids[boat], (edit it) => {
       it.crew_ids = []
       if crew is some(person) and not it.owner_ids.has(@sailor(person).id) {
         it.crew_ids.push(@sailor(person).id)
       }
     })
     :move(boat, division) =>
-      change_boat(by, @boat_ids[boat], it => it.division_id = @division_ids[division])
+      by.change_boat(@boat_ids[boat], it => it.division_id = @division_ids[division])
   }
 }
 
@@ -177,7 +177,7 @@ test "an appeal's panel is the model's, whatever is changed and whenever" (seed:
     played = Played()
     var model = Model(), rng = random.new(seed)
     for _ in 0..4 { played.take_step(edit model, draw_step(edit rng)) }
-    _ = played.club.enter_race(february(13))
+    _ = played.club.sail_race(february(13))
     model.is_racing = true
     model.mark_divisions()
     for _ in 0..4 { played.take_step(edit model, draw_step(edit rng)) }

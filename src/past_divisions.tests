@@ -6,7 +6,7 @@ import ../share/measures { TypedFinish }
 import ./boats { Details }
 import ./club { details, february }
 import ./main { play }
-import ./two_boats { change_boat, change_race, delete_division, set_up_two_boats, timed }
+import ./two_boats { set_up_two_boats, timed }
 import ./appealing
 import ./seasons
 
@@ -27,17 +27,17 @@ test "moving a boat and deleting its division leave its races and appeals as the
     decided = club.ann.lodge(club.tern)
     for voter in [club.bo, club.cy, club.di] { voter.vote(decided, 6) }
 
-    change_boat(club.oz, club.tern, boat => boat.division_id = club.cruiser)
-    change_race(club.oz, club.race, (edit sheet) => {
+    club.oz.change_boat(club.tern, boat => boat.division_id = club.cruiser)
+    club.oz.change_race(club.race, (edit sheet) => {
       for edit line in sheet.lines {
         if line.boat_id == club.gull { line.finish = TypedFinish.read("1:00:10") }
       }
     })
 
-    second = club.enter_race(february(13))
+    second = club.sail_race(february(13))
     club.admin.send(Server.seasons.start(Seen.of(1), timed))
-    change_boat(club.oz, club.gull, boat => boat.division_id = club.cruiser)
-    delete_division(club.oz, club.sport)
+    club.oz.change_boat(club.gull, boat => boat.division_id = club.cruiser)
+    club.oz.delete_division(club.sport)
     if each(false, true) {
       kill()
       start([])
@@ -65,7 +65,7 @@ test "the form for correcting a race has its boats under the divisions that they
   play(() => {
     club = set_up_two_boats(timed)
     _ = club.admin.send(Server.boats.add(details("Puffin", club.cruiser, 100)))
-    change_boat(club.oz, club.tern, boat => boat.division_id = club.cruiser)
+    club.oz.change_boat(club.tern, boat => boat.division_id = club.cruiser)
     tab = club.oz.open_tab("/races/{club.race}/edit")
     shown = css(".finishes :is(legend, small)")
     expect tab.texts(shown) == ["Cruiser", "GBR Puffin", "Sport", "GBR Gull", "GBR Tern"]

@@ -66,15 +66,15 @@ test "an invitation can't be withdrawn once it's accepted, or while they're aboa
     expect club.admin.send(Server.people.withdraw(club.rory.id)) fails e and e.code == "in_use"
 
     bo_id = club.admin.invite("Bo").id
-    club.change_boat(club.skua, boat => boat.crew_ids = [bo_id])
+    club.admin.change_boat(club.skua, boat => boat.crew_ids = [bo_id])
     expect club.admin.send(Server.people.withdraw(bo_id)) fails e
       and e.message == "They're listed aboard Skua. Take them off it first."
     expect club.admin.send(Server.people.list())
       .any(it => (it.id, it.email) == (bo_id, "bo@example.com"))
 
-    club.change_boat(club.skua, boat => boat.crew_ids = [])
+    club.admin.change_boat(club.skua, boat => boat.crew_ids = [])
     club.admin.send(Server.people.withdraw(bo_id))
-    expect club.change_boat(club.skua, boat => boat.crew_ids = [bo_id]) fails e
+    expect club.admin.change_boat(club.skua, boat => boat.crew_ids = [bo_id]) fails e
       and e.message == "One of those people is no longer a member."
   })
 }

@@ -1,7 +1,6 @@
 import server/scenarios { kill, start }
 import ./club { february, set_up_club, summer }
 import ./main { play }
-import ./boats
 import ./races
 import ./seasons
 
@@ -12,7 +11,7 @@ const finishes: [Str] = ["1:01:00", "0:57:30", "1:03:30", "DNF"]
 test "a race's mistakes are explained" {
   play(() => {
     club = set_up_club()
-    _ = club.enter(club.sheet("Opener", february(6), 5, finishes))
+    _ = club.rory.enter_race(club.sheet("Opener", february(6), 5, finishes))
     sheet = club.sheet("Second", february(7), 5, finishes)
     mistakes = [
       (Sheet { ..sheet, start: february(28) + 48h }, "That's in the future."),
@@ -24,7 +23,7 @@ test "a race's mistakes are explained" {
     ]
 
     for (mistake, message) in mistakes {
-      expect club.enter(mistake) fails e and e.message.starts_with(message)
+      expect club.rory.enter_race(mistake) fails e and e.message.starts_with(message)
     }
   })
 }
@@ -34,11 +33,11 @@ test "a finish that's still to come is refused, on a new sheet or in a correctio
     // It's just after 09:00, and the race began at 08:00.
     (club, today) = (set_up_club(), february(28) + 21h)
     by_the_clock = club.sheet("Dawn", today, 5, ["8:55:00", "8:52:30", "", ""])
-    expect club.enter(by_the_clock) fails e
+    expect club.rory.enter_race(by_the_clock) fails e
       and e.message.starts_with("Tern can't have finished yet.")
 
-    id = club.enter(club.sheet("Dawn", today, 5, ["1:00:00", "0:52:30", "DNF", ""]))
-    expect club.change_race(id, sheet => sheet.start = today + 1m) fails e
+    id = club.rory.enter_race(club.sheet("Dawn", today, 5, ["1:00:00", "0:52:30", "DNF", ""]))
+    expect club.admin.change_race(id, sheet => sheet.start = today + 1m) fails e
       and e.message.starts_with("Tern can't have finished yet.")
   })
 }
@@ -46,13 +45,12 @@ test "a finish that's still to come is refused, on a new sheet or in a correctio
 test "once a boat has raced, a race officer can't change its handicap or delete it" {
   play(() => {
     club = set_up_club()
-    club.change_boat(club.tern, boat => boat.first_handicap = 123)
-    race_id = club.enter(club.sheet("Opener", february(6), 5, finishes))
-    expect club.change_boat(club.tern, boat => boat.first_handicap = 126) fails e
+    club.admin.change_boat(club.tern, boat => boat.first_handicap = 123)
+    race_id = club.rory.enter_race(club.sheet("Opener", february(6), 5, finishes))
+    expect club.admin.change_boat(club.tern, boat => boat.first_handicap = 126) fails e
       and e.message == "Tern has raced, so only an appeal can change its handicap."
 
-    tern = club.admin.send(Server.boats.to_edit(club.tern))
-    expect club.admin.send(Server.boats.delete(Seen.of(tern))) fails e
+    expect club.admin.delete_boat(club.tern) fails e
       and e.message == "Tern has raced, so it stays in the results. Retire it instead."
     expect club.admin.send(Server.races.results(race_id)).placings.map(it => it.handicap)
       == [90, 123, 150, 180]
@@ -62,16 +60,16 @@ test "once a boat has raced, a race officer can't change its handicap or delete 
 test "a boat that's taken off a race can't be put back under another first handicap" {
   play(() => {
     club = set_up_club()
-    race_id = club.enter(club.sheet("Opener", february(6), 5, finishes))
+    race_id = club.rory.enter_race(club.sheet("Opener", february(6), 5, finishes))
     finish = TypedFinish.read("1:01:00")
-    club.change_race(race_id, sheet => sheet.lines[0].finish = none)
-    club.change_boat(club.tern, boat => boat.first_handicap = 180)
-    club.change_race(race_id, sheet => sheet.name = "First")
-    expect club.change_race(race_id, sheet => sheet.lines[0].finish = finish) fails e
+    club.admin.change_race(race_id, sheet => sheet.lines[0].finish = none)
+    club.admin.change_boat(club.tern, boat => boat.first_handicap = 180)
+    club.admin.change_race(race_id, sheet => sheet.name = "First")
+    expect club.admin.change_race(race_id, sheet => sheet.lines[0].finish = finish) fails e
       and e.message.starts_with("A boat can only be put back under the handicap that it had")
 
-    club.change_boat(club.tern, boat => boat.first_handicap = 120)
-    club.change_race(race_id, sheet => sheet.lines[0].finish = finish)
+    club.admin.change_boat(club.tern, boat => boat.first_handicap = 120)
+    club.admin.change_race(race_id, sheet => sheet.lines[0].finish = finish)
     expect club.admin.send(Server.races.results(race_id)).placings.map(it => (it.boat, it.handicap))
       == [("Skua", 90), ("Gannet", 150), ("Tern", 120), ("Puffin", 180)]
   })
@@ -80,8 +78,12 @@ test "a boat that's taken off a race can't be put back under another first handi
 test "a retired boat is left off new sheets, but stays on those that it's in" {
   play(() => {
     club = set_up_club()
-    race_id = club.enter(club.sheet("Opener", february(6), 5, ["1:01:00", "0:57:30", "", ""]))
-    for id in [club.skua, club.puffin] { club.change_boat(id, boat => boat.is_retired = true) }
+    race_id =
+      club.rory.enter_race(club.sheet("Opener", february(6), 5, ["1:01:00", "0:57:30", "", ""]))
+    for id in [club.skua, club.puffin] {
+      club.admin.change_boat(id, boat => boat.is_retired = true)
+    }
+
     expect club.admin.send(Server.race_sheets.blank_lines()).map(it => it.boat_id)
       == [club.tern, club.gannet]
     expect club.admin.send(Server.race_sheets.to_edit(race_id)).sheet.lines.map(it => it.boat_id)
@@ -92,9 +94,9 @@ test "a retired boat is left off new sheets, but stays on those that it's in" {
 test "a race that someone has corrected isn't overwritten or deleted from an old screen" {
   play(() => {
     club = set_up_club()
-    race_id = club.enter(club.sheet("Opener", february(6), 5, finishes))
+    race_id = club.rory.enter_race(club.sheet("Opener", february(6), 5, finishes))
     seen = club.rory.send(Server.race_sheets.to_edit(race_id))
-    club.change_race(race_id, sheet => sheet.distance = 5.5)
+    club.admin.change_race(race_id, sheet => sheet.distance = 5.5)
     renaming = Edit.of(seen.sheet, Sheet { ..seen.sheet, name: "First" })
     expect club.rory.send(Server.race_sheets.update(race_id, renaming)) fails _
     expect club.rory.send(Server.race_sheets.delete(Seen.of(seen))) fails e
@@ -106,7 +108,7 @@ test "a race that someone has corrected isn't overwritten or deleted from an old
 test "an earlier season's races are closed" {
   play(() => {
     club = set_up_club()
-    race_id = club.enter(club.sheet("Opener", february(6), 5, finishes))
+    race_id = club.rory.enter_race(club.sheet("Opener", february(6), 5, finishes))
     seen = club.admin.send(Server.race_sheets.to_edit(race_id))
     club.admin.send(Server.seasons.start(Seen.of(1), summer))
     expect not club.admin.send(Server.races.results(race_id)).may_edit

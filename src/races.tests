@@ -60,7 +60,7 @@ test "a sheet can still be saved if a boat with a time on it is deleted" {
     club = set_up_club()
     tab = club.rory.open_tab("/races/new")
     fill_sheet(tab)
-    club.delete_boat(club.puffin)
+    club.admin.delete_boat(club.puffin)
     wait(20s)
     tab.click("Leave out the deleted boat")
     tab.click("Save results")
@@ -99,9 +99,9 @@ test "whatever happens to the fleet meanwhile, a sheet saves a time for each boa
       id = [club.puffin, club.gannet, club.skua][i]
       match change {
         :add => _ = club.admin.send(Server.boats.add(details("New {i}", club.sport, 100)))
-        :delete => club.delete_boat(id)
-        :retire => club.change_boat(id, boat => boat.is_retired = true)
-        :move => club.change_boat(id, boat => boat.division_id = club.cruiser)
+        :delete => club.admin.delete_boat(id)
+        :retire => club.admin.change_boat(id, boat => boat.is_retired = true)
+        :move => club.admin.change_boat(id, boat => boat.division_id = club.cruiser)
       }
     }
 
@@ -134,7 +134,9 @@ test "a race is entered once, whatever the network does" {
 test "two race officers correct different times, and both corrections stand" {
   play(() => {
     club = set_up_club()
-    id = club.enter(club.sheet("Opener", february(6), 5, ["1:01:00", "0:57:30", "1:03:30", ""]))
+    id = club.rory.enter_race(club.sheet("Opener", february(6), 5, [
+      "1:01:00", "0:57:30", "1:03:30", "",
+    ]))
     (rory, admin) =
       (club.rory.open_tab("/races/{id}/edit"), club.admin.open_tab("/races/{id}/edit"))
     rory.type("Tern's time", "DSQ")
@@ -150,7 +152,7 @@ test "two race officers correct different times, and both corrections stand" {
 test "a race officer deletes a race, which a member can only read" {
   play(() => {
     club = set_up_club()
-    id = club.enter(club.sheet("Opener", february(6), 5, ["1:01:00", "", "", ""]))
+    id = club.rory.enter_race(club.sheet("Opener", february(6), 5, ["1:01:00", "", "", ""]))
     ann = club.ann.open_tab("/races/{id}")
     expect ann.is_visible("Tern") and not ann.is_visible("Edit results")
     ann.visit("/races/{id}/edit")

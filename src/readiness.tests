@@ -6,7 +6,7 @@ import server/scenarios { becomes_true, move_clock }
 import ./calendar { is_just_after, Lodged, wait_until }
 import ./main { play }
 import ./sailors { Sailor }
-import ./two_boats { change_boat, set_up_two_boats, timed }
+import ./two_boats { set_up_two_boats, timed }
 import ./appealing
 import ./desk
 
@@ -47,13 +47,13 @@ test "an owner who replies, but doesn't say that she's ready, has her full days"
 test "voting opens once everyone who owned the boat at the lodging is ready" {
   play(() => {
     club = set_up_two_boats(timed)
-    change_boat(club.admin, club.tern, boat => boat.owner_ids.push(club.flo.id))
+    club.admin.change_boat(club.tern, boat => boat.owner_ids.push(club.flo.id))
     appeal = Lodged(club, by: club.rex)
 
     wait_until(appeal.day(1))
     club.ann.say_ready(appeal.id)
     expect club.ann.say_ready(appeal.id) fails e and e.message == "You already count as ready."
-    change_boat(club.admin, club.tern, boat => boat.owner_ids = [club.ann.id, club.gus.id])
+    club.admin.change_boat(club.tern, boat => boat.owner_ids = [club.ann.id, club.gus.id])
     for other in [club.rex, club.gus, club.admin] {
       expect other.say_ready(appeal.id) fails e and e.message == not_an_owner
     }
@@ -74,7 +74,7 @@ test "voting opens once everyone who owned the boat at the lodging is ready" {
 test "whoever lodges an appeal counts as ready, and a boat with no owner waits the full time" {
   play(() => {
     club = set_up_two_boats(timed)
-    change_boat(club.admin, club.gull, boat => boat.owner_ids = [])
+    club.admin.change_boat(club.gull, boat => boat.owner_ids = [])
     (own, unowned) = (Lodged(club, by: club.ann), club.ann.lodge(club.gull))
     move_clock(-1h)
     club.bo.vote(own.id, 6)
@@ -100,7 +100,7 @@ test "two owners who say at once that they're ready open the vote" {
   play(() => {
     club = set_up_two_boats(timed)
     owners = [club.ann, club.flo, club.gus]
-    change_boat(club.admin, club.tern, boat => boat.owner_ids = owners.map(it => it.id))
+    club.admin.change_boat(club.tern, boat => boat.owner_ids = owners.map(it => it.id))
     id = club.ann.lodge(club.tern)
     expect club.bo.vote(id, 6) fails e and e.message == too_early
     simulate(only: [], () => {
@@ -114,7 +114,7 @@ test "two owners who say at once that they're ready open the vote" {
 test "an owner finds an appeal on her desk, and says that she's ready" with test_tabs {
   play(() => {
     club = set_up_two_boats(timed)
-    change_boat(club.admin, club.tern, boat => boat.owner_ids.push(club.flo.id))
+    club.admin.change_boat(club.tern, boat => boat.owner_ids.push(club.flo.id))
     id = club.rex.lodge(club.tern)
     (ann, bo) = (club.ann.open_tab("/"), club.bo.open_tab("/appeals/{id}"))
     deadline = "Owners' reply: voting opens on Mar 8, 2027, 9:00 AM"

@@ -5,7 +5,7 @@ import server/scenarios
 import ./boats { Details }
 import ./club { details, february }
 import ./main { play }
-import ./two_boats { change_boat, delete_race, seat, set_up_two_boats, spring }
+import ./two_boats { set_up_two_boats, spring }
 import ./seasons
 
 with scenarios, test_tabs
@@ -16,12 +16,12 @@ const was_a_rival =
 test "a race officer can't free himself to vote by leaving his boat, or by moving the other" {
   play(() => {
     club = set_up_two_boats()
-    seat(club.admin, club.oz)
+    club.admin.seat(club.oz)
     has_left = each(true, false)
     if has_left {
-      change_boat(club.oz, club.gull, boat => boat.crew_ids = [])
+      club.oz.change_boat(club.gull, boat => boat.crew_ids = [])
     } else {
-      change_boat(club.oz, club.tern, boat => boat.division_id = club.cruiser)
+      club.oz.change_boat(club.tern, boat => boat.division_id = club.cruiser)
     }
 
     id = club.ann.lodge(club.tern)
@@ -40,10 +40,10 @@ test "a race officer can't free himself to vote by leaving his boat, or by movin
 test "someone who leaves a division before the season's first race can vote on it" {
   play(() => {
     club = set_up_two_boats()
-    seat(club.admin, club.oz)
+    club.admin.seat(club.oz)
     club.admin.send(Server.seasons.start(Seen.of(1), spring))
-    change_boat(club.oz, club.gull, boat => boat.crew_ids = [])
-    _ = club.enter_race(february(13))
+    club.oz.change_boat(club.gull, boat => boat.crew_ids = [])
+    _ = club.sail_race(february(13))
 
     id = club.ann.lodge(club.tern)
     expect club.panel(id) == ["bo", "cy", "di", "ed", "oz"]
@@ -54,15 +54,15 @@ test "someone who leaves a division before the season's first race can vote on i
 test "deleting the season's only race, and then a boat, frees none of its crew" {
   play(() => {
     club = set_up_two_boats()
-    delete_race(club.oz, club.race)
+    club.oz.delete_race(club.race)
     office = club.oz
     spare = office.send(Server.boats.add(Details {
       ..details("Spare", club.sport, 100),
       crew_ids: [club.bo.id],
     }))
 
-    office.send(Server.boats.delete(Seen.of(office.send(Server.boats.to_edit(spare)))))
-    _ = club.enter_race(february(6))
+    office.delete_boat(spare)
+    _ = club.sail_race(february(6))
 
     id = club.ann.lodge(club.tern)
     expect club.bo.vote(id, -12) fails e and e.message == was_a_rival
@@ -72,17 +72,16 @@ test "deleting the season's only race, and then a boat, frees none of its crew" 
 test "a sailor is a rival of a boat that only came to the division after they had left it" {
   play(() => {
     club = set_up_two_boats()
-    change_boat(
-      club.oz,
+    club.oz.change_boat(
       club.gull,
       boat => (boat.division_id, boat.crew_ids) = (club.cruiser, [club.bo.id]),
     )
-    change_boat(club.oz, club.gull, boat => (boat.division_id, boat.crew_ids) = (club.sport, []))
+    club.oz.change_boat(club.gull, boat => (boat.division_id, boat.crew_ids) = (club.sport, []))
     first = club.ann.lodge(club.tern)
     expect club.panel(first) == ["bo", "cy", "di", "ed"]
 
     for division_id in [club.cruiser, club.sport] {
-      change_boat(club.admin, club.tern, boat => boat.division_id = division_id)
+      club.admin.change_boat(club.tern, boat => boat.division_id = division_id)
       expect club.panel(first) == ["cy", "di", "ed"]
     }
   })

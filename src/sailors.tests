@@ -1,13 +1,17 @@
 // The people in a scene, and what they do. Start with `first_admin()`, or `sailor("ann")` for
 // anyone else. Each one's address is their name at example.com.
-import calls { CallError, ExportCall, Seen }
+import calls { CallError, Edit, ExportCall, Seen }
 import test_tabs { BrowserTab }
 import server/scenarios {
   Checkpoint, Reply, TestClient, anonymous, as_user, becomes_true, checkpoint, last_as_reply,
 }
 import ./account
 import ./appealing
+import ./boats { Details }
+import ./committee
+import ./divisions
 import ./people
+import ./race_sheets { Sheet }
 import ./reset
 import ./roles { Role }
 import ./votes { Question }
@@ -79,6 +83,42 @@ pub fn Sailor.send<T: Owned>(self, call: ExportCall<T>) -> T fails CallError { @
 pub fn Sailor.post_call<T: Owned>(self, call: ExportCall<T>) -> Reply { @client.post_call(call) }
 
 pub fn Sailor.open_tab(self, address: Str) -> BrowserTab { @client.open_tab(address) }
+
+// ## Running the club
+// A change or a deletion starts from what a fresh screen would show. To test a stale one, write the
+// call out.
+
+pub fn Sailor.seat(self, member: Sailor) { @send(Server.committee.set_seat(member.id, true)) }
+pub fn Sailor.unseat(self, member: Sailor) { @send(Server.committee.set_seat(member.id, false)) }
+
+pub fn Sailor.delete_division(self, id: Str) {
+  listed = @send(Server.divisions.list()).first_where(it => it.id == id) else panic("it's listed")
+  @send(Server.divisions.delete(Seen.of(listed)))
+}
+
+pub fn Sailor.change_boat(self, id: Str, make_edit: fn(edit Details)) {
+  before = @send(Server.boats.to_edit(id)).details
+  var after = copy before
+  make_edit(edit after)
+  _ = @send(Server.boats.update(id, Edit.of(before, after)))
+}
+
+pub fn Sailor.delete_boat(self, id: Str) {
+  @send(Server.boats.delete(Seen.of(@send(Server.boats.to_edit(id)))))
+}
+
+pub fn Sailor.enter_race(self, sheet: Sheet) -> Text { @send(Server.race_sheets.add(sheet)) }
+
+pub fn Sailor.change_race(self, id: Str, make_edit: fn(edit Sheet)) {
+  before = @send(Server.race_sheets.to_edit(id)).sheet
+  var after = copy before
+  make_edit(edit after)
+  _ = @send(Server.race_sheets.update(id, Edit.of(before, after)))
+}
+
+pub fn Sailor.delete_race(self, id: Str) {
+  @send(Server.race_sheets.delete(Seen.of(@send(Server.race_sheets.to_edit(id)))))
+}
 
 // ## Appeals
 

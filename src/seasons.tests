@@ -3,7 +3,7 @@ import server/scenarios
 import ./club { february }
 import ./main { play }
 import ./sailors { Sailor, first_admin, sailor }
-import ./two_boats { change_race, set_up_two_boats, spring, timed }
+import ./two_boats { set_up_two_boats, spring, timed }
 
 with scenarios
 
@@ -57,10 +57,10 @@ test "last season's races don't count toward a season that's started today" with
 
     midnight = february(28) + 13h
     for start in [midnight - 24h * 300, midnight - 1m] {
-      expect club.enter_race(start) fails e and e.message == "That's before this season opened."
+      expect club.sail_race(start) fails e and e.message == "That's before this season opened."
     }
 
-    _ = club.enter_race(midnight)
+    _ = club.sail_race(midnight)
   })
 }
 
@@ -74,14 +74,14 @@ test "a season's races and its opening can't be moved past each other" {
   play(() => {
     (club, noon) = (set_up_two_boats(), february(19) + 1h)
     club.admin.send(Server.seasons.start(Seen.of(1), Settings { ..spring, opening: noon }))
-    expect club.enter_race(noon - 1m) fails e and e.message == "That's before this season opened."
-    race = club.enter_race(noon)
-    expect change_race(club.oz, race, sheet => sheet.start = noon - 1m) fails e
+    expect club.sail_race(noon - 1m) fails e and e.message == "That's before this season opened."
+    race = club.sail_race(noon)
+    expect club.oz.change_race(race, sheet => sheet.start = noon - 1m) fails e
       and e.message == "That's before this season opened."
     expect move_opening(club.admin, noon + 1m) fails e
       and e.message == "Opener started before that, and it's one of this season's races."
     move_opening(club.admin, noon - 24h)
-    change_race(club.oz, race, sheet => sheet.start = noon - 24h)
+    club.oz.change_race(race, sheet => sheet.start = noon - 24h)
 
     _ = club.ann.lodge(club.tern)
     expect move_opening(club.admin, each(some(noon - 48h), none)) fails e
@@ -96,7 +96,7 @@ test "a season with no opening takes any race, and its form doesn't make one up"
     tab.click("Edit the rules")
     expect tab.value("Opening") == ""
     tab.click("Save")
-    _ = club.enter_race(february(6) - 24h * 300)
+    _ = club.sail_race(february(6) - 24h * 300)
 
     tab.click("Edit the rules")
     tab.type("Opening", "2027-02-01T00:00")

@@ -11,7 +11,6 @@ import ./people
 import ./race_sheets
 import ./seasons
 import ./votes
-import ./committee
 
 with scenarios
 
@@ -34,11 +33,12 @@ test "nobody outside the panel can tell how a vote went, or who cast it" {
   set_time_limit(5m)
   two_worlds.run(play, worlds => {
     club = set_up_club()
-    (bo, cy, di, rival) = (club.seat("bo"), club.seat("cy"), club.seat("di"), club.seat("ed"))
+    (bo, cy, di, rival) = (sailor("bo"), sailor("cy"), sailor("di"), sailor("ed"))
+    for member in [bo, cy, di, rival] { club.admin.seat(member) }
     _ = club.sail_three_races()
     id = club.ann.lodge(club.tern)
-    club.change_boat(club.skua, boat => boat.crew_ids = [rival.id])
-    club.admin.send(Server.committee.set_seat(club.rory.id, true))
+    club.admin.change_boat(club.skua, boat => boat.crew_ids = [rival.id])
+    club.admin.seat(club.rory)
     question = bo.question(id)
     outsiders = [club.ann.client, rival.client, club.rory.client, anonymous()]
     _ = worlds.secretly_either(
@@ -66,7 +66,7 @@ test "a decision doesn't tell how its dissenter voted, even to an admin or a lat
     )
     for voter in [cy, di] { voter.vote(id, 6) }
     expect club.handicap(club.tern) == 126
-    club.admin.send(Server.committee.set_seat(newcomer.id, true))
+    club.admin.seat(newcomer)
     try_office_routes(club, outsiders)
   })
 }

@@ -10,7 +10,7 @@ import ./main { play }
 import ./notices { Post }
 import ./sailors { Sailor }
 import ./seasons { Settings }
-import ./two_boats { change_boat, delete_race, seat, set_up_two_boats, timed, TwoBoats, unseat }
+import ./two_boats { TwoBoats, set_up_two_boats, timed }
 import ./races
 
 with scenarios
@@ -157,15 +157,15 @@ fn take_step(appeal: Lodged, step: Step) {
     }
     :say_ready(person) => member(club, person).say_ready(appeal.id)
     :vote(voter, change) => member(club, voter).vote(appeal.id, change)
-    :unseat(person) => unseat(club.admin, member(club, person))
+    :unseat(person) => club.admin.unseat(member(club, person))
     :set_date(person, date) => appeal.set_date(
       date.map(half_days => appeal.at + 12h * half_days + 1h),
       by: member(club, person),
     )
     :swap_race => if club.oz.send(Server.races.list()).first() is some(race) {
-      delete_race(club.oz, race.id)
+      club.oz.delete_race(race.id)
     } else {
-      _ = club.enter_race(february(6))
+      _ = club.sail_race(february(6))
     }
   }
 }
@@ -174,10 +174,10 @@ test "an appeal goes as the model's does, whatever happens and whenever" (seed: 
   set_time_limit(5m)
   play(() => {
     club = set_up_two_boats(Settings { ..timed, days_to_reply: 2, days_to_vote: 3 })
-    change_boat(club.admin, club.tern, boat => boat.owner_ids.push(club.flo.id))
+    club.admin.change_boat(club.tern, boat => boat.owner_ids.push(club.flo.id))
     var model = Model {}, rng = random.new(seed), post = Post()
     appeal = Lodged(club, by: club.rex)
-    seat(club.admin, club.gus)
+    club.admin.seat(club.gus)
     while model.status is :open or model.coming() is not none {
       step = draw_step(edit rng)
       if step is :restart { scenarios.wait(2s) }  // A mail that a crash cuts short is sent again.

@@ -1,5 +1,5 @@
 // A club of two boats, in which an admin and a race officer are rivals of the boat that's appealed.
-import calls { Edit, Seen }
+import calls { Seen }
 import ../share/measures { TypedFinish }
 import ./boats { Details }
 import ./club { details, february, summer }
@@ -7,7 +7,6 @@ import ./race_sheets { Line, Sheet }
 import ./sailors { Sailor, first_admin, sailor }
 import ./seasons { Settings }
 import ./appeals
-import ./committee
 import ./divisions
 
 // Tern and Gull are in Sport, both at 100, and Cruiser is empty. Ann owns Tern. Rex, an admin, owns
@@ -59,19 +58,19 @@ pub fn set_up_two_boats(season: Settings = spring) -> TwoBoats {
     gull: admin.send(Server.boats.add(gull)),
   }
 
-  for member in [club.bo, club.cy, club.di, club.ed] { seat(club.admin, member) }
-  club.race = club.enter_race(february(6))
+  for member in [club.bo, club.cy, club.di, club.ed] { club.admin.seat(member) }
+  club.race = club.sail_race(february(6))
   club
 }
 
 // Has Oz enter a race with the same times as the first, unless Tern's is given.
-pub fn TwoBoats.enter_race(self, start: Moment, tern: Str = "1:01:00") -> Text {
+pub fn TwoBoats.sail_race(self, start: Moment, tern: Str = "1:01:00") -> Text {
   lines = [
     Line { boat_id: @tern, finish: TypedFinish.read(tern) },
     Line { boat_id: @gull, finish: TypedFinish.read("1:00:00") },
   ]
 
-  @oz.send(Server.race_sheets.add(Sheet { name: "Opener", start, distance: 5, lines }))
+  @oz.enter_race(Sheet { name: "Opener", start, distance: 5, lines })
 }
 
 // The names of an appeal's panel, in alphabetical order.
@@ -83,31 +82,4 @@ pub fn TwoBoats.panel(self, appeal_id: Str) -> List<Text> {
 pub fn TwoBoats.why_aside(self, appeal_id: Str, member: Sailor) -> appeals.Conflict? {
   sitters = @ann.send(Server.appeals.hearing(appeal_id)).committee
   sitters.first_where(it => it.id == member.id)?.conflict
-}
-
-pub fn seat(by: Sailor, member: Sailor) { by.send(Server.committee.set_seat(member.id, true)) }
-
-pub fn unseat(by: Sailor, member: Sailor) { by.send(Server.committee.set_seat(member.id, false)) }
-
-pub fn change_boat(by: Sailor, id: Str, make_edit: fn(edit Details)) {
-  before = by.send(Server.boats.to_edit(id)).details
-  var after = copy before
-  make_edit(edit after)
-  _ = by.send(Server.boats.update(id, Edit.of(before, after)))
-}
-
-pub fn delete_race(by: Sailor, id: Str) {
-  by.send(Server.race_sheets.delete(Seen.of(by.send(Server.race_sheets.to_edit(id)))))
-}
-
-pub fn change_race(by: Sailor, id: Str, make_edit: fn(edit Sheet)) {
-  before = by.send(Server.race_sheets.to_edit(id)).sheet
-  var after = copy before
-  make_edit(edit after)
-  _ = by.send(Server.race_sheets.update(id, Edit.of(before, after)))
-}
-
-pub fn delete_division(by: Sailor, id: Str) {
-  listed = by.send(Server.divisions.list()).first_where(it => it.id == id)
-  by.send(Server.divisions.delete(Seen.of(listed else panic("it's listed"))))
 }

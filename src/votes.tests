@@ -3,8 +3,8 @@ import server/scenarios { kill, start, wait }
 import ../share/measures { TypedFinish }
 import ./club { Case, february, set_up_case, set_up_club, summer }
 import ./main { play }
-import ./two_boats { change_race, set_up_two_boats }
-import ./committee
+import ./sailors { sailor }
+import ./two_boats { set_up_two_boats }
 import ./seasons
 import ./evidence
 import ./races
@@ -30,12 +30,15 @@ test "most of a panel agree, and the handicap changes for good" {
 test "nobody votes on a boat in their own division, or on their own appeal" {
   play(() => {
     club = set_up_club()
-    (owner, crew, appellant, _) =
-      (club.seat("bo"), club.seat("cy"), club.seat("di"), club.seat("ed"))
-    club.admin.send(Server.committee.set_seat(club.ann.id, true))
-    club.change_boat(club.skua, boat => boat.owner_ids = [owner.id])
-    club.change_boat(club.gannet, boat => (boat.crew_ids, boat.is_retired) = ([crew.id], true))
-    club.change_boat(club.puffin, boat => boat.owner_ids = [appellant.id])
+    (owner, crew, appellant, ed) = (sailor("bo"), sailor("cy"), sailor("di"), sailor("ed"))
+    for member in [owner, crew, appellant, ed] { club.admin.seat(member) }
+    club.admin.seat(club.ann)
+    club.admin.change_boat(club.skua, boat => boat.owner_ids = [owner.id])
+    club.admin.change_boat(
+      club.gannet,
+      boat => (boat.crew_ids, boat.is_retired) = ([crew.id], true),
+    )
+    club.admin.change_boat(club.puffin, boat => boat.owner_ids = [appellant.id])
     _ = club.sail_three_races()
     id = appellant.lodge(club.tern)
 
@@ -49,7 +52,7 @@ test "nobody votes on a boat in their own division, or on their own appeal" {
       and e.message == "You can't vote on an appeal that you lodged."
     expect club.rory.vote(id, 9) fails e and e.message == "Only the handicap committee votes."
 
-    club.change_boat(club.skua, boat => boat.division_id = club.cruiser)
+    club.admin.change_boat(club.skua, boat => boat.division_id = club.cruiser)
     expect owner.vote(id, 9) fails e and e.message.starts_with("You were in this boat's division")
   })
 }
@@ -58,7 +61,7 @@ test "a vote stops counting if its voter becomes a rival" {
   play(() => {
     Case { club, id, bo, cy, di, .. } = set_up_case()
     bo.vote(id, -12)
-    club.change_boat(club.skua, boat => boat.crew_ids = [bo.id])
+    club.admin.change_boat(club.skua, boat => boat.crew_ids = [bo.id])
     cy.vote(id, -12)
     expect club.handicap(club.tern) == 120 and bo.send(Server.votes.ballot(id)) is none
     di.vote(id, -3)
@@ -92,15 +95,16 @@ test "a race keeps the handicaps that it was sailed under, however late it's ent
     wait(3h)
 
     noon = february(28) + 25h
-    club.change_race(last_race, sheet => sheet.distance = 4.1)
-    late = club.enter(club.sheet("Entered late", february(27), 5, ["1:00:00", "", "", ""]))
-    since = club.enter(club.sheet("Sailed since", noon - 1h, 5, ["1:00:00", "", "", ""]))
+    club.admin.change_race(last_race, sheet => sheet.distance = 4.1)
+    late =
+      club.rory.enter_race(club.sheet("Entered late", february(27), 5, ["1:00:00", "", "", ""]))
+    since = club.rory.enter_race(club.sheet("Sailed since", noon - 1h, 5, ["1:00:00", "", "", ""]))
     for (race_id, handicap) in [(last_race, 120), (late, 120), (since, 129)] {
       placings = club.admin.send(Server.races.results(race_id)).placings
       expect placings.first_where(it => it.boat == "Tern")?.handicap == handicap
     }
 
-    expect club.change_race(late, sheet => sheet.start = noon - 90m) fails e
+    expect club.admin.change_race(late, sheet => sheet.start = noon - 90m) fails e
       and e.message.starts_with("A handicap was different at that time")
   })
 }
@@ -112,16 +116,16 @@ test "a boat that's taken off a race can't be put back under a later adjustment"
     wait(3h)
 
     (after_decision, finish) = (february(28) + 24h, TypedFinish.read("0:50:00"))
-    expect club.change_race(last_race, sheet => sheet.start = after_decision) fails e
+    expect club.admin.change_race(last_race, sheet => sheet.start = after_decision) fails e
       and e.message.starts_with("A handicap was different at that time")
-    club.change_race(
+    club.admin.change_race(
       last_race,
       sheet => (sheet.start, sheet.lines[0].finish) = (after_decision, none),
     )
-    expect club.change_race(last_race, sheet => sheet.lines[0].finish = finish) fails e
+    expect club.admin.change_race(last_race, sheet => sheet.lines[0].finish = finish) fails e
       and e.message.starts_with("A boat can only be put back under the handicap that it had")
 
-    club.change_race(
+    club.admin.change_race(
       last_race,
       sheet => (sheet.start, sheet.lines[0].finish) = (february(21), finish),
     )
@@ -137,9 +141,10 @@ test "a race that's deleted and entered again has the handicaps for its new star
     for voter in [bo, cy] { voter.vote(id, 6) }
     wait(3h)
 
-    club.delete_race(last_race)
-    again =
-      club.enter(club.sheet("Long Race", february(28) + 24h, 4, ["0:50:00", "0:46:00", "DNF", ""]))
+    club.admin.delete_race(last_race)
+    again = club.rory.enter_race(club.sheet("Long Race", february(28) + 24h, 4, [
+      "0:50:00", "0:46:00", "DNF", "",
+    ]))
     placings = club.admin.send(Server.races.results(again)).placings
     expect placings.first_where(it => it.boat == "Tern")?.handicap == 126
 
@@ -152,9 +157,9 @@ test "a race that's deleted and entered again has the handicaps for its new star
 test "voting pauses while there are too few races, or too few people" {
   play(() => {
     Case { club, id, last_race, bo, cy, di } = set_up_case()
-    for member in [cy, di] { club.admin.send(Server.committee.set_seat(member.id, false)) }
+    for member in [cy, di] { club.admin.unseat(member) }
     expect bo.vote(id, 9) fails e and e.message.contains("the panel has 1 of the 2 people")
-    club.delete_race(last_race)
+    club.admin.delete_race(last_race)
     expect bo.vote(id, 9) fails e and e.message.contains("the boat now has 2 of the 3 races")
   })
 }
@@ -166,7 +171,7 @@ test "a vote from a screen that's behind is refused" {
     bo.vote(id, 3)
     expect bo.send(Server.votes.cast(before_voting, 9, "")) fails e
       and e.code == "changed_elsewhere"
-    _ = club.enter(club.sheet("Fourth", february(27), 5, ["1:00:00", "1:00:00", "", ""]))
+    _ = club.rory.enter_race(club.sheet("Fourth", february(27), 5, ["1:00:00", "1:00:00", "", ""]))
     expect cy.send(Server.votes.cast(before_race, 9, "")) fails e and e.code == "changed_elsewhere"
   })
 }
@@ -176,7 +181,7 @@ test "a vote is refused if a correction has moved the median since the voter loo
     club = set_up_two_boats()
     id = club.ann.lodge(club.tern)
     first = club.bo.question(id)
-    change_race(club.oz, club.race, sheet => sheet.lines[0].finish = TypedFinish.read("1:00:30"))
+    club.oz.change_race(club.race, sheet => sheet.lines[0].finish = TypedFinish.read("1:00:30"))
     again = club.bo.question(id)
     expect club.bo.send(Server.votes.cast(first, 6, "")) fails e and e.code == "changed_elsewhere"
     expect [first, again].map(seen => (seen.value.races, seen.value.median?.doubled))

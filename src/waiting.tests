@@ -7,7 +7,7 @@ import ./club { rows }
 import ./main { play }
 import ./notices { Post }
 import ./seasons { Settings }
-import ./two_boats { change_race, set_up_two_boats, spring, timed }
+import ./two_boats { set_up_two_boats, spring, timed }
 import ./races
 
 with scenarios, test_tabs
@@ -28,7 +28,7 @@ fn decide_at_day_3(appeal: Lodged, change: Int) {
 // Enters a race two hours after its start, and returns the handicap that Tern has in it.
 fn race_at(appeal: Lodged, day: Int) -> Int {
   wait_until(appeal.day(day) + 2h)
-  tern_in(appeal, appeal.club.enter_race(appeal.day(day)))
+  tern_in(appeal, appeal.club.sail_race(appeal.day(day)))
 }
 
 fn tern_in(appeal: Lodged, race_id: Str) -> Int {
@@ -138,7 +138,7 @@ test "a date that has passed by the decision doesn't reach back to races that we
     appeal = voted([])
     appeal.defer(appeal.day(1))
     wait_until(appeal.day(2) + 2h)
-    entered = appeal.club.enter_race(appeal.day(2))
+    entered = appeal.club.sail_race(appeal.day(2))
     var post = Post()
     decide_at_day_3(appeal, 6)
     expect post.read(appeal) == [
@@ -147,8 +147,8 @@ test "a date that has passed by the decision doesn't reach back to races that we
     expect ruling(appeal)[1]
       == "For races that start after Mar 4, 2027, 9:00 AM. The figures below are as they stood then."
 
-    change_race(appeal.club.oz, entered, sheet => sheet.name = "Corrected")
-    late = appeal.club.enter_race(appeal.day(2) + 3h)
+    appeal.club.oz.change_race(entered, sheet => sheet.name = "Corrected")
+    late = appeal.club.sail_race(appeal.day(2) + 3h)
     expect [tern_in(appeal, entered), tern_in(appeal, late), race_at(appeal, 4)] == [100, 100, 106]
   })
 }
@@ -157,11 +157,11 @@ test "a race's start can be moved across the decision, but not across the date" 
   play(() => {
     appeal = decided_for(6)
     wait_until(appeal.day(11))
-    race = appeal.club.enter_race(appeal.day(2))
-    change_race(appeal.club.oz, race, sheet => sheet.start = appeal.day(10))
-    expect change_race(appeal.club.oz, race, sheet => sheet.start = appeal.day(10) + 1ms) fails e
+    race = appeal.club.sail_race(appeal.day(2))
+    appeal.club.oz.change_race(race, sheet => sheet.start = appeal.day(10))
+    expect appeal.club.oz.change_race(race, sheet => sheet.start = appeal.day(10) + 1ms) fails e
       and e.message.starts_with("A handicap was different at that time")
-    expect tern_in(appeal, appeal.club.enter_race(appeal.day(10) + 1ms)) == 106
+    expect tern_in(appeal, appeal.club.sail_race(appeal.day(10) + 1ms)) == 106
   })
 }
 
