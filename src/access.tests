@@ -80,7 +80,7 @@ const one_race = Settings {
 fn play_in_season(scene: fn()) {
   play(() => {
     admin = first_admin()
-    admin.send(Server.seasons.start(Seen.of(0), one_race))
+    admin.start_season(one_race)
     for i in 0..5 {
       admin.send(Server.people.invite("Guest", "guest{i}@example.com", :member))
     }
@@ -100,7 +100,7 @@ fn hold_appeals(admin: Sailor, name: Str, owner: Sailor, mate: Sailor) -> Sailor
   for voter in [first, second] { admin.seat(voter) }
   (own, rival) = race_two_boats(admin, name, owner, mate)
 
-  owner.send(Server.appealing.withdraw(owner.lodge(rival)))
+  owner.withdraw(owner.lodge(rival))
   again = owner.lodge(rival)
   mate.say_ready(again)
   for voter in [first, second] { voter.vote(again, 0) }
@@ -115,10 +115,7 @@ fn hold_appeals(admin: Sailor, name: Str, owner: Sailor, mate: Sailor) -> Sailor
 
 fn race_two_boats(admin: Sailor, name: Str, owner: Sailor, mate: Sailor) -> (Text, Text) {
   division = admin.send(Server.divisions.add(name))
-  own = admin.send(Server.boats.add(Details {
-    ..details(name, division, 120),
-    owner_ids: [owner.id, mate.id],
-  }))
+  own = admin.add_boat(Details { ..details(name, division, 120), owner_ids: [owner.id, mate.id] })
 
   entered = Details {
     ..details("rival-{name}", division, 90),
@@ -126,11 +123,11 @@ fn race_two_boats(admin: Sailor, name: Str, owner: Sailor, mate: Sailor) -> (Tex
     crew_ids: [owner.id],
   }
 
-  rival = admin.send(Server.boats.add(entered))
+  rival = admin.add_boat(entered)
   _ = admin.send(Server.boats.update(rival, Edit.of(entered, Details { ..entered, design: name })))
 
   // A boat that hasn't raced is the only kind that can be deleted.
-  spare = admin.send(Server.boats.add(details("spare-{name}", division, 150)))
+  spare = admin.add_boat(details("spare-{name}", division, 150))
   admin.delete_boat(spare)
 
   lines = [own, rival].map(boat_id => Line { boat_id, finish: TypedFinish(:finished(3600)) })

@@ -1,4 +1,3 @@
-import calls { Seen }
 import tasks
 import server/scenarios { wait }
 import ./club { february, set_up_club, summer }
@@ -6,7 +5,6 @@ import ./main { play }
 import ./sailors { sailor }
 import ./seasons { Settings }
 import ./two_boats { set_up_two_boats, spring }
-import ./appeals
 import ./races
 
 with scenarios
@@ -49,11 +47,11 @@ test "only the boat's owners can reply, and only whoever appealed can withdraw" 
     expect club.rory.send(replying) == "We were lucky."
 
     for other in [club.rory, club.admin] {
-      expect other.send(Server.appealing.withdraw(id)) fails e
+      expect other.withdraw(id) fails e
         and e.message == "Only whoever lodged an appeal can withdraw it."
     }
 
-    club.ann.send(Server.appealing.withdraw(id))
+    club.ann.withdraw(id)
     expect club.rory.send(replying) fails e and e.message == "That appeal has been withdrawn."
     _ = club.ann.lodge(club.skua)
   })
@@ -65,18 +63,18 @@ test "an owner can't pile up appeals by lodging and withdrawing them" {
     club.admin.change_boat(club.skua, boat => boat.owner_ids = [club.rory.id])
     _ = club.sail_three_races()
     for (owner, boat_id) in [(club.ann, club.tern), (club.ann, club.skua), (club.rory, club.tern)] {
-      for _ in 0..3 { owner.send(Server.appealing.withdraw(owner.lodge(boat_id))) }
+      for _ in 0..3 { owner.withdraw(owner.lodge(boat_id)) }
     }
 
     // She may still appeal, but the committee now has to decide it.
     id = club.ann.lodge(club.tern)
-    expect club.ann.send(Server.appealing.withdraw(id)) fails e
+    expect club.ann.withdraw(id) fails e
       and e.message == "You've withdrawn 3 appeals about this boat this season, so this one stands."
-    expect not club.ann.send(Server.appeals.hearing(id)).may_withdraw
+    expect not club.ann.hearing(id).may_withdraw
 
-    club.admin.send(Server.seasons.start(Seen.of(1), Settings { ..summer, min_races: 1 }))
+    club.admin.start_season(Settings { ..summer, min_races: 1 })
     _ = club.rory.enter_race(club.sheet("Next", february(27), 5, ["1:00:00", "1:00:00", "", ""]))
-    club.ann.send(Server.appealing.withdraw(club.ann.lodge(club.tern)))
+    club.ann.withdraw(club.ann.lodge(club.tern))
   })
 }
 
@@ -113,8 +111,8 @@ test "an appeal fixes the season's rules, and lapses when the season ends" {
       name: "2027",
     })))
 
-    club.admin.send(Server.seasons.start(Seen.of(1), summer))
-    expect club.ann.send(Server.appealing.withdraw(id)) fails e
+    club.admin.start_season(summer)
+    expect club.ann.withdraw(id) fails e
       and e.message == "That appeal lapsed when its season ended."
   })
 }
@@ -139,7 +137,7 @@ test "even after no change, a boat needs new races since its latest decision thi
     var id = club.ann.lodge(club.tern)
     for _ in 0..2 {
       for voter in [club.bo, club.cy, club.di] { voter.vote(id, 0) }
-      ruling = club.ann.send(Server.appeals.hearing(id)).summary.ruling else panic("decided")
+      ruling = club.ann.hearing(id).summary.ruling else panic("decided")
       wait(2h)
 
       // A race that started at the very moment of the decision isn't new.
@@ -154,7 +152,7 @@ test "even after no change, a boat needs new races since its latest decision thi
     for voter in [club.bo, club.cy, club.di] { voter.vote(id, 0) }
     expect club.ann.send(Server.appealing.obstacle(club.tern)) == refusal
 
-    club.admin.send(Server.seasons.start(Seen.of(1), season))
+    club.admin.start_season(season)
     _ = club.sail_race(february(27))
     _ = club.ann.lodge(club.tern)
   })

@@ -1,5 +1,4 @@
 // Voting, through the page.
-import calls { Seen }
 import test_tabs { css }
 import server/scenarios { becomes_true, wait }
 import ./club { Case, february, rows, set_up_case, set_up_club }
@@ -82,7 +81,8 @@ test "a vote counts once, whatever the network does" {
     tab.set_network(each(:lost_request(1), :lost_reply(1), :repeat(5s)))
     tab.click("Cast vote")
     wait(45s)
-    expect tab.is_visible("Adjusted by +9, from 120 to 129") and club.handicap(club.tern) == 129
+    expect tab.is_visible("Adjusted by +9, from 120 to 129")
+      and club.admin.handicap_of(club.tern) == 129
   })
 }
 
@@ -147,7 +147,7 @@ test "a boat's history outlasts an edit to the boat, and the end of the season" 
     for voter in [bo, cy] { voter.vote(second, -2) }
     _ = club.ann.lodge(club.tern)
     club.admin.change_boat(club.tern, boat => boat.crew_ids = [club.rory.id])
-    club.admin.send(Server.seasons.start(Seen.of(1), Settings { name: "Winter", cap: 3 }))
+    club.admin.start_season(Settings { name: "Winter", cap: 3 })
 
     tab = club.ann.open_tab("/boats/{club.tern}")
     expect tab.texts(css(".stats dt + dd")) == ["124", "–", "–", "0"]

@@ -56,7 +56,7 @@ test "a boat's mistakes are explained" {
   play(() => {
     rory = sailor("rory", :officer)
     sport = rory.send(Server.divisions.add("Sport"))
-    _ = rory.send(Server.boats.add(details("Tern", sport, 90)))
+    _ = rory.add_boat(details("Tern", sport, 90))
     skua = details("Skua", sport, 90)
     mistakes = [
       (Details { ..skua, sail_number: "gbrtern" }, "Tern already has that sail number."),
@@ -69,7 +69,7 @@ test "a boat's mistakes are explained" {
     ]
 
     for (mistake, message) in mistakes {
-      expect rory.send(Server.boats.add(mistake)) fails e and e.message == message
+      expect rory.add_boat(mistake) fails e and e.message == message
     }
   })
 }
@@ -79,7 +79,7 @@ test "a boat's division and its people can't be deleted from under it" {
     rory = sailor("rory", :officer)
     sport = rory.send(Server.divisions.add("Sport"))
     ann = rory.invite("Ann")
-    _ = rory.send(Server.boats.add(Details { ..details("Tern", sport, 90), crew_ids: [ann.id] }))
+    _ = rory.add_boat(Details { ..details("Tern", sport, 90), crew_ids: [ann.id] })
 
     expect rory.send(Server.people.withdraw(ann.id)) fails e
       and e.message == "They're listed aboard Tern. Take them off it first."
@@ -140,10 +140,9 @@ test "a pasted sail number or division name isn't taken for a new one" {
   play(() => {
     rory = sailor("rory", :officer)
     sport = rory.send(Server.divisions.add("Sport Boats"))
-    _ = rory.send(Server.boats.add(details("Tern", sport, 90)))
+    _ = rory.add_boat(details("Tern", sport, 90))
     pasted = Details { ..details("Skua", sport, 90), sail_number: "GBR\u{a0}Tern" }
-    expect rory.send(Server.boats.add(pasted)) fails e
-      and e.message == "Tern already has that sail number."
+    expect rory.add_boat(pasted) fails e and e.message == "Tern already has that sail number."
     expect rory.send(Server.divisions.add("Sport\u{a0}Boats")) fails e
       and e.message == "There's already a division called Sport Boats."
   })

@@ -4,7 +4,6 @@ import server/scenarios { checkpoint, wait }
 import ./appeals { Hearing, Status }
 import ./sailors { Sailor }
 import ./two_boats { TwoBoats, set_up_two_boats, timed }
-import ./boats
 import ./deferring
 
 // An appeal of Tern's handicap.
@@ -12,22 +11,27 @@ pub data Lodged { club: TwoBoats, id: Text, at: Moment }
 
 pub fn Lodged.new(club: TwoBoats, by: Sailor) -> Lodged {
   id = by.lodge(club.tern)
-  Lodged { club, at: by.send(Server.appeals.hearing(id)).summary.lodged_at, id }
+  Lodged { club, at: by.hearing(id).summary.lodged_at, id }
 }
 
-// Ann appeals Tern, so voting opens at once. Bo, Cy and Di, or the first of them, name these
-// figures.
-pub fn voted(figures: [Int] = [9, 6, 4]) -> Lodged {
+// Ann appeals her own boat, so voting opens at once.
+pub fn open_for_voting() -> Lodged {
   club = set_up_two_boats(timed)
-  appeal = Lodged(club, by: club.ann)
-  for i, change in figures { [club.bo, club.cy, club.di][i].vote(appeal.id, change) }
+  Lodged(club, by: club.ann)
+}
+
+// The same, after Bo, Cy and Di, or the first of them, have named these figures.
+pub fn with_votes(figures: [Int]) -> Lodged {
+  appeal = open_for_voting()
+  TwoBoats { bo, cy, di, .. } = appeal.club
+  for i, change in figures { [bo, cy, di][i].vote(appeal.id, change) }
   appeal
 }
 
 pub fn Lodged.day(self, number: Int) -> Moment { @at + 24h * number }
-pub fn Lodged.hearing(self) -> Hearing { @club.ann.send(Server.appeals.hearing(@id)) }
+pub fn Lodged.hearing(self) -> Hearing { @club.ann.hearing(@id) }
 pub fn Lodged.status(self) -> Status { @hearing().summary.status }
-pub fn Lodged.handicap(self) -> Int { @club.ann.send(Server.boats.one(@club.tern)).handicap }
+pub fn Lodged.handicap(self) -> Int { @club.ann.handicap_of(@club.tern) }
 
 pub fn Lodged.set_date(self, date: Moment?, by: Sailor) {
   _ = by.send(Server.deferring.set_date(@id, Edit.of(@hearing().deferral?.until, date)))

@@ -1,15 +1,13 @@
 // How an appeal ends when its voting closes.
-import calls { Seen }
 import tasks
 import test_tabs { css }
 import server/scenarios { becomes_true, kill, move_clock, start, wait }
-import ./calendar { is_just_after, server_time, voted, wait_until }
+import ./calendar { is_just_after, server_time, wait_until, with_votes }
 import ./club { rows }
 import ./main { play }
 import ./two_boats { timed }
 import ./appeals
 import ./races
-import ./seasons
 import ./votes
 
 with scenarios
@@ -17,7 +15,7 @@ with scenarios
 test "at the close, the largest change that most of the whole panel backed is made" {
   (third, handicap, status) = each((4, 104, appeals.Status.adjusted), (-3, 100, :unchanged))
   play(() => {
-    appeal = voted([9, 6, third])
+    appeal = with_votes([9, 6, third])
     wait_until(appeal.day(14) - 1m)
     expect appeal.status() is :open
     wait_until(appeal.day(14) + 1s)
@@ -31,7 +29,7 @@ test "at the close, the largest change that most of the whole panel backed is ma
 
 test "an appeal expires if only half of the panel vote, and can be lodged again at once" {
   play(() => {
-    appeal = voted([6, 6])
+    appeal = with_votes([6, 6])
     wait_until(appeal.day(14) + 1s)
     expect appeal.status() is :expired and appeal.handicap() == 100
     expect appeal.club.di.vote(appeal.id, 6) fails e
@@ -43,15 +41,11 @@ test "an appeal expires if only half of the panel vote, and can be lodged again 
 
 test "an appeal expires if voting is paused at the close, and lapses if the season has ended" {
   play(() => {
-    appeal = voted()
+    appeal = with_votes([9, 6, 4])
     club = appeal.club
     wait_until(appeal.day(10))
     status = each(appeals.Status.expired, :lapsed)
-    if status is :expired {
-      club.oz.delete_race(club.race)
-    } else {
-      club.admin.send(Server.seasons.start(Seen.of(1), timed))
-    }
+    if status is :expired { club.oz.delete_race(club.race) } else { club.admin.start_season(timed) }
 
     wait_until(appeal.day(14) + 1s)
     expect appeal.status() == status and appeal.handicap() == 100
@@ -60,7 +54,7 @@ test "an appeal expires if voting is paused at the close, and lapses if the seas
 
 test "the close counts the panel as it then stands" {
   play(() => {
-    appeal = voted()
+    appeal = with_votes([9, 6, 4])
     club = appeal.club
     wait_until(appeal.day(8))
     club.admin.seat(club.flo)
@@ -80,7 +74,7 @@ fn still_needs(races: Str) -> Text {
 
 test "if the server is down at the close, the appeal ends once, on restart" {
   play(() => {
-    appeal = voted()
+    appeal = with_votes([9, 6, 4])
     club = appeal.club
     wait_until(appeal.day(13))
     kill()
@@ -101,7 +95,7 @@ test "if the server is down at the close, the appeal ends once, on restart" {
 
 test "after a decision at the close, a boat needs two new races that count" {
   play(() => {
-    appeal = voted()
+    appeal = with_votes([9, 6, 4])
     club = appeal.club
     wait_until(appeal.day(14) + 1s)
     for owner in [club.ann, club.rex] {
@@ -116,7 +110,7 @@ test "after a decision at the close, a boat needs two new races that count" {
     wait_until(appeal.day(17) + 2h)
     _ = club.sail_race(appeal.day(17))
     again = club.ann.lodge(club.tern)
-    evidence = club.ann.send(Server.appeals.hearing(again)).evidence else panic("it's open")
+    evidence = club.ann.hearing(again).evidence else panic("it's open")
     expect evidence.findings.map(it => it.sailed_under) == [100, 104, 104]
     expect club.bo.vote(again, 9) fails e
       and e.message == "This season's cap leaves room for −16 to +8."
@@ -126,23 +120,23 @@ test "after a decision at the close, a boat needs two new races that count" {
 // The alarm takes a moment to notice that the clock has moved.
 test "nothing that comes after the close, and before the alarm, changes the result" {
   play(() => {
-    appeal = voted()
+    appeal = with_votes([9, 6, 4])
     club = appeal.club
     casting = Server.votes.cast(club.ed.question(appeal.id), 9, "")
     wait(1s)
     move_clock(appeal.day(14) - server_time())
     expect club.ed.send(casting) fails e and e.message == "Voting on that appeal has closed."
-    expect club.rex.send(Server.seasons.start(Seen.of(1), timed)) fails e
+    expect club.rex.start_season(timed) fails e
       and e.message == "Voting has just closed on an appeal. Try again in a moment."
     wait(3s)
-    club.rex.send(Server.seasons.start(Seen.of(1), timed))
+    club.rex.start_season(timed)
     expect appeal.handicap() == 104
   })
 }
 
 test "a vote that meets the close counts wholly, or not at all" {
   play(() => {
-    appeal = voted()
+    appeal = with_votes([9, 6, 4])
     casting = Server.votes.cast(appeal.club.ed.question(appeal.id), 9, "")
     wait_until(appeal.day(14) - each(0ms, 1ms, 50ms))
     simulate(only: [], () => {
@@ -154,7 +148,7 @@ test "a vote that meets the close counts wholly, or not at all" {
 
 test "the close is saved once, even if the server crashes or its disk fails" {
   play(() => {
-    appeal = voted()
+    appeal = with_votes([9, 6, 4])
     wait_until(appeal.day(14) - 1s)
     simulate(() => wait(3s))
     wait(2m)
@@ -164,7 +158,7 @@ test "the close is saved once, even if the server crashes or its disk fails" {
 
 test "the appeal and the desk show the close, and then that it was decided there" with test_tabs {
   play(() => {
-    appeal = voted()
+    appeal = with_votes([9, 6, 4])
     wait_until(appeal.day(14) - 10s)
     (ann, ed) = (appeal.club.ann.open_tab("/appeals/{appeal.id}"), appeal.club.ed.open_tab("/"))
     deadline = "Panel's vote: voting closes on Mar 15, 2027, 9:00 AM"
@@ -180,7 +174,7 @@ test "the appeal and the desk show the close, and then that it was decided there
 
 test "an appeal that a vote settles isn't said to be decided at the close" with test_tabs {
   play(() => {
-    appeal = voted([6, 6, 6])
+    appeal = with_votes([6, 6, 6])
     wait_until(appeal.day(15))
     tab = appeal.club.ann.open_tab("/appeals/{appeal.id}")
     expect tab.is_visible("Adjusted by +6, from 100 to 106") and not tab.screen().contains("close")
@@ -194,7 +188,7 @@ test "an expired appeal says why, as things stood at the close" with test_tabs {
     ("people", "voting was paused at the close: the panel had 2 of the 3 people that it needed"),
   )
   play(() => {
-    appeal = voted([6, 6])
+    appeal = with_votes([6, 6])
     club = appeal.club
     if cause == "races" { club.oz.delete_race(club.race) }
     if cause == "people" {

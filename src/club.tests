@@ -1,5 +1,4 @@
 // A small club for the scenes, with figures that can be checked by hand.
-import calls { Seen }
 import test_tabs { BrowserTab, css }
 import time
 import ../share/measures { Distance, TypedFinish }
@@ -36,14 +35,13 @@ pub const summer = Settings {
 
 pub fn set_up_club() -> Club {
   (admin, rory, ann) = (first_admin(), sailor("rory", :officer), sailor("ann"))
-  admin.send(Server.seasons.start(Seen.of(0), summer))
+  admin.start_season(summer)
   (sport, cruiser) =
     (admin.send(Server.divisions.add("Sport")), admin.send(Server.divisions.add("Cruiser")))
-  tern =
-    admin.send(Server.boats.add(Details { ..details("Tern", sport, 120), owner_ids: [ann.id] }))
-  skua = admin.send(Server.boats.add(details("Skua", sport, 90)))
-  gannet = admin.send(Server.boats.add(details("Gannet", sport, 150)))
-  puffin = admin.send(Server.boats.add(details("Puffin", cruiser, 180)))
+  tern = admin.add_boat(Details { ..details("Tern", sport, 120), owner_ids: [ann.id] })
+  skua = admin.add_boat(details("Skua", sport, 90))
+  gannet = admin.add_boat(details("Gannet", sport, 150))
+  puffin = admin.add_boat(details("Puffin", cruiser, 180))
   Club { admin, rory, ann, sport, cruiser, tern, skua, gannet, puffin }
 }
 
@@ -73,9 +71,8 @@ pub fn Club.sheet(self, name: Str, start: Moment, distance: Distance, finishes: 
 //     Harbour Cup     10  6000  5900    6050    6300   120 + (6000 − 6050) / 10 = 115
 //     Long Race        4  2520  2400     DNF           120 + (2520 − 2400) / 4 = 150
 pub fn Club.sail_three_races(self) -> Text {
-  _ = @rory.enter_race(@sheet("Harbour Cup", february(13), 10, [
-    "2:00:00", "1:53:20", "2:05:50", "2:15:00",
-  ]))
+  cup = @sheet("Harbour Cup", february(13), 10, ["2:00:00", "1:53:20", "2:05:50", "2:15:00"])
+  _ = @rory.enter_race(cup)
   _ = @rory.enter_race(@sheet("Opener", february(6), 5, ["1:01:00", "0:57:30", "1:03:01", ""]))
   @rory.enter_race(@sheet("Long Race", february(20), 4, ["0:50:00", "0:46:00", "DNF", ""]))
 }
@@ -86,8 +83,6 @@ pub fn rows(tab: BrowserTab, label: Str) -> List<Text> {
   cells = tab.texts(css("{table} tbody :is(td, th)"))
   cells.chunks(tab.count(css("{table} thead th"))).map(row => row.join(" | "))
 }
-
-pub fn Club.handicap(self, boat_id: Str) -> Int { @admin.send(Server.boats.one(boat_id)).handicap }
 
 // Ann has appealed Tern's handicap, which its races would raise by 9. Bo, Cy and Di are the panel.
 pub data Case { club: Club, id: Text, last_race: Text, bo: Sailor, cy: Sailor, di: Sailor }

@@ -1,4 +1,3 @@
-import calls { Seen }
 import test_tabs { css }
 import server/scenarios
 import ./club { details, set_up_club }
@@ -6,8 +5,6 @@ import ./main { play }
 import ./sailors { sailor }
 import ./two_boats { set_up_two_boats, timed }
 import ./people
-import ./seasons
-import ./boats
 
 with scenarios
 
@@ -53,7 +50,7 @@ test "the list names a member's rivals that have left their divisions" with test
     expect said_of(tab, "bo") == "Stands aside for Gull and Tern"
     expect said_of(tab, "cy") == "Votes on every division"
 
-    club.admin.send(Server.seasons.start(Seen.of(1), timed))
+    club.admin.start_season(timed)
     for name in ["bo", "cy"] { expect said_of(tab, name) == "Votes on every division" }
   })
 }
@@ -63,7 +60,7 @@ test "a long list of rivals isn't cut off on a phone" with test_tabs {
     club = set_up_two_boats(timed)
     club.oz.change_boat(club.gull, boat => boat.crew_ids.push(club.bo.id))
     for name in ["Guillemot", "Kittiwake", "Razorbill", "Shearwater", "Storm Petrel"] {
-      id = club.oz.send(Server.boats.add(details(name, club.sport, 100)))
+      id = club.oz.add_boat(details(name, club.sport, 100))
       club.oz.change_boat(id, boat => boat.division_id = club.cruiser)
     }
 

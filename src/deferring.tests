@@ -2,15 +2,12 @@
 import tasks
 import test_tabs { BrowserTab, css }
 import server/scenarios { becomes_true, move_clock, wait }
-import ./calendar { Lodged, server_time, voted, wait_until }
+import ./calendar { Lodged, open_for_voting, server_time, wait_until, with_votes }
 import ./main { play }
 import ./sailors { Sailor }
 import ./two_boats { set_up_two_boats, timed }
 import ./account
-import ./appealing
-import ./appeals
 import ./people
-import ./seasons
 
 with scenarios
 
@@ -20,13 +17,13 @@ const has_stake =
 const out_of_range = "Choose a time after the appeal was lodged, by 90 days at most."
 
 fn seen_by(member: Sailor, appeal: Lodged) -> (Moment, Text)? {
-  shown = try member.send(Server.appeals.hearing(appeal.id)).deferral
+  shown = try member.hearing(appeal.id).deferral
   (shown.until, shown.set_by)
 }
 
 test "only an admin with no stake sets or clears the date, and every member sees it" {
   play(() => {
-    appeal = voted([])
+    appeal = open_for_voting()
     club = appeal.club
     expect appeal.set_date(appeal.day(10), by: club.rex) fails e and e.message == has_stake
     for member in [club.oz, club.bo, club.ann] {
@@ -70,14 +67,14 @@ test "a date stays as it was set once voting has closed, or the appeal has ended
     ("expiry", "That appeal expired when voting closed."),
   )
   play(() => {
-    appeal = voted([])
+    appeal = open_for_voting()
     club = appeal.club
     appeal.defer(appeal.day(30))
     clearing = Server.deferring.set_date(appeal.id, Edit.of(some(appeal.day(30)), none))
     wait(1s)
     match ending {
-      "withdrawal" => club.ann.send(Server.appealing.withdraw(appeal.id))
-      "season" => club.admin.send(Server.seasons.start(calls.Seen.of(1), timed))
+      "withdrawal" => club.ann.withdraw(appeal.id)
+      "season" => club.admin.start_season(timed)
       "close" => move_clock(appeal.day(14) - server_time())  // The alarm hasn't noticed yet.
       else => wait_until(appeal.day(14) + 1s)
     }
@@ -89,7 +86,7 @@ test "a date stays as it was set once voting has closed, or the appeal has ended
 
 test "a date outlasts its setter's name and neutrality, and saving it again changes nothing" {
   play(() => {
-    appeal = voted([])
+    appeal = open_for_voting()
     club = appeal.club
     appeal.defer(appeal.day(10))
     _ = club.admin.send(Server.account.rename(Edit.of("Admin", "Al")))
@@ -110,7 +107,7 @@ test "a date outlasts its setter's name and neutrality, and saving it again chan
 
 test "of two dates that are set at once, one is saved and the other is refused" {
   play(() => {
-    appeal = voted([])
+    appeal = open_for_voting()
     dates = [appeal.day(10), appeal.day(20)]
     simulate(only: [], () => {
       replies = tasks.map_index(2, i => {
@@ -128,7 +125,7 @@ fn banner(tab: BrowserTab) -> List<Text> { tab.texts(css(".deferral :is(strong, 
 
 test "an admin sets, changes and clears the date on the appeal's screen" with test_tabs {
   play(() => {
-    appeal = voted([6])
+    appeal = with_votes([6])
     club = appeal.club
     address = "/appeals/{appeal.id}"
     (admin, rex, flo) =
@@ -169,7 +166,7 @@ test "an appeal that has ended still shows its date, and what came of it" with t
     (10, 0, "It had no effect, since nothing was adjusted."),
   )
   play(() => {
-    appeal = voted([change, change])
+    appeal = with_votes([change, change])
     appeal.defer(appeal.day(day))
     wait_until(appeal.day(3))
     appeal.club.di.vote(appeal.id, change)

@@ -1,5 +1,5 @@
 // The record of deleted races.
-import calls { Edit, Seen }
+import calls { Edit }
 import test_tabs
 import server/scenarios { kill, start, wait }
 import ./club { february, rows }
@@ -44,7 +44,7 @@ test "the record has a boat that was taken off first, and outlasts new names and
 
     _ = club.oz.send(Server.account.rename(Edit.of("oz", "bo")))
     club.oz.change_boat(club.tern, boat => boat.name = "Skua")
-    club.admin.send(Server.seasons.start(Seen.of(1), spring))
+    club.admin.start_season(spring)
     expect club.ann.send(Server.races.deleted()).map(it => "{it.boats}, by {it.deleted_by}")
       == ["Tern (now Skua) 100, Gull 100 (taken off earlier), by oz (now bo)"]
   })
@@ -54,9 +54,8 @@ test "a deleted race doesn't stop its boats from being deleted, or the opening f
   play(() => {
     club = set_up_two_boats()
     club.oz.delete_race(club.race)
-    office = club.admin
-    office.delete_boat(club.gull)
-    _ = office.send(Server.seasons.update(1, Edit.of(spring, Settings {
+    club.admin.delete_boat(club.gull)
+    _ = club.admin.send(Server.seasons.update(1, Edit.of(spring, Settings {
       ..spring,
       opening: february(7),
     })))

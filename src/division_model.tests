@@ -1,7 +1,7 @@
 // Draws changes to the divisions, the races and Tern's appeals, and compares the division that each
 // race and appeal shows with a slow model, and what the committee's list says of Flo. The model is
 // written from the rules in NOTES.md.
-import calls { Edit, Seen }
+import calls { Edit }
 import random
 import server/scenarios
 import ../share/measures { TypedFinish }
@@ -10,9 +10,7 @@ import ./club { details, february }
 import ./main { play }
 import ./seasons { Settings }
 import ./two_boats { TwoBoats, set_up_two_boats, spring }
-import ./appealing
 import ./appeals
-import ./boats
 import ./committee
 import ./divisions
 import ./races
@@ -39,7 +37,6 @@ data Model {
   races: List<ModelRace>,
   ended: List<ModelAppeal> = [],
   open: ModelAppeal? = none,  // with its division at the lodging
-  season: Int = 1,
   withdrawals: Int = 0,
   flos_boat: Int? = none,
   been_in: List<(Text, Text)> = [],  // this season, by Flo's or a boat's name, and division id
@@ -48,7 +45,7 @@ data Model {
 fn Model.new() -> Model {
   club = set_up_two_boats(season)
   club.admin.seat(club.flo)
-  puffin = club.admin.send(Server.boats.add(details("Puffin", club.cruiser, 100)))
+  puffin = club.admin.add_boat(details("Puffin", club.cruiser, 100))
   Model {
     divisions: [
       ModelDivision { id: club.sport, name: "Sport" },
@@ -95,9 +92,9 @@ fn Model.take_step(edit self, edit rng: random.Rng, number: Int) {
       @open = ModelAppeal { id: @club.ann.lodge(@club.tern), division: @division_of(0) }
     }
     :new_season => {
-      office.send(Server.seasons.start(Seen.of(@season), season))
+      office.start_season(season)
       if @open.take() is some(lapsed) { @ended.push(lapsed) }
-      (@season, @withdrawals, @been_in) = (@season + 1, 0, [])
+      (@withdrawals, @been_in) = (0, [])
       @sail_race(number)
     }
     :crew => if @flos_boat.take() is some(aboard) {
@@ -157,7 +154,7 @@ fn Model.correct_race(edit self) {
 fn Model.end(edit self, appeal: ModelAppeal, drawn: Ending) {
   ending = if drawn is :withdrawal and @withdrawals == 3 { Ending.expiry } else { drawn }
   if ending is :withdrawal {
-    @club.ann.send(Server.appealing.withdraw(appeal.id))
+    @club.ann.withdraw(appeal.id)
     @withdrawals += 1
   }
 
@@ -192,7 +189,7 @@ fn Model.compare(self) {
   }
 
   for appeal in expected {
-    expect ann.send(Server.appeals.hearing(appeal.id)).summary.division == appeal.division
+    expect ann.hearing(appeal.id).summary.division == appeal.division
   }
 
   flo = ann.send(Server.committee.list()).first_where(it => it.name == "flo")

@@ -1,9 +1,7 @@
-import calls { Seen }
 import test_tabs { css }
 import server/scenarios
 import ./club { february, rows, set_up_club, summer }
 import ./main { play }
-import ./seasons
 
 with scenarios, test_tabs
 
@@ -85,7 +83,7 @@ test "there's no suggestion without enough of this season's races" {
     tab = club.ann.open_tab("/boats/{club.puffin}")
     expect tab.texts(css(".suggestion dd")) == ["–", "needs 2 more races"]
 
-    club.admin.send(Server.seasons.start(Seen.of(1), summer))
+    club.admin.start_season(summer)
     tab.visit("/boats/{club.tern}")
     expect tab.texts(css(".suggestion dd")) == ["–", "needs 3 more races"]
     expect tab.is_visible("The boat hasn't finished a race against another this season.")

@@ -1,5 +1,4 @@
 // What can be done with the invitation of someone who has been listed aboard a boat.
-import calls { Seen }
 import random
 import test_tabs { css }
 import server/scenarios
@@ -7,9 +6,7 @@ import ./club { february }
 import ./main { play }
 import ./sailors { Invitee, Sailor }
 import ./two_boats { TwoBoats, set_up_two_boats, timed }
-import ./appeals
 import ./people
-import ./seasons
 
 with scenarios, test_tabs
 
@@ -41,7 +38,7 @@ test "someone who was crew before they accepted stays a rival, whoever invites t
     id = club.ann.lodge(club.tern)
     expect pat.vote(id, -12) fails e and e.message.starts_with("You've been in a division")
     for voter in [club.bo, club.cy] { voter.vote(id, -12) }
-    hearing = club.ann.send(Server.appeals.hearing(id))
+    hearing = club.ann.hearing(id)
     expect hearing.summary.status is :open and hearing.votes_cast == 2
     expect club.panel(id) == ["bo", "cy", "di", "ed"]
   })
@@ -65,7 +62,7 @@ test "an invited owner whom an appeal waits for keeps their name until the seaso
     ann.click("I'm ready")
     expect ann.texts(css(".stage small")) == ["It opens sooner once Pat is ready."]
 
-    club.admin.send(Server.seasons.start(Seen.of(1), timed))
+    club.admin.start_season(timed)
     pat.withdraw(by: club.oz)
     expect not club.oz.send(Server.people.list()).any(it => it.is_invited)
   })
@@ -98,8 +95,7 @@ fn Model.take_step(edit self, club: TwoBoats, step: Step, number: Int) {
       @is_racing = true
     }
     (:new_season, _) => {
-      ending = club.admin.send(Server.seasons.current())?.number else 0
-      club.admin.send(Server.seasons.start(Seen.of(ending), timed))
+      club.admin.start_season(timed)
       (@is_racing, @is_rival) = (false, false)
     }
     (:invite, _) | (_, none) => @pat = club.oz.invite("Pat")

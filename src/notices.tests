@@ -1,13 +1,11 @@
 // Who is mailed, when, and what it says.
-import calls { Seen }
 import test_tabs { css, open_tab }
 import server/scenarios { Checkpoint, checkpoint, kill, set_peer, start, wait }
-import ./calendar { is_just_after, Lodged, voted, wait_until }
+import ./calendar { is_just_after, Lodged, open_for_voting, wait_until, with_votes }
 import ./main { play }
 import ./sailors { sign_in_by_form }
 import ./two_boats { set_up_two_boats, spring, timed }
 import ./people
-import ./seasons
 
 with scenarios
 
@@ -124,7 +122,7 @@ test "only those who haven't voted are reminded, and an owner who appealed gets 
 
 test "an expiry is mailed with its reason" {
   play(() => {
-    appeal = voted([6, 6])
+    appeal = with_votes([6, 6])
     wait_until(appeal.day(13))
     var post = Post()
     wait_until(appeal.day(14))
@@ -136,10 +134,10 @@ test "an expiry is mailed with its reason" {
 
 test "an appeal that has lapsed sends no reminder or result" {
   play(() => {
-    appeal = voted()
+    appeal = with_votes([9, 6, 4])
     var post = Post()
     wait_until(appeal.day(5))
-    appeal.club.admin.send(Server.seasons.start(Seen.of(1), timed))
+    appeal.club.admin.start_season(timed)
     for day in [7, 14, 20] {
       wait_until(appeal.day(day))
       expect post.read(appeal) == []
@@ -149,7 +147,7 @@ test "an appeal that has lapsed sends no reminder or result" {
 
 test "someone who joins the panel is told then, and not when they're seated" {
   play(() => {
-    appeal = voted()
+    appeal = with_votes([9, 6, 4])
     club = appeal.club
     wait_until(appeal.day(8))
     var post = Post()
@@ -183,7 +181,7 @@ test "the admins are told of a short panel, and nobody is told twice or before t
 
 test "the admins are told when a change makes a panel short, and not while it stays short" {
   play(() => {
-    appeal = voted([])
+    appeal = open_for_voting()
     club = appeal.club
     var post = Post()
     wait_until(appeal.day(1))
@@ -206,7 +204,7 @@ test "the admins are told when a change makes a panel short, and not while it st
 
 test "an admin who joins a panel as it becomes short gets one mail" {
   play(() => {
-    appeal = voted([])
+    appeal = open_for_voting()
     club = appeal.club
     club.rex.seat(club.admin)
     var post = Post()
@@ -283,7 +281,7 @@ test "mail that's down or not set up holds nothing up, and only what's still tru
 
 test "a server that was down over the reminder and the close sends just the result, once" {
   play(() => {
-    appeal = voted()
+    appeal = with_votes([9, 6, 4])
     var post = Post()
     kill()
     wait_until(appeal.day(16))
@@ -327,7 +325,7 @@ test "a boat's name can't stop its owner from being told" {
 test "a mail's link leads through signing in to the appeal, and hides no working on a phone"
     with test_tabs {
   play(() => {
-    appeal = voted()
+    appeal = with_votes([9, 6, 4])
     tab = open_tab("/appeals/{appeal.id}")
     tab.resize(390, 800)
     sign_in_by_form(tab, "ed", "a-password")

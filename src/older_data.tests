@@ -29,7 +29,7 @@ test "older data opens as it was saved, and its divisions follow the boat" {
     placings = admin.send(Server.races.results(race)).placings
     expect placings.map(it => "{it.boat} {it.division} {it.handicap} {it.corrected else 0}")
       == ["Gull Sport 100 3100", "Tern Sport 100 3160"]
-    hearing = admin.send(Server.appeals.hearing(appeal))
+    hearing = admin.hearing(appeal)
     expect hearing.summary.division == "Sport" and hearing.summary.ruling?.change == 6
     expect hearing.committee.map(it => it.name) == ["bo", "cy", "di", "ed"]
     expect admin.send(Server.boats.list()).map(it => "{it.name} {it.handicap}")

@@ -1,5 +1,5 @@
 // Who may change a boat's owners.
-import calls { Edit, Seen }
+import calls { Edit }
 import tasks
 import test_tabs { css }
 import server/scenarios
@@ -9,9 +9,7 @@ import ./main { play }
 import ./sailors { Sailor }
 import ./two_boats { TwoBoats, set_up_two_boats, timed }
 import ./appealing
-import ./appeals
 import ./people
-import ./seasons
 
 with scenarios, test_tabs
 
@@ -29,7 +27,7 @@ fn owners_of(club: TwoBoats, boat_id: Str) -> Text {
 fn add_puffin(club: TwoBoats) -> Text {
   club.admin.send(Server.people.set_role(club.flo.id, :officer))
   puffin = Details { ..details("Puffin", club.cruiser, 100), owner_ids: [club.flo.id] }
-  club.admin.send(Server.boats.add(puffin))
+  club.admin.add_boat(puffin)
 }
 
 test "a rival can't change who owns a boat, but can change the rest of it" {
@@ -46,14 +44,14 @@ test "a rival can't change who owns a boat, but can change the rest of it" {
     expect owners_of(club, tern) == "ann"
     oz.change_boat(tern, boat => (boat.name, boat.crew_ids) = ("Arctic Tern", [gus.id]))
     skua = Details { ..details("Skua", club.sport, 100), owner_ids: [flo.id] }
-    expect owners_of(club, oz.send(Server.boats.add(skua))) == "flo"
+    expect owners_of(club, oz.add_boat(skua)) == "flo"
 
     set_owners(rex, gull, [rex, flo])
     expect set_owners(oz, gull, [rex]) fails e and e.message.ends_with(needs_no_stake)
     set_owners(admin, tern, [ann, flo])
     expect [tern, gull].map(id => owners_of(club, id)) == ["ann, flo", "rex, flo"]
 
-    admin.send(Server.seasons.start(Seen.of(1), timed))
+    admin.start_season(timed)
     set_owners(oz, tern, [ann])
     expect owners_of(club, tern) == "ann"
   })
@@ -67,9 +65,9 @@ test "whoever lodged a boat's open appeal can't change who owns it" {
     id = flo.lodge(tern)
     _ = ann.send(Server.appealing.reply(id, Edit.of("", "We tore a sail.")))
     expect set_owners(flo, tern, [flo]) fails e and e.message.ends_with(needs_no_stake)
-    expect ann.send(Server.appeals.hearing(id)).reply == "We tore a sail."
+    expect ann.hearing(id).reply == "We tore a sail."
 
-    flo.send(Server.appealing.withdraw(id))
+    flo.withdraw(id)
     set_owners(flo, tern, [ann, gus])
     expect owners_of(club, tern) == "ann, gus"
   })

@@ -1,5 +1,4 @@
 // How an open appeal's panel may change, and by whom.
-import calls { Seen }
 import tasks
 import test_tabs { css }
 import server/scenarios { kill, start, wait }
@@ -7,11 +6,9 @@ import ./boats { Details }
 import ./club { details }
 import ./main { play }
 import ./two_boats { set_up_two_boats, spring }
-import ./appeals
 import ./appealing
 import ./committee
 import ./people
-import ./seasons
 import ./votes
 
 with scenarios, test_tabs
@@ -39,7 +36,7 @@ test "a rival can't take anyone off a panel, or put anyone on a full one" {
 
     expect club.panel(id) == ["bo", "cy", "di", "ed"] and club.cy.question(id).value.my_vote == 6
     club.di.vote(id, 6)
-    expect club.ann.send(Server.boats.one(club.tern)).handicap == 106
+    expect club.ann.handicap_of(club.tern) == 106
     expect club.panel(club.ann.lodge(club.tern)) == ["bo", "cy", "di", "ed", "flo", "gus"]
   })
 }
@@ -48,12 +45,12 @@ test "a rival can't take anyone off a panel by adding a boat or moving one, even
   play(() => {
     club = set_up_two_boats()
     puffin = Details { ..details("Puffin", club.cruiser, 100), owner_ids: [club.bo.id] }
-    puffin_id = club.oz.send(Server.boats.add(puffin))
+    puffin_id = club.oz.add_boat(puffin)
     club.oz.change_boat(club.gull, boat => boat.crew_ids = [])
     _ = club.ann.lodge(club.tern)
 
     skua = Details { ..details("Skua", club.sport, 100), owner_ids: [club.bo.id] }
-    expect club.oz.send(Server.boats.add(skua)) fails e and e.message == has_a_stake
+    expect club.oz.add_boat(skua) fails e and e.message == has_a_stake
     for (boat_id, division_id) in [(puffin_id, club.sport), (club.tern, club.cruiser)] {
       expect club.oz.change_boat(boat_id, boat => boat.division_id = division_id) fails e
         and e.message == has_a_stake
@@ -65,11 +62,11 @@ test "whoever lodged an appeal has a stake in it, until the season that they may
   play(() => {
     club = set_up_two_boats()
     puffin = Details { ..details("Puffin", club.cruiser, 100), owner_ids: [club.admin.id] }
-    _ = club.oz.send(Server.boats.add(puffin))
+    _ = club.oz.add_boat(puffin)
     _ = club.admin.lodge(club.tern)
     expect club.admin.unseat(club.bo) fails e and e.message == has_a_stake
 
-    club.admin.send(Server.seasons.start(Seen.of(1), spring))
+    club.admin.start_season(spring)
     club.admin.unseat(club.bo)
   })
 }
@@ -85,7 +82,7 @@ test "someone who is seated late only fills a short panel, and never if they sea
 
     club.admin.change_boat(club.gull, boat => boat.crew_ids.push(club.bo.id))
     expect club.panel(id) == ["cy", "di", "ed"]
-    expect club.ann.send(Server.appeals.hearing(id)).votes_cast == 0
+    expect club.ann.hearing(id).votes_cast == 0
     club.admin.unseat(club.cy)
     expect club.panel(id) == ["di", "ed", "flo"]
 
@@ -143,9 +140,9 @@ test "every member sees who left and joined a panel, when and by whose change, f
 
     if each(true, false) {
       for voter in [club.di, club.flo] { voter.vote(id, 6) }
-      expect club.ann.send(Server.boats.one(club.tern)).handicap == 106
+      expect club.ann.handicap_of(club.tern) == 106
     } else {
-      club.rex.send(Server.seasons.start(Seen.of(1), spring))
+      club.rex.start_season(spring)
     }
 
     club.admin.unseat(club.di)
@@ -162,7 +159,7 @@ test "the record is the same for someone who had voted as for someone who hadn't
     id = club.ann.lodge(club.tern)
     club.bo.vote(id, 6, "Clear enough.")
     club.admin.change_boat(club.gull, boat => boat.crew_ids = [club.bo.id, club.cy.id])
-    [voter, other] = club.ann.send(Server.appeals.hearing(id)).moves else panic("two left")
+    [voter, other] = club.ann.hearing(id).moves else panic("two left")
     expect voter.person == "bo" and other == Move { ..voter, person: "cy" }
   })
 }
@@ -177,7 +174,7 @@ test "a rival's unseating that meets the lodging comes wholly before it, or is r
     simulate(only: [], () => {
       (id, unseated) = tasks.all(() => club.ann.send(lodging), () => club.rex.post_call(unseating))
       expect (unseated.status(), club.panel(id).size) is (200, 3) | (403, 4)
-      expect club.ann.send(Server.appeals.hearing(id)).moves.is_empty()
+      expect club.ann.hearing(id).moves.is_empty()
     })
   })
 }
@@ -189,7 +186,7 @@ test "of two people who are seated at once, just one fills a panel that's one sh
     for member in [club.bo, club.cy] { club.admin.unseat(member) }
     simulate(only: [], () => {
       _ = tasks.all(() => club.admin.seat(club.flo), () => club.rex.seat(club.gus))
-      [_, _, joined] = club.ann.send(Server.appeals.hearing(id)).moves else panic("one joined")
+      [_, _, joined] = club.ann.hearing(id).moves else panic("one joined")
       expect (joined.person, joined.made_by) is ("flo", "Admin") | ("gus", "rex")
       expect club.panel(id) == ["di", "ed", joined.person]
     })

@@ -1,7 +1,6 @@
 // Draws changes to the committee and the fleet, and compares an appeal's panel and its record with
 // a slow model. The model is written from the rules in NOTES.md, and keeps the panel as a list that
 // it edits.
-import calls { Seen }
 import random
 import server/scenarios
 import ./club { details, february }
@@ -10,9 +9,6 @@ import ./sailors { Sailor }
 import ./two_boats { TwoBoats, set_up_two_boats, spring }
 import ./divisions
 import ./people
-import ./seasons
-import ./boats
-import ./appeals
 
 with scenarios
 
@@ -114,10 +110,9 @@ data Played { club: TwoBoats, boat_ids: List<Text>, division_ids: List<Text> }
 
 fn Played.new() -> Played {
   club = set_up_two_boats()
-  office = club.admin
-  office.send(Server.seasons.start(Seen.of(1), spring))
-  puffin = office.send(Server.boats.add(details("Puffin", club.cruiser, 100)))
-  dinghy = office.send(Server.divisions.add("Dinghy"))
+  club.admin.start_season(spring)
+  puffin = club.admin.add_boat(details("Puffin", club.cruiser, 100))
+  dinghy = club.admin.send(Server.divisions.add("Dinghy"))
   Played {
     boat_ids: [club.tern, club.gull, puffin],
     division_ids: [club.sport, club.cruiser, dinghy],
@@ -150,7 +145,7 @@ fn Played.apply(self, step: Step) {
 }
 
 fn Played.record(self, appeal_id: Str) -> List<Text> {
-  moves = @club.ann.send(Server.appeals.hearing(appeal_id)).moves
+  moves = @club.ann.hearing(appeal_id).moves
   moves.map(it => "{it.person} {if it.has_joined { "joined" } else { "left" }}, by {it.made_by}")
 }
 

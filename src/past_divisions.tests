@@ -1,5 +1,4 @@
 // The divisions that races and appeals show, as boats move and divisions are renamed or deleted.
-import calls { Seen }
 import test_tabs { css }
 import server/scenarios { kill, start }
 import ../share/measures { TypedFinish }
@@ -7,8 +6,6 @@ import ./boats { Details }
 import ./club { details, february }
 import ./main { play }
 import ./two_boats { set_up_two_boats, timed }
-import ./appealing
-import ./seasons
 
 with scenarios, test_tabs
 
@@ -21,9 +18,9 @@ test "moving a boat and deleting its division leave its races and appeals as the
   play(() => {
     club = set_up_two_boats(timed)
     puffin = Details { ..details("Puffin", club.cruiser, 100), owner_ids: [club.bo.id] }
-    _ = club.admin.send(Server.boats.add(puffin))
+    _ = club.admin.add_boat(puffin)
     withdrawn = club.rex.lodge(club.tern)
-    club.rex.send(Server.appealing.withdraw(withdrawn))
+    club.rex.withdraw(withdrawn)
     decided = club.ann.lodge(club.tern)
     for voter in [club.bo, club.cy, club.di] { voter.vote(decided, 6) }
 
@@ -35,7 +32,7 @@ test "moving a boat and deleting its division leave its races and appeals as the
     })
 
     second = club.sail_race(february(13))
-    club.admin.send(Server.seasons.start(Seen.of(1), timed))
+    club.admin.start_season(timed)
     club.oz.change_boat(club.gull, boat => boat.division_id = club.cruiser)
     club.oz.delete_division(club.sport)
     if each(false, true) {
@@ -64,7 +61,7 @@ test "moving a boat and deleting its division leave its races and appeals as the
 test "the form for correcting a race has its boats under the divisions that they raced in" {
   play(() => {
     club = set_up_two_boats(timed)
-    _ = club.admin.send(Server.boats.add(details("Puffin", club.cruiser, 100)))
+    _ = club.admin.add_boat(details("Puffin", club.cruiser, 100))
     club.oz.change_boat(club.tern, boat => boat.division_id = club.cruiser)
     tab = club.oz.open_tab("/races/{club.race}/edit")
     shown = css(".finishes :is(legend, small)")

@@ -1,4 +1,4 @@
-import test_tabs { open_tab }
+import test_tabs
 import server/scenarios { checkpoint }
 import ./club { set_up_club }
 import ./main { play }

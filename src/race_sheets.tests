@@ -2,7 +2,6 @@ import server/scenarios { kill, start }
 import ./club { february, set_up_club, summer }
 import ./main { play }
 import ./races
-import ./seasons
 
 with scenarios
 
@@ -110,7 +109,7 @@ test "an earlier season's races are closed" {
     club = set_up_club()
     race_id = club.rory.enter_race(club.sheet("Opener", february(6), 5, finishes))
     seen = club.admin.send(Server.race_sheets.to_edit(race_id))
-    club.admin.send(Server.seasons.start(Seen.of(1), summer))
+    club.admin.start_season(summer)
     expect not club.admin.send(Server.races.results(race_id)).may_edit
     expect club.admin.send(Server.race_sheets.delete(Seen.of(seen))) fails e
       and e.message == "That race's season is over, so its results are final."

@@ -73,7 +73,7 @@ test "a boat that's added while a sheet is being typed can be given a time" {
     club = set_up_club()
     tab = club.rory.open_tab("/races/new")
     fill_sheet(tab)
-    _ = club.admin.send(Server.boats.add(details("Petrel", club.sport, 100)))
+    _ = club.admin.add_boat(details("Petrel", club.sport, 100))
     tab.reload()
     tab.click("Continue here")
     tab.click("Add Petrel to this sheet")
@@ -98,7 +98,7 @@ test "whatever happens to the fleet meanwhile, a sheet saves a time for each boa
     for i, change in changes {
       id = [club.puffin, club.gannet, club.skua][i]
       match change {
-        :add => _ = club.admin.send(Server.boats.add(details("New {i}", club.sport, 100)))
+        :add => _ = club.admin.add_boat(details("New {i}", club.sport, 100))
         :delete => club.admin.delete_boat(id)
         :retire => club.admin.change_boat(id, boat => boat.is_retired = true)
         :move => club.admin.change_boat(id, boat => boat.division_id = club.cruiser)

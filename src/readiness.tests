@@ -90,7 +90,7 @@ test "an appeal can be withdrawn while the owners have time to reply" {
   play(() => {
     club = set_up_two_boats(timed)
     id = club.rex.lodge(club.tern)
-    club.rex.send(Server.appealing.withdraw(id))
+    club.rex.withdraw(id)
     expect waiting_for(club.ann) == (0, 0)
     expect club.ann.say_ready(id) fails e and e.message == "That appeal has been withdrawn."
   })

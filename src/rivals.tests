@@ -1,12 +1,10 @@
 // Who counts as a boat's rival, as people and boats move between divisions.
-import calls { Seen }
 import test_tabs { css }
 import server/scenarios
 import ./boats { Details }
 import ./club { details, february }
 import ./main { play }
 import ./two_boats { set_up_two_boats, spring }
-import ./seasons
 
 with scenarios, test_tabs
 
@@ -41,7 +39,7 @@ test "someone who leaves a division before the season's first race can vote on i
   play(() => {
     club = set_up_two_boats()
     club.admin.seat(club.oz)
-    club.admin.send(Server.seasons.start(Seen.of(1), spring))
+    club.admin.start_season(spring)
     club.oz.change_boat(club.gull, boat => boat.crew_ids = [])
     _ = club.sail_race(february(13))
 
@@ -55,13 +53,10 @@ test "deleting the season's only race, and then a boat, frees none of its crew" 
   play(() => {
     club = set_up_two_boats()
     club.oz.delete_race(club.race)
-    office = club.oz
-    spare = office.send(Server.boats.add(Details {
-      ..details("Spare", club.sport, 100),
-      crew_ids: [club.bo.id],
-    }))
+    spare =
+      club.oz.add_boat(Details { ..details("Spare", club.sport, 100), crew_ids: [club.bo.id] })
 
-    office.delete_boat(spare)
+    club.oz.delete_boat(spare)
     _ = club.sail_race(february(6))
 
     id = club.ann.lodge(club.tern)

@@ -7,6 +7,7 @@ import server/scenarios {
 }
 import ./account
 import ./appealing
+import ./appeals { Hearing }
 import ./boats { Details }
 import ./committee
 import ./divisions
@@ -14,6 +15,7 @@ import ./people
 import ./race_sheets { Sheet }
 import ./reset
 import ./roles { Role }
+import ./seasons { Settings }
 import ./votes { Question }
 
 // ## Accounts
@@ -88,6 +90,11 @@ pub fn Sailor.open_tab(self, address: Str) -> BrowserTab { @client.open_tab(addr
 // A change or a deletion starts from what a fresh screen would show. To test a stale one, write the
 // call out.
 
+pub fn Sailor.start_season(self, settings: Settings) {
+  ending = @send(Server.seasons.current())?.number else 0
+  @send(Server.seasons.start(Seen.of(ending), settings))
+}
+
 pub fn Sailor.seat(self, member: Sailor) { @send(Server.committee.set_seat(member.id, true)) }
 pub fn Sailor.unseat(self, member: Sailor) { @send(Server.committee.set_seat(member.id, false)) }
 
@@ -95,6 +102,8 @@ pub fn Sailor.delete_division(self, id: Str) {
   listed = @send(Server.divisions.list()).first_where(it => it.id == id) else panic("it's listed")
   @send(Server.divisions.delete(Seen.of(listed)))
 }
+
+pub fn Sailor.add_boat(self, details: Details) -> Text { @send(Server.boats.add(details)) }
 
 pub fn Sailor.change_boat(self, id: Str, make_edit: fn(edit Details)) {
   before = @send(Server.boats.to_edit(id)).details
@@ -126,11 +135,17 @@ pub fn Sailor.lodge(self, boat_id: Str) -> Text {
   @send(Server.appealing.lodge(boat_id, "The results speak for themselves."))
 }
 
+pub fn Sailor.withdraw(self, appeal_id: Str) { @send(Server.appealing.withdraw(appeal_id)) }
 pub fn Sailor.say_ready(self, appeal_id: Str) { @send(Server.appealing.say_ready(appeal_id)) }
 
 pub fn Sailor.vote(self, appeal_id: Str, change: Int, note: Str = "") {
   @send(Server.votes.cast(@question(appeal_id), change, note))
 }
+
+// ## What they're shown
+
+pub fn Sailor.handicap_of(self, boat_id: Str) -> Int { @send(Server.boats.one(boat_id)).handicap }
+pub fn Sailor.hearing(self, appeal_id: Str) -> Hearing { @send(Server.appeals.hearing(appeal_id)) }
 
 // Someone who isn't shown the ballot makes the question up, as anyone could.
 pub fn Sailor.question(self, appeal_id: Str) -> Seen<Question> {

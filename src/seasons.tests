@@ -29,7 +29,7 @@ test "an admin starts a season, and corrects its rules" with test_tabs {
 test "two admins who both start the next season start only one" {
   play(() => {
     (first, second) = (first_admin(), sailor("ada", :admin))
-    first.send(Server.seasons.start(Seen.of(0), Settings { name: "Spring" }))
+    first.start_season(Settings { name: "Spring" })
     expect second.send(Server.seasons.start(Seen.of(0), Settings { name: "Also spring" })) fails e
       and e.message == "Someone has just started a new season."
     expect second.send(Server.seasons.current())?.settings.name == "Spring"
@@ -39,7 +39,7 @@ test "two admins who both start the next season start only one" {
 test "a form for a season that has ended doesn't change the next one" {
   play(() => {
     (admin, settings) = (first_admin(), Settings { name: "2027" })
-    for ending in 0..2 { admin.send(Server.seasons.start(Seen.of(ending), settings)) }
+    for _ in 0..2 { admin.start_season(settings) }
     change = Edit.of(settings, Settings { ..settings, cap: 30 })
     expect admin.send(Server.seasons.update(1, change)) fails e
       and e.message == "That season is over."
@@ -73,7 +73,7 @@ fn move_opening(admin: Sailor, opening: Moment?) {
 test "a season's races and its opening can't be moved past each other" {
   play(() => {
     (club, noon) = (set_up_two_boats(), february(19) + 1h)
-    club.admin.send(Server.seasons.start(Seen.of(1), Settings { ..spring, opening: noon }))
+    club.admin.start_season(Settings { ..spring, opening: noon })
     expect club.sail_race(noon - 1m) fails e and e.message == "That's before this season opened."
     race = club.sail_race(noon)
     expect club.oz.change_race(race, sheet => sheet.start = noon - 1m) fails e

@@ -65,7 +65,7 @@ test "a decision doesn't tell how its dissenter voted, even to an admin or a lat
       () => bo.post_call(Server.votes.cast(question, -3, "Sandbagging.")),
     )
     for voter in [cy, di] { voter.vote(id, 6) }
-    expect club.handicap(club.tern) == 126
+    expect club.admin.handicap_of(club.tern) == 126
     club.admin.seat(newcomer)
     try_office_routes(club, outsiders)
   })
@@ -75,7 +75,7 @@ test "a decision doesn't tell how its dissenter voted, even to an admin or a lat
 // replies are compared between the worlds.
 fn try_office_routes(club: Club, callers: [TestClient]) {
   for i, caller in callers {
-    spare = club.admin.send(Server.boats.add(details("Spare {i}", club.cruiser, 150)))
+    spare = club.admin.add_boat(details("Spare {i}", club.cruiser, 150))
     _ = caller.post_call(Server.boats.delete(Seen.of(club.admin.send(Server.boats.to_edit(spare)))))
 
     sheet = club.sheet("Extra", february(21 + i), 5, ["", "1:00:00", "1:05:00", ""])

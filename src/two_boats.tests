@@ -1,5 +1,4 @@
 // A club of two boats, in which an admin and a race officer are rivals of the boat that's appealed.
-import calls { Seen }
 import ../share/measures { TypedFinish }
 import ./boats { Details }
 import ./club { details, february, summer }
@@ -36,7 +35,7 @@ pub const timed = Settings { ..spring, days_to_reply: 7, days_to_vote: 14, new_r
 pub fn set_up_two_boats(season: Settings = spring) -> TwoBoats {
   admin = first_admin()
   (ann, rex, oz) = (sailor("ann"), sailor("rex", :admin), sailor("oz", :officer))
-  admin.send(Server.seasons.start(Seen.of(0), season))
+  admin.start_season(season)
   (sport, cruiser) =
     (admin.send(Server.divisions.add("Sport")), admin.send(Server.divisions.add("Cruiser")))
   tern = Details { ..details("Tern", sport, 100), owner_ids: [ann.id] }
@@ -54,8 +53,8 @@ pub fn set_up_two_boats(season: Settings = spring) -> TwoBoats {
     gus: sailor("gus"),
     sport,
     cruiser,
-    tern: admin.send(Server.boats.add(tern)),
-    gull: admin.send(Server.boats.add(gull)),
+    tern: admin.add_boat(tern),
+    gull: admin.add_boat(gull),
   }
 
   for member in [club.bo, club.cy, club.di, club.ed] { club.admin.seat(member) }
@@ -75,11 +74,11 @@ pub fn TwoBoats.sail_race(self, start: Moment, tern: Str = "1:01:00") -> Text {
 
 // The names of an appeal's panel, in alphabetical order.
 pub fn TwoBoats.panel(self, appeal_id: Str) -> List<Text> {
-  sitters = @ann.send(Server.appeals.hearing(appeal_id)).committee
+  sitters = @ann.hearing(appeal_id).committee
   sitters.filter(it => it.conflict is none).map(it => it.name).sorted()
 }
 
 pub fn TwoBoats.why_aside(self, appeal_id: Str, member: Sailor) -> appeals.Conflict? {
-  sitters = @ann.send(Server.appeals.hearing(appeal_id)).committee
+  sitters = @ann.hearing(appeal_id).committee
   sitters.first_where(it => it.id == member.id)?.conflict
 }

@@ -6,8 +6,6 @@ import ./calendar { Lodged, wait_until }
 import ./main { play }
 import ./notices { Post }
 import ./two_boats { set_up_two_boats, spring }
-import ./appeals
-import ./boats
 
 with scenarios, test_tabs
 
@@ -27,10 +25,10 @@ test "an appeal with no timetable stays open until it's voted on, and can follow
     // A session doesn't last 100 days.
     wait_until(appeal.day(100))
     ann = club.ann.signed_in_again()
-    expect ann.send(Server.appeals.hearing(appeal.id)).summary.status is :open
+    expect ann.hearing(appeal.id).summary.status is :open
     expect post.read(appeal) == []
     for voter in [club.cy.signed_in_again(), club.di.signed_in_again()] { voter.vote(appeal.id, 6) }
-    expect ann.send(Server.boats.one(club.tern)).handicap == 106
+    expect ann.handicap_of(club.tern) == 106
     result = "Tern's handicap is adjusted by +6, from 100 to 106, for races that start after 9 June 2027 at 09:00 UTC."
     expect post.read(appeal) == ["ann: {result}", "rex: {result}"]
     _ = ann.lodge(club.tern)

@@ -8,7 +8,6 @@ import ./two_boats { set_up_two_boats }
 import ./seasons
 import ./evidence
 import ./races
-import ./appealing
 import ./appeals
 
 with scenarios
@@ -18,11 +17,11 @@ test "most of a panel agree, and the handicap changes for good" {
     Case { club, id, bo, cy, di, .. } = set_up_case()
     bo.vote(id, 3)
     cy.vote(id, 9)
-    expect club.handicap(club.tern) == 120
+    expect club.admin.handicap_of(club.tern) == 120
     bo.vote(id, 9)
     kill()
     start([])
-    expect club.handicap(club.tern) == 129
+    expect club.admin.handicap_of(club.tern) == 129
     expect di.vote(id, 0) fails e and e.message == "That appeal has already been decided."
   })
 }
@@ -63,9 +62,9 @@ test "a vote stops counting if its voter becomes a rival" {
     bo.vote(id, -12)
     club.admin.change_boat(club.skua, boat => boat.crew_ids = [bo.id])
     cy.vote(id, -12)
-    expect club.handicap(club.tern) == 120 and bo.send(Server.votes.ballot(id)) is none
+    expect club.admin.handicap_of(club.tern) == 120 and bo.send(Server.votes.ballot(id)) is none
     di.vote(id, -3)
-    expect club.handicap(club.tern) == 117
+    expect club.admin.handicap_of(club.tern) == 117
   })
 }
 
@@ -80,9 +79,9 @@ test "a season's adjustments together stay within its cap, which the next season
     expect bo.vote(second, 4) fails e
       and e.message == "This season's cap leaves room for −21 to +3."
     for voter in [bo, cy] { voter.vote(second, 3) }
-    expect club.handicap(club.tern) == 132
+    expect club.admin.handicap_of(club.tern) == 132
 
-    club.admin.send(Server.seasons.start(Seen.of(1), summer))
+    club.admin.start_season(summer)
     next = club.admin.send(Server.evidence.for_boat(club.tern)) else panic("there's a season")
     expect next.handicap == 132 and next.room == adjusting.Room { least: -12, most: 12 }
   })
@@ -149,7 +148,7 @@ test "a race that's deleted and entered again has the handicaps for its new star
     expect placings.first_where(it => it.boat == "Tern")?.handicap == 126
 
     // The decision still has the race as it was when the panel voted.
-    record = club.admin.send(Server.appeals.hearing(id)).evidence else panic("it was decided")
+    record = club.admin.hearing(id).evidence else panic("it was decided")
     expect record.findings.map(it => it.sailed_under) == [120, 120, 120]
   })
 }
@@ -196,9 +195,9 @@ test "an appeal can't be withdrawn once voting has begun, or voted on once it ha
   play(() => {
     Case { club, id, bo, cy, .. } = set_up_case()
     bo.vote(id, -3)
-    expect club.ann.send(Server.appealing.withdraw(id)) fails e
+    expect club.ann.withdraw(id) fails e
       and e.message == "Voting has begun, so it can't be withdrawn."
-    club.admin.send(Server.seasons.start(Seen.of(1), summer))
+    club.admin.start_season(summer)
     expect cy.vote(id, -3) fails e and e.message == "That appeal lapsed when its season ended."
   })
 }
@@ -210,7 +209,7 @@ test "a whole panel votes at once, and the handicap moves once" {
       (panel, casting) = ([bo, cy, di], Server.votes.cast(bo.question(id), 6, ""))
       replies = tasks.map_index(panel.size, i => panel[i].post_call(casting))
       expect replies.map(reply => reply.status()).sorted() == [200, 200, 403]
-      expect club.handicap(club.tern) == 126
+      expect club.admin.handicap_of(club.tern) == 126
     })
   })
 }
@@ -240,6 +239,6 @@ test "the deciding vote is saved once, even if the server crashes or its disk fa
     casting = Server.votes.cast(cy.question(id), 6, "")
     _ = simulate(() => same_call.post_call(casting))
     same_call.send(casting)
-    expect club.handicap(club.tern) == 126
+    expect club.admin.handicap_of(club.tern) == 126
   })
 }

@@ -1,8 +1,7 @@
 // An adjustment that waits for its appeal's "Applies from" date.
-import calls { Seen }
 import test_tabs { BrowserTab, css }
 import server/scenarios { becomes_true, kill, move_clock, start }
-import ./calendar { is_just_after, Lodged, voted, wait_until }
+import ./calendar { is_just_after, Lodged, open_for_voting, wait_until }
 import ./club { rows }
 import ./main { play }
 import ./notices { Post }
@@ -14,7 +13,7 @@ with scenarios, test_tabs
 
 // Admin sets day 10, which is 11 March, and Bo, Cy and Di vote for `change` at day 3.
 fn decided_for(change: Int) -> Lodged {
-  appeal = voted([])
+  appeal = open_for_voting()
   appeal.defer(appeal.day(10))
   decide_at_day_3(appeal, change)
   appeal
@@ -68,7 +67,7 @@ fn on_each_screen(text: Text) -> List<Text> { List.filled(3, text) }
 
 test "an adjustment is for races that start after its date, as the appeal and the mail say" {
   play(() => {
-    appeal = voted([])
+    appeal = open_for_voting()
     var post = Post()
     appeal.defer(appeal.day(10))
     decide_at_day_3(appeal, 6)
@@ -93,7 +92,7 @@ test "an adjustment is for races that start after its date, as the appeal and th
 
 test "changing the date leaves the votes and the timetable, and a decision at the close waits" {
   play(() => {
-    appeal = voted([])
+    appeal = open_for_voting()
     club = appeal.club
     wait_until(appeal.day(1))
     for (voter, change) in [(club.bo, 9), (club.cy, 6), (club.di, 4)] {
@@ -135,7 +134,7 @@ test "changing the date leaves the votes and the timetable, and a decision at th
 
 test "a date that has passed by the decision doesn't reach back to races that were sailed" {
   play(() => {
-    appeal = voted([])
+    appeal = open_for_voting()
     appeal.defer(appeal.day(1))
     wait_until(appeal.day(2) + 2h)
     entered = appeal.club.sail_race(appeal.day(2))
@@ -223,7 +222,7 @@ test "a new season leaves an adjustment waiting, and under the cap of the one th
     club = appeal.club
     wait_until(appeal.day(5))
     autumn = Settings { ..timed, opening: appeal.day(5) }
-    club.admin.send(Server.seasons.start(Seen.of(1), autumn))
+    club.admin.start_season(autumn)
     expect club.ann.lodge(club.tern) fails e and e.message == still_waits
     expect handicaps_shown(appeal) == on_each_screen("100 112 from Mar 11, 2027, 9:00 AM")
     expect race_at(appeal, 6) == 100
@@ -252,7 +251,7 @@ test "an adjustment with no date doesn't wait, even if the clock is set back" {
 test "screens that are left open change when the date comes, however it was decided" {
   figures = each([6, 6, 6], [9, 6, 6])
   play(() => {
-    appeal = voted([])
+    appeal = open_for_voting()
     club = appeal.club
     appeal.defer(appeal.day(20))
     for i, voter in [club.bo, club.cy, club.di] { voter.vote(appeal.id, figures[i]) }
