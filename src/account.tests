@@ -1,7 +1,8 @@
-import test_tabs { open_tab }
-import server/scenarios { anonymous }
+import test_tabs { css, open_tab }
+import server/scenarios { anonymous, checkpoint, wait }
 import ./main { play }
 import ./sailors { first_admin, sailor, sign_in_by_form }
+import ./two_boats { set_up_two_boats, timed }
 import ./people
 
 test "signing in takes the right password, which its owner can change" with scenarios, test_tabs {
@@ -18,11 +19,20 @@ test "signing in takes the right password, which its owner can change" with scen
   })
 }
 
-test "nobody joins without an invitation" with scenarios {
+test "nobody joins without an invitation" with scenarios, test_tabs {
   play(() => {
-    joining = Server.account.join("bo", "bo@example.com", "a-password", each(none, some("")))
+    club = set_up_two_boats(timed)
+    tab = open_tab("/")
+    expect tab.is_visible("New here? Ask the race officer for an invitation.")
+    expect tab.texts(css("main :is(button, a)")) == ["Sign in", "Forgot your password?"]
+
+    since = checkpoint()
+    joining = Server.account.join("Pat", "pat@example.com", "a-password", each(none, some("")))
     expect anonymous().send(joining) fails e and e.message == "You need an invitation to join."
-    expect anonymous().send(Server.account.sign_in("bo@example.com", "a-password")) fails _
+    expect anonymous().send(Server.account.sign_in("pat@example.com", "a-password")) fails _
+    wait(1m)
+    expect since.outgoing_calls("MAIL").is_empty()
+    expect club.admin.send(Server.people.list()).size == 10
   })
 }
 

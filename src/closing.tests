@@ -1,4 +1,5 @@
 // How an appeal ends when its voting closes.
+import calls { Edit }
 import tasks
 import test_tabs { css }
 import server/scenarios { becomes_true, kill, move_clock, start, wait }
@@ -9,6 +10,7 @@ import ./two_boats { timed }
 import ./appeals
 import ./races
 import ./votes
+import ./account
 
 with scenarios
 
@@ -65,6 +67,25 @@ test "the close counts the panel as it then stands" {
     club.admin.unseat(club.ed)
     wait_until(appeal.day(14) + 1s)
     expect club.panel(appeal.id) == ["bo", "cy", "flo"] and appeal.handicap() == 106
+  })
+}
+
+test "a panel that shrinks to its voters waits for the close, and then has today's names"
+    with test_tabs {
+  play(() => {
+    appeal = with_votes([9, 6, 4])
+    club = appeal.club
+    club.admin.unseat(club.ed)
+    wait_until(appeal.day(14) - 1m)
+    expect appeal.status() is :open
+    tab = club.ann.open_tab("/appeals/{appeal.id}")
+    expect tab.is_visible("3 of 3 have voted")
+
+    wait_until(appeal.day(14) + 1s)
+    _ = club.bo.send(Server.account.rename(Edit.of("bo", "Robert")))
+    tab.reload()
+    expect tab.is_visible("Adjusted by +6, from 100 to 106")
+    expect tab.texts(css(".panel strong")) == ["Robert", "cy", "di"]
   })
 }
 

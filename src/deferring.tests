@@ -45,6 +45,14 @@ test "only an admin with no stake sets or clears the date, and every member sees
   })
 }
 
+test "someone who isn't an admin is told so, even if the appeal has ended or doesn't exist" {
+  play(() => {
+    appeal = with_votes([6, 6, 6])
+    clearing = Server.deferring.set_date(each(appeal.id, "gone"), Edit.of(none, none))
+    expect appeal.club.oz.send(clearing) fails e and e.message == "Only an admin can do that."
+  })
+}
+
 test "the date is after the lodging, by 90 days at most, whenever it's set" {
   play(() => {
     club = set_up_two_boats(timed)

@@ -1,8 +1,10 @@
 import test_tabs { BrowserTab, css }
 import server/scenarios { becomes_true, wait }
-import ./club { Case, february, set_up_case }
+import ./club { Case, february, rows, set_up_case }
 import ./main { play }
 import ./sailors { first_admin }
+import ./seasons { Settings }
+import ./two_boats { set_up_two_boats, timed }
 import ./divisions
 
 with scenarios, test_tabs
@@ -58,6 +60,23 @@ test "an owner's desk has the boats that they sail, and the decisions with the l
     expect tab.texts(css(".appeals .badge")) == ["Adjusted +4", "Adjusted −6"]
     expect tab.texts(css(".appeals small"))
       == ["Set at 124 on Mar 1, 2027", "Set at 84 on Mar 1, 2027"]
+  })
+}
+
+test "the desk has only the five latest decisions, and the list of appeals has them all" {
+  play(() => {
+    club = set_up_two_boats(Settings { ..timed, new_races: 0 })
+    for _ in 0..6 {
+      id = club.ann.lodge(club.tern)
+      for voter in [club.bo, club.cy, club.di] { voter.vote(id, 1) }
+      wait(1m)
+    }
+
+    tab = club.ann.open_tab("/")
+    expect tab.texts(css(".appeals small"))
+      == [106, 105, 104, 103, 102].map(handicap => "Set at {handicap} on Mar 1, 2027")
+    tab.visit("/appeals")
+    expect rows(tab, "Appeals").size == 6
   })
 }
 

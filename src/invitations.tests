@@ -1,12 +1,13 @@
 // What can be done with the invitation of someone who has been listed aboard a boat.
 import random
 import test_tabs { css }
-import server/scenarios
+import server/scenarios { checkpoint, wait }
 import ./club { february }
 import ./main { play }
 import ./sailors { Invitee, Sailor }
 import ./two_boats { TwoBoats, set_up_two_boats, timed }
 import ./people
+import ./boats
 
 with scenarios, test_tabs
 
@@ -65,6 +66,27 @@ test "an invited owner whom an appeal waits for keeps their name until the seaso
     club.admin.start_season(timed)
     pat.withdraw(by: club.oz)
     expect not club.oz.send(Server.people.list()).any(it => it.is_invited)
+  })
+}
+
+test "inviting an address again gives its account the new name and role, and keeps it aboard" {
+  play(() => {
+    club = set_up_two_boats(timed)
+    pat = club.admin.invite("Pat", :officer)
+    club.admin.change_boat(club.tern, boat => boat.owner_ids.push(pat.id))
+    club.admin.send(Server.people.invite("Sam", "pat@example.com", :member))
+    invited = club.admin.send(Server.people.list()).filter(it => it.is_invited)
+    expect invited.map(it => "{it.name}, {it.role.name}") == ["Sam, member"]
+    expect club.ann.send(Server.boats.one(club.tern)).owners == "ann, Sam"
+
+    wait(2s)
+    since = checkpoint()
+    id = club.rex.lodge(club.tern)
+    wait(2s)
+    expect since.outgoing_calls("MAIL").map(mail => mail.header("to")).sorted()
+      == ["ann@example.com", "pat@example.com"]
+    expect club.flo.open_tab("/appeals/{id}")
+      .is_visible("It opens sooner once ann and Sam are ready.")
   })
 }
 

@@ -242,6 +242,66 @@ test "a late mail about a short panel is dropped if that has been made up, even 
   })
 }
 
+test "a late mail to an admin about the opening goes by whether they're on the panel by then" {
+  play(() => {
+    club = set_up_two_boats(timed)
+    for member in [club.cy, club.di, club.ed] { club.admin.unseat(member) }
+    appeal = Lodged(club, by: club.rex)
+    var post = Post()
+    set_peer("smtp", :down)
+    club.ann.say_ready(appeal.id)
+    wait(2s)
+    club.rex.seat(club.admin)
+    kill()
+    start([])
+    set_peer("smtp", :ok)
+    wait(5m)
+
+    // Admin has one notice from the opening, and one from joining.
+    expect post.read(appeal)
+      == to(["admin", "admin", "bo"], "{on_panel(closes: 15)} {panel_has(2)}")
+        + ["rex: {short_panel(2)}"]
+  })
+}
+
+test "an admin who is on a panel as it becomes short is told of that, and not of their place" {
+  play(() => {
+    club = set_up_two_boats(timed)
+    club.admin.seat(club.admin)
+    appeal = Lodged(club, by: club.ann)
+    var post = Post()
+    for member in [club.cy, club.di, club.ed] { club.admin.unseat(member) }
+    expect post.read(appeal) == to(["admin", "rex"], short_panel(2))
+  })
+}
+
+test "each kind of mail has its own subject" {
+  (figure, ending) = each((some(6), "been decided"), (none, "expired"))
+  play(() => {
+    club = set_up_two_boats(timed)
+    club.admin.seat(club.admin)
+    wait(2s)
+    since = checkpoint()
+    appeal = Lodged(club, by: club.rex)
+    wait_until(appeal.day(7) + 1m)
+    for member in [club.cy, club.di, club.ed] { club.admin.unseat(member) }
+    wait_until(appeal.day(14) + 1m)
+    club.admin.seat(club.cy)
+    if figure is some(change) {
+      for voter in [club.bo, club.cy] { voter.vote(appeal.id, change) }
+    }
+
+    wait_until(appeal.day(21) + 1m)
+    expect since.outgoing_calls("MAIL ann@").map(mail => mail.header("subject"))
+      == ["Tern's handicap has been appealed", "The appeal of Tern's handicap has {ending}"]
+    expect since.outgoing_calls("MAIL admin@").map(mail => mail.header("subject")) == [
+      "Voting has opened on Tern's handicap",
+      "The panel for Tern's appeal is short",
+      "You haven't voted on Tern's handicap",
+    ]
+  })
+}
+
 test "nobody who is disabled is mailed, even if the mail was already waiting" {
   play(() => {
     club = set_up_two_boats(timed)

@@ -100,6 +100,19 @@ test "a rival is judged as things stood, so leaving the division doesn't free hi
   })
 }
 
+test "a rival can delete a boat that hasn't raced, and add it again with another owner" {
+  play(() => {
+    club = set_up_two_boats(timed)
+    skua = Details { ..details("Skua", club.sport, 100), owner_ids: [club.bo.id] }
+    first = club.oz.add_boat(skua)
+    expect set_owners(club.oz, first, [club.gus]) fails e and e.message.ends_with(needs_no_stake)
+    club.oz.delete_boat(first)
+    expect owners_of(club, club.oz.add_boat(Details { ..skua, owner_ids: [club.gus.id] })) == "gus"
+    expect club.ann.open_tab("/club").texts(css(".committee li :is(strong, small)"))[..2]
+      == ["bo", "Stands aside for Sport"]
+  })
+}
+
 test "a rival's save can't undo a change of owners that's made at the same time" {
   play(() => {
     club = set_up_two_boats(timed)

@@ -5,7 +5,7 @@ import server/scenarios { kill, start, wait }
 import ./boats { Details }
 import ./club { details }
 import ./main { play }
-import ./two_boats { set_up_two_boats, spring }
+import ./two_boats { set_up_two_boats, spring, timed }
 import ./appealing
 import ./committee
 import ./people
@@ -113,6 +113,24 @@ test "someone who is seated again waits behind those who were seated before" {
     expect club.panel(id) == ["di", "ed", "gus"]
     club.admin.unseat(club.di)
     expect club.panel(id) == ["bo", "ed", "gus"]
+  })
+}
+
+test "a vote counts again when its voter comes back to make up the panel" {
+  play(() => {
+    club = set_up_two_boats(timed)
+    id = club.ann.lodge(club.tern)
+    club.bo.vote(id, 6)
+    for member in [club.bo, club.ed] { club.admin.unseat(member) }
+    tab = club.ann.open_tab("/appeals/{id}")
+    expect tab.is_visible("0 of 2 have voted")
+    expect tab.screen().contains("Voting is paused, since the panel has 2 of the 3 people")
+
+    club.admin.seat(club.bo)
+    tab.reload()
+    expect tab.is_visible("1 of 3 have voted") and not tab.screen().contains("Voting is paused")
+    club.cy.vote(id, 6)
+    expect club.ann.handicap_of(club.tern) == 106
   })
 }
 

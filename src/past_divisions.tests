@@ -3,7 +3,7 @@ import test_tabs { css }
 import server/scenarios { kill, start }
 import ../share/measures { TypedFinish }
 import ./boats { Details }
-import ./club { details, february }
+import ./club { details, february, rows }
 import ./main { play }
 import ./two_boats { set_up_two_boats, timed }
 
@@ -68,5 +68,31 @@ test "the form for correcting a race has its boats under the divisions that they
     expect tab.texts(shown) == ["Cruiser", "GBR Puffin", "Sport", "GBR Gull", "GBR Tern"]
     tab.visit("/races/new")
     expect tab.texts(shown) == ["Cruiser", "GBR Puffin", "GBR Tern", "Sport", "GBR Gull"]
+  })
+}
+
+test "a boat that's put back on a race keeps its division, until the race is entered again" {
+  play(() => {
+    club = set_up_two_boats(timed)
+    club.oz.change_race(club.race, sheet => sheet.lines[0].finish = none)
+    club.oz.change_boat(club.tern, boat => boat.division_id = club.cruiser)
+
+    // Until it's back, the form offers it as it would any other boat.
+    tab = club.oz.open_tab("/races/{club.race}/edit")
+    expect tab.texts(css(".finishes :is(legend, small)"))
+      == ["Cruiser", "GBR Tern", "Sport", "GBR Gull"]
+    tab.type("Tern's time", "1:01:00")
+    tab.click("Save results")
+    expect rows(tab, "Results") == [
+      "1 Gull | Sport | 100 | 1:00:00 | 0:51:40 | –",
+      "2 Tern | Sport | 100 | 1:01:00 | 0:52:40 | +0:01:00",
+    ]
+
+    club.oz.delete_race(club.race)
+    tab.visit("/races/{club.sail_race(february(6))}")
+    expect rows(tab, "Results") == [
+      "1 Gull | Sport | 100 | 1:00:00 | 0:51:40 | –",
+      "2 Tern | Cruiser | 100 | 1:01:00 | 0:52:40 | +0:01:00",
+    ]
   })
 }

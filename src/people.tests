@@ -2,7 +2,8 @@ import test_tabs
 import server/scenarios { checkpoint }
 import ./club { set_up_club }
 import ./main { play }
-import ./sailors { Invitee, first_admin, mailed_code, sailor }
+import ./sailors { Invitee, Sailor, first_admin, mailed_code, sailor }
+import ./two_boats { set_up_two_boats, timed }
 
 test "an admin invites a race officer, demotes them, and disables them" with scenarios, test_tabs {
   play(() => {
@@ -33,6 +34,22 @@ test "a race officer can't give a role, or change their equals or an admin" with
     for person in ann.send(Server.people.list()) {
       expect ann.send(Server.people.set_disabled(person.id, true)) fails e and e.kind is :forbidden
     }
+  })
+}
+
+// The addresses, up to the @, of those whom they have a menu for changing.
+fn has_menus_for(staff: Sailor) -> List<Text> {
+  tab = staff.open_tab("/people")
+  logins = staff.send(Server.people.list()).map(it => Text(it.email.cut('@').0))
+  logins.filter(login => tab.is_visible("Change {login}@example.com")).sorted()
+}
+
+test "a race officer is offered members who aren't seated, and an admin everyone else"
+    with scenarios, test_tabs {
+  play(() => {
+    club = set_up_two_boats(timed)
+    expect has_menus_for(club.oz) == ["ann", "flo", "gus"]
+    expect has_menus_for(club.rex) == ["admin", "ann", "bo", "cy", "di", "ed", "flo", "gus", "oz"]
   })
 }
 
