@@ -60,7 +60,7 @@ pub fn check_owners_change(db: State, user_id: Str, id: Str, saved: Boat, owner_
 
   is_same =
     owner_ids.all(it => saved.owner_ids.has(it)) and saved.owner_ids.all(it => owner_ids.has(it))
-  if is_same or saved.owner_ids.has(user_id) or not db.is_racing() { return }
+  if is_same or saved.owner_ids.has(user_id) or not db.is_after_first_race() { return }
   has_stake =
     db.open_appeals().any(((_, open)) => open.boat_id == id and db.stake(open, user_id) is not none)
   if has_stake or db.is_rival(user_id, id) {

@@ -4,7 +4,7 @@ import server/backend { Tx, User }
 import ./access
 import ./account
 import ./panel_changes
-import ./state { Seat, State }
+import ./state { Rivalries, Seat, State }
 
 // `divisions` are those that they've been in this season, and so can't vote on. `boats` are their
 // rivals that are now in some other division.
@@ -13,13 +13,13 @@ pub data CommitteeMember { key id: Text, name: Text, divisions: List<Text>, boat
 export query list(_user: User, db: State) -> List<CommitteeMember> {
   fleet = db.boats.all().to_list()
   db.committee.all().keys().map(id => {
-    (division_ids, elsewhere) = db.rivals_of(id, fleet)
+    Rivalries { division_ids, other_boat_ids } = db.rivalries_of(id, fleet)
     divisions = division_ids.filter_map(division_id => db.divisions.get(division_id)?.name)
     CommitteeMember {
       id,
       name: account.name_of(db, id),
       divisions: Set.of(divisions.sorted()).keys(),
-      boats: elsewhere.map(boat_id => db.boat(boat_id).name).sorted(),
+      boats: other_boat_ids.map(boat_id => db.boat(boat_id).name).sorted(),
     }
   })
 }

@@ -339,31 +339,3 @@ spec fn removes_no_rival(before: State, after: State) -> Bool {
     }
   }
 }
-
-// An appeal needs a race, so it shows that there was one even if that went unrecorded.
-spec fn State.has_had_race(self) -> Bool {
-  any id: Text {
-    @races.row(id)?.season == @current_season
-      or @deleted_races.row(id)?.season == @current_season
-      or @appeals.row(id)?.season == @current_season
-  }
-}
-
-spec fn State.have_shared_division(self, person_id: Str, boat_id: Str) -> Bool {
-  any division_id: Text {
-    @sailor_has_been_in(person_id, division_id) and @boat_has_been_in(boat_id, division_id)
-  }
-}
-
-spec fn State.sailor_has_been_in(self, person_id: Str, division_id: Str) -> Bool {
-  @past_sailors.row((@current_season, person_id, division_id)) is not none or any id: Text {
-    @boats.row(id) is some(boat)
-      and boat.division_id == division_id
-      and (boat.owner_ids.has(person_id) or boat.crew_ids.has(person_id))
-  }
-}
-
-spec fn State.boat_has_been_in(self, boat_id: Str, division_id: Str) -> Bool {
-  @past_boats.row((@current_season, boat_id, division_id)) is not none
-    or @boats.row(boat_id)?.division_id == division_id
-}

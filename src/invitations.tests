@@ -11,7 +11,7 @@ import ./boats
 
 with scenarios, test_tabs
 
-const has_sailed = "They've been listed aboard a boat since this season's first race was entered, so their account has to stay, to keep them from voting on their rivals. Disabling them ends their link."
+const was_listed = "They've been listed aboard a boat since this season's first race was entered, so their account has to stay, to keep them from voting on their rivals. Disabling them ends their link."
 
 fn Invitee.withdraw(self, by: Sailor) { by.send(Server.people.withdraw(@id)) }
 
@@ -26,7 +26,7 @@ test "someone who was crew before they accepted stays a rival, whoever invites t
     club.oz.change_boat(club.gull, boat => boat.crew_ids.push(first.id))
     club.oz.change_boat(club.gull, boat => boat.crew_ids = [club.oz.id])
     for staff in [club.oz, club.admin] {
-      expect first.withdraw(by: staff) fails e and e.message == has_sailed
+      expect first.withdraw(by: staff) fails e and e.message == was_listed
     }
 
     for is_disabled in [true, false] {
@@ -56,7 +56,7 @@ test "an invited owner whom an appeal waits for keeps their name until the seaso
     office = club.admin.open_tab("/people")
     office.click("Change pat@example.com")
     office.click("Withdraw invitation")
-    expect office.is_visible(has_sailed)
+    expect office.is_visible(was_listed)
 
     ann = club.ann.open_tab("/appeals/{id}")
     ann.click("Ready for the vote")
@@ -106,7 +106,7 @@ type Step =
 data Model {
   pat: Invitee? = none,
   is_aboard: Bool = false,
-  is_racing: Bool = true,
+  has_had_race: Bool = true,
   is_rival: Bool = false,
 }
 
@@ -114,15 +114,15 @@ fn Model.take_step(edit self, club: TwoBoats, step: Step, number: Int) {
   match (step, copy @pat) {
     (:race, _) => {
       _ = club.sail_race(february(7) + 1h * number)
-      @is_racing = true
+      @has_had_race = true
     }
     (:new_season, _) => {
       club.admin.start_season(timed)
-      (@is_racing, @is_rival) = (false, false)
+      (@has_had_race, @is_rival) = (false, false)
     }
     (:invite, _) | (_, none) => @pat = club.oz.invite("Pat")
     (:withdraw, some(pat)) => if @is_rival {
-      expect pat.withdraw(by: club.oz) fails e and e.message == has_sailed
+      expect pat.withdraw(by: club.oz) fails e and e.message == was_listed
     } else if @is_aboard {
       expect pat.withdraw(by: club.oz) fails e and e.message.ends_with("Take them off it first.")
     } else {
@@ -142,7 +142,7 @@ fn Model.take_step(edit self, club: TwoBoats, step: Step, number: Int) {
     }
   }
 
-  if @is_racing and @is_aboard { @is_rival = true }
+  if @has_had_race and @is_aboard { @is_rival = true }
 }
 
 test "Pat votes just if they've been no rival, whatever is done with their invitation" (seed: u32) {

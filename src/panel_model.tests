@@ -48,7 +48,7 @@ data ModelBoat { division: Int, owner: Person? = none, crew: Person? = none }
 data Model {
   seats: List<ModelSeat>,  // earliest first
   boats: List<ModelBoat>,
-  is_racing: Bool = false,
+  has_had_race: Bool = false,
   terns_divisions: List<Int> = [],
   sailed_in: List<(Person, Int)> = [],
   panel: List<Person>? = none,
@@ -80,7 +80,7 @@ fn Model.apply(edit self, step: Step) {
     :move(boat, division) => @boats[boat].division = division
   }
 
-  if @is_racing { @mark_divisions() }
+  if @has_had_race { @mark_divisions() }
   earlier = @panel else return
   var panel = earlier.filter(person => @is_seated(person) and not @has_stake(person))
   for ModelSeat { person, by } in @seats {
@@ -173,7 +173,7 @@ test "an appeal's panel is the model's, whatever is changed and whenever" (seed:
     var model = Model(), rng = random.new(seed)
     for _ in 0..4 { played.take_step(edit model, draw_step(edit rng)) }
     _ = played.club.sail_race(february(13))
-    model.is_racing = true
+    model.has_had_race = true
     model.mark_divisions()
     for _ in 0..4 { played.take_step(edit model, draw_step(edit rng)) }
 

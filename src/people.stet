@@ -90,7 +90,7 @@ export mutation withdraw(staff: Staff, edit db: State, edit tx: Tx, id: Text) {
   claim if succeeds { db.names.row(id) is none }
 
   members.withdraw_invitation(edit tx, id, members.as_staff(staff), database)
-  if db.has_sailed(id) {
+  if db.was_listed_since_first_race(id) {
     fail calls.invalid(
       "They've been listed aboard a boat since this season's first race was entered, so their account has to stay, to keep them from voting on their rivals. Disabling them ends their link."
     )

@@ -37,7 +37,7 @@ fn past_divisions_are_true(before: State, after: State) -> Bool {
     ((season, id, division_id), _, noted) => {
       noted is not none
         and season == before.current_season
-        and before.is_racing()
+        and before.is_after_first_race()
         and before.sails_in(id, division_id)
     },
   )
@@ -46,7 +46,7 @@ fn past_divisions_are_true(before: State, after: State) -> Bool {
     and after.past_boats.all_changes(before.past_boats, ((season, id, division_id), _, noted) => {
       noted is not none
         and season == before.current_season
-        and before.is_racing()
+        and before.is_after_first_race()
         and before.boats.get(id)?.division_id == division_id
     })
 }

@@ -8,6 +8,7 @@ part records
 part rivals
 part rule_checks
 part rules
+part tallies
 part timetables
 
 import fields
@@ -223,10 +224,6 @@ spec fn Race.has_only_handicap_of(self, was: Entry) -> Bool {
 
 // ## Appeals
 
-// By season, person or boat, and division. A row says that they were in it at that time, which was
-// after the season's first race had been entered. Those who are still in it may have no row.
-pub type PastDivisions = store.Table<(Int, Text, Text), Moment>
-
 // A seat on the handicap committee. Seats are numbered as they're given, since two can have the
 // same time and a clock can be set back. Those from before there were numbers have 0.
 pub data Seat { since: Moment, number: Int = 0, is_self_given: Bool = false }
@@ -259,8 +256,12 @@ pub data Decision {
 // An appeal that's still pending when its season ends has lapsed.
 pub type Outcome = pending | withdrawn | decided(Decision) | expired(Expiry)
 
-// `rivals_when_lodged` stand aside even if they then leave the division. A seat whose number is
-// over `seats_given` came after the lodging.
+// `rivals_when_lodged` were in the boat's division then, and stand aside even if they leave it.
+// `State.past_sailors` can't take its place. That table is newer, so an older appeal may be all
+// that remembers a rival. And it doesn't say who was there at the lodging, which is one of the
+// reasons that a screen or a refusal gives for standing aside.
+//
+// A seat whose number is over `seats_given` came after the lodging.
 pub data Appeal {
   boat_id: Text,
   season: Int,

@@ -473,10 +473,10 @@ test "an appeal from before seats were numbered keeps its panel, and its rivals 
   expect db.panel(appeal) == ["cy", "di"]
 }
 
-test "someone whom only an older appeal remembers in its division has sailed this season" {
+test "someone whom only an older appeal remembers in its division counts as listed" {
   var db = sample_state()
   db.boats.put("skua", Boat { ..db.boat("skua"), owner_ids: [] })
-  expect db.has_sailed("bo") and not db.has_sailed("cy")
+  expect db.was_listed_since_first_race("bo") and not db.was_listed_since_first_race("cy")
 }
 
 test "a season and an appeal from before there were timetables have no wait and no close" {
