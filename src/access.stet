@@ -134,10 +134,13 @@ pub fn refusal(
   claim if action is :say_ready { (result is none) == may_say_ready(db, user_id, saved, now) }
   claim if action is :set_date { (result is none) == may_set_date(db, user_id, saved, now) }
 
-  if saved.outcome is :withdrawn { return "That appeal has been withdrawn." }
-  if saved.outcome is :decided(_) { return "That appeal has already been decided." }
-  if saved.outcome is :expired(_) { return "That appeal expired when voting closed." }
-  if not db.is_open(saved) { return "That appeal lapsed when its season ended." }
+  match db.progress(saved) {
+    :open => {}
+    :lapsed => return "That appeal lapsed when its season ended."
+    :withdrawn => return "That appeal has been withdrawn."
+    :decided(_) => return "That appeal has already been decided."
+    :expired(_) => return "That appeal expired when voting closed."
+  }
 
   stage = db.stage(saved, now)
   if stage is :closed { return "Voting on that appeal has closed." }
@@ -257,9 +260,10 @@ pub fn vote_reader(db: State, user_id: Str, appeal_id: Str) -> Reader? {
   }
 
   found = try db.appeals.get(appeal_id)
-  may_read = match found.outcome {
+  may_read = match db.progress(found) {
+    :open => db.is_on_panel(found, user_id)
     :decided(made) => made.panel.has(user_id)
-    else => db.is_open(found) and db.is_on_panel(found, user_id)
+    :lapsed | :withdrawn | :expired(_) => false
   }
 
   if may_read { private_rows.read_as(appeal_id) } else { none }

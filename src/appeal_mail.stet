@@ -82,10 +82,10 @@ fn letter(db: State, notice: Notice, member: Member, now: Moment) -> Letter? {
 }
 
 fn result_letter(db: State, appeal: Appeal, boat: Str) -> Letter {
-  if appeals.expiry_of(db, appeal) is some(expiry) {
+  if appeal.outcome is :expired(expiry) {
     return Letter {
       subject: "The appeal of {boat}'s handicap has expired",
-      text: "The appeal of {boat}'s handicap has expired, since {expiry.reason}. That's no decision, so it changed nothing.",
+      text: "The appeal of {boat}'s handicap has expired, since {appeals.why_expired(db, appeal, expiry.reason)}. That's no decision, so it changed nothing.",
     }
   }
 

@@ -6,7 +6,7 @@ import ./account
 import ./boats { Boat }
 import ./evidence { Evidence }
 import ./panel_changes { Move }
-import ./state { Appeal, State }
+import ./state { Appeal, Decision, Progress, Recusal, Shortfall, State }
 
 pub type Conflict = state.Conflict
 pub type Stage = state.Stage
@@ -47,12 +47,12 @@ pub data Hearing {
   boat: Boat,
   grounds: Text,
   reply: state.Reply,
-  evidence: Evidence?,
-  committee: List<Sitter>,
+  evidence: Evidence? = none,
+  committee: List<Sitter> = [],
   moves: List<Move>,
-  votes_cast: Int?,  // while it's open
-  pause: Text?,
-  expiry: Expiry?,
+  votes_cast: Int? = none,  // while it's open
+  pause: Text? = none,
+  expiry: Expiry? = none,
   deferral: Deferral?,
   has_close: Bool,
   awaited: List<Text>,  // the names of the owners who haven't said that they're ready
@@ -63,40 +63,43 @@ pub data Hearing {
 }
 
 pub fn summary(db: State, id: Str, appeal: Appeal, now: Moment) -> Summary {
-  boat = db.boat(appeal.boat_id)
+  (boat, progress) = (db.boat(appeal.boat_id), db.progress(appeal))
   Summary {
     id,
     boat_id: appeal.boat_id,
     boat: boat.name,
-    division: recorded_division(db, appeal) else db.division_name(boat),
+    division: match progress {
+      :open => db.division_name(boat)
+      :decided(decision) => db.shown_division(decision.division, boat)
+      :lapsed | :withdrawn | :expired(_) => db.shown_division(appeal.division_when_lodged, boat)
+    },
     season: db.season(appeal.season).name,
     appellant: account.name_of(db, appeal.appellant_id),
     lodged_at: appeal.lodged_at,
-    status: match appeal.outcome {
-      :pending => if db.is_open(appeal) { :open } else { :lapsed }
-      :withdrawn => :withdrawn
-      :expired(_) => :expired
-      :decided(decision) => if decision.change == 0 { :unchanged } else { :adjusted }
-    },
-    stage: if db.is_open(appeal) { db.stage(appeal, now) } else { none },
-    ruling: if appeal.outcome is :decided(decision) {
-      Ruling {
-        at: decision.at,
-        applies_after: appeal.applies_after(decision.change, decision.at),
-        from: decision.handicap,
-        change: decision.change,
-        is_at_close: decision.is_at_close,
-      }
-    } else {
-      none
-    },
+    status: status_of(progress),
+    stage: if progress is :open { db.stage(appeal, now) } else { none },
+    ruling: if progress is :decided(decision) { ruling_of(appeal, decision) } else { none },
   }
 }
 
-// This is none for an open appeal, which follows its boat.
-fn recorded_division(db: State, appeal: Appeal) -> Text? {
-  if appeal.outcome is :decided(decision) { return decision.division }
-  if db.is_open(appeal) { none } else { appeal.division_when_lodged }
+fn status_of(progress: Progress) -> Status {
+  match progress {
+    :open => :open
+    :lapsed => :lapsed
+    :withdrawn => :withdrawn
+    :decided(decision) => if decision.change == 0 { :unchanged } else { :adjusted }
+    :expired(_) => :expired
+  }
+}
+
+fn ruling_of(appeal: Appeal, decision: Decision) -> Ruling {
+  Ruling {
+    at: decision.at,
+    applies_after: appeal.applies_after(decision.change, decision.at),
+    from: decision.handicap,
+    change: decision.change,
+    is_at_close: decision.is_at_close,
+  }
 }
 
 // Both lists have the newest first.
@@ -112,21 +115,12 @@ export query for_boat(_user: User, db: State, now: Now, boat_id: Text) -> List<S
 export query hearing(user: User, db: State, now: Now, id: Text) -> Hearing {
   appeal = access.appeal(db, id)
   boat = db.boat(appeal.boat_id)
-  Hearing {
+  var shown = Hearing {
     summary: summary(db, id, appeal, now),
     boat: boats.shown(db, appeal.boat_id, boat, now),
     grounds: appeal.grounds,
     reply: appeal.reply,
-    evidence: evidence_for(db, appeal),
-    committee: committee_for(db, appeal),
     moves: panel_changes.moves(db, id),
-    votes_cast: if db.is_open(appeal) {
-      db.panel(appeal).count(voter_id => db.votes.has((id, voter_id)))
-    } else {
-      none
-    },
-    pause: if db.is_open(appeal) { access.pause(db, appeal) } else { none },
-    expiry: expiry_of(db, appeal),
     deferral: appeal.deferral.map(it => Deferral {
       until: it.until,
       set_by: account.name_on_record(db, it.set_by),
@@ -139,39 +133,43 @@ export query hearing(user: User, db: State, now: Now, id: Text) -> Hearing {
     may_set_date: access.is_admin(user.role)
       and access.refusal(db, user.id, id, appeal, :set_date, now) is none,
   }
+
+  match db.progress(appeal) {
+    :open => {
+      panel = db.panel(appeal)
+      shown.evidence = evidence.current(db, appeal.boat_id, boat)
+      shown.committee = sitters(db, panel, db.standing_aside(appeal))
+      shown.votes_cast = panel.count(voter_id => db.votes.has((id, voter_id)))
+      shown.pause = access.pause(db, appeal)
+    }
+    :decided(decision) => {
+      rules = db.season(appeal.season).rules
+      shown.evidence = evidence.weigh(decision.findings, decision.handicap, decision.moved, rules)
+      shown.committee = sitters(db, decision.panel, decision.stood_aside)
+    }
+    :expired(expiry) => shown.expiry = Expiry {
+      at: expiry.at,
+      reason: why_expired(db, appeal, expiry.reason),
+    }
+    :lapsed | :withdrawn => {}
+  }
+
+  shown
 }
 
-pub fn expiry_of(db: State, appeal: Appeal) -> Expiry? {
-  :expired(expiry) = appeal.outcome else return none
+// This can follow "since".
+pub fn why_expired(db: State, appeal: Appeal, shortfall: Shortfall) -> Text {
   rules = db.season(appeal.season).rules
-  reason = match expiry.reason {
+  match shortfall {
     :paused(:races(races)) => "voting was paused at the close: the boat had {races} of the {rules.min_races.with_noun("race", "races")} that it needed"
     :paused(:people(people)) => "voting was paused at the close: the panel had {people} of the {rules.smallest_panel.with_noun("person", "people")} that it needed"
     :votes(cast, panel) =>
       "{cast} of the {panel} on the panel had voted by the close, and it needed more than half"
   }
-
-  Expiry { at: expiry.at, reason }
 }
 
-fn evidence_for(db: State, appeal: Appeal) -> Evidence? {
-  if appeal.outcome is :decided(decision) {
-    rules = db.season(appeal.season).rules
-    return evidence.weigh(decision.findings, decision.handicap, decision.moved, rules)
-  }
-
-  if not db.is_open(appeal) { return none }
-  evidence.current(db, appeal.boat_id, db.boat(appeal.boat_id))
-}
-
-fn committee_for(db: State, appeal: Appeal) -> List<Sitter> {
-  recusals = match appeal.outcome {
-    :decided(decision) => decision.stood_aside
-    else => if db.is_open(appeal) { db.standing_aside(appeal) } else { [] }
-  }
-
-  db.deciders(appeal).map(id => sitter(db, id, none))
-    + recusals.map(recusal => sitter(db, recusal.person_id, recusal.conflict))
+fn sitters(db: State, panel: [Text], aside: [Recusal]) -> List<Sitter> {
+  panel.map(id => sitter(db, id, none)) + aside.map(it => sitter(db, it.person_id, it.conflict))
 }
 
 fn sitter(db: State, id: Str, conflict: Conflict?) -> Sitter {

@@ -193,6 +193,9 @@ pub fn State.standing_aside(self, appeal: Appeal) -> List<Recusal> {
 
 // The panel as it stands, or as it was when it decided. An appeal that ended undecided has none.
 pub fn State.deciders(self, appeal: Appeal) -> List<Text> {
-  if appeal.outcome is :decided(decision) { return decision.panel }
-  if @is_open(appeal) { @panel(appeal) } else { [] }
+  match @progress(appeal) {
+    :open => @panel(appeal)
+    :decided(decision) => decision.panel
+    :lapsed | :withdrawn | :expired(_) => []
+  }
 }

@@ -108,7 +108,7 @@ fn placings(db: State, race: Race) -> List<Placing> {
     Placing {
       boat_id: entry.boat_id,
       boat: boat.name,
-      division: entry.division else db.division_name(boat),
+      division: db.shown_division(entry.division, boat),
       handicap: entry.handicap,
       finish: entry.finish,
       corrected,

@@ -253,8 +253,11 @@ pub data Decision {
   division: PastName = none,
 }
 
-// An appeal that's still pending when its season ends has lapsed.
 pub type Outcome = pending | withdrawn | decided(Decision) | expired(Expiry)
+
+// How an appeal stands. Its row doesn't say that it has lapsed, which is to be still pending when
+// its season ends.
+pub type Progress = open | lapsed | withdrawn | decided(read Decision) | expired(Expiry)
 
 // `rivals_when_lodged` were in the boat's division then, and stand aside even if they leave it.
 // `State.past_sailors` can't take its place. That table is newer, so an older appeal may be all
@@ -343,6 +346,11 @@ pub fn State.division_name(self, boat: Boat) -> Text {
   @divisions.get(boat.division_id)?.name else panic("a boat's division exists")
 }
 
+// The division that a race or an appeal shows. Older rows didn't record one, and follow the boat.
+pub fn State.shown_division(self, recorded: PastName, boat: Boat) -> Text {
+  recorded else @division_name(boat)
+}
+
 // A boat that has been appealed has raced, even if those races have since been deleted.
 pub fn State.has_raced(self, boat_id: Str) -> Bool {
   claim result == (any id: Text {
@@ -394,6 +402,17 @@ pub fn State.is_open(self, appeal: Appeal) -> Bool {
   claim if appeal.outcome is :pending and appeal.season == @current_season { result }
 
   appeal.outcome is :pending and appeal.season == @current_season
+}
+
+pub fn State.progress(self, appeal: Appeal) -> Progress {
+  from appeal
+
+  match appeal.outcome {
+    :pending => if @is_open(appeal) { :open } else { :lapsed }
+    :withdrawn => :withdrawn
+    :decided(decision) => :decided(decision)
+    :expired(expiry) => :expired(expiry)
+  }
 }
 
 pub fn State.open_appeals(self) -> List<(Text, Appeal)> {
