@@ -4,8 +4,10 @@ import json { Json }
 import server/jobs
 import server/saved_state { Tx }
 import ./access
-import ./state { Appeal, PanelChange, State }
+import ./state { Appeal, Decision, Expiry, PanelChange, Shortage, Stage, State }
 
+// What happened. `voting` is that the vote opened, or that someone joined the panel afterwards, and
+// `short_panel` is that a change then made the panel short.
 pub type Topic = lodging | voting | reminder | ending | short_panel
 pub data Notice { appeal_id: Text, person_id: Text, topic: Topic }
 pub Notice is Json { is_saved = true }
@@ -17,13 +19,15 @@ pub Notices is jobs.Queue {
   Value = Notice
 }
 
+// ## Queuing a notice
+
 pub fn tell_of_lodging(edit tx: Tx, id: Str, appeal: Appeal) {
   tell(edit tx, id, :lodging, appeal.owners_when_lodged.filter(it => it != appeal.appellant_id))
 }
 
 pub fn tell_of_opening(db: State, edit tx: Tx, id: Str, appeal: Appeal) {
   var people = db.panel(appeal)
-  if people.size < db.season(appeal.season).rules.smallest_panel { people += admins(tx) }
+  if db.shortage(appeal, people.size) is not none { people += admins(tx) }
   tell(edit tx, id, :voting, people)
 }
 
@@ -45,8 +49,9 @@ pub fn tell_of_panel_changes(before: State, db: State, edit tx: Tx) {
 }
 
 fn is_made_short(db: State, appeal: Appeal, change: PanelChange) -> Bool {
-  (size, smallest) = (db.panel(appeal).size, db.season(appeal.season).rules.smallest_panel)
-  size < smallest <= size + change.left.size - change.joined.size
+  size = db.panel(appeal).size
+  earlier_size = size + change.left.size - change.joined.size
+  db.shortage(appeal, size) is not none and db.shortage(appeal, earlier_size) is none
 }
 
 fn admins(tx: Tx) -> List<Text> {
@@ -70,5 +75,54 @@ pub fn tell_of_ending(db: State, edit tx: Tx, id: Str, appeal: Appeal) {
 fn tell(edit tx: Tx, appeal_id: Str, topic: Topic, people: [Text]) {
   for person_id in Set.of(people) {
     Notices {}.add(edit tx, person_id, Notice { appeal_id, person_id, topic })
+  }
+}
+
+// ## What it says by the time that it's sent
+// That may be days later, so it goes by the appeal as it then stands.
+
+// An open appeal's next deadline, and whether its panel is short.
+pub data Outlook { stage: Stage, shortage: Shortage? }
+
+// There's one kind of mail for each of these.
+pub type News =
+  | lodged(Stage)
+  | on_panel(Outlook)
+  | not_voted(Outlook)
+  | needs_people(Outlook)
+  | decided(read Decision)
+  | expired(Expiry)
+
+// This is none if the notice is out of date. `rank` is its person's.
+pub fn Notice.news(self, db: State, appeal: Appeal, rank: Int, now: Moment) -> News? {
+  from appeal
+
+  match db.progress(appeal) {
+    :open => @news_while_open(db, appeal, rank, db.stage(appeal, now))
+    :decided(decision) if @topic is :ending => some(:decided(decision))
+    :expired(expiry) if @topic is :ending => some(:expired(expiry))
+    else => none
+  }
+}
+
+fn Notice.news_while_open(self, db: State, appeal: Appeal, rank: Int, stage: Stage) -> News? {
+  from appeal
+
+  if stage is :closed { return none }
+  if @topic is :lodging { return some(:lodged(stage)) }
+
+  panel = db.panel(appeal)
+  is_on_panel = panel.has(@person_id)
+  outlook = Outlook { stage, shortage: db.shortage(appeal, panel.size) }
+  match @topic {
+    :reminder if is_on_panel and not db.votes.has((@appeal_id, @person_id)) =>
+      some(:not_voted(outlook))
+    :voting if is_on_panel => some(:on_panel(outlook))
+
+    // An admin who is told of the opening may have joined the panel or left it since, so which of
+    // the two mails they get can't be settled when it's queued.
+    :voting | :short_panel if outlook.shortage is not none and access.is_admin(rank) =>
+      some(:needs_people(outlook))
+    else => none
   }
 }

@@ -162,6 +162,15 @@ fn draw_panel(seats: [(Text, Seat)], seats_given: Int, smallest: PanelSize) -> L
   early + late[..needed]
 }
 
+// A panel that has too few people to vote.
+pub data Shortage { people: Int, needed: PanelSize }
+
+// This is none if a panel of this size is enough for the appeal.
+pub fn State.shortage(self, appeal: Appeal, people: Int) -> Shortage? {
+  needed = @season(appeal.season).rules.smallest_panel
+  if people < needed { Shortage { people, needed } } else { none }
+}
+
 // For someone on the committee who isn't on the panel.
 pub fn State.why_aside(self, appeal: Appeal, person_id: Str) -> Conflict {
   @stake(appeal, person_id)

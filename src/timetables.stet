@@ -77,10 +77,10 @@ fn State.has_appeal_to_end(self, now: Moment) -> Bool {
 
 // Why nobody can vote on an open appeal just now, or none if its panel can.
 pub fn State.pause(self, appeal: Appeal) -> Pause? {
-  rules = @season(appeal.season).rules
-  (races, people) = (@findings(appeal.boat_id).size, @panel(appeal).size)
-  if races < rules.min_races { return some(:races(races)) }
-  if people < rules.smallest_panel { some(:people(people)) } else { none }
+  races = @findings(appeal.boat_id).size
+  if races < @season(appeal.season).rules.min_races { return some(:races(races)) }
+  short = try @shortage(appeal, @panel(appeal).size)
+  some(:people(short.people))
 }
 
 // Why an open appeal would expire if voting closed now, or none if it would be decided.
