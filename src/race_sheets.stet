@@ -11,6 +11,9 @@ pub data Line { key boat_id: Text, finish: TypedFinish? = none }
 pub data Sheet { name: Name, start: Moment, distance: Distance, lines: List<Line> = [] }
 pub data EditedRace { id: Text, sheet: Sheet }
 
+// A boat as a sheet's form lists it.
+pub data Boat { key id: Text, name: Text, sail_number: Text, division: Text, is_retired: Bool }
+
 // The sheet also has a blank line for each boat that could be added.
 fn Sheet.new(db: State, race: Race) -> Sheet {
   var lines = List<Line>()
@@ -33,6 +36,23 @@ export query blank_lines(user: User, db: State) -> List<Line> {
     .map(id => Line { boat_id: id })
 }
 
+// Every boat, for a new sheet or for correcting a race. One that's in that race is under the
+// division that the race recorded.
+export query fleet(user: User, db: State, race_id: Text?) -> List<Boat> {
+  access.check_officer(user.role)
+  race = race_id.map(id => access.race_to_change(db, id))
+  db.boats.all().map(row => {
+    boat = row.value()
+    Boat {
+      id: row.key(),
+      name: boat.name,
+      sail_number: boat.sail_number,
+      division: db.shown_division(race?.entry_of(row.key())?.division, boat),
+      is_retired: boat.is_retired,
+    }
+  })
+}
+
 export query to_edit(user: User, db: State, id: Text) -> EditedRace {
   access.check_officer(user.role)
   EditedRace { id, sheet: Sheet(db, access.race_to_change(db, id)) }
@@ -41,7 +61,7 @@ export query to_edit(user: User, db: State, id: Text) -> EditedRace {
 export mutation add(_user: User, edit db: State, edit tx: Tx, sheet: Sheet) -> Text {
   access.check_officer(tx.role)
   id = tx.new_id()
-  db.races.insert(id, race_from(db, id, sheet, tx.now))
+  db.races.insert(id, race_from(db, id, sheet, [], tx.now))
   id
 }
 
@@ -54,8 +74,7 @@ export mutation update(
 ) -> Sheet {
   access.check_officer(tx.role)
   saved = access.race_to_change(db, id)
-  var race = race_from(db, id, change.over(Sheet(db, saved)), tx.now)
-  race.taken_off = saved.ever_entered().filter(it => race.entry_of(it.boat_id) is none)
+  race = race_from(db, id, change.over(Sheet(db, saved)), saved.ever_entered(), tx.now)
   check_handicaps_are_kept(race, saved)
   db.races.put(id, race)
   Sheet(db, race)
@@ -83,7 +102,9 @@ export mutation delete(_user: User, edit db: State, edit tx: Tx, seen: Seen<Edit
   db.races.remove(id)
 }
 
-fn race_from(db: State, id: Str, sheet: Sheet, now: Moment) -> Race {
+// `earlier` has every entry that this race has had, so it's empty for a new one. Each of those
+// boats keeps its division, and is remembered as taken off if it's no longer on the sheet.
+fn race_from(db: State, id: Str, sheet: Sheet, earlier: [Entry], now: Moment) -> Race {
   claim if succeeds {
     result.season == db.current_season and db.has_handicaps_at_start(result)
   }
@@ -99,9 +120,7 @@ fn race_from(db: State, id: Str, sheet: Sheet, now: Moment) -> Race {
   }
 
   claim if succeeds {
-    every entry in result.entries {
-      db.has_true_division(entry, db.races.row(id)?.ever_entered() else [])
-    }
+    every entry in result.ever_entered() { db.has_true_division(entry, earlier) }
   }
 
   current = access.current_season(db)
@@ -117,7 +136,6 @@ fn race_from(db: State, id: Str, sheet: Sheet, now: Moment) -> Race {
     fail calls.invalid("That's before this season opened.", field: "start")
   }
 
-  earlier = db.races.get(id)?.ever_entered() else []
   var entries = List<Entry>()
   for position, line in sheet.lines {
     invariant entries.map(it => (it.boat_id, it.finish)) == typed_on(sheet.lines[..position])
@@ -148,6 +166,7 @@ fn race_from(db: State, id: Str, sheet: Sheet, now: Moment) -> Race {
     name: sheet.name,
     start: sheet.start,
     distance: sheet.distance,
+    taken_off: earlier.filter(was => not entries.any(it => it.boat_id == was.boat_id)),
     entries,
   }
 }

@@ -5,14 +5,12 @@ import editing { Draft }
 import locale
 import router
 import widgets/dialog
-import ../../src/boats { Boat }
-import ../../src/race_sheets { Line, Sheet }
-import ../../src/races
+import ../../src/race_sheets { Boat, Line, Sheet }
 import ./layout { Field, Shell }
 
 view NewRace() at "/races/new" in Shell {
   live lines = await Server.race_sheets.blank_lines()
-  live fleet = await Server.boats.list()
+  live fleet = await Server.race_sheets.fleet(none)
   var draft = Draft<Sheet>.blank().preset((edit new) => new.lines.set(@lines))
 
   <title>"Enter a race"</title>
@@ -46,14 +44,7 @@ view NewRace() at "/races/new" in Shell {
 
 view EditRace(id: Text) at "/races/{id}/edit" in Shell {
   live race = await Server.race_sheets.to_edit(id)
-  live results = await Server.races.results(id)
-  live todays_fleet = await Server.boats.list()
-  live fleet = @todays_fleet.map(boat => Boat {
-    ..boat,
-    division: @results.placings.first_where(it => it.boat_id == boat.id)?.division
-      else boat.division,
-  })
-
+  live fleet = await Server.race_sheets.fleet(id)
   live decision = calls.deciding_on(@race)
   var draft = Draft.of(@race.sheet)
 
