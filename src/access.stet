@@ -1,6 +1,7 @@
 // Who may see and do what. Exports ask these functions, and don't test the user themselves. Every
 // member may read the club's boats, races and appeals, so finding those takes no user.
 import calls
+import server/members { Member }
 import server/private_rows { Reader }
 import ../share/measures { in_utc }
 import ./roles { Role }
@@ -15,8 +16,31 @@ pub fn check_officer(rank: Int) {
   if not is_officer(rank) { fail calls.forbidden("Only a race officer can do that.") }
 }
 
+const needs_admin = "Only an admin can do that."
+
 pub fn check_admin(rank: Int) {
-  if not is_admin(rank) { fail calls.forbidden("Only an admin can do that.") }
+  if not is_admin(rank) { fail calls.forbidden(needs_admin) }
+}
+
+// ## People
+// The accounts library refuses a change to one's own account, and a race officer's change to an
+// equal or an admin.
+
+// Whether People offers someone a menu for changing this member.
+pub fn may_change_person(db: State, user_id: Str, rank: Int, member: Member) -> Bool {
+  if is_admin(rank) { return member.id != user_id }
+  member.role < rank and may_disable(db, rank, member.id)
+}
+
+pub fn check_disabling(db: State, rank: Int, person_id: Str) {
+  if not may_disable(db, rank, person_id) {
+    fail calls.forbidden("Only an admin can disable a committee member.")
+  }
+}
+
+// Disabling someone ends their seat, and only an admin chooses the committee.
+fn may_disable(db: State, rank: Int, person_id: Str) -> Bool {
+  is_admin(rank) or not db.committee.has(person_id)
 }
 
 // ## Rows that every member may read
@@ -44,6 +68,11 @@ pub fn race_to_change(db: State, id: Str) -> Race {
   }
 
   saved
+}
+
+// Whether a race's results offer to correct it.
+pub fn may_change_race(db: State, rank: Int, saved: Race) -> Bool {
+  is_officer(rank) and saved.season == db.current_season
 }
 
 pub fn appeal(db: State, id: Str) -> Appeal {
@@ -119,8 +148,8 @@ pub spec fn may_appeal(db: State, user_id: Str, boat_id: Str, now: Moment) -> Bo
     }
 }
 
-// `set_date` is also only for admins.
-pub type AppealAction = reply | say_ready | withdraw | vote | set_date
+// `set_date` has the user's rank, since no other action depends on that.
+pub type AppealAction = reply | say_ready | withdraw | vote | set_date(rank: Int)
 
 pub fn refusal(
   db: State,
@@ -132,8 +161,11 @@ pub fn refusal(
 ) -> Text? {
   claim if action is :vote { (result is none) == may_vote(db, user_id, saved, now) }
   claim if action is :say_ready { (result is none) == may_say_ready(db, user_id, saved, now) }
-  claim if action is :set_date { (result is none) == may_set_date(db, user_id, saved, now) }
+  claim if action is :set_date(rank) {
+    (result is none) == may_set_date(db, user_id, rank, saved, now)
+  }
 
+  if action is :set_date(rank) and not is_admin(rank) { return needs_admin }
   match db.progress(saved) {
     :open => {}
     :lapsed => return "That appeal lapsed when its season ended."
@@ -159,7 +191,7 @@ pub fn refusal(
     :vote if stage is :reply(_) =>
       "Voting hasn't opened, since the owners still have time to reply."
     :vote => pause(db, saved)
-    :set_date if db.stake(saved, user_id) is not none =>
+    :set_date(_) if db.stake(saved, user_id) is not none =>
       "You have a stake in this appeal, so an admin who has none must set or clear its date."
     else => none
   }
@@ -173,8 +205,11 @@ pub spec fn may_say_ready(db: State, user_id: Str, saved: Appeal, now: Moment) -
     and every said in saved.ready { said.person_id != user_id }
 }
 
-pub spec fn may_set_date(db: State, user_id: Str, saved: Appeal, now: Moment) -> Bool {
-  db.is_open(saved) and db.stage(saved, now) is not :closed and not db.has_stake(saved, user_id)
+pub spec fn may_set_date(db: State, user_id: Str, rank: Int, saved: Appeal, now: Moment) -> Bool {
+  rank >= Role.admin.rank()
+    and db.is_open(saved)
+    and db.stage(saved, now) is not :closed
+    and not db.has_stake(saved, user_id)
 }
 
 pub spec fn may_vote(db: State, user_id: Str, saved: Appeal, now: Moment) -> Bool {
@@ -212,6 +247,7 @@ pub fn pause(db: State, saved: Appeal) -> Text? {
 
 // Returns the appeal if the user may do `action` to it.
 pub fn appeal_for(db: State, user_id: Str, id: Str, action: AppealAction, now: Moment) -> Appeal {
+  if action is :set_date(rank) { check_admin(rank) }  // even if there's no such appeal
   saved = appeal(db, id)
   if refusal(db, user_id, id, saved, action, now) is some(reason) { fail calls.forbidden(reason) }
   saved

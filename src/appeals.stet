@@ -130,8 +130,7 @@ export query hearing(user: User, db: State, now: Now, id: Text) -> Hearing {
     may_reply: access.refusal(db, user.id, id, appeal, :reply, now) is none,
     may_say_ready: access.refusal(db, user.id, id, appeal, :say_ready, now) is none,
     may_withdraw: access.refusal(db, user.id, id, appeal, :withdraw, now) is none,
-    may_set_date: access.is_admin(user.role)
-      and access.refusal(db, user.id, id, appeal, :set_date, now) is none,
+    may_set_date: access.refusal(db, user.id, id, appeal, :set_date(user.role), now) is none,
   }
 
   match db.progress(appeal) {

@@ -24,8 +24,7 @@ export mutation set_date(
       and identical(db, State { ..old db, appeals: db.appeals })
   }
 
-  access.check_admin(tx.role)
-  var appeal = access.appeal_for(db, tx.user_id, id, :set_date, tx.now)
+  var appeal = access.appeal_for(db, tx.user_id, id, :set_date(tx.role), tx.now)
   date = change.over(appeal.deferral?.until)
   if date == appeal.deferral?.until { return date }
   if date is some(until) and not appeal.may_wait_until(until) {
@@ -49,7 +48,7 @@ spec fn is_valid(
   now: Moment,
 ) -> Bool {
   appeal = db.appeals.row(id) else return false
-  access.is_admin(rank) and access.may_set_date(db, user_id, appeal, now) and any date: Moment? {
+  access.may_set_date(db, user_id, rank, appeal, now) and any date: Moment? {
     change == Edit.of(appeal.deferral?.until, date)
       and if date is some(until) { appeal.may_wait_until(until) }
   }

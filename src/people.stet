@@ -45,22 +45,15 @@ pub Person is fields.Fields
 
 export query list(staff: Staff) -> List<Person> {
   db = database.state()
-  database.members().list().items.map(member => {
-    is_seated = db.committee.has(member.id)
-    Person {
-      id: member.id,
-      name: account.name_of(db, member.id),
-      email: member.name,
-      role: roles.with_rank(member.role),
-      is_seated,
-      is_invited: member.invited,
-      is_disabled: member.disabled,
-      may_change: if access.is_admin(staff.role) {
-        member.id != staff.id
-      } else {
-        member.role < staff.role and not is_seated
-      },
-    }
+  database.members().list().items.map(member => Person {
+    id: member.id,
+    name: account.name_of(db, member.id),
+    email: member.name,
+    role: roles.with_rank(member.role),
+    is_seated: db.committee.has(member.id),
+    is_invited: member.invited,
+    is_disabled: member.disabled,
+    may_change: access.may_change_person(db, staff.id, staff.role, member),
   })
 }
 
@@ -116,15 +109,9 @@ export mutation set_disabled(
   id: Text,
   is_disabled: Bool,
 ) {
-  if is_disabled and db.committee.has(id) {
-    if not access.is_admin(tx.role) {
-      fail calls.forbidden("Only an admin can disable a committee member.")
-    }
-
-    committee.unseat(edit db, edit tx, id)
-  }
-
   if is_disabled {
+    access.check_disabling(db, tx.role, id)
+    if db.committee.has(id) { committee.unseat(edit db, edit tx, id) }
     members.disable(edit tx, id, members.as_staff(staff), database)
   } else {
     members.enable(edit tx, id, members.as_staff(staff), database)

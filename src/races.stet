@@ -62,7 +62,7 @@ export query results(user: User, db: State, id: Text) -> Results {
     summary: summary(db, id, race),
     placings: placings(db, race),
     taken_off: race.taken_off.map(entry => starter_text(db, db.starter(entry))),
-    may_edit: access.is_officer(user.role) and race.season == db.current_season,
+    may_edit: access.may_change_race(db, user.role, race),
   }
 }
 
