@@ -25,7 +25,7 @@ test "each route refuses those who may not use it" with scenarios {
 test "no request breaks a rule" (seed: request_search.Seed) with scenarios {
   set_time_limit(10m)
 
-  // Nobody can join by themselves, as account.tests shows.
+  // A request to join is always refused, as account.tests shows.
   request_search.run(play_in_season, seed, set_up_users, except: ["POST /_calls/account/join"])
 }
 

@@ -2,7 +2,7 @@
 import server/scenarios
 import ./sailors { first_admin, sailor }  // so that stet eval has them
 
-// Starts the server and runs a scene. Put any settings that the server needs here, as in "LIMIT=5".
+// Starts the server on an empty disk, with a first admin and a mail relay, and runs a scene.
 pub fn play(scene: fn()) { play_from([], scene) }
 
 // `files` are what the disk starts with.
