@@ -66,6 +66,24 @@ pub fn State.record_panel_changes(edit self, before: State, user_id: Text, now: 
   proof panels_stay(after, self)
 }
 
+pub spec fn has_same_people(earlier: [Text], later: [Text]) -> Bool {
+  every id: Text { earlier.has(id) == later.has(id) }
+}
+
+// Whether this says just who left and joined between these two panels, and whose change that was.
+spec fn PanelChange.tells(
+  self,
+  earlier: [Text],
+  later: [Text],
+  user_id: Text,
+  now: Moment,
+) -> Bool {
+  @made_by.id == user_id and @made_at == now and every id: Text {
+    @left.any(it => it.id == id) == (earlier.has(id) and not later.has(id))
+      and @joined.any(it => it.id == id) == (later.has(id) and not earlier.has(id))
+  }
+}
+
 // ## Deleted races
 
 pub data Starter { boat: Named, handicap: Int }

@@ -164,6 +164,17 @@ pub spec fn State.has_stake(self, appeal: Appeal, person_id: Str) -> Bool {
     or @have_shared_division(person_id, appeal.boat_id)
 }
 
+// Whether this user is free to change a boat's owners.
+pub spec fn State.may_pick_owners(self, user_id: Str, boat_id: Str) -> Bool {
+  not @has_had_race()
+    or (@boats.row(boat_id) is some(boat) and boat.owner_ids.has(user_id))
+    or (not @have_shared_division(user_id, boat_id) and every id: Text {
+      if @appeals.row(id) is some(appeal) and appeal.boat_id == boat_id and @is_open(appeal) {
+        not @has_stake(appeal, user_id)
+      }
+    })
+}
+
 spec fn State.have_shared_division(self, person_id: Str, boat_id: Str) -> Bool {
   any division_id: Text {
     @sailor_has_been_in(person_id, division_id) and @boat_has_been_in(boat_id, division_id)

@@ -187,8 +187,9 @@ pub State is saved_state.Stored {
     )
     proved require kept_history
 
-    // These never run. harms.stet says what each means.
+    // These never run.
     if not tx.skips_proof {
+      // No change does any of the harms in harms.stet.
       proved require has_no_vote_from_rival(before, after)
       proved require has_no_untimely_vote(before, after, tx.now)
       proved require moves_nothing_by_silence(before, after)
@@ -196,18 +197,20 @@ pub State is saved_state.Stored {
       proof panels_stay(before, after)
       proved require takes_nobody_off_for_gain(before, after, tx.user_id)
       proved require lets_no_rival_pick_owners(before, after, tx.user_id)
-      proved require changes_no_panel_unseen(before, after, tx.user_id, tx.now)
-      proved require keeps_all(before.panel_changes, after.panel_changes)
       proved require forgets_no_rival(before, after)
       proved require removes_no_rival(before, after)
+      proved require changes_no_panel_unseen(before, after, tx.user_id, tx.now)
+      proved require keeps_all(before.panel_changes, after.panel_changes)
       proved require loses_no_race_unseen(before, after, tx.user_id, tx.now)
       proved require saves_only_past_finishes(before, after, tx.now)
+
+      // Every change keeps what soundness.stet says of a new club.
       proved require if before.has_no_double_appeal() { after.has_no_double_appeal() }
+      proved require if before.misses_no_close() { after.misses_no_close() }
+      proved require if before.is_within_caps() { after.is_within_caps() }
+      proved require if before.holds_adjustments_to_dates() { after.holds_adjustments_to_dates() }
       proved require if before.has_no_double_entry() { after.has_no_double_entry() }
       proved require if before.has_no_race_out_of_season() { after.has_no_race_out_of_season() }
-      proved require if before.is_within_caps() { after.is_within_caps() }
-      proved require if before.misses_no_close() { after.misses_no_close() }
-      proved require if before.holds_adjustments_to_dates() { after.holds_adjustments_to_dates() }
       proved require if before.shows_handicaps_as_sailed() and before.has_no_race_after(tx.now) {
         after.shows_handicaps_as_sailed() and after.has_no_race_after(tx.now)
       }

@@ -8,6 +8,7 @@ part records
 part rivals
 part rule_checks
 part rules
+part soundness
 part tallies
 part timetables
 
@@ -160,6 +161,10 @@ spec fn total(adjustments: [Adjustment]) -> Int { adjustments.sum(it => it.chang
 // the sheet.
 pub data Entry { boat_id: Text, handicap: Int, finish: Finish, division: PastName = none }
 
+pub spec fn Entry.is_over_by(self, now: Moment, start: Moment) -> Bool {
+  if @finish is :finished(elapsed) { start.ms() + 1000 * elapsed <= now.ms() } else { true }
+}
+
 // `taken_off` has the entries that corrections have removed. They count for nothing, except that a
 // boat that's put back has to have the same handicap, and keeps its division.
 pub data Race {
@@ -220,6 +225,14 @@ spec fn Race.has_only_handicap_of(self, was: Entry) -> Bool {
     and every now in @entries + @taken_off {
       if now.boat_id == was.boat_id { now.handicap == was.handicap }
     }
+}
+
+// The rule about a race's handicaps looks at one correction. This says that two in a row, and so
+// any number, can do nothing that one couldn't.
+pub proof fn corrections_never_add_up(first: Race, second: Race, third: Race) {
+  claim if second.keeps_handicaps_of(first) and third.keeps_handicaps_of(second) {
+    third.keeps_handicaps_of(first)
+  }
 }
 
 // ## Appeals
@@ -432,6 +445,15 @@ pub fn State.has_handicaps_at_start(self, race: Race) -> Bool {
   race.entries.all(entry => {
     @boats.get(entry.boat_id) is some(boat) and entry.handicap == boat.handicap_at(race.start)
   })
+}
+
+// Whether each boat in a race has its first handicap plus the adjustments from before the start.
+pub spec fn State.is_as_sailed(self, race: Race) -> Bool {
+  every entry in race.entries {
+    @boats.row(entry.boat_id) is some(boat)
+      and entry.handicap
+        == boat.first_handicap + total(boat.adjustments.filter(it => it.at < race.start))
+  }
 }
 
 // Whether a boat is in no race with this start, unless it's the one that's given.

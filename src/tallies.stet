@@ -38,6 +38,15 @@ pub fn verdict_at_close(votes: Votes, reader: Reader, panel: [Text]) -> Int {
   adjusting.furthest(panel.filter_map(id => vote_of(votes, reader, id)?.change), panel.size)
 }
 
+// ## What the claims mean
+
+// Whether more than half of the whole panel voted to go at least this far.
+spec fn is_backed(change: Int, votes: Votes, reader: Reader, panel: [Text]) -> Bool {
+  figures = panel.filter_map(id => figure_from(votes, reader, id))
+  (change <= 0 or 2 * figures.count(vote => vote >= change) > panel.size)
+    and (change >= 0 or 2 * figures.count(vote => vote <= change) > panel.size)
+}
+
 // The figure in the row that's saved under this appeal and this voter.
 pub spec fn figure_from(votes: Votes, reader: Reader, voter_id: Str) -> Int? {
   stored = votes.row((reader.owner, voter_id)) else return none
