@@ -20,7 +20,6 @@ pub fn Room.has(self, change: Int) -> Bool { @least <= change <= @most }
 
 // The change that takes a handicap to the median, or as near to it as there's room for.
 pub fn suggestion(current: Int, middle: Median, allowed: Room) -> Int {
-  claim allowed.has(result)
   claim is_nearest(result, current, middle, allowed)
 
   (middle.rounded_toward(current) - current).clamp(allowed.least, allowed.most)

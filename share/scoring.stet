@@ -21,11 +21,6 @@ pub Median is fields.Fields
 
 pub fn median(values: [Int]) -> Median? {
   claim (result is none) == values.is_empty()
-  claim if result is some(middle) {
-    2 * values.count(value => 2 * value < middle.doubled) <= values.size
-      and 2 * values.count(value => 2 * value > middle.doubled) <= values.size
-  }
-
   claim if result is some(middle) { is_median(middle, values) }
 
   if values.is_empty() { return none }

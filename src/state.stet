@@ -137,12 +137,6 @@ pub fn Boat.handicap(self) -> Int {
 pub fn Boat.handicap_at(self, start: Moment) -> Int {
   claim result == @first_handicap + total(@adjustments.filter(it => it.at < start))
 
-  // No adjustment reaches back to an earlier race, and none is missing from a later one.
-  claim if @adjustments.all(it => it.at >= start) { result == @first_handicap }
-  claim if @adjustments.all(it => it.at < start) {
-    result == @first_handicap + @adjustments.sum(it => it.change)
-  }
-
   @first_handicap + @adjustments.sum(it => if it.at < start { it.change } else { 0 })
 }
 
