@@ -40,7 +40,7 @@ Records, which all members see and nobody can alter:
 ## Other rules
 Races:
 - A finish is an elapsed time, as h:mm:ss, or else DNF or DSQ. Corrected times are to the nearest second, and boats that tie share a place.
-- A race is refused if its start or one of its finishes is in the future, if a corrected time would be zero or less, or if one of its boats is in another race with the same start.
+- A race is refused if its start or one of its finishes is in the future, if a corrected time would be zero or less, or if one of its boats is listed twice, or is in another race with the same start.
 - A race belongs to the season in which it's entered. A new season's form offers the start of today, by the admin's clock, as its opening, and a season with none takes races from any time.
 - This season's races can be corrected or deleted, but a start can't be moved across an adjustment to a boat that stays on its sheet. A correction leaves the votes that have been cast, and a deleted race counts for nothing and blocks nothing.
 - A race, and the form for correcting it, show each of its boats in the division that it was in when it was first put on the sheet, even if it was then taken off, moved and put back. A wrong division is mended by deleting the race and entering it again.
@@ -108,5 +108,4 @@ Boats and people:
 
 Older data:
 - The records of panels, deleted races and past divisions begin with the release that added them. An appeal that was open then keeps its panel, and if the season had a race, whoever was in a division then stays a rival.
-- A race entry, a lodging or a decision from before divisions were recorded shows the boat's division as it is today, even once that race has been corrected.
 - A season from before there were timetables has 0 days to reply, no close and 0 new races between appeals. Mail is sent only for what has happened to its appeals since that upgrade.
