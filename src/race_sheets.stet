@@ -40,14 +40,20 @@ export query blank_lines(user: User, db: State) -> List<Line> {
 // division that the race recorded.
 export query fleet(user: User, db: State, race_id: Text?) -> List<Boat> {
   access.check_officer(user.role)
-  race = race_id.map(id => access.race_to_change(db, id))
+  var recorded = Map<Text, Text>()
+  if race_id is some(id) {
+    for entry in access.race_to_change(db, id).entries {
+      if entry.division is some(name) { recorded[entry.boat_id] = name }
+    }
+  }
+
   db.boats.all().map(row => {
     boat = row.value()
     Boat {
       id: row.key(),
       name: boat.name,
       sail_number: boat.sail_number,
-      division: db.shown_division(race?.entry_of(row.key())?.division, boat),
+      division: db.shown_division(recorded.get(row.key()), boat),
       is_retired: boat.is_retired,
     }
   })

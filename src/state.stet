@@ -262,8 +262,8 @@ pub data Decision {
 
 pub type Outcome = pending | withdrawn | decided(Decision) | expired(Expiry)
 
-// How an appeal stands. Its row doesn't say that it has lapsed, which is to be still pending when
-// its season ends.
+// How an appeal stands. One that's still pending when its season ends has lapsed, though its row
+// doesn't change.
 pub type Progress = open | lapsed | withdrawn | decided(read Decision) | expired(Expiry)
 
 // `rivals_when_lodged` were in the boat's division then, and stand aside even if they leave it.
